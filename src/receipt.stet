@@ -1,0 +1,16 @@
+// A priced cart.
+import json { Json }
+import ./cart { Cart, Name, Quantity }
+
+pub data ReceiptLine is Json { sku: Name, quantity: Quantity, total_cents: Int }
+pub data Receipt is Json { total_cents: Int, lines: List<ReceiptLine> }
+
+pub fn at_full_price(cart: Cart) -> Receipt {
+  lines = cart.lines.map(line => ReceiptLine {
+    sku: line.sku,
+    quantity: line.quantity,
+    total_cents: line.subtotal(),
+  })
+
+  Receipt { total_cents: cart.subtotal(), lines }
+}
