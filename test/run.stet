@@ -1,5 +1,6 @@
 // Runs the built server on real sockets, with many clients at once.
 import exec
+import io
 import json
 import net
 import settings
@@ -10,7 +11,8 @@ const call =
 fn main() {
   program = Env.get("PROGRAM") else panic("PROGRAM isn't set")
   port = settings.port("PORT") else panic("PORT isn't set")
-  command = exec.any_program(program, ["--listen", "127.0.0.1:{port}"])
+  io.save("list.json", `{"version":"empty","promotions":[]}`)
+  command = exec.any_program(program, ["--listen", "127.0.0.1:{port}", "--promotions", "list.json"])
   :started(server) = exec.start(command, exec.Start { output: :pipe, error: :inherit })
     else panic("the server didn't start")
   if Exec.stream(server, :output)?.next() is none { panic("the server didn't start") }

@@ -1,0 +1,149 @@
+// A promotion list: how it's written, what makes it acceptable, and which promotions exclude each
+// other.
+import format
+import json { Json }
+import ./cart { Cart, Cents, Name, Quantity, max_coupons }
+
+const max_promotions = 20_000
+
+// The search keeps a line's promotions in one 64-bit set, which needs room for the coupons too.
+pub const max_per_sku = 64 - max_coupons
+
+pub type Percent = Int where 1 <= it <= 100
+pub type Skus = List<Name> where not it.is_empty(), "can't be empty"
+pub type Parts = List<Part> where not it.is_empty(), "can't be empty"
+
+// A percentage comes off each item, and cents come off once.
+pub type Reward = percent(Percent) | cents(Cents)
+
+pub data Part { skus: Skus, quantity: Quantity }
+pub data Bundle { parts: Parts, price_cents: Cents }
+
+// Without `skus`, a coupon or a threshold covers the whole store.
+pub data Coupon { code: Name, off: Reward, min_cents: Cents = 0, skus: Skus? = none }
+pub data Threshold { min_cents: Cents, off: Reward, skus: Skus? = none }
+
+pub type Deal = bundle(Bundle) | coupon(Coupon) | threshold(Threshold)
+pub Deal is Json { tag = :member("kind") }
+
+pub data Promotion is Json { id: Name, excludes: List<Name> = [], deal: format.Flat<Deal> }
+
+// A list as the operator writes it.
+pub data ListFile is Json { version: Name, promotions: List<Promotion> }
+
+// An acceptable list. Other modules refer to a promotion by its position.
+pub type PromotionList {
+  pub readonly version: Name,
+  pub readonly promotions: List<Promotion>,
+  exclusions: Set<(Size, Size)> = Set(),  // each as (the one that names the other, the other)
+  by_code: Map<Text, ListedCoupon> = Map(),
+  by_sku: Map<Text, List<Role>> = Map(),  // bundles and thresholds
+  storewide: List<Role> = [],             // thresholds
+}
+
+// A promotion that an item may count toward, and for a bundle, as which of its parts.
+pub data Role { promotion: Size, part: Size = 0 }
+
+data ListedCoupon { promotion: Size, skus: Set<Name>? }
+
+pub data BadList { reason: Text }
+
+pub BadList is Shown {
+  fn text(self) -> Text { @reason }
+}
+
+pub fn PromotionList.new(take file: ListFile) -> PromotionList fails BadList {
+  if file.promotions.size > max_promotions {
+    fail BadList { reason: "there are over {max_promotions} promotions" }
+  }
+
+  var list = PromotionList {
+    exclusions: find_exclusions(file.promotions),
+    version: file.version,
+    promotions: file.promotions,
+  }
+
+  for position in 0..list.promotions.size { list.add_to_index(position) }
+
+  if list.storewide.size > max_per_sku {
+    fail BadList { reason: "over {max_per_sku} thresholds cover the whole store" }
+  }
+
+  for sku, roles in list.by_sku {
+    if roles.size + list.storewide.size > max_per_sku {
+      fail BadList { reason: "over {max_per_sku} bundles and thresholds cover {sku}" }
+    }
+  }
+
+  list
+}
+
+fn find_exclusions(promotions: [Promotion]) -> Set<(Size, Size)> {
+  var positions = Map<Text, Size>(), exclusions = Set<(Size, Size)>()
+  for position, promotion in promotions {
+    if positions.has(promotion.id) { fail BadList { reason: "{promotion.id} is listed twice" } }
+    positions[promotion.id] = position
+  }
+
+  for position, promotion in promotions {
+    for id in promotion.excludes {
+      other = positions.get(id)
+        else fail BadList { reason: "{promotion.id} excludes {id}, which isn't listed" }
+      exclusions.add((position, other))
+    }
+  }
+
+  exclusions
+}
+
+fn PromotionList.add_to_index(edit self, position: Size) {
+  match @promotions[position].deal.value {
+    :bundle(bundle) => {
+      var seen = Set<Text>()
+      for part_index, part in bundle.parts {
+        for sku in Set.of(part.skus) {
+          if not seen.add(sku) {
+            fail BadList { reason: "{sku} is in two parts of {@promotions[position].id}" }
+          }
+
+          @by_sku.get_or_insert(sku, []).push(Role { promotion: position, part: part_index })
+        }
+      }
+    }
+    :coupon(coupon) => {
+      if @by_code.has(coupon.code) {
+        fail BadList { reason: "{@promotions[position].id} has another coupon's code" }
+      }
+
+      skus = coupon.skus.map(listed => Set.of(listed))
+      @by_code[coupon.code] = ListedCoupon { promotion: position, skus }
+    }
+    :threshold(threshold) => {
+      role = Role { promotion: position }
+      skus = threshold.skus else return @storewide.push(role)
+      for sku in Set.of(skus) { @by_sku.get_or_insert(sku, []).push(role) }
+    }
+  }
+}
+
+// Exclusion goes both ways, whichever of the two names the other. Bundles always exclude each
+// other, since an item can only be sold once.
+pub fn PromotionList.are_rivals(self, a: Size, b: Size) -> Bool {
+  a != b
+    and (@exclusions.has((a, b))
+      or @exclusions.has((b, a))
+      or (@promotions[a].deal.value is :bundle(_) and @promotions[b].deal.value is :bundle(_)))
+}
+
+// What this cart's items of a SKU may count toward, in the list's order.
+pub fn PromotionList.roles(self, cart: Cart, sku: Name) -> List<Role> {
+  var roles = copy @storewide
+  if @by_sku.get(sku) is some(listed) { roles.extend(listed) }
+  for code in cart.coupons {
+    coupon = @by_code.get(code) else continue
+    if coupon.skus?.has(sku) else true { roles.push_unique(Role { promotion: coupon.promotion }) }
+  }
+
+  roles.sort_by(role => role.promotion)
+  roles
+}

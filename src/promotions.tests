@@ -1,0 +1,64 @@
+import ./samples { bundle, cart_of, coupon, list_of, threshold }
+
+test "each kind of promotion is read from JSON" {
+  file = json.decode_strict<ListFile>(
+    `{"version":"v","promotions":[`
+      + `{"id":"a","kind":"bundle","parts":[{"skus":["x","y"],"quantity":2}],"price_cents":5},`
+      + `{"id":"b","kind":"coupon","code":"b","off":{"percent":10},"skus":["x"],"excludes":["a"]},`
+      + `{"id":"c","kind":"threshold","min_cents":50,"off":{"cents":5}}]}`
+  )
+  expect file.promotions == [
+    bundle("a", [("x y", 2)], 5),
+    coupon("b", :percent(10), "x", excludes: "a"),
+    threshold("c", 50, :cents(5)),
+  ]
+}
+
+// If it were skipped, the promotion would stack with everything.
+expect json.decode_strict<Promotion>(
+  `{"id":"c","kind":"threshold","min_cents":50,"off":{"cents":5},"exclude":["a"]}`
+) fails _
+
+test "exclusion goes both ways, and bundles always exclude each other" {
+  list = list_of([
+    bundle("a", [("x", 2)], 5),
+    bundle("b", [("x", 3)], 6),
+    coupon("c", :cents(1), excludes: "a c"),
+  ])
+  expect list.are_rivals(0, 1) and list.are_rivals(0, 2) and list.are_rivals(2, 0)
+  expect not list.are_rivals(1, 2) and not list.are_rivals(2, 2)
+}
+
+test "an item has a role in the promotions that cover it, and a coupon needs its code" {
+  list = list_of([
+    coupon("A", :cents(1), "x"),
+    bundle("b", [("y", 1), ("x x", 1)], 5),
+    threshold("c", 0, :cents(1)),
+    coupon("D", :cents(1)),
+    threshold("e", 0, :cents(1), "y y"),
+  ])
+  cart = cart_of([], ["A", "A", "d", "unknown"])
+  expect list.roles(cart, "x").map(role => (role.promotion, role.part)) == [(0, 0), (1, 1), (2, 0)]
+  expect list.roles(cart, "y").map(role => role.promotion) == [1, 2, 4]
+}
+
+fn why_refused(promotions: [Promotion]) -> Text {
+  _ = list_of(promotions) catch e { return e.reason }
+  "accepted"
+}
+
+fn many(count: Size, skus: Str) -> List<Promotion> {
+  List.filled_by(count, i => threshold("t{skus}{i}", 0, :cents(1), skus))
+}
+
+test "a list that's ambiguous or too large is refused" {
+  one = coupon("a", :cents(1))
+  expect why_refused([one, one]) == "a is listed twice"
+  expect why_refused([one, Promotion { ..one, id: "b" }]) == "b has another coupon's code"
+  expect why_refused([coupon("a", :cents(1), excludes: "z")]) == "a excludes z, which isn't listed"
+  expect why_refused([bundle("a", [("x", 1), ("y x", 1)], 1)]) == "x is in two parts of a"
+  expect why_refused(many(24, "") + many(24, "x") + many(24, "y")) == "accepted"
+  expect why_refused(many(24, "") + many(25, "x")) == "over 48 bundles and thresholds cover x"
+  expect why_refused(many(49, "")) == "over 48 thresholds cover the whole store"
+  expect why_refused(many(20_001, "")) == "there are over 20000 promotions"
+}
