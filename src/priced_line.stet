@@ -1,0 +1,68 @@
+// One line of a cart with its discounts. Other modules can change it only through these methods, so
+// however they spread a discount, they can't take the line below zero.
+import ./cart { Line, Quantity }
+
+// The part of a promotion's discount that falls on a group.
+pub data Share { promotion: Size, cents: Size }
+
+// Items of a line that count toward the same promotions.
+pub data Group { quantity: Quantity, shares: List<Share> }
+
+pub type PricedLine { pub readonly line: Line, pub readonly groups: List<Group> = [] }
+  // No item is in two groups.
+  claim @groups.sum(group => group.quantity) <= @line.quantity
+  // No group has more taken off than its own items cost.
+  claim every group in @groups {
+    group.shares.sum(share => share.cents) <= group.quantity * @line.unit_cents
+  }
+
+pub fn PricedLine.new(line: Line) -> PricedLine { PricedLine { line } }
+
+pub fn Group.discount(self) -> Int { @shares.sum(share => share.cents) }
+
+pub fn PricedLine.discount(self) -> Int {
+  claim 0 <= result <= @line.quantity * @line.unit_cents
+
+  proof discounts_fit(@groups, @line.unit_cents)
+  @groups.sum(group => group.discount())
+}
+
+proof fn discounts_fit(groups: [Group], unit_cents: Size) {
+  require every group in groups {
+    group.shares.sum(share => share.cents) <= group.quantity * unit_cents
+  }
+
+  claim groups.sum(group => group.shares.sum(share => share.cents))
+    <= groups.sum(group => group.quantity) * unit_cents
+
+  if not groups.is_empty() { discounts_fit(groups[..groups.size - 1], unit_cents) }
+}
+
+// Sets items aside for these promotions. Returns false if the line doesn't have that many left.
+pub fn PricedLine.add_group(edit self, quantity: Quantity, promotions: [Size]) -> Bool {
+  if @groups.sum(group => group.quantity) + quantity > @line.quantity { return false }
+  @groups.push(Group {
+    quantity,
+    shares: promotions.map(promotion => Share { promotion, cents: 0 }),
+  })
+
+  true
+}
+
+// How much more can come off a group.
+pub fn PricedLine.room(self, group: Size) -> Size {
+  @groups[group].quantity * @line.unit_cents - @groups[group].discount()
+}
+
+// Adds as much of `cents` to a share as there's room for, and returns what it added.
+pub fn PricedLine.give(edit self, group: Size, share: Size, cents: Size) -> Size {
+  given: Size = min(cents, @room(group))
+  @groups[group].shares[share].cents += given
+  given
+}
+
+pub fn PricedLine.take_back(edit self, group: Size, share: Size, cents: Size) {
+  require cents <= @groups[group].shares[share].cents
+
+  @groups[group].shares[share].cents -= cents
+}
