@@ -26,6 +26,9 @@ pub data Threshold { min_cents: Cents, off: Reward, skus: Skus? = none }
 pub type Deal = bundle(Bundle) | coupon(Coupon) | threshold(Threshold)
 pub Deal is Json { tag = :member("kind") }
 
+// What a percentage takes off one item. Half a cent rounds up.
+pub fn percent_of(percent: Percent, unit_cents: Cents) -> Size { (unit_cents * percent + 50) / 100 }
+
 pub data Promotion is Json { id: Name, excludes: List<Name> = [], deal: format.Flat<Deal> }
 
 // A list as the operator writes it.

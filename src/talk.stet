@@ -3,6 +3,7 @@ import net
 import tasks
 import server/listener
 import ./live_list { Promotions }
+import ./pricing { Pricing }
 import ./protocol { Refusal, max_line_size }
 import ./receipt
 
@@ -25,7 +26,10 @@ pub fn handle_connection(edit connection: listener.Connection) {
 // Every shopper shares the connection, so a bad call doesn't close it.
 fn answer(line: [u8]) -> Text {
   call = protocol.parse_call(line) catch refusal { return refusal.reply() }
-  protocol.receipt_reply(call.id, receipt.at_full_price(Promotions.current().value, call.cart))
+  protocol.receipt_reply(
+    call.id,
+    receipt.of(Promotions.current().value, Pricing.full_price(call.cart)),
+  )
 }
 
 pub fn send_goodbye(socket: net.Conn, reason: listener.EndReason) {

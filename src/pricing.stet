@@ -1,0 +1,126 @@
+// Decides whether a combination of promotions is valid for a cart, and what it saves. The search
+// only proposes combinations, so a mistake there can't put an invalid one on a receipt.
+import ./cart { Cart, Cents, Quantity }
+import ./priced_line { Group, PricedLine }
+import ./promotions { Bundle, Deal, PromotionList, Reward, percent_of }
+import ./spreading { Discount, Place }
+
+// Some of a line's items, and the positions in the list of the promotions that they count toward.
+pub data Pick { line: Size, quantity: Quantity, promotions: List<Size> }
+
+pub type Invalid = too_many_items | not_covered | rivals | incomplete_bundle | too_little_spent
+
+// A cart's lines under a valid combination.
+pub type Pricing { pub readonly lines: List<PricedLine> }
+
+pub fn Pricing.full_price(cart: Cart) -> Pricing {
+  Pricing { lines: cart.lines.map(line => PricedLine.new(line)) }
+}
+
+pub fn Pricing.discount(self) -> Int { @lines.sum(line => line.discount()) }
+
+// Items that count toward one promotion.
+data Counted { place: Place, part: Size, quantity: Quantity, unit_cents: Cents }
+
+pub fn price(list: PromotionList, cart: Cart, picks: [Pick]) -> Pricing fails Invalid {
+  claim if succeeds {
+    every line in result.lines {
+      every group in line.groups {
+        every a in group.shares {
+          every b in group.shares { not list.are_rivals(a.promotion, b.promotion) }
+        }
+      }
+    }
+  }
+
+  var lines = cart.lines.map(line => PricedLine.new(line))
+  var discounts = Map<Size, Discount>()
+  for promotion, items in count_items(list, cart, picks, edit lines) {
+    discounts[promotion] = discount_for(list.promotions[promotion].deal.value, items)
+  }
+
+  spreading.spread(edit lines, discounts)
+  if lines.any(line => line.groups.any(group => has_rivals(list, group))) { fail Invalid.rivals }
+  Pricing { lines }
+}
+
+fn has_rivals(list: PromotionList, group: Group) -> Bool {
+  group.shares.any(a => group.shares.any(b => list.are_rivals(a.promotion, b.promotion)))
+}
+
+// Adds a group to the lines for each pick, and returns the items that count toward each promotion.
+fn count_items(
+  list: PromotionList,
+  cart: Cart,
+  picks: [Pick],
+  edit lines: [PricedLine],
+) -> Map<Size, List<Counted>> {
+  var counted = Map<Size, List<Counted>>()
+  for pick in picks {
+    line = cart.lines[pick.line]
+    group = lines[pick.line].groups.size
+    if not lines[pick.line].add_group(pick.quantity, pick.promotions) {
+      fail Invalid.too_many_items
+    }
+
+    var unused_roles = list.roles(cart, line.sku)
+    for share, promotion in pick.promotions {
+      index =
+        unused_roles.find_where(role => role.promotion == promotion) else fail Invalid.not_covered
+      counted.get_or_insert(promotion, []).push(Counted {
+        place: Place { line: pick.line, group, share },
+        part: unused_roles.swap_remove(index).part,
+        quantity: pick.quantity,
+        unit_cents: line.unit_cents,
+      })
+    }
+  }
+
+  counted
+}
+
+fn Counted.value(self) -> Size { @quantity * @unit_cents }
+
+fn discount_for(deal: Deal, items: [Counted]) -> Discount {
+  match deal {
+    :bundle(bundle) => {
+      price = whole_sets(bundle, items) * bundle.price_cents
+      by_value(max(items.sum(item => item.value()) - price, 0), items)
+    }
+    :coupon(coupon) => reward_for(coupon.off, coupon.min_cents, items)
+    :threshold(threshold) => reward_for(threshold.off, threshold.min_cents, items)
+  }
+}
+
+// How many of the bundle the items make. Fails if any item would be left over.
+fn whole_sets(bundle: Bundle, items: [Counted]) -> Int {
+  var counts = List.filled(bundle.parts.size, 0)
+  for item in items { counts[item.part] += item.quantity }
+
+  sets = counts[0] / bundle.parts[0].quantity
+  for index, part in bundle.parts {
+    if counts[index] != sets * part.quantity { fail Invalid.incomplete_bundle }
+  }
+
+  sets
+}
+
+fn reward_for(off: Reward, min_cents: Cents, items: [Counted]) -> Discount {
+  spent = items.sum(item => item.value())
+  if spent < min_cents { fail Invalid.too_little_spent }
+  match off {
+    :cents(cents) => by_value(min(cents, spent), items)
+    :percent(percent) => {
+      weights: List<Size> = items.map(item => item.quantity * percent_of(percent, item.unit_cents))
+      Discount { cents: weights.sum(), places: items.map(item => item.place), weights }
+    }
+  }
+}
+
+fn by_value(cents: Size, items: [Counted]) -> Discount {
+  Discount {
+    cents,
+    places: items.map(item => item.place),
+    weights: items.map(item => item.value()),
+  }
+}

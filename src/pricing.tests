@@ -1,0 +1,49 @@
+import ./receipt
+import ./samples { bundle, cart_of, coupon, list_of, threshold }
+
+// Each pick is (line, quantity, promotions). Returns each line's discount.
+fn discounts(picks: [(Size, Int, List<Size>)]) -> List<Int> {
+  list = list_of([
+    bundle("lunch", [("wrap", 1), ("tea", 2)], 800),
+    coupon("TEN", :percent(10), excludes: "lunch"),
+    threshold("big", 1000, :cents(100)),
+    coupon("UNSEEN", :cents(1)),
+    bundle("dear", [("mint", 1)], 9),
+  ])
+  cart = cart_of([("wrap", 2, 600), ("tea", 5, 200), ("mint", 3, 5)], ["TEN"])
+  chosen = picks.map(((line, quantity, promotions)) => Pick { line, quantity, promotions })
+  price(list, cart, chosen).lines.map(line => line.discount())
+}
+
+test "each kind of promotion is worth what it says" {
+  expect discounts([]) == [0, 0, 0]
+  expect discounts([(0, 2, [0]), (1, 4, [0])]) == [240, 160, 0]
+  expect discounts([(0, 1, [1]), (2, 3, [1])]) == [60, 0, 3]  // Each mint's half cent rounds up.
+  expect discounts([(1, 5, [2])]) == [0, 100, 0]
+}
+
+test "promotions stack on shelf prices, and rivals may share a line" {
+  expect discounts([(0, 1, [0, 2]), (1, 2, [0, 2]), (1, 3, [1])]) == [180, 180, 0]
+}
+
+test "a bundle never raises a price" { expect discounts([(2, 1, [4])]) == [0, 0, 0] }
+
+test "an invalid combination is refused" {
+  expect discounts([(0, 2, [1]), (0, 1, [2])]) fails :too_many_items
+  expect discounts([(0, 1, [0, 1]), (1, 2, [0])]) fails :rivals
+  expect discounts([(0, 1, [0]), (1, 3, [0])]) fails :incomplete_bundle
+  expect discounts([(1, 2, [0])]) fails :incomplete_bundle
+  expect discounts([(1, 4, [2])]) fails :too_little_spent
+  expect discounts([(2, 1, [0])]) fails :not_covered
+  expect discounts([(0, 1, [3])]) fails :not_covered
+  expect discounts([(0, 1, [1, 1])]) fails :not_covered
+}
+
+test "a coupon that saves nothing isn't on the receipt" {
+  list = list_of([coupon("FREE", :percent(100)), coupon("SPARE", :cents(50))])
+  cart = cart_of([("tea", 1, 200)], ["FREE", "SPARE"])
+  paper = receipt.of(list, price(list, cart, [Pick { line: 0, quantity: 1, promotions: [0, 1] }]))
+  expect paper.total_cents == 0
+  expect paper.promotions == [receipt.Saving { id: "FREE", discount_cents: 200 }]
+  expect paper.lines[0].items == [receipt.Items { quantity: 1, promotions: paper.promotions }]
+}
