@@ -34,6 +34,13 @@ fn total_of(reply: Str) -> Int { json.parse(reply).at("receipt").at("total_cents
 
 fn list_of(reply: Str) -> Text { json.parse(reply).at("receipt").at("list").text() }
 
+test "a cart gets the promotions that it has earned" {
+  with_server(() => {
+    expect total_of(send("till", tea_call("a", 1))) == 300
+    expect total_of(send("till", tea_call("b", 4))) == 600
+  })
+}
+
 test "a new list takes effect, and a bad one leaves the last in place" {
   with_server(() => {
     expect list_of(send("till", tea_call("a", 1))) == "half"

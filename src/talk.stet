@@ -3,9 +3,8 @@ import net
 import tasks
 import server/listener
 import ./live_list { Promotions }
-import ./pricing { Pricing }
 import ./protocol { Refusal, max_line_size }
-import ./receipt
+import ./search { Search }
 
 // A checkout keeps its connection open through quiet hours. TCP keepalive drops a dead one.
 pub const options: listener.Options = listener.Options {
@@ -26,10 +25,7 @@ pub fn handle_connection(edit connection: listener.Connection) {
 // Every shopper shares the connection, so a bad call doesn't close it.
 fn answer(line: [u8]) -> Text {
   call = protocol.parse_call(line) catch refusal { return refusal.reply() }
-  protocol.receipt_reply(
-    call.id,
-    receipt.of(Promotions.current().value, Pricing.full_price(call.cart)),
-  )
+  protocol.receipt_reply(call.id, Search.new(Promotions.current(), call.cart).receipt())
 }
 
 pub fn send_goodbye(socket: net.Conn, reason: listener.EndReason) {

@@ -1,0 +1,125 @@
+// The promotions that compete for one cart's items, arranged for searching.
+import ./cart { Cart, Cents, Quantity }
+import ./pricing { Pick }
+import ./promotions { Deal, PromotionList, Reward, Role }
+
+// A coupon whose code is in the cart behaves as a threshold does, and both are called offers here.
+pub type Terms = bundle(price_cents: Cents) | offer(min_cents: Cents, off: Reward)
+
+// A promotion that the cart could earn. An offer has one part, whose quantity is 1.
+pub data Contender { promotion: Size, terms: Terms, parts: List<Part> }
+
+// Its entries are in order of price, dearest first.
+pub data Part { quantity: Quantity, entries: List<Entry> = [] }
+
+// A row that a part covers, and the part's slot in that row.
+pub data Entry { row: Size, slot: Size }
+
+// A line of the cart. Its slots are the contenders that cover it, with the bundles first.
+pub data Row { quantity: Quantity, unit_cents: Cents, slots: List<Slot> }
+pub data Slot { contender: Size, part: Size, rivals: Slots }
+
+// A set of one row's slots, with a bit for each.
+pub type Slots = u64
+
+pub fn only(slot: Size) -> Slots { u64(1) << slot }
+
+pub fn has(slots: Slots, slot: Size) -> Bool { (slots & only(slot)) != 0 }
+
+// Items of a row that count toward the same slots.
+pub data Lot { row: Size, quantity: Quantity, slots: Slots }
+
+pub data Contest { rows: List<Row>, contenders: List<Contender> }
+
+pub fn Contest.new(list: PromotionList, cart: Cart) -> Contest {
+  roles = cart.lines.map(line => list.roles(cart, line.sku))
+  var contest = Contest { rows: [], contenders: [] }, contender_of = Map<Size, Size>()
+  for promotion, stock in stock_by_promotion(cart, roles) {
+    contender = contender_for(promotion, list.promotions[promotion].deal.value, stock) else continue
+    contender_of[promotion] = contest.contenders.size
+    contest.contenders.push(contender)
+  }
+
+  for index, line in cart.lines {
+    var kept = roles[index].filter(role => contender_of.has(role.promotion))
+    kept.sort_by(role => list.promotions[role.promotion].deal.value is not :bundle(_))
+    slots = kept.map(role => Slot {
+      contender: contender_of.get(role.promotion) else panic("only contenders were kept"),
+      part: role.part,
+      rivals: rivals_among(list, kept, role),
+    })
+
+    contest.rows.push(Row { quantity: line.quantity, unit_cents: line.unit_cents, slots })
+  }
+
+  contest.add_entries()
+  contest
+}
+
+// What the cart has for one part of a promotion.
+data Stock { items: Int = 0, cents: Int = 0, top_price: Int = 0 }
+
+fn stock_by_promotion(cart: Cart, roles: [List<Role>]) -> Map<Size, Map<Size, Stock>> {
+  var stocks = Map<Size, Map<Size, Stock>>()
+  for index, line in cart.lines {
+    for role in roles[index] {
+      edit stock = stocks.get_or_insert(role.promotion, Map()).get_or_insert(role.part, Stock {})
+      stock.items += line.quantity
+      stock.cents += line.subtotal()
+      stock.top_price = max(stock.top_price, line.unit_cents)
+    }
+  }
+
+  stocks
+}
+
+// Returns none if the promotion couldn't save anything, even with the whole cart to itself.
+fn contender_for(promotion: Size, deal: Deal, stocks: Map<Size, Stock>) -> Contender? {
+  (min_cents, off) = match deal {
+    :coupon(coupon) => (coupon.min_cents, coupon.off)
+    :threshold(threshold) => (threshold.min_cents, threshold.off)
+    :bundle(bundle) => {
+      var dearest_set = 0
+      for index, part in bundle.parts {
+        stock = try stocks.get(index)
+        if stock.items < part.quantity { return none }
+        dearest_set += part.quantity * stock.top_price
+      }
+
+      if dearest_set <= bundle.price_cents { return none }
+      parts = bundle.parts.map(part => Part { quantity: part.quantity })
+      return Contender { promotion, terms: :bundle(bundle.price_cents), parts }
+    }
+  }
+
+  if (try stocks.get(0)).cents < min_cents { return none }
+  Contender { promotion, terms: :offer(min_cents, off), parts: [Part { quantity: 1 }] }
+}
+
+fn rivals_among(list: PromotionList, roles: [Role], role: Role) -> Slots {
+  var rivals: Slots = 0
+  for slot, other in roles {
+    if list.are_rivals(role.promotion, other.promotion) { rivals |= only(slot) }
+  }
+
+  rivals
+}
+
+fn Contest.add_entries(edit self) {
+  for row in List.filled_by(@rows.size, row => Size(row)).sorted_by(row => -@rows[row].unit_cents) {
+    for slot, place in @rows[row].slots {
+      @contenders[place.contender].parts[place.part].entries.push(Entry { row, slot })
+    }
+  }
+}
+
+pub fn Contest.picks(self, lots: [Lot]) -> List<Pick> {
+  lots.filter(lot => lot.slots != 0).map(lot => {
+    var promotions = List<Size>()
+    for slot, place in @rows[lot.row].slots {
+      if has(lot.slots, slot) { promotions.push(@contenders[place.contender].promotion) }
+    }
+
+    Pick { line: lot.row, quantity: lot.quantity, promotions }
+  })
+}
