@@ -29,6 +29,9 @@ pub fn has(slots: Slots, slot: Size) -> Bool { (slots & only(slot)) != 0 }
 // Items of a row that count toward the same slots.
 pub data Lot { row: Size, quantity: Quantity, slots: Slots }
 
+// A combination. `worth` adds up its promotions' worths, so its real discount is never more.
+pub data Proposal { lots: List<Lot>, worth: Int }
+
 pub data Contest { rows: List<Row>, contenders: List<Contender> }
 
 pub fn Contest.new(list: PromotionList, cart: Cart) -> Contest {

@@ -1,10 +1,7 @@
 // Builds a combination quickly, by letting each contender in turn take the items that it wants.
 import ./cart { Cents }
-import ./contest { Contender, Contest, Entry, Lot, Part, only }
+import ./contest { Contender, Contest, Entry, Lot, Part, Proposal, only }
 import ./promotions { Reward, percent_of }
-
-// `worth` adds up the promotions' worths, so the real discount is never more.
-pub data Proposal { lots: List<Lot>, worth: Int }
 
 pub fn propose(contest: Contest, order: [Size]) -> Proposal {
   var draft = Draft.new(contest), worth = 0, offers = List<Size>()

@@ -1,5 +1,6 @@
 // Short ways to write carts and promotions in tests.
 import format
+import random
 import ./cart { Cart, Line, Name }
 import ./promotions {
   Bundle, Coupon, Deal, ListFile, Part, Promotion, PromotionList, Reward, Skus, Threshold,
@@ -52,4 +53,46 @@ pub fn threshold(
   excludes: Str = "",
 ) -> Promotion {
   promotion(id, excludes, :threshold(Threshold { min_cents, off, skus: scope(skus) }))
+}
+
+// A cart and promotions over a few SKUs, with prices so low that ties and caps are common.
+pub fn random_case(seed: Int, items: Size, promotion_count: Size) -> (Cart, List<Promotion>) {
+  var rng = random.new(seed), lines = List<(Str, Int, Int)>(), left: Int = items
+  skus = ["a", "b", "c", "d"]
+  top = [4, 12, 100][rng.below(3)]
+  while left > 0 {
+    quantity = 1 + rng.below(min(left, 4))
+    lines.push((skus[rng.below(4)], quantity, rng.below(top)))
+    left -= quantity
+  }
+
+  var promotions = List<Promotion>()
+  for index in 0..promotion_count {
+    id = "p{index}"
+    var excludes = "", shuffled = copy skus
+    for other in 0..index {
+      if rng.below(2) == 0 { excludes.add(" p{other}") }
+    }
+
+    rng.shuffle(edit shuffled)
+    covered = shuffled[..rng.below(4)].join(" ")
+    off: Reward = if rng.below(2) == 0 {
+      :percent(1 + rng.below(100))
+    } else {
+      :cents(rng.below(top))
+    }
+
+    promotions.push(match rng.below(5) {
+      0 => bundle(id, [(shuffled[..3].join(" "), 1 + rng.below(3))], rng.below(top), excludes)
+      1 => {
+        first = shuffled[..2].join(" ")
+        second = shuffled[2..].join(" ")
+        bundle(id, [(first, 1 + rng.below(2)), (second, 1)], rng.below(top), excludes)
+      }
+      2 => coupon(id, off, covered, excludes, rng.below(2) * rng.below(top))
+      else => threshold(id, rng.below(2 * top), off, covered, excludes)
+    })
+  }
+
+  (cart_of(lines, ["p0", "p2", "p3", "p4"]), promotions)
 }

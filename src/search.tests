@@ -1,5 +1,6 @@
+import ./model
 import ./promotions { Promotion }
-import ./samples { bundle, cart_of, coupon, list_of, threshold }
+import ./samples { bundle, cart_of, coupon, list_of, random_case, threshold }
 
 fn first_guess(cart: Cart, promotions: [Promotion]) -> Int {
   Search.new(Frozen.of(list_of(promotions)), cart).discount
@@ -28,4 +29,50 @@ test "a threshold leaves what it doesn't need to its rival" {
 test "an empty cart and a free item have nothing to save" {
   cart = each(cart_of([], ["A"]), cart_of([("a", 2, 0)], ["A"]))
   expect first_guess(cart, [coupon("A", :cents(5)), bundle("b", [("a", 1)], 0)]) == 0
+}
+
+// Searches to the end in small slices, and audits each receipt on the way.
+fn searched(cart: Cart, promotions: [Promotion], memory: Size = 1 << 20) -> Int {
+  var search = Search.new(Frozen.of(list_of(promotions)), cart)
+  model.audit(cart, promotions, search.receipt())
+  while not search.is_finished() {
+    before = search.discount
+    search.advance(500, memory)
+    expect search.discount >= before
+    if search.discount > before { model.audit(cart, promotions, search.receipt()) }
+  }
+
+  search.receipt().discount_cents
+}
+
+test "two small bundles beat the large one that overlaps them" {
+  cart = cart_of([("a", 1, 500), ("b", 1, 500), ("c", 1, 500), ("d", 1, 500)])
+  bundles = [
+    bundle("middle", [("b", 1), ("c", 1)], 700),
+    bundle("left", [("a", 1), ("b", 1)], 800),
+    bundle("right", [("c", 1), ("d", 1)], 800),
+  ]
+  expect first_guess(cart, bundles) == 300
+  expect searched(cart, bundles) == 400
+}
+
+test "a finished search finds what trying everything finds" {
+  set_time_limit(120s)
+  for seed in 0..1500 {
+    (cart, promotions) = random_case(seed, items: 1 + seed % 5, promotion_count: 2 + seed % 3)
+    expect (seed, searched(cart, promotions)) == (seed, model.best_discount(cart, promotions))
+  }
+}
+
+test "so does a search of a cart with more items, or more promotions" (seed: u32, is_long: Bool) {
+  set_time_limit(120s)
+  (cart, promotions) = if is_long { random_case(seed, 7, 2) } else { random_case(seed, 3, 5) }
+  expect searched(cart, promotions) == model.best_discount(cart, promotions)
+}
+
+test "the answer doesn't depend on memory, or on the order of lines and promotions" (seed: u32) {
+  set_time_limit(120s)
+  (cart, promotions) = random_case(seed, 9, 5)
+  turned = Cart { ..cart, lines: cart.lines.reversed() }
+  expect searched(cart, promotions) == searched(turned, promotions.reversed(), memory: 0)
 }

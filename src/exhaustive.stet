@@ -1,0 +1,229 @@
+// A branch-and-bound search of every combination, which can stop at any point and carry on later.
+//
+// It goes depth first through the walk's steps. What the remaining steps can gain depends only on
+// the unfinished goals, so it remembers a ceiling for each such position that it has explored.
+import ./contest { Contest, Lot, Proposal, Slots, has, only }
+import ./slot_sets { SlotSets }
+import ./walk { Goal, Walk }
+
+const bytes_per_position = 96  // besides the numbers in its key
+
+// How a goal stands on the current path. `short` goes below zero when an offer has more than
+// enough.
+data Progress { is_used: Bool = false, short: Int = 0, supply: Int }
+
+// The choice that the path takes at a step: a number of uses, or a set of slots. `ceiling` covers
+// the choices that were tried before it, and is none if they were all dead ends.
+data Frame { taken: u64, gain: Int, ceiling: Int? }
+
+type Direction = down | up(ceiling: Int?) | finished
+
+pub type Exhaustive {
+  walk: Walk,
+  progress: List<Progress>,
+  path: List<Frame> = [],
+  gained: Int = 0,
+  direction: Direction = :down,
+  ceilings: Map<List<Int>, Int?> = Map(),
+  ceilings_size: Int = 0,
+  position: List<Int> = [],  // kept here so that a lookup needn't allocate
+}
+
+pub fn Exhaustive.new(contest: Contest) -> Exhaustive {
+  plan = Walk.new(contest)
+  Exhaustive { progress: plan.goals.map(goal => Progress { supply: goal.supply }), walk: plan }
+}
+
+pub fn Exhaustive.is_finished(self) -> Bool { @direction is :finished }
+
+// Returns the next combination that's worth more than `to_beat`, which must never go down. Returns
+// none if it has finished or has used up `work`.
+pub fn Exhaustive.next(
+  edit self,
+  contest: Contest,
+  to_beat: Int,
+  edit work: Int,
+  memory: Size,
+) -> Proposal? {
+  if @ceilings_size > memory {
+    @ceilings = Map()
+    @ceilings_size = 0
+  }
+
+  while work > 0 {
+    work -= 20 + @progress.size
+    match @direction {
+      :finished => break
+      :up(ceiling) => @back_up(contest, ceiling)
+      :down => {
+        ceiling = @ceiling()
+        if not (ceiling is some(most) and @gained + most > to_beat) {
+          @direction = :up(ceiling)
+        } else if @path.size < @walk.steps.size {
+          @go_down(contest, @first_choice(contest), none)
+        } else {
+          @direction = :up(ceiling)
+          return Proposal { lots: @lots(), worth: @gained }
+        }
+      }
+    }
+  }
+
+  none
+}
+
+// The most that the remaining steps can gain, or none if some goal is out of reach.
+fn Exhaustive.ceiling(edit self) -> Int? {
+  step = @walk.steps.get(@path.size)
+  var ceiling = step?.ceiling else 0
+  for index in 0..(step?.goals_begun else @progress.size) {
+    goal = @walk.goals[index]
+    progress = @progress[index]
+    if not progress.is_used { continue }
+    if progress.short - goal.spare > progress.supply { return none }
+    ceiling += earned(goal, progress.short - progress.supply) - earned(goal, progress.short)
+  }
+
+  if step is none { return ceiling }
+  @describe_position()
+  known = @ceilings.get(@position) else return ceiling
+  min(ceiling, try known)
+}
+
+// An offer's cents off, when it's `short` of its target.
+fn earned(goal: Goal, short: Int) -> Int {
+  if goal.is_bundle { 0 } else { min(goal.cents_off, goal.target - short) }
+}
+
+// Writes down all that the remaining choices and their gains depend on.
+fn Exhaustive.describe_position(edit self) {
+  step = @walk.steps[@path.size]
+  @position.clear()
+  @position.push(@path.size)
+  if step.choice is :item(_, false) { @position.push(Int.wrap(@path[@path.size - 1].taken)) }
+  for index in 0..step.goals_begun {
+    goal = @walk.goals[index]
+    if goal.last_step < @path.size { continue }
+    @position.push(if @wants_items(index) { max(@progress[index].short, 0) } else { -1 })
+  }
+}
+
+fn Exhaustive.wants_items(self, goal: Size) -> Bool {
+  if @walk.goals[goal].is_bundle { @progress[goal].short > 0 } else { @progress[goal].is_used }
+}
+
+// ## Choices
+
+fn Exhaustive.first_choice(self, contest: Contest) -> u64 {
+  match @walk.steps[@path.size].choice {
+    :uses(contender) => {
+      first = @walk.uses[contender].first_goal
+      goals = @walk.goals[first..first + contest.contenders[contender].parts.size]
+      if not goals[0].is_bundle { return 1 }
+      u64(goals.map(goal => goal.supply / goal.target).min() else panic("a bundle has parts"))
+    }
+    :item(row, true) => @slot_sets(contest, row).first()
+    :item(row, false) => @slot_sets(contest, row).first_from(@path[@path.size - 1].taken)
+  }
+}
+
+fn Exhaustive.choice_after(self, contest: Contest, taken: u64) -> u64? {
+  match @walk.steps[@path.size].choice {
+    :uses(contender) => {
+      // An offer that applies without any contested item is never worth leaving out.
+      goal = @walk.goals[@walk.uses[contender].first_goal]
+      is_certain = not goal.is_bundle and goal.head_start >= goal.target - goal.spare
+      if taken == 0 or is_certain { none } else { taken - 1 }
+    }
+    :item(row, _) => @slot_sets(contest, row).after(taken)
+  }
+}
+
+fn Exhaustive.slot_sets(self, contest: Contest, row: Size) -> SlotSets {
+  var wanted: Slots = 0, bundles: Slots = 0
+  for slot, effect in @walk.effects[row] {
+    if @wants_items(effect.goal) { wanted |= only(slot) }
+    if @walk.goals[effect.goal].is_bundle { bundles |= only(slot) }
+  }
+
+  SlotSets { row: contest.rows[row], wanted, bundles }
+}
+
+// ## Moving along the path
+
+fn Exhaustive.go_down(edit self, contest: Contest, taken: u64, ceiling: Int?) {
+  gain = match @walk.steps[@path.size].choice {
+    :uses(contender) => @set_uses(contest, contender, Int(taken))
+    :item(row, _) => @count_items(row, taken, 1)
+  }
+
+  @gained += gain
+  @path.push(Frame { taken, gain, ceiling })
+  @direction = :down
+}
+
+// Undoes the last choice, below which at most `below` could be gained, and tries the next.
+fn Exhaustive.back_up(edit self, contest: Contest, below: Int?) {
+  frame = @path.pop() else {
+    @direction = :finished
+    return
+  }
+
+  // Nothing looks at a contender's goals until its uses are set again, so those need no undoing.
+  @gained -= frame.gain
+  if @walk.steps[@path.size].choice is :item(row, _) { _ = @count_items(row, frame.taken, -1) }
+
+  ceiling = higher(frame.ceiling, below.map(most => frame.gain + most))
+  if @choice_after(contest, frame.taken) is some(next) { return @go_down(contest, next, ceiling) }
+
+  @describe_position()
+  if not @ceilings.has(@position) { @ceilings_size += bytes_per_position + 8 * @position.size }
+  @ceilings[@position] = ceiling
+  @direction = :up(ceiling)
+}
+
+fn higher(a: Int?, b: Int?) -> Int? { max(a else return b, b else return a) }
+
+// Returns the gain.
+fn Exhaustive.set_uses(edit self, contest: Contest, contender: Size, uses: Int) -> Int {
+  use = @walk.uses[contender]
+  for index in use.first_goal..use.first_goal + contest.contenders[contender].parts.size {
+    @progress[index].is_used = uses > 0
+    @progress[index].short = uses * @walk.goals[index].target - @walk.goals[index].head_start
+  }
+
+  goal = @walk.goals[use.first_goal]
+  uses * (min(goal.cents_off, goal.head_start) - use.charge)
+}
+
+// Counts an item toward the slots and returns the gain, or with a `count` of -1, undoes that.
+fn Exhaustive.count_items(edit self, row: Size, slots: Slots, count: Int) -> Int {
+  var gain = 0
+  for slot, effect in @walk.effects[row] {
+    edit progress = @progress[effect.goal]
+    progress.supply -= count * effect.progress
+    if not has(slots, slot) { continue }
+
+    goal = @walk.goals[effect.goal]
+    before = progress.short
+    progress.short -= count * effect.progress
+    gain += count * effect.gain + earned(goal, progress.short) - earned(goal, before)
+  }
+
+  gain
+}
+
+// The combination at the end of the path. A row's items that took the same slots are adjacent.
+fn Exhaustive.lots(self) -> List<Lot> {
+  var lots = List<Lot>()
+  for index, frame in @path {
+    :item(row, is_first) = @walk.steps[index].choice else continue
+    if not is_first and lots[lots.size - 1].slots == frame.taken {
+      lots[lots.size - 1].quantity += 1
+    } else {
+      lots.push(Lot { row, quantity: 1, slots: frame.taken })
+    }
+  }
+
+  lots
+}

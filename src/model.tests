@@ -1,0 +1,141 @@
+// A slow, plain account of README.md's pricing rules. It calls nothing of the real code.
+import ./cart { Cart }
+import ./promotions { Promotion, Skus }
+import ./receipt { Receipt }
+
+// One item, and the promotions that it counts toward, with a bit for each.
+data Item { sku: Text, cents: Int, toward: u64 }
+
+fn has_bit(bits: u64, index: Int) -> Bool { ((bits >> index) & 1) == 1 }
+
+fn exclude_each_other(a: Promotion, b: Promotion) -> Bool {
+  a.excludes.has(b.id)
+    or b.excludes.has(a.id)
+    or (a.deal.value is :bundle(_) and b.deal.value is :bundle(_))
+}
+
+fn covers(skus: Skus?, sku: Str) -> Bool { skus?.any(each => each == sku) else true }
+
+fn may_count(cart: Cart, promotions: [Promotion], sku: Str, toward: u64) -> Bool {
+  for index, promotion in promotions {
+    if not has_bit(toward, index) { continue }
+    is_covered = match promotion.deal.value {
+      :bundle(bundle) => bundle.parts.any(part => covers(part.skus, sku))
+      :coupon(coupon) => cart.coupons.has(coupon.code) and covers(coupon.skus, sku)
+      :threshold(threshold) => covers(threshold.skus, sku)
+    }
+
+    if not is_covered { return false }
+    for other in 0..index {
+      if has_bit(toward, other) and exclude_each_other(promotion, promotions[other]) {
+        return false
+      }
+    }
+  }
+
+  true
+}
+
+// Returns none if the items don't earn the promotion.
+fn worth(promotion: Promotion, items: [Item]) -> Int? {
+  if items.is_empty() { return 0 }
+  spent = items.sum(item => item.cents)
+  (min_cents, off) = match promotion.deal.value {
+    :coupon(coupon) => (coupon.min_cents, coupon.off)
+    :threshold(threshold) => (threshold.min_cents, threshold.off)
+    :bundle(bundle) => {
+      sets = items.size / bundle.parts.sum(part => part.quantity)
+      is_whole = bundle.parts.all(
+        part => items.count(item => covers(part.skus, item.sku)) == sets * part.quantity
+      )
+      return if is_whole { max(spent - sets * bundle.price_cents, 0) } else { none }
+    }
+  }
+
+  if spent < min_cents { return none }
+  match off {
+    :cents(cents) => cents
+    :percent(percent) => items.sum(item => (2 * item.cents * percent + 100) / 200)
+  }
+}
+
+// No set of promotions can take off more than its items cost, and the tightest such limit is the
+// discount. That's the max-flow min-cut theorem.
+fn discount(promotions: [Promotion], items: [Item]) -> Int? {
+  var worths = List<Int>()
+  for index, promotion in promotions {
+    worths.push(try worth(promotion, items.filter(item => has_bit(item.toward, index))))
+  }
+
+  var least = worths.sum()
+  for capped in u64(0)..(u64(1) << promotions.size) {
+    var limit = items.sum(item => if (item.toward & capped) != 0 { item.cents } else { 0 })
+    for index, cents in worths {
+      if not has_bit(capped, index) { limit += cents }
+    }
+
+    least = min(least, limit)
+  }
+
+  least
+}
+
+// Tries every set of promotions on every item.
+pub fn best_discount(cart: Cart, promotions: [Promotion]) -> Int {
+  var items = List<Item>()
+  for line in cart.lines {
+    for _ in 0..line.quantity {
+      items.push(Item { sku: line.sku, cents: line.unit_cents, toward: 0 })
+    }
+  }
+
+  best_from(cart, promotions, edit items, 0)
+}
+
+fn best_from(cart: Cart, promotions: [Promotion], edit items: [Item], next: Size) -> Int {
+  if next == items.size { return discount(promotions, items) else 0 }
+  var best = 0
+  for toward in u64(0)..(u64(1) << promotions.size) {
+    if not may_count(cart, promotions, items[next].sku, toward) { continue }
+    items[next].toward = toward
+    best = max(best, best_from(cart, promotions, edit items, next + 1))
+  }
+
+  best
+}
+
+// Checks rules 1 to 4 of NOTES.md from the receipt alone, for up to 64 promotions.
+pub fn audit(cart: Cart, promotions: [Promotion], receipt: Receipt) {
+  var items = List<Item>(), given = Map<Text, Int>()
+  expect receipt.lines.size == cart.lines.size
+  for index, line in cart.lines {
+    printed = receipt.lines[index]
+    expect printed.sku == line.sku and printed.quantity == line.quantity
+    expect printed.total_cents == line.quantity * line.unit_cents - printed.discount_cents
+    expect printed.items.sum(group => group.quantity) <= line.quantity
+    expect printed.items.sum(group => group.promotions.sum(each => each.discount_cents))
+      == printed.discount_cents
+    for group in printed.items {
+      var toward: u64 = 0
+      for saving in group.promotions {
+        expect saving.discount_cents >= 0
+        toward |= u64(1)
+          << (promotions.find_where(each => each.id == saving.id) else panic("it's not listed"))
+        given.get_or_insert(saving.id, 0) += saving.discount_cents
+      }
+
+      expect may_count(cart, promotions, line.sku, toward)
+      expect group.promotions.sum(each => each.discount_cents) <= group.quantity * line.unit_cents
+      for _ in 0..group.quantity {
+        items.push(Item { sku: line.sku, cents: line.unit_cents, toward })
+      }
+    }
+  }
+
+  expect receipt.lines.sum(line => line.discount_cents) == receipt.discount_cents
+  expect Map.of(receipt.promotions, each => (Text(each.id), each.discount_cents)) == given
+  for index, promotion in promotions {
+    earned = worth(promotion, items.filter(item => has_bit(item.toward, index)))
+    expect earned is some(cents) and (given.get(promotion.id) else 0) <= cents
+  }
+}

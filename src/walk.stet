@@ -1,0 +1,169 @@
+// Lays a contest out as a sequence of choices, for the exhaustive search.
+//
+// Just before a contender's first row comes a choice of how many times to use it. Then each item of
+// a row has a choice of slots. Every choice has a gain, and the gains of a whole combination add up
+// to its promotions' worths.
+import ./contest { Contest, Part, Row, Slots, only }
+import ./promotions { Reward, percent_of }
+
+pub type Choice = uses(contender: Size) | item(row: Size, is_first: Bool)
+
+pub data Step {
+  choice: Choice,
+  goals_begun: Size,  // how many goals belong to the contenders that were decided before this step
+  // the most that the steps from here on can gain, apart from those goals' cents off
+  ceiling: Int = 0,
+}
+
+// What one part of a contender has to collect, in items for a bundle and in cents for an offer.
+pub data Goal {
+  is_bundle: Bool,
+  target: Int,          // for each use
+  spare: Int = 0,       // how far short of the target an offer can end, and still apply
+  cents_off: Int = 0,   // earned a cent at a time, as an offer collects
+  head_start: Int = 0,  // what an offer collects from items that no rival could take
+  supply: Int = 0,      // what it could collect from all the other items
+  last_step: Size = 0,
+}
+
+// What it does to count one item toward a slot.
+pub data Effect { goal: Size, progress: Int, gain: Int }
+
+// A contender's goals are consecutive. `charge` is the part of a bundle's price that its items'
+// gains leave out.
+pub data Use { first_goal: Size, charge: Int }
+
+pub data Walk {
+  steps: List<Step> = [],
+  goals: List<Goal> = [],
+  uses: List<Use>,              // by contender
+  effects: List<List<Effect>>,  // by row and slot
+}
+
+pub fn Walk.new(contest: Contest) -> Walk {
+  var walk = Walk {
+    uses: contest.contenders.map(_ => Use { first_goal: 0, charge: 0 }),
+    effects: contest.rows.map(row => row.slots.map(_ => Effect { goal: 0, progress: 0, gain: 0 })),
+  }
+
+  var is_decided = List.filled(contest.contenders.size, false)
+  for row in row_order(contest) {
+    for slot in contest.rows[row].slots {
+      if not replace(edit is_decided[slot.contender], true) {
+        walk.add_contender(contest, slot.contender)
+      }
+    }
+
+    for item in 0..contest.rows[row].quantity {
+      walk.steps.push(Step { choice: :item(row, item == 0), goals_begun: walk.goals.size })
+    }
+
+    for effect in walk.effects[row] { walk.goals[effect.goal].last_step = walk.steps.size - 1 }
+  }
+
+  walk.add_ceilings(contest)
+  walk
+}
+
+// The search merges paths whose unfinished goals agree, so it does best when few are unfinished at
+// once. That's why the rows of the narrowest contenders come first, and together.
+fn row_order(contest: Contest) -> List<Size> {
+  var rows = Set<Size>()
+  for contender in contest.contenders.sorted_by(each => each.parts.sum(part => part.entries.size)) {
+    for part in contender.parts {
+      for entry in part.entries { rows.add(entry.row) }
+    }
+  }
+
+  rows.keys()
+}
+
+fn Walk.add_contender(edit self, contest: Contest, index: Size) {
+  contender = contest.contenders[index]
+  @steps.push(Step { choice: :uses(index), goals_begun: @goals.size })
+  @uses[index].first_goal = @goals.size
+  match contender.terms {
+    :bundle(price_cents) =>
+      @uses[index].charge = @add_bundle(contest.rows, contender.parts, price_cents)
+    :offer(min_cents, off) => @add_offer(contest.rows, contender.parts[0], min_cents, off)
+  }
+}
+
+// Any way of sharing a bundle's price among its items gives the same total. The ceilings are lowest
+// if only the scarcest part gains, so the others are charged their top price. Returns what's left
+// of the price after rounding.
+fn Walk.add_bundle(edit self, rows: [Row], parts: [Part], price_cents: Int) -> Int {
+  supplies = parts.map(part => part.entries.sum(entry => rows[entry.row].quantity))
+  scarcest = List
+      .filled_by(parts.size, index => supplies[index] / parts[index].quantity)
+      .find_min_by(sets => sets)
+    else panic("a bundle has parts")
+
+  var charges: List<Int> = parts.map(part => Int(rows[part.entries[0].row].unit_cents))
+  var rest = price_cents
+  for index, part in parts {
+    if index != scarcest { rest -= part.quantity * charges[index] }
+  }
+
+  charges[scarcest] = rest.floor_div(parts[scarcest].quantity)
+  for index, part in parts {
+    for entry in part.entries {
+      gain = rows[entry.row].unit_cents - charges[index]
+      @effects[entry.row][entry.slot] = Effect { goal: @goals.size, progress: 1, gain }
+    }
+
+    @goals.push(Goal { is_bundle: true, target: part.quantity, supply: supplies[index] })
+  }
+
+  rest.floor_mod(parts[scarcest].quantity)
+}
+
+fn Walk.add_offer(edit self, rows: [Row], part: Part, min_cents: Int, off: Reward) {
+  cents_off = if off is :cents(cents) { cents } else { 0 }
+  target = max(min_cents, cents_off)
+  var goal = Goal { is_bundle: false, target, spare: target - min_cents, cents_off }
+  for entry in part.entries {
+    row = rows[entry.row]
+    progress = if row.slots[entry.slot].rivals == 0 { 0 } else { row.unit_cents }
+    goal.supply += row.quantity * progress
+    goal.head_start += row.quantity * (row.unit_cents - progress)
+    gain = if off is :percent(percent) { percent_of(percent, row.unit_cents) } else { 0 }
+    @effects[entry.row][entry.slot] = Effect { goal: @goals.size, progress, gain }
+  }
+
+  @goals.push(goal)
+}
+
+fn Walk.add_ceilings(edit self, contest: Contest) {
+  item_ceilings =
+    List.filled_by(contest.rows.size, row => item_ceiling(contest.rows[row], @effects[row]))
+  var ceiling = 0
+  for index in reverse 0..@steps.size {
+    ceiling += match @steps[index].choice {
+      :item(row, _) => item_ceilings[row]
+      :uses(contender) => {
+        goal = @goals[@uses[contender].first_goal]
+        min(goal.cents_off, goal.head_start + goal.supply)
+      }
+    }
+
+    @steps[index].ceiling = ceiling
+  }
+}
+
+// Sorts the slots into groups of mutual rivals. An item can gain from at most one slot in each.
+fn item_ceiling(row: Row, effects: [Effect]) -> Int {
+  var groups = List<Slots>(), ceiling = 0
+  for slot in List
+      .filled_by(effects.size, slot => Size(slot))
+      .sorted_by(slot => -effects[slot].gain) {
+    if groups.find_where(group => (group & ~row.slots[slot].rivals) == 0) is some(index) {
+      groups[index] |= only(slot)
+    } else {
+      groups.push(only(slot))
+      ceiling += max(effects[slot].gain, 0)
+    }
+  }
+
+  ceiling
+}
