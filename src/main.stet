@@ -3,11 +3,14 @@
 // Prices shopping carts under competing promotions. README.md describes the protocol.
 
 import cli
+import cores
 import net
 import tasks
 import server/listener
+import ./desk { Board, Desk }
 import ./live_list { Promotions }
 import ./talk
+import ./worker
 
 data Options is cli.Cli {
   listen: net.Address,   // where clients connect
@@ -17,18 +20,25 @@ data Options is cli.Cli {
 // The exit code is 2 for a bad option or promotion list, and 1 for any other failure.
 fn main() {
   options = cli.read<Options>("pricer")
-  address = options.listen
   file = options.promotions.path()
-  with Promotions = live_list.open(file) {
-    has_listened = listener.serve(
-      address.host,
-      address.port,
-      talk.options,
-      port => Console.line("listening on {address.line_with_port(port)}"),
-      connection => talk.handle_connection(edit connection),
-      talk.send_goodbye,
-      background: () => live_list.follow(file),
-    )
-    if not has_listened { tasks.quit(1) }
+  with Promotions = live_list.open(file), Desk = Board.new() {
+    // The first core keeps the deadlines, and the others search.
+    cores.each(max(cores.count(), 2), core => {
+      if core == 0 { serve(options.listen, file) } else { worker.run(core) }
+    })
   }
+}
+
+fn serve(address: net.Address, file: Path) {
+  has_listened = listener.serve(
+    address.host,
+    address.port,
+    talk.options,
+    port => Console.line("listening on {address.line_with_port(port)}"),
+    connection => talk.handle_connection(edit connection),
+    talk.send_goodbye,
+    background: () => live_list.follow(file),
+  )
+  if not has_listened { tasks.quit(1) }
+  Desk.close()
 }

@@ -1,62 +1,166 @@
 // These tests run the real main on a simulated network and clock.
 import json
+import tasks
 import server/scenarios {
-  checkpoint, reload_config, run_command, send_sigterm, wait, write_bytes, write_file,
+  checkpoint, close, reload_config, run_command, send_sigterm, wait, write_bytes, write_bytes_until,
+  write_file,
+}
+import ./cart { Cart }
+import ./model
+import ./promotions { ListFile, Promotion }
+import ./protocol { Call }
+import ./receipt { Receipt }
+import ./samples { cart_of, coupon, hard_case, threshold }
+import ./worker { Pace }
+
+data SlowPace {}
+
+SlowPace is Pace {
+  fn after_slice(self) -> Pace.after_slice {
+    _ = tasks.sleep(10ms)
+    :go_on
+  }
 }
 
-with scenarios
+with scenarios, Pace = SlowPace {}
 
 const arguments = ["--listen", "127.0.0.1:8090", "--promotions", "list.json"]
-const half_off_tea = tea_list("half", 50)
 
-fn tea_list(version: Str, percent: Int) -> Text {
-  sale =
-    "\{\"id\":\"sale\",\"kind\":\"threshold\",\"min_cents\":600,\"off\":\{\"percent\":{percent}}}"
-  "\{\"version\":\"{version}\",\"promotions\":[{sale}]}"
+// A sale on $6 or more of tea, and the promotions that make `hard_call` hard.
+fn promotions_with(sale: Int) -> List<Promotion> {
+  [threshold("sale", 600, :percent(sale), "tea")] + hard_case().1
+}
+
+fn list_file(version: Str, promotions: [Promotion]) -> Text {
+  json.encode(ListFile { version, promotions: copy promotions })
 }
 
 fn with_server(scenario: fn()) {
-  scenarios.run(main, settings: arguments, files: [("list.json", half_off_tea)], scenario)
+  list = list_file("half", promotions_with(sale: 50))
+  scenarios.run(main, settings: arguments, files: [("list.json", list)], scenario)
 }
 
-// Sends text on the named connection, which stays open, and returns what arrives within a second.
-fn send(connection: Str, text: Str) -> Text {
-  write_bytes(connection, text, 1s).bytes().utf8_lossy()
+fn call(id: Str, deadline_ms: Int, cart: Cart) -> Text {
+  json.encode(Call { id, deadline_ms, cart }) + "\n"
 }
 
-// A call for some tea at $3.
-fn tea_call(id: Str, quantity: Int) -> Text {
-  line = "\{\"sku\":\"tea\",\"quantity\":{quantity},\"unit_cents\":300}"
-  "\{\"id\":\"{id}\",\"deadline_ms\":500,\"cart\":\{\"lines\":[{line}]}}\n"
+fn tea_call(id: Str, quantity: Int) -> Text { call(id, 500, cart_of([("tea", quantity, 300)])) }
+
+fn hard_call(id: Str, deadline_ms: Int) -> Text { call(id, deadline_ms, hard_case().0) }
+
+data Reply is json.Json {
+  id: Text = "",
+  error: Text = "",
+  finished: Bool = false,
+  receipt: Receipt?,
 }
 
-fn total_of(reply: Str) -> Int { json.parse(reply).at("receipt").at("total_cents").int() }
+fn Reply.total(self) -> Int? { @receipt?.total_cents }
 
-fn list_of(reply: Str) -> Text { json.parse(reply).at("receipt").at("list").text() }
+fn Reply.list(self) -> Text { @receipt?.list else "" }
+
+// Sends text on the named connection, which stays open, and returns the next `count` replies.
+fn send(connection: Str, text: Str, count: Size = 1) -> List<Reply> {
+  received = write_bytes_until(
+    connection,
+    text,
+    2s,
+    reply => reply.bytes().count(byte => byte == '\n') >= count,
+  )
+  replies = received.bytes().utf8_lossy().lines().map(line => json.decode<Reply>(line))
+  expect replies.size == count
+  replies
+}
+
+fn ask(text: Str) -> Reply { send("till", text)[0] }
 
 test "a cart gets the promotions that it has earned" {
   with_server(() => {
-    expect total_of(send("till", tea_call("a", 1))) == 300
-    expect total_of(send("till", tea_call("b", 4))) == 600
+    expect ask(tea_call("a", 1)).total() == 300
+    reply = ask(tea_call("b", 4))
+    expect reply.id == "b" and reply.finished and reply.total() == 600
   })
 }
 
-test "a new list takes effect, and a bad one leaves the last in place" {
+test "a hard cart gets its best receipt so far, just before its deadline" {
   with_server(() => {
-    expect list_of(send("till", tea_call("a", 1))) == "half"
-    write_file("list.json", tea_list("tenth", 10))
+    start = checkpoint().at
+    expect write_bytes("till", hard_call("hard", 1000), 900ms).bytes().is_empty()
+    time_left = 1s - Duration.from_ms(checkpoint().at - start)
+    reply = json.decode<Reply>(write_bytes("till", "", time_left).bytes())
+
+    receipt = reply.receipt else panic("it has no receipt")
+    expect not reply.finished and receipt.discount_cents > 0
+    model.audit(hard_case().0, promotions_with(sale: 50), receipt)
+  })
+}
+
+test "an easy cart overtakes hard ones" {
+  with_server(() => {
+    calls = hard_call("slow", 800) + hard_call("sooner", 400) + tea_call("easy", 2)
+    replies = send("till", calls, 3)
+    expect replies.map(reply => reply.id) == ["easy", "sooner", "slow"]
+    expect replies.map(reply => reply.finished) == [true, false, false]
+  })
+}
+
+test "a call that there's no time to search is priced in full" {
+  with_server(() => {
+    reply = ask(call("rushed", 1, cart_of([("tea", 4, 300)])))
+    expect not reply.finished and reply.total() == 1200
+  })
+}
+
+test "a new list is for new calls, while older ones finish under theirs" {
+  with_server(() => {
+    expect ask(hard_call("old", 1500) + tea_call("before", 4)).total() == 600
+    reload_config([("list.json", list_file("tenth", [threshold("sale", 600, :percent(10))]))])
+    replies = send("till", tea_call("after", 4), 2)
+    expect replies.map(reply => (reply.id, reply.list())) == [("after", "tenth"), ("old", "half")]
+    expect replies[0].total() == 1080
+    model.audit(
+      hard_case().0,
+      promotions_with(sale: 50),
+      replies[1].receipt else panic("no receipt"),
+    )
+  })
+}
+
+test "calls that race with each other and a new list are each priced under one list" {
+  with_server(() => {
+    replies = simulate(only: [], () => tasks.map_index(4, client => {
+      if client == 3 {
+        reload_config([("list.json", list_file("tenth", promotions_with(sale: 10)))])
+        return List<Reply>()
+      }
+
+      send("till-{client}", tea_call("a{client}", 4) + tea_call("b{client}", 4), 2)
+    }))
+
+    for client, own in replies[..3] {
+      expect own.map(reply => reply.id).sorted() == ["a{client}", "b{client}"]
+      for reply in own {
+        expect reply.total() == if reply.list() == "half" { 600 } else { 1080 }
+      }
+    }
+  })
+}
+
+test "a changed file is noticed without a signal, and a bad one leaves the last list in place" {
+  with_server(() => {
+    write_file("list.json", list_file("empty", []))
     wait(3s)
-    expect list_of(send("till", tea_call("b", 1))) == "tenth"
+    expect ask(tea_call("a", 1)).list() == "empty"
 
     since = checkpoint()
-    reload_config([("list.json", tea_list("too-much", 101))])
-    expect list_of(send("till", tea_call("c", 1))) == "tenth"
-    expect since.was_logged("must be 1 to 100")
+    reload_config([("list.json", list_file("bad", [coupon("a", :cents(1), excludes: "b")]))])
+    expect ask(tea_call("b", 1)).list() == "empty"
+    expect since.was_logged("a excludes b")
   })
 }
 
 test "the server doesn't start with a bad list" {
-  list = `{"version":"v","promotions":[{"id":"a","excludes":["b"],"kind":"threshold","min_cents":0,"off":{"cents":1}}]}`
+  list = list_file("bad", [coupon("a", :cents(1), excludes: "b")])
   scenarios.run(main, autostart: false, files: [("list.json", list)], () => {
     ended = run_command(arguments.join(" "))
     expect ended.exit_code == 2
@@ -66,15 +170,63 @@ test "the server doesn't start with a bad list" {
 
 test "a bad call is refused, and the connection carries on" {
   with_server(() => {
-    refusal = json.parse(send("till", tea_call("a", 0)))
-    expect refusal.at("id").text() == "a" and refusal.at("error").text() == "bad_call"
-    expect total_of(send("till", tea_call("b", 1))) == 300
+    bad = tea_call("bad", 1).replace("300", "-300")
+    replies = send("till", bad + "nonsense\n" + tea_call("good", 1), 3)
+    expect replies.map(reply => (reply.id, reply.error))
+      == [("bad", "bad_call"), ("", "bad_call"), ("good", "")]
+  })
+}
+
+test "a line that's too long is refused once, and the longest is read" {
+  with_server(() => {
+    longest = tea_call("fits", 1).pad_start((1 << 20) + 1)
+    expect ask(longest).total() == 300
+    expect ask(" " + longest).error == "too_long"
+    expect ask(" ".repeat(3 << 19)).error == "too_long"
+    expect ask("the end of it\n" + tea_call("next", 1)).id == "next"
+  })
+}
+
+test "half a line doesn't hold back a reply" {
+  with_server(() => {
+    next = tea_call("next", 1)
+    expect ask(hard_call("hard", 300) + next[..20]).id == "hard"
+    expect ask(next[20..]).id == "next"
+  })
+}
+
+test "a client that leaves doesn't disturb another" {
+  with_server(() => {
+    expect ask(hard_call("abandoned", 500) + tea_call("a", 1)).id == "a"
+    close("till")
+    wait(1s)
+    expect ask(tea_call("b", 1)).id == "b"
+  })
+}
+
+test "a quiet connection stays open" {
+  with_server(() => {
+    expect ask(tea_call("a", 1)).id == "a"
+    wait(10m)
+    expect ask(tea_call("b", 1)).id == "b"
+  })
+}
+
+test "a shutdown answers the open calls early" {
+  with_server(() => {
+    expect ask(tea_call("a", 1)).id == "a"
+    expect write_bytes("till", hard_call("open", 60_000), 100ms).bytes().is_empty()
+    since = checkpoint()
+    send_sigterm()
+    expect since.exit_codes() == [0]
+    reply = ask("")
+    expect reply.id == "open" and reply.receipt?.discount_cents != 0
   })
 }
 
 test "a shutdown doesn't wait for an idle client" {
   with_server(() => {
-    expect total_of(send("till", tea_call("a", 1))) == 300
+    expect ask(tea_call("a", 1)).total() == 300
     since = checkpoint()
     send_sigterm()
     expect since.exit_codes() == [0]

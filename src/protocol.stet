@@ -13,7 +13,7 @@ pub type ErrorCode = bad_call | too_long | busy
 // A call that won't be priced. It has no id if none could be read.
 pub data Refusal is Json { id: Name? = none, error: ErrorCode, message: Text }
 
-data Priced is Json { id: Name, receipt: Receipt }
+data Priced is Json { id: Name, finished: Bool, receipt: Receipt }
 data OnlyId is Json { id: Name }
 
 // An unknown field is refused, or a misspelled "coupons" would quietly overcharge a shopper.
@@ -24,8 +24,8 @@ pub fn parse_call(line: [u8]) -> Call fails Refusal {
   }
 }
 
-pub fn receipt_reply(id: Name, take receipt: Receipt) -> Text {
-  json.encode(Priced { id, receipt }) + "\n"
+pub fn receipt_reply(id: Name, finished: Bool, take receipt: Receipt) -> Text {
+  json.encode(Priced { id, finished, receipt }) + "\n"
 }
 
 pub fn Refusal.reply(self) -> Text { json.encode(self) + "\n" }

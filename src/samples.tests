@@ -96,3 +96,19 @@ pub fn random_case(seed: Int, items: Size, promotion_count: Size) -> (Cart, List
 
   (cart_of(lines, ["p0", "p2", "p3", "p4"]), promotions)
 }
+
+// Rival thresholds that each want to take as little as they can from a coupon. That's a partition
+// problem, which no search finishes within a deadline.
+pub fn hard_case() -> (Cart, List<Promotion>) {
+  var rng = random.new(1)
+  cart = cart_of(List.filled_by(40, _ => ("gem", 1, 1_000_000 + rng.below(1_000_000))), ["GEMS"])
+  (
+    cart,
+    [
+      coupon("GEMS", :percent(10), "gem"),
+      threshold("low", 9_000_000, :cents(2_000_000), "gem", excludes: "GEMS"),
+      threshold("middle", 12_000_000, :cents(3_000_000), "gem", excludes: "GEMS low"),
+      threshold("high", 15_000_000, :cents(4_000_000), "gem", excludes: "GEMS low middle"),
+    ],
+  )
+}
