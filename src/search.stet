@@ -1,8 +1,9 @@
-// The search for one cart's best combination.
+// The search for one cart's best combination. A climb finds good ones early, and an exhaustive
+// search finds the rest and shows when there's none better.
 import ./cart { Cart }
+import ./climb { Climb }
 import ./contest { Contest, Proposal }
 import ./exhaustive { Exhaustive }
-import ./greedy
 import ./pricing { Pricing }
 import ./promotions { PromotionList }
 import ./receipt { Receipt }
@@ -11,24 +12,27 @@ pub type Search {
   pub readonly list: Frozen<PromotionList>,
   cart: Cart,
   contest: Contest,
+  climb: Climb,
   exhaustive: Exhaustive,
-  pricing_work: Int,  // roughly what it takes to price one proposal
+  proposal_work: Int,  // roughly what it takes to make one proposal
   best: Pricing,
   pub readonly discount: Int = 0,  // the discount of `best`
 }
 
 pub fn Search.new(take list: Frozen<PromotionList>, take cart: Cart) -> Search {
   contest = Contest.new(list.value, cart)
+  (started, guess) = climb.start(contest)
   var search = Search {
+    climb: started,
     exhaustive: Exhaustive.new(contest),
-    pricing_work: 50 * contest.rows.sum(row => 1 + row.slots.size),
+    proposal_work: 10 * contest.rows.sum(row => 1 + row.slots.size),
     contest,
     best: Pricing.full_price(cart),
     list,
     cart,
   }
 
-  search.consider(greedy.propose(search.contest, greedy.first_order(search.contest)))
+  _ = search.consider(guess)
   search
 }
 
@@ -39,16 +43,21 @@ pub fn Search.is_finished(self) -> Bool {
 
 // Searches for about `work` units, each a few nanoseconds, while it remembers about `memory` bytes.
 pub fn Search.advance(edit self, work: Int, memory: Size) {
-  var left = work
+  var left = work / 2
   while not @is_finished()
       and @exhaustive.next(@contest, @discount, edit left, memory) is some(found) {
-    left -= @pricing_work
-    @consider(found)
+    left -= @consider(found)
+  }
+
+  left = work / 2
+  while left > 0 and not @is_finished() and @climb.next(@contest) is some(found) {
+    left -= @proposal_work + @consider(found)
   }
 }
 
-fn Search.consider(edit self, proposal: Proposal) {
-  if proposal.worth <= @discount { return }
+// Keeps a proposal if it's the best yet, and returns the work that it took to find out.
+fn Search.consider(edit self, proposal: Proposal) -> Int {
+  if proposal.worth <= @discount { return 0 }
   priced = pricing.price(@list.value, @cart, @contest.picks(proposal.lots)) catch _ {
     panic("the search proposed an invalid combination")
   }
@@ -57,6 +66,8 @@ fn Search.consider(edit self, proposal: Proposal) {
     @discount = priced.discount()
     @best = priced
   }
+
+  5 * @proposal_work
 }
 
 // The best receipt so far.

@@ -1,6 +1,6 @@
 import ./model
 import ./promotions { Promotion }
-import ./samples { bundle, cart_of, coupon, list_of, random_case, threshold }
+import ./samples { bundle, cart_of, coupon, hard_case, list_of, random_case, threshold }
 
 fn first_guess(cart: Cart, promotions: [Promotion]) -> Int {
   Search.new(Frozen.of(list_of(promotions)), cart).discount
@@ -75,4 +75,17 @@ test "the answer doesn't depend on memory, or on the order of lines and promotio
   (cart, promotions) = random_case(seed, 9, 5)
   turned = Cart { ..cart, lines: cart.lines.reversed() }
   expect searched(cart, promotions) == searched(turned, promotions.reversed(), memory: 0)
+}
+
+test "a cart that's too hard to finish still improves on its first guess" {
+  (cart, promotions) = hard_case()
+  var search = Search.new(
+    Frozen.of(list_of([coupon("ALL", :percent(16), "gem", "GEMS low middle high")] + promotions)),
+    Cart { ..cart, coupons: ["ALL"] },
+  )
+  expect search.receipt().promotions.map(saving => saving.id) == ["ALL"]
+  for _ in 0..5 { search.advance(30_000, 1 << 20) }
+
+  expect not search.is_finished()
+  expect search.receipt().promotions.map(saving => saving.id) == ["ALL", "low", "middle", "high"]
 }

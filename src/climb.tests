@@ -1,0 +1,14 @@
+import ./pricing
+import ./samples { list_of, random_case }
+
+// The search skips a proposal by its worth, so that mustn't be less than its discount.
+test "every proposal is valid, and worth at least what it saves" (seed: u32) {
+  (cart, promotions) = random_case(seed, 20, 6)
+  list = list_of(promotions)
+  contest = Contest.new(list, cart)
+  var climb = start(contest).0
+  for _ in 0..10 {
+    proposal = climb.next(contest) else break
+    expect pricing.price(list, cart, contest.picks(proposal.lots)).discount() <= proposal.worth
+  }
+}
