@@ -66,13 +66,24 @@ pub fn Walk.new(contest: Contest) -> Walk {
 }
 
 // The search merges paths whose unfinished goals agree, so it does best when few are unfinished at
-// once. That's why the rows of the narrowest contenders come first, and together.
+// once. So this finishes a contender that it has begun before it begins another, and takes the one
+// with the fewest rows left. One that covers most of the cart would be unfinished in any order.
 fn row_order(contest: Contest) -> List<Size> {
-  var rows = Set<Size>()
-  for contender in contest.contenders.sorted_by(each => each.parts.sum(part => part.entries.size)) {
-    for part in contender.parts {
-      for entry in part.entries { rows.add(entry.row) }
+  widths = contest.contenders.map(each => each.parts.sum(part => part.entries.size))
+  var rows = Set<Size>(), rows_left = copy widths
+  var unfinished = List.filled_by(widths.size, index => Size(index))
+  while unfinished.min_by(index => {
+    is_urgent = rows_left[index] < widths[index] and 2 * widths[index] <= contest.rows.size
+    (not is_urgent, rows_left[index])
+  }) is some(next) {
+    for part in contest.contenders[next].parts {
+      for entry in part.entries {
+        if not rows.add(entry.row) { continue }
+        for slot in contest.rows[entry.row].slots { rows_left[slot.contender] -= 1 }
+      }
     }
+
+    unfinished.retain(index => rows_left[index] > 0)
   }
 
   rows.keys()
