@@ -1,5 +1,5 @@
 // Spreads promotions' discounts over the items that count toward them.
-import ./priced_line { PricedLine, Share }
+import ./priced_line { PricedLine }
 
 // Where one of a promotion's shares is.
 pub data Place { line: Size, group: Size, share: Size }
@@ -23,10 +23,11 @@ pub fn spread(edit lines: [PricedLine], discounts: Map<Size, Discount>) {
     left_over.push((promotion, left))
   }
 
+  var stuck = Set<Size>()
   for (promotion, cents) in left_over {
     var left: Size = cents
-    while left > 0 and find_room(lines, discounts, promotion) is some(route) {
-      left -= send_along(edit lines, route, left)
+    while left > 0 and find_room(lines, discounts, promotion, edit stuck) is some(chain) {
+      left -= send_along(edit lines, discounts, chain, left)
     }
   }
 }
@@ -51,70 +52,84 @@ fn split(cents: Size, weights: [Size]) -> List<Size> {
   shares
 }
 
-// In a full group, one promotion's share grows as another's shrinks.
-data Swap { grows: Place, shrinks: Place }
+fn places_of(discounts: Map<Size, Discount>, promotion: Size) -> [Place] {
+  (discounts.get(promotion) else panic("every share has a discount")).places
+}
 
-// Each swap displaces a promotion, which moves on to the next, and the last ends in a place with
-// room.
-data Route { swaps: List<Swap>, end: Place }
-
-// Finds the shortest route for more of a promotion's discount. This is the breadth-first search of
-// the Edmonds-Karp algorithm for maximum flow.
-fn find_room(lines: [PricedLine], discounts: Map<Size, Discount>, start: Size) -> Route? {
+// Finds the shortest chain of promotions from `start`, in which each can displace the next and the
+// last has room. This is the breadth-first search of the Edmonds-Karp algorithm for maximum flow.
+// If there's no chain, none of the promotions that it met will ever have one, so they're `stuck`.
+fn find_room(
+  lines: [PricedLine],
+  discounts: Map<Size, Discount>,
+  start: Size,
+  edit stuck: Set<Size>,
+) -> List<Size>? {
   var queue: List<Size> = [start], next: Size = 0
-  var displaced_by = Map<Size, Swap>(), seen_groups = Set<(Size, Size)>()
+  var displaced_by = Map<Size, Size>(), seen_groups = Set<(Size, Size)>()
   while queue.get(next) is some(promotion) {
     next += 1
-    places = (discounts.get(promotion) else panic("every share has a discount")).places
-    if places.first_where(place => lines[place.line].room(place.group) > 0) is some(end) {
-      return Route { swaps: swaps_leading_to(lines, displaced_by, promotion), end }
-    }
-
-    for place in places {
+    if stuck.has(promotion) { continue }
+    for place in places_of(discounts, promotion) {
       if not seen_groups.add((place.line, place.group)) { continue }
-      for index, share in lines[place.line].groups[place.group].shares {
-        if share.cents == 0 or share.promotion == start or displaced_by.has(share.promotion) {
-          continue
+      if lines[place.line].room(place.group) > 0 { return chain_to(promotion, displaced_by) }
+      for share in lines[place.line].groups[place.group].shares {
+        if share.cents > 0 and share.promotion != start and not displaced_by.has(share.promotion) {
+          displaced_by[share.promotion] = promotion
+          queue.push(share.promotion)
         }
-
-        displaced_by[share.promotion] = Swap {
-          grows: place,
-          shrinks: Place { ..place, share: index },
-        }
-
-        queue.push(share.promotion)
       }
     }
   }
 
+  stuck.extend(queue)
   none
 }
 
-fn swaps_leading_to(lines: [PricedLine], displaced_by: Map<Size, Swap>, last: Size) -> List<Swap> {
-  var swaps = List<Swap>(), promotion = last
-  while displaced_by.get(promotion) is some(swap) {
-    swaps.push(swap)
-    promotion = share_at(lines, swap.grows).promotion
-  }
+fn chain_to(last: Size, displaced_by: Map<Size, Size>) -> List<Size> {
+  var chain: List<Size> = [last]
+  while displaced_by.get(chain[chain.size - 1]) is some(earlier) { chain.push(earlier) }
 
-  swaps
+  chain.reversed()
 }
 
-// Returns how much of `cents` the route could take.
-fn send_along(edit lines: [PricedLine], route: Route, cents: Size) -> Size {
-  var amount: Size = cents
-  for swap in route.swaps { amount = min(amount, share_at(lines, swap.shrinks).cents) }
+// Each promotion in the chain takes over the same amount of the next one's shares, and the last
+// makes that up where it has room. Returns the amount, which is as much of `cents` as can go this
+// way.
+fn send_along(
+  edit lines: [PricedLine],
+  discounts: Map<Size, Discount>,
+  chain: [Size],
+  cents: Size,
+) -> Size {
+  ends = places_of(discounts, chain[chain.size - 1])
+  var amount: Size = min(cents, ends.sum(place => lines[place.line].room(place.group)))
+  for link in 1..chain.size {
+    places = places_of(discounts, chain[link - 1])
+    amount = min(amount, places.sum(place => share_of(lines, place, chain[link])?.1 else 0))
+  }
 
-  amount = lines[route.end.line].give(route.end.group, route.end.share, amount)
-  for swap in route.swaps {
-    edit line = lines[swap.grows.line]
-    line.take_back(swap.shrinks.group, swap.shrinks.share, amount)
-    _ = line.give(swap.grows.group, swap.grows.share, amount)
+  var left: Size = amount
+  for place in ends {
+    left -= lines[place.line].give(place.group, place.share, left)
+  }
+
+  for link in 1..chain.size {
+    left = amount
+    for place in places_of(discounts, chain[link - 1]) {
+      (share, held) = share_of(lines, place, chain[link]) else continue
+      moved: Size = min(left, held)
+      lines[place.line].take_back(place.group, share, moved)
+      left -= lines[place.line].give(place.group, place.share, moved)
+    }
   }
 
   amount
 }
 
-fn share_at(lines: [PricedLine], place: Place) -> Share {
-  lines[place.line].groups[place.group].shares[place.share]
+// The position and the cents of another promotion's share in the same group as a place.
+fn share_of(lines: [PricedLine], place: Place, promotion: Size) -> (Size, Size)? {
+  shares = lines[place.line].groups[place.group].shares
+  position = try shares.find_where(share => share.promotion == promotion)
+  (position, shares[position].cents)
 }

@@ -51,3 +51,31 @@ test "discounts make way along a chain" {
   offers: List<(Size, List<Size>)> = [(100, [1, 2]), (100, [0, 1]), (100, [0])]
   expect shares_after([100, 100, 100], offers) == [[0, 100], [0, 100], [100]]
 }
+
+test "all that can fit is placed" (prices: [u8; 5], offers: [(u8, u8); 5]) {
+  // An offer covers the lines whose bits it has, and no line is free.
+  values = prices.map(price => Int(price) + 1)
+  all_lines: List<Size> = [0, 1, 2, 3, 4]
+  covering = offers.map(
+    ((cents, bits)) => (Size(cents), all_lines.filter(line => ((bits >> line) & 1) == 1))
+  )
+
+  // By the max-flow min-cut theorem, the total is the least that some set of full lines allows.
+  limits = List.filled_by(32, full => {
+    in_full_lines = all_lines.sum(line => ((full >> line) & 1) * values[line])
+    in_full_lines
+      + covering.sum(((cents, lines)) => if lines.all(line => ((full >> line) & 1) == 1) {
+        0
+      } else {
+        cents
+      })
+  })
+
+  expect shares_after(values, covering).sum(shares => shares.sum()) == limits.min()
+}
+
+test "deeply nested discounts that fill the cart are placed quickly" {
+  offers =
+    List.filled_by(48, index => (Size(1100), List.filled_by(500 - 10 * index, line => Size(line))))
+  expect shares_after(List.filled(500, 100), offers).sum(shares => shares.sum()) == 50_000
+}
