@@ -1,0 +1,182 @@
+#!/usr/bin/env python3
+"""Runs the built server with the largest inputs and under overload, and audits every receipt.
+
+The simulated tests check deadlines exactly. Here a reply may be SLACK late, since other tests share
+the machine, and each part prints how close it came.
+"""
+import json
+import os
+import random
+import signal
+import socket
+import subprocess
+import threading
+import time
+
+SLACK = 2.0
+PORT = int(os.environ["PORT"])
+rng = random.Random(1)
+
+
+def line(sku, quantity, unit_cents):
+    return {"sku": sku, "quantity": quantity, "unit_cents": unit_cents}
+
+
+def offer(id, off, min_cents=0, **more):
+    kind = {"kind": "coupon", "code": id} if id.isupper() else {"kind": "threshold"}
+    return {"id": id, "off": off, "min_cents": min_cents, **kind, **more}
+
+
+def bundle(id, skus, quantity, price_cents):
+    parts = [{"skus": skus, "quantity": quantity}]
+    return {"id": id, "kind": "bundle", "parts": parts, "price_cents": price_cents}
+
+
+def save_list(version, promotions):
+    with open("list.new", "w") as file:
+        json.dump({"version": version, "promotions": promotions}, file)
+    os.rename("list.new", "list.json")
+
+
+def audit(cart, promotions, receipt):
+    assert sum(each["discount_cents"] for each in receipt["lines"]) == receipt["discount_cents"]
+    assert sum(each["discount_cents"] for each in receipt["promotions"]) == receipt["discount_cents"]
+    assert len(receipt["lines"]) == len(cart["lines"])
+    for sent, priced in zip(cart["lines"], receipt["lines"]):
+        subtotal = sent["quantity"] * sent["unit_cents"]
+        assert 0 <= priced["total_cents"] == subtotal - priced["discount_cents"] <= subtotal
+        assert sum(items["quantity"] for items in priced["items"]) <= sent["quantity"]
+        for items in priced["items"]:
+            ids = {each["id"] for each in items["promotions"]}
+            assert sum(promotions[id]["kind"] == "bundle" for id in ids) <= 1
+            assert all((ids - {id}).isdisjoint(promotions[id].get("excludes", [])) for id in ids)
+
+
+def exchange(title, promotions, calls, meanwhile=lambda: None):
+    """Sends (cart, deadline) calls on one connection and closes its sending side.
+
+    Returns the replies in the calls' order.
+    """
+    text = "".join(
+        json.dumps({"id": str(id), "deadline_ms": deadline_ms, "cart": cart}) + "\n"
+        for id, (cart, deadline_ms) in enumerate(calls)
+    ).encode()
+
+    with socket.create_connection(("127.0.0.1", PORT), timeout=60) as connection:
+
+        def send():
+            connection.sendall(text)
+            connection.shutdown(socket.SHUT_WR)
+            meanwhile()
+
+        sender = threading.Thread(target=send)
+        start = time.monotonic()
+        sender.start()
+        received = [(reply, time.monotonic() - start) for reply in connection.makefile("rb")]
+        sender.join()
+
+    by_id = {promotion["id"]: promotion for promotion in promotions}
+    replies, lateness = [None] * len(calls), []
+    for text, elapsed in received:
+        reply = json.loads(text)
+        id = int(reply["id"])
+        assert replies[id] is None, "a call was answered twice"
+        replies[id] = reply
+        cart, deadline_ms = calls[id]
+        lateness.append(elapsed - deadline_ms / 1000)
+        if "receipt" in reply:
+            audit(cart, by_id, reply["receipt"])
+
+    print(f"{title}: took {received[-1][1]:.3f} s, closest to a deadline {max(lateness):+.3f} s")
+    assert None not in replies, "a call wasn't answered"
+    assert max(lateness) < SLACK
+    return replies
+
+
+def switch_to(version, promotions):
+    save_list(version, promotions)
+    server.send_signal(signal.SIGHUP)
+    for _ in range(300):
+        time.sleep(0.1)
+        if exchange("waiting for the list", [], [({"lines": []}, 1000)])[0]["receipt"]["list"] == version:
+            return
+    raise AssertionError("the list didn't take effect")
+
+
+def discount(reply):
+    return reply["receipt"]["discount_cents"]
+
+
+# Rival tiers make the gems a partition problem, which doesn't finish.
+SHOP = [
+    bundle("three-teas", ["tea"], 3, 600),
+    offer("GEMS", {"percent": 10}, skus=["gem"]),
+    offer("low", {"cents": 2_000_000}, 9_000_000, skus=["gem"], excludes=["GEMS"]),
+    offer("middle", {"cents": 3_000_000}, 12_000_000, skus=["gem"], excludes=["GEMS", "low"]),
+    offer("high", {"cents": 4_000_000}, 15_000_000, skus=["gem"], excludes=["GEMS", "low", "middle"]),
+]
+EASY = {"lines": [line("tea", 4, 300)]}
+HARD = {"lines": [line("gem", 1, rng.randrange(10**6, 2 * 10**6)) for _ in range(40)], "coupons": ["GEMS"]}
+
+
+def many_calls():
+    replies = exchange("4,000 easy calls", SHOP, [(EASY, 30_000)] * 4000)
+    assert all(reply["finished"] and discount(reply) == 300 for reply in replies)
+
+    calls = [(HARD, 3000)] * 3000 + [(EASY, 30_000)] * 500
+    replies = exchange("3,000 hard calls, then easy ones", SHOP, calls)
+    assert not any(reply["finished"] for reply in replies[:3000])
+    assert all(reply["finished"] and discount(reply) == 300 for reply in replies[3000:])
+
+    replies = exchange("10,000 hard calls", SHOP, [(HARD, 3000)] * 10_000)
+    assert all("receipt" in reply for reply in replies[:4096])
+    assert all("receipt" in reply or reply["error"] == "busy" for reply in replies)
+
+
+def largest_inputs():
+    # Every line has 64 promotions, and those that stack are worth more than some items cost.
+    skus = [f"sku-{i}" for i in range(500)]
+    offers = [offer(f"C{i}", {"percent": 3 + i}, skus=rng.sample(skus, 500 - 20 * i)) for i in range(16)]
+    offers += [offer(f"t{i}", {"cents": 10**10}, 10**10) for i in range(24)]
+    for each in offers:
+        each["excludes"] = [other["id"] for other in rng.sample(offers, 2)]
+    promotions = offers + [bundle(f"b{i}", skus, 2 + i, 10**10) for i in range(12)]
+    promotions += [bundle(f"{sku}-{i}", [sku], 2 + i, 10**10) for sku in skus for i in range(12)]
+    promotions += [bundle(f"other-{i}", [f"other-{i}"], 2, 1) for i in range(20_000 - len(promotions))]
+    switch_to("largest", promotions)
+
+    lines = [line(sku, 20, rng.randrange(10**10 + 1)) for sku in skus]
+    cart = {"lines": lines, "coupons": [f"C{i}" for i in range(16)]}
+    one_line = {**cart, "lines": [line("sku-0", 10_000, 10**10)]}
+    # At lower prices, the promotions can't make everything free, so the search has to go on.
+    cheaper = {"lines": [line(sku, 20, rng.randrange(10**9)) for sku in skus]}
+    replies = exchange("the largest carts", promotions, [(cart, 4000), (one_line, 4000), (cheaper, 4000)])
+    assert all(discount(reply) > 0 for reply in replies)
+    exchange("200 of the largest carts", promotions, [(cart, 2000), (cheaper, 2000)] * 100)
+
+
+def shutdown():
+    switch_to("shop", SHOP)
+
+    def stop():
+        time.sleep(1)
+        server.terminate()
+
+    replies = exchange("a shutdown", SHOP, [(HARD, 60_000)] * 20, stop)
+    assert all(discount(reply) > 0 for reply in replies)
+    assert server.wait(10) == 0
+
+
+save_list("shop", SHOP)
+command = [os.environ["PROGRAM"], "--listen", f"127.0.0.1:{PORT}", "--promotions", "list.json"]
+with open("server.log", "w") as log:
+    server = subprocess.Popen(command, stdout=subprocess.PIPE, stderr=log)
+try:
+    assert server.stdout.readline().startswith(b"listening")
+    many_calls()
+    largest_inputs()
+    shutdown()
+    assert "lost its searches" not in open("server.log").read()
+finally:
+    server.kill()
+    print(open("server.log").read())
