@@ -20,7 +20,12 @@ pub fn PricedLine.new(line: Line) -> PricedLine { PricedLine { line } }
 
 pub fn Group.discount(self) -> Int { @shares.sum(share => share.cents) }
 
+pub spec fn PricedLine.all_shares(self) -> Int {
+  @groups.sum(group => group.shares.sum(share => share.cents))
+}
+
 pub fn PricedLine.discount(self) -> Int {
+  claim result == @all_shares()
   claim 0 <= result <= @line.quantity * @line.unit_cents
 
   proof discounts_fit(@groups, @line.unit_cents)

@@ -14,10 +14,18 @@ pub type Invalid = too_many_items | not_covered | rivals | incomplete_bundle | t
 pub type Pricing { pub readonly lines: List<PricedLine> }
 
 pub fn Pricing.full_price(cart: Cart) -> Pricing {
+  claim result.all_shares() == 0
+
   Pricing { lines: cart.lines.map(line => PricedLine.new(line)) }
 }
 
-pub fn Pricing.discount(self) -> Int { @lines.sum(line => line.discount()) }
+pub spec fn Pricing.all_shares(self) -> Int { @lines.sum(line => line.all_shares()) }
+
+pub fn Pricing.discount(self) -> Int {
+  claim result == @all_shares()
+
+  @lines.sum(line => line.discount())
+}
 
 // Items that count toward one promotion.
 data Counted { place: Place, part: Size, quantity: Quantity, unit_cents: Cents }

@@ -37,7 +37,7 @@ pub ReceiptLine is Json
 pub Receipt is Json
 
 pub fn of(list: PromotionList, pricing: Pricing) -> Receipt {
-  claim result.list == list.version
+  claim result.list == list.version and result.discount_cents == pricing.all_shares()
 
   savings = savings_by_promotion(pricing)
   lines = pricing.lines.map(line => receipt_line(list, savings, line))
@@ -71,7 +71,7 @@ fn savings_by_promotion(pricing: Pricing) -> Map<Size, Int> {
 
 fn receipt_line(list: PromotionList, savings: Map<Size, Int>, priced: PricedLine) -> ReceiptLine {
   claim result.subtotal_cents == priced.line.quantity * priced.line.unit_cents
-  claim result.discount_cents == priced.discount()
+  claim result.discount_cents == priced.all_shares()
 
   subtotal_cents = priced.line.subtotal()
   discount_cents = priced.discount()

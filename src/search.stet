@@ -18,8 +18,13 @@ pub type Search {
   best: Pricing,
   pub readonly discount: Int = 0,  // the discount of `best`
 }
+  // A search keeps the list that it began with, and more time never makes its discount smaller.
+  claim every method { identical(@list, old @list) and @discount >= old @discount }
+  claim @discount == @best.all_shares()
 
 pub fn Search.new(take list: Frozen<PromotionList>, take cart: Cart) -> Search {
+  claim identical(result.list, old list)
+
   contest = Contest.new(list.value, cart)
   (started, guess) = climb.start(contest)
   var search = Search {
@@ -71,4 +76,8 @@ fn Search.consider(edit self, proposal: Proposal) -> Int {
 }
 
 // The best receipt so far.
-pub fn Search.receipt(self) -> Receipt { receipt.of(@list.value, @best) }
+pub fn Search.receipt(self) -> Receipt {
+  claim result.list == @list.version and result.discount_cents == @discount
+
+  receipt.of(@list.value, @best)
+}
