@@ -212,6 +212,13 @@ test "a quiet connection stays open" {
   })
 }
 
+test "a client that stalls in the middle of a line is dropped" {
+  with_server(() => {
+    expect not write_bytes("till", tea_call("a", 1)[..20], 59s).is_closed()
+    expect write_bytes("till", "", 5s).is_closed()
+  })
+}
+
 test "a shutdown answers the open calls early" {
   with_server(() => {
     expect ask(tea_call("a", 1)).id == "a"
