@@ -13,3 +13,17 @@
 5. A cart is priced under just one promotion list: the one in effect when its call was read.
 6. Every call gets exactly one reply, by its deadline, however hard the other carts are.
 7. If a receipt says that the search finished, no valid combination saves the shopper more.
+
+## Other rules that a user would notice
+- An unfinished call is answered a little before its deadline, to leave time for sending: by 2 ms and a tenth of the deadline, up to 50 ms. So a deadline of 2 ms or less leaves no time to search.
+- Each searching core holds 256 searches. When another arrives, the one that has been searched longest is answered early, as unfinished.
+- After SIGTERM, open calls get up to one more second, and then their best receipt so far. Calls that weren't read get no reply.
+- A client that closes only its sending side still gets its replies. A last line without a newline is dropped.
+- A connection may be idle for any time, but is closed if it stalls for 60 s in the middle of a line, or reads nothing for 60 s while replies are waiting. Deadlines can't be kept for a client that isn't reading.
+- A connection is also refused calls as `busy` when the server is short of memory.
+- The server doesn't check that ids are distinct.
+- An unknown field in a call or a list is refused. An unknown or repeated coupon code is ignored. Names and codes are case-sensitive.
+- The server keeps no record of which coupons were used. A promotion that saves nothing is left off the receipt.
+- When combinations tie, the first that was found is kept.
+- A list is refused if it repeats an id or a code, excludes an id that it doesn't have, or has a SKU in two parts of one bundle. A promotion that excludes itself is accepted and means nothing, so a group of rivals can share one `excludes`.
+- Without a good list, the server doesn't start, and exits with 2 if the list is wrong.

@@ -1,2 +1,65 @@
 # Shopping cart pricer
-A TCP server that prices carts under competing promotions, as SPEC.md describes.
+A TCP server that prices many carts at once under competing promotions. By each call's deadline it returns the best valid combination that it has found, and says whether it finished searching.
+
+    stet build
+    tmp/main --listen 127.0.0.1:9000 --promotions example/promotions.json
+    python3 example/client.py 9000    # in another terminal
+
+There's no sign-in or encryption, and a caller could guess coupon codes, so listen only where the checkout can reach it.
+
+## Calls
+A call is one line of JSON, and so is its reply. Send as many as you like without waiting. Replies come as they're ready, so match them by `id`. The example sends this, and gets the reply below it, shown here on several lines:
+
+    {"id":"ann","deadline_ms":100,"cart":{"lines":[{"sku":"wrap","quantity":1,"unit_cents":600},{"sku":"tea","quantity":2,"unit_cents":300}],"coupons":["TEA20"]}}
+
+    {"id":"ann","finished":true,"receipt":{
+      "list":"week-1","subtotal_cents":1200,"discount_cents":360,"total_cents":840,
+      "promotions":[{"id":"lunch","discount_cents":200},{"id":"tea-time","discount_cents":60},{"id":"spend-10","discount_cents":100}],
+      "lines":[
+        {"sku":"wrap","quantity":1,"subtotal_cents":600,"discount_cents":183,"total_cents":417,"items":[
+          {"quantity":1,"promotions":[{"id":"lunch","discount_cents":133},{"id":"spend-10","discount_cents":50}]}]},
+        {"sku":"tea","quantity":2,"subtotal_cents":600,"discount_cents":177,"total_cents":423,"items":[
+          {"quantity":1,"promotions":[{"id":"lunch","discount_cents":67},{"id":"spend-10","discount_cents":25}]},
+          {"quantity":1,"promotions":[{"id":"tea-time","discount_cents":60},{"id":"spend-10","discount_cents":25}]}]}]}}
+
+- `deadline_ms` counts from when the server reads the call. If calls arrive faster than it can parse them, as in a burst of thousands of 500-line carts, their time in line comes on top.
+- `finished` is true if no valid combination saves more. If it's false the receipt is still valid, but **if the server had no time to start on the cart, it's at full price.**
+- A line's `items` say which of its items counted toward which promotions.
+- A refused call gets `{"id":…,"error":…,"message":…}`, without the `id` if none could be read. The error is `bad_call`, `too_long` or `busy`, and the connection stays open.
+
+## Promotions
+[example/promotions.json](example/promotions.json) has one of each kind. To change the list, rename a new file over the old one, with a new `version` so that receipts tell them apart. It takes effect in about a second, or at SIGHUP, while older calls finish under the list that they began with. A bad list is logged, and the last good one stays.
+
+| `kind` | Fields | What it's worth |
+|-|-|-|
+| `bundle` | `parts`, `price_cents` | Sells any number of whole sets at that price each. A set has each part's `quantity` of items, from any of that part's `skus`. |
+| `threshold` | `min_cents`, `off`, optional `skus` | `off`, if the items that count toward it cost at least `min_cents`. Without `skus`, any item may count. |
+| `coupon` | `code`, `off`, optional `skus` and `min_cents` | The same, if the cart has its code. |
+
+`off` is `{"cents":100}`, which comes off once, or `{"percent":20}`, which comes off each item, with half a cent rounded up.
+
+- An item may count toward several promotions, unless one of them names another in its `excludes`. Bundles always exclude each other.
+- Every promotion is worked out on shelf prices, and its discount is spread over its items in proportion to their prices.
+- What would take an item below zero moves to the promotion's other items. What fits nowhere is lost.
+
+## Limits
+A cart has up to 500 lines, 10,000 items and 16 coupon codes, at up to 10,000,000,000 cents an item. A call is up to 1 MiB, its deadline is 1 to 60,000 ms, and a connection has up to 4,096 in progress. A list has up to 20,000 promotions, of which up to 48 bundles and thresholds may cover any one SKU. Names are 1 to 64 bytes.
+
+## How it works
+One core reads calls and keeps their deadlines (`talk`), and the others search in short slices (`worker`), leaving each call's best reply so far on the `desk`. A `search` starts from a `greedy` guess, improves it by a `climb`, and runs an `exhaustive` branch-and-bound search beside that. Those only propose combinations. `pricing` decides whether one is valid, and `spreading` places its discounts.
+
+On four cores, with about 80 overlapping promotions, a random cart of 20 lines typically finishes within a millisecond. Several rival thresholds over the same items make a partition problem, so such a cart often runs to its deadline.
+
+## What's proved, checked and tested
+**Proved:**
+- On every receipt, the line discounts add up to the total discount, and the total is the subtotal less that.
+- No line goes below zero or above its shelf price, and no group of items has more taken off than it costs.
+- A discount is split among its items without a cent gained or lost. Moving what doesn't fit is only tested.
+- A search keeps the list that it began with, its receipt names that list, and more time never lowers its discount. That a call is given the list in effect when it's read is only tested.
+
+**Checked on every call,** before a combination can reach a receipt: no item counts toward two promotions that exclude each other, every item is covered by its promotions, bundles are whole, and minimums are met. It's proved that the check of exclusions can't be skipped. Reading the exclusions from the list, and copying the combination onto the receipt, are only tested.
+
+**Only tested:**
+- What each promotion is worth, and that a finished search has the best discount. Thousands of small carts are compared with a plain model that tries everything.
+- Deadlines, one reply for each call, changes of list and shutdown, on a simulated clock and network.
+- The largest inputs and overload, on the built server (test/load.py).
