@@ -5,7 +5,7 @@ import ./climb
 import ./model
 import ./pricing
 import ./promotions { Promotion }
-import ./samples { list_of, random_case }
+import ./samples { bulk_case, list_of, random_case }
 
 // With `forgets`, it takes one step at a time and remembers no ceilings.
 fn best_found(cart: Cart, promotions: [Promotion], forgets: Bool = false) -> Int {
@@ -26,6 +26,41 @@ test "it finds what trying everything finds" {
   for seed in 0..3000 {
     (cart, promotions) = random_case(seed, items: 1 + seed % 5, promotion_count: 2 + seed % 3)
     expect (seed, best_found(cart, promotions)) == (seed, model.best_discount(cart, promotions))
+  }
+}
+
+test "so it does at every scale of price" {
+  set_time_limit(120s)
+
+  // Amounts that are multiples of a large power of two all look alike if their high bits are lost.
+  (top, step) = each((1000, 1), (5_000_000_000, 1), (20, 1 << 8), (20, 1 << 16), (4, 1 << 30))
+  for seed in 0..600 {
+    (cart, promotions) =
+      random_case(seed, items: 4 + seed % 4, promotion_count: 3, tops: [top], step: step)
+    expect (seed, best_found(cart, promotions)) == (seed, model.best_discount(cart, promotions))
+  }
+}
+
+test "so it does with up to 40 of an item, at up to $10 each" {
+  set_time_limit(120s)
+  for seed in 0..300 {
+    (cart, promotions) = if seed % 2 == 0 {
+      bulk_case(seed, [40, 20])
+    } else {
+      bulk_case(seed, [40, 5, 5])
+    }
+
+    expect (seed, best_found(cart, promotions)) == (seed, model.best_discount(cart, promotions))
+  }
+}
+
+// These carts are too large for the model, but a position that's mistaken for another shows here.
+test "remembering changes nothing with up to 40 of every item" {
+  set_time_limit(120s)
+  for seed in 0..300 {
+    (cart, promotions) = bulk_case(seed, [40, 40, 40])
+    expect (seed, best_found(cart, promotions))
+      == (seed, best_found(cart, promotions, forgets: true))
   }
 }
 

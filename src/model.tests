@@ -1,10 +1,12 @@
 // A slow, plain account of README.md's pricing rules. It calls nothing of the real code.
-import ./cart { Cart }
+import ./cart { Cart, Line }
 import ./promotions { Promotion, Skus }
 import ./receipt { Receipt }
 
-// One item, and the promotions that it counts toward, with a bit for each.
-data Item { sku: Text, cents: Int, toward: u64 }
+// Some of a line's items, and the promotions that they count toward, with a bit for each.
+data Batch { line: Line, quantity: Int, toward: u64 }
+
+fn Batch.cents(self) -> Int { @quantity * @line.unit_cents }
 
 fn has_bit(bits: u64, index: Int) -> Bool { ((bits >> index) & 1) == 1 }
 
@@ -37,17 +39,19 @@ fn may_count(cart: Cart, promotions: [Promotion], sku: Str, toward: u64) -> Bool
 }
 
 // Returns none if the items don't earn the promotion.
-fn worth(promotion: Promotion, items: [Item]) -> Int? {
-  if items.is_empty() { return 0 }
-  spent = items.sum(item => item.cents)
+fn worth(promotion: Promotion, batches: [Batch]) -> Int? {
+  if batches.is_empty() { return 0 }
+  spent = batches.sum(batch => batch.cents())
   (min_cents, off) = match promotion.deal.value {
     :coupon(coupon) => (coupon.min_cents, coupon.off)
     :threshold(threshold) => (threshold.min_cents, threshold.off)
     :bundle(bundle) => {
-      sets = items.size / bundle.parts.sum(part => part.quantity)
-      is_whole = bundle.parts.all(
-        part => items.count(item => covers(part.skus, item.sku)) == sets * part.quantity
-      )
+      sets = batches.sum(batch => batch.quantity) / bundle.parts.sum(part => part.quantity)
+      is_whole = bundle.parts.all(part => {
+        batches.sum(batch => if covers(part.skus, batch.line.sku) { batch.quantity } else { 0 })
+          == sets * part.quantity
+      })
+
       return if is_whole { max(spent - sets * bundle.price_cents, 0) } else { none }
     }
   }
@@ -55,21 +59,22 @@ fn worth(promotion: Promotion, items: [Item]) -> Int? {
   if spent < min_cents { return none }
   match off {
     :cents(cents) => cents
-    :percent(percent) => items.sum(item => (2 * item.cents * percent + 100) / 200)
+    :percent(percent) =>
+      batches.sum(batch => batch.quantity * ((2 * batch.line.unit_cents * percent + 100) / 200))
   }
 }
 
 // No set of promotions can take off more than its items cost, and the tightest such limit is the
 // discount. That's the max-flow min-cut theorem.
-fn discount(promotions: [Promotion], items: [Item]) -> Int? {
+fn discount(promotions: [Promotion], batches: [Batch]) -> Int? {
   var worths = List<Int>()
   for index, promotion in promotions {
-    worths.push(try worth(promotion, items.filter(item => has_bit(item.toward, index))))
+    worths.push(try worth(promotion, batches.filter(batch => has_bit(batch.toward, index))))
   }
 
   var least = worths.sum()
   for capped in u64(0)..(u64(1) << promotions.size) {
-    var limit = items.sum(item => if (item.toward & capped) != 0 { item.cents } else { 0 })
+    var limit = batches.sum(batch => if (batch.toward & capped) != 0 { batch.cents() } else { 0 })
     for index, cents in worths {
       if not has_bit(capped, index) { limit += cents }
     }
@@ -80,25 +85,36 @@ fn discount(promotions: [Promotion], items: [Item]) -> Int? {
   least
 }
 
-// Tries every set of promotions on every item.
+// Tries every way of dividing each line's items among the sets of promotions that they may count
+// toward.
 pub fn best_discount(cart: Cart, promotions: [Promotion]) -> Int {
-  var items = List<Item>()
-  for line in cart.lines {
-    for _ in 0..line.quantity {
-      items.push(Item { sku: line.sku, cents: line.unit_cents, toward: 0 })
+  var choices = List<(Size, u64)>(), chosen = List<Batch>()
+  for index, line in cart.lines {
+    for toward in u64(1)..(u64(1) << promotions.size) {
+      if may_count(cart, promotions, line.sku, toward) { choices.push((index, toward)) }
     }
   }
 
-  best_from(cart, promotions, edit items, 0)
+  var left = cart.lines.map(line => Int(line.quantity))
+  best_from(cart, promotions, choices, edit left, edit chosen)
 }
 
-fn best_from(cart: Cart, promotions: [Promotion], edit items: [Item], next: Size) -> Int {
-  if next == items.size { return discount(promotions, items) else 0 }
-  var best = 0
-  for toward in u64(0)..(u64(1) << promotions.size) {
-    if not may_count(cart, promotions, items[next].sku, toward) { continue }
-    items[next].toward = toward
-    best = max(best, best_from(cart, promotions, edit items, next + 1))
+// Each choice is a line and a set of promotions. `left` has how many items each line has left.
+fn best_from(
+  cart: Cart,
+  promotions: [Promotion],
+  choices: [(Size, u64)],
+  edit left: [Int],
+  edit chosen: List<Batch>,
+) -> Int {
+  (line, toward) = choices.first() else return discount(promotions, chosen) else 0
+  var best = best_from(cart, promotions, choices[1..], edit left, edit chosen)
+  for quantity in 1..=left[line] {
+    left[line] -= quantity
+    chosen.push(Batch { line: cart.lines[line], quantity, toward })
+    best = max(best, best_from(cart, promotions, choices[1..], edit left, edit chosen))
+    _ = chosen.pop()
+    left[line] += quantity
   }
 
   best
@@ -106,7 +122,7 @@ fn best_from(cart: Cart, promotions: [Promotion], edit items: [Item], next: Size
 
 // Checks rules 1 to 4 of NOTES.md from the receipt alone, for up to 64 promotions.
 pub fn audit(cart: Cart, promotions: [Promotion], receipt: Receipt) {
-  var items = List<Item>(), given = Map<Text, Int>()
+  var batches = List<Batch>(), given = Map<Text, Int>()
   expect receipt.lines.size == cart.lines.size
   for index, line in cart.lines {
     printed = receipt.lines[index]
@@ -126,16 +142,14 @@ pub fn audit(cart: Cart, promotions: [Promotion], receipt: Receipt) {
 
       expect may_count(cart, promotions, line.sku, toward)
       expect group.promotions.sum(each => each.discount_cents) <= group.quantity * line.unit_cents
-      for _ in 0..group.quantity {
-        items.push(Item { sku: line.sku, cents: line.unit_cents, toward })
-      }
+      batches.push(Batch { line, quantity: group.quantity, toward })
     }
   }
 
   expect receipt.lines.sum(line => line.discount_cents) == receipt.discount_cents
   expect Map.of(receipt.promotions, each => (Text(each.id), each.discount_cents)) == given
   for index, promotion in promotions {
-    earned = worth(promotion, items.filter(item => has_bit(item.toward, index)))
+    earned = worth(promotion, batches.filter(batch => has_bit(batch.toward, index)))
     expect earned is some(cents) and (given.get(promotion.id) else 0) <= cents
   }
 }

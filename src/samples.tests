@@ -55,14 +55,21 @@ pub fn threshold(
   promotion(id, excludes, :threshold(Threshold { min_cents, off, skus: scope(skus) }))
 }
 
-// A cart and promotions over a few SKUs, with prices so low that ties and caps are common.
-pub fn random_case(seed: Int, items: Size, promotion_count: Size) -> (Cart, List<Promotion>) {
+// A cart and promotions over a few SKUs. Each amount is a number of `step`s, below one of the
+// `tops`. By default they're so low that ties and caps are common.
+pub fn random_case(
+  seed: Int,
+  items: Size,
+  promotion_count: Size,
+  tops: [Int] = [4, 12, 100],
+  step: Int = 1,
+) -> (Cart, List<Promotion>) {
   var rng = random.new(seed), lines = List<(Str, Int, Int)>(), left: Int = items
   skus = ["a", "b", "c", "d"]
-  top = [4, 12, 100][rng.below(3)]
+  top = tops[rng.below(tops.size)]
   while left > 0 {
     quantity = 1 + rng.below(min(left, 4))
-    lines.push((skus[rng.below(4)], quantity, rng.below(top)))
+    lines.push((skus[rng.below(4)], quantity, step * rng.below(top)))
     left -= quantity
   }
 
@@ -79,22 +86,48 @@ pub fn random_case(seed: Int, items: Size, promotion_count: Size) -> (Cart, List
     off: Reward = if rng.below(2) == 0 {
       :percent(1 + rng.below(100))
     } else {
-      :cents(rng.below(top))
+      :cents(step * rng.below(top))
     }
 
     promotions.push(match rng.below(5) {
-      0 => bundle(id, [(shuffled[..3].join(" "), 1 + rng.below(3))], rng.below(top), excludes)
+      0 => bundle(
+        id,
+        [(shuffled[..3].join(" "), 1 + rng.below(3))],
+        step * rng.below(top),
+        excludes,
+      )
       1 => {
         first = shuffled[..2].join(" ")
         second = shuffled[2..].join(" ")
-        bundle(id, [(first, 1 + rng.below(2)), (second, 1)], rng.below(top), excludes)
+        bundle(id, [(first, 1 + rng.below(2)), (second, 1)], step * rng.below(top), excludes)
       }
-      2 => coupon(id, off, covered, excludes, rng.below(2) * rng.below(top))
-      else => threshold(id, rng.below(2 * top), off, covered, excludes)
+      2 => coupon(id, off, covered, excludes, rng.below(2) * step * rng.below(top))
+      else => threshold(id, step * rng.below(2 * top), off, covered, excludes)
     })
   }
 
   (cart_of(lines, ["p0", "p2", "p3", "p4"]), promotions)
+}
+
+// Two or three long lines at up to $10 an item, and rivals that all want them. The best combination
+// meets a minimum with as little to spare as it can, so every cent matters.
+pub fn bulk_case(seed: Int, max_quantities: [Int]) -> (Cart, List<Promotion>) {
+  var rng = random.new(seed), lines = List<(Str, Int, Int)>()
+  for index, most in max_quantities {
+    lines.push((["a", "b", "c"][index], 1 + rng.below(most), 1 + rng.below(1000)))
+  }
+
+  rng.shuffle(edit lines)
+  subtotal = lines.sum(((_, quantity, unit_cents)) => quantity * unit_cents)
+  min_cents = rng.below(subtotal)
+  tier = threshold("tier", min_cents, :cents(min_cents / 2 + rng.below(100)))
+  rival = match rng.below(4) {
+    0 => bundle("rival", [("a b c", 2 + rng.below(2))], rng.below(1000), "tier")
+    1 => threshold("rival", max(subtotal - min_cents - rng.below(300), 0), :cents(500), "", "tier")
+    else => coupon("rival", :percent(5 + rng.below(40)), "", "tier")
+  }
+
+  (cart_of(lines, ["rival"]), [tier, rival])
 }
 
 // Rival thresholds that each want to take as little as they can from a coupon. That's a partition

@@ -1,6 +1,6 @@
 import ./model
 import ./promotions { Promotion }
-import ./samples { bundle, cart_of, coupon, hard_case, list_of, random_case, threshold }
+import ./samples { bulk_case, bundle, cart_of, coupon, hard_case, list_of, random_case, threshold }
 
 fn first_guess(cart: Cart, promotions: [Promotion]) -> Int {
   Search.new(Frozen.of(list_of(promotions)), cart).discount
@@ -67,6 +67,17 @@ test "a finished search finds what trying everything finds" {
 test "so does a search of a cart with more items, or more promotions" (seed: u32, is_long: Bool) {
   set_time_limit(120s)
   (cart, promotions) = if is_long { random_case(seed, 7, 2) } else { random_case(seed, 3, 5) }
+  expect searched(cart, promotions) == model.best_discount(cart, promotions)
+}
+
+test "so does a search at any price, or of long lines" (seed: u32, is_bulk: Bool) {
+  set_time_limit(120s)
+  (cart, promotions) = if is_bulk {
+    bulk_case(seed, [40, 20])
+  } else {
+    random_case(seed, 6, 3, tops: [1000, 100_000, 5_000_000_000])
+  }
+
   expect searched(cart, promotions) == model.best_discount(cart, promotions)
 }
 
