@@ -5,7 +5,7 @@ import ./climb
 import ./model
 import ./pricing
 import ./promotions { Promotion }
-import ./samples { bulk_case, list_of, random_case }
+import ./samples { bulk_case, list_of, meal_case, random_case }
 
 // With `forgets`, it takes one step at a time and remembers no ceilings.
 fn best_found(cart: Cart, promotions: [Promotion], forgets: Bool = false) -> Int {
@@ -50,6 +50,14 @@ test "so it does with up to 40 of an item, at up to $10 each" {
       bulk_case(seed, [40, 5, 5])
     }
 
+    expect (seed, best_found(cart, promotions)) == (seed, model.best_discount(cart, promotions))
+  }
+}
+
+test "so it does with bundles of three and four parts" {
+  set_time_limit(120s)
+  for seed in 0..300 {
+    (cart, promotions) = meal_case(seed)
     expect (seed, best_found(cart, promotions)) == (seed, model.best_discount(cart, promotions))
   }
 }

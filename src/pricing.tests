@@ -39,6 +39,31 @@ test "an invalid combination is refused" {
   expect discounts([(0, 1, [1, 1])]) fails :not_covered
 }
 
+test "a meal deal is accepted only in whole sets, whichever part is short or over" {
+  list = list_of([bundle("meal", [("main", 1), ("side", 2), ("drink", 1), ("sweet", 1)], 700)])
+  cart = cart_of([("main", 9, 500), ("side", 9, 150), ("drink", 9, 120), ("sweet", 9, 80)])
+  counts = [each(0..3), each(0..5), each(0..3), each(0..3)]
+  var picks = List<Pick>()
+  for line, quantity in counts {
+    if quantity > 0 { picks.push(Pick { line, quantity, promotions: [0] }) }
+  }
+
+  sets = counts[0]
+  if counts == [sets, 2 * sets, sets, sets] {
+    expect price(list, cart, picks).discount() == 300 * sets
+  } else {
+    expect price(list, cart, picks) fails :incomplete_bundle
+  }
+}
+
+test "a minimum is met to the cent, by a coupon as by a threshold" {
+  list = list_of([coupon("C", :cents(70), min_cents: 1000), threshold("t", 1000, :percent(7))])
+  cart = cart_of([("enough", 1, 1000), ("short", 1, 999)], ["C"])
+  promotions: List<Size> = [each(0..2)]
+  expect price(list, cart, [Pick { line: 0, quantity: 1, promotions }]).discount() == 70
+  expect price(list, cart, [Pick { line: 1, quantity: 1, promotions }]) fails :too_little_spent
+}
+
 test "a coupon that saves nothing isn't on the receipt" {
   list = list_of([coupon("FREE", :percent(100)), coupon("SPARE", :cents(50))])
   cart = cart_of([("tea", 1, 200)], ["FREE", "SPARE"])

@@ -130,6 +130,22 @@ pub fn bulk_case(seed: Int, max_quantities: [Int]) -> (Cart, List<Promotion>) {
   (cart_of(lines, ["rival"]), [tier, rival])
 }
 
+// A meal deal of three or four parts, and rivals that want some of the same items.
+pub fn meal_case(seed: Int) -> (Cart, List<Promotion>) {
+  var rng = random.new(seed), skus: List<Str> = ["main", "side", "drink", "sweet"]
+  cart = cart_of(skus.map(sku => (sku, 1 + rng.below(4), rng.below(800))), ["off"])
+  rng.shuffle(edit skus)
+  parts = skus[..3 + rng.below(2)].map(sku => (sku, 1 + rng.below(2)))
+  rng.shuffle(edit skus)
+  promotions: List<Promotion> = [
+    bundle("meal", parts, rng.below(1500)),
+    bundle("pair", [(skus[..2].join(" "), 2)], rng.below(800)),
+    coupon("off", :percent(1 + rng.below(60)), skus[1..3].join(" "), excludes: "meal pair"),
+  ]
+
+  (cart, promotions)
+}
+
 // Rival thresholds that each want to take as little as they can from a coupon. That's a partition
 // problem, which no search finishes within a deadline.
 pub fn hard_case() -> (Cart, List<Promotion>) {

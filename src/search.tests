@@ -1,6 +1,8 @@
 import ./model
 import ./promotions { Promotion }
-import ./samples { bulk_case, bundle, cart_of, coupon, hard_case, list_of, random_case, threshold }
+import ./samples {
+  bulk_case, bundle, cart_of, coupon, hard_case, list_of, meal_case, random_case, threshold,
+}
 
 fn first_guess(cart: Cart, promotions: [Promotion]) -> Int {
   Search.new(Frozen.of(list_of(promotions)), cart).discount
@@ -78,6 +80,11 @@ test "so does a search at any price, or of long lines" (seed: u32, is_bulk: Bool
     random_case(seed, 6, 3, tops: [1000, 100_000, 5_000_000_000])
   }
 
+  expect searched(cart, promotions) == model.best_discount(cart, promotions)
+}
+
+test "so does a search for a meal deal" (seed: u32) {
+  (cart, promotions) = meal_case(seed)
   expect searched(cart, promotions) == model.best_discount(cart, promotions)
 }
 
