@@ -1,5 +1,7 @@
 // These tests run the real main on a simulated network and clock.
 import json
+import net
+import sim
 import tasks
 import server/scenarios {
   checkpoint, close, reload_config, run_command, send_sigterm, wait, write_bytes, write_bytes_until,
@@ -59,6 +61,12 @@ fn Reply.total(self) -> Int? { @receipt?.total_cents }
 
 fn Reply.list(self) -> Text { @receipt?.list else "" }
 
+fn Reply.discount(self) -> Int { (@receipt else panic("it has no receipt")).discount_cents }
+
+fn replies_in(bytes: [u8]) -> List<Reply> {
+  bytes.utf8_lossy().lines().map(line => json.decode<Reply>(line))
+}
+
 // Sends text on the named connection, which stays open, and returns the next `count` replies.
 fn send(connection: Str, text: Str, count: Size = 1) -> List<Reply> {
   received = write_bytes_until(
@@ -67,7 +75,7 @@ fn send(connection: Str, text: Str, count: Size = 1) -> List<Reply> {
     2s,
     reply => reply.bytes().count(byte => byte == '\n') >= count,
   )
-  replies = received.bytes().utf8_lossy().lines().map(line => json.decode<Reply>(line))
+  replies = replies_in(received.bytes())
   expect replies.size == count
   replies
 }
@@ -92,6 +100,49 @@ test "a hard cart gets its best receipt so far, just before its deadline" {
     receipt = reply.receipt else panic("it has no receipt")
     expect not reply.finished and receipt.discount_cents > 0
     model.audit(hard_case().0, promotions_with(sale: 50), receipt)
+  })
+}
+
+// Returns a call's reply, and how long that took. The scene's own connections only look for a reply
+// now and then, so this opens one itself. A first call makes sure that it has been accepted.
+fn timed(text: Str) -> (Reply, Duration) {
+  socket = net.connect("127.0.0.1", 8090)
+  _ = ask_on(socket, tea_call("first", 1))
+  start = Clock.monotonic()
+  reply = ask_on(socket, text)
+  (reply, Clock.monotonic() - start)
+}
+
+fn ask_on(socket: net.Conn, text: Str) -> Reply {
+  socket.add(text)
+  var received = List<u8>()
+  while not received.has('\n') {
+    received.append(socket.next() else panic("it wasn't answered"))
+  }
+
+  json.decode<Reply>(received)
+}
+
+test "every deadline is kept, and most of it is spent searching" {
+  // Each is a deadline, and how long before it NOTES.md has the reply go out.
+  (deadline_ms, margin_ms) =
+    each((10, 3), (20, 4), (50, 7), (100, 12), (200, 22), (290, 31), (600, 50), (3000, 50))
+  sim.set_max_delay(0ms)
+  with_server(() => {
+    (reply, took) = timed(hard_call("hard", deadline_ms))
+    expect took.ms() < deadline_ms
+    expect 0 <= took.ms() - (deadline_ms - margin_ms) <= 2  // Timers are rounded up.
+    expect not reply.finished and reply.discount() > 0
+  })
+}
+
+test "a short deadline is kept behind longer ones, while the workers are busy" {
+  deadline_ms = each(20, 100, 200)
+  with_server(() => {
+    backlog = List.filled_by(100, index => hard_call("slow-{index}", 5000)).join("")
+    expect write_bytes("till", backlog, 100ms).bytes().is_empty()
+    (reply, took) = timed(hard_call("rushed", deadline_ms))
+    expect took.ms() < deadline_ms and reply.discount() > 0
   })
 }
 

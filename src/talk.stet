@@ -120,7 +120,14 @@ fn Session.submit(edit self, take call: Call, received: MonotonicTime) fails Ref
 }
 
 // Leaves some of the deadline for a late timer, and for sending the reply.
-fn search_time(deadline: Duration) -> Duration { deadline - min(2ms + deadline / 10, 50ms) }
+fn search_time(deadline: Duration) -> Duration {
+  // For every deadline that a call can have, it leaves 2 to 50 ms, and at most 2 ms and a tenth.
+  claim if 1ms <= deadline <= 60s {
+    2ms <= deadline - result <= 50ms and deadline - result <= 2ms + deadline / 10
+  }
+
+  deadline - min(2ms + deadline / 10, 50ms)
+}
 
 // ## Writing
 

@@ -1,8 +1,9 @@
 #!/usr/bin/env python3
 """Runs the built server with the largest inputs and under overload, and audits every receipt.
 
-The simulated tests check deadlines exactly. Here a reply may be SLACK late, since other tests share
-the machine, and each part prints how close it came.
+The simulated tests check deadlines exactly. Here a checkout's usual deadlines get no slack. In a
+burst a reply may be SLACK late, counted from when the burst began, since calls wait to be read and
+other tests share the machine. Each part prints how close it came.
 """
 import json
 import os
@@ -119,6 +120,49 @@ EASY = {"lines": [line("tea", 4, 300)]}
 HARD = {"lines": [line("gem", 1, rng.randrange(10**6, 2 * 10**6)) for _ in range(40)], "coupons": ["GEMS"]}
 
 
+def on_time(deadline_ms, count):
+    """Sends hard calls 2 ms apart on one connection, and returns how many were answered in time."""
+    sent = []
+    with socket.create_connection(("127.0.0.1", PORT), timeout=60) as connection:
+        connection.setsockopt(socket.IPPROTO_TCP, socket.TCP_NODELAY, 1)
+
+        def send():
+            for id in range(count):
+                call = json.dumps({"id": str(id), "deadline_ms": deadline_ms, "cart": HARD}) + "\n"
+                sent.append(time.monotonic())
+                connection.sendall(call.encode())
+                time.sleep(0.002)
+            connection.shutdown(socket.SHUT_WR)
+
+        sender = threading.Thread(target=send)
+        sender.start()
+        received = [(reply, time.monotonic()) for reply in connection.makefile("rb")]
+        sender.join()
+
+    replies = [(json.loads(text), at) for text, at in received]
+    assert sorted(int(reply["id"]) for reply, _ in replies) == list(range(count))
+    for reply, _ in replies:
+        audit(HARD, {promotion["id"]: promotion for promotion in SHOP}, reply["receipt"])
+
+    # A reply at full price doesn't count, or a server that never searched would pass.
+    return sum(
+        at - sent[int(reply["id"])] <= deadline_ms / 1000 and discount(reply) > 0
+        for reply, at in replies
+    )
+
+
+def usual_deadlines():
+    # Nine calls in ten have to be on time in some round.
+    # A busy machine can spoil a round, but a server that's late by itself spoils them all.
+    for deadline_ms in [200, 100, 50, 20]:
+        rounds = []
+        while max(rounds, default=0) < 45:
+            assert len(rounds) < 40, f"no round kept a deadline of {deadline_ms} ms: {rounds}"
+            time.sleep(0.05 * len(rounds))
+            rounds.append(on_time(deadline_ms, 50))
+        print(f"deadlines of {deadline_ms} ms: on time out of 50, by round: {rounds}")
+
+
 def many_calls():
     replies = exchange("4,000 easy calls", SHOP, [(EASY, 30_000)] * 4000)
     assert all(reply["finished"] and discount(reply) == 300 for reply in replies)
@@ -174,6 +218,7 @@ with open("server.log", "w") as log:
 try:
     assert server.stdout.readline().startswith(b"listening")
     many_calls()
+    usual_deadlines()
     largest_inputs()
     shutdown()
     assert "lost its searches" not in open("server.log").read()
