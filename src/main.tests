@@ -37,9 +37,14 @@ fn list_file(version: Str, promotions: [Promotion]) -> Text {
   json.encode(ListFile { version, promotions: copy promotions })
 }
 
-fn with_server(scenario: fn()) {
+fn with_server(scenario: fn()) { with_settings([], scenario) }
+
+// One of the cores keeps the deadlines.
+fn with_workers(count: Int, scenario: fn()) { with_settings(["STET_CORES={count + 1}"], scenario) }
+
+fn with_settings(variables: [Str], scenario: fn()) {
   list = list_file("half", promotions_with(sale: 50))
-  scenarios.run(main, settings: arguments, files: [("list.json", list)], scenario)
+  scenarios.run(main, settings: variables + arguments, files: [("list.json", list)], scenario)
 }
 
 fn call(id: Str, deadline_ms: Int, cart: Cart) -> Text {
@@ -49,6 +54,11 @@ fn call(id: Str, deadline_ms: Int, cart: Cart) -> Text {
 fn tea_call(id: Str, quantity: Int) -> Text { call(id, 500, cart_of([("tea", quantity, 300)])) }
 
 fn hard_call(id: Str, deadline_ms: Int) -> Text { call(id, deadline_ms, hard_case().0) }
+
+// Their ids are the prefix and a number.
+fn hard_calls(prefix: Str, count: Size, deadline_ms: Int) -> Text {
+  List.filled_by(count, index => hard_call("{prefix}{index}", deadline_ms)).join("")
+}
 
 data Reply is json.Json {
   id: Text = "",
@@ -81,6 +91,13 @@ fn send(connection: Str, text: Str, count: Size = 1) -> List<Reply> {
 }
 
 fn ask(text: Str) -> Reply { send("till", text)[0] }
+
+// Sends text, and returns all the replies that arrive in that time.
+fn replies_within(time: Duration, text: Str = "") -> List<Reply> {
+  replies_in(write_bytes_until("till", text, time, _ => false).bytes())
+}
+
+fn ids(replies: [Reply]) -> List<Text> { replies.map(reply => reply.id) }
 
 test "a cart gets the promotions that it has earned" {
   with_server(() => {
@@ -139,8 +156,7 @@ test "every deadline is kept, and most of it is spent searching" {
 test "a short deadline is kept behind longer ones, while the workers are busy" {
   deadline_ms = each(20, 100, 200)
   with_server(() => {
-    backlog = List.filled_by(100, index => hard_call("slow-{index}", 5000)).join("")
-    expect write_bytes("till", backlog, 100ms).bytes().is_empty()
+    expect replies_within(100ms, hard_calls("slow", 100, 5000)).is_empty()
     (reply, took) = timed(hard_call("rushed", deadline_ms))
     expect took.ms() < deadline_ms and reply.discount() > 0
   })
@@ -152,6 +168,28 @@ test "an easy cart overtakes hard ones" {
     replies = send("till", calls, 3)
     expect replies.map(reply => reply.id) == ["easy", "sooner", "slow"]
     expect replies.map(reply => reply.finished) == [true, false, false]
+  })
+}
+
+test "a worker with 256 searches makes room by answering the one that it has searched longest" {
+  set_time_limit(120s)
+  with_workers(1, () => {
+    expect replies_within(1s, hard_call("oldest", 9000)).is_empty()
+    expect replies_within(300ms, hard_call("older", 9000)).is_empty()
+    expect replies_within(4s, hard_calls("rest", 254, 7000)).is_empty()
+
+    early = replies_within(200ms, hard_call("extra", 2000))
+    expect ids(early) == ["oldest"] and not early[0].finished and early[0].discount() > 0
+
+    // An easy call makes room too, and leaves it for the next.
+    easy = replies_within(200ms, tea_call("easy", 4))
+    expect easy.map(reply => (reply.id, reply.finished)) == [("older", false), ("easy", true)]
+    expect replies_within(200ms, hard_call("last", 2000)).is_empty()
+
+    // The others are answered once each, and the early ones aren't answered again.
+    others = replies_within(5s)
+    expect ids(others) == ["extra", "last"] + List.filled_by(254, index => "rest{index}")
+    expect others.all(reply => reply.discount() > 0)
   })
 }
 
