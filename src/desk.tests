@@ -31,6 +31,17 @@ test "a call is answered once, when it ends or is due, with the latest reply" {
   expect board.collect(client, now + 1h).is_empty()
 }
 
+test "a job that a worker took and never reported on is still answered when it's due" {
+  var board = Board.new()
+  now = Clock.monotonic()
+  client = board.join()
+  expect board.submit(job_for(client, 0, now + 1s))
+  expect board.next_job(1, is_idle: true)?.id == "call-0"
+  expect board.next_due(client) == now + 1s
+  expect texts(board.collect(client, now + 1s)) == ["unpriced call-0"]
+  expect board.collect(client, now + 1h).is_empty()
+}
+
 test "the job that's due soonest goes first, to an idle worker if there is one" {
   var board = Board.new()
   now = Clock.monotonic()

@@ -15,16 +15,30 @@ import ./receipt { Receipt }
 import ./samples { cart_of, coupon, hard_case, threshold }
 import ./worker { Pace }
 
+// A test sets this to have workers panic.
+locked port Faults = FaultCount { add, take_one }
+
+type FaultCount { left: Int = 0 }
+
+fn FaultCount.add(edit self, count: Int) { @left += count }
+
+fn FaultCount.take_one(edit self) -> Bool {
+  if @left == 0 { return false }
+  @left -= 1
+  true
+}
+
 data SlowPace {}
 
 SlowPace is Pace {
   fn after_slice(self) -> Pace.after_slice {
     _ = tasks.sleep(10ms)
+    if Faults.take_one() { panic("a bug in the search") }
     :go_on
   }
 }
 
-with scenarios, Pace = SlowPace {}
+with scenarios, Faults = FaultCount {}, Pace = SlowPace {}
 
 const arguments = ["--listen", "127.0.0.1:8090", "--promotions", "list.json"]
 
@@ -190,6 +204,50 @@ test "a worker with 256 searches makes room by answering the one that it has sea
     others = replies_within(5s)
     expect ids(others) == ["extra", "last"] + List.filled_by(254, index => "rest{index}")
     expect others.all(reply => reply.discount() > 0)
+  })
+}
+
+test "after a worker panics, each call still gets one reply in time, and new calls are searched" {
+  workers = each(1, 3)
+  sim.allow_panics(workers)
+  with_workers(workers, () => {
+    since = checkpoint()
+    expect replies_within(300ms, hard_calls("lost", 6, 2000)).is_empty()
+    Faults.add(workers)
+    expect replies_within(100ms).is_empty()
+    expect Sim.panic_count() == workers and since.was_logged("a worker lost its searches")
+
+    later = ask(tea_call("later", 4))
+    expect later.id == "later" and later.finished and later.total() == 600
+
+    // The lost calls get the last receipt that was reported for them.
+    lost = replies_within(2s - Duration.from_ms(checkpoint().at - since.at))
+    expect ids(lost) == List.filled_by(6, index => "lost{index}")
+    for reply in lost {
+      expect not reply.finished and reply.discount() > 0
+      model.audit(hard_case().0, promotions_with(sale: 50), reply.receipt else panic("no receipt"))
+    }
+
+    expect replies_within(3s).is_empty()
+    send_sigterm()
+    expect since.exit_codes() == [0]
+  })
+}
+
+test "calls from several clients that race with panics are each answered once" {
+  sim.allow_panics(4)
+  with_workers(2, () => {
+    Faults.add(4)
+    replies = simulate(only: [], () => tasks.map_index(3, client => {
+      calls = hard_calls("hard{client}-", 2, 300) + tea_call("tea{client}", 4)
+      replies_in(write_bytes_until("till-{client}", calls, 1s, _ => false).bytes())
+    }))
+
+    expect Sim.panic_count() == 4
+    for client, own in replies {
+      expect ids(own).sorted() == ["hard{client}-0", "hard{client}-1", "tea{client}"]
+      expect own.all(reply => reply.discount() > 0)
+    }
   })
 }
 
