@@ -20,6 +20,10 @@ pub fn PricedLine.new(line: Line) -> PricedLine { PricedLine { line } }
 
 pub fn Group.discount(self) -> Int { @shares.sum(share => share.cents) }
 
+pub spec fn Group.counts_toward(self, promotion: Int) -> Bool {
+  any share in @shares { share.promotion == promotion }
+}
+
 pub spec fn PricedLine.all_shares(self) -> Int {
   @groups.sum(group => group.shares.sum(share => share.cents))
 }

@@ -2,7 +2,8 @@
 // only proposes combinations, so a mistake there can't put an invalid one on a receipt.
 import ./cart { Cart, Cents, Quantity }
 import ./priced_line { Group, PricedLine }
-import ./promotions { Bundle, Deal, PromotionList, Reward, percent_of }
+import ./promotions { Bundle, Deal, Promotion, PromotionList, Reward, percent_of }
+import ./rules
 import ./spreading { Discount, Place }
 
 // Some of a line's items, and the positions in the list of the promotions that they count toward.
@@ -27,19 +28,27 @@ pub fn Pricing.discount(self) -> Int {
   @lines.sum(line => line.discount())
 }
 
+pub spec fn Pricing.keeps_exclusions(self, promotions: [Promotion]) -> Bool {
+  every line in @lines {
+    every group in line.groups { is_free_of_rivals(promotions, group) }
+  }
+}
+
+pub spec fn is_free_of_rivals(promotions: [Promotion], group: Group) -> Bool {
+  every a, first in promotions {
+    every b, second in promotions {
+      if group.counts_toward(a) and group.counts_toward(b) {
+        not rules.exclude_each_other(first, second)
+      }
+    }
+  }
+}
+
 // Items that count toward one promotion.
 data Counted { place: Place, part: Size, quantity: Quantity, unit_cents: Cents }
 
 pub fn price(list: PromotionList, cart: Cart, picks: [Pick]) -> Pricing fails Invalid {
-  claim if succeeds {
-    every line in result.lines {
-      every group in line.groups {
-        every a in group.shares {
-          every b in group.shares { not list.are_rivals(a.promotion, b.promotion) }
-        }
-      }
-    }
-  }
+  claim if succeeds { result.keeps_exclusions(list.promotions) }
 
   var lines = cart.lines.map(line => PricedLine.new(line))
   var discounts = Map<Size, Discount>()
@@ -53,6 +62,8 @@ pub fn price(list: PromotionList, cart: Cart, picks: [Pick]) -> Pricing fails In
 }
 
 fn has_rivals(list: PromotionList, group: Group) -> Bool {
+  claim if not result { is_free_of_rivals(list.promotions, group) }
+
   group.shares.any(a => group.shares.any(b => list.are_rivals(a.promotion, b.promotion)))
 }
 

@@ -3,6 +3,7 @@
 import format
 import json { Json }
 import ./cart { Cart, Cents, Name, Quantity, max_coupons }
+import ./rules
 
 const max_promotions = 20_000
 
@@ -43,6 +44,20 @@ pub type PromotionList {
   by_sku: Map<Text, List<Role>> = Map(),  // bundles and thresholds
   storewide: List<Role> = [],             // thresholds
 }
+  claim has_distinct_ids(@promotions)
+  claim are_exclusions_of(@promotions, @exclusions)
+
+pub spec fn has_distinct_ids(promotions: [Promotion]) -> Bool {
+  every a, first in promotions {
+    every b, second in promotions { a == b or first.id != second.id }
+  }
+}
+
+spec fn are_exclusions_of(promotions: [Promotion], exclusions: Set<(Size, Size)>) -> Bool {
+  every a, first in promotions {
+    every b, second in promotions { exclusions.has((a, b)) == first.excludes.has(second.id) }
+  }
+}
 
 // A promotion that an item may count toward, and for a bundle, as which of its parts.
 pub data Role { promotion: Size, part: Size = 0 }
@@ -56,6 +71,10 @@ pub BadList is Shown {
 }
 
 pub fn PromotionList.new(take file: ListFile) -> PromotionList fails BadList {
+  claim if succeeds {
+    result.version == old file.version and result.promotions == old file.promotions
+  }
+
   if file.promotions.size > max_promotions {
     fail BadList { reason: "there are over {max_promotions} promotions" }
   }
@@ -82,14 +101,36 @@ pub fn PromotionList.new(take file: ListFile) -> PromotionList fails BadList {
 }
 
 fn find_exclusions(promotions: [Promotion]) -> Set<(Size, Size)> {
+  claim if succeeds {
+    has_distinct_ids(promotions) and are_exclusions_of(promotions, result)
+  }
+
   var positions = Map<Text, Size>(), exclusions = Set<(Size, Size)>()
   for position, promotion in promotions {
+    invariant every at in 0..position { positions.get(promotions[at].id) == at }
+    invariant every id, at in positions { at < position and promotions[at].id == id }
+
     if positions.has(promotion.id) { fail BadList { reason: "{promotion.id} is listed twice" } }
     positions[promotion.id] = position
   }
 
   for position, promotion in promotions {
-    for id in promotion.excludes {
+    invariant every a, first in promotions {
+      every b, second in promotions {
+        exclusions.has((a, b)) == (a < position and first.excludes.has(second.id))
+      }
+    }
+
+    spec before = exclusions
+    for index, id in promotion.excludes {
+      invariant every a in 0..promotions.size {
+        every b, second in promotions {
+          exclusions.has((a, b))
+            == (before.has((a, b))
+              or (a == position and promotion.excludes[..index].has(second.id)))
+        }
+      }
+
       other = positions.get(id)
         else fail BadList { reason: "{promotion.id} excludes {id}, which isn't listed" }
       exclusions.add((position, other))
@@ -132,6 +173,10 @@ fn PromotionList.add_to_index(edit self, position: Size) {
 // Exclusion goes both ways, whichever of the two names the other. Bundles always exclude each
 // other, since an item can only be sold once.
 pub fn PromotionList.are_rivals(self, a: Size, b: Size) -> Bool {
+  claim if a < @promotions.size and b < @promotions.size {
+    result == rules.exclude_each_other(@promotions[a], @promotions[b])
+  }
+
   a != b
     and (@exclusions.has((a, b))
       or @exclusions.has((b, a))
