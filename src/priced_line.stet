@@ -20,6 +20,17 @@ pub fn PricedLine.new(line: Line) -> PricedLine { PricedLine { line } }
 
 pub fn Group.discount(self) -> Int { @shares.sum(share => share.cents) }
 
+// Spreading discounts changes only the shares' cents.
+pub spec fn PricedLine.is_arranged_like(self, other: PricedLine) -> Bool {
+  @line == other.line and @groups.size == other.groups.size and every at, group in @groups {
+    group.quantity == other.groups[at].quantity
+      and group.shares.size == other.groups[at].shares.size
+      and every index, share in group.shares {
+        share.promotion == other.groups[at].shares[index].promotion
+      }
+  }
+}
+
 pub spec fn Group.counts_toward(self, promotion: Int) -> Bool {
   any share in @shares { share.promotion == promotion }
 }
@@ -65,6 +76,8 @@ pub fn PricedLine.room(self, group: Size) -> Size {
 
 // Adds as much of `cents` to a share as there's room for, and returns what it added.
 pub fn PricedLine.give(edit self, group: Size, share: Size, cents: Size) -> Size {
+  claim @is_arranged_like(old self)
+
   given: Size = min(cents, @room(group))
   @groups[group].shares[share].cents += given
   given
@@ -72,6 +85,7 @@ pub fn PricedLine.give(edit self, group: Size, share: Size, cents: Size) -> Size
 
 pub fn PricedLine.take_back(edit self, group: Size, share: Size, cents: Size) {
   require cents <= @groups[group].shares[share].cents
+  claim @is_arranged_like(old self)
 
   @groups[group].shares[share].cents -= cents
 }

@@ -15,7 +15,7 @@ pub type Invalid = too_many_items | not_covered | rivals | incomplete_bundle | t
 pub type Pricing { pub readonly lines: List<PricedLine> }
 
 pub fn Pricing.full_price(cart: Cart) -> Pricing {
-  claim result.all_shares() == 0
+  claim result.all_shares() == 0 and result.is_of(cart)
 
   Pricing { lines: cart.lines.map(line => PricedLine.new(line)) }
 }
@@ -26,6 +26,12 @@ pub fn Pricing.discount(self) -> Int {
   claim result == @all_shares()
 
   @lines.sum(line => line.discount())
+}
+
+pub spec fn Pricing.is_of(self, cart: Cart) -> Bool { are_lines_of(cart, @lines) }
+
+spec fn are_lines_of(cart: Cart, lines: [PricedLine]) -> Bool {
+  lines.size == cart.lines.size and every at, priced in lines { priced.line == cart.lines[at] }
 }
 
 pub spec fn Pricing.keeps_exclusions(self, promotions: [Promotion]) -> Bool {
@@ -48,7 +54,9 @@ pub spec fn is_free_of_rivals(promotions: [Promotion], group: Group) -> Bool {
 data Counted { place: Place, part: Size, quantity: Quantity, unit_cents: Cents }
 
 pub fn price(list: PromotionList, cart: Cart, picks: [Pick]) -> Pricing fails Invalid {
-  claim if succeeds { result.keeps_exclusions(list.promotions) }
+  claim if succeeds {
+    result.is_of(cart) and result.keeps_exclusions(list.promotions)
+  }
 
   var lines = cart.lines.map(line => PricedLine.new(line))
   var discounts = Map<Size, Discount>()
@@ -74,8 +82,13 @@ fn count_items(
   picks: [Pick],
   edit lines: [PricedLine],
 ) -> Map<Size, List<Counted>> {
+  proved require are_lines_of(cart, lines)
+  claim are_lines_of(cart, lines)
+
   var counted = Map<Size, List<Counted>>()
   for pick in picks {
+    invariant are_lines_of(cart, lines)
+
     line = cart.lines[pick.line]
     group = lines[pick.line].groups.size
     if not lines[pick.line].add_group(pick.quantity, pick.promotions) {

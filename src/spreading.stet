@@ -7,15 +7,25 @@ pub data Place { line: Size, group: Size, share: Size }
 // What a promotion is worth, and the places that it may go to, each with a weight.
 pub data Discount { cents: Size, places: List<Place>, weights: List<Size> }
 
+pub spec fn are_arranged_alike(lines: [PricedLine], others: [PricedLine]) -> Bool {
+  lines.size == others.size and every at, line in lines { line.is_arranged_like(others[at]) }
+}
+
 // Each discount is split by its weights. What doesn't fit on an item moves to the promotion's other
 // items, and is only lost if no rearrangement has room for it. So the total doesn't depend on the
 // promotions' order, and one more item can't lower it, which the search relies on.
 pub fn spread(edit lines: [PricedLine], discounts: Map<Size, Discount>) {
+  claim are_arranged_alike(lines, old lines)
+
   var left_over = List<(Size, Size)>()
   for promotion, discount in discounts {
+    invariant are_arranged_alike(lines, old lines)
+
     if discount.cents == 0 { continue }
     var left: Size = discount.cents
     for index, cents in split(discount.cents, discount.weights) {
+      invariant are_arranged_alike(lines, old lines)
+
       place = discount.places[index]
       left -= lines[place.line].give(place.group, place.share, cents)
     }
@@ -25,8 +35,12 @@ pub fn spread(edit lines: [PricedLine], discounts: Map<Size, Discount>) {
 
   var stuck = Set<Size>()
   for (promotion, cents) in left_over {
+    invariant are_arranged_alike(lines, old lines)
+
     var left: Size = cents
     while left > 0 and find_room(lines, discounts, promotion, edit stuck) is some(chain) {
+      invariant are_arranged_alike(lines, old lines)
+
       left -= send_along(edit lines, discounts, chain, left)
     }
   }
@@ -102,6 +116,8 @@ fn send_along(
   chain: [Size],
   cents: Size,
 ) -> Size {
+  claim are_arranged_alike(lines, old lines)
+
   ends = places_of(discounts, chain[chain.size - 1])
   var amount: Size = min(cents, ends.sum(place => lines[place.line].room(place.group)))
   for link in 1..chain.size {
@@ -111,12 +127,18 @@ fn send_along(
 
   var left: Size = amount
   for place in ends {
+    invariant are_arranged_alike(lines, old lines)
+
     left -= lines[place.line].give(place.group, place.share, left)
   }
 
   for link in 1..chain.size {
+    invariant are_arranged_alike(lines, old lines)
+
     left = amount
     for place in places_of(discounts, chain[link - 1]) {
+      invariant are_arranged_alike(lines, old lines)
+
       (share, held) = share_of(lines, place, chain[link]) else continue
       moved: Size = min(left, held)
       lines[place.line].take_back(place.group, share, moved)
