@@ -15,7 +15,8 @@ pub type Invalid = too_many_items | not_covered | rivals | incomplete_bundle | t
 pub type Pricing { pub readonly lines: List<PricedLine> }
 
 pub fn Pricing.full_price(cart: Cart) -> Pricing {
-  claim result.all_shares() == 0 and result.is_of(cart)
+  claim result.all_shares() == 0
+  claim every list: PromotionList { result.is_valid(list, cart) }
 
   Pricing { lines: cart.lines.map(line => PricedLine.new(line)) }
 }
@@ -28,7 +29,10 @@ pub fn Pricing.discount(self) -> Int {
   @lines.sum(line => line.discount())
 }
 
-pub spec fn Pricing.is_of(self, cart: Cart) -> Bool { are_lines_of(cart, @lines) }
+// These say of a Pricing what the module `rules` says of its receipt.
+pub spec fn Pricing.is_valid(self, list: PromotionList, cart: Cart) -> Bool {
+  are_lines_of(cart, @lines) and @keeps_exclusions(list.promotions)
+}
 
 spec fn are_lines_of(cart: Cart, lines: [PricedLine]) -> Bool {
   lines.size == cart.lines.size and every at, priced in lines { priced.line == cart.lines[at] }
@@ -54,9 +58,7 @@ pub spec fn is_free_of_rivals(promotions: [Promotion], group: Group) -> Bool {
 data Counted { place: Place, part: Size, quantity: Quantity, unit_cents: Cents }
 
 pub fn price(list: PromotionList, cart: Cart, picks: [Pick]) -> Pricing fails Invalid {
-  claim if succeeds {
-    result.is_of(cart) and result.keeps_exclusions(list.promotions)
-  }
+  claim if succeeds { result.is_valid(list, cart) }
 
   var lines = cart.lines.map(line => PricedLine.new(line))
   var discounts = Map<Size, Discount>()

@@ -1,7 +1,9 @@
 // The messages on a connection. Each is one line of JSON.
 import json { Json }
 import ./cart { Cart, Name }
+import ./desk { Job }
 import ./receipt { Receipt }
+import ./rules
 
 pub const max_line_size = 1 << 20
 
@@ -24,8 +26,13 @@ pub fn parse_call(line: [u8]) -> Call fails Refusal {
   }
 }
 
-pub fn receipt_reply(id: Name, finished: Bool, take receipt: Receipt) -> Text {
-  json.encode(Priced { id, finished, receipt }) + "\n"
+// Every receipt that's sent is written here, so its callers have to prove that it keeps the rules,
+// for the job's own cart and list.
+pub fn receipt_reply(job: Job, finished: Bool, take receipt: Receipt) -> Text {
+  proved require rules.is_valid(job.list.value, job.cart, receipt)
+  claim json.means(result, Priced { id: job.id, finished, receipt: old receipt })
+
+  json.encode(Priced { id: job.id, finished, receipt }) + "\n"
 }
 
 pub fn Refusal.reply(self) -> Text { json.encode(self) + "\n" }

@@ -2,7 +2,7 @@
 import json { Json }
 import ./cart { Cart, Name, Quantity }
 import ./priced_line { Group, PricedLine }
-import ./pricing { Pricing }
+import ./pricing { Pricing, is_free_of_rivals }
 import ./promotions { PromotionList }
 import ./rules
 
@@ -45,7 +45,7 @@ pub Receipt is Json
 pub fn of(list: PromotionList, pricing: Pricing) -> Receipt {
   claim result.list == list.version and result.discount_cents == pricing.all_shares()
   claim every cart: Cart {
-    if pricing.is_of(cart) { rules.matches_cart(cart, result) }
+    if pricing.is_valid(list, cart) { rules.is_valid(list, cart, result) }
   }
 
   savings = savings_by_promotion(pricing)
@@ -105,6 +105,9 @@ fn receipt_line(list: PromotionList, savings: Map<Size, Int>, priced: PricedLine
   claim result.sku == priced.line.sku and result.quantity == priced.line.quantity
   claim result.subtotal_cents == priced.line.quantity * priced.line.unit_cents
   claim result.discount_cents == priced.all_shares()
+  claim if every group in priced.groups { is_free_of_rivals(list.promotions, group) } {
+    every items in result.items { rules.is_free_of_rivals(list.promotions, items) }
+  }
 
   subtotal_cents = priced.line.subtotal()
   discount_cents = priced.discount()
@@ -124,6 +127,10 @@ fn items_of(list: PromotionList, savings: Map<Size, Int>, group: Group) -> Items
   proved require every share in group.shares { share.cents == 0 or savings.has(share.promotion) }
   claim result.quantity == group.quantity
   claim result.promotions.sum(each => each.discount_cents) == group.shares.sum(share => share.cents)
+  claim every position, promotion in list.promotions {
+    rules.count_toward(result, promotion)
+      == (group.counts_toward(position) and savings.has(position))
+  }
 
   shares = group.shares.filter(share => savings.has(share.promotion))
   Items {

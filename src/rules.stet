@@ -1,12 +1,14 @@
 // The rules of NOTES.md, in terms of the promotions as the operator wrote them. Only claims use
 // these. They call none of the code that they judge, so keep them apart from it.
 import ./cart { Cart }
-import ./promotions { Promotion }
-import ./receipt { Receipt }
+import ./promotions { Promotion, PromotionList }
+import ./receipt { Items, Receipt }
 
-pub spec fn exclude_each_other(a: Promotion, b: Promotion) -> Bool {
-  are_bundles = a.deal.value is :bundle(_) and b.deal.value is :bundle(_)
-  a.id != b.id and (a.excludes.has(b.id) or b.excludes.has(a.id) or are_bundles)
+// What has to be true of a receipt before it can be written into a reply.
+pub spec fn is_valid(list: PromotionList, cart: Cart, receipt: Receipt) -> Bool {
+  receipt.list == list.version
+    and matches_cart(cart, receipt)
+    and keeps_exclusions(list.promotions, receipt)
 }
 
 // The receipt has the cart's lines, in their order and at their shelf prices.
@@ -17,4 +19,29 @@ pub spec fn matches_cart(cart: Cart, receipt: Receipt) -> Bool {
       and printed.quantity == line.quantity
       and printed.subtotal_cents == line.quantity * line.unit_cents
   }
+}
+
+// ## Exclusions
+
+pub spec fn keeps_exclusions(promotions: [Promotion], receipt: Receipt) -> Bool {
+  every line in receipt.lines {
+    every items in line.items { is_free_of_rivals(promotions, items) }
+  }
+}
+
+pub spec fn is_free_of_rivals(promotions: [Promotion], items: Items) -> Bool {
+  every a in promotions {
+    every b in promotions {
+      if count_toward(items, a) and count_toward(items, b) { not exclude_each_other(a, b) }
+    }
+  }
+}
+
+pub spec fn count_toward(items: Items, promotion: Promotion) -> Bool {
+  any saving in items.promotions { saving.id == promotion.id }
+}
+
+pub spec fn exclude_each_other(a: Promotion, b: Promotion) -> Bool {
+  are_bundles = a.deal.value is :bundle(_) and b.deal.value is :bundle(_)
+  a.id != b.id and (a.excludes.has(b.id) or b.excludes.has(a.id) or are_bundles)
 }

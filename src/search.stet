@@ -7,10 +7,11 @@ import ./exhaustive { Exhaustive }
 import ./pricing { Pricing }
 import ./promotions { PromotionList }
 import ./receipt { Receipt }
+import ./rules
 
 pub type Search {
   pub readonly list: Frozen<PromotionList>,
-  cart: Cart,
+  pub readonly cart: Cart,
   contest: Contest,
   climb: Climb,
   exhaustive: Exhaustive,
@@ -20,10 +21,12 @@ pub type Search {
 }
   // A search keeps the list that it began with, and more time never makes its discount smaller.
   claim every method { identical(@list, old @list) and @discount >= old @discount }
+  claim every method { @cart == old @cart }
   claim @discount == @best.all_shares()
+  claim @best.is_valid(@list.value, @cart)
 
 pub fn Search.new(take list: Frozen<PromotionList>, take cart: Cart) -> Search {
-  claim identical(result.list, old list)
+  claim identical(result.list, old list) and result.cart == old cart
 
   contest = Contest.new(list.value, cart)
   (started, guess) = climb.start(contest)
@@ -78,6 +81,7 @@ fn Search.consider(edit self, proposal: Proposal) -> Int {
 // The best receipt so far.
 pub fn Search.receipt(self) -> Receipt {
   claim result.list == @list.version and result.discount_cents == @discount
+  claim rules.is_valid(@list.value, @cart, result)
 
   receipt.of(@list.value, @best)
 }

@@ -110,6 +110,14 @@ fn Session.read_calls(edit self, input: [u8]) -> Size {
 }
 
 fn Session.submit(edit self, take call: Call, received: MonotonicTime) fails Refusal {
+  // The job has the call's own id and cart, and the list that's in effect now.
+  claim before Desk.submit(submitted) {
+    submitted.id == old call.id
+      and submitted.cart == old call.cart
+      and last Promotions.current() returned list
+      and identical(submitted.list, list)
+  }
+
   @calls_read += 1
   due = received + search_time(Duration.from_ms(call.deadline_ms))
   ticket = Ticket { due, client: @client, number: @calls_read }
@@ -151,7 +159,7 @@ fn add_reply(edit output: Text, answer: Answer) {
     :reply(text) => output.add(text.value)
     :unpriced(job) => {
       at_full_price = receipt.of(job.list.value, Pricing.full_price(job.cart))
-      output.add(protocol.receipt_reply(job.id, false, at_full_price))
+      output.add(protocol.receipt_reply(job.value, false, at_full_price))
     }
   }
 }

@@ -23,7 +23,8 @@ pub FullSpeed is Pace {
 
 default Pace = FullSpeed {}
 
-data Running { job: Frozen<Job>, search: Search, slices: Int = 0, reported_discount: Int? = none }
+type Running { job: Frozen<Job>, search: Search, slices: Int = 0, reported_discount: Int? = none }
+  claim identical(@search.list, @job.list) and @search.cart == @job.cart
 
 // Works until the desk closes. After a panic, the calls that it had are still answered when they're
 // due, with what it last reported.
@@ -71,6 +72,6 @@ fn Running.run_slice(edit self, memory: Size) -> Bool {
   }
 
   @reported_discount = @search.discount
-  reply = protocol.receipt_reply(@job.id, is_finished, @search.receipt())
+  reply = protocol.receipt_reply(@job.value, is_finished, @search.receipt())
   Desk.report(@job.ticket, Frozen.of(reply), is_finished)
 }
