@@ -35,6 +35,14 @@ pub spec fn Group.counts_toward(self, promotion: Int) -> Bool {
   any share in @shares { share.promotion == promotion }
 }
 
+pub spec fn Group.given_by(self, promotion: Int) -> Int {
+  @shares.sum(share => if share.promotion == promotion { share.cents } else { 0 })
+}
+
+pub spec fn PricedLine.given_by(self, promotion: Int) -> Int {
+  @groups.sum(group => group.given_by(promotion))
+}
+
 pub spec fn PricedLine.all_shares(self) -> Int {
   @groups.sum(group => group.shares.sum(share => share.cents))
 }
@@ -76,7 +84,11 @@ pub fn PricedLine.room(self, group: Size) -> Size {
 
 // Adds as much of `cents` to a share as there's room for, and returns what it added.
 pub fn PricedLine.give(edit self, group: Size, share: Size, cents: Size) -> Size {
-  claim @is_arranged_like(old self)
+  claim @is_arranged_like(old self) and result <= cents
+  claim every promotion: Size {
+    is_own = promotion == @groups[group].shares[share].promotion
+    @given_by(promotion) == (old self).given_by(promotion) + if is_own { result } else { 0 }
+  }
 
   given: Size = min(cents, @room(group))
   @groups[group].shares[share].cents += given
@@ -86,6 +98,10 @@ pub fn PricedLine.give(edit self, group: Size, share: Size, cents: Size) -> Size
 pub fn PricedLine.take_back(edit self, group: Size, share: Size, cents: Size) {
   require cents <= @groups[group].shares[share].cents
   claim @is_arranged_like(old self)
+  claim every promotion: Size {
+    is_own = promotion == @groups[group].shares[share].promotion
+    @given_by(promotion) == (old self).given_by(promotion) - if is_own { cents } else { 0 }
+  }
 
   @groups[group].shares[share].cents -= cents
 }

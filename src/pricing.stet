@@ -62,7 +62,10 @@ pub fn price(list: PromotionList, cart: Cart, picks: [Pick]) -> Pricing fails In
 
   var lines = cart.lines.map(line => PricedLine.new(line))
   var discounts = Map<Size, Discount>()
-  for promotion, items in count_items(list, cart, picks, edit lines) {
+  counted = count_items(list, cart, picks, edit lines)
+  for promotion, items in counted {
+    invariant spreading.have_own_places(lines, discounts)
+
     discounts[promotion] = discount_for(list.promotions[promotion].deal.value, items)
   }
 
@@ -86,10 +89,11 @@ fn count_items(
 ) -> Map<Size, List<Counted>> {
   proved require are_lines_of(cart, lines)
   claim are_lines_of(cart, lines)
+  claim if succeeds { have_own_places(lines, result) }
 
   var counted = Map<Size, List<Counted>>()
   for pick in picks {
-    invariant are_lines_of(cart, lines)
+    invariant are_lines_of(cart, lines) and have_own_places(lines, counted)
 
     line = cart.lines[pick.line]
     group = lines[pick.line].groups.size
@@ -99,6 +103,8 @@ fn count_items(
 
     var unused_roles = list.roles(cart, line.sku)
     for share, promotion in pick.promotions {
+      invariant have_own_places(lines, counted)
+
       index =
         unused_roles.find_where(role => role.promotion == promotion) else fail Invalid.not_covered
       counted.get_or_insert(promotion, []).push(Counted {
@@ -113,9 +119,17 @@ fn count_items(
   counted
 }
 
+spec fn have_own_places(lines: [PricedLine], counted: Map<Size, List<Counted>>) -> Bool {
+  every promotion, items in counted {
+    every item in items { spreading.is_place_of(lines, promotion, item.place) }
+  }
+}
+
 fn Counted.value(self) -> Size { @quantity * @unit_cents }
 
 fn discount_for(deal: Deal, items: [Counted]) -> Discount {
+  claim if succeeds { result.places == items.map(item => item.place) }
+
   match deal {
     :bundle(bundle) => {
       price = whole_sets(bundle, items) * bundle.price_cents

@@ -11,38 +11,121 @@ pub spec fn are_arranged_alike(lines: [PricedLine], others: [PricedLine]) -> Boo
   lines.size == others.size and every at, line in lines { line.is_arranged_like(others[at]) }
 }
 
+// All that a promotion has taken off the lines.
+pub spec fn given_by(lines: [PricedLine], promotion: Int) -> Int {
+  lines.sum(line => line.given_by(promotion))
+}
+
+pub spec fn is_place_of(lines: [PricedLine], promotion: Int, place: Place) -> Bool {
+  lines.get(place.line) is some(line)
+    and line.groups.get(place.group) is some(group)
+    and group.shares.get(place.share) is some(share)
+    and share.promotion == promotion
+}
+
+pub spec fn have_own_places(lines: [PricedLine], discounts: Map<Size, Discount>) -> Bool {
+  every promotion, discount in discounts {
+    every place in discount.places { is_place_of(lines, promotion, place) }
+  }
+}
+
+pub spec fn worth_of(discounts: Map<Size, Discount>, promotion: Size) -> Int {
+  discounts.get(promotion)?.cents else 0
+}
+
+spec fn cents_if(condition: Bool, cents: Int) -> Int {
+  if condition { cents } else { 0 }
+}
+
+spec fn owed_to(promotion: Int, left_over: [(Size, Size)]) -> Int {
+  left_over.sum(((owner, cents)) => cents_if(owner == promotion, cents))
+}
+
 // Each discount is split by its weights. What doesn't fit on an item moves to the promotion's other
 // items, and is only lost if no rearrangement has room for it. So the total doesn't depend on the
 // promotions' order, and one more item can't lower it, which the search relies on.
 pub fn spread(edit lines: [PricedLine], discounts: Map<Size, Discount>) {
+  proved require have_own_places(lines, discounts)
   claim are_arranged_alike(lines, old lines)
+
+  // However its shares are moved about, no promotion gives more than it's worth.
+  claim every each: Size {
+    given_by(lines, each) <= given_by(old lines, each) + worth_of(discounts, each)
+  }
 
   var left_over = List<(Size, Size)>()
   for promotion, discount in discounts {
     invariant are_arranged_alike(lines, old lines)
-
-    if discount.cents == 0 { continue }
-    var left: Size = discount.cents
-    for index, cents in split(discount.cents, discount.weights) {
-      invariant are_arranged_alike(lines, old lines)
-
-      place = discount.places[index]
-      left -= lines[place.line].give(place.group, place.share, cents)
+    invariant every each: Size {
+      given_by(lines, each) + owed_to(each, left_over)
+        <= given_by(old lines, each) + cents_if(not _rest.has(each), worth_of(discounts, each))
     }
 
-    left_over.push((promotion, left))
+    if discount.cents == 0 { continue }
+    left_over.push((promotion, place_by_weight(edit lines, proof_only(promotion), discount)))
   }
 
   var stuck = Set<Size>()
-  for (promotion, cents) in left_over {
+  for at, (promotion, cents) in left_over {
     invariant are_arranged_alike(lines, old lines)
-
-    var left: Size = cents
-    while left > 0 and find_room(lines, discounts, promotion, edit stuck) is some(chain) {
-      invariant are_arranged_alike(lines, old lines)
-
-      left -= send_along(edit lines, discounts, chain, left)
+    invariant every each: Size {
+      given_by(lines, each) + owed_to(each, left_over[at..])
+        <= given_by(old lines, each) + worth_of(discounts, each)
     }
+
+    place_rest(edit lines, discounts, promotion, cents, edit stuck)
+  }
+}
+
+// The lines differ only in their cents, and no promotion gives more than before, except that one
+// may give up to `cents` more.
+spec fn gains_at_most(
+  lines: [PricedLine],
+  before: [PricedLine],
+  promotion: Int,
+  cents: Int,
+) -> Bool {
+  are_arranged_alike(lines, before) and every each: Size {
+    given_by(lines, each) <= given_by(before, each) + cents_if(each == promotion, cents)
+  }
+}
+
+// Returns what didn't fit.
+fn place_by_weight(
+  edit lines: [PricedLine],
+  promotion: ProofOnly<Size>,
+  discount: Discount,
+) -> Size {
+  proved require every place in discount.places { is_place_of(lines, promotion, place) }
+  claim gains_at_most(lines, old lines, promotion, discount.cents - result)
+
+  var left: Size = discount.cents
+  for index, cents in split(discount.cents, discount.weights) {
+    invariant gains_at_most(lines, old lines, promotion, discount.cents - left)
+
+    place = discount.places[index]
+    left -= lines[place.line].give(place.group, place.share, cents)
+  }
+
+  left
+}
+
+// Places as much of `cents` as it can make room for.
+fn place_rest(
+  edit lines: [PricedLine],
+  discounts: Map<Size, Discount>,
+  promotion: Size,
+  cents: Size,
+  edit stuck: Set<Size>,
+) {
+  proved require have_own_places(lines, discounts)
+  claim gains_at_most(lines, old lines, promotion, cents)
+
+  var left: Size = cents
+  while left > 0 and find_room(lines, discounts, promotion, edit stuck) is some(chain) {
+    invariant gains_at_most(lines, old lines, promotion, cents - left)
+
+    left -= send_along(edit lines, discounts, chain, left)
   }
 }
 
@@ -79,15 +162,25 @@ fn find_room(
   start: Size,
   edit stuck: Set<Size>,
 ) -> List<Size>? {
+  claim if result is some(chain) { chain.first() == start }
+
   var queue: List<Size> = [start], next: Size = 0
   var displaced_by = Map<Size, Size>(), seen_groups = Set<(Size, Size)>()
   while queue.get(next) is some(promotion) {
+    invariant lead_back_to(start, displaced_by, queue)
+
     next += 1
     if stuck.has(promotion) { continue }
     for place in places_of(discounts, promotion) {
+      invariant lead_back_to(start, displaced_by, queue)
+        and (promotion == start or displaced_by.has(promotion))
+
       if not seen_groups.add((place.line, place.group)) { continue }
       if lines[place.line].room(place.group) > 0 { return chain_to(promotion, displaced_by) }
       for share in lines[place.line].groups[place.group].shares {
+        invariant lead_back_to(start, displaced_by, queue)
+          and (promotion == start or displaced_by.has(promotion))
+
         if share.cents > 0 and share.promotion != start and not displaced_by.has(share.promotion) {
           displaced_by[share.promotion] = promotion
           queue.push(share.promotion)
@@ -100,7 +193,16 @@ fn find_room(
   none
 }
 
+spec fn lead_back_to(start: Size, displaced_by: Map<Size, Size>, reached: [Size]) -> Bool {
+  (every each in reached { each == start or displaced_by.has(each) })
+    and every _, each in displaced_by { each == start or displaced_by.has(each) }
+}
+
 fn chain_to(last: Size, displaced_by: Map<Size, Size>) -> List<Size> {
+  claim result.first() is some(first)
+    and not displaced_by.has(first)
+    and (first == last or any _, each in displaced_by { each == first })
+
   var chain: List<Size> = [last]
   while displaced_by.get(chain[chain.size - 1]) is some(earlier) { chain.push(earlier) }
 
@@ -116,7 +218,8 @@ fn send_along(
   chain: [Size],
   cents: Size,
 ) -> Size {
-  claim are_arranged_alike(lines, old lines)
+  proved require have_own_places(lines, discounts)
+  claim gains_at_most(lines, old lines, chain[0], result)
 
   ends = places_of(discounts, chain[chain.size - 1])
   var amount: Size = min(cents, ends.sum(place => lines[place.line].room(place.group)))
@@ -125,28 +228,66 @@ fn send_along(
     amount = min(amount, places.sum(place => share_of(lines, place, chain[link])?.1 else 0))
   }
 
-  var left: Size = amount
-  for place in ends {
-    invariant are_arranged_alike(lines, old lines)
-
-    left -= lines[place.line].give(place.group, place.share, left)
-  }
-
+  // Each promotion makes up only what was taken from it, so none but the first can gain.
+  var owed: Size = amount
   for link in 1..chain.size {
     invariant are_arranged_alike(lines, old lines)
-
-    left = amount
-    for place in places_of(discounts, chain[link - 1]) {
-      invariant are_arranged_alike(lines, old lines)
-
-      (share, held) = share_of(lines, place, chain[link]) else continue
-      moved: Size = min(left, held)
-      lines[place.line].take_back(place.group, share, moved)
-      left -= lines[place.line].give(place.group, place.share, moved)
+    invariant every each: Size {
+      given_by(lines, each) + cents_if(each == chain[link - 1], owed)
+        <= given_by(old lines, each) + cents_if(each == chain[0], amount)
     }
+
+    owed = take_over(edit lines, discounts, chain[link - 1], chain[link], owed)
+  }
+
+  spec before = lines
+  spec due = owed
+  for place in ends {
+    invariant gains_at_most(lines, before, chain[chain.size - 1], due - owed)
+
+    owed -= lines[place.line].give(place.group, place.share, owed)
   }
 
   amount
+}
+
+// Moves up to `cents` of the shares of `loser` to `taker`, in the groups that they have in common.
+// Returns how much it took.
+fn take_over(
+  edit lines: [PricedLine],
+  discounts: Map<Size, Discount>,
+  taker: Size,
+  loser: Size,
+  cents: Size,
+) -> Size {
+  proved require have_own_places(lines, discounts)
+  claim result <= cents and has_moved(lines, old lines, taker, loser, result)
+
+  var taken: Size = 0
+  for place in places_of(discounts, taker) {
+    invariant taken <= cents and has_moved(lines, old lines, taker, loser, taken)
+
+    (share, held) = share_of(lines, place, loser) else continue
+    moved: Size = min(cents - taken, held)
+    lines[place.line].take_back(place.group, share, moved)
+    _ = lines[place.line].give(place.group, place.share, moved)
+    taken += moved
+  }
+
+  taken
+}
+
+spec fn has_moved(
+  lines: [PricedLine],
+  before: [PricedLine],
+  taker: Int,
+  loser: Int,
+  cents: Int,
+) -> Bool {
+  are_arranged_alike(lines, before) and every each: Size {
+    given_by(lines, each) + cents_if(each == loser, cents)
+      <= given_by(before, each) + cents_if(each == taker, cents)
+  }
 }
 
 // The position and the cents of another promotion's share in the same group as a place.
