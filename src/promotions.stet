@@ -40,12 +40,18 @@ pub type PromotionList {
   pub readonly version: Name,
   pub readonly promotions: List<Promotion>,
   exclusions: Set<(Size, Size)> = Set(),  // each as (the one that names the other, the other)
-  by_code: Map<Text, ListedCoupon> = Map(),
-  by_sku: Map<Text, List<Role>> = Map(),  // bundles and thresholds
+  by_code: Map<Name, ListedCoupon> = Map(),
+  by_sku: Map<Name, List<Role>> = Map(),  // bundles and thresholds
   storewide: List<Role> = [],             // thresholds
 }
   claim has_distinct_ids(@promotions)
   claim are_exclusions_of(@promotions, @exclusions)
+  // The indexes never give an item a promotion that doesn't cover it.
+  claim are_coupons_of(@promotions, @by_code)
+  claim are_roles_of(@promotions, @by_sku)
+  claim every role in @storewide {
+    every sku: Name { is_role(@promotions, [], sku, role) }
+  }
 
 pub spec fn has_distinct_ids(promotions: [Promotion]) -> Bool {
   every a, first in promotions {
@@ -56,6 +62,34 @@ pub spec fn has_distinct_ids(promotions: [Promotion]) -> Bool {
 spec fn are_exclusions_of(promotions: [Promotion], exclusions: Set<(Size, Size)>) -> Bool {
   every a, first in promotions {
     every b, second in promotions { exclusions.has((a, b)) == first.excludes.has(second.id) }
+  }
+}
+
+spec fn are_coupons_of(promotions: [Promotion], by_code: Map<Name, ListedCoupon>) -> Bool {
+  every code, listed in by_code {
+    promotions.get(listed.promotion)?.deal.value is some(:coupon(coupon))
+      and coupon.code == code
+      and every sku: Name {
+        (listed.skus?.has(sku) else true) == rules.is_among(coupon.skus, sku)
+      }
+  }
+}
+
+spec fn are_roles_of(promotions: [Promotion], by_sku: Map<Name, List<Role>>) -> Bool {
+  every sku, roles in by_sku {
+    every role in roles { is_role(promotions, [], sku, role) }
+  }
+}
+
+pub spec fn is_role(promotions: [Promotion], codes: [Name], sku: Name, role: Role) -> Bool {
+  promotions.get(role.promotion) is some(promotion)
+    and rules.covers(promotion.deal.value, codes, sku)
+    and is_only_part(promotion.deal.value, sku, role.part)
+}
+
+pub spec fn is_only_part(deal: Deal, sku: Name, index: Int) -> Bool {
+  if deal is :bundle(bundle) {
+    every at, part in bundle.parts { part.skus.has(sku) == (at == index) }
   }
 }
 
@@ -143,12 +177,15 @@ fn find_exclusions(promotions: [Promotion]) -> Set<(Size, Size)> {
 fn PromotionList.add_to_index(edit self, position: Size) {
   match @promotions[position].deal.value {
     :bundle(bundle) => {
-      var seen = Set<Text>()
+      if sku_in_two(bundle.parts) is some(sku) {
+        fail BadList { reason: "{sku} is in two parts of {@promotions[position].id}" }
+      }
+
       for part_index, part in bundle.parts {
+        invariant are_roles_of(@promotions, @by_sku)
+
         for sku in Set.of(part.skus) {
-          if not seen.add(sku) {
-            fail BadList { reason: "{sku} is in two parts of {@promotions[position].id}" }
-          }
+          invariant are_roles_of(@promotions, @by_sku)
 
           @by_sku.get_or_insert(sku, []).push(Role { promotion: position, part: part_index })
         }
@@ -165,9 +202,38 @@ fn PromotionList.add_to_index(edit self, position: Size) {
     :threshold(threshold) => {
       role = Role { promotion: position }
       skus = threshold.skus else return @storewide.push(role)
-      for sku in Set.of(skus) { @by_sku.get_or_insert(sku, []).push(role) }
+      for sku in Set.of(skus) {
+        invariant are_roles_of(@promotions, @by_sku)
+
+        @by_sku.get_or_insert(sku, []).push(role)
+      }
     }
   }
+}
+
+spec fn are_apart(parts: [Part]) -> Bool {
+  every at, part in parts {
+    every earlier in parts[..at] {
+      every sku in part.skus { not earlier.skus.has(sku) }
+    }
+  }
+}
+
+fn sku_in_two(parts: [Part]) -> Name? {
+  claim if result is none { are_apart(parts) }
+
+  var seen = Set<Name>()
+  for at, part in parts {
+    invariant are_apart(parts[..at])
+    invariant every earlier in parts[..at] {
+      every sku in earlier.skus { seen.has(sku) }
+    }
+
+    if part.skus.first_where(sku => seen.has(sku)) is some(sku) { return sku }
+    seen.extend(part.skus)
+  }
+
+  none
 }
 
 // Exclusion goes both ways, whichever of the two names the other. Bundles always exclude each
@@ -185,9 +251,13 @@ pub fn PromotionList.are_rivals(self, a: Size, b: Size) -> Bool {
 
 // What this cart's items of a SKU may count toward, in the list's order.
 pub fn PromotionList.roles(self, cart: Cart, sku: Name) -> List<Role> {
+  claim every role in result { is_role(@promotions, cart.coupons, sku, role) }
+
   var roles = copy @storewide
   if @by_sku.get(sku) is some(listed) { roles.extend(listed) }
   for code in cart.coupons {
+    invariant every role in roles { is_role(@promotions, cart.coupons, sku, role) }
+
     coupon = @by_code.get(code) else continue
     if coupon.skus?.has(sku) else true { roles.push_unique(Role { promotion: coupon.promotion }) }
   }

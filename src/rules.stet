@@ -1,7 +1,7 @@
 // The rules of NOTES.md, in terms of the promotions as the operator wrote them. Only claims use
 // these. They call none of the code that they judge, so keep them apart from it.
-import ./cart { Cart }
-import ./promotions { Promotion, PromotionList }
+import ./cart { Cart, Name }
+import ./promotions { Deal, Promotion, PromotionList, Skus }
 import ./receipt { Items, Receipt }
 
 // What has to be true of a receipt before it can be written into a reply.
@@ -44,4 +44,19 @@ pub spec fn count_toward(items: Items, promotion: Promotion) -> Bool {
 pub spec fn exclude_each_other(a: Promotion, b: Promotion) -> Bool {
   are_bundles = a.deal.value is :bundle(_) and b.deal.value is :bundle(_)
   a.id != b.id and (a.excludes.has(b.id) or b.excludes.has(a.id) or are_bundles)
+}
+
+// ## Earning a promotion
+
+// Whether an item of this SKU may count toward the deal, in a cart that has these coupon codes.
+pub spec fn covers(deal: Deal, codes: [Name], sku: Name) -> Bool {
+  match deal {
+    :bundle(bundle) => any part in bundle.parts { part.skus.has(sku) }
+    :coupon(coupon) => codes.has(coupon.code) and is_among(coupon.skus, sku)
+    :threshold(threshold) => is_among(threshold.skus, sku)
+  }
+}
+
+pub spec fn is_among(skus: Skus?, sku: Name) -> Bool {
+  if skus is some(listed) { listed.has(sku) } else { true }
 }
