@@ -1,9 +1,9 @@
 // Decides whether a combination of promotions is valid for a cart, and what it saves. The search
 // only proposes combinations, so a mistake there can't put an invalid one on a receipt.
-import ./cart { Cart, Cents, Quantity }
+import ./cart { Cart, Cents, Name, Quantity }
 import ./priced_line { Group, PricedLine }
-import ./promotions { Bundle, Deal, Promotion, PromotionList, Reward, percent_of }
-import ./rules
+import ./promotions { Bundle, Deal, Promotion, PromotionList, Reward, is_only_part, percent_of }
+import ./rules { Tally }
 import ./spreading { Discount, Place }
 
 // Some of a line's items, and the positions in the list of the promotions that they count toward.
@@ -55,7 +55,17 @@ pub spec fn is_free_of_rivals(promotions: [Promotion], group: Group) -> Bool {
 }
 
 // Items that count toward one promotion.
-data Counted { place: Place, part: Size, quantity: Quantity, unit_cents: Cents }
+data Counted {
+  place: Place,
+  part: Size,
+  quantity: Quantity,
+  unit_cents: Cents,
+  sku: ProofOnly<Name>,
+}
+
+spec fn tallies_of(items: [Counted]) -> [Tally] {
+  items.map(item => Tally { sku: item.sku, unit_cents: item.unit_cents, quantity: item.quantity })
+}
 
 pub fn price(list: PromotionList, cart: Cart, picks: [Pick]) -> Pricing fails Invalid {
   claim if succeeds { result.is_valid(list, cart) }
@@ -112,6 +122,7 @@ fn count_items(
         part: unused_roles.swap_remove(index).part,
         quantity: pick.quantity,
         unit_cents: line.unit_cents,
+        sku: proof_only(line.sku),
       })
     }
   }
@@ -129,6 +140,10 @@ fn Counted.value(self) -> Size { @quantity * @unit_cents }
 
 fn discount_for(deal: Deal, items: [Counted]) -> Discount {
   claim if succeeds { result.places == items.map(item => item.place) }
+  claim if succeeds and every item in items { is_only_part(deal, item.sku, item.part) } {
+    rules.meet_terms(tallies_of(items), deal)
+      and result.cents <= rules.worth(tallies_of(items), deal)
+  }
 
   match deal {
     :bundle(bundle) => {
@@ -142,8 +157,21 @@ fn discount_for(deal: Deal, items: [Counted]) -> Discount {
 
 // How many of the bundle the items make. Fails if any item would be left over.
 fn whole_sets(bundle: Bundle, items: [Counted]) -> Int {
+  claim if succeeds and every item in items { is_only_part(:bundle(bundle), item.sku, item.part) } {
+    every part in bundle.parts {
+      rules.count_in(tallies_of(items), part) == result * part.quantity
+    }
+  }
+
   var counts = List.filled(bundle.parts.size, 0)
-  for item in items { counts[item.part] += item.quantity }
+  for at, item in items {
+    invariant counts.size == bundle.parts.size
+    invariant every index, count in counts {
+      count == items[..at].sum(each => if each.part == index { each.quantity } else { 0 })
+    }
+
+    counts[item.part] += item.quantity
+  }
 
   sets = counts[0] / bundle.parts[0].quantity
   for index, part in bundle.parts {
@@ -154,6 +182,9 @@ fn whole_sets(bundle: Bundle, items: [Counted]) -> Int {
 }
 
 fn reward_for(off: Reward, min_cents: Cents, items: [Counted]) -> Discount {
+  claim fails == (rules.spent(tallies_of(items)) < min_cents)
+  claim if succeeds { result.cents <= rules.reward(tallies_of(items), off) }
+
   spent = items.sum(item => item.value())
   if spent < min_cents { fail Invalid.too_little_spent }
   match off {

@@ -1,7 +1,7 @@
 // The rules of NOTES.md, in terms of the promotions as the operator wrote them. Only claims use
 // these. They call none of the code that they judge, so keep them apart from it.
 import ./cart { Cart, Name }
-import ./promotions { Deal, Promotion, PromotionList, Skus }
+import ./promotions { Deal, Part, Promotion, PromotionList, Reward, Skus }
 import ./receipt { Items, Receipt }
 
 // What has to be true of a receipt before it can be written into a reply.
@@ -47,6 +47,56 @@ pub spec fn exclude_each_other(a: Promotion, b: Promotion) -> Bool {
 }
 
 // ## Earning a promotion
+
+// How many of a line's items count toward some promotion.
+pub spec data Tally { sku: Name, unit_cents: Int, quantity: Int }
+
+// Whether these items earn a discount of `cents` from the deal.
+pub spec fn earn(tallies: [Tally], deal: Deal, codes: [Name], cents: Int) -> Bool {
+  (every tally in tallies { tally.quantity == 0 or covers(deal, codes, tally.sku) })
+    and meet_terms(tallies, deal)
+    and cents <= worth(tallies, deal)
+}
+
+// A bundle's items make whole sets, and an offer's reach its minimum.
+pub spec fn meet_terms(tallies: [Tally], deal: Deal) -> Bool {
+  match deal {
+    :bundle(bundle) => every part in bundle.parts {
+      count_in(tallies, part) == sets(tallies, bundle.parts[0]) * part.quantity
+    }
+    :coupon(coupon) => spent(tallies) >= coupon.min_cents
+    :threshold(threshold) => spent(tallies) >= threshold.min_cents
+  }
+}
+
+pub spec fn worth(tallies: [Tally], deal: Deal) -> Int {
+  match deal {
+    :bundle(bundle) => max(spent(tallies) - sets(tallies, bundle.parts[0]) * bundle.price_cents, 0)
+    :coupon(coupon) => reward(tallies, coupon.off)
+    :threshold(threshold) => reward(tallies, threshold.off)
+  }
+}
+
+pub spec fn reward(tallies: [Tally], off: Reward) -> Int {
+  match off {
+    :cents(cents) => cents
+    :percent(percent) =>
+      tallies.sum(tally => tally.quantity * rounded_percent(percent, tally.unit_cents))
+  }
+}
+
+// To the nearest cent, and half a cent rounds up.
+pub spec fn rounded_percent(percent: Int, cents: Int) -> Int { (2 * cents * percent + 100) / 200 }
+
+pub spec fn spent(tallies: [Tally]) -> Int {
+  tallies.sum(tally => tally.quantity * tally.unit_cents)
+}
+
+pub spec fn count_in(tallies: [Tally], part: Part) -> Int {
+  tallies.sum(tally => if part.skus.has(tally.sku) { tally.quantity } else { 0 })
+}
+
+pub spec fn sets(tallies: [Tally], part: Part) -> Int { count_in(tallies, part) / part.quantity }
 
 // Whether an item of this SKU may count toward the deal, in a cart that has these coupon codes.
 pub spec fn covers(deal: Deal, codes: [Name], sku: Name) -> Bool {
