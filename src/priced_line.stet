@@ -35,6 +35,10 @@ pub spec fn Group.counts_toward(self, promotion: Int) -> Bool {
   any share in @shares { share.promotion == promotion }
 }
 
+pub spec fn PricedLine.count_toward(self, promotion: Int) -> Int {
+  @groups.sum(group => if group.counts_toward(promotion) { group.quantity } else { 0 })
+}
+
 pub spec fn Group.given_by(self, promotion: Int) -> Int {
   @shares.sum(share => if share.promotion == promotion { share.cents } else { 0 })
 }
@@ -68,6 +72,14 @@ proof fn discounts_fit(groups: [Group], unit_cents: Size) {
 
 // Sets items aside for these promotions. Returns false if the line doesn't have that many left.
 pub fn PricedLine.add_group(edit self, quantity: Quantity, promotions: [Size]) -> Bool {
+  claim every promotion: Size {
+    is_added = result and promotions.has(promotion)
+    @count_toward(promotion)
+      == (old self).count_toward(promotion) + if is_added { quantity } else { 0 }
+  }
+
+  claim every promotion: Size { @given_by(promotion) == (old self).given_by(promotion) }
+
   if @groups.sum(group => group.quantity) + quantity > @line.quantity { return false }
   @groups.push(Group {
     quantity,

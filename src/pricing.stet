@@ -1,8 +1,12 @@
 // Decides whether a combination of promotions is valid for a cart, and what it saves. The search
 // only proposes combinations, so a mistake there can't put an invalid one on a receipt.
+part proofs/pricing
+
 import ./cart { Cart, Cents, Name, Quantity }
 import ./priced_line { Group, PricedLine }
-import ./promotions { Bundle, Deal, Promotion, PromotionList, Reward, is_only_part, percent_of }
+import ./promotions {
+  Bundle, Deal, Part, Promotion, PromotionList, Reward, is_only_part, is_role, Role, percent_of,
+}
 import ./rules { Tally }
 import ./spreading { Discount, Place }
 
@@ -31,7 +35,21 @@ pub fn Pricing.discount(self) -> Int {
 
 // These say of a Pricing what the module `rules` says of its receipt.
 pub spec fn Pricing.is_valid(self, list: PromotionList, cart: Cart) -> Bool {
-  are_lines_of(cart, @lines) and @keeps_exclusions(list.promotions)
+  are_lines_of(cart, @lines)
+    and @keeps_exclusions(list.promotions)
+    and every position, promotion in list.promotions {
+      cents = spreading.given_by(@lines, position)
+      cents == 0
+        or rules.earn(tallies_by_line(@lines, position), promotion.deal.value, cart.coupons, cents)
+    }
+}
+
+pub spec fn tallies_by_line(lines: [PricedLine], promotion: Int) -> [Tally] {
+  lines.map(priced => Tally {
+    sku: priced.line.sku,
+    unit_cents: priced.line.unit_cents,
+    quantity: priced.count_toward(promotion),
+  })
 }
 
 spec fn are_lines_of(cart: Cart, lines: [PricedLine]) -> Bool {
@@ -75,11 +93,23 @@ pub fn price(list: PromotionList, cart: Cart, picks: [Pick]) -> Pricing fails In
   counted = count_items(list, cart, picks, edit lines)
   for promotion, items in counted {
     invariant spreading.have_own_places(lines, discounts)
+    invariant are_earned(list, cart, lines, discounts)
 
-    discounts[promotion] = discount_for(list.promotions[promotion].deal.value, items)
+    deal = list.promotions[promotion].deal.value
+    discount = discount_for(deal, items)
+    proof earned_by_line(
+      items,
+      tallies_by_line(lines, promotion),
+      deal,
+      cart.coupons,
+      discount.cents,
+    )
+    discounts[promotion] = discount
   }
 
+  spec unspread = lines
   spreading.spread(edit lines, discounts)
+  proof still_earned(list, cart, unspread, lines, discounts)
   if lines.any(line => line.groups.any(group => has_rivals(list, group))) { fail Invalid.rivals }
   Pricing { lines }
 }
@@ -97,29 +127,39 @@ fn count_items(
   picks: [Pick],
   edit lines: [PricedLine],
 ) -> Map<Size, List<Counted>> {
-  proved require are_lines_of(cart, lines)
+  proved require are_lines_of(cart, lines) and every line in lines { line.groups.is_empty() }
   claim are_lines_of(cart, lines)
-  claim if succeeds { have_own_places(lines, result) }
+  claim if succeeds { are_counted_in(list, cart, lines, result) }
+  claim every promotion: Size { spreading.given_by(lines, promotion) == 0 }
 
   var counted = Map<Size, List<Counted>>()
   for pick in picks {
-    invariant are_lines_of(cart, lines) and have_own_places(lines, counted)
+    invariant are_lines_of(cart, lines) and are_counted_in(list, cart, lines, counted)
+    invariant every promotion: Size { spreading.given_by(lines, promotion) == 0 }
 
+    spec before = lines
     line = cart.lines[pick.line]
     group = lines[pick.line].groups.size
     if not lines[pick.line].add_group(pick.quantity, pick.promotions) {
       fail Invalid.too_many_items
     }
 
-    var unused_roles = list.roles(cart, line.sku)
+    roles = list.roles(cart, line.sku)
     for share, promotion in pick.promotions {
-      invariant have_own_places(lines, counted)
+      invariant are_in_place(list, cart, lines, counted)
+      invariant every each: Size {
+        every at, priced in before {
+          is_added = at == pick.line and pick.promotions[..share].has(each)
+          count_at(items_for(counted, each), at)
+            == priced.count_toward(each) + if is_added { pick.quantity } else { 0 }
+        }
+      }
 
-      index =
-        unused_roles.find_where(role => role.promotion == promotion) else fail Invalid.not_covered
+      role = roles.first_where(each => each.promotion == promotion) else fail Invalid.not_covered
+      if pick.promotions[..share].has(promotion) { fail Invalid.not_covered }
       counted.get_or_insert(promotion, []).push(Counted {
         place: Place { line: pick.line, group, share },
-        part: unused_roles.swap_remove(index).part,
+        part: role.part,
         quantity: pick.quantity,
         unit_cents: line.unit_cents,
         sku: proof_only(line.sku),
@@ -128,12 +168,6 @@ fn count_items(
   }
 
   counted
-}
-
-spec fn have_own_places(lines: [PricedLine], counted: Map<Size, List<Counted>>) -> Bool {
-  every promotion, items in counted {
-    every item in items { spreading.is_place_of(lines, promotion, item.place) }
-  }
 }
 
 fn Counted.value(self) -> Size { @quantity * @unit_cents }

@@ -1,0 +1,161 @@
+// The code works out a discount from a promotion's items, pick by pick, and the rules count those
+// items line by line. This shows that the two agree.
+part of pricing
+
+spec fn items_for(counted: Map<Size, List<Counted>>, promotion: Size) -> [Counted] {
+  if counted.get(promotion) is some(items) { items } else { [] }
+}
+
+spec fn count_at(items: [Counted], line: Int) -> Int {
+  items.sum(item => if item.place.line == line { item.quantity } else { 0 })
+}
+
+// Each item is what its place says, and its promotion covers it.
+spec fn are_in_place(
+  list: PromotionList,
+  cart: Cart,
+  lines: [PricedLine],
+  counted: Map<Size, List<Counted>>,
+) -> Bool {
+  every promotion, items in counted {
+    every item in items {
+      spreading.is_place_of(lines, promotion, item.place)
+        and cart.lines.get(item.place.line) is some(line)
+        and item.sku == line.sku
+        and item.unit_cents == line.unit_cents
+        and is_role(list.promotions, cart.coupons, line.sku, Role { promotion, part: item.part })
+    }
+  }
+}
+
+// `counted` has just the items that the lines' groups count toward each promotion.
+spec fn are_counted_in(
+  list: PromotionList,
+  cart: Cart,
+  lines: [PricedLine],
+  counted: Map<Size, List<Counted>>,
+) -> Bool {
+  are_in_place(list, cart, lines, counted) and every promotion: Size {
+    every at, line in lines {
+      count_at(items_for(counted, promotion), at) == line.count_toward(promotion)
+    }
+  }
+}
+
+spec fn are_earned(
+  list: PromotionList,
+  cart: Cart,
+  lines: [PricedLine],
+  discounts: Map<Size, Discount>,
+) -> Bool {
+  every position, discount in discounts {
+    list.promotions.get(position) is some(promotion)
+      and rules.earn(
+        tallies_by_line(lines, position),
+        promotion.deal.value,
+        cart.coupons,
+        discount.cents,
+      )
+  }
+}
+
+spec fn are_tallied_in(items: [Counted], tallies: [Tally]) -> Bool {
+  (every at, tally in tallies { tally.quantity == count_at(items, at) }) and every item in items {
+    tallies.get(item.place.line) is some(tally)
+      and tally.sku == item.sku
+      and tally.unit_cents == item.unit_cents
+  }
+}
+
+proof fn earned_by_line(items: [Counted], tallies: [Tally], deal: Deal, codes: [Name], cents: Int) {
+  require are_tallied_in(items, tallies), rules.earn(tallies_of(items), deal, codes, cents)
+  claim rules.earn(tallies, deal, codes, cents)
+
+  prove every at, tally in tallies {
+    tally.quantity == 0 or rules.covers(deal, codes, tally.sku)
+  } by {
+    prove tally.quantity == 0 or any item in items { item.place.line == at }
+  }
+
+  same_total(items, tallies, (_, unit_cents) => unit_cents)
+  prove rules.spent(tallies) == rules.spent(tallies_of(items))
+  match deal {
+    :bundle(bundle) => {
+      prove every part in bundle.parts {
+        rules.count_in(tallies, part) == rules.count_in(tallies_of(items), part)
+      } by {
+        same_count(items, tallies, part)
+      }
+    }
+    :coupon(coupon) => same_reward(items, tallies, coupon.off)
+    :threshold(threshold) => same_reward(items, tallies, threshold.off)
+  }
+}
+
+proof fn same_count(items: [Counted], tallies: [Tally], part: Part) {
+  require are_tallied_in(items, tallies)
+  claim rules.count_in(tallies, part) == rules.count_in(tallies_of(items), part)
+
+  same_total(items, tallies, (sku, _) => if part.skus.has(sku) { 1 } else { 0 })
+}
+
+proof fn same_reward(items: [Counted], tallies: [Tally], off: Reward) {
+  require are_tallied_in(items, tallies)
+  claim rules.reward(tallies, off) == rules.reward(tallies_of(items), off)
+
+  if off is :percent(percent) {
+    same_total(items, tallies, (_, unit_cents) => rules.rounded_percent(percent, unit_cents))
+  }
+}
+
+// Any amount that an item has by its SKU and its price adds up the same either way.
+proof fn same_total(items: [Counted], tallies: [Tally], amount: fn(Name, Int) -> Int) {
+  require are_tallied_in(items, tallies)
+  claim tallies.sum(tally => tally.quantity * amount(tally.sku, tally.unit_cents))
+    == tallies_of(items).sum(tally => tally.quantity * amount(tally.sku, tally.unit_cents))
+
+  if items.last() is some(item) {
+    at = item.place.line
+    less = Tally { ..tallies[at], quantity: tallies[at].quantity - item.quantity }
+    same_total(items[..items.size - 1], tallies.with_item_at(at, less), amount)
+  }
+}
+
+// Spreading changes no item's promotions, and gives no more than was earned.
+proof fn still_earned(
+  list: PromotionList,
+  cart: Cart,
+  before: [PricedLine],
+  lines: [PricedLine],
+  discounts: Map<Size, Discount>,
+) {
+  require are_earned(list, cart, before, discounts), spreading.are_arranged_alike(lines, before)
+  require every each: Size {
+    spreading.given_by(lines, each) <= spreading.worth_of(discounts, each)
+  }
+
+  claim every position, promotion in list.promotions {
+    cents = spreading.given_by(lines, position)
+    cents == 0
+      or rules.earn(tallies_by_line(lines, position), promotion.deal.value, cart.coupons, cents)
+  }
+
+  prove every position in 0..list.promotions.size {
+    tallies_by_line(lines, position) == tallies_by_line(before, position)
+  } by {
+    prove every at, line in lines {
+      line.count_toward(position) == before[at].count_toward(position)
+    } by {
+      same_items(line, before[at], position)
+    }
+  }
+}
+
+proof fn same_items(line: PricedLine, other: PricedLine, promotion: Int) {
+  require line.is_arranged_like(other)
+  claim line.count_toward(promotion) == other.count_toward(promotion)
+
+  prove every at, group in line.groups {
+    group.counts_toward(promotion) == other.groups[at].counts_toward(promotion)
+  }
+}
