@@ -2,9 +2,10 @@
 import json { Json }
 import ./cart { Cart, Name, Quantity }
 import ./priced_line { Group, PricedLine }
-import ./pricing { Pricing, is_free_of_rivals }
+import ./pricing { Pricing, is_free_of_rivals, tallies_by_line }
 import ./promotions { PromotionList }
 import ./rules
+import ./spreading { given_by }
 
 pub data Saving is Json { id: Name, discount_cents: Int }
 
@@ -49,9 +50,20 @@ pub fn of(list: PromotionList, pricing: Pricing) -> Receipt {
   }
 
   savings = savings_by_promotion(pricing)
+  proof none_is_missed(savings, pricing.lines)
   lines = pricing.lines.map(line => receipt_line(list, savings, line))
   subtotal_cents = lines.sum(line => line.subtotal_cents)
   discount_cents = lines.sum(line => line.discount_cents)
+  prove every position, promotion in list.promotions {
+    lines.sum(line => rules.saved_on(line, promotion)) == given_by(pricing.lines, position)
+  }
+
+  prove every position, promotion in list.promotions {
+    if savings.has(position) {
+      lines.map(line => rules.tally_of(line, promotion)) == tallies_by_line(pricing.lines, position)
+    }
+  }
+
   Receipt {
     list: list.version,
     subtotal_cents,
@@ -63,40 +75,105 @@ pub fn of(list: PromotionList, pricing: Pricing) -> Receipt {
 }
 
 fn in_list_order(list: PromotionList, savings: Map<Size, Int>) -> List<Saving> {
-  claim result.sum(each => each.discount_cents) == savings.entry_list().sum(entry => entry.value)
+  claim result.sum(each => each.discount_cents) == total_of(savings)
+  claim if every _, cents in savings { cents > 0 } { rules.are_listed(list.promotions, result) }
+  claim every position, promotion in list.promotions {
+    rules.saved_in(result, promotion) == saved_by(savings, position)
+  }
 
   entries = savings.entry_list().sorted_by(entry => entry.key)
   proof permutation_sum(entries, savings.entry_list(), entry => entry.value)
+  prove every position in 0..list.promotions.size {
+    entries.sum(entry => if entry.key == position { entry.value } else { 0 })
+      == saved_by(savings, position)
+  } by {
+    permutation_sum(entries, savings.entry_list(), entry => if entry.key == position {
+      entry.value
+    } else {
+      0
+    })
+  }
+
   entries.map(entry => saving(list, entry.key, entry.value))
 }
 
 // A promotion that saves nothing is left off the receipt, so that a coupon isn't spent in vain.
 fn savings_by_promotion(pricing: Pricing) -> Map<Size, Int> {
-  claim result.entry_list().sum(entry => entry.value) == pricing.all_shares()
-  claim every line in pricing.lines { has_all_that_save(result, line) }
+  claim total_of(result) == pricing.all_shares()
+  claim every _, cents in result { cents > 0 }
+  claim every each: Size { saved_by(result, each) == given_by(pricing.lines, each) }
 
   var savings = Map<Size, Int>()
-  for line in pricing.lines { add_savings(edit savings, line) }
+  for at, line in pricing.lines {
+    invariant every _, cents in savings { cents > 0 }
+    invariant total_of(savings) == pricing.lines[..at].sum(done => done.all_shares())
+    invariant every each: Size {
+      saved_by(savings, each) == given_by(pricing.lines[..at], each)
+    }
+
+    spec before = savings
+    for index, group in line.groups {
+      invariant every _, cents in savings { cents > 0 }
+      invariant total_of(savings)
+        == total_of(before)
+          + line.groups[..index].sum(done => done.shares.sum(share => share.cents))
+      invariant every each: Size {
+        saved_by(savings, each)
+          == saved_by(before, each) + line.groups[..index].sum(done => done.given_by(each))
+      }
+
+      add_savings(edit savings, group)
+    }
+  }
 
   savings
 }
 
-fn add_savings(edit savings: Map<Size, Int>, line: PricedLine) {
-  claim savings.entry_list().sum(entry => entry.value)
-    == (old savings).entry_list().sum(entry => entry.value) + line.all_shares()
-  claim every promotion, _ in old savings { savings.has(promotion) }
-  claim has_all_that_save(savings, line)
+fn add_savings(edit savings: Map<Size, Int>, group: Group) {
+  proved require every _, cents in savings { cents > 0 }
+  claim every _, cents in savings { cents > 0 }
+  claim total_of(savings) == total_of(old savings) + group.shares.sum(share => share.cents)
+  claim every each: Size {
+    saved_by(savings, each) == saved_by(old savings, each) + group.given_by(each)
+  }
 
-  for group in line.groups {
-    for share in group.shares {
-      if share.cents > 0 { savings.get_or_insert(share.promotion, 0) += share.cents }
+  for at, share in group.shares {
+    invariant every _, cents in savings { cents > 0 }
+    invariant total_of(savings)
+      == total_of(old savings) + group.shares[..at].sum(done => done.cents)
+    invariant every each: Size {
+      saved_by(savings, each)
+        == saved_by(old savings, each)
+          + group.shares[..at].sum(done => if done.promotion == each { done.cents } else { 0 })
     }
+
+    if share.cents > 0 { savings.get_or_insert(share.promotion, 0) += share.cents }
   }
 }
+
+spec fn total_of(savings: Map<Size, Int>) -> Int { savings.entry_list().sum(entry => entry.value) }
+
+spec fn saved_by(savings: Map<Size, Int>, promotion: Size) -> Int { savings.get(promotion) else 0 }
 
 spec fn has_all_that_save(savings: Map<Size, Int>, line: PricedLine) -> Bool {
   every group in line.groups {
     every share in group.shares { share.cents == 0 or savings.has(share.promotion) }
+  }
+}
+
+proof fn none_is_missed(savings: Map<Size, Int>, lines: [PricedLine]) {
+  require every each: Size { saved_by(savings, each) == given_by(lines, each) }
+  claim every line in lines { has_all_that_save(savings, line) }
+
+  prove every line in lines {
+    every group in line.groups {
+      every share in group.shares { share.cents <= saved_by(savings, share.promotion) }
+    }
+  } by {
+    prove share.cents
+      <= group.given_by(share.promotion)
+      <= line.given_by(share.promotion)
+      <= given_by(lines, share.promotion)
   }
 }
 
@@ -109,17 +186,58 @@ fn receipt_line(list: PromotionList, savings: Map<Size, Int>, priced: PricedLine
     every items in result.items { rules.is_free_of_rivals(list.promotions, items) }
   }
 
+  claim every items in result.items { rules.are_listed(list.promotions, items.promotions) }
+  claim every position, promotion in list.promotions {
+    tally = rules.tally_of(result, promotion)
+    rules.saved_on(result, promotion) == priced.given_by(position)
+      and tally.unit_cents == priced.line.unit_cents
+      and tally.quantity == if savings.has(position) { priced.count_toward(position) } else { 0 }
+  }
+
   subtotal_cents = priced.line.subtotal()
   discount_cents = priced.discount()
-  var items = priced.groups.map(group => items_of(list, savings, group))
-  items.retain(each => not each.promotions.is_empty())
+  all_items = priced.groups.map(group => items_of(list, savings, group))
+  items = all_items.filter(each => not each.promotions.is_empty())
+  prove every position, promotion in list.promotions {
+    all_items.sum(each => rules.saved_in(each.promotions, promotion)) == priced.given_by(position)
+  }
+
+  prove every position, promotion in list.promotions {
+    all_items.sum(each => rules.counted_in(each, promotion))
+      == if savings.has(position) { priced.count_toward(position) } else { 0 }
+  } by {
+    cases savings.has(position)
+  }
+
+  prove every promotion in list.promotions {
+    items.sum(each => rules.saved_in(each.promotions, promotion))
+      == all_items.sum(each => rules.saved_in(each.promotions, promotion))
+  } by {
+    filter_sum(
+      all_items,
+      each => not each.promotions.is_empty(),
+      each => rules.saved_in(each.promotions, promotion),
+    )
+  }
+
+  prove every promotion in list.promotions {
+    items.sum(each => rules.counted_in(each, promotion))
+      == all_items.sum(each => rules.counted_in(each, promotion))
+  } by {
+    filter_sum(
+      all_items,
+      each => not each.promotions.is_empty(),
+      each => rules.counted_in(each, promotion),
+    )
+  }
+
   ReceiptLine {
     sku: priced.line.sku,
     quantity: priced.line.quantity,
     subtotal_cents,
     discount_cents,
     total_cents: subtotal_cents - discount_cents,
-    items: items,
+    items,
   }
 }
 
@@ -130,6 +248,11 @@ fn items_of(list: PromotionList, savings: Map<Size, Int>, group: Group) -> Items
   claim every position, promotion in list.promotions {
     rules.count_toward(result, promotion)
       == (group.counts_toward(position) and savings.has(position))
+  }
+
+  claim rules.are_listed(list.promotions, result.promotions)
+  claim every position, promotion in list.promotions {
+    rules.saved_in(result.promotions, promotion) == group.given_by(position)
   }
 
   shares = group.shares.filter(share => savings.has(share.promotion))

@@ -2,13 +2,15 @@
 // these. They call none of the code that they judge, so keep them apart from it.
 import ./cart { Cart, Name }
 import ./promotions { Deal, Part, Promotion, PromotionList, Reward, Skus }
-import ./receipt { Items, Receipt }
+import ./receipt { Items, Receipt, ReceiptLine, Saving }
 
 // What has to be true of a receipt before it can be written into a reply.
 pub spec fn is_valid(list: PromotionList, cart: Cart, receipt: Receipt) -> Bool {
   receipt.list == list.version
     and matches_cart(cart, receipt)
     and keeps_exclusions(list.promotions, receipt)
+    and has_only_listed(list.promotions, receipt)
+    and every promotion in list.promotions { is_earned(promotion, cart.coupons, receipt) }
 }
 
 // The receipt has the cart's lines, in their order and at their shelf prices.
@@ -47,6 +49,51 @@ pub spec fn exclude_each_other(a: Promotion, b: Promotion) -> Bool {
 }
 
 // ## Earning a promotion
+
+pub spec fn has_only_listed(promotions: [Promotion], receipt: Receipt) -> Bool {
+  are_listed(promotions, receipt.promotions) and every line in receipt.lines {
+    every items in line.items { are_listed(promotions, items.promotions) }
+  }
+}
+
+pub spec fn are_listed(promotions: [Promotion], savings: [Saving]) -> Bool {
+  every saving in savings {
+    saving.discount_cents >= 0 and any promotion in promotions { promotion.id == saving.id }
+  }
+}
+
+// The receipt's total for a promotion is what that takes off the lines, and the items that are
+// shown to count toward it have earned that much. One that saves nothing has no items.
+pub spec fn is_earned(promotion: Promotion, codes: [Name], receipt: Receipt) -> Bool {
+  cents = receipt.lines.sum(line => saved_on(line, promotion))
+  tallies = receipt.lines.map(line => tally_of(line, promotion))
+  saved_in(receipt.promotions, promotion) == cents
+    and if cents == 0 {
+      every tally in tallies { tally.quantity == 0 }
+    } else {
+      earn(tallies, promotion.deal.value, codes, cents)
+    }
+}
+
+pub spec fn saved_on(line: ReceiptLine, promotion: Promotion) -> Int {
+  line.items.sum(items => saved_in(items.promotions, promotion))
+}
+
+pub spec fn saved_in(savings: [Saving], promotion: Promotion) -> Int {
+  savings.sum(saving => if saving.id == promotion.id { saving.discount_cents } else { 0 })
+}
+
+pub spec fn tally_of(line: ReceiptLine, promotion: Promotion) -> Tally {
+  Tally {
+    sku: line.sku,
+    unit_cents: line.subtotal_cents / line.quantity,
+    quantity: line.items.sum(items => counted_in(items, promotion)),
+  }
+}
+
+pub spec fn counted_in(items: Items, promotion: Promotion) -> Int {
+  if count_toward(items, promotion) { items.quantity } else { 0 }
+}
 
 // How many of a line's items count toward some promotion.
 pub spec data Tally { sku: Name, unit_cents: Int, quantity: Int }
