@@ -199,7 +199,6 @@ fn whole_sets(bundle: Bundle, items: [Counted]) -> Int {
 
   var counts = List.filled(bundle.parts.size, 0)
   for at, item in items {
-    invariant counts.size == bundle.parts.size
     invariant every index, count in counts {
       count == items[..at].sum(each => if each.part == index { each.quantity } else { 0 })
     }

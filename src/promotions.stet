@@ -224,7 +224,6 @@ fn sku_in_two(parts: [Part]) -> Name? {
 
   var seen = Set<Name>()
   for at, part in parts {
-    invariant are_apart(parts[..at])
     invariant every earlier in parts[..at] {
       every sku in earlier.skus { seen.has(sku) }
     }

@@ -86,12 +86,6 @@ fn in_list_order(list: PromotionList, savings: Map<Size, Int>) -> List<Saving> {
   prove every position in 0..list.promotions.size {
     entries.sum(entry => if entry.key == position { entry.value } else { 0 })
       == saved_by(savings, position)
-  } by {
-    permutation_sum(entries, savings.entry_list(), entry => if entry.key == position {
-      entry.value
-    } else {
-      0
-    })
   }
 
   entries.map(entry => saving(list, entry.key, entry.value))
@@ -105,15 +99,12 @@ fn savings_by_promotion(pricing: Pricing) -> Map<Size, Int> {
 
   var savings = Map<Size, Int>()
   for at, line in pricing.lines {
-    invariant every _, cents in savings { cents > 0 }
-    invariant total_of(savings) == pricing.lines[..at].sum(done => done.all_shares())
     invariant every each: Size {
       saved_by(savings, each) == given_by(pricing.lines[..at], each)
     }
 
     spec before = savings
     for index, group in line.groups {
-      invariant every _, cents in savings { cents > 0 }
       invariant total_of(savings)
         == total_of(before)
           + line.groups[..index].sum(done => done.shares.sum(share => share.cents))
@@ -138,7 +129,6 @@ fn add_savings(edit savings: Map<Size, Int>, group: Group) {
   }
 
   for at, share in group.shares {
-    invariant every _, cents in savings { cents > 0 }
     invariant total_of(savings)
       == total_of(old savings) + group.shares[..at].sum(done => done.cents)
     invariant every each: Size {

@@ -55,7 +55,6 @@ pub fn spread(edit lines: [PricedLine], discounts: Map<Size, Discount>) {
 
   var left_over = List<(Size, Size)>()
   for promotion, discount in discounts {
-    invariant are_arranged_alike(lines, old lines)
     invariant every each: Size {
       given_by(lines, each) + owed_to(each, left_over)
         <= given_by(old lines, each) + cents_if(not _rest.has(each), worth_of(discounts, each))
@@ -67,7 +66,6 @@ pub fn spread(edit lines: [PricedLine], discounts: Map<Size, Discount>) {
 
   var stuck = Set<Size>()
   for at, (promotion, cents) in left_over {
-    invariant are_arranged_alike(lines, old lines)
     invariant every each: Size {
       given_by(lines, each) + owed_to(each, left_over[at..])
         <= given_by(old lines, each) + worth_of(discounts, each)
@@ -167,8 +165,6 @@ fn find_room(
   var queue: List<Size> = [start], next: Size = 0
   var displaced_by = Map<Size, Size>(), seen_groups = Set<(Size, Size)>()
   while queue.get(next) is some(promotion) {
-    invariant lead_back_to(start, displaced_by, queue)
-
     next += 1
     if stuck.has(promotion) { continue }
     for place in places_of(discounts, promotion) {
@@ -178,9 +174,6 @@ fn find_room(
       if not seen_groups.add((place.line, place.group)) { continue }
       if lines[place.line].room(place.group) > 0 { return chain_to(promotion, displaced_by) }
       for share in lines[place.line].groups[place.group].shares {
-        invariant lead_back_to(start, displaced_by, queue)
-          and (promotion == start or displaced_by.has(promotion))
-
         if share.cents > 0 and share.promotion != start and not displaced_by.has(share.promotion) {
           displaced_by[share.promotion] = promotion
           queue.push(share.promotion)

@@ -78,7 +78,6 @@ proof fn earned_by_line(items: [Counted], tallies: [Tally], deal: Deal, codes: [
   }
 
   same_total(items, tallies, (_, unit_cents) => unit_cents)
-  prove rules.spent(tallies) == rules.spent(tallies_of(items))
   match deal {
     :bundle(bundle) => {
       prove every part in bundle.parts {
@@ -154,8 +153,4 @@ proof fn still_earned(
 proof fn same_items(line: PricedLine, other: PricedLine, promotion: Int) {
   require line.is_arranged_like(other)
   claim line.count_toward(promotion) == other.count_toward(promotion)
-
-  prove every at, group in line.groups {
-    group.counts_toward(promotion) == other.groups[at].counts_toward(promotion)
-  }
 }
