@@ -1,9 +1,11 @@
 // A priced cart as the checkout sees it. The types' claims hold for every receipt that's sent.
+part proofs/receipt
+
 import json { Json }
 import ./cart { Cart, Name, Quantity }
 import ./priced_line { Group, PricedLine }
 import ./pricing { Pricing, is_free_of_rivals, tallies_by_line }
-import ./promotions { PromotionList }
+import ./promotions { Promotion, PromotionList }
 import ./rules
 import ./spreading { given_by }
 
@@ -141,32 +143,6 @@ fn add_savings(edit savings: Map<Size, Int>, group: Group) {
   }
 }
 
-spec fn total_of(savings: Map<Size, Int>) -> Int { savings.entry_list().sum(entry => entry.value) }
-
-spec fn saved_by(savings: Map<Size, Int>, promotion: Size) -> Int { savings.get(promotion) else 0 }
-
-spec fn has_all_that_save(savings: Map<Size, Int>, line: PricedLine) -> Bool {
-  every group in line.groups {
-    every share in group.shares { share.cents == 0 or savings.has(share.promotion) }
-  }
-}
-
-proof fn none_is_missed(savings: Map<Size, Int>, lines: [PricedLine]) {
-  require every each: Size { saved_by(savings, each) == given_by(lines, each) }
-  claim every line in lines { has_all_that_save(savings, line) }
-
-  prove every line in lines {
-    every group in line.groups {
-      every share in group.shares { share.cents <= saved_by(savings, share.promotion) }
-    }
-  } by {
-    prove share.cents
-      <= group.given_by(share.promotion)
-      <= line.given_by(share.promotion)
-      <= given_by(lines, share.promotion)
-  }
-}
-
 fn receipt_line(list: PromotionList, savings: Map<Size, Int>, priced: PricedLine) -> ReceiptLine {
   proved require has_all_that_save(savings, priced)
   claim result.sku == priced.line.sku and result.quantity == priced.line.quantity
@@ -199,26 +175,8 @@ fn receipt_line(list: PromotionList, savings: Map<Size, Int>, priced: PricedLine
     cases savings.has(position)
   }
 
-  prove every promotion in list.promotions {
-    items.sum(each => rules.saved_in(each.promotions, promotion))
-      == all_items.sum(each => rules.saved_in(each.promotions, promotion))
-  } by {
-    filter_sum(
-      all_items,
-      each => not each.promotions.is_empty(),
-      each => rules.saved_in(each.promotions, promotion),
-    )
-  }
-
-  prove every promotion in list.promotions {
-    items.sum(each => rules.counted_in(each, promotion))
-      == all_items.sum(each => rules.counted_in(each, promotion))
-  } by {
-    filter_sum(
-      all_items,
-      each => not each.promotions.is_empty(),
-      each => rules.counted_in(each, promotion),
-    )
+  prove every promotion in list.promotions { show_the_same(items, all_items, promotion) } by {
+    empty_items_show_nothing(all_items, promotion)
   }
 
   ReceiptLine {

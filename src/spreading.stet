@@ -1,4 +1,6 @@
 // Spreads promotions' discounts over the items that count toward them.
+part proofs/spreading
+
 import ./priced_line { PricedLine }
 
 // Where one of a promotion's shares is.
@@ -33,14 +35,6 @@ pub spec fn worth_of(discounts: Map<Size, Discount>, promotion: Size) -> Int {
   discounts.get(promotion)?.cents else 0
 }
 
-spec fn cents_if(condition: Bool, cents: Int) -> Int {
-  if condition { cents } else { 0 }
-}
-
-spec fn owed_to(promotion: Int, left_over: [(Size, Size)]) -> Int {
-  left_over.sum(((owner, cents)) => cents_if(owner == promotion, cents))
-}
-
 // Each discount is split by its weights. What doesn't fit on an item moves to the promotion's other
 // items, and is only lost if no rearrangement has room for it. So the total doesn't depend on the
 // promotions' order, and one more item can't lower it, which the search relies on.
@@ -72,19 +66,6 @@ pub fn spread(edit lines: [PricedLine], discounts: Map<Size, Discount>) {
     }
 
     place_rest(edit lines, discounts, promotion, cents, edit stuck)
-  }
-}
-
-// The lines differ only in their cents, and no promotion gives more than before, except that one
-// may give up to `cents` more.
-spec fn gains_at_most(
-  lines: [PricedLine],
-  before: [PricedLine],
-  promotion: Int,
-  cents: Int,
-) -> Bool {
-  are_arranged_alike(lines, before) and every each: Size {
-    given_by(lines, each) <= given_by(before, each) + cents_if(each == promotion, cents)
   }
 }
 
@@ -186,11 +167,6 @@ fn find_room(
   none
 }
 
-spec fn lead_back_to(start: Size, displaced_by: Map<Size, Size>, reached: [Size]) -> Bool {
-  (every each in reached { each == start or displaced_by.has(each) })
-    and every _, each in displaced_by { each == start or displaced_by.has(each) }
-}
-
 fn chain_to(last: Size, displaced_by: Map<Size, Size>) -> List<Size> {
   claim result.first() is some(first)
     and not displaced_by.has(first)
@@ -268,19 +244,6 @@ fn take_over(
   }
 
   taken
-}
-
-spec fn has_moved(
-  lines: [PricedLine],
-  before: [PricedLine],
-  taker: Int,
-  loser: Int,
-  cents: Int,
-) -> Bool {
-  are_arranged_alike(lines, before) and every each: Size {
-    given_by(lines, each) + cents_if(each == loser, cents)
-      <= given_by(before, each) + cents_if(each == taker, cents)
-  }
 }
 
 // The position and the cents of another promotion's share in the same group as a place.
