@@ -5,7 +5,7 @@ import ./climb
 import ./model
 import ./pricing
 import ./promotions { Promotion }
-import ./samples { bulk_case, list_of, meal_case, random_case }
+import ./samples { bulk_case, cart_of, coupon, list_of, meal_case, random_case, threshold }
 
 // With `forgets`, it takes one step at a time and remembers no ceilings.
 fn best_found(cart: Cart, promotions: [Promotion], forgets: Bool = false) -> Int {
@@ -60,6 +60,25 @@ test "so it does with bundles of three and four parts" {
     (cart, promotions) = meal_case(seed)
     expect (seed, best_found(cart, promotions)) == (seed, model.best_discount(cart, promotions))
   }
+}
+
+test "it finds the best two of 64 promotions on one item, wherever they're listed" {
+  best = each(0..64)
+  ids = List.filled_by(64, index => "p{index}")
+
+  // Each excludes all the others in its half of the list, and the last 16 are coupons.
+  promotions = List.filled_by(64, index => {
+    rivals = (if index < 32 { ids[..32] } else { ids[32..] }).join(" ")
+    cents = if index == best { 300 } else { 100 }
+    if index < 48 {
+      threshold(ids[index], 0, :cents(cents), excludes: rivals)
+    } else {
+      coupon(ids[index], :cents(cents), excludes: rivals)
+    }
+  })
+
+  cart = cart_of([("a", 1, 1000)], ids[48..].map(id => id[..]))
+  expect best_found(cart, promotions) == 300 + 100
 }
 
 // These carts are too large for the model, but a position that's mistaken for another shows here.

@@ -88,6 +88,25 @@ test "so does a search for a meal deal" (seed: u32) {
   expect searched(cart, promotions) == model.best_discount(cart, promotions)
 }
 
+// In each of these departments the first guess is wrong, as in the test of two small bundles.
+test "a cart of 500 lines gets the best of each of its 125 departments" {
+  set_time_limit(120s)
+  var skus = List<Text>(), bundles = List<Promotion>()
+  for department in 0..125 {
+    [a, b, c, d] = ["a{department}", "b{department}", "c{department}", "d{department}"]
+    skus.extend([a, b, c, d])
+    bundles.push(bundle("middle{department}", [(b, 1), (c, 1)], 700))
+    bundles.push(bundle("left{department}", [(a, 1), (b, 1)], 800))
+    bundles.push(bundle("right{department}", [(c, 1), (d, 1)], 800))
+  }
+
+  var search = Search.new(Frozen.of(list_of(bundles)), cart_of(skus.map(sku => (sku[..], 1, 500))))
+  expect search.discount == 125 * 300
+  while not search.is_finished() { search.advance(30_000, 32 << 20) }
+
+  expect search.receipt().discount_cents == 125 * 400
+}
+
 test "the answer doesn't depend on memory, or on the order of lines and promotions" (seed: u32) {
   set_time_limit(120s)
   (cart, promotions) = random_case(seed, 9, 5)
