@@ -148,6 +148,7 @@ fn receipt_line(list: PromotionList, savings: Map<Size, Int>, priced: PricedLine
   claim result.sku == priced.line.sku and result.quantity == priced.line.quantity
   claim result.subtotal_cents == priced.line.quantity * priced.line.unit_cents
   claim result.discount_cents == priced.all_shares()
+  claim rules.has_no_item_below_zero(result)
   claim if every group in priced.groups { is_free_of_rivals(list.promotions, group) } {
     every items in result.items { rules.is_free_of_rivals(list.promotions, items) }
   }

@@ -8,6 +8,7 @@ import ./receipt { Items, Receipt, ReceiptLine, Saving }
 pub spec fn is_valid(list: PromotionList, cart: Cart, receipt: Receipt) -> Bool {
   receipt.list == list.version
     and matches_cart(cart, receipt)
+    and (every line in receipt.lines { has_no_item_below_zero(line) })
     and keeps_exclusions(list.promotions, receipt)
     and has_only_listed(list.promotions, receipt)
     and every promotion in list.promotions { is_earned(promotion, cart.coupons, receipt) }
@@ -22,6 +23,14 @@ pub spec fn matches_cart(cart: Cart, receipt: Receipt) -> Bool {
       and printed.subtotal_cents == line.quantity * line.unit_cents
   }
 }
+
+pub spec fn has_no_item_below_zero(line: ReceiptLine) -> Bool {
+  every items in line.items {
+    items.promotions.sum(saving => saving.discount_cents) <= items.quantity * unit_cents(line)
+  }
+}
+
+pub spec fn unit_cents(line: ReceiptLine) -> Int { line.subtotal_cents / line.quantity }
 
 // ## Exclusions
 
@@ -86,7 +95,7 @@ pub spec fn saved_in(savings: [Saving], promotion: Promotion) -> Int {
 pub spec fn tally_of(line: ReceiptLine, promotion: Promotion) -> Tally {
   Tally {
     sku: line.sku,
-    unit_cents: line.subtotal_cents / line.quantity,
+    unit_cents: unit_cents(line),
     quantity: line.items.sum(items => counted_in(items, promotion)),
   }
 }
