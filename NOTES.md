@@ -17,6 +17,7 @@
 ## Other rules that a user would notice
 - An unfinished call is answered a little before its deadline, to leave time for sending: by 2 ms and a tenth of the deadline, up to 50 ms. So a deadline of 2 ms or less leaves no time to search.
 - Each searching core holds 256 searches. When another arrives, the one that has been searched longest is answered early, as unfinished.
+- If a bug stops a searching core, it's logged and the core carries on with new calls. The calls that it held are answered when they're due, with their best receipt so far, or at full price if they had none.
 - After SIGTERM, open calls get up to one more second, and then their best receipt so far. Calls that weren't read get no reply.
 - A client that closes only its sending side still gets its replies. A last line without a newline is dropped.
 - A connection may be idle for any time, but is closed if it stalls for 60 s in the middle of a line, or reads nothing for 60 s while replies are waiting. Deadlines can't be kept for a client that isn't reading.

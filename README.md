@@ -51,15 +51,29 @@ One core reads calls and keeps their deadlines (`talk`), and the others search i
 On four cores, with about 80 overlapping promotions, a random cart of 20 lines typically finishes within a millisecond. Several rival thresholds over the same items make a partition problem, so such a cart often runs to its deadline.
 
 ## What's proved, checked and tested
-**Proved:**
-- On every receipt, the line discounts add up to the total discount, and the total is the subtotal less that.
-- No line goes below zero or above its shelf price, and no group of items has more taken off than it costs.
-- A discount is split among its items without a cent gained or lost. Moving what doesn't fit is only tested.
-- A search keeps the list that it began with, its receipt names that list, and more time never lowers its discount. That a call is given the list in effect when it's read is only tested.
+**Proved of every receipt that's written into a reply,** finished or not. [src/rules.stet](src/rules.stet) and the types in [src/receipt.stet](src/receipt.stet) have the exact words.
+- It has its call's lines, in order, with their SKUs, quantities and shelf prices.
+- The line discounts add up to the total discount, and so do its `promotions`. A line's `items` add up to that line's discount, and each promotion's total is what it takes off the lines. The total is the subtotal less the discount.
+- No line goes below zero or above its shelf price, no group of items has more taken off than it costs, and a line's `items` never outnumber it.
+- It names one list, the one that the server held when it took the call, and has only that list's promotions.
 
-**Checked on every call,** before a combination can reach a receipt: no item counts toward two promotions that exclude each other, every item is covered by its promotions, bundles are whole, and minimums are met. It's proved that the check of exclusions can't be skipped. Reading the exclusions from the list, and copying the combination onto the receipt, are only tested.
+**Checked on every call,** before a combination can reach a receipt. It's proved that the checks are enough and can't be skipped, so these hold of every receipt too, for the promotions as the operator wrote them:
+- No item counts toward two promotions where one names the other in its `excludes`, or toward two bundles.
+- Every item is covered by its promotions, a coupon's code is in the cart, every part of a bundle is whole, and minimums are met.
+
+That the search only proposes combinations that pass is only tested. One that didn't would panic its worker.
+
+**Also proved:**
+- No promotion on a receipt gives more than its items there are worth to it, even after discounts have been moved.
+- A discount's first split among its items doesn't gain or lose a cent.
+- More time never lowers a search's discount.
+- A call is due 2 to 50 ms before its deadline, and by no more than 2 ms and a tenth of it.
+
+The proofs begin at a call and a list that have been parsed, and end at the reply's JSON. A receipt at full price meets them all, so they don't show that a shopper gets any discount.
 
 **Only tested:**
-- What each promotion is worth, and that a finished search has the best discount. Thousands of small carts are compared with a plain model that tries everything.
-- Deadlines, one reply for each call, changes of list and shutdown, on a simulated clock and network.
-- The largest inputs and overload, on the built server (test/load.py).
+- That a promotion gives all that it's worth and that fits, in proportion to its items' prices.
+- That a finished search has the best discount. Thousands of carts of up to seven items, at prices from a cent to millions of dollars, are compared with a plain model that tries everything. So are hundreds with up to 40 of an item or with bundles of three and four parts. Larger carts are compared with a search that remembers nothing, or with an answer worked out by hand.
+- That each call gets one reply, on its own connection and when it's due, with deadlines from 10 ms up. That's on a simulated clock and network, and includes a core whose 256 searches are full, panics in workers, and a shutdown.
+- Parsing calls and lists, and taking up a changed list.
+- On the built server (test/load.py): the largest inputs, overload, and deadlines of 20 to 200 ms. For each of those deadlines, at least 45 of 50 hard calls have to be on time in some round, since the machine may be busy. In bursts of thousands of calls, a reply may be 2 s late, counted from when the burst began.
