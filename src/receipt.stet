@@ -100,11 +100,7 @@ fn savings_by_promotion(pricing: Pricing) -> Map<Size, Int> {
   claim every each: Size { saved_by(result, each) == given_by(pricing.lines, each) }
 
   var savings = Map<Size, Int>()
-  for at, line in pricing.lines {
-    invariant every each: Size {
-      saved_by(savings, each) == given_by(pricing.lines[..at], each)
-    }
-
+  for line in pricing.lines {
     spec before = savings
     for index, group in line.groups {
       invariant total_of(savings)

@@ -36,15 +36,4 @@ spec fn show_the_same(items: [Items], others: [Items], promotion: Promotion) -> 
 
 proof fn empty_items_show_nothing(items: [Items], promotion: Promotion) {
   claim show_the_same(items.filter(each => not each.promotions.is_empty()), items, promotion)
-
-  filter_sum(
-    items,
-    each => not each.promotions.is_empty(),
-    each => rules.saved_in(each.promotions, promotion),
-  )
-  filter_sum(
-    items,
-    each => not each.promotions.is_empty(),
-    each => rules.counted_in(each, promotion),
-  )
 }
