@@ -110,10 +110,11 @@ fn Session.read_calls(edit self, input: [u8]) -> Size {
 }
 
 fn Session.submit(edit self, take call: Call, received: MonotonicTime) fails Refusal {
-  // The job has the call's own id and cart, and the list that's in effect now.
+  // The job has the call's own id, cart and deadline, and the list that's in effect now.
   claim before Desk.submit(submitted) {
     submitted.id == old call.id
       and submitted.cart == old call.cart
+      and submitted.ticket.due == received + search_time(Duration.from_ms(old call.deadline_ms))
       and last Promotions.current() returned list
       and identical(submitted.list, list)
   }
