@@ -17,12 +17,26 @@ PORT = int(os.environ["PORT"])
 DEADLINE_MS = 50
 EASY = {"lines": [{"sku": "tea", "quantity": 1, "unit_cents": 300}]}
 
+# Rival tiers make the gems a partition problem, which doesn't finish.
+rng = random.Random(1)
+HARD = {
+    "lines": [{"sku": "gem", "quantity": 1, "unit_cents": rng.randrange(10**6, 2 * 10**6)} for _ in range(40)],
+    "coupons": ["GEMS"],
+}
+
 
 def coupon(id, skus):
     return {"id": id, "kind": "coupon", "code": id, "off": {"percent": 10}, "skus": skus}
 
 
-def save(version, promotions):
+def tier(id, min_cents):
+    terms = {"min_cents": min_cents, "off": {"cents": min_cents // 4}, "skus": ["gem"]}
+    return {"id": id, "kind": "threshold", "excludes": ["GEMS", "low", "middle", "high"], **terms}
+
+
+def save(version, others):
+    tiers = [tier("low", 9_000_000), tier("middle", 12_000_000), tier("high", 15_000_000)]
+    promotions = [coupon("GEMS", ["gem"])] + tiers + others
     with open(f"{version}.json", "w") as file:
         file.write(json.dumps({"version": version, "promotions": promotions}))
 
@@ -83,8 +97,32 @@ def spoiled_during(action):
     )
 
 
+# Each of these replaces the large list, and leaves something else as the last to use it.
+
+
 def with_no_call_open():
     switch_to("small")
+
+
+def during_a_search(meanwhile=lambda: None):
+    with connect() as connection:
+        connection.sendall(call(0, 1000, HARD))
+        time.sleep(0.5)
+        switch_to("small")
+        meanwhile()
+        assert json.loads(connection.makefile("rb").readline())["receipt"]["list"] == "large"
+
+
+def during_a_search_that_newer_ones_crowd_out():
+    def crowd():
+        with connect() as connection:
+            for id in range(150):
+                connection.sendall(call(id, 100, HARD))
+                time.sleep(0.025)
+            connection.shutdown(socket.SHUT_WR)
+            assert len(connection.makefile("rb").readlines()) == 150
+
+    during_a_search(crowd)
 
 
 def check(replace):
@@ -100,10 +138,9 @@ def check(replace):
     print(f"{replace.__name__}: spoiled calls by round: {rounds}")
 
 
-rng = random.Random(1)
 skus = [f"sku-{i:08}" for i in range(100_000)]
 save("small", [])
-save("large", [coupon(f"C{i}", rng.sample(skus, 200)) for i in range(20_000)])
+save("large", [coupon(f"C{i}", rng.sample(skus, 200)) for i in range(19_000)])
 os.link("small.json", "list.json")
 
 command = [os.environ["PROGRAM"], "--listen", f"127.0.0.1:{PORT}", "--promotions", "list.json"]
@@ -111,5 +148,7 @@ server = subprocess.Popen(command, stdout=subprocess.PIPE, env={**os.environ, "S
 try:
     assert server.stdout.readline().startswith(b"listening")
     check(with_no_call_open)
+    check(during_a_search)
+    check(during_a_search_that_newer_ones_crowd_out)
 finally:
     server.kill()
