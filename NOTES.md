@@ -27,4 +27,5 @@
 - The server keeps no record of which coupons were used. A promotion that saves nothing is left off the receipt.
 - When combinations tie, the first that was found is kept.
 - A list is refused if it repeats an id or a code, excludes an id that it doesn't have, or has a SKU in two parts of one bundle. A promotion that excludes itself is accepted and means nothing, so a group of rivals can share one `excludes`.
+- A replaced list stays in memory until about 2 s after the last deadline of the calls that were priced under it.
 - Without a good list, the server doesn't start, and exits with 2 if the list is wrong.

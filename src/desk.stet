@@ -12,6 +12,7 @@ import ./promotions { PromotionList }
 pub const max_calls_per_client = 4096
 
 pub const work_changed = tasks.Notify.new()
+pub const closing = tasks.Notify.new()
 const reply_ready = tasks.Notify.new()
 
 pub type ClientId = distinct Int
@@ -128,10 +129,11 @@ pub fn Board.report(edit self, ticket: Ticket, take reply: Frozen<Text>?, is_las
   false
 }
 
-// Tells the workers to stop.
+// Tells the other cores to stop.
 pub fn Board.close(edit self) {
   @closed = true
   work_changed.wake_all()
+  closing.wake_all()
 }
 
 pub fn Board.is_closed(self) -> Bool { @closed }

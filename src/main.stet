@@ -22,9 +22,11 @@ fn main() {
   options = cli.read<Options>("pricer")
   file = options.promotions.path()
   with Promotions = live_list.open(file), Desk = Board.new() {
-    // The first core keeps the deadlines, and the others search.
-    cores.each(max(cores.count(), 2), core => {
-      if core == 0 { serve(options.listen, file) } else { worker.run(core) }
+    // The core that frees lists is nearly always asleep, so it doesn't need a processor to itself.
+    cores.each((cores.count() + 1).clamp(3, 256), core => match core {
+      0 => serve(options.listen, file)
+      1 => live_list.free_replaced()
+      else => worker.run(core)
     })
   }
 }

@@ -115,14 +115,14 @@ fn Session.submit(edit self, take call: Call, received: MonotonicTime) fails Ref
     submitted.id == old call.id
       and submitted.cart == old call.cart
       and submitted.ticket.due == received + search_time(Duration.from_ms(old call.deadline_ms))
-      and last Promotions.current() returned list
+      and last Promotions.lend(submitted.ticket.due) returned list
       and identical(submitted.list, list)
   }
 
   @calls_read += 1
   due = received + search_time(Duration.from_ms(call.deadline_ms))
   ticket = Ticket { due, client: @client, number: @calls_read }
-  job = Job { ticket, id: call.id, list: Promotions.current(), cart: take call.cart }
+  job = Job { ticket, id: call.id, list: Promotions.lend(due), cart: take call.cart }
   if not (config.has_memory_for_growth() and Desk.submit(Frozen.of(job))) {
     fail Refusal { id: call.id, error: :busy, message: "too many calls are in progress" }
   }

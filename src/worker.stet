@@ -39,6 +39,7 @@ pub fn run(worker: Int) {
 fn work(worker: Int) {
   var running = List<Running>()
   while not Desk.is_closed() and tasks.yield_now() {
+    drop_overdue(edit running)
     if Desk.next_job(worker, running.is_empty()) is some(job) {
       if running.size == max_searches { end_longest(edit running) }
       running.push(Running { search: Search.new(job.list, job.cart), job })
@@ -52,6 +53,14 @@ fn work(worker: Int) {
     memory = min(memory_per_search, memory_per_worker / running.size)
     if not running[next].run_slice(memory) { _ = running.swap_remove(next) }
     _ = Pace.after_slice()
+  }
+}
+
+// Such a search would hold its list until its next turn, which newer ones can put off for long.
+fn drop_overdue(edit running: List<Running>) {
+  now = Clock.monotonic()
+  while running.find_where(each => each.job.ticket.due <= now) is some(at) {
+    _ = running.swap_remove(at)
   }
 }
 
