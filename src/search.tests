@@ -107,6 +107,27 @@ test "a cart of 500 lines gets the best of each of its 125 departments" {
   expect search.receipt().discount_cents == 125 * 400
 }
 
+// Returns the best discount, and how many of a worker's slices it took to be sure of it.
+fn finish_within(max_slices: Int, cart: Cart, promotions: [Promotion]) -> (Int, Int) {
+  var search = Search.new(Frozen.of(list_of(promotions)), cart), slices = 0
+  while not search.is_finished() {
+    expect slices < max_slices
+    search.advance(30_000, 32 << 20)
+    slices += 1
+  }
+
+  (search.discount, slices)
+}
+
+test "an easy cart still finishes when a coupon gives away an item that's on sale" {
+  departments =
+    List.filled_by(8, department => List.filled_by(6, flavor => "{department}-{flavor}"))
+  promotions = departments.map(skus => bundle(skus[0], [(skus.join(" "), 4)], 300))
+    + [coupon("FREE", :percent(100), "tea"), threshold("sale", 0, :percent(10), "tea")]
+  cart = cart_of(departments.flatten().map(sku => (sku[..], 1, 100)) + [("tea", 1, 300)], ["FREE"])
+  expect finish_within(10, cart, promotions).0 == 8 * 100 + 300
+}
+
 test "the answer doesn't depend on memory, or on the order of lines and promotions" (seed: u32) {
   set_time_limit(120s)
   (cart, promotions) = random_case(seed, 9, 5)
