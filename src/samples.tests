@@ -146,6 +146,57 @@ pub fn meal_case(seed: Int) -> (Cart, List<Promotion>) {
   (cart, promotions)
 }
 
+// A weekly shop. Flavors mostly share a price, so many combinations tie, and meal deals link some
+// departments to the next.
+pub fn grocery_case(seed: Int) -> (Cart, List<Promotion>) {
+  var rng = random.new(seed), lines = List<Line>(), previous = ""
+  var promotions: List<Promotion> = [threshold("big-shop", 2000, :cents(500))]
+  for department in 0..10 {
+    skus = List.filled_by(3 + rng.below(4), flavor => "{department}-{flavor}")
+    price = 100 + 50 * rng.below(6)
+    for sku in skus {
+      unit_cents = if rng.below(6) == 0 { price + 50 } else { price }
+      lines.push(Line { sku, quantity: 1, unit_cents })
+    }
+
+    size = 2 + rng.below(3)
+    flavors = skus.join(" ")
+    promotions.push(bundle("any{department}", [(flavors, size)], size * price - 100))
+    promotions.push(threshold("sale{department}", 0, :percent(10), skus[0]))
+    if department > 0 and rng.below(4) > 0 {
+      promotions.push(bundle("meal{department}", [(previous, 1), (flavors, 1)], price + 150))
+    }
+
+    previous = flavors
+  }
+
+  (Cart { lines }, promotions)
+}
+
+// Adds up to three products, each on a line or two, whose offers come to more than they cost.
+pub fn with_giveaways(
+  seed: Int,
+  take cart: Cart,
+  take promotions: List<Promotion>,
+) -> (Cart, List<Promotion>) {
+  var rng = random.new(seed), lines: List<Line> = take cart.lines, codes = List<Name>()
+  for index in 0..1 + rng.below(3) {
+    sku = "gift{index}"
+    for _ in 0..1 + rng.below(2) {
+      lines.push(Line { sku, quantity: 1 + rng.below(2), unit_cents: 100 + rng.below(400) })
+    }
+
+    offs: [Reward; 3] = [:percent(100), :cents(2000), :percent(70)]
+    codes.push("GIFT{index}")
+    promotions.push(coupon("GIFT{index}", offs[rng.below(3)], sku))
+    promotions.push(threshold("{sku}-sale", 0, :percent(40), sku))
+  }
+
+  rng.shuffle(edit lines)
+  rng.shuffle(edit promotions)
+  (Cart { lines, coupons: codes }, promotions)
+}
+
 // Rival thresholds that each want to take as little as they can from a coupon. That's a partition
 // problem, which no search finishes within a deadline.
 pub fn hard_case() -> (Cart, List<Promotion>) {

@@ -1,7 +1,8 @@
 import ./model
 import ./promotions { Promotion }
 import ./samples {
-  bulk_case, bundle, cart_of, coupon, hard_case, list_of, meal_case, random_case, threshold,
+  bulk_case, bundle, cart_of, coupon, grocery_case, hard_case, list_of, meal_case, random_case,
+  threshold, with_giveaways,
 }
 
 fn first_guess(cart: Cart, promotions: [Promotion]) -> Int {
@@ -126,6 +127,17 @@ test "an easy cart still finishes when a coupon gives away an item that's on sal
     + [coupon("FREE", :percent(100), "tea"), threshold("sale", 0, :percent(10), "tea")]
   cart = cart_of(departments.flatten().map(sku => (sku[..], 1, 100)) + [("tea", 1, 300)], ["FREE"])
   expect finish_within(10, cart, promotions).0 == 8 * 100 + 300
+}
+
+test "items that offers make free cost no other savings, and little more work" {
+  set_time_limit(120s)
+  for seed in 0..100 {
+    (cart, promotions) = grocery_case(seed)
+    (discount, slices) = finish_within(1000, cart, promotions)
+    (fuller, more) = with_giveaways(seed, cart, promotions)
+    gifts = fuller.subtotal() - cart.subtotal()
+    expect (seed, finish_within(10 * slices + 10, fuller, more).0) == (seed, discount + gifts)
+  }
 }
 
 test "the answer doesn't depend on memory, or on the order of lines and promotions" (seed: u32) {
