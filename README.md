@@ -48,7 +48,7 @@ A cart has up to 500 lines, 10,000 items and 16 coupon codes, at up to 10,000,00
 ## How it works
 One core reads calls and keeps their deadlines (`talk`), and the others search in short slices (`worker`), leaving each call's best reply so far on the `desk`. A `search` starts from a `greedy` guess, improves it by a `climb`, and runs an `exhaustive` branch-and-bound search beside that. Those only propose combinations. `pricing` decides whether one is valid, and `spreading` places its discounts.
 
-On four cores, with about 80 overlapping promotions, a random cart of 20 lines typically finishes within a millisecond. Several rival thresholds over the same items make a partition problem, so such a cart often runs to its deadline.
+On four cores, with about 80 overlapping promotions, a random cart of 20 lines typically finishes within a millisecond. Several rival thresholds over the same items make a partition problem, so such a cart often runs to its deadline. So may one where many overlapping promotions come to more than their items cost.
 
 ## What's proved, checked and tested
 **Proved of every receipt that's written into a reply,** finished or not. [src/rules.stet](src/rules.stet) and the types in [src/receipt.stet](src/receipt.stet) have the exact words.
@@ -74,6 +74,7 @@ The proofs begin at a call and a list that have been parsed, and end at the repl
 **Only tested:**
 - That a promotion gives all that it's worth and that fits, in proportion to its items' prices.
 - That a finished search has the best discount. Thousands of carts of up to seven items, at prices from a cent to millions of dollars, are compared with a plain model that tries everything. So are hundreds with up to 40 of an item or with bundles of three and four parts. Larger carts are compared with a search that remembers nothing, or with an answer worked out by hand.
+- That an ordinary cart takes little more work when stacked offers make a few of its items free.
 - That each call gets one reply, on its own connection and when it's due, with deadlines from 10 ms up. That's on a simulated clock and network, and includes a core whose 256 searches are full, panics in workers, and a shutdown.
 - Parsing calls and lists, and taking up a changed list. While a list of 60 MB is replaced on the built server (test/reload.py), every easy call has to be finished within 50 ms in some round.
 - On the built server (test/load.py): the largest inputs, overload, and deadlines of 20 to 200 ms. For each of those deadlines, at least 45 of 50 hard calls have to be on time in some round, since the machine may be busy. In bursts of thousands of calls, a reply may be 2 s late, counted from when the burst began.

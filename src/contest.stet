@@ -1,6 +1,6 @@
 // The promotions that compete for one cart's items, arranged for searching.
 import ./cart { Cart, Cents, Quantity }
-import ./pricing { Pick }
+import ./pricing { Pick, Pricing }
 import ./promotions { Deal, PromotionList, Reward, Role }
 
 // A coupon whose code is in the cart behaves as a threshold does, and both are called offers here.
@@ -31,6 +31,10 @@ pub data Lot { row: Size, quantity: Quantity, slots: Slots }
 
 // A combination. `worth` adds up its promotions' worths, so its real discount is never more.
 pub data Proposal { lots: List<Lot>, worth: Int }
+
+// How much of a proposal's worth didn't fit on its items. Any combination in which these contenders
+// have the same items loses at least as much.
+pub data Loss { cents: Int = 0, contenders: Set<Size> = Set() }
 
 pub data Contest { rows: List<Row>, contenders: List<Contender> }
 
@@ -114,6 +118,19 @@ fn Contest.add_entries(edit self) {
       @contenders[place.contender].parts[place.part].entries.push(Entry { row, slot })
     }
   }
+}
+
+pub fn Contest.loss(self, proposal: Proposal, priced: Pricing) -> Loss {
+  cents = proposal.worth - priced.discount()
+  if cents <= 0 { return Loss {} }
+
+  var loss = Loss { cents }
+  out_of_room = priced.out_of_room()
+  for index, contender in @contenders {
+    if out_of_room.has(contender.promotion) { loss.contenders.add(index) }
+  }
+
+  loss
 }
 
 pub fn Contest.picks(self, lots: [Lot]) -> List<Pick> {

@@ -2,7 +2,10 @@
 //
 // It goes depth first through the walk's steps. What the remaining steps can gain depends only on
 // the unfinished goals, so it remembers a ceiling for each such position that it has explored.
-import ./contest { Contest, Lot, Proposal, Slots, has, only }
+//
+// Gains and ceilings count all that the promotions are worth, though some of that may not fit on
+// their items. So it's told what each proposal lost, and allows for that wherever the loss recurs.
+import ./contest { Contest, Loss, Lot, Proposal, Slots, has, only }
 import ./slot_sets { SlotSets }
 import ./walk { Goal, Walk }
 
@@ -13,8 +16,9 @@ const bytes_per_position = 96  // besides the numbers in its key
 data Progress { is_used: Bool = false, short: Int = 0, supply: Int }
 
 // The choice that the path takes at a step: a number of uses, or a set of slots. `ceiling` covers
-// the choices that were tried before it, and is none if they were all dead ends.
-data Frame { taken: u64, gain: Int, ceiling: Int? }
+// the choices that were tried before it, and is none if they were all dead ends. Every
+// combination that begins with the path up to here loses at least `lost`.
+data Frame { taken: u64, gain: Int, ceiling: Int?, lost: Int }
 
 type Direction = down | up(ceiling: Int?) | finished
 
@@ -29,8 +33,9 @@ pub type Exhaustive {
   position: List<Int> = [],  // kept here so that a lookup needn't allocate
 }
 
-pub fn Exhaustive.new(contest: Contest) -> Exhaustive {
-  plan = Walk.new(contest)
+// A loss only rules out what comes after its contenders' steps, so those of a likely one go first.
+pub fn Exhaustive.new(contest: Contest, likely: Loss = Loss {}) -> Exhaustive {
+  plan = Walk.new(contest, likely.contenders)
   Exhaustive { progress: plan.goals.map(goal => Progress { supply: goal.supply }), walk: plan }
 }
 
@@ -57,7 +62,7 @@ pub fn Exhaustive.next(
       :up(ceiling) => @back_up(contest, ceiling)
       :down => {
         ceiling = @ceiling()
-        if not (ceiling is some(most) and @gained + most > to_beat) {
+        if not (ceiling is some(most) and @gained + most - @lost() > to_beat) {
           @direction = :up(ceiling)
         } else if @path.size < @walk.steps.size {
           @go_down(contest, @first_choice(contest), none)
@@ -71,6 +76,15 @@ pub fn Exhaustive.next(
 
   none
 }
+
+// Takes in the loss of the proposal that `next` has just returned.
+pub fn Exhaustive.learn(edit self, loss: Loss) {
+  last_steps = loss.contenders.map(contender => @walk.uses[contender].last_step)
+  settled_at = last_steps.max() else return
+  for edit frame in @path[settled_at..] { frame.lost = max(frame.lost, loss.cents) }
+}
+
+fn Exhaustive.lost(self) -> Int { @path.last()?.lost else 0 }
 
 // The most that the remaining steps can gain, or none if some goal is out of reach.
 fn Exhaustive.ceiling(edit self) -> Int? {
@@ -158,7 +172,7 @@ fn Exhaustive.go_down(edit self, contest: Contest, taken: u64, ceiling: Int?) {
   }
 
   @gained += gain
-  @path.push(Frame { taken, gain, ceiling })
+  @path.push(Frame { taken, gain, ceiling, lost: @lost() })
   @direction = :down
 }
 

@@ -7,7 +7,7 @@ import ./pricing
 import ./promotions { Promotion }
 import ./samples { bulk_case, cart_of, coupon, list_of, meal_case, random_case, threshold }
 
-// With `forgets`, it takes one step at a time and remembers no ceilings.
+// With `forgets`, it takes one step at a time and remembers no ceilings or losses.
 fn best_found(cart: Cart, promotions: [Promotion], forgets: Bool = false) -> Int {
   list = list_of(promotions)
   contest = Contest.new(list, cart)
@@ -15,7 +15,9 @@ fn best_found(cart: Cart, promotions: [Promotion], forgets: Bool = false) -> Int
   while not search.is_finished() {
     var work = if forgets { 1 } else { 10_000 }
     found = search.next(contest, best, edit work, if forgets { 0 } else { 1 << 20 }) else continue
-    best = max(best, pricing.price(list, cart, contest.picks(found.lots)).discount())
+    priced = pricing.price(list, cart, contest.picks(found.lots))
+    if not forgets { search.learn(contest.loss(found, priced)) }
+    best = max(best, priced.discount())
   }
 
   best
@@ -79,6 +81,18 @@ test "it finds the best two of 64 promotions on one item, wherever they're liste
 
   cart = cart_of([("a", 1, 1000)], ids[48..].map(id => id[..]))
   expect best_found(cart, promotions) == 300 + 100
+}
+
+test "a loss on one item doesn't hide a cent more on another" {
+  (first, second) = each((100, 101), (101, 100))
+  cart = cart_of([("tea", 1, 300), ("jam", 1, 500)], ["FREE"])
+  promotions = [
+    coupon("FREE", :percent(100), "tea"),
+    threshold("sale", 0, :percent(10), "tea"),
+    threshold("first", 0, :cents(first), "jam"),
+    threshold("second", 0, :cents(second), "jam", excludes: "first"),
+  ]
+  expect best_found(cart, promotions) == 300 + 101
 }
 
 // These carts are too large for the model, but a position that's mistaken for another shows here.

@@ -33,6 +33,20 @@ pub fn Pricing.discount(self) -> Int {
   @lines.sum(line => line.discount())
 }
 
+// The promotions whose items have all come down to zero. Whatever was lost for want of room was
+// lost among these.
+pub fn Pricing.out_of_room(self) -> Set<Size> {
+  var full = Set<Size>(), with_room = Set<Size>()
+  for line in @lines {
+    for index, group in line.groups {
+      edit side = if line.room(index) == 0 { full } else { with_room }
+      for share in group.shares { side.add(share.promotion) }
+    }
+  }
+
+  full.difference(with_room)
+}
+
 // These say of a Pricing what the module `rules` says of its receipt.
 pub spec fn Pricing.is_valid(self, list: PromotionList, cart: Cart) -> Bool {
   are_lines_of(cart, @lines)

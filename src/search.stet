@@ -2,7 +2,7 @@
 // search finds the rest and shows when there's none better.
 import ./cart { Cart }
 import ./climb { Climb }
-import ./contest { Contest, Proposal }
+import ./contest { Contest, Loss, Proposal }
 import ./exhaustive { Exhaustive }
 import ./pricing { Pricing }
 import ./promotions { PromotionList }
@@ -17,7 +17,7 @@ pub type Search {
   exhaustive: Exhaustive,
   proposal_work: Int,  // roughly what it takes to make one proposal
   best: Pricing,
-  pub readonly discount: Int = 0,  // the discount of `best`
+  pub readonly discount: Int,  // the discount of `best`
 }
   // A search keeps the list that it began with, and more time never makes its discount smaller.
   claim every method { identical(@list, old @list) and @discount >= old @discount }
@@ -30,18 +30,17 @@ pub fn Search.new(take list: Frozen<PromotionList>, take cart: Cart) -> Search {
 
   contest = Contest.new(list.value, cart)
   (started, guess) = climb.start(contest)
-  var search = Search {
+  best = price(list.value, cart, contest, guess)
+  Search {
     climb: started,
-    exhaustive: Exhaustive.new(contest),
+    exhaustive: Exhaustive.new(contest, contest.loss(guess, best)),
     proposal_work: 10 * contest.rows.sum(row => 1 + row.slots.size),
     contest,
-    best: Pricing.full_price(cart),
+    discount: best.discount(),
+    best,
     list,
     cart,
   }
-
-  _ = search.consider(guess)
-  search
 }
 
 // Whether the best combination so far is the best that there is.
@@ -54,28 +53,35 @@ pub fn Search.advance(edit self, work: Int, memory: Size) {
   var left = work / 2
   while not @is_finished()
       and @exhaustive.next(@contest, @discount, edit left, memory) is some(found) {
-    left -= @consider(found)
+    @exhaustive.learn(@consider(found, edit left))
   }
 
   left = work / 2
   while left > 0 and not @is_finished() and @climb.next(@contest) is some(found) {
-    left -= @proposal_work + @consider(found)
+    left -= @proposal_work
+    if found.worth > @discount { _ = @consider(found, edit left) }
   }
 }
 
-// Keeps a proposal if it's the best yet, and returns the work that it took to find out.
-fn Search.consider(edit self, proposal: Proposal) -> Int {
-  if proposal.worth <= @discount { return 0 }
-  priced = pricing.price(@list.value, @cart, @contest.picks(proposal.lots)) catch _ {
-    panic("the search proposed an invalid combination")
-  }
-
+// Keeps a proposal if it's the best yet, and takes what that cost from `work`.
+fn Search.consider(edit self, proposal: Proposal, edit work: Int) -> Loss {
+  work -= 5 * @proposal_work
+  priced = price(@list.value, @cart, @contest, proposal)
+  loss = @contest.loss(proposal, priced)
   if priced.discount() > @discount {
     @discount = priced.discount()
     @best = priced
   }
 
-  5 * @proposal_work
+  loss
+}
+
+fn price(list: PromotionList, cart: Cart, contest: Contest, proposal: Proposal) -> Pricing {
+  claim result.is_valid(list, cart)
+
+  pricing.price(list, cart, contest.picks(proposal.lots)) catch _ {
+    panic("the search proposed an invalid combination")
+  }
 }
 
 // The best receipt so far.

@@ -31,7 +31,7 @@ pub data Effect { goal: Size, progress: Int, gain: Int }
 
 // A contender's goals are consecutive. `charge` is the part of a bundle's price that its items'
 // gains leave out.
-pub data Use { first_goal: Size, charge: Int }
+pub data Use { first_goal: Size, charge: Int, last_step: Size = 0 }
 
 pub data Walk {
   steps: List<Step> = [],
@@ -40,14 +40,15 @@ pub data Walk {
   effects: List<List<Effect>>,  // by row and slot
 }
 
-pub fn Walk.new(contest: Contest) -> Walk {
+// The rows of the `first` contenders come before all others.
+pub fn Walk.new(contest: Contest, first: Set<Size>) -> Walk {
   var walk = Walk {
     uses: contest.contenders.map(_ => Use { first_goal: 0, charge: 0 }),
     effects: contest.rows.map(row => row.slots.map(_ => Effect { goal: 0, progress: 0, gain: 0 })),
   }
 
   var is_decided = List.filled(contest.contenders.size, false)
-  for row in row_order(contest) {
+  for row in row_order(contest, first) {
     for slot in contest.rows[row].slots {
       if not replace(edit is_decided[slot.contender], true) {
         walk.add_contender(contest, slot.contender)
@@ -58,7 +59,9 @@ pub fn Walk.new(contest: Contest) -> Walk {
       walk.steps.push(Step { choice: :item(row, item == 0), goals_begun: walk.goals.size })
     }
 
-    for effect in walk.effects[row] { walk.goals[effect.goal].last_step = walk.steps.size - 1 }
+    last_step = walk.steps.size - 1
+    for effect in walk.effects[row] { walk.goals[effect.goal].last_step = last_step }
+    for slot in contest.rows[row].slots { walk.uses[slot.contender].last_step = last_step }
   }
 
   walk.add_ceilings(contest)
@@ -68,13 +71,13 @@ pub fn Walk.new(contest: Contest) -> Walk {
 // The search merges paths whose unfinished goals agree, so it does best when few are unfinished at
 // once. So this finishes a contender that it has begun before it begins another, and takes the one
 // with the fewest rows left. One that covers most of the cart would be unfinished in any order.
-fn row_order(contest: Contest) -> List<Size> {
+fn row_order(contest: Contest, first: Set<Size>) -> List<Size> {
   widths = contest.contenders.map(each => each.parts.sum(part => part.entries.size))
   var rows = Set<Size>(), rows_left = copy widths
   var unfinished = List.filled_by(widths.size, index => Size(index))
   while unfinished.min_by(index => {
     is_urgent = rows_left[index] < widths[index] and 2 * widths[index] <= contest.rows.size
-    (not is_urgent, rows_left[index])
+    (not first.has(index), not is_urgent, rows_left[index])
   }) is some(next) {
     for part in contest.contenders[next].parts {
       for entry in part.entries {
