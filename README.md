@@ -65,9 +65,9 @@ That the search only proposes combinations that pass is only tested. One that di
 
 **Also proved:**
 - No promotion on a receipt gives more than its items there are worth to it, even after discounts have been moved.
-- A discount's first split among its items doesn't gain or lose a cent.
+- Sharing a discount among its items doesn't gain or lose a cent, before any of it has to move.
 - More time never lowers a search's discount.
-- A call is due 2 to 50 ms before its deadline, and by no more than 2 ms and a tenth of it.
+- The server aims to reply 2 to 50 ms before a call's deadline, and that margin is at most 2 ms plus a tenth of the deadline. That replies are on time is only tested.
 
 The proofs begin at a call and a list that have been parsed, and end at the reply's JSON. A receipt at full price meets them all, so they don't show that a shopper gets any discount.
 
@@ -75,6 +75,6 @@ The proofs begin at a call and a list that have been parsed, and end at the repl
 - That a promotion gives all that it's worth and that fits, in proportion to its items' prices.
 - That a finished search has the best discount. Thousands of carts of up to seven items, at prices from a cent to millions of dollars, are compared with a plain model that tries everything. So are hundreds with up to 40 of an item or with bundles of three and four parts. Larger carts are compared with a search that remembers nothing, or with an answer worked out by hand.
 - That an ordinary cart takes little more work when stacked offers make a few of its items free.
-- That each call gets one reply, on its own connection and when it's due, with deadlines from 10 ms up. That's on a simulated clock and network, and includes a core whose 256 searches are full, panics in workers, and a shutdown.
+- That each call gets one reply, on its own connection and on time, with deadlines from 10 ms up. That's on a simulated clock and network, and includes a core whose 256 searches are full, panics in workers, and a shutdown.
 - Parsing calls and lists, and taking up a changed list. While a list of 60 MB is replaced on the built server (test/reload.py), every easy call has to be finished within 50 ms in some round.
 - On the built server (test/load.py): the largest inputs, overload, and deadlines of 20 to 200 ms. For each of those deadlines, at least 45 of 50 hard calls have to be on time in some round, since the machine may be busy. In bursts of thousands of calls, a reply may be 2 s late, counted from when the burst began.
