@@ -61,11 +61,22 @@ fn with_settings(variables: [Str], scenario: fn()) {
   scenarios.run(main, settings: variables + arguments, files: [("list.json", list)], scenario)
 }
 
+const example_list: [u8] = embed "../example/promotions.json"
+
+fn with_example(scenario: fn()) {
+  scenarios.run(main, settings: arguments, files: [("list.json", example_list)], scenario)
+}
+
 fn call(id: Str, deadline_ms: Int, cart: Cart) -> Text {
   json.encode(Call { id, deadline_ms, cart }) + "\n"
 }
 
 fn tea_call(id: Str, quantity: Int) -> Text { call(id, 500, cart_of([("tea", quantity, 300)])) }
+
+// README.md's cart, which costs 840 under the example's list, and 1200 at full price.
+fn lunch_call(id: Str, deadline_ms: Int) -> Text {
+  call(id, deadline_ms, cart_of([("wrap", 1, 600), ("tea", 2, 300)], ["TEA20"]))
+}
 
 fn hard_call(id: Str, deadline_ms: Int) -> Text { call(id, deadline_ms, hard_case().0) }
 
@@ -77,8 +88,13 @@ fn hard_calls(prefix: Str, count: Size, deadline_ms: Int) -> Text {
 data Reply is json.Json {
   id: Text = "",
   error: Text = "",
+  message: Text = "",
   finished: Bool = false,
   receipt: Receipt?,
+}
+
+fn Reply.is_no_time(self) -> Bool {
+  @error == "no_time" and not @message.is_empty() and @receipt is none
 }
 
 fn Reply.total(self) -> Int? { @receipt?.total_cents }
@@ -251,10 +267,15 @@ test "calls from several clients that race with panics are each answered once" {
   })
 }
 
-test "a call that there's no time to search is priced in full" {
-  with_server(() => {
-    reply = ask(call("rushed", 1, cart_of([("tea", 4, 300)])))
-    expect not reply.finished and reply.total() == 1200
+test "a call that there's no time to search is refused, and can be sent again" {
+  with_example(() => {
+    for deadline_ms in [1, 2] {
+      reply = ask(lunch_call("ann", deadline_ms))
+      expect reply.id == "ann" and reply.is_no_time()
+    }
+
+    again = ask(lunch_call("ann", 100))
+    expect again.id == "ann" and again.finished and again.discount() == 360 and again.total() == 840
   })
 }
 
