@@ -9,8 +9,12 @@ import tasks
 import server/listener
 import ./desk { Board, Desk }
 import ./live_list { Promotions }
+import ./protocol
 import ./talk
 import ./worker
+
+// Only a search writes a receipt into a reply, so no cart is priced without one.
+claim never uses protocol.receipt_reply except [worker.Running.run_slice]
 
 data Options is cli.Cli {
   listen: net.Address,   // where clients connect

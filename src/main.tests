@@ -16,29 +16,34 @@ import ./samples { cart_of, coupon, hard_case, threshold }
 import ./worker { Pace }
 
 // A test sets this to have workers panic.
-locked port Faults = FaultCount { add, take_one }
+locked port Faults = FaultList { add, take_one }
 
-type FaultCount { left: Int = 0 }
+type Stage = before_search | after_slice
+type FaultList { left: List<Stage> = [] }
 
-fn FaultCount.add(edit self, count: Int) { @left += count }
+fn FaultList.add(edit self, stage: Stage, count: Size) { @left.grow_by(count, stage) }
 
-fn FaultCount.take_one(edit self) -> Bool {
-  if @left == 0 { return false }
-  @left -= 1
+fn FaultList.take_one(edit self, stage: Stage) -> Bool {
+  _ = @left.swap_remove(@left.find(stage) else return false)
   true
 }
 
 data SlowPace {}
 
 SlowPace is Pace {
+  fn before_search(self) -> Pace.before_search {
+    if Faults.take_one(:before_search) { panic("a bug in the first guess") }
+    :go_on
+  }
+
   fn after_slice(self) -> Pace.after_slice {
     _ = tasks.sleep(10ms)
-    if Faults.take_one() { panic("a bug in the search") }
+    if Faults.take_one(:after_slice) { panic("a bug in the search") }
     :go_on
   }
 }
 
-with scenarios, Faults = FaultCount {}, Pace = SlowPace {}
+with scenarios, Faults = FaultList {}, Pace = SlowPace {}
 
 const arguments = ["--listen", "127.0.0.1:8090", "--promotions", "list.json"]
 
@@ -229,7 +234,7 @@ test "after a worker panics, each call still gets one reply in time, and new cal
   with_workers(workers, () => {
     since = checkpoint()
     expect replies_within(300ms, hard_calls("lost", 6, 2000)).is_empty()
-    Faults.add(workers)
+    Faults.add(:after_slice, workers)
     expect replies_within(100ms).is_empty()
     expect Sim.panic_count() == workers and since.was_logged("a worker lost its searches")
 
@@ -253,7 +258,7 @@ test "after a worker panics, each call still gets one reply in time, and new cal
 test "calls from several clients that race with panics are each answered once" {
   sim.allow_panics(4)
   with_workers(2, () => {
-    Faults.add(4)
+    Faults.add(:after_slice, 4)
     replies = simulate(only: [], () => tasks.map_index(3, client => {
       calls = hard_calls("hard{client}-", 2, 300) + tea_call("tea{client}", 4)
       replies_in(write_bytes_until("till-{client}", calls, 1s, _ => false).bytes())
@@ -276,6 +281,86 @@ test "a call that there's no time to search is refused, and can be sent again" {
 
     again = ask(lunch_call("ann", 100))
     expect again.id == "ann" and again.finished and again.discount() == 360 and again.total() == 840
+  })
+}
+
+test "each of 4,000 rushed calls gets its right price or is refused" {
+  set_time_limit(120s)
+  with_example(() => {
+    sent = List.filled_by(4000, index => "{index}")
+    replies = send("till", sent.map(id => lunch_call(id, 5)).join(""), 4000)
+    expect ids(replies).sorted() == sent.sorted()
+    expect replies.all(reply => reply.total() == 840 or reply.is_no_time())
+    expect ask(lunch_call("after", 100)).total() == 840
+  })
+}
+
+test "a search that finds nothing to save still gives a receipt" {
+  with_example(() => {
+    soap = ask(call("soap", 100, cart_of([("soap", 1, 200)])))
+    expect soap.finished and soap.discount() == 0 and soap.total() == 200
+    empty = ask(call("empty", 100, cart_of([])))
+    expect empty.finished and empty.total() == 0
+  })
+}
+
+test "a call whose search is lost before its first receipt is refused when it's due" {
+  sim.allow_panics(1)
+  sim.set_max_delay(0ms)
+  with_example(() => {
+    socket = net.connect("127.0.0.1", 8090)
+    expect ask_on(socket, lunch_call("first", 100)).total() == 840
+
+    Faults.add(:before_search, 1)
+    start = Clock.monotonic()
+    lost = ask_on(socket, lunch_call("lost", 100))
+    expect lost.id == "lost" and lost.is_no_time() and Sim.panic_count() == 1
+    expect 88 <= (Clock.monotonic() - start).ms() <= 90
+
+    next = ask_on(socket, lunch_call("next", 100))
+    expect next.id == "next" and next.finished and next.total() == 840
+  })
+}
+
+test "a shutdown refuses an open call that has no receipt" {
+  sim.allow_panics(1)
+  with_example(() => {
+    Faults.add(:before_search, 1)
+    expect replies_within(100ms, lunch_call("lost", 60_000)).is_empty()
+    since = checkpoint()
+    send_sigterm()
+    expect since.exit_codes() == [0]
+    reply = ask("")
+    expect reply.id == "lost" and reply.is_no_time()
+  })
+}
+
+// Calls that are sent at once, and how many of their searches are lost at each stage.
+data Rush { deadlines: Deadlines, lost_at_once: Few, lost_later: Few, is_shut_down: Bool }
+type Deadlines = List<ShortDeadline> where 1 <= it.size <= 12
+type ShortDeadline = Int where 1 <= it <= 60
+type Few = Int where 0 <= it <= 2
+
+test "whatever keeps a call from being searched, it isn't priced in full" (rush: Rush) {
+  set_time_limit(120s)
+  sim.allow_panics(rush.lost_at_once + rush.lost_later)
+  with_workers(1, () => {
+    Faults.add(:before_search, rush.lost_at_once)
+    Faults.add(:after_slice, rush.lost_later)
+    var calls = hard_call("hard", 2000), sent: List<Text> = ["hard"]
+    for index, deadline_ms in rush.deadlines {
+      sent.push("tea{index}")
+      calls.add(call("tea{index}", deadline_ms, cart_of([("tea", 4, 300)])))
+    }
+
+    var replies = replies_within(10ms, calls)
+    if rush.is_shut_down { send_sigterm() }
+    replies.append(replies_within(3s))
+
+    expect ids(replies).sorted() == sent.sorted()
+    for reply in replies.filter(each => not each.is_no_time()) {
+      expect if reply.id == "hard" { reply.discount() > 0 } else { reply.total() == 600 }
+    }
   })
 }
 

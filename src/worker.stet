@@ -10,14 +10,17 @@ const max_searches = 256
 const memory_per_search = 32 << 20
 const memory_per_worker = 128 << 20
 
-// Work takes no time in a simulation, so tests provide a Pace that makes each slice take some.
+// Work takes no time in a simulation, so tests provide a Pace that makes it take some, or panic.
 pub port Pace {
+  before_search() within forever -> go_on
   after_slice() within forever -> go_on
 }
 
 pub data FullSpeed {}
 
 pub FullSpeed is Pace {
+  fn before_search(self) -> Pace.before_search { :go_on }
+
   fn after_slice(self) -> Pace.after_slice { :go_on }
 }
 
@@ -42,6 +45,7 @@ fn work(worker: Int) {
     drop_overdue(edit running)
     if Desk.next_job(worker, running.is_empty()) is some(job) {
       if running.size == max_searches { end_longest(edit running) }
+      _ = Pace.before_search()
       running.push(Running { search: Search.new(job.list, job.cart), job })
     }
 
@@ -73,6 +77,11 @@ fn end_longest(edit running: List<Running>) {
 // Returns whether the search should go on. The reply is written here, and not when it's due, so
 // that many calls with one deadline can all be answered at once.
 fn Running.run_slice(edit self, memory: Size) -> Bool {
+  // The receipt is one that a search of the job's own cart gave.
+  claim before protocol.receipt_reply(job, _, receipt) {
+    any Search.receipt(search) returned given { given == receipt and search.cart == job.cart }
+  }
+
   @search.advance(slice_work, memory)
   @slices += 1
   is_finished = @search.is_finished()

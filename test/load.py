@@ -108,6 +108,10 @@ def discount(reply):
     return reply["receipt"]["discount_cents"]
 
 
+def had_no_time(reply):
+    return reply.get("error") == "no_time" and "receipt" not in reply
+
+
 # Rival tiers make the gems a partition problem, which doesn't finish.
 SHOP = [
     bundle("three-teas", ["tea"], 3, 600),
@@ -177,6 +181,15 @@ def many_calls():
     assert all("receipt" in reply or reply["error"] == "busy" for reply in replies)
 
 
+def rush():
+    for deadline_ms in [1, 2, 5]:
+        replies = exchange(f"4,000 easy calls at {deadline_ms} ms", SHOP, [(EASY, deadline_ms)] * 4000)
+        assert all(had_no_time(reply) or discount(reply) == 300 for reply in replies)
+
+    replies = exchange("3,000 hard calls at 50 ms", SHOP, [(HARD, 50)] * 3000)
+    assert all(had_no_time(reply) or discount(reply) > 0 for reply in replies)
+
+
 def largest_inputs():
     # Every line has 64 promotions, and those that stack are worth more than some items cost.
     skus = [f"sku-{i}" for i in range(500)]
@@ -218,6 +231,7 @@ with open("server.log", "w") as log:
 try:
     assert server.stdout.readline().startswith(b"listening")
     many_calls()
+    rush()
     usual_deadlines()
     largest_inputs()
     shutdown()
