@@ -4,7 +4,7 @@
 - **Is exclusion by item or by cart?** The spec says that no *item* counts toward two promotions that exclude each other, so it's by item. A cart that's large enough can earn both "$5 off $50" and a rival "$15 off $100", on different items.
 - **Do stacked promotions compound?** Here they don't. Each is worked out on shelf prices, and so is the spending that meets a threshold.
 - **Who supplies the promotion list?** Here the operator does, in a file that the server watches. A client can't change it, and it outlasts a restart.
-- [REVIEWS.md](REVIEWS.md) has more for the owner to decide, above all whether a call that wasn't searched should be priced in full.
+- [REVIEWS.md](REVIEWS.md) has more for the owner to decide.
 
 ## Rules that must always hold
 1. No item counts toward two promotions that exclude each other.
@@ -12,14 +12,15 @@
 3. No line goes below zero, and none costs more than its shelf price.
 4. A cart only gets promotions that it has earned, and no more than they're worth.
 5. A cart is priced under just one promotion list: the one in effect when its call was read.
-6. Every call gets exactly one reply, by its deadline, however hard the other carts are.
+6. Every call gets exactly one reply by its deadline, be it a receipt or a refusal, however hard the other carts are.
 7. If a receipt says that the search finished, no valid combination saves the shopper more.
+8. Every receipt comes from a search of its cart. Nobody is charged full price because the server never looked.
 
 ## Other rules that a user would notice
-- An unfinished call is answered a little before its deadline, to leave time for sending: by 2 ms and a tenth of the deadline, up to 50 ms. So a deadline of 2 ms or less leaves no time to search.
+- An unfinished call gets its receipt or `no_time` a little before its deadline, to leave time for sending: by 2 ms and a tenth of the deadline, up to 50 ms. So a deadline of 2 ms or less leaves no time to search.
 - Each searching core holds 256 searches. When another arrives, the one that has been searched longest is answered early, as unfinished.
-- If a bug stops a searching core, it's logged and the core carries on with new calls. The calls that it held are answered when they're due, with their best receipt so far, or at full price if they had none.
-- After SIGTERM, open calls get up to one more second, and then their best receipt so far. Calls that weren't read get no reply.
+- If a bug stops a searching core, it's logged and the core carries on with new calls. The calls that it held are answered when they're due, with their best receipt so far, or with `no_time` if they had none.
+- After SIGTERM, open calls get up to one more second, and then their best receipt so far, or `no_time`. Calls that weren't read get no reply.
 - A client that closes only its sending side still gets its replies. A last line without a newline is dropped.
 - A connection may be idle for any time, but is closed if it stalls for 60 s in the middle of a line, or reads nothing for 60 s while replies are waiting. Deadlines can't be kept for a client that isn't reading.
 - A connection is also refused calls as `busy` when the server is short of memory.

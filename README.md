@@ -23,9 +23,10 @@ A call is one line of JSON, and so is its reply. Send as many as you like withou
           {"quantity":1,"promotions":[{"id":"tea-time","discount_cents":60},{"id":"spend-10","discount_cents":25}]}]}]}}
 
 - `deadline_ms` counts from when the server reads the call. If calls arrive faster than it can parse them, as in a burst of thousands of 500-line carts, their time in line comes on top.
-- `finished` is true if no valid combination saves more. If it's false the receipt is still valid, but **if the server had no time to start on the cart, it's at full price.**
+- `finished` is true if no valid combination saves more. If it's false the receipt is still valid, and is the best that a search of the cart had found, even if that saves nothing.
 - A line's `items` say which of its items counted toward which promotions.
-- A refused call gets `{"id":…,"error":…,"message":…}`, without the `id` if none could be read. The error is `bad_call`, `too_long` or `busy`, and the connection stays open.
+- A refused call gets `{"id":…,"error":…,"message":…}`, without the `id` if none could be read. The error is `bad_call`, `too_long`, `busy` or `no_time`, and the connection stays open.
+- `no_time` means that the call was due before its search had given any receipt, because of a short deadline, overload, a search that was lost to a bug or short memory, or a shutdown. **Send the call again, and don't charge shelf prices.** Give it a longer deadline, since 2 ms or less leaves no time to search. If it's refused again, pause for longer before each try, and connect again after a shutdown. It may keep its `id`, but it's a new call, priced under the list that's then in effect.
 
 ## Promotions
 [example/promotions.json](example/promotions.json) has one of each kind. To change the list, rename a new file over the old one, with a new `version` so that receipts tell them apart. It takes effect in about a second, or at SIGHUP, while older calls finish under the list that they began with. A bad list is logged, and the last good one stays.
@@ -52,6 +53,7 @@ On four cores, with about 80 overlapping promotions, a random cart of 20 lines t
 
 ## What's proved, checked and tested
 **Proved of every receipt that's written into a reply,** finished or not. [src/rules.stet](src/rules.stet) and the types in [src/receipt.stet](src/receipt.stet) have the exact words.
+- It was given by a search of its call's cart.
 - It has its call's lines, in order, with their SKUs, quantities and shelf prices.
 - The line discounts add up to the total discount, and so do its `promotions`. A line's `items` add up to that line's discount, and each promotion's total is what it takes off the lines. The total is the subtotal less the discount.
 - No line goes below zero or above its shelf price, no group of items has more taken off than it costs, and a line's `items` never outnumber it.
@@ -69,12 +71,13 @@ That the search only proposes combinations that pass is only tested. One that di
 - More time never lowers a search's discount.
 - The server aims to reply 2 to 50 ms before a call's deadline, and that margin is at most 2 ms plus a tenth of the deadline. That replies are on time is only tested.
 
-The proofs begin at a call and a list that have been parsed, and end at the reply's JSON. A receipt at full price meets them all, so they don't show that a shopper gets any discount.
+The proofs begin at a call and a list that have been parsed, and end at the reply's JSON. A search that never found a discount would meet them all, and so would a server that refused every call.
 
 **Only tested:**
 - That a promotion gives all that it's worth and that fits, in proportion to its items' prices.
 - That a finished search has the best discount. Thousands of carts of up to seven items, at prices from a cent to millions of dollars, are compared with a plain model that tries everything. So are hundreds with up to 40 of an item or with bundles of three and four parts. Larger carts are compared with a search that remembers nothing, or with an answer worked out by hand.
 - That an ordinary cart takes little more work when stacked offers make a few of its items free.
 - That each call gets one reply, on its own connection and on time, with deadlines from 10 ms up. That's on a simulated clock and network, and includes a core whose 256 searches are full, panics in workers, and a shutdown.
+- That a call gets `no_time` when it's due if its search has given no receipt, and otherwise its best so far.
 - Parsing calls and lists, and taking up a changed list. While a list of 60 MB is replaced on the built server (test/reload.py), every easy call has to be finished within 50 ms in some round.
 - On the built server (test/load.py): the largest inputs, overload, and deadlines of 20 to 200 ms. For each of those deadlines, at least 45 of 50 hard calls have to be on time in some round, since the machine may be busy. In bursts of thousands of calls, a reply may be 2 s late, counted from when the burst began.

@@ -8,7 +8,6 @@ Tried on the built server: 29,000 small carts against a brute force written from
 2. **A free-item coupon on an item that's also on sale stops an easy cart from finishing.** Take 8 departments, each with "any 4 for $3" and six different $1 items in the cart, and one $3 tea at 10% off. That finishes in 1 ms. Add a coupon for 100% off the tea, and it should take about as long. It held a core until its 20 s deadline, and came back unfinished. Of 60 random 80-line grocery carts at 200 ms, all finished without such a coupon and none with it, and some lost savings elsewhere in the cart.
 
 ### For the owner to decide
-- **Should a call that wasn't searched be refused, in place of being priced in full?** A checkout that ignores `finished` overcharges. It happened to every call with a deadline of 1 or 2 ms, to one of the largest carts at 50 ms, and to a third or more of a burst of thousands when memory was short.
 - **Should tiers stack on different items?** $150 of goods got both "$5 off $50" and its rival "$15 off $100". This is NOTES.md's first question.
 - **Should a percentage be rounded once for a line, and not for each item?** 100 items at one cent were free at 50% off.
 - **Should a coupon code that's empty or over 64 bytes be ignored, as an unknown one is?** It gets the whole call refused, so a shopper's typing can do that.

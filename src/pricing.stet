@@ -18,13 +18,6 @@ pub type Invalid = too_many_items | not_covered | rivals | incomplete_bundle | t
 // A cart's lines under a valid combination.
 pub type Pricing { pub readonly lines: List<PricedLine> }
 
-pub fn Pricing.full_price(cart: Cart) -> Pricing {
-  claim result.all_shares() == 0
-  claim every list: PromotionList { result.is_valid(list, cart) }
-
-  Pricing { lines: cart.lines.map(line => PricedLine.new(line)) }
-}
-
 pub spec fn Pricing.all_shares(self) -> Int { @lines.sum(line => line.all_shares()) }
 
 pub fn Pricing.discount(self) -> Int {

@@ -10,7 +10,7 @@ pub const max_line_size = 1 << 20
 pub type DeadlineMs = Int where 1 <= it <= 60_000
 pub data Call is Json { id: Name, deadline_ms: DeadlineMs, cart: Cart }
 
-pub type ErrorCode = bad_call | too_long | busy
+pub type ErrorCode = bad_call | too_long | busy | no_time
 
 // A call that won't be priced. It has no id if none could be read.
 pub data Refusal is Json { id: Name? = none, error: ErrorCode, message: Text }

@@ -6,9 +6,7 @@ import server/config
 import server/listener { Connection }
 import ./desk { Answer, ClientId, Desk, Job, Ticket, replies_for }
 import ./live_list { Promotions }
-import ./pricing { Pricing }
 import ./protocol { Call, Refusal, max_line_size }
-import ./receipt
 
 const batch_size = 64 << 10      // how much is read or written between looks at the clock
 const max_read_ahead = 16 << 20  // how much a client may send while it isn't reading
@@ -159,8 +157,8 @@ fn add_reply(edit output: Text, answer: Answer) {
   match answer {
     :reply(text) => output.add(text.value)
     :unpriced(job) => {
-      at_full_price = receipt.of(job.list.value, Pricing.full_price(job.cart))
-      output.add(protocol.receipt_reply(job.value, false, at_full_price))
+      message = "the call was due before its cart could be priced"
+      output.add(Refusal { id: job.id, error: :no_time, message }.reply())
     }
   }
 }

@@ -30,7 +30,7 @@ type Running { job: Frozen<Job>, search: Search, slices: Int = 0, reported_disco
   claim identical(@search.list, @job.list) and @search.cart == @job.cart
 
 // Works until the desk closes. After a panic, the calls that it had are still answered when they're
-// due, with what it last reported.
+// due, with what it last reported, or else with a refusal.
 pub fn run(worker: Int) {
   while not Desk.is_closed() and tasks.may_wait() {
     tasks.isolated(() => work(worker)) catch tasks.StopReport(report) {

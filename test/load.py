@@ -99,7 +99,8 @@ def switch_to(version, promotions):
     server.send_signal(signal.SIGHUP)
     for _ in range(300):
         time.sleep(0.1)
-        if exchange("waiting for the list", [], [({"lines": []}, 1000)])[0]["receipt"]["list"] == version:
+        [reply] = exchange("waiting for the list", [], [({"lines": []}, 1000)])
+        if not had_no_time(reply) and reply["receipt"]["list"] == version:
             return
     raise AssertionError("the list didn't take effect")
 
@@ -145,14 +146,14 @@ def on_time(deadline_ms, count):
 
     replies = [(json.loads(text), at) for text, at in received]
     assert sorted(int(reply["id"]) for reply, _ in replies) == list(range(count))
-    for reply, _ in replies:
-        audit(HARD, {promotion["id"]: promotion for promotion in SHOP}, reply["receipt"])
 
-    # A reply at full price doesn't count, or a server that never searched would pass.
-    return sum(
-        at - sent[int(reply["id"])] <= deadline_ms / 1000 and discount(reply) > 0
-        for reply, at in replies
-    )
+    # A refusal doesn't count, or a server that never searched would pass.
+    priced = [(reply, at) for reply, at in replies if not had_no_time(reply)]
+    for reply, _ in priced:
+        audit(HARD, {promotion["id"]: promotion for promotion in SHOP}, reply["receipt"])
+        assert discount(reply) > 0
+
+    return sum(at - sent[int(reply["id"])] <= deadline_ms / 1000 for reply, at in priced)
 
 
 def usual_deadlines():
@@ -173,12 +174,12 @@ def many_calls():
 
     calls = [(HARD, 3000)] * 3000 + [(EASY, 30_000)] * 500
     replies = exchange("3,000 hard calls, then easy ones", SHOP, calls)
-    assert not any(reply["finished"] for reply in replies[:3000])
+    assert all(had_no_time(reply) or (not reply["finished"] and discount(reply) > 0) for reply in replies[:3000])
     assert all(reply["finished"] and discount(reply) == 300 for reply in replies[3000:])
 
     replies = exchange("10,000 hard calls", SHOP, [(HARD, 3000)] * 10_000)
-    assert all("receipt" in reply for reply in replies[:4096])
-    assert all("receipt" in reply or reply["error"] == "busy" for reply in replies)
+    assert all(had_no_time(reply) or discount(reply) > 0 for reply in replies[:4096])
+    assert all(reply.get("error") == "busy" or had_no_time(reply) or discount(reply) > 0 for reply in replies)
 
 
 def rush():

@@ -51,10 +51,15 @@ def call(id, deadline_ms, cart):
     return json.dumps({"id": str(id), "deadline_ms": deadline_ms, "cart": cart}).encode() + b"\n"
 
 
+def had_no_time(reply):
+    return reply.get("error") == "no_time"
+
+
 def list_in_effect():
     with connect() as connection:
         connection.sendall(call(0, DEADLINE_MS, EASY))
-        return json.loads(connection.makefile("rb").readline())["receipt"]["list"]
+        reply = json.loads(connection.makefile("rb").readline())
+        return None if had_no_time(reply) else reply["receipt"]["list"]
 
 
 def switch_to(version):
@@ -69,7 +74,7 @@ def switch_to(version):
 
 
 def spoiled_during(action):
-    """Sends easy calls 5 ms apart while it acts, and returns how many were late or unfinished."""
+    """Sends easy calls 5 ms apart while it acts, and returns how many were late, refused or unfinished."""
     sent, received, is_over = [], [], threading.Event()
     with connect() as connection:
 
@@ -92,7 +97,7 @@ def spoiled_during(action):
 
     assert sorted(int(reply["id"]) for reply, _ in received) == list(range(len(sent)))
     return sum(
-        at - sent[int(reply["id"])] > DEADLINE_MS / 1000 or not reply["finished"]
+        at - sent[int(reply["id"])] > DEADLINE_MS / 1000 or had_no_time(reply) or not reply["finished"]
         for reply, at in received
     )
 
