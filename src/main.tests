@@ -11,7 +11,7 @@ import ./cart { Cart }
 import ./model
 import ./promotions { ListFile, Promotion }
 import ./protocol { Call }
-import ./receipt { Receipt }
+import ./receipt { Receipt, Saving }
 import ./samples { cart_of, coupon, hard_case, threshold }
 import ./worker { Pace }
 
@@ -78,9 +78,17 @@ fn call(id: Str, deadline_ms: Int, cart: Cart) -> Text {
 
 fn tea_call(id: Str, quantity: Int) -> Text { call(id, 500, cart_of([("tea", quantity, 300)])) }
 
-// README.md's cart, which costs 840 under the example's list, and 1200 at full price.
+// Its codes may be any text, as a shopper might type them.
+fn call_with_codes(lines: [(Str, Int, Int)], codes: [Text]) -> Text {
+  call("typed", 100, cart_of(lines))
+    .replace(`"coupons":[]`, "\"coupons\":{json.encode(copy codes)}")
+}
+
+// README.md's cart, which costs 840 under the example's list with TEA20, and 1200 at full price.
+const lunch: List<(Str, Int, Int)> = [("wrap", 1, 600), ("tea", 2, 300)]
+
 fn lunch_call(id: Str, deadline_ms: Int) -> Text {
-  call(id, deadline_ms, cart_of([("wrap", 1, 600), ("tea", 2, 300)], ["TEA20"]))
+  call(id, deadline_ms, cart_of(lunch, ["TEA20"]))
 }
 
 fn hard_call(id: Str, deadline_ms: Int) -> Text { call(id, deadline_ms, hard_case().0) }
@@ -427,6 +435,40 @@ test "a bad call is refused, and the connection carries on" {
     replies = send("till", bad + "nonsense\n" + tea_call("good", 1), 3)
     expect replies.map(reply => (reply.id, reply.error))
       == [("bad", "bad_call"), ("", "bad_call"), ("good", "")]
+  })
+}
+
+test "a code that's empty or too long is ignored" {
+  with_example(() => {
+    for size in [0, 65, 500_000] {
+      reply = ask(call_with_codes(lunch, ["x".repeat(size), "TEA20"]))
+      expect reply.finished and reply.total() == 840
+    }
+
+    alone = ask(call_with_codes(lunch, [""]))
+    expect alone.finished and alone.total() == 900
+    expect (alone.receipt else panic("no receipt")).promotions == [
+      Saving { id: "lunch", discount_cents: 200 },
+      Saving { id: "spend-10", discount_cents: 100 },
+    ]
+  })
+}
+
+test "an ignored code still counts toward the limits, and has to be a string" {
+  with_example(() => {
+    expect ask(call_with_codes(lunch, List.filled(15, Text("")) + ["TEA20"])).total() == 840
+    expect ask(call_with_codes(lunch, List.filled(16, Text("")) + ["TEA20"])).error == "bad_call"
+    expect ask(call_with_codes(lunch, ["x".repeat(1 << 20), "TEA20"])).error == "too_long"
+    expect ask(lunch_call("number", 100).replace(`"TEA20"`, "7")).error == "bad_call"
+    expect ask(lunch_call("no-sku", 100).replace("wrap", "")).error == "bad_call"
+  })
+}
+
+test "a long code isn't shortened to match another" {
+  with_example(() => {
+    reload_config([("list.json", list_file("long", [coupon("x".repeat(64), :cents(50))]))])
+    expect ask(call_with_codes([("soap", 1, 200)], ["x".repeat(64)])).total() == 150
+    expect ask(call_with_codes([("soap", 1, 200)], ["x".repeat(65)])).total() == 200
   })
 }
 
