@@ -78,10 +78,10 @@ fn call(id: Str, deadline_ms: Int, cart: Cart) -> Text {
 
 fn tea_call(id: Str, quantity: Int) -> Text { call(id, 500, cart_of([("tea", quantity, 300)])) }
 
-// Its codes may be any text, as a shopper might type them.
+// Each code goes between quotes as it is, so it may be any string that JSON can write.
 fn call_with_codes(lines: [(Str, Int, Int)], codes: [Text]) -> Text {
-  call("typed", 100, cart_of(lines))
-    .replace(`"coupons":[]`, "\"coupons\":{json.encode(copy codes)}")
+  quoted = codes.map(code => "\"{code}\"").join(",")
+  call("typed", 100, cart_of(lines)).replace(`"coupons":[]`, "\"coupons\":[{quoted}]")
 }
 
 // README.md's cart, which costs 840 under the example's list with TEA20, and 1200 at full price.
@@ -469,6 +469,40 @@ test "a long code isn't shortened to match another" {
     reload_config([("list.json", list_file("long", [coupon("x".repeat(64), :cents(50))]))])
     expect ask(call_with_codes([("soap", 1, 200)], ["x".repeat(64)])).total() == 150
     expect ask(call_with_codes([("soap", 1, 200)], ["x".repeat(65)])).total() == 200
+  })
+}
+
+// What a typed code may be made of, as it's written in JSON. A checkout that cuts a code inside an
+// emoji sends half of it, which a lenient reader takes for the replacement character.
+table Piece   | written: Str | repeats: Size {
+  tea20       | "TEA20"      | 1
+  longest     | "x"          | 64
+  replacement | `\ufffd`     | 1
+  half_emoji  | `\ud83d`     | 1
+  space       | " "          | 1
+  nul         | `\u0000`     | 1
+  quote       | `\"`         | 1
+  accents     | "é"          | 33
+  pasted      | "x"          | 5000
+}
+
+type TypedCode = List<Piece> where it.size <= 3
+type TypedCodes = List<TypedCode> where it.size <= 16
+
+test "a code that the list doesn't have never changes what a cart costs" (codes: TypedCodes) {
+  set_time_limit(120s)
+  offers: [(Piece, Text, Int); 3] = [
+    (:tea20, "TEA20", 1),
+    (:longest, "x".repeat(64), 10),
+    (:replacement, "\u{fffd}", 100),
+  ]
+  list = list_file("typed", offers.map(((_, code, cents)) => coupon(code, :cents(cents))))
+  scenarios.run(main, settings: arguments, files: [("list.json", list)], () => {
+    written = codes.map(code => code.map(piece => piece.written.repeat(piece.repeats)).join(""))
+    reply = ask(call_with_codes(lunch, written))
+    earned =
+      offers.sum(((piece, _, cents)) => if codes.any(code => code == [piece]) { cents } else { 0 })
+    expect reply.finished and reply.total() == 1200 - earned
   })
 }
 

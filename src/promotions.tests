@@ -19,6 +19,12 @@ expect json.decode_strict<Promotion>(
   `{"id":"c","kind":"threshold","min_cents":50,"off":{"cents":5},"exclude":["a"]}`
 ) fails _
 
+test "a coupon's code has to be a name" {
+  code = each("", "x".repeat(65), `\ud83d`)
+  listed = json.encode(coupon("a", :cents(1))).replace(`"code":"a"`, "\"code\":\"{code}\"")
+  expect json.decode_strict<Promotion>(listed) fails json.Error { .. }
+}
+
 test "exclusion goes both ways, and bundles always exclude each other" {
   list = list_of([
     bundle("a", [("x", 2)], 5),

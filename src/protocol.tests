@@ -27,6 +27,21 @@ test "a call that's out of range is refused by its id" {
   expect parse_call(line) fails Refusal { id: some("a"), error: :bad_call, .. }
 }
 
+test "a code that isn't a string is refused" {
+  code = each("7", "null", "true", `["A"]`, `{"code":"A"}`)
+  expect parse_call(call_with("\{\"lines\":[],\"coupons\":[\"A\",{code}]}")) fails Refusal {
+    id: some("a"),
+    error: :bad_call,
+    ..,
+  }
+}
+
+test "an id and a SKU have to be names" {
+  name = each("", "x".repeat(65), `\ud83d`)
+  line = call_with(cart_of(1, 1, 1)).replace(each(`"a"`, `"tea"`), "\"{name}\"")
+  expect parse_call(line) fails Refusal { error: :bad_call, .. }
+}
+
 test "a line without a readable id is refused without one" {
   expect parse_call(each("", "hello", "[]", `{"id":7}`, `{"id":""}`)) fails Refusal { id: none, .. }
 }

@@ -210,6 +210,15 @@ def largest_inputs():
     cheaper = {"lines": [line(sku, 20, rng.randrange(10**9)) for sku in skus]}
     replies = exchange("the largest carts", promotions, [(cart, 4000), (one_line, 4000), (cheaper, 4000)])
     assert all(discount(reply) > 0 for reply in replies)
+
+    # Codes that fill the rest of a call's 1 MiB mustn't change the price, or slow the search.
+    def with_codes(codes):
+        return {"lines": [line(f"other-{i}", 2, 300) for i in range(500)], "coupons": codes}
+
+    calls = [(with_codes(codes), 4000) for codes in ([], ["x" * 1_000_000], ["x" * 63_000] * 16)]
+    replies = exchange("the longest codes", promotions, calls * 20)
+    assert all(reply["finished"] and discount(reply) == 500 * 599 for reply in replies)
+
     exchange("200 of the largest carts", promotions, [(cart, 2000), (cheaper, 2000)] * 100)
 
 
