@@ -15,6 +15,7 @@
 6. Every call gets exactly one reply by its deadline, be it a receipt or a refusal, however hard the other carts are.
 7. If a receipt says that the search finished, no valid combination saves the shopper more.
 8. Every receipt comes from a search of its cart. Nobody is charged full price because the server never looked.
+9. Within the limits, a code that the list doesn't have never changes what a cart costs.
 
 ## Other rules that a user would notice
 - An unfinished call gets its receipt or `no_time` a little before its deadline, to leave time for sending: by 2 ms and a tenth of the deadline, up to 50 ms. So a deadline of 2 ms or less leaves no time to search.
@@ -26,6 +27,7 @@
 - A connection is also refused calls as `busy` when the server is short of memory.
 - The server doesn't check that ids are distinct.
 - An unknown field in a call or a list is refused. An unknown or repeated coupon code is ignored. Names and codes are case-sensitive.
+- A cart's code with half a surrogate pair, such as a lone `\ud83d`, is ignored too. A line that isn't UTF-8 isn't JSON, and is `bad_call` even if only a code is at fault.
 - The server keeps no record of which coupons were used. A promotion that saves nothing is left off the receipt.
 - When combinations tie, the first that was found is kept.
 - A list is refused if it repeats an id or a code, excludes an id that it doesn't have, or has a SKU in two parts of one bundle. A promotion that excludes itself is accepted and means nothing, so a group of rivals can share one `excludes`.

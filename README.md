@@ -44,7 +44,9 @@ A call is one line of JSON, and so is its reply. Send as many as you like withou
 - What would take an item below zero moves to the promotion's other items. What fits nowhere is lost.
 
 ## Limits
-A cart has up to 500 lines, 10,000 items and 16 coupon codes, at up to 10,000,000,000 cents an item. A call is up to 1 MiB, its deadline is 1 to 60,000 ms, and a connection has up to 4,096 in progress. A list has up to 20,000 promotions, of which up to 48 bundles and thresholds may cover any one SKU. Names are 1 to 64 bytes.
+A cart has up to 500 lines, 10,000 items and 16 coupon codes, at up to 10,000,000,000 cents an item. A call is up to 1 MiB, its deadline is 1 to 60,000 ms, and a connection has up to 4,096 in progress. A list has up to 20,000 promotions, of which up to 48 bundles and thresholds may cover any one SKU. Ids, SKUs, versions and a list's codes are 1 to 64 bytes.
+
+A cart's code may be any string. One that's empty or over 64 bytes is ignored, like any unknown code, and is never shortened to match another. It still counts toward the 16 codes and the 1 MiB.
 
 ## How it works
 One core reads calls and keeps their deadlines (`talk`), and the others search in short slices (`worker`), leaving each call's best reply so far on the `desk`. A `search` starts from a `greedy` guess, improves it by a `climb`, and runs an `exhaustive` branch-and-bound search beside that. Those only propose combinations. `pricing` decides whether one is valid, and `spreading` places its discounts.
@@ -79,5 +81,6 @@ The proofs begin at a call and a list that have been parsed, and end at the repl
 - That an ordinary cart takes little more work when stacked offers make a few of its items free.
 - That each call gets one reply, on its own connection and on time, with deadlines from 10 ms up. That's on a simulated clock and network, and includes a core whose 256 searches are full, panics in workers, and a shutdown.
 - That a call gets `no_time` when it's due if its search has given no receipt, and otherwise its best so far.
+- That a code that the list doesn't have never changes what a cart costs.
 - Parsing calls and lists, and taking up a changed list. While a list of 60 MB is replaced on the built server (test/reload.py), every easy call has to be finished within 50 ms in some round.
 - On the built server (test/load.py): the largest inputs, overload, and deadlines of 20 to 200 ms. For each of those deadlines, at least 45 of 50 hard calls have to be on time in some round, since the machine may be busy. In bursts of thousands of calls, a reply may be 2 s late, counted from when the burst began.

@@ -10,7 +10,6 @@ Tried on the built server: 29,000 small carts against a brute force written from
 ### For the owner to decide
 - **Should tiers stack on different items?** $150 of goods got both "$5 off $50" and its rival "$15 off $100". This is NOTES.md's first question.
 - **Should a percentage be rounded once for a line, and not for each item?** 100 items at one cent were free at 50% off.
-- **Should a coupon code that's empty or over 64 bytes be ignored, as an unknown one is?** It gets the whole call refused, so a shopper's typing can do that.
 - **Should deadlines count from a call's arrival?** They count from when it's read, and leave out the time to send large replies. The last of 4,096 calls of 500 lines came 1 to 2 s after its deadline, counted from the burst's start.
 - **Are deadlines under 30 ms needed while a very large list is reloaded?** Since the fix, taking up a list of 66 MB still holds up a few replies, usually by about 10 ms, and by 33 ms at the worst that was seen.
 - **How much memory will it have?** Thousands of open 500-line calls took 0.6 to 3.4 GB. Under a lower limit, workers lose their searches before any call is refused as `busy`. Even 60 hard calls did that at 128 MB.

@@ -16,7 +16,7 @@ pub type Lines = List<Line>
   where it.size <= max_lines and it.sum(line => line.quantity) <= max_items,
     "must have at most 500 lines and 10,000 items"
 
-pub type Coupons = List<Name> where it.size <= max_coupons, "must have at most 16 codes"
+pub type Coupons = List<Name> where it.size <= max_coupons
 
 pub data Cart is Json { lines: Lines, coupons: Coupons = [] }
 
