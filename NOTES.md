@@ -1,10 +1,7 @@
 # Notes
 
 ## Open questions about the spec
-- **Is exclusion by item or by cart?** The spec says that no *item* counts toward two promotions that exclude each other, so it's by item. A cart that's large enough can earn both "$5 off $50" and a rival "$15 off $100", on different items.
-- **Do stacked promotions compound?** Here they don't. Each is worked out on shelf prices, and so is the spending that meets a threshold.
-- **Who supplies the promotion list?** Here the operator does, in a file that the server watches. A client can't change it, and it outlasts a restart.
-- [REVIEWS.md](REVIEWS.md) has more for the owner to decide.
+None.
 
 ## Rules that must always hold
 1. No item counts toward two promotions that exclude each other.

@@ -5,7 +5,7 @@ A TCP server that prices many carts at once under competing promotions. By each 
     tmp/main --listen 127.0.0.1:9000 --promotions example/promotions.json
     python3 example/client.py 9000    # in another terminal
 
-There's no sign-in or encryption, and a caller could guess coupon codes, so listen only where the checkout can reach it.
+There's no sign-in or encryption, and any caller could guess coupon codes or hold up the checkout's replies. So listen where only the checkout can reach it.
 
 ## Calls
 A call is one line of JSON, and so is its reply. Send as many as you like without waiting. Replies come as they're ready, so match them by `id`. The example sends this, and gets the reply below it, shown here on several lines:
@@ -22,14 +22,14 @@ A call is one line of JSON, and so is its reply. Send as many as you like withou
           {"quantity":1,"promotions":[{"id":"lunch","discount_cents":67},{"id":"spend-10","discount_cents":25}]},
           {"quantity":1,"promotions":[{"id":"tea-time","discount_cents":60},{"id":"spend-10","discount_cents":25}]}]}]}}
 
-- `deadline_ms` counts from when the server reads the call. If calls arrive faster than it can parse them, as in a burst of thousands of 500-line carts, their time in line comes on top.
+- `deadline_ms` counts from when the server reads the call. If calls arrive faster than it can parse them, as in a burst of thousands of 500-line carts, their time in line comes on top. So does the time to send that many large replies.
 - `finished` is true if no valid combination saves more. If it's false the receipt is still valid, and is the best that a search of the cart had found, even if that saves nothing.
 - A line's `items` say which of its items counted toward which promotions.
 - A refused call gets `{"id":…,"error":…,"message":…}`, without the `id` if none could be read. The error is `bad_call`, `too_long`, `busy` or `no_time`, and the connection stays open.
 - `no_time` means that the call was due before its search had given any receipt, because of a short deadline, overload, a search that was lost to a bug or short memory, or a shutdown. **Send the call again, and don't charge shelf prices.** Give it a longer deadline, since 2 ms or less leaves no time to search. If it's refused again, pause for longer before each try, and connect again after a shutdown. It may keep its `id`, but it's a new call, priced under the list that's then in effect.
 
 ## Promotions
-[example/promotions.json](example/promotions.json) has one of each kind. To change the list, rename a new file over the old one, with a new `version` so that receipts tell them apart. It takes effect in about a second, or at SIGHUP, while older calls finish under the list that they began with. A bad list is logged, and the last good one stays.
+The list is a file that the operator supplies, and a client can't change it. [example/promotions.json](example/promotions.json) has one of each kind. To change the list, rename a new file over the old one, with a new `version` so that receipts tell them apart. It takes effect in about a second, or at SIGHUP, while older calls finish under the list that they began with. A bad list is logged, and the last good one stays. Taking up a list of tens of megabytes may make a few replies late by some tens of milliseconds.
 
 | `kind` | Fields | What it's worth |
 |-|-|-|
@@ -37,16 +37,30 @@ A call is one line of JSON, and so is its reply. Send as many as you like withou
 | `threshold` | `min_cents`, `off`, optional `skus` | `off`, if the items that count toward it cost at least `min_cents`. Without `skus`, any item may count. |
 | `coupon` | `code`, `off`, optional `skus` and `min_cents` | The same, if the cart has its code. |
 
-`off` is `{"cents":100}`, which comes off once, or `{"percent":20}`, which comes off each item, with half a cent rounded up.
+`off` is `{"cents":100}`, which comes off once, or `{"percent":20}`, which comes off each item, with half a cent rounded up. Rounding each item makes alike items worth the same however the cart is cut into lines, but it can be out by half a cent an item.
 
 - An item may count toward several promotions, unless one of them names another in its `excludes`. Bundles always exclude each other.
-- Every promotion is worked out on shelf prices, and its discount is spread over its items in proportion to their prices.
+- Exclusion is by item, so rival tiers can be earned on different items. $150 of goods can get both "$5 off $50" and its rival "$15 off $100".
+- Every promotion is worked out on shelf prices, and so is the spending that meets a minimum. Stacked promotions don't compound.
+- A promotion's discount is spread over its items in proportion to their prices.
 - What would take an item below zero moves to the promotion's other items. What fits nowhere is lost.
 
 ## Limits
 A cart has up to 500 lines, 10,000 items and 16 coupon codes, at up to 10,000,000,000 cents an item. A call is up to 1 MiB, its deadline is 1 to 60,000 ms, and a connection has up to 4,096 in progress. A list has up to 20,000 promotions, of which up to 48 bundles and thresholds may cover any one SKU. Ids, SKUs, versions and a list's codes are 1 to 64 bytes.
 
 A cart's code may be any string. One that's empty or over 64 bytes is ignored, like any unknown code, and is never shortened to match another. It still counts toward the 16 codes and the 1 MiB.
+
+## Memory
+The operator provides the memory. The server's limit is `STET_MEMORY`, as in `STET_MEMORY=2G`, or else its container's or the machine's, and it can use three quarters of that. On four cores, **allow about 1 GB for ordinary use, and 7 GB for the heaviest.**
+
+| Use | Takes about |
+|-|-|
+| Bursts of thousands of easy carts | 30 MB |
+| Hard carts, from dozens to thousands at once | 150 MB for each searching core |
+| A connection with 4,096 of the largest carts open | 2 to 3.5 GB |
+| A list of 66 MB | 1 GB, and 1.7 GB while it's replaced |
+
+With less, workers lose their searches, which is logged. Those calls get their best receipt so far, or `no_time`. With less still, new calls are refused as `busy`, and a connection may be closed with calls unanswered. If memory runs out while a list is being read, at the start or on a reload, the server exits.
 
 ## How it works
 One core reads calls and keeps their deadlines (`talk`), and the others search in short slices (`worker`), leaving each call's best reply so far on the `desk`. A `search` starts from a `greedy` guess, improves it by a `climb`, and runs an `exhaustive` branch-and-bound search beside that. Those only propose combinations. `pricing` decides whether one is valid, and `spreading` places its discounts.
