@@ -489,8 +489,7 @@ table Piece   | written: Str | repeats: Size {
 type TypedCode = List<Piece> where it.size <= 3
 type TypedCodes = List<TypedCode> where it.size <= 16
 
-test "a code that the list doesn't have never changes what a cart costs" (codes: TypedCodes) {
-  set_time_limit(120s)
+fn expect_only_exact_matches(codes: TypedCodes) {
   offers: [(Piece, Text, Int); 3] = [
     (:tea20, "TEA20", 1),
     (:longest, "x".repeat(64), 10),
@@ -505,6 +504,13 @@ test "a code that the list doesn't have never changes what a cart costs" (codes:
     expect reply.finished and reply.total() == 1200 - earned
   })
 }
+
+test "a code that the list doesn't have never changes what a cart costs" (codes: TypedCodes) {
+  set_time_limit(120s)
+  expect_only_exact_matches(codes)
+}
+
+test "nor does an odd code by itself" { expect_only_exact_matches([[each(Piece.all)]]) }
 
 test "a line that's too long is refused once, and the longest is read" {
   with_server(() => {
