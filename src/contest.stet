@@ -1,13 +1,18 @@
 // The promotions that compete for one cart's items, arranged for searching.
-import ./cart { Cart, Cents, Quantity }
+import ./cart { Cart, Cents, Quantity, max_items }
 import ./pricing { Pick, Pricing }
-import ./promotions { Deal, PromotionList, Reward, Role }
+import ./promotions { Bundle, Promotion, PromotionList, Reward, Role, percent_of }
 
 // A coupon whose code is in the cart behaves as a threshold does, and both are called offers here.
 pub type Terms = bundle(price_cents: Cents) | offer(min_cents: Cents, off: Reward)
 
-// A promotion that the cart could earn. An offer has one part, whose quantity is 1.
-pub data Contender { promotion: Size, terms: Terms, parts: List<Part> }
+// A promotion that the cart could earn. An offer has one part, whose quantity is 1. It only has
+// the limits that this cart might reach.
+pub data Contender { promotion: Size, terms: Terms, parts: List<Part>, max_cents: Int? }
+
+pub fn Contender.is_limited(self) -> Bool { @max_cents is not none }
+
+pub fn capped(cents: Int, max_cents: Int?) -> Int { min(cents, max_cents else cents) }
 
 // Its entries are in order of price, dearest first.
 pub data Part { quantity: Quantity, entries: List<Entry> = [] }
@@ -42,7 +47,7 @@ pub fn Contest.new(list: PromotionList, cart: Cart) -> Contest {
   roles = cart.lines.map(line => list.roles(cart, line.sku))
   var contest = Contest { rows: [], contenders: [] }, contender_of = Map<Size, Size>()
   for promotion, stock in stock_by_promotion(cart, roles) {
-    contender = contender_for(promotion, list.promotions[promotion].deal.value, stock) else continue
+    contender = contender_for(promotion, list.promotions[promotion], stock) else continue
     contender_of[promotion] = contest.contenders.size
     contest.contenders.push(contender)
   }
@@ -64,7 +69,7 @@ pub fn Contest.new(list: PromotionList, cart: Cart) -> Contest {
 }
 
 // What the cart has for one part of a promotion.
-data Stock { items: Int = 0, cents: Int = 0, top_price: Int = 0 }
+data Stock { items: Int = 0, cents: Int = 0, top_price: Cents = 0 }
 
 fn stock_by_promotion(cart: Cart, roles: [List<Role>]) -> Map<Size, Map<Size, Stock>> {
   var stocks = Map<Size, Map<Size, Stock>>()
@@ -81,26 +86,53 @@ fn stock_by_promotion(cart: Cart, roles: [List<Role>]) -> Map<Size, Map<Size, St
 }
 
 // Returns none if the promotion couldn't save anything, even with the whole cart to itself.
-fn contender_for(promotion: Size, deal: Deal, stocks: Map<Size, Stock>) -> Contender? {
-  (min_cents, off) = match deal {
+fn contender_for(promotion: Size, listed: Promotion, stocks: Map<Size, Stock>) -> Contender? {
+  (min_cents, off) = match listed.deal.value {
     :coupon(coupon) => (coupon.min_cents, coupon.off)
     :threshold(threshold) => (threshold.min_cents, threshold.off)
-    :bundle(bundle) => {
-      var dearest_set = 0
-      for index, part in bundle.parts {
-        stock = try stocks.get(index)
-        if stock.items < part.quantity { return none }
-        dearest_set += part.quantity * stock.top_price
-      }
-
-      if dearest_set <= bundle.price_cents { return none }
-      parts = bundle.parts.map(part => Part { quantity: part.quantity })
-      return Contender { promotion, terms: :bundle(bundle.price_cents), parts }
-    }
+    :bundle(bundle) => return bundle_contender(promotion, bundle, listed.max_cents, stocks)
   }
 
-  if (try stocks.get(0)).cents < min_cents { return none }
-  Contender { promotion, terms: :offer(min_cents, off), parts: [Part { quantity: 1 }] }
+  stock = try stocks.get(0)
+  if stock.cents < min_cents { return none }
+  most = match off {
+    :cents(cents) => cents
+    :percent(percent) => stock.items * percent_of(percent, stock.top_price)
+  }
+
+  Contender {
+    promotion,
+    terms: :offer(min_cents, off),
+    parts: [Part { quantity: 1 }],
+    max_cents: if_below(listed.max_cents, most),
+  }
+}
+
+fn bundle_contender(
+  promotion: Size,
+  bundle: Bundle,
+  max_cents: Int?,
+  stocks: Map<Size, Stock>,
+) -> Contender? {
+  var dearest_set = 0, sets: Int = max_items
+  for index, part in bundle.parts {
+    stock = try stocks.get(index)
+    if stock.items < part.quantity { return none }
+    dearest_set += part.quantity * stock.top_price
+    sets = min(sets, stock.items / part.quantity)
+  }
+
+  if dearest_set <= bundle.price_cents { return none }
+  Contender {
+    promotion,
+    terms: :bundle(bundle.price_cents),
+    parts: bundle.parts.map(part => Part { quantity: part.quantity }),
+    max_cents: if_below(max_cents, sets * (dearest_set - bundle.price_cents)),
+  }
+}
+
+fn if_below(limit: Int?, most: Int) -> Int? {
+  if (try limit) < most { limit } else { none }
 }
 
 fn rivals_among(list: PromotionList, roles: [Role], role: Role) -> Slots {

@@ -5,7 +5,10 @@
 //
 // Gains and ceilings count all that the promotions are worth, though some of that may not fit on
 // their items. So it's told what each proposal lost, and allows for that wherever the loss recurs.
-import ./contest { Contest, Loss, Lot, Proposal, Slots, has, only }
+part exhaustive_limits
+
+import ./cart { max_items }
+import ./contest { Contest, Loss, Lot, Proposal, Slots, capped, has, only }
 import ./slot_sets { SlotSets }
 import ./walk { Goal, Walk }
 
@@ -25,6 +28,8 @@ type Direction = down | up(ceiling: Int?) | finished
 pub type Exhaustive {
   walk: Walk,
   progress: List<Progress>,
+  caps: List<Cap>,  // by contender, and only used for the limited ones
+  step_work: Int,
   path: List<Frame> = [],
   gained: Int = 0,
   direction: Direction = :down,
@@ -36,7 +41,12 @@ pub type Exhaustive {
 // A loss only rules out what comes after its contenders' steps, so those of a likely one go first.
 pub fn Exhaustive.new(contest: Contest, likely: Loss = Loss {}) -> Exhaustive {
   plan = Walk.new(contest, likely.contenders)
-  Exhaustive { progress: plan.goals.map(goal => Progress { supply: goal.supply }), walk: plan }
+  Exhaustive {
+    progress: plan.goals.map(goal => Progress { supply: goal.supply }),
+    caps: plan.uses.map(use => Cap { max_cents: use.max_cents }),
+    step_work: 20 + plan.goals.size + work_for_limits(contest),
+    walk: plan,
+  }
 }
 
 pub fn Exhaustive.is_finished(self) -> Bool { @direction is :finished }
@@ -56,12 +66,12 @@ pub fn Exhaustive.next(
   }
 
   while work > 0 {
-    work -= 20 + @progress.size
+    work -= @step_work
     match @direction {
       :finished => break
       :up(ceiling) => @back_up(contest, ceiling)
       :down => {
-        ceiling = @ceiling()
+        ceiling = @ceiling(contest)
         if not (ceiling is some(most) and @gained + most - @lost() > to_beat) {
           @direction = :up(ceiling)
         } else if @path.size < @walk.steps.size {
@@ -87,7 +97,7 @@ pub fn Exhaustive.learn(edit self, loss: Loss) {
 fn Exhaustive.lost(self) -> Int { @path.last()?.lost else 0 }
 
 // The most that the remaining steps can gain, or none if some goal is out of reach.
-fn Exhaustive.ceiling(edit self) -> Int? {
+fn Exhaustive.ceiling(edit self, contest: Contest) -> Int? {
   step = @walk.steps.get(@path.size)
   var ceiling = step?.ceiling else 0
   for index in 0..(step?.goals_begun else @progress.size) {
@@ -99,6 +109,11 @@ fn Exhaustive.ceiling(edit self) -> Int? {
   }
 
   if step is none { return ceiling }
+  for contender in @walk.limited {
+    if @walk.uses[contender].first_goal >= @walk.steps[@path.size].goals_begun { break }
+    ceiling += try @limited_ceiling(contest, contender)
+  }
+
   @describe_position()
   known = @ceilings.get(@position) else return ceiling
   min(ceiling, try known)
@@ -118,7 +133,12 @@ fn Exhaustive.describe_position(edit self) {
   for index in 0..step.goals_begun {
     goal = @walk.goals[index]
     if goal.last_step < @path.size { continue }
-    @position.push(if @wants_items(index) { max(@progress[index].short, 0) } else { -1 })
+    if @wants_items(index) {
+      @position.push(max(@progress[index].short, 0))
+      if goal.limited is some(contender) { @describe_limits(contender, index) }
+    } else {
+      @position.push(-1)
+    }
   }
 }
 
@@ -207,6 +227,11 @@ fn Exhaustive.set_uses(edit self, contest: Contest, contender: Size, uses: Int) 
   }
 
   goal = @walk.goals[use.first_goal]
+  if goal.limited is not none {
+    @caps[contender].uncapped = 0
+    return @caps[contender].add(uses * (use.head_gain - use.charge))
+  }
+
   uses * (min(goal.cents_off, goal.head_start) - use.charge)
 }
 
@@ -221,7 +246,11 @@ fn Exhaustive.count_items(edit self, row: Size, slots: Slots, count: Int) -> Int
     goal = @walk.goals[effect.goal]
     before = progress.short
     progress.short -= count * effect.progress
-    gain += count * effect.gain + earned(goal, progress.short) - earned(goal, before)
+    gain += if goal.limited is some(contender) {
+      @caps[contender].add(count * effect.gain)
+    } else {
+      count * effect.gain + earned(goal, progress.short) - earned(goal, before)
+    }
   }
 
   gain

@@ -5,7 +5,9 @@ import ./climb
 import ./model
 import ./pricing
 import ./promotions { Promotion }
-import ./samples { bulk_case, cart_of, coupon, list_of, meal_case, random_case, threshold }
+import ./samples {
+  bulk_case, cart_of, coupon, list_of, meal_case, random_case, threshold, with_limits,
+}
 
 // With `forgets`, it takes one step at a time and remembers no ceilings or losses.
 fn best_found(cart: Cart, promotions: [Promotion], forgets: Bool = false) -> Int {
@@ -60,6 +62,29 @@ test "so it does with bundles of three and four parts" {
   set_time_limit(120s)
   for seed in 0..300 {
     (cart, promotions) = meal_case(seed)
+    expect (seed, best_found(cart, promotions)) == (seed, model.best_discount(cart, promotions))
+  }
+}
+
+test "so it does within limits" {
+  set_time_limit(120s)
+  for seed in 0..3000 {
+    (cart, plain) = random_case(seed, items: 1 + seed % 5, promotion_count: 2 + seed % 3)
+    promotions = with_limits(seed, cart, plain)
+    expect (seed, best_found(cart, promotions)) == (seed, model.best_discount(cart, promotions))
+  }
+}
+
+test "so it does within limits at any price, on long lines and on meal deals" {
+  set_time_limit(120s)
+  for seed in 0..900 {
+    (cart, plain) = match seed % 3 {
+      0 => random_case(seed, 6, 3, tops: [1000, 5_000_000_000])
+      1 => bulk_case(seed, [20, 10, 3])
+      else => meal_case(seed)
+    }
+
+    promotions = with_limits(seed, cart, plain)
     expect (seed, best_found(cart, promotions)) == (seed, model.best_discount(cart, promotions))
   }
 }

@@ -1,6 +1,6 @@
 // Builds a combination quickly, by letting each contender in turn take the items that it wants.
 import ./cart { Cents }
-import ./contest { Contender, Contest, Entry, Lot, Part, Proposal, only }
+import ./contest { Contender, Contest, Entry, Lot, Part, Proposal, capped, only }
 import ./promotions { Reward, percent_of }
 
 pub fn propose(contest: Contest, order: [Size]) -> Proposal {
@@ -56,23 +56,25 @@ fn Draft.count(edit self, entry: Entry, quantity: Int) {
 // Returns what the contender is worth on the items that it took.
 fn Draft.apply(edit self, contender: Contender) -> Int {
   match contender.terms {
-    :bundle(price_cents) => @apply_bundle(contender.parts, price_cents)
-    :offer(min_cents, off) => @apply_offer(contender.parts[0].entries, min_cents, off)
+    :bundle(price_cents) => @apply_bundle(contender, price_cents)
+    :offer(min_cents, off) => @apply_offer(contender, min_cents, off)
   }
 }
 
 // Makes sets from the dearest items, for as long as another set saves something.
-fn Draft.apply_bundle(edit self, parts: [Part], price_cents: Cents) -> Int {
+fn Draft.apply_bundle(edit self, contender: Contender, price_cents: Cents) -> Int {
+  parts = contender.parts
   var sets = 0
   var limit = parts.map(part => part.entries.sum(entry => @free(entry)) / part.quantity).min()
     else panic("a bundle has parts")
   while sets < limit {
     middle = (sets + limit + 1) / 2
-    is_saving = @value_of_sets(parts, middle) - @value_of_sets(parts, middle - 1) > price_cents
+    is_saving = @worth_of_sets(contender, price_cents, middle)
+      > @worth_of_sets(contender, price_cents, middle - 1)
     if is_saving { sets = middle } else { limit = middle - 1 }
   }
 
-  worth = @value_of_sets(parts, sets) - sets * price_cents
+  worth = @worth_of_sets(contender, price_cents, sets)
   for part in parts {
     var left = sets * part.quantity
     for entry in part.entries {
@@ -85,9 +87,9 @@ fn Draft.apply_bundle(edit self, parts: [Part], price_cents: Cents) -> Int {
   worth
 }
 
-fn Draft.value_of_sets(self, parts: [Part], sets: Int) -> Int {
+fn Draft.worth_of_sets(self, contender: Contender, price_cents: Cents, sets: Int) -> Int {
   var value = 0
-  for part in parts {
+  for part in contender.parts {
     var left = sets * part.quantity
     for entry in part.entries {
       taken = min(left, @free(entry))
@@ -96,41 +98,61 @@ fn Draft.value_of_sets(self, parts: [Part], sets: Int) -> Int {
     }
   }
 
-  value
+  capped(value - sets * price_cents, contender.max_cents)
 }
 
-fn Draft.apply_offer(edit self, entries: [Entry], min_cents: Cents, off: Reward) -> Int {
+fn Draft.apply_offer(edit self, contender: Contender, min_cents: Cents, off: Reward) -> Int {
+  entries = contender.parts[0].entries
   available = entries.sum(entry => @free(entry) * @price(entry))
   if available < min_cents { return 0 }
   match off {
     :percent(percent) => {
       worth = entries.sum(entry => @free(entry) * percent_of(percent, @price(entry)))
+      if contender.max_cents is some(cap) and worth > cap {
+        spent = @take_just_enough(entries, cap, price => percent_of(percent, price))
+        _ = @take_just_enough(entries, max(min_cents - spent, 0), price => price)
+        return cap
+      }
+
       for entry in entries { @count(entry, @free(entry)) }
 
       worth
     }
     :cents(cents) => {
-      @spend_just_enough(entries, max(min_cents, cents))
-      min(cents, available)
+      most = capped(cents, contender.max_cents)
+      _ = @take_just_enough(entries, max(min_cents, most), price => price)
+      min(most, available)
     }
   }
 }
 
-// Takes items that reach the target with little to spare, or all of them if they don't reach it.
-fn Draft.spend_just_enough(edit self, entries: [Entry], target: Int) {
-  var short = target
+// Takes items whose amounts reach the target with little to spare, or all of them if they don't
+// reach it. Returns what they cost.
+fn Draft.take_just_enough(
+  edit self,
+  entries: [Entry],
+  target: Int,
+  amount: fn(Cents) -> Int,
+) -> Int {
+  var short = target, spent = 0
   for entry in entries {
-    if @price(entry) == 0 { continue }
-    taken = min(@free(entry), short / @price(entry))
+    each = amount(@price(entry))
+    if each == 0 { continue }
+    taken = min(@free(entry), short / each)
     @count(entry, taken)
-    short -= taken * @price(entry)
+    short -= taken * each
+    spent += taken * @price(entry)
   }
 
-  // Each free item now costs more than what's missing, so the cheapest will do.
+  // Each free item now brings more than what's missing, so the cheapest will do.
   if short > 0
-      and entries.last_where(entry => @price(entry) > 0 and @free(entry) > 0) is some(entry) {
+      and entries.last_where(entry => amount(@price(entry)) > 0 and @free(entry) > 0)
+        is some(entry) {
     @count(entry, 1)
+    spent += @price(entry)
   }
+
+  spent
 }
 
 // The contenders in order of what each would save by itself, most first.

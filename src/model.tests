@@ -40,6 +40,11 @@ fn may_count(cart: Cart, promotions: [Promotion], sku: Str, toward: u64) -> Bool
 
 // Returns none if the items don't earn the promotion.
 fn worth(promotion: Promotion, batches: [Batch]) -> Int? {
+  otherwise = try uncapped_worth(promotion, batches)
+  if promotion.max_cents is some(cap) and cap < otherwise { cap } else { otherwise }
+}
+
+fn uncapped_worth(promotion: Promotion, batches: [Batch]) -> Int? {
   if batches.is_empty() { return 0 }
   spent = batches.sum(batch => batch.cents())
   (min_cents, off) = match promotion.deal.value {

@@ -5,7 +5,8 @@ part proofs/pricing
 import ./cart { Cart, Cents, Name, Quantity }
 import ./priced_line { Group, PricedLine }
 import ./promotions {
-  Bundle, Deal, Part, Promotion, PromotionList, Reward, is_only_part, is_role, Role, percent_of,
+  Bundle, Deal, MaxCents, Part, Promotion, PromotionList, Reward, is_only_part, is_role, Role,
+  percent_of,
 }
 import ./rules { Tally }
 import ./spreading { Discount, Place }
@@ -103,7 +104,7 @@ pub fn price(list: PromotionList, cart: Cart, picks: [Pick]) -> Pricing fails In
     invariant are_earned(list, cart, lines, discounts)
 
     deal = list.promotions[promotion].deal.value
-    discount = discount_for(deal, items)
+    discount = capped(discount_for(deal, items), list.promotions[promotion].max_cents, items)
     proof earned_by_line(
       items,
       tallies_by_line(lines, promotion),
@@ -194,6 +195,10 @@ fn discount_for(deal: Deal, items: [Counted]) -> Discount {
     :coupon(coupon) => reward_for(coupon.off, coupon.min_cents, items)
     :threshold(threshold) => reward_for(threshold.off, threshold.min_cents, items)
   }
+}
+
+fn capped(take discount: Discount, max_cents: MaxCents?, items: [Counted]) -> Discount {
+  if max_cents is some(cap) and discount.cents > cap { by_value(cap, items) } else { discount }
 }
 
 // How many of the bundle the items make. Fails if any item would be left over.

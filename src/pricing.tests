@@ -1,5 +1,5 @@
 import ./receipt
-import ./samples { bundle, cart_of, coupon, list_of, threshold }
+import ./samples { bundle, cart_of, coupon, list_of, threshold, up_to }
 
 // Each pick is (line, quantity, promotions). Returns each line's discount.
 fn discounts(picks: [(Size, Int, List<Size>)]) -> List<Int> {
@@ -71,4 +71,16 @@ test "a coupon that saves nothing isn't on the receipt" {
   expect paper.total_cents == 0
   expect paper.promotions == [receipt.Saving { id: "FREE", discount_cents: 200 }]
   expect paper.lines[0].items == [receipt.Items { quantity: 1, promotions: paper.promotions }]
+}
+
+test "a cap is spread by the items' prices, and one that isn't reached changes nothing" {
+  // By itself, the coupon takes a cent off each mint and 100 off the tea.
+  (max_cents, expected) = each((200, [100, 100]), (199, [66, 133]), (3, [1, 2]))
+  list = list_of([up_to(max_cents, coupon("TEN", :percent(10)))])
+  cart = cart_of([("mint", 100, 5), ("tea", 1, 1000)], ["TEN"])
+  picks = [
+    Pick { line: 0, quantity: 100, promotions: [0] },
+    Pick { line: 1, quantity: 1, promotions: [0] },
+  ]
+  expect price(list, cart, picks).lines.map(line => line.discount()) == expected
 }

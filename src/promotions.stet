@@ -11,6 +11,7 @@ const max_promotions = 20_000
 pub const max_per_sku = 64 - max_coupons
 
 pub type Percent = Int where 1 <= it <= 100
+pub type MaxCents = Int where 1 <= it <= 10_000_000_000
 pub type Skus = List<Name> where not it.is_empty(), "can't be empty"
 pub type Parts = List<Part> where not it.is_empty(), "can't be empty"
 
@@ -30,7 +31,12 @@ pub Deal is Json { tag = :member("kind") }
 // What a percentage takes off one item. Half a cent rounds up.
 pub fn percent_of(percent: Percent, unit_cents: Cents) -> Size { (unit_cents * percent + 50) / 100 }
 
-pub data Promotion is Json { id: Name, excludes: List<Name> = [], deal: format.Flat<Deal> }
+pub data Promotion is Json {
+  id: Name,
+  excludes: List<Name> = [],
+  max_cents: MaxCents? = none,
+  deal: format.Flat<Deal>,
+}
 
 // A list as the operator writes it.
 pub data ListFile is Json { version: Name, promotions: List<Promotion> }

@@ -55,6 +55,22 @@ pub fn threshold(
   promotion(id, excludes, :threshold(Threshold { min_cents, off, skus: scope(skus) }))
 }
 
+pub fn up_to(max_cents: Int, take listed: Promotion) -> Promotion {
+  Promotion { ..listed, max_cents }
+}
+
+// Gives most of the promotions limits, which are low enough that the cart often reaches them.
+pub fn with_limits(seed: Int, cart: Cart, promotions: [Promotion]) -> List<Promotion> {
+  var rng = random.new(seed + 1), limited = copy promotions
+  for edit listed in limited {
+    if rng.below(2) == 0 {
+      listed.max_cents = 1 + rng.below(1 + min(cart.subtotal() / 3, 9_999_999_999))
+    }
+  }
+
+  limited
+}
+
 // A cart and promotions over a few SKUs. Each amount is a number of `step`s, below one of the
 // `tops`. By default they're so low that ties and caps are common.
 pub fn random_case(

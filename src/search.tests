@@ -2,7 +2,7 @@ import ./model
 import ./promotions { Promotion }
 import ./samples {
   bulk_case, bundle, cart_of, coupon, grocery_case, hard_case, list_of, meal_case, random_case,
-  threshold, with_giveaways,
+  threshold, up_to, with_giveaways, with_limits,
 }
 
 fn first_guess(cart: Cart, promotions: [Promotion]) -> Int {
@@ -27,6 +27,13 @@ test "a threshold leaves what it doesn't need to its rival" {
   ]
   expect first_guess(cart_of([("a", 14, 1000)]), tiers) == 1500
   expect first_guess(cart_of([("a", 15, 1000)]), tiers) == 2000
+}
+
+test "a capped promotion leaves what it doesn't need to its rival" {
+  tenth = threshold("tenth", 0, :percent(10), excludes: "capped")
+  cart = cart_of([("cola", 10, 300)], ["capped"])
+  expect first_guess(cart, [up_to(500, bundle("capped", [("cola", 3)], 500)), tenth]) == 500 + 120
+  expect first_guess(cart, [up_to(400, coupon("capped", :percent(50))), tenth]) == 400 + 210
 }
 
 test "an empty cart and a free item have nothing to save" {
@@ -86,6 +93,13 @@ test "so does a search at any price, or of long lines" (seed: u32, is_bulk: Bool
 
 test "so does a search for a meal deal" (seed: u32) {
   (cart, promotions) = meal_case(seed)
+  expect searched(cart, promotions) == model.best_discount(cart, promotions)
+}
+
+test "so does a search within limits" (seed: u32, is_long: Bool) {
+  set_time_limit(120s)
+  (cart, plain) = if is_long { random_case(seed, 7, 2) } else { random_case(seed, 3, 5) }
+  promotions = with_limits(seed, cart, plain)
   expect searched(cart, promotions) == model.best_discount(cart, promotions)
 }
 

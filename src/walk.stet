@@ -3,7 +3,10 @@
 // Just before a contender's first row comes a choice of how many times to use it. Then each item of
 // a row has a choice of slots. Every choice has a gain, and the gains of a whole combination add up
 // to its promotions' worths.
-import ./contest { Contest, Part, Row, Slots, only }
+//
+// A limited contender can't gain from every item, so its items are left out of the steps' ceilings,
+// and it's allowed for as a whole.
+import ./contest { Contender, Contest, Entry, Part, Row, Slots, capped, only }
 import ./promotions { Reward, percent_of }
 
 pub type Choice = uses(contender: Size) | item(row: Size, is_first: Bool)
@@ -11,7 +14,8 @@ pub type Choice = uses(contender: Size) | item(row: Size, is_first: Bool)
 pub data Step {
   choice: Choice,
   goals_begun: Size,  // how many goals belong to the contenders that were decided before this step
-  // the most that the steps from here on can gain, apart from those goals' cents off
+  // the most that the steps from here on can gain, apart from those goals' cents off and limited
+  // gains
   ceiling: Int = 0,
 }
 
@@ -24,6 +28,7 @@ pub data Goal {
   head_start: Int = 0,  // what an offer collects from items that no rival could take
   supply: Int = 0,      // what it could collect from all the other items
   last_step: Size = 0,
+  limited: Size? = none,  // its contender, if that's limited
 }
 
 // What it does to count one item toward a slot.
@@ -31,13 +36,24 @@ pub data Effect { goal: Size, progress: Int, gain: Int }
 
 // A contender's goals are consecutive. `charge` is the part of a bundle's price that its items'
 // gains leave out.
-pub data Use { first_goal: Size, charge: Int, last_step: Size = 0 }
+pub data Use {
+  first_goal: Size,
+  charge: Int,
+  last_step: Size = 0,
+  head_gain: Int = 0,      // what a limited offer gains from its head start
+  max_cents: Int? = none,  // a cap on all its gains together
+}
+
+// What some items would add to a goal.
+pub data Haul { progress: Int = 0, gain: Int = 0 }
 
 pub data Walk {
   steps: List<Step> = [],
   goals: List<Goal> = [],
   uses: List<Use>,              // by contender
   effects: List<List<Effect>>,  // by row and slot
+  row_ends: List<Size>,         // the step after each row's last item
+  limited: List<Size> = [],     // the limited contenders, in the order that they're decided
 }
 
 // The rows of the `first` contenders come before all others.
@@ -45,6 +61,7 @@ pub fn Walk.new(contest: Contest, first: Set<Size>) -> Walk {
   var walk = Walk {
     uses: contest.contenders.map(_ => Use { first_goal: 0, charge: 0 }),
     effects: contest.rows.map(row => row.slots.map(_ => Effect { goal: 0, progress: 0, gain: 0 })),
+    row_ends: List.filled(contest.rows.size, Size(0)),
   }
 
   var is_decided = List.filled(contest.contenders.size, false)
@@ -59,6 +76,7 @@ pub fn Walk.new(contest: Contest, first: Set<Size>) -> Walk {
       walk.steps.push(Step { choice: :item(row, item == 0), goals_begun: walk.goals.size })
     }
 
+    walk.row_ends[row] = walk.steps.size
     last_step = walk.steps.size - 1
     for effect in walk.effects[row] { walk.goals[effect.goal].last_step = last_step }
     for slot in contest.rows[row].slots { walk.uses[slot.contender].last_step = last_step }
@@ -96,10 +114,18 @@ fn Walk.add_contender(edit self, contest: Contest, index: Size) {
   contender = contest.contenders[index]
   @steps.push(Step { choice: :uses(index), goals_begun: @goals.size })
   @uses[index].first_goal = @goals.size
+  @uses[index].max_cents = contender.max_cents
   match contender.terms {
     :bundle(price_cents) =>
       @uses[index].charge = @add_bundle(contest.rows, contender.parts, price_cents)
+    :offer(min_cents, off) if contender.is_limited() =>
+      @add_limited_offer(contest, index, min_cents, off)
     :offer(min_cents, off) => @add_offer(contest.rows, contender.parts[0], min_cents, off)
+  }
+
+  if contender.is_limited() {
+    @limited.push(index)
+    for edit goal in @goals[@uses[index].first_goal..] { goal.limited = index }
   }
 }
 
@@ -148,13 +174,76 @@ fn Walk.add_offer(edit self, rows: [Row], part: Part, min_cents: Int, off: Rewar
   @goals.push(goal)
 }
 
+// Here cents off are treated as all of each item's price, with a cap.
+fn Walk.add_limited_offer(edit self, contest: Contest, index: Size, min_cents: Int, off: Reward) {
+  edit use = @uses[index]
+  if off is :cents(cents) { use.max_cents = capped(cents, use.max_cents) }
+  var goal = Goal { is_bundle: false, target: min_cents }
+  for entry in contest.contenders[index].parts[0].entries {
+    row = contest.rows[entry.row]
+    gain = if off is :percent(percent) {
+      percent_of(percent, row.unit_cents)
+    } else {
+      row.unit_cents
+    }
+
+    var effect = Effect { goal: @goals.size, progress: 0, gain: 0 }
+    if row.slots[entry.slot].rivals == 0 {
+      goal.head_start += row.quantity * row.unit_cents
+      use.head_gain += row.quantity * gain
+    } else {
+      goal.supply += row.quantity * row.unit_cents
+      effect = Effect { ..effect, progress: row.unit_cents, gain }
+    }
+
+    @effects[entry.row][entry.slot] = effect
+  }
+
+  @goals.push(goal)
+}
+
+// The most that a part could get from `count` of its items, at that step or later.
+pub fn Walk.dearest(self, contest: Contest, part: Part, count: Int, step: Size) -> Haul {
+  var haul = Haul {}, left = count
+  for entry in part.entries {
+    if left == 0 { break }
+    if @row_ends[entry.row] <= step { continue }
+    taken = min(left, min(contest.rows[entry.row].quantity, @row_ends[entry.row] - step))
+    effect = @effects[entry.row][entry.slot]
+    haul.progress += taken * effect.progress
+    haul.gain += taken * effect.gain
+    left -= taken
+  }
+
+  haul
+}
+
+// The most that a limited contender could gain, with the cart to itself.
+fn Walk.limited_ceiling(self, contest: Contest, index: Size) -> Int {
+  gain = contest.contenders[index].parts.sum(part => {
+    gainful = part.entries.sum(entry => {
+      if @effects[entry.row][entry.slot].gain > 0 { contest.rows[entry.row].quantity } else { 0 }
+    })
+
+    @dearest(contest, part, gainful, 0).gain
+  })
+
+  capped(@uses[index].head_gain + gain, @uses[index].max_cents)
+}
+
 fn Walk.add_ceilings(edit self, contest: Contest) {
-  item_ceilings =
-    List.filled_by(contest.rows.size, row => item_ceiling(contest.rows[row], @effects[row]))
+  item_ceilings = List.filled_by(contest.rows.size, row => {
+    gains =
+      @effects[row].map(effect => if @goals[effect.goal].limited is none { effect.gain } else { 0 })
+    item_ceiling(contest.rows[row], gains)
+  })
+
   var ceiling = 0
   for index in reverse 0..@steps.size {
     ceiling += match @steps[index].choice {
       :item(row, _) => item_ceilings[row]
+      :uses(contender) if contest.contenders[contender].is_limited() =>
+        @limited_ceiling(contest, contender)
       :uses(contender) => {
         goal = @goals[@uses[contender].first_goal]
         min(goal.cents_off, goal.head_start + goal.supply)
@@ -166,16 +255,14 @@ fn Walk.add_ceilings(edit self, contest: Contest) {
 }
 
 // Sorts the slots into groups of mutual rivals. An item can gain from at most one slot in each.
-fn item_ceiling(row: Row, effects: [Effect]) -> Int {
+fn item_ceiling(row: Row, gains: [Int]) -> Int {
   var groups = List<Slots>(), ceiling = 0
-  for slot in List
-      .filled_by(effects.size, slot => Size(slot))
-      .sorted_by(slot => -effects[slot].gain) {
+  for slot in List.filled_by(gains.size, slot => Size(slot)).sorted_by(slot => -gains[slot]) {
     if groups.find_where(group => (group & ~row.slots[slot].rivals) == 0) is some(index) {
       groups[index] |= only(slot)
     } else {
       groups.push(only(slot))
-      ceiling += max(effects[slot].gain, 0)
+      ceiling += max(gains[slot], 0)
     }
   }
 
