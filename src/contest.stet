@@ -1,5 +1,5 @@
 // The promotions that compete for one cart's items, arranged for searching.
-import ./cart { Cart, Cents, Quantity, max_items }
+import ./cart { Cart, Cents, Quantity }
 import ./pricing { Pick, Pricing }
 import ./promotions { Bundle, Promotion, PromotionList, Reward, Role, percent_of }
 
@@ -10,12 +10,15 @@ pub type Terms = bundle(price_cents: Cents) | offer(min_cents: Cents, off: Rewar
 // the limits that this cart might reach.
 pub data Contender { promotion: Size, terms: Terms, parts: List<Part>, max_cents: Int? }
 
-pub fn Contender.is_limited(self) -> Bool { @max_cents is not none }
+pub fn Contender.is_limited(self) -> Bool {
+  @max_cents is not none or @parts[0].max_items is not none
+}
 
-pub fn capped(cents: Int, max_cents: Int?) -> Int { min(cents, max_cents else cents) }
+pub fn capped(amount: Int, limit: Int?) -> Int { min(amount, limit else amount) }
 
-// Its entries are in order of price, dearest first.
-pub data Part { quantity: Quantity, entries: List<Entry> = [] }
+// Its entries are in order of price, dearest first. A bundle's `max_sets` limits the items of all
+// its parts.
+pub data Part { quantity: Quantity, max_items: Int?, entries: List<Entry> = [] }
 
 // A row that a part covers, and the part's slot in that row.
 pub data Entry { row: Size, slot: Size }
@@ -87,9 +90,9 @@ fn stock_by_promotion(cart: Cart, roles: [List<Role>]) -> Map<Size, Map<Size, St
 
 // Returns none if the promotion couldn't save anything, even with the whole cart to itself.
 fn contender_for(promotion: Size, listed: Promotion, stocks: Map<Size, Stock>) -> Contender? {
-  (min_cents, off) = match listed.deal.value {
-    :coupon(coupon) => (coupon.min_cents, coupon.off)
-    :threshold(threshold) => (threshold.min_cents, threshold.off)
+  (min_cents, off, max_items) = match listed.deal.value {
+    :coupon(coupon) => (coupon.min_cents, coupon.off, coupon.max_items)
+    :threshold(threshold) => (threshold.min_cents, threshold.off, threshold.max_items)
     :bundle(bundle) => return bundle_contender(promotion, bundle, listed.max_cents, stocks)
   }
 
@@ -97,13 +100,13 @@ fn contender_for(promotion: Size, listed: Promotion, stocks: Map<Size, Stock>) -
   if stock.cents < min_cents { return none }
   most = match off {
     :cents(cents) => cents
-    :percent(percent) => stock.items * percent_of(percent, stock.top_price)
+    :percent(percent) => capped(stock.items, max_items) * percent_of(percent, stock.top_price)
   }
 
   Contender {
     promotion,
     terms: :offer(min_cents, off),
-    parts: [Part { quantity: 1 }],
+    parts: [Part { quantity: 1, max_items: if_below(max_items, stock.items) }],
     max_cents: if_below(listed.max_cents, most),
   }
 }
@@ -114,7 +117,7 @@ fn bundle_contender(
   max_cents: Int?,
   stocks: Map<Size, Stock>,
 ) -> Contender? {
-  var dearest_set = 0, sets: Int = max_items
+  var dearest_set = 0, sets = Int.max_value()
   for index, part in bundle.parts {
     stock = try stocks.get(index)
     if stock.items < part.quantity { return none }
@@ -123,11 +126,15 @@ fn bundle_contender(
   }
 
   if dearest_set <= bundle.price_cents { return none }
+  max_sets = if_below(bundle.max_sets, sets)
   Contender {
     promotion,
     terms: :bundle(bundle.price_cents),
-    parts: bundle.parts.map(part => Part { quantity: part.quantity }),
-    max_cents: if_below(max_cents, sets * (dearest_set - bundle.price_cents)),
+    parts: bundle.parts.map(part => Part {
+      quantity: part.quantity,
+      max_items: max_sets.map(most => most * part.quantity),
+    }),
+    max_cents: if_below(max_cents, (max_sets else sets) * (dearest_set - bundle.price_cents)),
   }
 }
 

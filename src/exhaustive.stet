@@ -15,8 +15,8 @@ import ./walk { Goal, Walk }
 const bytes_per_position = 96  // besides the numbers in its key
 
 // How a goal stands on the current path. `short` goes below zero when an offer has more than
-// enough.
-data Progress { is_used: Bool = false, short: Int = 0, supply: Int }
+// enough. Only a limited contender's goals count their `items`.
+data Progress { is_used: Bool = false, short: Int = 0, supply: Int, items: Int = 0 }
 
 // The choice that the path takes at a step: a number of uses, or a set of slots. `ceiling` covers
 // the choices that were tried before it, and is none if they were all dead ends. Every
@@ -143,7 +143,9 @@ fn Exhaustive.describe_position(edit self) {
 }
 
 fn Exhaustive.wants_items(self, goal: Size) -> Bool {
-  if @walk.goals[goal].is_bundle { @progress[goal].short > 0 } else { @progress[goal].is_used }
+  progress = @progress[goal]
+  if @walk.goals[goal].is_bundle { return progress.short > 0 }
+  progress.is_used and progress.items != @walk.goals[goal].max_items
 }
 
 // ## Choices
@@ -154,7 +156,10 @@ fn Exhaustive.first_choice(self, contest: Contest) -> u64 {
       first = @walk.uses[contender].first_goal
       goals = @walk.goals[first..first + contest.contenders[contender].parts.size]
       if not goals[0].is_bundle { return 1 }
-      u64(goals.map(goal => goal.supply / goal.target).min() else panic("a bundle has parts"))
+      u64(
+        goals.map(goal => capped(goal.supply, goal.max_items) / goal.target).min()
+          else panic("a bundle has parts")
+      )
     }
     :item(row, true) => @slot_sets(contest, row).first()
     :item(row, false) => @slot_sets(contest, row).first_from(@path[@path.size - 1].taken)
@@ -174,13 +179,14 @@ fn Exhaustive.choice_after(self, contest: Contest, taken: u64) -> u64? {
 }
 
 fn Exhaustive.slot_sets(self, contest: Contest, row: Size) -> SlotSets {
-  var wanted: Slots = 0, bundles: Slots = 0
+  var wanted: Slots = 0, optional: Slots = 0
   for slot, effect in @walk.effects[row] {
     if @wants_items(effect.goal) { wanted |= only(slot) }
-    if @walk.goals[effect.goal].is_bundle { bundles |= only(slot) }
+    goal = @walk.goals[effect.goal]
+    if goal.is_bundle or goal.max_items is not none { optional |= only(slot) }
   }
 
-  SlotSets { row: contest.rows[row], wanted, bundles }
+  SlotSets { row: contest.rows[row], wanted, optional }
 }
 
 // ## Moving along the path
@@ -247,6 +253,7 @@ fn Exhaustive.count_items(edit self, row: Size, slots: Slots, count: Int) -> Int
     before = progress.short
     progress.short -= count * effect.progress
     gain += if goal.limited is some(contender) {
+      progress.items += count
       @caps[contender].add(count * effect.gain)
     } else {
       count * effect.gain + earned(goal, progress.short) - earned(goal, before)

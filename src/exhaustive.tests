@@ -130,6 +130,16 @@ test "remembering changes nothing with up to 40 of every item" {
   }
 }
 
+test "on larger carts with limits, remembering changes nothing" {
+  set_time_limit(120s)
+  for seed in 0..300 {
+    (cart, plain) = random_case(seed, items: 8, promotion_count: 4)
+    promotions = with_limits(seed, cart, plain)
+    expect (seed, best_found(cart, promotions))
+      == (seed, best_found(cart, promotions, forgets: true))
+  }
+}
+
 test "on larger carts, remembering changes nothing, and the climb never does better" {
   set_time_limit(120s)
   for seed in 0..500 {

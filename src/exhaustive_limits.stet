@@ -31,7 +31,12 @@ fn Exhaustive.limited_ceiling(self, contest: Contest, contender: Size) -> Int? {
     goal = @walk.uses[contender].first_goal + index
     progress = @progress[goal]
     if not progress.is_used or progress.supply == 0 { continue }
-    count = if @walk.goals[goal].is_bundle { progress.short } else { max_items }
+    count = if @walk.goals[goal].is_bundle {
+      progress.short
+    } else {
+      (part.max_items else max_items) - progress.items
+    }
+
     haul = @walk.dearest(contest, part, count, @path.size)
     if haul.progress < progress.short { return none }
     gain += haul.gain
@@ -42,9 +47,14 @@ fn Exhaustive.limited_ceiling(self, contest: Contest, contender: Size) -> Int? {
 
 // Adds to the position what a limited contender's goal has left.
 fn Exhaustive.describe_limits(edit self, contender: Size, goal: Size) {
+  is_bundle = @walk.goals[goal].is_bundle
+  if not is_bundle and @walk.goals[goal].max_items is not none {
+    @position.push(@progress[goal].items)
+  }
+
   max_cents = @caps[contender].max_cents else return
   left = max_cents - @caps[contender].uncapped
 
   // A bundle's cheap items have gains below zero, so it matters how far over its cap it is.
-  @position.push(if @walk.goals[goal].is_bundle { left } else { max(left, 0) })
+  @position.push(if is_bundle { left } else { max(left, 0) })
 }

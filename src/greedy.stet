@@ -1,27 +1,22 @@
 // Builds a combination quickly, by letting each contender in turn take the items that it wants.
-import ./cart { Cents }
+import ./cart { Cents, max_items }
 import ./contest { Contender, Contest, Entry, Lot, Part, Proposal, capped, only }
 import ./promotions { Reward, percent_of }
 
 pub fn propose(contest: Contest, order: [Size]) -> Proposal {
-  var draft = Draft.new(contest), worth = 0, offers = List<Size>()
-  for index in order {
-    gain = draft.apply(contest.contenders[index])
-    worth += gain
-    if gain > 0 and contest.contenders[index].terms is :offer(_, _) { offers.push(index) }
-  }
+  var draft = Draft.new(contest), worth = 0
+  for index in order { worth += draft.apply(contest.contenders[index]) }
 
   // Offers that took only what they needed are now spread over whatever no rival wanted.
-  for index in offers {
-    for entry in contest.contenders[index].parts[0].entries {
-      draft.count(entry, draft.free(entry))
-    }
-  }
+  for items in replace(edit draft.unneeded, []) { draft.count(items.entry, items.quantity) }
 
   Proposal { lots: draft.lots.flatten(), worth }
 }
 
-type Draft { contest: read Contest, lots: List<List<Lot>> }
+// Some of a row's items, which an offer could take.
+data Items { entry: Entry, quantity: Int }
+
+type Draft { contest: read Contest, lots: List<List<Lot>>, unneeded: List<Items> = [] }
 
 fn Draft.new(contest: Contest) -> Draft {
   Draft { contest, lots: List.filled_by(contest.rows.size, row => untouched(contest, row)) }
@@ -38,7 +33,7 @@ fn Draft.free(self, entry: Entry) -> Int {
   @lots[entry.row].sum(lot => if @is_open(lot, entry) { lot.quantity } else { 0 })
 }
 
-// Counts that many of the free items toward the entry's slot.
+// Counts up to that many of the free items toward the entry's slot.
 fn Draft.count(edit self, entry: Entry, quantity: Int) {
   var left = quantity
   for index in 0..@lots[entry.row].size {
@@ -65,7 +60,9 @@ fn Draft.apply(edit self, contender: Contender) -> Int {
 fn Draft.apply_bundle(edit self, contender: Contender, price_cents: Cents) -> Int {
   parts = contender.parts
   var sets = 0
-  var limit = parts.map(part => part.entries.sum(entry => @free(entry)) / part.quantity).min()
+  var limit = parts
+      .map(part => capped(part.entries.sum(entry => @free(entry)), part.max_items) / part.quantity)
+      .min()
     else panic("a bundle has parts")
   while sets < limit {
     middle = (sets + limit + 1) / 2
@@ -102,54 +99,73 @@ fn Draft.worth_of_sets(self, contender: Contender, price_cents: Cents, sets: Int
 }
 
 fn Draft.apply_offer(edit self, contender: Contender, min_cents: Cents, off: Reward) -> Int {
-  entries = contender.parts[0].entries
-  available = entries.sum(entry => @free(entry) * @price(entry))
+  var pool = @dearest_free(contender.parts[0])
+  available = pool.sum(items => items.quantity * @price(items.entry))
   if available < min_cents { return 0 }
+
+  var worth = 0
   match off {
     :percent(percent) => {
-      worth = entries.sum(entry => @free(entry) * percent_of(percent, @price(entry)))
-      if contender.max_cents is some(cap) and worth > cap {
-        spent = @take_just_enough(entries, cap, price => percent_of(percent, price))
-        _ = @take_just_enough(entries, max(min_cents - spent, 0), price => price)
-        return cap
+      uncapped = pool.sum(items => items.quantity * percent_of(percent, @price(items.entry)))
+      worth = capped(uncapped, contender.max_cents)
+      if worth < uncapped {
+        spent = @take_just_enough(edit pool, worth, price => percent_of(percent, price))
+        _ = @take_just_enough(edit pool, max(min_cents - spent, 0), price => price)
+      } else {
+        for edit items in pool { @take_from(edit items, items.quantity) }
       }
-
-      for entry in entries { @count(entry, @free(entry)) }
-
-      worth
     }
     :cents(cents) => {
-      most = capped(cents, contender.max_cents)
-      _ = @take_just_enough(entries, max(min_cents, most), price => price)
-      min(most, available)
+      worth = capped(min(cents, available), contender.max_cents)
+      _ = @take_just_enough(edit pool, max(min_cents, worth), price => price)
     }
   }
+
+  if worth > 0 { @unneeded.append(pool) }
+  worth
+}
+
+// As many of the free items as the part may have.
+fn Draft.dearest_free(self, part: Part) -> List<Items> {
+  var pool = List<Items>(), left = part.max_items else max_items
+  for entry in part.entries {
+    quantity = min(@free(entry), left)
+    if quantity > 0 { pool.push(Items { entry, quantity }) }
+    left -= quantity
+  }
+
+  pool
+}
+
+fn Draft.take_from(edit self, edit items: Items, quantity: Int) {
+  @count(items.entry, quantity)
+  items.quantity -= quantity
 }
 
 // Takes items whose amounts reach the target with little to spare, or all of them if they don't
 // reach it. Returns what they cost.
 fn Draft.take_just_enough(
   edit self,
-  entries: [Entry],
+  edit pool: [Items],
   target: Int,
   amount: fn(Cents) -> Int,
 ) -> Int {
   var short = target, spent = 0
-  for entry in entries {
-    each = amount(@price(entry))
-    if each == 0 { continue }
-    taken = min(@free(entry), short / each)
-    @count(entry, taken)
-    short -= taken * each
-    spent += taken * @price(entry)
+  for edit items in pool {
+    price = @price(items.entry)
+    if amount(price) == 0 { continue }
+    taken = min(items.quantity, short / amount(price))
+    @take_from(edit items, taken)
+    short -= taken * amount(price)
+    spent += taken * price
   }
 
-  // Each free item now brings more than what's missing, so the cheapest will do.
+  // Each item that's left now brings more than what's missing, so the cheapest will do.
   if short > 0
-      and entries.last_where(entry => amount(@price(entry)) > 0 and @free(entry) > 0)
-        is some(entry) {
-    @count(entry, 1)
-    spent += @price(entry)
+      and pool.find_last_where(items => items.quantity > 0 and amount(@price(items.entry)) > 0)
+        is some(at) {
+    @take_from(edit pool[at], 1)
+    spent += @price(pool[at].entry)
   }
 
   spent

@@ -5,8 +5,8 @@ part proofs/pricing
 import ./cart { Cart, Cents, Name, Quantity }
 import ./priced_line { Group, PricedLine }
 import ./promotions {
-  Bundle, Deal, MaxCents, Part, Promotion, PromotionList, Reward, is_only_part, is_role, Role,
-  percent_of,
+  Bundle, Deal, MaxCents, MaxCount, Part, Promotion, PromotionList, Reward, is_only_part, is_role,
+  Role, percent_of,
 }
 import ./rules { Tally }
 import ./spreading { Discount, Place }
@@ -14,7 +14,13 @@ import ./spreading { Discount, Place }
 // Some of a line's items, and the positions in the list of the promotions that they count toward.
 pub data Pick { line: Size, quantity: Quantity, promotions: List<Size> }
 
-pub type Invalid = too_many_items | not_covered | rivals | incomplete_bundle | too_little_spent
+pub type Invalid =
+  | too_many_items
+  | not_covered
+  | rivals
+  | incomplete_bundle
+  | too_little_spent
+  | over_limit
 
 // A cart's lines under a valid combination.
 pub type Pricing { pub readonly lines: List<PricedLine> }
@@ -189,12 +195,23 @@ fn discount_for(deal: Deal, items: [Counted]) -> Discount {
 
   match deal {
     :bundle(bundle) => {
-      price = whole_sets(bundle, items) * bundle.price_cents
-      by_value(max(items.sum(item => item.value()) - price, 0), items)
+      sets = whole_sets(bundle, items)
+      check_limit(sets, bundle.max_sets)
+      by_value(max(items.sum(item => item.value()) - sets * bundle.price_cents, 0), items)
     }
-    :coupon(coupon) => reward_for(coupon.off, coupon.min_cents, items)
-    :threshold(threshold) => reward_for(threshold.off, threshold.min_cents, items)
+    :coupon(coupon) => {
+      check_limit(items.sum(item => item.quantity), coupon.max_items)
+      reward_for(coupon.off, coupon.min_cents, items)
+    }
+    :threshold(threshold) => {
+      check_limit(items.sum(item => item.quantity), threshold.max_items)
+      reward_for(threshold.off, threshold.min_cents, items)
+    }
   }
+}
+
+fn check_limit(count: Int, limit: MaxCount?) {
+  if limit is some(most) and count > most { fail Invalid.over_limit }
 }
 
 fn capped(take discount: Discount, max_cents: MaxCents?, items: [Counted]) -> Discount {

@@ -1,5 +1,5 @@
 import ./receipt
-import ./samples { bundle, cart_of, coupon, list_of, threshold, up_to }
+import ./samples { at_most, bundle, cart_of, coupon, list_of, threshold, up_to }
 
 // Each pick is (line, quantity, promotions). Returns each line's discount.
 fn discounts(picks: [(Size, Int, List<Size>)]) -> List<Int> {
@@ -83,4 +83,20 @@ test "a cap is spread by the items' prices, and one that isn't reached changes n
     Pick { line: 1, quantity: 1, promotions: [0] },
   ]
   expect price(list, cart, picks).lines.map(line => line.discount()) == expected
+}
+
+test "a limit on sets or items holds across lines" {
+  listed = each(
+    at_most(1, bundle("pair", [("tea", 2)], 300)),
+    at_most(2, coupon("C", :percent(25))),
+    at_most(2, threshold("t", 0, :percent(25))),
+  )
+  list = list_of([listed])
+  cart = cart_of([("tea", 2, 200), ("tea", 2, 200)], ["C"])
+  picks = [
+    Pick { line: 0, quantity: 2, promotions: [0] },
+    Pick { line: 1, quantity: 2, promotions: [0] },
+  ]
+  expect price(list, cart, picks[..1]).discount() == 100
+  expect price(list, cart, picks) fails :over_limit
 }

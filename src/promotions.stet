@@ -11,6 +11,7 @@ const max_promotions = 20_000
 pub const max_per_sku = 64 - max_coupons
 
 pub type Percent = Int where 1 <= it <= 100
+pub type MaxCount = Int where 1 <= it <= 10_000
 pub type MaxCents = Int where 1 <= it <= 10_000_000_000
 pub type Skus = List<Name> where not it.is_empty(), "can't be empty"
 pub type Parts = List<Part> where not it.is_empty(), "can't be empty"
@@ -19,11 +20,23 @@ pub type Parts = List<Part> where not it.is_empty(), "can't be empty"
 pub type Reward = percent(Percent) | cents(Cents)
 
 pub data Part { skus: Skus, quantity: Quantity }
-pub data Bundle { parts: Parts, price_cents: Cents }
+pub data Bundle { parts: Parts, price_cents: Cents, max_sets: MaxCount? = none }
 
 // Without `skus`, a coupon or a threshold covers the whole store.
-pub data Coupon { code: Name, off: Reward, min_cents: Cents = 0, skus: Skus? = none }
-pub data Threshold { min_cents: Cents, off: Reward, skus: Skus? = none }
+pub data Coupon {
+  code: Name,
+  off: Reward,
+  min_cents: Cents = 0,
+  skus: Skus? = none,
+  max_items: MaxCount? = none,
+}
+
+pub data Threshold {
+  min_cents: Cents,
+  off: Reward,
+  skus: Skus? = none,
+  max_items: MaxCount? = none,
+}
 
 pub type Deal = bundle(Bundle) | coupon(Coupon) | threshold(Threshold)
 pub Deal is Json { tag = :member("kind") }

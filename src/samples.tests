@@ -59,10 +59,23 @@ pub fn up_to(max_cents: Int, take listed: Promotion) -> Promotion {
   Promotion { ..listed, max_cents }
 }
 
+// Limits a bundle's sets, or another promotion's items.
+pub fn at_most(count: Int, take listed: Promotion) -> Promotion {
+  deal: Deal = match listed.deal.value {
+    :bundle(terms) => :bundle(Bundle { ..terms, max_sets: count })
+    :coupon(terms) => :coupon(Coupon { ..terms, max_items: count })
+    :threshold(terms) => :threshold(Threshold { ..terms, max_items: count })
+  }
+
+  Promotion { ..listed, deal: format.Flat(deal) }
+}
+
 // Gives most of the promotions limits, which are low enough that the cart often reaches them.
 pub fn with_limits(seed: Int, cart: Cart, promotions: [Promotion]) -> List<Promotion> {
   var rng = random.new(seed + 1), limited = copy promotions
+  items = cart.lines.sum(line => line.quantity)
   for edit listed in limited {
+    if rng.below(2) == 0 { listed = at_most(1 + rng.below(1 + items / 2), listed) }
     if rng.below(2) == 0 {
       listed.max_cents = 1 + rng.below(1 + min(cart.subtotal() / 3, 9_999_999_999))
     }

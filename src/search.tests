@@ -1,8 +1,8 @@
 import ./model
 import ./promotions { Promotion }
 import ./samples {
-  bulk_case, bundle, cart_of, coupon, grocery_case, hard_case, list_of, meal_case, random_case,
-  threshold, up_to, with_giveaways, with_limits,
+  at_most, bulk_case, bundle, cart_of, coupon, grocery_case, hard_case, list_of, meal_case,
+  random_case, threshold, up_to, with_giveaways, with_limits,
 }
 
 fn first_guess(cart: Cart, promotions: [Promotion]) -> Int {
@@ -36,6 +36,12 @@ test "a capped promotion leaves what it doesn't need to its rival" {
   expect first_guess(cart, [up_to(400, coupon("capped", :percent(50))), tenth]) == 400 + 210
 }
 
+test "a promotion that can only take so many items takes the dearest" {
+  cart = cart_of([("a", 3, 100), ("b", 1, 400), ("c", 2, 300)], ["HALF"])
+  expect first_guess(cart, [at_most(2, coupon("HALF", :percent(50)))]) == 200 + 150
+  expect first_guess(cart, [at_most(1, bundle("pair", [("a b c", 2)], 100))]) == 600
+}
+
 test "an empty cart and a free item have nothing to save" {
   cart = each(cart_of([], ["A"]), cart_of([("a", 2, 0)], ["A"]))
   expect first_guess(cart, [coupon("A", :cents(5)), bundle("b", [("a", 1)], 0)]) == 0
@@ -64,6 +70,13 @@ test "two small bundles beat the large one that overlaps them" {
   ]
   expect first_guess(cart, bundles) == 300
   expect searched(cart, bundles) == 400
+}
+
+test "a limited coupon goes to the item where it takes most off, and not to the dearest" {
+  cart = cart_of([("tv", 1, 1000), ("radio", 1, 800)], ["HALF"])
+  promotions = [at_most(1, coupon("HALF", :percent(50))), threshold("sale", 0, :percent(70), "tv")]
+  expect first_guess(cart, promotions) == 1000
+  expect searched(cart, promotions) == 700 + 400
 }
 
 test "a finished search finds what trying everything finds" {

@@ -1,18 +1,22 @@
 // Lists the sets of slots that are worth trying for one item, in a fixed order.
 //
 // No set has two rivals. An offer that's in use never saves less for having one more item, so a set
-// that could take another such offer is passed over where that's easy to see.
+// that could take another such offer is passed over where that's easy to see. That leaves out the
+// optional slots: bundles, and offers that can only take so many items.
 import ./contest { Row, Slots, has, only }
 
-// `wanted` has the slots that can take the item, and `bundles` has all the row's bundles.
-pub data SlotSets { row: read Row, wanted: Slots, bundles: Slots }
+// `wanted` has the slots that can take the item, and `optional` has those that may do better
+// without it.
+pub data SlotSets { row: read Row, wanted: Slots, optional: Slots }
 
 pub fn SlotSets.first(self) -> Slots { @filled(0, 0) }
 
 // A row's items are alike, so each only tries the sets from the one that the item before it took.
 pub fn SlotSets.first_from(self, previous: Slots) -> Slots {
-  full_bundle = previous & ~@wanted
-  if full_bundle == 0 { previous } else { @filled(0, full_bundle.bit_width()) }
+  full = previous & ~@wanted
+  if full == 0 { return previous }
+  first_full: Size = full.trailing_zeros()
+  @filled(previous & (only(first_full) - 1), first_full + 1)
 }
 
 pub fn SlotSets.after(self, previous: Slots) -> Slots? {
@@ -20,7 +24,7 @@ pub fn SlotSets.after(self, previous: Slots) -> Slots? {
   while kept != 0 {
     last: Size = kept.bit_width() - 1
     kept &= ~only(last)
-    if has(@bundles, last) or @has_later_rival(last, kept) { return @filled(kept, last + 1) }
+    if has(@optional, last) or @has_later_rival(last, kept) { return @filled(kept, last + 1) }
   }
 
   none

@@ -22,10 +22,11 @@ pub data Step {
 // What one part of a contender has to collect, in items for a bundle and in cents for an offer.
 pub data Goal {
   is_bundle: Bool,
+  max_items: Int? = none,
   target: Int,          // for each use
   spare: Int = 0,       // how far short of the target an offer can end, and still apply
   cents_off: Int = 0,   // earned a cent at a time, as an offer collects
-  head_start: Int = 0,  // what an offer collects from items that no rival could take
+  head_start: Int = 0,  // what an offer collects from items that it's sure to get
   supply: Int = 0,      // what it could collect from all the other items
   last_step: Size = 0,
   limited: Size? = none,  // its contender, if that's limited
@@ -152,7 +153,12 @@ fn Walk.add_bundle(edit self, rows: [Row], parts: [Part], price_cents: Int) -> I
       @effects[entry.row][entry.slot] = Effect { goal: @goals.size, progress: 1, gain }
     }
 
-    @goals.push(Goal { is_bundle: true, target: part.quantity, supply: supplies[index] })
+    @goals.push(Goal {
+      is_bundle: true,
+      max_items: part.max_items,
+      target: part.quantity,
+      supply: supplies[index],
+    })
   }
 
   rest.floor_mod(parts[scarcest].quantity)
@@ -178,8 +184,9 @@ fn Walk.add_offer(edit self, rows: [Row], part: Part, min_cents: Int, off: Rewar
 fn Walk.add_limited_offer(edit self, contest: Contest, index: Size, min_cents: Int, off: Reward) {
   edit use = @uses[index]
   if off is :cents(cents) { use.max_cents = capped(cents, use.max_cents) }
-  var goal = Goal { is_bundle: false, target: min_cents }
-  for entry in contest.contenders[index].parts[0].entries {
+  part = contest.contenders[index].parts[0]
+  var goal = Goal { is_bundle: false, max_items: part.max_items, target: min_cents }
+  for entry in part.entries {
     row = contest.rows[entry.row]
     gain = if off is :percent(percent) {
       percent_of(percent, row.unit_cents)
@@ -188,7 +195,7 @@ fn Walk.add_limited_offer(edit self, contest: Contest, index: Size, min_cents: I
     }
 
     var effect = Effect { goal: @goals.size, progress: 0, gain: 0 }
-    if row.slots[entry.slot].rivals == 0 {
+    if row.slots[entry.slot].rivals == 0 and part.max_items is none {
       goal.head_start += row.quantity * row.unit_cents
       use.head_gain += row.quantity * gain
     } else {
@@ -225,7 +232,7 @@ fn Walk.limited_ceiling(self, contest: Contest, index: Size) -> Int {
       if @effects[entry.row][entry.slot].gain > 0 { contest.rows[entry.row].quantity } else { 0 }
     })
 
-    @dearest(contest, part, gainful, 0).gain
+    @dearest(contest, part, capped(gainful, part.max_items), 0).gain
   })
 
   capped(@uses[index].head_gain + gain, @uses[index].max_cents)
