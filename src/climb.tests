@@ -1,10 +1,13 @@
 import ./pricing
-import ./samples { list_of, random_case, with_limits }
+import ./samples { list_of, random_case, random_groups, with_limits }
 
 // The search skips a proposal by its worth, so that mustn't be less than its discount.
 test "every proposal is valid, and worth at least what it saves" (seed: u32) {
   (cart, promotions) = random_case(seed, 20, 6)
-  list = list_of(each(promotions, with_limits(seed, cart, promotions)))
+  list = list_of(
+    each(promotions, with_limits(seed, cart, promotions)),
+    each([], random_groups(seed, promotions)),
+  )
   contest = Contest.new(list, cart)
   var climb = start(contest).0
   for _ in 0..10 {

@@ -8,10 +8,16 @@ pub type Terms = bundle(price_cents: Cents) | offer(min_cents: Cents, off: Rewar
 
 // A promotion that the cart could earn. An offer has one part, whose quantity is 1. It only has
 // the limits that this cart might reach.
-pub data Contender { promotion: Size, terms: Terms, parts: List<Part>, max_cents: Int? }
+pub data Contender {
+  promotion: Size,
+  terms: Terms,
+  parts: List<Part>,
+  max_cents: Int?,
+  groups: List<Size> = [],
+}
 
 pub fn Contender.is_limited(self) -> Bool {
-  @max_cents is not none or @parts[0].max_items is not none
+  @max_cents is not none or @parts[0].max_items is not none or not @groups.is_empty()
 }
 
 pub fn capped(amount: Int, limit: Int?) -> Int { min(amount, limit else amount) }
@@ -44,7 +50,10 @@ pub data Proposal { lots: List<Lot>, worth: Int }
 // have the same items loses at least as much.
 pub data Loss { cents: Int = 0, contenders: Set<Size> = Set() }
 
-pub data Contest { rows: List<Row>, contenders: List<Contender> }
+// A group of the list that has more contenders than places.
+pub data Group { places: Int, members: List<Size> }
+
+pub data Contest { rows: List<Row>, contenders: List<Contender>, groups: List<Group> = [] }
 
 pub fn Contest.new(list: PromotionList, cart: Cart) -> Contest {
   roles = cart.lines.map(line => list.roles(cart, line.sku))
@@ -55,6 +64,7 @@ pub fn Contest.new(list: PromotionList, cart: Cart) -> Contest {
     contest.contenders.push(contender)
   }
 
+  contest.add_groups(list)
   for index, line in cart.lines {
     var kept = roles[index].filter(role => contender_of.has(role.promotion))
     kept.sort_by(role => list.promotions[role.promotion].deal.value is not :bundle(_))
@@ -151,6 +161,22 @@ fn rivals_among(list: PromotionList, roles: [Role], role: Role) -> Slots {
   rivals
 }
 
+fn Contest.add_groups(edit self, list: PromotionList) {
+  var members_by_group = Map<Size, List<Size>>()
+  for index, contender in @contenders {
+    for group in list.groups_of(list.promotions[contender.promotion].id) {
+      members_by_group.get_or_insert(group, []).push(index)
+    }
+  }
+
+  for group, members in members_by_group {
+    places = list.groups[group].max_per_cart
+    if members.size <= places { continue }
+    for member in members { @contenders[member].groups.push(@groups.size) }
+    @groups.push(Group { places, members })
+  }
+}
+
 fn Contest.add_entries(edit self) {
   for row in List.filled_by(@rows.size, row => Size(row)).sorted_by(row => -@rows[row].unit_cents) {
     for slot, place in @rows[row].slots {
@@ -181,4 +207,23 @@ pub fn Contest.picks(self, lots: [Lot]) -> List<Pick> {
 
     Pick { line: lot.row, quantity: lot.quantity, promotions }
   })
+}
+
+// How many places each of a contest's groups has left, as a combination is built.
+pub type Places { pub readonly left: List<Int> }
+
+pub fn Places.new(contest: Contest) -> Places {
+  Places { left: contest.groups.map(group => group.places) }
+}
+
+pub fn Places.has_one_for(self, contender: Contender) -> Bool {
+  contender.groups.all(group => @left[group] > 0)
+}
+
+pub fn Places.occupy(edit self, contender: Contender) {
+  for group in contender.groups { @left[group] -= 1 }
+}
+
+pub fn Places.vacate(edit self, contender: Contender) {
+  for group in contender.groups { @left[group] += 1 }
 }

@@ -1,14 +1,15 @@
 // A branch-and-bound search of every combination, which can stop at any point and carry on later.
 //
 // It goes depth first through the walk's steps. What the remaining steps can gain depends only on
-// the unfinished goals, so it remembers a ceiling for each such position that it has explored.
+// the unfinished goals and groups, so it remembers a ceiling for each such position that it has
+// explored.
 //
 // Gains and ceilings count all that the promotions are worth, though some of that may not fit on
 // their items. So it's told what each proposal lost, and allows for that wherever the loss recurs.
 part exhaustive_limits
 
 import ./cart { max_items }
-import ./contest { Contest, Loss, Lot, Proposal, Slots, capped, has, only }
+import ./contest { Contest, Loss, Lot, Places, Proposal, Slots, capped, has, only }
 import ./slot_sets { SlotSets }
 import ./walk { Goal, Walk }
 
@@ -29,6 +30,7 @@ pub type Exhaustive {
   walk: Walk,
   progress: List<Progress>,
   caps: List<Cap>,  // by contender, and only used for the limited ones
+  places: Places,
   step_work: Int,
   path: List<Frame> = [],
   gained: Int = 0,
@@ -44,6 +46,7 @@ pub fn Exhaustive.new(contest: Contest, likely: Loss = Loss {}) -> Exhaustive {
   Exhaustive {
     progress: plan.goals.map(goal => Progress { supply: goal.supply }),
     caps: plan.uses.map(use => Cap { max_cents: use.max_cents }),
+    places: Places.new(contest),
     step_work: 20 + plan.goals.size + work_for_limits(contest),
     walk: plan,
   }
@@ -140,6 +143,10 @@ fn Exhaustive.describe_position(edit self) {
       @position.push(-1)
     }
   }
+
+  for group, span in @walk.group_spans {
+    if span.first < @path.size <= span.last { @position.push(@places.left[group]) }
+  }
 }
 
 fn Exhaustive.wants_items(self, goal: Size) -> Bool {
@@ -153,6 +160,7 @@ fn Exhaustive.wants_items(self, goal: Size) -> Bool {
 fn Exhaustive.first_choice(self, contest: Contest) -> u64 {
   match @walk.steps[@path.size].choice {
     :uses(contender) => {
+      if not @places.has_one_for(contest.contenders[contender]) { return 0 }
       first = @walk.uses[contender].first_goal
       goals = @walk.goals[first..first + contest.contenders[contender].parts.size]
       if not goals[0].is_bundle { return 1 }
@@ -169,9 +177,12 @@ fn Exhaustive.first_choice(self, contest: Contest) -> u64 {
 fn Exhaustive.choice_after(self, contest: Contest, taken: u64) -> u64? {
   match @walk.steps[@path.size].choice {
     :uses(contender) => {
-      // An offer that applies without any contested item is never worth leaving out.
+      // An offer that applies without any contested item is never worth leaving out, unless it
+      // takes up a place.
       goal = @walk.goals[@walk.uses[contender].first_goal]
-      is_certain = not goal.is_bundle and goal.head_start >= goal.target - goal.spare
+      is_certain = not goal.is_bundle
+        and goal.head_start >= goal.target - goal.spare
+        and contest.contenders[contender].groups.is_empty()
       if taken == 0 or is_certain { none } else { taken - 1 }
     }
     :item(row, _) => @slot_sets(contest, row).after(taken)
@@ -211,7 +222,10 @@ fn Exhaustive.back_up(edit self, contest: Contest, below: Int?) {
 
   // Nothing looks at a contender's goals until its uses are set again, so those need no undoing.
   @gained -= frame.gain
-  if @walk.steps[@path.size].choice is :item(row, _) { _ = @count_items(row, frame.taken, -1) }
+  match @walk.steps[@path.size].choice {
+    :uses(contender) => if frame.taken > 0 { @places.vacate(contest.contenders[contender]) }
+    :item(row, _) => _ = @count_items(row, frame.taken, -1)
+  }
 
   ceiling = higher(frame.ceiling, below.map(most => frame.gain + most))
   if @choice_after(contest, frame.taken) is some(next) { return @go_down(contest, next, ceiling) }
@@ -226,6 +240,7 @@ fn higher(a: Int?, b: Int?) -> Int? { max(a else return b, b else return a) }
 
 // Returns the gain.
 fn Exhaustive.set_uses(edit self, contest: Contest, contender: Size, uses: Int) -> Int {
+  if uses > 0 { @places.occupy(contest.contenders[contender]) }
   use = @walk.uses[contender]
   for index in use.first_goal..use.first_goal + contest.contenders[contender].parts.size {
     @progress[index].is_used = uses > 0

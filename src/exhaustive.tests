@@ -4,14 +4,20 @@ import ./cart { Cart }
 import ./climb
 import ./model
 import ./pricing
-import ./promotions { Promotion }
+import ./promotions { Promotion, PromotionGroup }
 import ./samples {
-  bulk_case, cart_of, coupon, list_of, meal_case, random_case, threshold, with_limits,
+  bulk_case, cart_of, coupon, list_of, meal_case, random_case, random_groups, threshold,
+  with_limits,
 }
 
 // With `forgets`, it takes one step at a time and remembers no ceilings or losses.
-fn best_found(cart: Cart, promotions: [Promotion], forgets: Bool = false) -> Int {
-  list = list_of(promotions)
+fn best_found(
+  cart: Cart,
+  promotions: [Promotion],
+  groups: [PromotionGroup] = [],
+  forgets: Bool = false,
+) -> Int {
+  list = list_of(promotions, groups)
   contest = Contest.new(list, cart)
   var search = Exhaustive.new(contest), best = 0
   while not search.is_finished() {
@@ -89,6 +95,18 @@ test "so it does within limits at any price, on long lines and on meal deals" {
   }
 }
 
+test "so it does within groups, with or without other limits" {
+  set_time_limit(120s)
+  for seed in 0..3000 {
+    (cart, plain) = random_case(seed, items: 1 + seed % 5, promotion_count: 3 + seed % 3)
+    promotions = if seed % 2 == 0 { plain } else { with_limits(seed, cart, plain) }
+    groups = random_groups(seed, promotions)
+    if groups.is_empty() { continue }
+    expect (seed, best_found(cart, promotions, groups))
+      == (seed, model.best_discount(cart, promotions, groups))
+  }
+}
+
 test "it finds the best two of 64 promotions on one item, wherever they're listed" {
   best = each(0..64)
   ids = List.filled_by(64, index => "p{index}")
@@ -135,8 +153,9 @@ test "on larger carts with limits, remembering changes nothing" {
   for seed in 0..300 {
     (cart, plain) = random_case(seed, items: 8, promotion_count: 4)
     promotions = with_limits(seed, cart, plain)
-    expect (seed, best_found(cart, promotions))
-      == (seed, best_found(cart, promotions, forgets: true))
+    groups = random_groups(seed, promotions)
+    expect (seed, best_found(cart, promotions, groups))
+      == (seed, best_found(cart, promotions, groups, forgets: true))
   }
 }
 

@@ -18,7 +18,7 @@ fn Cap.add(edit self, gain: Int) -> Int {
 
 // What limits add to the work of each step.
 fn work_for_limits(contest: Contest) -> Int {
-  contest.contenders.sum(each => {
+  contest.groups.size + contest.contenders.sum(each => {
     if each.is_limited() { each.parts.sum(part => 1 + part.entries.size / 4) } else { 0 }
   })
 }

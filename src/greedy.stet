@@ -1,11 +1,17 @@
 // Builds a combination quickly, by letting each contender in turn take the items that it wants.
 import ./cart { Cents, max_items }
-import ./contest { Contender, Contest, Entry, Lot, Part, Proposal, capped, only }
+import ./contest { Contender, Contest, Entry, Lot, Part, Places, Proposal, capped, only }
 import ./promotions { Reward, percent_of }
 
 pub fn propose(contest: Contest, order: [Size]) -> Proposal {
-  var draft = Draft.new(contest), worth = 0
-  for index in order { worth += draft.apply(contest.contenders[index]) }
+  var draft = Draft.new(contest), places = Places.new(contest), worth = 0
+  for index in order {
+    contender = contest.contenders[index]
+    if not places.has_one_for(contender) { continue }
+    gain = draft.apply(contender)
+    if gain > 0 { places.occupy(contender) }
+    worth += gain
+  }
 
   // Offers that took only what they needed are now spread over whatever no rival wanted.
   for items in replace(edit draft.unneeded, []) { draft.count(items.entry, items.quantity) }

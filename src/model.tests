@@ -1,6 +1,6 @@
 // A slow, plain account of README.md's pricing rules. It calls nothing of the real code.
-import ./cart { Cart, Line }
-import ./promotions { Promotion, Skus }
+import ./cart { Cart, Line, Name }
+import ./promotions { Promotion, PromotionGroup, Skus }
 import ./receipt { Receipt }
 
 // Some of a line's items, and the promotions that they count toward, with a bit for each.
@@ -92,9 +92,34 @@ fn discount(promotions: [Promotion], batches: [Batch]) -> Int? {
   least
 }
 
+fn keep_to(groups: [PromotionGroup], ids: [Name]) -> Bool {
+  groups.all(group => ids.count(id => group.promotions.has(id)) <= group.max_per_cart)
+}
+
+// Tries every choice of promotions that the groups allow.
+pub fn best_discount(cart: Cart, promotions: [Promotion], groups: [PromotionGroup] = []) -> Int {
+  if keep_to(groups, promotions.map(promotion => promotion.id)) {
+    return best_with_all(cart, promotions)
+  }
+
+  var best = 0
+  for bits in u64(0)..(u64(1) << promotions.size) {
+    var chosen = List<Promotion>()
+    for index, promotion in promotions {
+      if has_bit(bits, index) { chosen.push(promotion) }
+    }
+
+    if keep_to(groups, chosen.map(promotion => promotion.id)) {
+      best = max(best, best_with_all(cart, chosen))
+    }
+  }
+
+  best
+}
+
 // Tries every way of dividing each line's items among the sets of promotions that they may count
 // toward.
-pub fn best_discount(cart: Cart, promotions: [Promotion]) -> Int {
+fn best_with_all(cart: Cart, promotions: [Promotion]) -> Int {
   var choices = List<(Size, u64)>(), chosen = List<Batch>()
   for index, line in cart.lines {
     for toward in u64(1)..(u64(1) << promotions.size) {
@@ -127,8 +152,9 @@ fn best_from(
   best
 }
 
-// Checks rules 1 to 4 of NOTES.md from the receipt alone, for up to 64 promotions.
-pub fn audit(cart: Cart, promotions: [Promotion], receipt: Receipt) {
+// Checks rules 1 to 4 and 10 of NOTES.md from the receipt alone, for up to 64 promotions.
+pub fn audit(cart: Cart, promotions: [Promotion], receipt: Receipt, groups: [PromotionGroup] = []) {
+  expect keep_to(groups, receipt.promotions.map(saving => saving.id))
   var batches = List<Batch>(), given = Map<Text, Int>()
   expect receipt.lines.size == cart.lines.size
   for index, line in cart.lines {

@@ -125,7 +125,25 @@ pub fn price(list: PromotionList, cart: Cart, picks: [Pick]) -> Pricing fails In
   spreading.spread(edit lines, discounts)
   proof still_earned(list, cart, unspread, lines, discounts)
   if lines.any(line => line.groups.any(group => has_rivals(list, group))) { fail Invalid.rivals }
+  if not list.groups.is_empty() and not list.has_places_for(ids_that_save(list, lines)) {
+    fail Invalid.over_limit
+  }
+
   Pricing { lines }
+}
+
+// A promotion that saves nothing isn't on the receipt, and takes up no place in its groups.
+fn ids_that_save(list: PromotionList, lines: [PricedLine]) -> Set<Name> {
+  var ids = Set<Name>()
+  for line in lines {
+    for group in line.groups {
+      for share in group.shares {
+        if share.cents > 0 { ids.add(list.promotions[share.promotion].id) }
+      }
+    }
+  }
+
+  ids
 }
 
 fn has_rivals(list: PromotionList, group: Group) -> Bool {

@@ -1,5 +1,5 @@
 import ./receipt
-import ./samples { at_most, bundle, cart_of, coupon, list_of, threshold, up_to }
+import ./samples { at_most, bundle, cart_of, coupon, group, list_of, threshold, up_to }
 
 // Each pick is (line, quantity, promotions). Returns each line's discount.
 fn discounts(picks: [(Size, Int, List<Size>)]) -> List<Int> {
@@ -99,4 +99,16 @@ test "a limit on sets or items holds across lines" {
   ]
   expect price(list, cart, picks[..1]).discount() == 100
   expect price(list, cart, picks) fails :over_limit
+}
+
+test "a group's places go to the members that save something, on any items" {
+  list =
+    list_of([coupon("FREE", :percent(100)), coupon("SPARE", :cents(50))], [group("FREE SPARE", 1)])
+  cart = cart_of([("tea", 1, 200), ("jam", 1, 300)], ["FREE", "SPARE"])
+  expect price(list, cart, [Pick { line: 0, quantity: 1, promotions: [0, 1] }]).discount() == 200
+  apart = [
+    Pick { line: 0, quantity: 1, promotions: [0] },
+    Pick { line: 1, quantity: 1, promotions: [1] },
+  ]
+  expect price(list, cart, apart) fails :over_limit
 }

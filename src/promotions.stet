@@ -6,6 +6,7 @@ import ./cart { Cart, Cents, Name, Quantity, max_coupons }
 import ./rules
 
 const max_promotions = 20_000
+const max_groups = 1000
 
 // The search keeps a line's promotions in one 64-bit set, which needs room for the coupons too.
 pub const max_per_sku = 64 - max_coupons
@@ -14,6 +15,7 @@ pub type Percent = Int where 1 <= it <= 100
 pub type MaxCount = Int where 1 <= it <= 10_000
 pub type MaxCents = Int where 1 <= it <= 10_000_000_000
 pub type Skus = List<Name> where not it.is_empty(), "can't be empty"
+pub type Ids = List<Name> where not it.is_empty(), "can't be empty"
 pub type Parts = List<Part> where not it.is_empty(), "can't be empty"
 
 // A percentage comes off each item, and cents come off once.
@@ -51,13 +53,22 @@ pub data Promotion is Json {
   deal: format.Flat<Deal>,
 }
 
+// A receipt has at most `max_per_cart` of these promotions.
+pub data PromotionGroup is Json { promotions: Ids, max_per_cart: MaxCount }
+
 // A list as the operator writes it.
-pub data ListFile is Json { version: Name, promotions: List<Promotion> }
+pub data ListFile is Json {
+  version: Name,
+  promotions: List<Promotion>,
+  groups: List<PromotionGroup> = [],
+}
 
 // An acceptable list. Other modules refer to a promotion by its position.
 pub type PromotionList {
   pub readonly version: Name,
   pub readonly promotions: List<Promotion>,
+  pub readonly groups: List<PromotionGroup>,
+  groups_by_id: Map<Name, List<Size>>,
   exclusions: Set<(Size, Size)> = Set(),  // each as (the one that names the other, the other)
   by_code: Map<Name, ListedCoupon> = Map(),
   by_sku: Map<Name, List<Role>> = Map(),  // bundles and thresholds
@@ -132,10 +143,16 @@ pub fn PromotionList.new(take file: ListFile) -> PromotionList fails BadList {
     fail BadList { reason: "there are over {max_promotions} promotions" }
   }
 
+  if file.groups.size > max_groups {
+    fail BadList { reason: "there are over {max_groups} groups" }
+  }
+
   var list = PromotionList {
     exclusions: find_exclusions(file.promotions),
+    groups_by_id: index_groups(file.promotions, file.groups),
     version: file.version,
     promotions: file.promotions,
+    groups: file.groups,
   }
 
   for position in 0..list.promotions.size { list.add_to_index(position) }
@@ -191,6 +208,27 @@ fn find_exclusions(promotions: [Promotion]) -> Set<(Size, Size)> {
   }
 
   exclusions
+}
+
+// Finds the positions of the groups that each promotion is in.
+fn index_groups(promotions: [Promotion], groups: [PromotionGroup]) -> Map<Name, List<Size>> {
+  var groups_by_id = Map<Name, List<Size>>()
+  if groups.is_empty() { return groups_by_id }
+
+  listed = Set.of(promotions.map(promotion => promotion.id))
+  for index, group in groups {
+    for id in group.promotions {
+      if not listed.has(id) {
+        fail BadList { reason: "groups[{index}] names {id}, which isn't listed" }
+      }
+
+      edit own = groups_by_id.get_or_insert(id, [])
+      if own.last() == index { fail BadList { reason: "groups[{index}] names {id} twice" } }
+      own.push(index)
+    }
+  }
+
+  groups_by_id
 }
 
 fn PromotionList.add_to_index(edit self, position: Size) {
@@ -265,6 +303,24 @@ pub fn PromotionList.are_rivals(self, a: Size, b: Size) -> Bool {
     and (@exclusions.has((a, b))
       or @exclusions.has((b, a))
       or (@promotions[a].deal.value is :bundle(_) and @promotions[b].deal.value is :bundle(_)))
+}
+
+// The positions of the groups that a promotion is in.
+pub fn PromotionList.groups_of(self, id: Name) -> [Size] {
+  if @groups_by_id.get(id) is some(groups) { groups } else { [] }
+}
+
+// Whether one receipt may have all of these promotions.
+pub fn PromotionList.has_places_for(self, ids: Set<Name>) -> Bool {
+  var taken = List.filled(@groups.size, 0)
+  for id in ids {
+    for group in @groups_of(id) {
+      taken[group] += 1
+      if taken[group] > @groups[group].max_per_cart { return false }
+    }
+  }
+
+  true
 }
 
 // What this cart's items of a SKU may count toward, in the list's order.

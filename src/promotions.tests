@@ -68,3 +68,38 @@ test "a list that's ambiguous or too large is refused" {
   expect why_refused(many(49, "")) == "over 48 thresholds cover the whole store"
   expect why_refused(many(20_001, "")) == "there are over 20000 promotions"
 }
+
+// Reads a list of a coupon and a bundle, with more fields for each of them and for the list.
+fn why_bad(of_coupon: Str = "", of_bundle: Str = "", of_list: Str = "") -> Text {
+  text = `{"version":"v","promotions":[{"id":"a","kind":"coupon","code":"a","off":{"cents":1}`
+    + of_coupon
+    + `},{"id":"b","kind":"bundle","parts":[{"skus":["x"],"quantity":2}],"price_cents":5`
+    + of_bundle
+    + "}]"
+    + of_list
+    + "}"
+  _ = PromotionList.new(json.decode_strict<ListFile>(text)) catch e { return "{e}" }
+  "accepted"
+}
+
+fn why_groups_are_bad(groups: Str) -> Text { why_bad(of_list: ",\"groups\":[{groups}]") }
+
+test "a group needs both fields, and names listed promotions once each" {
+  expect why_groups_are_bad("") == "accepted"
+  expect why_groups_are_bad(`{"promotions":["a","b"],"max_per_cart":10000}`) == "accepted"
+  count = each(0, 10_001)
+  expect why_groups_are_bad(`{"promotions":["a"],"max_per_cart":` + "{count}}")
+    == `"groups[0].max_per_cart": must be 1 to 10000`
+  expect why_groups_are_bad(`{"promotions":["a"]}`) == `"groups[0].max_per_cart": is needed`
+  expect why_groups_are_bad(`{"max_per_cart":1}`) == `"groups[0].promotions": is needed`
+  expect why_groups_are_bad(`{"promotions":[],"max_per_cart":1}`)
+    == `"groups[0].promotions": can't be empty`
+
+  one = `{"promotions":["a"],"max_per_cart":1},`
+  expect why_groups_are_bad(one + `{"promotions":["a","z"],"max_per_cart":1}`)
+    == "groups[1] names z, which isn't listed"
+  expect why_groups_are_bad(one + `{"promotions":["a","b","a"],"max_per_cart":1}`)
+    == "groups[1] names a twice"
+  expect why_groups_are_bad(one.repeat(1000).trim_suffix(",")) == "accepted"
+  expect why_groups_are_bad(one.repeat(1001).trim_suffix(",")) == "there are over 1000 groups"
+}

@@ -3,7 +3,8 @@ import format
 import random
 import ./cart { Cart, Line, Name }
 import ./promotions {
-  Bundle, Coupon, Deal, ListFile, Part, Promotion, PromotionList, Reward, Skus, Threshold,
+  Bundle, Coupon, Deal, ListFile, Part, Promotion, PromotionGroup, PromotionList, Reward, Skus,
+  Threshold,
 }
 
 // Each line is (SKU, quantity, unit price).
@@ -14,8 +15,8 @@ pub fn cart_of(lines: [(Str, Int, Int)], coupons: [Str] = []) -> Cart {
   }
 }
 
-pub fn list_of(promotions: [Promotion]) -> PromotionList {
-  PromotionList.new(ListFile { version: "test", promotions: copy promotions })
+pub fn list_of(promotions: [Promotion], groups: [PromotionGroup] = []) -> PromotionList {
+  PromotionList.new(ListFile { version: "test", promotions: copy promotions, groups: copy groups })
 }
 
 fn names(words: Str) -> List<Name> { words.words().map(word => Name(word)) }
@@ -55,6 +56,10 @@ pub fn threshold(
   promotion(id, excludes, :threshold(Threshold { min_cents, off, skus: scope(skus) }))
 }
 
+pub fn group(ids: Str, max_per_cart: Int) -> PromotionGroup {
+  PromotionGroup { promotions: names(ids), max_per_cart }
+}
+
 pub fn up_to(max_cents: Int, take listed: Promotion) -> Promotion {
   Promotion { ..listed, max_cents }
 }
@@ -82,6 +87,23 @@ pub fn with_limits(seed: Int, cart: Cart, promotions: [Promotion]) -> List<Promo
   }
 
   limited
+}
+
+// Up to three groups, which may overlap.
+pub fn random_groups(seed: Int, promotions: [Promotion]) -> List<PromotionGroup> {
+  var rng = random.new(seed + 2)
+  var ids = promotions.map(listed => listed.id)
+  var groups = List<PromotionGroup>()
+  for _ in 0..rng.below(4) {
+    rng.shuffle(edit ids)
+    size = 2 + rng.below(ids.size - 1)
+    groups.push(PromotionGroup {
+      promotions: copy ids[..size],
+      max_per_cart: 1 + rng.below(size - 1),
+    })
+  }
+
+  groups
 }
 
 // A cart and promotions over a few SKUs. Each amount is a number of `step`s, below one of the

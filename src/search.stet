@@ -34,7 +34,8 @@ pub fn Search.new(take list: Frozen<PromotionList>, take cart: Cart) -> Search {
   Search {
     climb: started,
     exhaustive: Exhaustive.new(contest, contest.loss(guess, best)),
-    proposal_work: 10 * contest.rows.sum(row => 1 + row.slots.size),
+    proposal_work: 10 * contest.rows.sum(row => 1 + row.slots.size)
+      + contest.groups.sum(group => group.members.size),
     contest,
     discount: best.discount(),
     best,

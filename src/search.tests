@@ -1,8 +1,8 @@
 import ./model
-import ./promotions { Promotion }
+import ./promotions { Promotion, PromotionGroup }
 import ./samples {
   at_most, bulk_case, bundle, cart_of, coupon, grocery_case, hard_case, list_of, meal_case,
-  random_case, threshold, up_to, with_giveaways, with_limits,
+  random_case, random_groups, threshold, up_to, with_giveaways, with_limits,
 }
 
 fn first_guess(cart: Cart, promotions: [Promotion]) -> Int {
@@ -48,14 +48,19 @@ test "an empty cart and a free item have nothing to save" {
 }
 
 // Searches to the end in small slices, and audits each receipt on the way.
-fn searched(cart: Cart, promotions: [Promotion], memory: Size = 1 << 20) -> Int {
-  var search = Search.new(Frozen.of(list_of(promotions)), cart)
-  model.audit(cart, promotions, search.receipt())
+fn searched(
+  cart: Cart,
+  promotions: [Promotion],
+  groups: [PromotionGroup] = [],
+  memory: Size = 1 << 20,
+) -> Int {
+  var search = Search.new(Frozen.of(list_of(promotions, groups)), cart)
+  model.audit(cart, promotions, search.receipt(), groups)
   while not search.is_finished() {
     before = search.discount
     search.advance(500, memory)
     expect search.discount >= before
-    if search.discount > before { model.audit(cart, promotions, search.receipt()) }
+    if search.discount > before { model.audit(cart, promotions, search.receipt(), groups) }
   }
 
   search.receipt().discount_cents
@@ -113,7 +118,8 @@ test "so does a search within limits" (seed: u32, is_long: Bool) {
   set_time_limit(120s)
   (cart, plain) = if is_long { random_case(seed, 7, 2) } else { random_case(seed, 3, 5) }
   promotions = with_limits(seed, cart, plain)
-  expect searched(cart, promotions) == model.best_discount(cart, promotions)
+  groups = random_groups(seed, promotions)
+  expect searched(cart, promotions, groups) == model.best_discount(cart, promotions, groups)
 }
 
 // In each of these departments the first guess is wrong, as in the test of two small bundles.

@@ -38,6 +38,7 @@ pub data Effect { goal: Size, progress: Int, gain: Int }
 // A contender's goals are consecutive. `charge` is the part of a bundle's price that its items'
 // gains leave out.
 pub data Use {
+  step: Size = 0,
   first_goal: Size,
   charge: Int,
   last_step: Size = 0,
@@ -48,13 +49,17 @@ pub data Use {
 // What some items would add to a goal.
 pub data Haul { progress: Int = 0, gain: Int = 0 }
 
+// The steps at which a group's first and last members are decided.
+pub data Span { first: Size, last: Size }
+
 pub data Walk {
   steps: List<Step> = [],
   goals: List<Goal> = [],
   uses: List<Use>,              // by contender
   effects: List<List<Effect>>,  // by row and slot
   row_ends: List<Size>,         // the step after each row's last item
-  limited: List<Size> = [],     // the limited contenders, in the order that they're decided
+  group_spans: List<Span> = [],
+  limited: List<Size> = [],  // the limited contenders, in the order that they're decided
 }
 
 // The rows of the `first` contenders come before all others.
@@ -82,6 +87,11 @@ pub fn Walk.new(contest: Contest, first: Set<Size>) -> Walk {
     for effect in walk.effects[row] { walk.goals[effect.goal].last_step = last_step }
     for slot in contest.rows[row].slots { walk.uses[slot.contender].last_step = last_step }
   }
+
+  walk.group_spans = contest.groups.map(group => {
+    steps = group.members.map(member => walk.uses[member].step).sorted()
+    Span { first: steps[0], last: steps[steps.size - 1] }
+  })
 
   walk.add_ceilings(contest)
   walk
@@ -113,6 +123,7 @@ fn row_order(contest: Contest, first: Set<Size>) -> List<Size> {
 
 fn Walk.add_contender(edit self, contest: Contest, index: Size) {
   contender = contest.contenders[index]
+  @uses[index].step = @steps.size
   @steps.push(Step { choice: :uses(index), goals_begun: @goals.size })
   @uses[index].first_goal = @goals.size
   @uses[index].max_cents = contender.max_cents
@@ -228,11 +239,12 @@ pub fn Walk.dearest(self, contest: Contest, part: Part, count: Int, step: Size) 
 // The most that a limited contender could gain, with the cart to itself.
 fn Walk.limited_ceiling(self, contest: Contest, index: Size) -> Int {
   gain = contest.contenders[index].parts.sum(part => {
-    gainful = part.entries.sum(entry => {
-      if @effects[entry.row][entry.slot].gain > 0 { contest.rows[entry.row].quantity } else { 0 }
+    // Only a bundle's cheapest items can have gains below zero.
+    worth_taking = part.entries.sum(entry => {
+      if @effects[entry.row][entry.slot].gain >= 0 { contest.rows[entry.row].quantity } else { 0 }
     })
 
-    @dearest(contest, part, capped(gainful, part.max_items), 0).gain
+    @dearest(contest, part, capped(worth_taking, part.max_items), 0).gain
   })
 
   capped(@uses[index].head_gain + gain, @uses[index].max_cents)
