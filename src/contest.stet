@@ -100,31 +100,32 @@ fn stock_by_promotion(cart: Cart, roles: [List<Role>]) -> Map<Size, Map<Size, St
 
 // Returns none if the promotion couldn't save anything, even with the whole cart to itself.
 fn contender_for(promotion: Size, listed: Promotion, stocks: Map<Size, Stock>) -> Contender? {
-  (min_cents, off, max_items) = match listed.deal.value {
-    :coupon(coupon) => (coupon.min_cents, coupon.off, coupon.max_items)
-    :threshold(threshold) => (threshold.min_cents, threshold.off, threshold.max_items)
-    :bundle(bundle) => return bundle_contender(promotion, bundle, listed.max_cents, stocks)
+  (min_cents, off) = match listed.deal.value {
+    :coupon(coupon) => (coupon.min_cents, coupon.off)
+    :threshold(threshold) => (threshold.min_cents, threshold.off)
+    :bundle(bundle) => return bundle_contender(promotion, listed, bundle, stocks)
   }
 
   stock = try stocks.get(0)
   if stock.cents < min_cents { return none }
   most = match off {
     :cents(cents) => cents
-    :percent(percent) => capped(stock.items, max_items) * percent_of(percent, stock.top_price)
+    :percent(percent) =>
+      capped(stock.items, listed.max_items) * percent_of(percent, stock.top_price)
   }
 
   Contender {
     promotion,
     terms: :offer(min_cents, off),
-    parts: [Part { quantity: 1, max_items: if_below(max_items, stock.items) }],
+    parts: [Part { quantity: 1, max_items: if_below(listed.max_items, stock.items) }],
     max_cents: if_below(listed.max_cents, most),
   }
 }
 
 fn bundle_contender(
   promotion: Size,
+  listed: Promotion,
   bundle: Bundle,
-  max_cents: Int?,
   stocks: Map<Size, Stock>,
 ) -> Contender? {
   var dearest_set = 0, sets = Int.max_value()
@@ -136,7 +137,7 @@ fn bundle_contender(
   }
 
   if dearest_set <= bundle.price_cents { return none }
-  max_sets = if_below(bundle.max_sets, sets)
+  max_sets = if_below(listed.max_sets, sets)
   Contender {
     promotion,
     terms: :bundle(bundle.price_cents),
@@ -144,7 +145,10 @@ fn bundle_contender(
       quantity: part.quantity,
       max_items: max_sets.map(most => most * part.quantity),
     }),
-    max_cents: if_below(max_cents, (max_sets else sets) * (dearest_set - bundle.price_cents)),
+    max_cents: if_below(
+      listed.max_cents,
+      (max_sets else sets) * (dearest_set - bundle.price_cents),
+    ),
   }
 }
 

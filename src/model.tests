@@ -47,9 +47,9 @@ fn worth(promotion: Promotion, batches: [Batch]) -> Int? {
 fn uncapped_worth(promotion: Promotion, batches: [Batch]) -> Int? {
   if batches.is_empty() { return 0 }
   spent = batches.sum(batch => batch.cents())
-  (min_cents, off, max_items) = match promotion.deal.value {
-    :coupon(coupon) => (coupon.min_cents, coupon.off, coupon.max_items)
-    :threshold(threshold) => (threshold.min_cents, threshold.off, threshold.max_items)
+  (min_cents, off) = match promotion.deal.value {
+    :coupon(coupon) => (coupon.min_cents, coupon.off)
+    :threshold(threshold) => (threshold.min_cents, threshold.off)
     :bundle(bundle) => {
       sets = batches.sum(batch => batch.quantity) / bundle.parts.sum(part => part.quantity)
       is_whole = bundle.parts.all(part => {
@@ -57,13 +57,16 @@ fn uncapped_worth(promotion: Promotion, batches: [Batch]) -> Int? {
           == sets * part.quantity
       })
 
-      if bundle.max_sets is some(most) and sets > most { return none }
+      if promotion.max_sets is some(most) and sets > most { return none }
       return if is_whole { max(spent - sets * bundle.price_cents, 0) } else { none }
     }
   }
 
   if spent < min_cents { return none }
-  if max_items is some(most) and batches.sum(batch => batch.quantity) > most { return none }
+  if promotion.max_items is some(most) and batches.sum(batch => batch.quantity) > most {
+    return none
+  }
+
   match off {
     :cents(cents) => cents
     :percent(percent) =>

@@ -5,8 +5,8 @@ part proofs/pricing
 import ./cart { Cart, Cents, Name, Quantity }
 import ./priced_line { Group, PricedLine }
 import ./promotions {
-  Bundle, Deal, MaxCents, MaxCount, Part, Promotion, PromotionList, Reward, is_only_part, is_role,
-  Role, percent_of,
+  Bundle, Deal, MaxCount, Part, Promotion, PromotionList, Reward, is_only_part, is_role, Role,
+  percent_of,
 }
 import ./rules { Tally }
 import ./spreading { Discount, Place }
@@ -110,7 +110,7 @@ pub fn price(list: PromotionList, cart: Cart, picks: [Pick]) -> Pricing fails In
     invariant are_earned(list, cart, lines, discounts)
 
     deal = list.promotions[promotion].deal.value
-    discount = capped(discount_for(deal, items), list.promotions[promotion].max_cents, items)
+    discount = discount_for(list.promotions[promotion], items)
     proof earned_by_line(
       items,
       tallies_by_line(lines, promotion),
@@ -204,36 +204,34 @@ fn count_items(
 
 fn Counted.value(self) -> Size { @quantity * @unit_cents }
 
-fn discount_for(deal: Deal, items: [Counted]) -> Discount {
+fn discount_for(promotion: Promotion, items: [Counted]) -> Discount {
   claim if succeeds { result.places == items.map(item => item.place) }
-  claim if succeeds and every item in items { is_only_part(deal, item.sku, item.part) } {
-    rules.meet_terms(tallies_of(items), deal)
-      and result.cents <= rules.worth(tallies_of(items), deal)
+  claim if succeeds
+      and every item in items { is_only_part(promotion.deal.value, item.sku, item.part) } {
+    rules.meet_terms(tallies_of(items), promotion.deal.value)
+      and result.cents <= rules.worth(tallies_of(items), promotion.deal.value)
   }
 
-  match deal {
+  check_limit(items.sum(item => item.quantity), promotion.max_items)
+  discount = match promotion.deal.value {
     :bundle(bundle) => {
       sets = whole_sets(bundle, items)
-      check_limit(sets, bundle.max_sets)
+      check_limit(sets, promotion.max_sets)
       by_value(max(items.sum(item => item.value()) - sets * bundle.price_cents, 0), items)
     }
-    :coupon(coupon) => {
-      check_limit(items.sum(item => item.quantity), coupon.max_items)
-      reward_for(coupon.off, coupon.min_cents, items)
-    }
-    :threshold(threshold) => {
-      check_limit(items.sum(item => item.quantity), threshold.max_items)
-      reward_for(threshold.off, threshold.min_cents, items)
-    }
+    :coupon(coupon) => reward_for(coupon.off, coupon.min_cents, items)
+    :threshold(threshold) => reward_for(threshold.off, threshold.min_cents, items)
+  }
+
+  if promotion.max_cents is some(cap) and discount.cents > cap {
+    by_value(cap, items)
+  } else {
+    discount
   }
 }
 
 fn check_limit(count: Int, limit: MaxCount?) {
   if limit is some(most) and count > most { fail Invalid.over_limit }
-}
-
-fn capped(take discount: Discount, max_cents: MaxCents?, items: [Counted]) -> Discount {
-  if max_cents is some(cap) and discount.cents > cap { by_value(cap, items) } else { discount }
 }
 
 // How many of the bundle the items make. Fails if any item would be left over.

@@ -22,23 +22,11 @@ pub type Parts = List<Part> where not it.is_empty(), "can't be empty"
 pub type Reward = percent(Percent) | cents(Cents)
 
 pub data Part { skus: Skus, quantity: Quantity }
-pub data Bundle { parts: Parts, price_cents: Cents, max_sets: MaxCount? = none }
+pub data Bundle { parts: Parts, price_cents: Cents }
 
 // Without `skus`, a coupon or a threshold covers the whole store.
-pub data Coupon {
-  code: Name,
-  off: Reward,
-  min_cents: Cents = 0,
-  skus: Skus? = none,
-  max_items: MaxCount? = none,
-}
-
-pub data Threshold {
-  min_cents: Cents,
-  off: Reward,
-  skus: Skus? = none,
-  max_items: MaxCount? = none,
-}
+pub data Coupon { code: Name, off: Reward, min_cents: Cents = 0, skus: Skus? = none }
+pub data Threshold { min_cents: Cents, off: Reward, skus: Skus? = none }
 
 pub type Deal = bundle(Bundle) | coupon(Coupon) | threshold(Threshold)
 pub Deal is Json { tag = :member("kind") }
@@ -46,9 +34,12 @@ pub Deal is Json { tag = :member("kind") }
 // What a percentage takes off one item. Half a cent rounds up.
 pub fn percent_of(percent: Percent, unit_cents: Cents) -> Size { (unit_cents * percent + 50) / 100 }
 
+// Every kind is read with all the limits, so that a list can be told which is on the wrong one.
 pub data Promotion is Json {
   id: Name,
   excludes: List<Name> = [],
+  max_sets: MaxCount? = none,
+  max_items: MaxCount? = none,
   max_cents: MaxCents? = none,
   deal: format.Flat<Deal>,
 }
@@ -147,6 +138,8 @@ pub fn PromotionList.new(take file: ListFile) -> PromotionList fails BadList {
     fail BadList { reason: "there are over {max_groups} groups" }
   }
 
+  for promotion in file.promotions { check_kind_of_limits(promotion) }
+
   var list = PromotionList {
     exclusions: find_exclusions(file.promotions),
     groups_by_id: index_groups(file.promotions, file.groups),
@@ -168,6 +161,19 @@ pub fn PromotionList.new(take file: ListFile) -> PromotionList fails BadList {
   }
 
   list
+}
+
+fn check_kind_of_limits(promotion: Promotion) {
+  is_bundle = promotion.deal.value is :bundle(_)
+  if promotion.max_sets is not none and not is_bundle {
+    fail BadList { reason: "{promotion.id} has max_sets, which is only for bundles" }
+  }
+
+  if promotion.max_items is not none and is_bundle {
+    fail BadList {
+      reason: "{promotion.id} has max_items, which is only for coupons and thresholds",
+    }
+  }
 }
 
 fn find_exclusions(promotions: [Promotion]) -> Set<(Size, Size)> {

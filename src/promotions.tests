@@ -103,3 +103,16 @@ test "a group needs both fields, and names listed promotions once each" {
   expect why_groups_are_bad(one.repeat(1000).trim_suffix(",")) == "accepted"
   expect why_groups_are_bad(one.repeat(1001).trim_suffix(",")) == "there are over 1000 groups"
 }
+
+test "a limit has to be in range, and on its own kind" {
+  expect why_bad(`,"max_items":1,"max_cents":1`, `,"max_sets":1,"max_cents":1`) == "accepted"
+  expect why_bad(`,"max_items":10000,"max_cents":10000000000`, `,"max_sets":10000`) == "accepted"
+  expect why_bad(`,"max_items":null,"max_cents":null`, `,"max_sets":null`) == "accepted"
+  (count, cents) = each((0, 0), (10_001, 10_000_000_001))
+  expect why_bad(",\"max_items\":{count}") == `"promotions[0].max_items": must be 1 to 10000`
+  expect why_bad("", ",\"max_sets\":{count}") == `"promotions[1].max_sets": must be 1 to 10000`
+  expect why_bad(",\"max_cents\":{cents}") == `"promotions[0].max_cents": must be 1 to 10000000000`
+  expect why_bad(`,"max_sets":1`) == "a has max_sets, which is only for bundles"
+  expect why_bad("", `,"max_items":1`)
+    == "b has max_items, which is only for coupons and thresholds"
+}

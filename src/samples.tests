@@ -66,13 +66,11 @@ pub fn up_to(max_cents: Int, take listed: Promotion) -> Promotion {
 
 // Limits a bundle's sets, or another promotion's items.
 pub fn at_most(count: Int, take listed: Promotion) -> Promotion {
-  deal: Deal = match listed.deal.value {
-    :bundle(terms) => :bundle(Bundle { ..terms, max_sets: count })
-    :coupon(terms) => :coupon(Coupon { ..terms, max_items: count })
-    :threshold(terms) => :threshold(Threshold { ..terms, max_items: count })
+  if listed.deal.value is :bundle(_) {
+    Promotion { ..listed, max_sets: count }
+  } else {
+    Promotion { ..listed, max_items: count }
   }
-
-  Promotion { ..listed, deal: format.Flat(deal) }
 }
 
 // Gives most of the promotions limits, which are low enough that the cart often reaches them.
