@@ -9,10 +9,12 @@ import server/scenarios {
 }
 import ./cart { Cart }
 import ./model
-import ./promotions { ListFile, Promotion }
+import ./promotions { ListFile, Promotion, PromotionGroup }
 import ./protocol { Call }
 import ./receipt { Receipt, Saving }
-import ./samples { cart_of, coupon, hard_case, threshold }
+import ./samples {
+  at_most, bundle, cart_of, coupon, group, hard_case, rival_tiers, threshold, up_to,
+}
 import ./worker { Pace }
 
 // A test sets this to have workers panic.
@@ -52,8 +54,8 @@ fn promotions_with(sale: Int) -> List<Promotion> {
   [threshold("sale", 600, :percent(sale), "tea")] + hard_case().1
 }
 
-fn list_file(version: Str, promotions: [Promotion]) -> Text {
-  json.encode(ListFile { version, promotions: copy promotions })
+fn list_file(version: Str, promotions: [Promotion], groups: [PromotionGroup] = []) -> Text {
+  json.encode(ListFile { version, promotions: copy promotions, groups: copy groups })
 }
 
 fn with_server(scenario: fn()) { with_settings([], scenario) }
@@ -573,5 +575,132 @@ test "a shutdown doesn't wait for an idle client" {
     send_sigterm()
     expect since.exit_codes() == [0]
     expect checkpoint().at - since.at < 1000
+  })
+}
+
+// ## Limits on what one cart gets
+
+fn switch_to(promotions: [Promotion], groups: [PromotionGroup] = []) {
+  reload_config([("list.json", list_file("limits", promotions, groups))])
+}
+
+fn finished_receipt(lines: [(Str, Int, Int)], codes: [Str] = []) -> Receipt {
+  reply = ask(call("limited", 100, cart_of(lines, codes)))
+  expect reply.finished and reply.list() == "limits"
+  reply.receipt else panic("it has no receipt")
+}
+
+fn by_line(receipt: Receipt) -> List<Int> { receipt.lines.map(line => line.discount_cents) }
+
+fn by_promotion(receipt: Receipt) -> Text {
+  receipt.promotions.map(saving => "{saving.id} {saving.discount_cents}").join(", ")
+}
+
+test "a cart gets only its best tiers, whether or not they exclude each other" {
+  (excludes, with_two) = each(("", 4000), ("t5 t15 t25", 3000))
+  with_example(() => {
+    switch_to(rival_tiers(excludes), [group("t5 t15 t25", 1)])
+    for (quantity, saved) in [(4, 0), (5, 500), (14, 1500), (15, 2500), (30, 2500)] {
+      expect finished_receipt([("a", quantity, 1000)]).discount_cents == saved
+    }
+
+    many = finished_receipt(List.filled_by(60, index => ("a", 1, 306 + 6 * index)))
+    expect many.subtotal_cents == 28_980 and by_promotion(many) == "t25 2500"
+
+    switch_to(rival_tiers(excludes), [group("t5 t15 t25", 2)])
+    expect finished_receipt([("a", 20, 1000)]).discount_cents == with_two
+  })
+}
+
+test "a coupon for one television is for one, however the cart is written" {
+  with_example(() => {
+    switch_to([at_most(1, coupon("HALF", :percent(50), "tv"))])
+    expect finished_receipt([("tv", 40, 50_000)], ["HALF"]).discount_cents == 25_000
+    forty = List.filled_by(40, _ => ("tv", 1, 50_000))
+    expect finished_receipt(forty, ["HALF", "HALF"]).discount_cents == 25_000
+
+    two = [("tv", 1, 30_000), ("tv", 1, 50_000)]
+    expect by_line(finished_receipt(two, ["HALF"])) == [0, 25_000]
+    with_minimum = coupon("HALF", :percent(50), "tv", min_cents: 60_000)
+    switch_to([at_most(1, with_minimum)])
+    expect by_line(finished_receipt(two, ["HALF"])) == [0, 0]
+    switch_to([at_most(2, with_minimum)])
+    expect by_line(finished_receipt(two, ["HALF"])) == [15_000, 25_000]
+  })
+}
+
+test "a limited bundle leaves the other items to its rival" {
+  three = bundle("three", [("cola", 3)], 500)
+  (limited, expected) = each(
+    (at_most(2, three), "three 800, tenth 120"),
+    (up_to(500, three), "three 500, tenth 120"),
+    (at_most(1, up_to(500, three)), "three 400, tenth 210"),
+  )
+  with_example(() => {
+    switch_to([limited, threshold("tenth", 0, :percent(10), excludes: "three")])
+    expect by_promotion(finished_receipt([("cola", 10, 300)])) == expected
+  })
+}
+
+test "a capped coupon is spread by price, and leaves the other items to its rival" {
+  with_example(() => {
+    fifth = up_to(1000, coupon("FIFTH", :percent(20)))
+    switch_to([fifth])
+    expect by_line(finished_receipt([("coat", 1, 4500), ("hat", 1, 1500)], ["FIFTH"])) == [750, 250]
+
+    switch_to([fifth, threshold("tenth", 0, :percent(10), excludes: "FIFTH")])
+    receipt = finished_receipt([("a", 10, 1000)], ["FIFTH"])
+    expect by_promotion(receipt) == "FIFTH 1000, tenth 500"
+    expect receipt.lines[0].items.map(items => (items.quantity, items.promotions.size))
+      == [(5, 1), (5, 1)]
+  })
+}
+
+test "a group's place goes by what really comes off, and not by face value" {
+  with_example(() => {
+    switch_to(
+      [coupon("SOAP", :cents(2000), "soap"), coupon("TENTH", :percent(10))],
+      [group("SOAP TENTH", 1)],
+    )
+    dear = finished_receipt([("soap", 1, 500), ("pan", 1, 9500)], ["SOAP", "TENTH"])
+    expect by_line(dear) == [50, 950] and by_promotion(dear) == "TENTH 1000"
+    cheap = finished_receipt([("soap", 1, 500), ("pan", 1, 1500)], ["SOAP", "TENTH"])
+    expect by_line(cheap) == [500, 0] and by_promotion(cheap) == "SOAP 500"
+  })
+}
+
+fn three_coupons() -> List<Promotion> {
+  [coupon("A", :cents(500)), coupon("B", :cents(400)), coupon("C", :cents(300))]
+}
+
+fn pan_with(codes: [Str]) -> Text { by_promotion(finished_receipt([("pan", 1, 5000)], codes)) }
+
+test "overlapping groups all hold, and stay in effect when a list's limits are bad" {
+  with_example(() => {
+    switch_to(three_coupons(), [group("A B", 1), group("A C", 1)])
+    expect pan_with(["A", "B", "C"]) == "B 400, C 300"
+    expect pan_with(["B", "A"]) == "A 500"
+
+    promotions = three_coupons() + [at_most(7, up_to(9, bundle("pair", [("x", 2)], 1)))]
+    good = list_file("bad", promotions, [group("A B", 1)])
+    for (list, message) in [
+      (list_file("bad", promotions, [group("A D", 1)]), "groups[0] names D, which isn't listed"),
+      (list_file("bad", promotions, [group("A A", 1)]), "groups[0] names A twice"),
+      (good.replace(`["A","B"]`, "[]"), "can't be empty"),
+      (good.replace(`"max_per_cart":1`, `"max_per_cart":0`), "groups[0].max_per_cart"),
+      (good.replace(`"max_cents":9`, `"max_cents":0`), "promotions[3].max_cents"),
+      (good.replace(`"code":"A"`, `"code":"A","max_sets":1`), "A has max_sets"),
+      (good.replace("max_sets", "max_items"), "pair has max_items"),
+      (list_file("bad", promotions, List.filled(1001, group("A B", 1))), "over 1000 groups"),
+    ] {
+      since = checkpoint()
+      reload_config([("list.json", list)])
+      expect pan_with(["A", "B", "C"]) == "B 400, C 300"
+      expect since.was_logged(message)
+    }
+
+    expect list_file("limits", three_coupons()).contains(`"groups":[]`)
+    switch_to(three_coupons())
+    expect pan_with(["A", "B", "C"]) == "A 500, B 400, C 300"
   })
 }

@@ -73,6 +73,15 @@ pub fn at_most(count: Int, take listed: Promotion) -> Promotion {
   }
 }
 
+// $5 off $50, $15 off $100 and $25 off $150, which each exclude these.
+pub fn rival_tiers(excludes: Str = "") -> List<Promotion> {
+  [
+    threshold("t5", 5000, :cents(500), "", excludes),
+    threshold("t15", 10_000, :cents(1500), "", excludes),
+    threshold("t25", 15_000, :cents(2500), "", excludes),
+  ]
+}
+
 // Gives most of the promotions limits, which are low enough that the cart often reaches them.
 pub fn with_limits(seed: Int, cart: Cart, promotions: [Promotion]) -> List<Promotion> {
   var rng = random.new(seed + 1), limited = copy promotions
