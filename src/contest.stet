@@ -16,10 +16,6 @@ pub data Contender {
   groups: List<Size> = [],
 }
 
-pub fn Contender.is_limited(self) -> Bool {
-  @max_cents is not none or @parts[0].max_items is not none or not @groups.is_empty()
-}
-
 pub fn capped(amount: Int, limit: Int?) -> Int { min(amount, limit else amount) }
 
 // Its entries are in order of price, dearest first. A bundle's `max_sets` limits the items of all
@@ -31,7 +27,10 @@ pub data Entry { row: Size, slot: Size }
 
 // A line of the cart. Its slots are the contenders that cover it, with the bundles first.
 pub data Row { quantity: Quantity, unit_cents: Cents, slots: List<Slot> }
-pub data Slot { contender: Size, part: Size, rivals: Slots }
+
+// Its rivals include those that share a group of one with it. But they're never in use when it is,
+// so they don't contest its items.
+pub data Slot { contender: Size, part: Size, rivals: Slots, is_contested: Bool }
 
 // A set of one row's slots, with a bit for each.
 pub type Slots = u64
@@ -68,10 +67,17 @@ pub fn Contest.new(list: PromotionList, cart: Cart) -> Contest {
   for index, line in cart.lines {
     var kept = roles[index].filter(role => contender_of.has(role.promotion))
     kept.sort_by(role => list.promotions[role.promotion].deal.value is not :bundle(_))
-    slots = kept.map(role => Slot {
-      contender: contender_of.get(role.promotion) else panic("only contenders were kept"),
-      part: role.part,
-      rivals: rivals_among(list, kept, role),
+    contenders =
+      kept.map(role => contender_of.get(role.promotion) else panic("only contenders were kept"))
+    alternatives = contest.alternatives_among(contenders)
+    slots = List.filled_by(kept.size, slot => {
+      rivals = rivals_among(list, kept, kept[slot])
+      Slot {
+        contender: contenders[slot],
+        part: kept[slot].part,
+        rivals: rivals | alternatives[slot],
+        is_contested: (rivals & ~alternatives[slot]) != 0,
+      }
     })
 
     contest.rows.push(Row { quantity: line.quantity, unit_cents: line.unit_cents, slots })
@@ -181,12 +187,35 @@ fn Contest.add_groups(edit self, list: PromotionList) {
   }
 }
 
+// For each of a row's contenders, the slots of those that share a group of one with it.
+fn Contest.alternatives_among(self, contenders: [Size]) -> List<Slots> {
+  var members = List.filled(@groups.size, Slots(0))
+  for slot, contender in contenders {
+    for group in @contenders[contender].groups {
+      if @groups[group].places == 1 { members[group] |= only(slot) }
+    }
+  }
+
+  List.filled_by(contenders.size, slot => {
+    var slots: Slots = 0
+    for group in @contenders[contenders[slot]].groups { slots |= members[group] }
+    slots & ~only(slot)
+  })
+}
+
 fn Contest.add_entries(edit self) {
   for row in List.filled_by(@rows.size, row => Size(row)).sorted_by(row => -@rows[row].unit_cents) {
     for slot, place in @rows[row].slots {
       @contenders[place.contender].parts[place.part].entries.push(Entry { row, slot })
     }
   }
+}
+
+// Whether it can have any of its items without taking them from another contender.
+pub fn Contest.is_uncontested(self, contender: Contender) -> Bool {
+  contender.parts.all(
+    part => part.entries.all(entry => not @rows[entry.row].slots[entry.slot].is_contested)
+  )
 }
 
 pub fn Contest.loss(self, proposal: Proposal, priced: Pricing) -> Loss {

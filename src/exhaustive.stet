@@ -11,7 +11,7 @@ part exhaustive_limits
 import ./cart { max_items }
 import ./contest { Contest, Loss, Lot, Places, Proposal, Slots, capped, has, only }
 import ./slot_sets { SlotSets }
-import ./walk { Goal, Walk }
+import ./walk { Goal, Step, Walk }
 
 const bytes_per_position = 96  // besides the numbers in its key
 
@@ -47,7 +47,7 @@ pub fn Exhaustive.new(contest: Contest, likely: Loss = Loss {}) -> Exhaustive {
     progress: plan.goals.map(goal => Progress { supply: goal.supply }),
     caps: plan.uses.map(use => Cap { max_cents: use.max_cents }),
     places: Places.new(contest),
-    step_work: 20 + plan.goals.size + work_for_limits(contest),
+    step_work: 20 + plan.goals.size + work_for_limits(contest, plan),
     walk: plan,
   }
 }
@@ -112,14 +112,11 @@ fn Exhaustive.ceiling(edit self, contest: Contest) -> Int? {
   }
 
   if step is none { return ceiling }
-  for contender in @walk.limited {
-    if @walk.uses[contender].first_goal >= @walk.steps[@path.size].goals_begun { break }
-    ceiling += try @limited_ceiling(contest, contender)
-  }
-
+  prospect = try @limited_prospect(contest)
+  ceiling += prospect.gain
   @describe_position()
   known = @ceilings.get(@position) else return ceiling
-  min(ceiling, try known)
+  min(ceiling, (try known) + prospect.undescribed)
 }
 
 // An offer's cents off, when it's `short` of its target.
@@ -127,7 +124,7 @@ fn earned(goal: Goal, short: Int) -> Int {
   if goal.is_bundle { 0 } else { min(goal.cents_off, goal.target - short) }
 }
 
-// Writes down all that the remaining choices and their gains depend on.
+// Writes down all that the remaining choices and their gains depend on, apart from lone goals.
 fn Exhaustive.describe_position(edit self) {
   step = @walk.steps[@path.size]
   @position.clear()
@@ -135,7 +132,7 @@ fn Exhaustive.describe_position(edit self) {
   if step.choice is :item(_, false) { @position.push(Int.wrap(@path[@path.size - 1].taken)) }
   for index in 0..step.goals_begun {
     goal = @walk.goals[index]
-    if goal.last_step < @path.size { continue }
+    if goal.last_step < @path.size or is_undescribed(goal, step) { continue }
     if @wants_items(index) {
       @position.push(max(@progress[index].short, 0))
       if goal.limited is some(contender) { @describe_limits(contender, index) }
@@ -232,7 +229,9 @@ fn Exhaustive.back_up(edit self, contest: Contest, below: Int?) {
 
   @describe_position()
   if not @ceilings.has(@position) { @ceilings_size += bytes_per_position + 8 * @position.size }
-  @ceilings[@position] = ceiling
+  prospect =
+    @limited_prospect(contest) else panic("the path only goes where its goals are in reach")
+  @ceilings[@position] = ceiling.map(most => most - prospect.undescribed)
   @direction = :up(ceiling)
 }
 

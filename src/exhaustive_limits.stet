@@ -17,10 +17,36 @@ fn Cap.add(edit self, gain: Int) -> Int {
 }
 
 // What limits add to the work of each step.
-fn work_for_limits(contest: Contest) -> Int {
-  contest.groups.size + contest.contenders.sum(each => {
-    if each.is_limited() { each.parts.sum(part => 1 + part.entries.size / 4) } else { 0 }
-  })
+fn work_for_limits(contest: Contest, walk: Walk) -> Int {
+  contest.groups.size + walk.limited.sum(
+    index => contest.contenders[index].parts.sum(part => 1 + part.entries.size / 4)
+  )
+}
+
+// A lone contender can always have the dearest items that are left, whatever the others do. So what
+// it can gain is known exactly, and positions that differ only in it can share a ceiling for the
+// rest. That's not so within a row, where one item's choice narrows the next one's.
+fn is_undescribed(goal: Goal, step: Step) -> Bool {
+  goal.is_lone and step.choice is not :item(_, false)
+}
+
+// The most that the limited contenders in use can still gain, and how much of that is for goals
+// that the position leaves out.
+data Prospect { gain: Int = 0, undescribed: Int = 0 }
+
+// Returns none if one of them can't meet its terms.
+fn Exhaustive.limited_prospect(self, contest: Contest) -> Prospect? {
+  step = @walk.steps[@path.size]
+  var prospect = Prospect {}
+  for contender in @walk.limited {
+    goal = @walk.uses[contender].first_goal
+    if goal >= step.goals_begun { break }
+    gain = try @limited_ceiling(contest, contender)
+    prospect.gain += gain
+    if is_undescribed(@walk.goals[goal], step) { prospect.undescribed += gain }
+  }
+
+  prospect
 }
 
 // What a limited contender would gain from the dearest items that are left, or none if even those

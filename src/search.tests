@@ -1,8 +1,8 @@
 import ./model
 import ./promotions { Promotion, PromotionGroup }
 import ./samples {
-  at_most, bulk_case, bundle, cart_of, coupon, grocery_case, hard_case, list_of, meal_case,
-  random_case, random_groups, threshold, up_to, with_giveaways, with_limits,
+  at_most, bulk_case, bundle, cart_of, coupon, grocery_case, group, hard_case, list_of, meal_case,
+  random_case, random_groups, rival_tiers, threshold, up_to, with_giveaways, with_limits,
 }
 
 fn first_guess(cart: Cart, promotions: [Promotion]) -> Int {
@@ -142,8 +142,13 @@ test "a cart of 500 lines gets the best of each of its 125 departments" {
 }
 
 // Returns the best discount, and how many of a worker's slices it took to be sure of it.
-fn finish_within(max_slices: Int, cart: Cart, promotions: [Promotion]) -> (Int, Int) {
-  var search = Search.new(Frozen.of(list_of(promotions)), cart), slices = 0
+fn finish_within(
+  max_slices: Int,
+  cart: Cart,
+  promotions: [Promotion],
+  groups: [PromotionGroup] = [],
+) -> (Int, Int) {
+  var search = Search.new(Frozen.of(list_of(promotions, groups)), cart), slices = 0
   while not search.is_finished() {
     expect slices < max_slices
     search.advance(30_000, 32 << 20)
@@ -170,6 +175,40 @@ test "items that offers make free cost no other savings, and little more work" {
     (fuller, more) = with_giveaways(seed, cart, promotions)
     gifts = fuller.subtotal() - cart.subtotal()
     expect (seed, finish_within(10 * slices + 10, fuller, more).0) == (seed, discount + gifts)
+  }
+}
+
+test "rival tiers in a group of one take little more work than no tiers" {
+  set_time_limit(120s)
+  tiers = rival_tiers(each("", "t5 t15 t25"))
+  for seed in 0..40 {
+    (cart, promotions) = grocery_case(seed)
+    (discount, slices) = finish_within(1000, cart, promotions)
+    best_tier = if cart.subtotal() >= 15_000 {
+      2500
+    } else if cart.subtotal() >= 10_000 {
+      1500
+    } else {
+      500
+    }
+
+    expect (
+      seed,
+      finish_within(3 * slices + 3, cart, promotions + tiers, [group("t5 t15 t25", 1)]).0,
+    ) == (seed, discount + best_tier)
+  }
+}
+
+test "so does a coupon for up to ten items that no rival wants" {
+  set_time_limit(120s)
+  ten = at_most(10, coupon("TEN", :cents(100), min_cents: 2000))
+  for seed in 0..40 {
+    (cart, promotions) = grocery_case(seed)
+    (discount, slices) = finish_within(1000, cart, promotions)
+    expect (
+      seed,
+      finish_within(10 * slices + 10, Cart { ..cart, coupons: ["TEN"] }, promotions + [ten]).0,
+    ) == (seed, discount + 100)
   }
 }
 

@@ -5,7 +5,8 @@
 // to its promotions' worths.
 //
 // A limited contender can't gain from every item, so its items are left out of the steps' ceilings,
-// and it's allowed for as a whole.
+// and it's allowed for as a whole. So is a group's member that no rival contests, since then its
+// gain has no bearing on the others'.
 import ./contest { Contender, Contest, Entry, Part, Row, Slots, capped, only }
 import ./promotions { Reward, percent_of }
 
@@ -30,6 +31,7 @@ pub data Goal {
   supply: Int = 0,      // what it could collect from all the other items
   last_step: Size = 0,
   limited: Size? = none,  // its contender, if that's limited
+  is_lone: Bool = false,  // whether that's limited and uncontested
 }
 
 // What it does to count one item toward a slot.
@@ -127,17 +129,22 @@ fn Walk.add_contender(edit self, contest: Contest, index: Size) {
   @steps.push(Step { choice: :uses(index), goals_begun: @goals.size })
   @uses[index].first_goal = @goals.size
   @uses[index].max_cents = contender.max_cents
+  has_limit = contender.max_cents is not none or contender.parts[0].max_items is not none
+  is_lone = (has_limit or not contender.groups.is_empty()) and contest.is_uncontested(contender)
+  is_limited = has_limit or is_lone
   match contender.terms {
     :bundle(price_cents) =>
       @uses[index].charge = @add_bundle(contest.rows, contender.parts, price_cents)
-    :offer(min_cents, off) if contender.is_limited() =>
-      @add_limited_offer(contest, index, min_cents, off)
+    :offer(min_cents, off) if is_limited => @add_limited_offer(contest, index, min_cents, off)
     :offer(min_cents, off) => @add_offer(contest.rows, contender.parts[0], min_cents, off)
   }
 
-  if contender.is_limited() {
+  if is_limited {
     @limited.push(index)
-    for edit goal in @goals[@uses[index].first_goal..] { goal.limited = index }
+    for edit goal in @goals[@uses[index].first_goal..] {
+      goal.limited = index
+      goal.is_lone = is_lone
+    }
   }
 }
 
@@ -181,7 +188,7 @@ fn Walk.add_offer(edit self, rows: [Row], part: Part, min_cents: Int, off: Rewar
   var goal = Goal { is_bundle: false, target, spare: target - min_cents, cents_off }
   for entry in part.entries {
     row = rows[entry.row]
-    progress = if row.slots[entry.slot].rivals == 0 { 0 } else { row.unit_cents }
+    progress = if row.slots[entry.slot].is_contested { row.unit_cents } else { 0 }
     goal.supply += row.quantity * progress
     goal.head_start += row.quantity * (row.unit_cents - progress)
     gain = if off is :percent(percent) { percent_of(percent, row.unit_cents) } else { 0 }
@@ -206,7 +213,7 @@ fn Walk.add_limited_offer(edit self, contest: Contest, index: Size, min_cents: I
     }
 
     var effect = Effect { goal: @goals.size, progress: 0, gain: 0 }
-    if row.slots[entry.slot].rivals == 0 and part.max_items is none {
+    if not row.slots[entry.slot].is_contested and part.max_items is none {
       goal.head_start += row.quantity * row.unit_cents
       use.head_gain += row.quantity * gain
     } else {
@@ -261,7 +268,7 @@ fn Walk.add_ceilings(edit self, contest: Contest) {
   for index in reverse 0..@steps.size {
     ceiling += match @steps[index].choice {
       :item(row, _) => item_ceilings[row]
-      :uses(contender) if contest.contenders[contender].is_limited() =>
+      :uses(contender) if @goals[@uses[contender].first_goal].limited is not none =>
         @limited_ceiling(contest, contender)
       :uses(contender) => {
         goal = @goals[@uses[contender].first_goal]
