@@ -13,6 +13,7 @@ pub data Contender {
   terms: Terms,
   parts: List<Part>,
   max_cents: Int?,
+  most_cents: Int,  // roughly what it could be worth
   groups: List<Size> = [],
 }
 
@@ -125,6 +126,7 @@ fn contender_for(promotion: Size, listed: Promotion, stocks: Map<Size, Stock>) -
     terms: :offer(min_cents, off),
     parts: [Part { quantity: 1, max_items: if_below(listed.max_items, stock.items) }],
     max_cents: if_below(listed.max_cents, most),
+    most_cents: capped(most, listed.max_cents),
   }
 }
 
@@ -144,17 +146,16 @@ fn bundle_contender(
 
   if dearest_set <= bundle.price_cents { return none }
   max_sets = if_below(listed.max_sets, sets)
+  most = (max_sets else sets) * (dearest_set - bundle.price_cents)
   Contender {
     promotion,
     terms: :bundle(bundle.price_cents),
     parts: bundle.parts.map(part => Part {
       quantity: part.quantity,
-      max_items: max_sets.map(most => most * part.quantity),
+      max_items: max_sets.map(limit => limit * part.quantity),
     }),
-    max_cents: if_below(
-      listed.max_cents,
-      (max_sets else sets) * (dearest_set - bundle.price_cents),
-    ),
+    max_cents: if_below(listed.max_cents, most),
+    most_cents: capped(most, listed.max_cents),
   }
 }
 

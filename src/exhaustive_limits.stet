@@ -41,6 +41,7 @@ fn Exhaustive.limited_prospect(self, contest: Contest) -> Prospect? {
   for contender in @walk.limited {
     goal = @walk.uses[contender].first_goal
     if goal >= step.goals_begun { break }
+    if @walk.uses[contender].last_step < @path.size { continue }
     gain = try @limited_ceiling(contest, contender)
     prospect.gain += gain
     if is_undescribed(@walk.goals[goal], step) { prospect.undescribed += gain }

@@ -199,6 +199,27 @@ test "rival tiers in a group of one take little more work than no tiers" {
   }
 }
 
+test "so do tiers in each of a cart's departments" {
+  set_time_limit(120s)
+  for seed in 0..40 {
+    (cart, promotions) = grocery_case(seed)
+    (discount, slices) = finish_within(1000, cart, promotions)
+    var tiers = List<Promotion>(), groups = List<PromotionGroup>()
+    for department in 0..10 {
+      skus = List.filled_by(6, flavor => "{department}-{flavor}").join(" ")
+      ids = List.filled_by(3, tier => "tier{department}-{tier}")
+      for tier, id in ids {
+        tiers.push(threshold(id, 100 * (tier + 1), :cents(10 * (tier + 1)), skus))
+      }
+
+      groups.push(group(ids.join(" "), 1))
+    }
+
+    expect (seed, finish_within(5 * slices + 5, cart, promotions + tiers, groups).0)
+      == (seed, discount + 10 * 30)
+  }
+}
+
 test "so does a coupon for up to ten items that no rival wants" {
   set_time_limit(120s)
   ten = at_most(10, coupon("TEN", :cents(100), min_cents: 2000))
@@ -210,6 +231,17 @@ test "so does a coupon for up to ten items that no rival wants" {
       finish_within(10 * slices + 10, Cart { ..cart, coupons: ["TEN"] }, promotions + [ten]).0,
     ) == (seed, discount + 100)
   }
+}
+
+test "groups of promotions on 500 different lines get their best members" {
+  set_time_limit(120s)
+  skus = List.filled_by(500, index => "s{index}")
+  cart = cart_of(skus.map(sku => (sku[..], 1, 1000)))
+  promotions =
+    List.filled_by(500, index => threshold(skus[index], 0, :cents(index + 1), skus[index]))
+  pairs = List.filled_by(250, index => group("s{index} s{index + 250}", 1))
+  expect finish_within(10, cart, promotions, pairs).0 == (251 + 500) * 125
+  expect finish_within(10, cart, promotions, [group(skus.join(" "), 10)]).0 == (491 + 500) * 5
 }
 
 test "the answer doesn't depend on memory, or on the order of lines and promotions" (seed: u32) {

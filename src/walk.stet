@@ -74,10 +74,8 @@ pub fn Walk.new(contest: Contest, first: Set<Size>) -> Walk {
 
   var is_decided = List.filled(contest.contenders.size, false)
   for row in row_order(contest, first) {
-    for slot in contest.rows[row].slots {
-      if not replace(edit is_decided[slot.contender], true) {
-        walk.add_contender(contest, slot.contender)
-      }
+    for contender in decision_order(contest, row) {
+      if not replace(edit is_decided[contender], true) { walk.add_contender(contest, contender) }
     }
 
     for item in 0..contest.rows[row].quantity {
@@ -102,13 +100,17 @@ pub fn Walk.new(contest: Contest, first: Set<Size>) -> Walk {
 // The search merges paths whose unfinished goals agree, so it does best when few are unfinished at
 // once. So this finishes a contender that it has begun before it begins another, and takes the one
 // with the fewest rows left. One that covers most of the cart would be unfinished in any order.
+// Groups are finished in the same way, smallest first.
 fn row_order(contest: Contest, first: Set<Size>) -> List<Size> {
   widths = contest.contenders.map(each => each.parts.sum(part => part.entries.size))
   var rows = Set<Size>(), rows_left = copy widths
   var unfinished = List.filled_by(widths.size, index => Size(index))
+  var begun_groups = Set<Size>(), smallest_begun = List.filled(widths.size, Int.max_value())
   while unfinished.min_by(index => {
-    is_urgent = rows_left[index] < widths[index] and 2 * widths[index] <= contest.rows.size
-    (not first.has(index), not is_urgent, rows_left[index])
+    is_narrow = 2 * widths[index] <= contest.rows.size
+    is_urgent = rows_left[index] < widths[index] and is_narrow
+    group_size = if is_narrow { smallest_begun[index] } else { Int.max_value() }
+    (not first.has(index), not is_urgent, group_size, rows_left[index])
   }) is some(next) {
     for part in contest.contenders[next].parts {
       for entry in part.entries {
@@ -117,10 +119,32 @@ fn row_order(contest: Contest, first: Set<Size>) -> List<Size> {
       }
     }
 
+    for index in unfinished {
+      if rows_left[index] == widths[index] { continue }
+      for group in contest.contenders[index].groups {
+        if not begun_groups.add(group) { continue }
+        members = contest.groups[group].members
+        for member in members {
+          smallest_begun[member] = min(smallest_begun[member], members.size)
+        }
+      }
+    }
+
     unfinished.retain(index => rows_left[index] > 0)
   }
 
   rows.keys()
+}
+
+// A group's places go first to the members that are decided first, so those should be its best.
+fn decision_order(contest: Contest, row: Size) -> List<Size> {
+  var order = contest.rows[row].slots.map(slot => slot.contender)
+  order.sort_by(index => {
+    contender = contest.contenders[index]
+    if contender.groups.is_empty() { 0 } else { -contender.most_cents }
+  })
+
+  order
 }
 
 fn Walk.add_contender(edit self, contest: Contest, index: Size) {
@@ -264,20 +288,34 @@ fn Walk.add_ceilings(edit self, contest: Contest) {
     item_ceiling(contest.rows[row], gains)
   })
 
-  var ceiling = 0
+  var ceiling = 0, best_members = contest.groups.map(_ => Heap<Int>())
   for index in reverse 0..@steps.size {
     ceiling += match @steps[index].choice {
       :item(row, _) => item_ceilings[row]
-      :uses(contender) if @goals[@uses[contender].first_goal].limited is not none =>
-        @limited_ceiling(contest, contender)
-      :uses(contender) => {
-        goal = @goals[@uses[contender].first_goal]
-        min(goal.cents_off, goal.head_start + goal.supply)
-      }
+      :uses(contender) =>
+        compete(contest, contender, @use_ceiling(contest, contender), edit best_members)
     }
 
     @steps[index].ceiling = ceiling
   }
+}
+
+// The most that a contender can gain, beyond what's in its items' ceilings.
+fn Walk.use_ceiling(self, contest: Contest, contender: Size) -> Int {
+  goal = @goals[@uses[contender].first_goal]
+  if goal.limited is not none { return @limited_ceiling(contest, contender) }
+  min(goal.cents_off, goal.head_start + goal.supply)
+}
+
+// A ceiling only needs to count as many of a group's gains as it has places. This offers a gain to
+// one of the contender's groups, and returns what that adds to the best ones.
+fn compete(contest: Contest, contender: Size, gain: Int, edit best_by_group: [Heap<Int>]) -> Int {
+  group = contest.contenders[contender].groups.min_by(each => contest.groups[each].places)
+    else return gain
+  edit best = best_by_group[group]
+  best.push(gain, (a, b) => a < b)
+  if best.size <= contest.groups[group].places { return gain }
+  gain - (best.pop((a, b) => a < b) else panic("one was just pushed"))
 }
 
 // Sorts the slots into groups of mutual rivals. An item can gain from at most one slot in each.
