@@ -16,8 +16,14 @@ import ./walk { Goal, Step, Walk }
 const bytes_per_position = 96  // besides the numbers in its key
 
 // How a goal stands on the current path. `short` goes below zero when an offer has more than
-// enough. Only a limited contender's goals count their `items`.
-data Progress { is_used: Bool = false, short: Int = 0, supply: Int, items: Int = 0 }
+// enough. Only a limited contender's goals count their `items`, and note the step of the latest.
+data Progress {
+  is_used: Bool = false,
+  short: Int = 0,
+  supply: Int,
+  items: Int = 0,
+  latest_step: Size = 0,
+}
 
 // The choice that the path takes at a step: a number of uses, or a set of slots. `ceiling` covers
 // the choices that were tried before it, and is none if they were all dead ends. Every
@@ -92,7 +98,7 @@ pub fn Exhaustive.next(
 
 // Takes in the loss of the proposal that `next` has just returned.
 pub fn Exhaustive.learn(edit self, loss: Loss) {
-  last_steps = loss.contenders.map(contender => @walk.uses[contender].last_step)
+  last_steps = loss.contenders.map(contender => @settled_at(contender))
   settled_at = last_steps.max() else return
   for edit frame in @path[settled_at..] { frame.lost = max(frame.lost, loss.cents) }
 }
@@ -268,6 +274,7 @@ fn Exhaustive.count_items(edit self, row: Size, slots: Slots, count: Int) -> Int
     progress.short -= count * effect.progress
     gain += if goal.limited is some(contender) {
       progress.items += count
+      progress.latest_step = @path.size
       @caps[contender].add(count * effect.gain)
     } else {
       count * effect.gain + earned(goal, progress.short) - earned(goal, before)

@@ -85,3 +85,15 @@ fn Exhaustive.describe_limits(edit self, contender: Size, goal: Size) {
   // A bundle's cheap items have gains below zero, so it matters how far over its cap it is.
   @position.push(if is_bundle { left } else { max(left, 0) })
 }
+
+// The step of a whole path after which a contender's items can't change.
+fn Exhaustive.settled_at(self, contender: Size) -> Size {
+  use = @walk.uses[contender]
+  goal = @walk.goals[use.first_goal]
+  progress = @progress[use.first_goal]
+  if not goal.is_bundle and progress.items == goal.max_items {
+    progress.latest_step
+  } else {
+    use.last_step
+  }
+}

@@ -244,6 +244,18 @@ test "groups of promotions on 500 different lines get their best members" {
   expect finish_within(10, cart, promotions, [group(skus.join(" "), 10)]).0 == (491 + 500) * 5
 }
 
+test "a coupon for any one free item costs little more work when the dearest is on sale" {
+  set_time_limit(120s)
+  more = [at_most(1, coupon("FREE", :percent(100))), threshold("sale", 0, :percent(40), "roast")]
+  for seed in 0..40 {
+    (cart, promotions) = grocery_case(seed)
+    (discount, slices) = finish_within(1000, cart, promotions)
+    fuller = Cart { lines: cart.lines + cart_of([("roast", 1, 2000)]).lines, coupons: ["FREE"] }
+    expect (seed, finish_within(10 * slices + 10, fuller, promotions + more).0)
+      == (seed, discount + 2000)
+  }
+}
+
 test "the answer doesn't depend on memory, or on the order of lines and promotions" (seed: u32) {
   set_time_limit(120s)
   (cart, promotions) = random_case(seed, 9, 5)

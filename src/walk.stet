@@ -110,7 +110,11 @@ fn row_order(contest: Contest, first: Set<Size>) -> List<Size> {
     is_narrow = 2 * widths[index] <= contest.rows.size
     is_urgent = rows_left[index] < widths[index] and is_narrow
     group_size = if is_narrow { smallest_begun[index] } else { Int.max_value() }
-    (not first.has(index), not is_urgent, group_size, rows_left[index])
+
+    // One that takes just a few items is settled by those, and needs no more of its rows first.
+    is_first =
+      first.has(index) and (is_narrow or contest.contenders[index].parts[0].max_items is none)
+    (not is_first, not is_urgent, group_size, rows_left[index])
   }) is some(next) {
     for part in contest.contenders[next].parts {
       for entry in part.entries {
