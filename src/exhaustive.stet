@@ -10,7 +10,7 @@ part exhaustive_limits
 
 import ./cart { max_items }
 import ./contest { Contest, Loss, Lot, Places, Proposal, Slots, capped, has, only }
-import ./slot_sets { SlotSets }
+import ./slot_sets { SlotSets, passed_by }
 import ./walk { Goal, Step, Walk }
 
 const bytes_per_position = 96  // besides the numbers in its key

@@ -53,6 +53,8 @@ fn Exhaustive.limited_prospect(self, contest: Contest) -> Prospect? {
 // What a limited contender would gain from the dearest items that are left, or none if even those
 // wouldn't meet its terms.
 fn Exhaustive.limited_ceiling(self, contest: Contest, contender: Size) -> Int? {
+  is_within_row = @walk.steps[@path.size].choice is :item(_, false)
+  passed = if is_within_row { passed_by(@path[@path.size - 1].taken) } else { 0 }
   var gain = 0
   for index, part in contest.contenders[contender].parts {
     goal = @walk.uses[contender].first_goal + index
@@ -64,7 +66,7 @@ fn Exhaustive.limited_ceiling(self, contest: Contest, contender: Size) -> Int? {
       (part.max_items else max_items) - progress.items
     }
 
-    haul = @walk.dearest(contest, part, count, @path.size)
+    haul = @walk.dearest(contest, part, count, @path.size, passed)
     if haul.progress < progress.short { return none }
     gain += haul.gain
   }

@@ -256,6 +256,14 @@ test "a coupon for any one free item costs little more work when the dearest is 
   }
 }
 
+test "a capped bundle and its rival finish on a line of 10,000 items" {
+  promotions = [
+    up_to(500, bundle("three", [("cola", 3)], 500)),
+    threshold("tenth", 0, :percent(10), excludes: "three"),
+  ]
+  expect finish_within(300, cart_of([("cola", 10_000, 300)]), promotions).0 == 500 + 9994 * 30
+}
+
 test "the answer doesn't depend on memory, or on the order of lines and promotions" (seed: u32) {
   set_time_limit(120s)
   (cart, promotions) = random_case(seed, 9, 5)

@@ -19,6 +19,9 @@ pub fn SlotSets.first_from(self, previous: Slots) -> Slots {
   @filled(previous & (only(first_full) - 1), first_full + 1)
 }
 
+// The slots that are in no set from this one on.
+pub fn passed_by(previous: Slots) -> Slots { ~previous & (previous -% 1) }
+
 pub fn SlotSets.after(self, previous: Slots) -> Slots? {
   var kept = previous
   while kept != 0 {

@@ -7,7 +7,7 @@
 // A limited contender can't gain from every item, so its items are left out of the steps' ceilings,
 // and it's allowed for as a whole. So is a group's member that no rival contests, since then its
 // gain has no bearing on the others'.
-import ./contest { Contender, Contest, Entry, Part, Row, Slots, capped, only }
+import ./contest { Contender, Contest, Entry, Part, Row, Slots, capped, has, only }
 import ./promotions { Reward, percent_of }
 
 pub type Choice = uses(contender: Size) | item(row: Size, is_first: Bool)
@@ -255,13 +255,23 @@ fn Walk.add_limited_offer(edit self, contest: Contest, index: Size, min_cents: I
   @goals.push(goal)
 }
 
-// The most that a part could get from `count` of its items, at that step or later.
-pub fn Walk.dearest(self, contest: Contest, part: Part, count: Int, step: Size) -> Haul {
+// The most that a part could get from `count` of its items, at that step or later. The rest of the
+// step's own row can't go to the `passed` slots.
+pub fn Walk.dearest(
+  self,
+  contest: Contest,
+  part: Part,
+  count: Int,
+  step: Size,
+  passed: Slots = 0,
+) -> Haul {
   var haul = Haul {}, left = count
   for entry in part.entries {
     if left == 0 { break }
-    if @row_ends[entry.row] <= step { continue }
-    taken = min(left, min(contest.rows[entry.row].quantity, @row_ends[entry.row] - step))
+    quantity = contest.rows[entry.row].quantity
+    ahead = min(quantity, @row_ends[entry.row] - step)
+    if ahead <= 0 or (ahead < quantity and has(passed, entry.slot)) { continue }
+    taken = min(left, ahead)
     effect = @effects[entry.row][entry.slot]
     haul.progress += taken * effect.progress
     haul.gain += taken * effect.gain
