@@ -5,8 +5,8 @@ part proofs/pricing
 import ./cart { Cart, Cents, Name, Quantity }
 import ./priced_line { Group, PricedLine }
 import ./promotions {
-  Bundle, Deal, MaxCount, Part, Promotion, PromotionList, Reward, is_only_part, is_role, Role,
-  percent_of,
+  Bundle, Deal, MaxCount, Part, Promotion, PromotionGroup, PromotionList, Reward, is_only_part,
+  is_role, Role, percent_of,
 }
 import ./rules { Tally }
 import ./spreading { Discount, Place }
@@ -51,11 +51,21 @@ pub fn Pricing.out_of_room(self) -> Set<Size> {
 pub spec fn Pricing.is_valid(self, list: PromotionList, cart: Cart) -> Bool {
   are_lines_of(cart, @lines)
     and @keeps_exclusions(list.promotions)
+    and (every group in list.groups { @keeps_to(list.promotions, group) })
     and every position, promotion in list.promotions {
       cents = spreading.given_by(@lines, position)
-      cents == 0
-        or rules.earn(tallies_by_line(@lines, position), promotion.deal.value, cart.coupons, cents)
+      cents == 0 or rules.earn(tallies_by_line(@lines, position), promotion, cart.coupons, cents)
     }
+}
+
+pub spec fn Pricing.keeps_to(self, promotions: [Promotion], group: PromotionGroup) -> Bool {
+  group.promotions.count(id => saves(promotions, @lines, id)) <= group.max_per_cart
+}
+
+pub spec fn saves(promotions: [Promotion], lines: [PricedLine], id: Name) -> Bool {
+  any position, promotion in promotions {
+    promotion.id == id and spreading.given_by(lines, position) > 0
+  }
 }
 
 pub spec fn tallies_by_line(lines: [PricedLine], promotion: Int) -> [Tally] {
@@ -109,12 +119,12 @@ pub fn price(list: PromotionList, cart: Cart, picks: [Pick]) -> Pricing fails In
     invariant spreading.have_own_places(lines, discounts)
     invariant are_earned(list, cart, lines, discounts)
 
-    deal = list.promotions[promotion].deal.value
-    discount = discount_for(list.promotions[promotion], items)
+    listed = list.promotions[promotion]
+    discount = discount_for(listed, items)
     proof earned_by_line(
       items,
       tallies_by_line(lines, promotion),
-      deal,
+      listed,
       cart.coupons,
       discount.cents,
     )
@@ -133,17 +143,29 @@ pub fn price(list: PromotionList, cart: Cart, picks: [Pick]) -> Pricing fails In
 }
 
 // A promotion that saves nothing isn't on the receipt, and takes up no place in its groups.
-fn ids_that_save(list: PromotionList, lines: [PricedLine]) -> Set<Name> {
+fn ids_that_save(list: PromotionList, lines: [PricedLine]) -> List<Name> {
+  claim every id: Name {
+    if saves(list.promotions, lines, id) { result.has(id) }
+  }
+
   var ids = Set<Name>()
-  for line in lines {
-    for group in line.groups {
+  for at, line in lines {
+    invariant every position, promotion in list.promotions {
+      ids.has(promotion.id) or spreading.given_by(lines[..at], position) == 0
+    }
+
+    for index, group in line.groups {
+      invariant every position, promotion in list.promotions {
+        ids.has(promotion.id) or line.groups[..index].sum(done => done.given_by(position)) == 0
+      }
+
       for share in group.shares {
         if share.cents > 0 { ids.add(list.promotions[share.promotion].id) }
       }
     }
   }
 
-  ids
+  ids.keys()
 }
 
 fn has_rivals(list: PromotionList, group: Group) -> Bool {
@@ -210,6 +232,7 @@ fn discount_for(promotion: Promotion, items: [Counted]) -> Discount {
       and every item in items { is_only_part(promotion.deal.value, item.sku, item.part) } {
     rules.meet_terms(tallies_of(items), promotion.deal.value)
       and result.cents <= rules.worth(tallies_of(items), promotion.deal.value)
+      and rules.keep_limits(tallies_of(items), promotion, result.cents)
   }
 
   check_limit(items.sum(item => item.quantity), promotion.max_items)

@@ -1,5 +1,7 @@
 // A promotion list: how it's written, what makes it acceptable, and which promotions exclude each
 // other.
+part proofs/promotions
+
 import format
 import json { Json }
 import ./cart { Cart, Cents, Name, Quantity, max_coupons }
@@ -67,6 +69,8 @@ pub type PromotionList {
 }
   claim has_distinct_ids(@promotions)
   claim are_exclusions_of(@promotions, @exclusions)
+  claim is_index_of(@groups, @groups_by_id)
+  claim every group in @groups { has_no_repeats(group.promotions) }
   // The indexes never give an item a promotion that doesn't cover it.
   claim are_coupons_of(@promotions, @by_code)
   claim are_roles_of(@promotions, @by_sku)
@@ -127,7 +131,9 @@ pub BadList is Shown {
 
 pub fn PromotionList.new(take file: ListFile) -> PromotionList fails BadList {
   claim if succeeds {
-    result.version == old file.version and result.promotions == old file.promotions
+    result.version == old file.version
+      and result.promotions == old file.promotions
+      and result.groups == old file.groups
   }
 
   if file.promotions.size > max_promotions {
@@ -218,12 +224,26 @@ fn find_exclusions(promotions: [Promotion]) -> Set<(Size, Size)> {
 
 // Finds the positions of the groups that each promotion is in.
 fn index_groups(promotions: [Promotion], groups: [PromotionGroup]) -> Map<Name, List<Size>> {
+  claim if succeeds {
+    is_index_of(groups, result) and every group in groups { has_no_repeats(group.promotions) }
+  }
+
   var groups_by_id = Map<Name, List<Size>>()
   if groups.is_empty() { return groups_by_id }
 
   listed = Set.of(promotions.map(promotion => promotion.id))
   for index, group in groups {
-    for id in group.promotions {
+    invariant is_index_of(groups[..index], groups_by_id)
+    invariant every done in groups[..index] { has_no_repeats(done.promotions) }
+
+    for at, id in group.promotions {
+      invariant is_index_of(groups[..index], groups_by_id)
+      invariant every done in group.promotions[..at] {
+        groups_in(groups_by_id, done).last() == index
+      }
+
+      invariant has_no_repeats(group.promotions[..at])
+
       if not listed.has(id) {
         fail BadList { reason: "groups[{index}] names {id}, which isn't listed" }
       }
@@ -317,12 +337,33 @@ pub fn PromotionList.groups_of(self, id: Name) -> [Size] {
 }
 
 // Whether one receipt may have all of these promotions.
-pub fn PromotionList.has_places_for(self, ids: Set<Name>) -> Bool {
+pub fn PromotionList.has_places_for(self, ids: [Name]) -> Bool {
+  claim if result {
+    every group in @groups { count_among(group.promotions, ids) <= group.max_per_cart }
+  }
+
   var taken = List.filled(@groups.size, 0)
-  for id in ids {
-    for group in @groups_of(id) {
+  for at, id in ids {
+    invariant every index, group in @groups {
+      count_among(group.promotions, ids[..at]) <= taken[index] <= group.max_per_cart
+    }
+
+    spec before = taken
+    own = @groups_of(id)
+    for done, group in own {
+      invariant every index, each in @groups {
+        before[index] + Int(own[..done].has(index)) <= taken[index] <= each.max_per_cart
+      }
+
       taken[group] += 1
       if taken[group] > @groups[group].max_per_cart { return false }
+    }
+
+    prove every group in @groups {
+      count_among(group.promotions, ids[..at + 1])
+        <= count_among(group.promotions, ids[..at]) + Int(group.promotions.has(id))
+    } by {
+      one_more_id(group.promotions, ids, at)
     }
   }
 

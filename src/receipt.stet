@@ -4,7 +4,7 @@ part proofs/receipt
 import json { Json }
 import ./cart { Cart, Name, Quantity }
 import ./priced_line { Group, PricedLine }
-import ./pricing { Pricing, is_free_of_rivals, tallies_by_line }
+import ./pricing { Pricing, is_free_of_rivals, saves, tallies_by_line }
 import ./promotions { Promotion, PromotionList }
 import ./rules
 import ./spreading { given_by }
@@ -64,6 +64,18 @@ pub fn of(list: PromotionList, pricing: Pricing) -> Receipt {
     if savings.has(position) {
       lines.map(line => rules.tally_of(line, promotion)) == tallies_by_line(pricing.lines, position)
     }
+  } by {
+    same_tallies(lines, pricing.lines, promotion, position)
+  }
+
+  promotions = in_list_order(list, savings)
+  prove every group in list.groups {
+    if pricing.keeps_to(list.promotions, group) {
+      group.promotions.count(id => any saving in promotions { saving.id == id })
+        <= group.max_per_cart
+    }
+  } by {
+    no_more_members(group.promotions, list.promotions, pricing.lines, promotions)
   }
 
   Receipt {
@@ -71,7 +83,7 @@ pub fn of(list: PromotionList, pricing: Pricing) -> Receipt {
     subtotal_cents,
     discount_cents,
     total_cents: subtotal_cents - discount_cents,
-    promotions: in_list_order(list, savings),
+    promotions,
     lines,
   }
 }
@@ -81,6 +93,10 @@ fn in_list_order(list: PromotionList, savings: Map<Size, Int>) -> List<Saving> {
   claim if every _, cents in savings { cents > 0 } { rules.are_listed(list.promotions, result) }
   claim every position, promotion in list.promotions {
     rules.saved_in(result, promotion) == saved_by(savings, position)
+  }
+
+  claim every each in result {
+    any position, promotion in list.promotions { promotion.id == each.id and savings.has(position) }
   }
 
   entries = savings.entry_list().sorted_by(entry => entry.key)

@@ -1,7 +1,9 @@
 // The rules of NOTES.md, in terms of the promotions as the operator wrote them. Only claims use
 // these. They call none of the code that they judge, so keep them apart from it.
+part proofs/rules
+
 import ./cart { Cart, Name }
-import ./promotions { Deal, Part, Promotion, PromotionList, Reward, Skus }
+import ./promotions { Deal, Part, Promotion, PromotionGroup, PromotionList, Reward, Skus }
 import ./receipt { Items, Receipt, ReceiptLine, Saving }
 
 // What has to be true of a receipt before it can be written into a reply.
@@ -11,6 +13,7 @@ pub spec fn is_valid(list: PromotionList, cart: Cart, receipt: Receipt) -> Bool 
     and (every line in receipt.lines { has_no_item_below_zero(line) })
     and keeps_exclusions(list.promotions, receipt)
     and has_only_listed(list.promotions, receipt)
+    and (every group in list.groups { keeps_to(group, receipt) })
     and every promotion in list.promotions { is_earned(promotion, cart.coupons, receipt) }
 }
 
@@ -80,7 +83,7 @@ pub spec fn is_earned(promotion: Promotion, codes: [Name], receipt: Receipt) -> 
     and if cents == 0 {
       every tally in tallies { tally.quantity == 0 }
     } else {
-      earn(tallies, promotion.deal.value, codes, cents)
+      earn(tallies, promotion, codes, cents)
     }
 }
 
@@ -107,11 +110,13 @@ pub spec fn counted_in(items: Items, promotion: Promotion) -> Int {
 // How many of a line's items count toward some promotion.
 pub spec data Tally { sku: Name, unit_cents: Int, quantity: Int }
 
-// Whether these items earn a discount of `cents` from the deal.
-pub spec fn earn(tallies: [Tally], deal: Deal, codes: [Name], cents: Int) -> Bool {
+// Whether these items earn a discount of `cents` from the promotion, within its limits.
+pub spec fn earn(tallies: [Tally], promotion: Promotion, codes: [Name], cents: Int) -> Bool {
+  deal = promotion.deal.value
   (every tally in tallies { tally.quantity == 0 or covers(deal, codes, tally.sku) })
     and meet_terms(tallies, deal)
     and cents <= worth(tallies, deal)
+    and keep_limits(tallies, promotion, cents)
 }
 
 // A bundle's items make whole sets, and an offer's reach its minimum.
@@ -165,4 +170,84 @@ pub spec fn covers(deal: Deal, codes: [Name], sku: Name) -> Bool {
 
 pub spec fn is_among(skus: Skus?, sku: Name) -> Bool {
   if skus is some(listed) { listed.has(sku) } else { true }
+}
+
+// ## Limits
+
+pub spec fn keeps_to(group: PromotionGroup, receipt: Receipt) -> Bool {
+  group.promotions.count(id => any saving in receipt.promotions { saving.id == id })
+    <= group.max_per_cart
+}
+
+pub spec fn keep_limits(tallies: [Tally], promotion: Promotion, cents: Int) -> Bool {
+  is_within(cents, promotion.max_cents)
+    and is_within(item_count(tallies), promotion.max_items)
+    and if promotion.deal.value is :bundle(bundle) {
+      is_within(sets(tallies, bundle.parts[0]), promotion.max_sets)
+    }
+}
+
+pub spec fn is_within(amount: Int, limit: Int?) -> Bool {
+  if limit is some(most) { amount <= most }
+}
+
+pub spec fn item_count(tallies: [Tally]) -> Int { tallies.sum(tally => tally.quantity) }
+
+// ## What a store is spared
+// These follow from `is_valid`. They check the limits' wording against the harm that they're for.
+
+// Rival tiers in a group of one never both take something off a cart's lines.
+pub proof fn only_one_comes_off(
+  list: PromotionList,
+  cart: Cart,
+  receipt: Receipt,
+  group: PromotionGroup,
+  a: Promotion,
+  b: Promotion,
+) {
+  require is_valid(list, cart, receipt), list.groups.has(group), group.max_per_cart == 1
+  require list.promotions.has(a), list.promotions.has(b), a.id != b.id
+  require group.promotions.has(a.id), group.promotions.has(b.id)
+  claim receipt.lines.sum(line => saved_on(line, a)) == 0
+    or receipt.lines.sum(line => saved_on(line, b)) == 0
+
+  prove is_earned(a, cart.coupons, receipt) and is_earned(b, cart.coupons, receipt)
+  prove keeps_to(group, receipt)
+
+  is_shown_if_it_saves(receipt.promotions, a)
+  is_shown_if_it_saves(receipt.promotions, b)
+  two_count(group.promotions, a.id, b.id, id => any saving in receipt.promotions {
+    saving.id == id
+  })
+}
+
+// A percentage that's for a few items never takes off more than it would on that many of the
+// dearest, however many the cart has and however they're cut into lines.
+pub proof fn never_more_than_its_items(
+  list: PromotionList,
+  cart: Cart,
+  receipt: Receipt,
+  promotion: Promotion,
+  percent: Int,
+  items: Int,
+  top_price: Int,
+) {
+  require is_valid(list, cart, receipt),
+    list.promotions.has(promotion),
+    promotion.max_items == items
+  require match promotion.deal.value {
+    :coupon(coupon) => coupon.off is :percent(own) and own == percent
+    :threshold(threshold) => threshold.off is :percent(own) and own == percent
+    :bundle(_) => false
+  }
+
+  require top_price >= 0, every line in cart.lines { line.unit_cents <= top_price }
+  claim saved_in(receipt.promotions, promotion) <= items * rounded_percent(percent, top_price)
+
+  prove is_earned(promotion, cart.coupons, receipt)
+
+  tallies = receipt.lines.map(line => tally_of(line, promotion))
+  prove every at, tally in tallies { tally.unit_cents == cart.lines[at].unit_cents }
+  prove every tally in tallies { tally.quantity >= 0 }
+  no_more_than_the_dearest(tallies, percent, top_price)
 }

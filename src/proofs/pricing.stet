@@ -50,12 +50,7 @@ spec fn are_earned(
 ) -> Bool {
   every position, discount in discounts {
     list.promotions.get(position) is some(promotion)
-      and rules.earn(
-        tallies_by_line(lines, position),
-        promotion.deal.value,
-        cart.coupons,
-        discount.cents,
-      )
+      and rules.earn(tallies_by_line(lines, position), promotion, cart.coupons, discount.cents)
   }
 }
 
@@ -67,10 +62,17 @@ spec fn are_tallied_in(items: [Counted], tallies: [Tally]) -> Bool {
   }
 }
 
-proof fn earned_by_line(items: [Counted], tallies: [Tally], deal: Deal, codes: [Name], cents: Int) {
-  require are_tallied_in(items, tallies), rules.earn(tallies_of(items), deal, codes, cents)
-  claim rules.earn(tallies, deal, codes, cents)
+proof fn earned_by_line(
+  items: [Counted],
+  tallies: [Tally],
+  promotion: Promotion,
+  codes: [Name],
+  cents: Int,
+) {
+  require are_tallied_in(items, tallies), rules.earn(tallies_of(items), promotion, codes, cents)
+  claim rules.earn(tallies, promotion, codes, cents)
 
+  deal = promotion.deal.value
   prove every at, tally in tallies {
     tally.quantity == 0 or rules.covers(deal, codes, tally.sku)
   } by {
@@ -78,6 +80,7 @@ proof fn earned_by_line(items: [Counted], tallies: [Tally], deal: Deal, codes: [
   }
 
   same_total(items, tallies, (_, unit_cents) => unit_cents)
+  same_total(items, tallies, (_, _) => 1)
   match deal {
     :bundle(bundle) => {
       prove every part in bundle.parts {
@@ -135,8 +138,7 @@ proof fn still_earned(
 
   claim every position, promotion in list.promotions {
     cents = spreading.given_by(lines, position)
-    cents == 0
-      or rules.earn(tallies_by_line(lines, position), promotion.deal.value, cart.coupons, cents)
+    cents == 0 or rules.earn(tallies_by_line(lines, position), promotion, cart.coupons, cents)
   }
 
   prove every position in 0..list.promotions.size {

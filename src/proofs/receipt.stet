@@ -37,3 +37,31 @@ spec fn show_the_same(items: [Items], others: [Items], promotion: Promotion) -> 
 proof fn empty_items_show_nothing(items: [Items], promotion: Promotion) {
   claim show_the_same(items.filter(each => not each.promotions.is_empty()), items, promotion)
 }
+
+proof fn same_tallies(
+  lines: [ReceiptLine],
+  priced: [PricedLine],
+  promotion: Promotion,
+  position: Int,
+) {
+  require lines.size == priced.size,
+    every at, line in lines {
+      tally = rules.tally_of(line, promotion)
+      tally.sku == priced[at].line.sku
+        and tally.unit_cents == priced[at].line.unit_cents
+        and tally.quantity == priced[at].count_toward(position)
+    }
+
+  claim lines.map(line => rules.tally_of(line, promotion)) == tallies_by_line(priced, position)
+}
+
+proof fn no_more_members(
+  members: [Name],
+  promotions: [Promotion],
+  lines: [PricedLine],
+  shown: [Saving],
+) {
+  require every saving in shown { saves(promotions, lines, saving.id) }
+  claim members.count(id => any saving in shown { saving.id == id })
+    <= members.count(id => saves(promotions, lines, id))
+}
