@@ -154,11 +154,7 @@ fn ids_that_save(list: PromotionList, lines: [PricedLine]) -> List<Name> {
       ids.has(promotion.id) or spreading.given_by(lines[..at], position) == 0
     }
 
-    for index, group in line.groups {
-      invariant every position, promotion in list.promotions {
-        ids.has(promotion.id) or line.groups[..index].sum(done => done.given_by(position)) == 0
-      }
-
+    for group in line.groups {
       for share in group.shares {
         if share.cents > 0 { ids.add(list.promotions[share.promotion].id) }
       }

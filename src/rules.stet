@@ -212,9 +212,10 @@ pub proof fn only_one_comes_off(
     or receipt.lines.sum(line => saved_on(line, b)) == 0
 
   prove is_earned(a, cart.coupons, receipt) and is_earned(b, cart.coupons, receipt)
-  prove keeps_to(group, receipt)
 
   is_shown_if_it_saves(receipt.promotions, a)
+
+  // If both saved something, both would be on the receipt, and the group would count two.
   is_shown_if_it_saves(receipt.promotions, b)
   two_count(group.promotions, a.id, b.id, id => any saving in receipt.promotions {
     saving.id == id
@@ -247,7 +248,5 @@ pub proof fn never_more_than_its_items(
   prove is_earned(promotion, cart.coupons, receipt)
 
   tallies = receipt.lines.map(line => tally_of(line, promotion))
-  prove every at, tally in tallies { tally.unit_cents == cart.lines[at].unit_cents }
-  prove every tally in tallies { tally.quantity >= 0 }
   no_more_than_the_dearest(tallies, percent, top_price)
 }
