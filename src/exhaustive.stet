@@ -234,10 +234,11 @@ fn Exhaustive.back_up(edit self, contest: Contest, below: Int?) {
   if @choice_after(contest, frame.taken) is some(next) { return @go_down(contest, next, ceiling) }
 
   @describe_position()
-  if not @ceilings.has(@position) { @ceilings_size += bytes_per_position + 8 * @position.size }
   prospect =
     @limited_prospect(contest) else panic("the path only goes where its goals are in reach")
+  known_before = @ceilings.size
   @ceilings[@position] = ceiling.map(most => most - prospect.undescribed)
+  if @ceilings.size > known_before { @ceilings_size += bytes_per_position + 8 * @position.size }
   @direction = :up(ceiling)
 }
 

@@ -81,6 +81,7 @@ fn Draft.apply_bundle(edit self, contender: Contender, price_cents: Cents) -> In
   for part in parts {
     var left = sets * part.quantity
     for entry in part.entries {
+      if left == 0 { break }
       taken = min(left, @free(entry))
       @count(entry, taken)
       left -= taken
@@ -95,6 +96,7 @@ fn Draft.worth_of_sets(self, contender: Contender, price_cents: Cents, sets: Int
   for part in contender.parts {
     var left = sets * part.quantity
     for entry in part.entries {
+      if left == 0 { break }
       taken = min(left, @free(entry))
       value += taken * @price(entry)
       left -= taken
@@ -127,13 +129,17 @@ fn Draft.apply_offer(edit self, contender: Contender, min_cents: Cents, off: Rew
     }
   }
 
-  if worth > 0 { @unneeded.append(pool) }
+  for items in pool {
+    if worth > 0 and items.quantity > 0 { @unneeded.push(items) }
+  }
+
   worth
 }
 
 // As many of the free items as the part may have.
 fn Draft.dearest_free(self, part: Part) -> List<Items> {
   var pool = List<Items>(), left = part.max_items else max_items
+  pool.reserve(part.entries.size)
   for entry in part.entries {
     quantity = min(@free(entry), left)
     if quantity > 0 { pool.push(Items { entry, quantity }) }

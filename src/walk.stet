@@ -7,7 +7,7 @@
 // A limited contender can't gain from every item, so its items are left out of the steps' ceilings,
 // and it's allowed for as a whole. So is a group's member that no rival contests, since then its
 // gain has no bearing on the others'.
-import ./contest { Contender, Contest, Entry, Part, Row, Slots, capped, has, only }
+import ./contest { Contest, Part, Row, Slots, capped, has, only }
 import ./promotions { Reward, percent_of }
 
 pub type Choice = uses(contender: Size) | item(row: Size, is_first: Bool)
@@ -105,11 +105,11 @@ fn row_order(contest: Contest, first: Set<Size>) -> List<Size> {
   widths = contest.contenders.map(each => each.parts.sum(part => part.entries.size))
   var rows = Set<Size>(), rows_left = copy widths
   var unfinished = List.filled_by(widths.size, index => Size(index))
-  var begun_groups = Set<Size>(), smallest_begun = List.filled(widths.size, Int.max_value())
+  var groups = BegunGroups { smallest: List.filled(widths.size, Int.max_value()) }
   while unfinished.min_by(index => {
     is_narrow = 2 * widths[index] <= contest.rows.size
     is_urgent = rows_left[index] < widths[index] and is_narrow
-    group_size = if is_narrow { smallest_begun[index] } else { Int.max_value() }
+    group_size = if is_narrow { groups.smallest[index] } else { Int.max_value() }
 
     // One that takes just a few items is settled by those, and needs no more of its rows first.
     is_first =
@@ -119,17 +119,12 @@ fn row_order(contest: Contest, first: Set<Size>) -> List<Size> {
     for part in contest.contenders[next].parts {
       for entry in part.entries {
         if not rows.add(entry.row) { continue }
-        for slot in contest.rows[entry.row].slots { rows_left[slot.contender] -= 1 }
-      }
-    }
+        for slot in contest.rows[entry.row].slots {
+          if rows_left[slot.contender] == widths[slot.contender] {
+            groups.begin(contest, slot.contender)
+          }
 
-    for index in unfinished {
-      if rows_left[index] == widths[index] { continue }
-      for group in contest.contenders[index].groups {
-        if not begun_groups.add(group) { continue }
-        members = contest.groups[group].members
-        for member in members {
-          smallest_begun[member] = min(smallest_begun[member], members.size)
+          rows_left[slot.contender] -= 1
         }
       }
     }
@@ -138,6 +133,17 @@ fn row_order(contest: Contest, first: Set<Size>) -> List<Size> {
   }
 
   rows.keys()
+}
+
+// `smallest` has, for each contender, the size of the smallest of these that it's in.
+data BegunGroups { begun: Set<Size> = Set(), smallest: List<Int> }
+
+fn BegunGroups.begin(edit self, contest: Contest, contender: Size) {
+  for group in contest.contenders[contender].groups {
+    if not @begun.add(group) { continue }
+    members = contest.groups[group].members
+    for member in members { @smallest[member] = min(@smallest[member], members.size) }
+  }
 }
 
 // A group's places go first to the members that are decided first, so those should be its best.
