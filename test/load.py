@@ -5,6 +5,7 @@ The simulated tests check deadlines exactly. Here a checkout's usual deadlines g
 burst a reply may be SLACK late, counted from when the burst began, since calls wait to be read and
 other tests share the machine. Each part prints how close it came.
 """
+import collections
 import json
 import os
 import random
@@ -33,9 +34,9 @@ def bundle(id, skus, quantity, price_cents):
     return {"id": id, "kind": "bundle", "parts": parts, "price_cents": price_cents}
 
 
-def save_list(version, promotions):
+def save_list(version, promotions, groups=()):
     with open("list.new", "w") as file:
-        json.dump({"version": version, "promotions": promotions}, file)
+        json.dump({"version": version, "promotions": promotions, "groups": groups}, file)
     os.rename("list.new", "list.json")
 
 
@@ -51,6 +52,24 @@ def audit(cart, promotions, receipt):
             ids = {each["id"] for each in items["promotions"]}
             assert sum(promotions[id]["kind"] == "bundle" for id in ids) <= 1
             assert all((ids - {id}).isdisjoint(promotions[id].get("excludes", [])) for id in ids)
+
+
+def audit_limits(promotions, groups, receipt):
+    saved = {each["id"]: each["discount_cents"] for each in receipt["promotions"]}
+    counted = collections.Counter()
+    for priced in receipt["lines"]:
+        for items in priced["items"]:
+            counted.update({each["id"]: items["quantity"] for each in items["promotions"]})
+
+    for promotion in promotions:
+        assert saved.get(promotion["id"], 0) <= promotion["max_cents"]
+        if promotion["kind"] == "bundle":
+            assert counted[promotion["id"]] <= promotion["max_sets"] * promotion["parts"][0]["quantity"]
+        else:
+            assert counted[promotion["id"]] <= promotion["max_items"]
+
+    for group in groups:
+        assert len(saved.keys() & group["promotions"]) <= group["max_per_cart"]
 
 
 def exchange(title, promotions, calls, meanwhile=lambda: None):
@@ -94,8 +113,8 @@ def exchange(title, promotions, calls, meanwhile=lambda: None):
     return replies
 
 
-def switch_to(version, promotions):
-    save_list(version, promotions)
+def switch_to(version, promotions, groups=()):
+    save_list(version, promotions, groups)
     server.send_signal(signal.SIGHUP)
     for _ in range(300):
         time.sleep(0.1)
@@ -220,6 +239,20 @@ def largest_inputs():
     assert all(reply["finished"] and discount(reply) == 500 * 599 for reply in replies)
 
     exchange("200 of the largest carts", promotions, [(cart, 2000), (cheaper, 2000)] * 100)
+
+    # Now every promotion has both of its limits, and the most groups compete for the carts' promotions.
+    for each in promotions:
+        each["max_sets" if each["kind"] == "bundle" else "max_items"] = rng.choice([1, 3, 100, 10_000])
+        each["max_cents"] = rng.choice([10**7, 10**9, 10**10])
+    ids = [each["id"] for each in promotions]
+    groups = [{"promotions": ids, "max_per_cart": 300}]
+    groups += [{"promotions": rng.sample(ids[:6052], 100), "max_per_cart": 1 + i % 9} for i in range(999)]
+    switch_to("limited", promotions, groups)
+
+    calls = [(cart, 4000), (one_line, 4000), (cheaper, 4000)]
+    for reply in exchange("the largest carts, with limits", promotions, calls):
+        assert discount(reply) > 0
+        audit_limits(promotions, groups, reply["receipt"])
 
 
 def shutdown():
