@@ -107,6 +107,18 @@ test "so it does within groups, with or without other limits" {
   }
 }
 
+// Positions leave out a limited promotion that has no rivals, and those are rare above.
+test "so it does within limits when no promotion names another" {
+  set_time_limit(120s)
+  for seed in 0..1000 {
+    (cart, plain) = random_case(seed, items: 4 + seed % 3, promotion_count: 3, tops: [12, 1000])
+    promotions = with_limits(seed, cart, plain).map(listed => Promotion { ..listed, excludes: [] })
+    groups = random_groups(seed, promotions)
+    expect (seed, best_found(cart, promotions, groups))
+      == (seed, model.best_discount(cart, promotions, groups))
+  }
+}
+
 test "it finds the best two of 64 promotions on one item, wherever they're listed" {
   best = each(0..64)
   ids = List.filled_by(64, index => "p{index}")

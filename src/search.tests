@@ -1,3 +1,4 @@
+import ./cart { Line }
 import ./model
 import ./promotions { Promotion, PromotionGroup }
 import ./samples {
@@ -269,6 +270,32 @@ test "the answer doesn't depend on memory, or on the order of lines and promotio
   (cart, promotions) = random_case(seed, 9, 5)
   turned = Cart { ..cart, lines: cart.lines.reversed() }
   expect searched(cart, promotions) == searched(turned, promotions.reversed(), memory: 0)
+}
+
+fn final_receipt(cart: Cart, promotions: [Promotion], groups: [PromotionGroup] = []) -> Receipt {
+  var search = Search.new(Frozen.of(list_of(promotions, groups)), cart)
+  while not search.is_finished() { search.advance(30_000, 1 << 20) }
+
+  search.receipt()
+}
+
+test "limits that are too high to be reached don't change a receipt" (seed: u32) {
+  set_time_limit(120s)
+  (cart, promotions) = random_case(seed, 9, 5)
+  limited = promotions.map(listed => at_most(10_000, up_to(10_000_000_000, listed)))
+  expect final_receipt(cart, limited, [group("p0 p1 p2 p3 p4", 5)])
+    == final_receipt(cart, promotions)
+}
+
+test "under limits, the answer doesn't depend on how a cart is cut into lines" (seed: u32) {
+  set_time_limit(120s)
+  (cart, plain) = random_case(seed, 8, 4)
+  promotions = with_limits(seed, cart, plain)
+  groups = random_groups(seed, promotions)
+  lines =
+    cart.lines.reversed().flat_map(line => List.filled(line.quantity, Line { ..line, quantity: 1 }))
+  cut_up = Cart { lines, coupons: cart.coupons + cart.coupons }
+  expect searched(cart, promotions, groups) == searched(cut_up, promotions.reversed(), groups)
 }
 
 test "a cart that's too hard to finish still improves on its first guess" {
