@@ -23,7 +23,7 @@ A call is one line of JSON, and so is its reply. Send as many as you like withou
           {"quantity":1,"promotions":[{"id":"tea-time","discount_cents":60},{"id":"spend-10","discount_cents":25}]}]}]}}
 
 - `deadline_ms` counts from when the server reads the call. If calls arrive faster than it can parse them, as in a burst of thousands of 500-line carts, their time in line comes on top. So does the time to send that many large replies.
-- `finished` is true if no valid combination saves more. If it's false the receipt is still valid, and is the best that a search of the cart had found, even if that saves nothing.
+- `finished` is true if no valid combination within the list's limits saves more. If it's false the receipt is still valid, and is the best that a search of the cart had found, even if that saves nothing.
 - A line's `items` say which of its items counted toward which promotions.
 - A refused call gets `{"id":…,"error":…,"message":…}`, without the `id` if none could be read. The error is `bad_call`, `too_long`, `busy` or `no_time`, and the connection stays open.
 - `no_time` means that the call was due before its search had given any receipt, because of a short deadline, overload, a search that was lost to a bug or short memory, or a shutdown. **Send the call again, and don't charge shelf prices.** Give it a longer deadline, since 2 ms or less leaves no time to search. If it's refused again, pause for longer before each try, and connect again after a shutdown. It may keep its `id`, but it's a new call, priced under the list that's then in effect.
@@ -33,17 +33,46 @@ The list is a file that the operator supplies, and a client can't change it. [ex
 
 | `kind` | Fields | What it's worth |
 |-|-|-|
-| `bundle` | `parts`, `price_cents` | Sells any number of whole sets at that price each. A set has each part's `quantity` of items, from any of that part's `skus`. |
+| `bundle` | `parts`, `price_cents` | Sells whole sets at that price each. A set has each part's `quantity` of items, from any of that part's `skus`. |
 | `threshold` | `min_cents`, `off`, optional `skus` | `off`, if the items that count toward it cost at least `min_cents`. Without `skus`, any item may count. |
 | `coupon` | `code`, `off`, optional `skus` and `min_cents` | The same, if the cart has its code. |
 
 `off` is `{"cents":100}`, which comes off once, or `{"percent":20}`, which comes off each item, with half a cent rounded up. Rounding each item makes alike items worth the same however the cart is cut into lines, but it can be out by half a cent an item.
 
 - An item may count toward several promotions, unless one of them names another in its `excludes`. Bundles always exclude each other.
-- Exclusion is by item, so rival tiers can be earned on different items. $150 of goods can get both "$5 off $50" and its rival "$15 off $100".
+- Exclusion is by item, so rival tiers can be earned on different items. $150 of goods can get both "$5 off $50" and its rival "$15 off $100". To give only the best, put them in a group (see below).
 - Every promotion is worked out on shelf prices, and so is the spending that meets a minimum. Stacked promotions don't compound.
 - A promotion's discount is spread over its items in proportion to their prices.
 - What would take an item below zero moves to the promotion's other items. What fits nowhere is lost.
+
+### Small print
+A list can limit what one cart gets. Each limit holds for the whole cart, however it's cut into lines and however often a code is repeated, and nothing carries over between calls. The shopper gets the combination that really saves most within them all, so reaching one is never an error.
+
+| Limit | Goes on | What it means |
+|-|-|-|
+| `max_per_cart` | each of the list's `groups` | A receipt has at most that many of the group's `promotions`, even on different items. One that saves nothing takes no place, and a bundle takes one however many sets it sells. A group may mix kinds, and a promotion may be in several. |
+| `max_sets` | a bundle | It sells at most that many sets. |
+| `max_items` | a coupon or a threshold | At most that many items count toward it. Those alone have to meet its `min_cents`, and its discount stays among them. |
+| `max_cents` | any kind, with or without its other limit | It's worth what it would be otherwise or this, whichever is less. |
+
+Items that a promotion doesn't take are free for others, including its rivals. [example/small-print.json](example/small-print.json) is a whole list with all of these:
+
+**"Best tier only"** and **"one coupon per order"** are groups, which go beside `promotions`:
+
+    "groups":[
+      {"promotions":["t5","t15","t25"],"max_per_cart":1},
+      {"promotions":["half","fifth"],"max_per_cart":1}]
+
+**"Limit 2"** is two sets of a bundle, or two items of anything else:
+
+    {"id":"three","kind":"bundle","parts":[{"skus":["cola"],"quantity":3}],"price_cents":500,"max_sets":2}
+    {"id":"half","kind":"coupon","code":"HALF","skus":["tv"],"off":{"percent":50},"max_items":2}
+
+**"Up to $10 off"** is a cap:
+
+    {"id":"fifth","kind":"coupon","code":"FIFTH","off":{"percent":20},"max_cents":1000}
+
+A list may have up to 1,000 groups. `max_per_cart`, `max_sets` and `max_items` are 1 to 10,000, and `max_cents` is 1 to 10,000,000,000. A list is bad if a limit is out of range or on the wrong kind, or if a group lacks a field, is empty, repeats an id or names one that the list doesn't have.
 
 ## Limits
 A cart has up to 500 lines, 10,000 items and 16 coupon codes, at up to 10,000,000,000 cents an item. A call is up to 1 MiB, its deadline is 1 to 60,000 ms, and a connection has up to 4,096 in progress. A list has up to 20,000 promotions, of which up to 48 bundles and thresholds may cover any one SKU. Ids, SKUs, versions and a list's codes are 1 to 64 bytes.
@@ -59,13 +88,16 @@ The operator provides the memory. The server's limit is `STET_MEMORY`, as in `ST
 | Hard carts, from dozens to thousands at once | 150 MB for each searching core |
 | A connection with 4,096 of the largest carts open | 2 to 3.5 GB |
 | A list of 66 MB | 1 GB, and 1.7 GB while it's replaced |
+| A list whose 1,000 groups each name 20,000 promotions | 3.2 GB, which the 7 GB doesn't allow for |
 
 With less, workers lose their searches, which is logged. Those calls get their best receipt so far, or `no_time`. With less still, new calls are refused as `busy`, and a connection may be closed with calls unanswered. If memory runs out while a list is being read, at the start or on a reload, the server exits.
 
 ## How it works
 One core reads calls and keeps their deadlines (`talk`), and the others search in short slices (`worker`), leaving each call's best reply so far on the `desk`. A `search` starts from a `greedy` guess, improves it by a `climb`, and runs an `exhaustive` branch-and-bound search beside that. Those only propose combinations. `pricing` decides whether one is valid, and `spreading` places its discounts.
 
-On four cores, with about 80 overlapping promotions, a random cart of 20 lines typically finishes within a millisecond. Several rival thresholds over the same items make a partition problem, so such a cart often runs to its deadline. So may one where many overlapping promotions come to more than their items cost.
+On four cores, with about 80 overlapping promotions, a random cart of 20 lines typically finishes within a millisecond. Several rival thresholds over the same items make a partition problem, so such a cart often runs to its deadline, unless they're in a group of one. So may one where many overlapping promotions come to more than their items cost, where a capped promotion and a rival want the same items at dozens of prices, or where hundreds of groups overlap.
+
+Of generated supermarket carts of 8 to 150 lines, under 2,000 promotions at 100 ms, over 99% finish with three storewide tiers in a group of one, typically within a millisecond. That's the same as with one tier, whether or not they also exclude each other.
 
 ## What's proved, checked and tested
 **Proved of every receipt that's written into a reply,** finished or not. [src/rules.stet](src/rules.stet) and the types in [src/receipt.stet](src/receipt.stet) have the exact words.
@@ -78,11 +110,12 @@ On four cores, with about 80 overlapping promotions, a random cart of 20 lines t
 **Checked on every call,** before a combination can reach a receipt. It's proved that the checks are enough and can't be skipped, so these hold of every receipt too, for the promotions as the operator wrote them:
 - No item counts toward two promotions where one names the other in its `excludes`, or toward two bundles.
 - Every item is covered by its promotions, a coupon's code is in the cart, every part of a bundle is whole, and minimums are met.
+- No receipt has more of a group's promotions than its `max_per_cart`, more sets of a bundle than its `max_sets`, or more items counted toward a promotion than its `max_items`. So two members of a group of one never both take something off, and a percentage with `max_items` never takes off more than it would on that many of the cart's dearest item.
 
 That the search only proposes combinations that pass is only tested. One that didn't would panic its worker.
 
 **Also proved:**
-- No promotion on a receipt gives more than its items there are worth to it, even after discounts have been moved.
+- No promotion on a receipt gives more than its items there are worth to it, or more than its `max_cents`, even after discounts have been moved.
 - Sharing a discount among its items doesn't gain or lose a cent, before any of it has to move.
 - More time never lowers a search's discount.
 - The server aims to reply 2 to 50 ms before a call's deadline, and that margin is at most 2 ms plus a tenth of the deadline. That replies are on time is only tested.
@@ -91,10 +124,10 @@ The proofs begin at a call and a list that have been parsed, and end at the repl
 
 **Only tested:**
 - That a promotion gives all that it's worth and that fits, in proportion to its items' prices.
-- That a finished search has the best discount. Thousands of carts of up to seven items, at prices from a cent to millions of dollars, are compared with a plain model that tries everything. So are hundreds with up to 40 of an item or with bundles of three and four parts. Larger carts are compared with a search that remembers nothing, or with an answer worked out by hand.
-- That an ordinary cart takes little more work when stacked offers make a few of its items free.
+- That a finished search has the best discount within the limits. Thousands of carts of up to seven items, at prices from a cent to millions of dollars, with and without limits and groups, are compared with a plain model that tries everything. So are hundreds with up to 40 of an item or with bundles of three and four parts. Larger carts are compared with a search that remembers nothing, or with an answer worked out by hand.
+- That an ordinary cart takes little more work when stacked offers make a few of its items free, or with tiers in a group of one.
 - That each call gets one reply, on its own connection and on time, with deadlines from 10 ms up. That's on a simulated clock and network, and includes a core whose 256 searches are full, panics in workers, and a shutdown.
 - That a call gets `no_time` when it's due if its search has given no receipt, and otherwise its best so far.
 - That a code that the list doesn't have never changes what a cart costs.
-- Parsing calls and lists, and taking up a changed list. While a list of 60 MB is replaced on the built server (test/reload.py), every easy call has to be finished within 50 ms in some round.
+- Parsing calls and lists, refusing bad limits, and taking up a changed list. While a list of 60 MB is replaced on the built server (test/reload.py), every easy call has to be finished within 50 ms in some round.
 - On the built server (test/load.py): the largest inputs, overload, and deadlines of 20 to 200 ms. For each of those deadlines, at least 45 of 50 hard calls have to be on time in some round, since the machine may be busy. In bursts of thousands of calls, a reply may be 2 s late, counted from when the burst began.

@@ -704,3 +704,16 @@ test "overlapping groups all hold, and stay in effect when a list's limits are b
     expect pan_with(["A", "B", "C"]) == "A 500, B 400, C 300"
   })
 }
+
+const small_print: [u8] = embed "../example/small-print.json"
+
+test "README.md's small print does what it says" {
+  scenarios.run(main, settings: arguments, files: [("list.json", small_print)], () => {
+    lines = [("tv", 3, 50_000), ("cola", 10, 300)]
+    (codes, coupon_saving) = each(("HALF FIFTH", "half 50000"), ("FIFTH", "fifth 1000"))
+    reply = ask(call("small-print", 100, cart_of(lines, codes.words().list())))
+    expect reply.finished
+    expect by_promotion(reply.receipt else panic("no receipt"))
+      == "t25 2500, three 800, {coupon_saving}"
+  })
+}
