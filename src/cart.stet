@@ -10,7 +10,12 @@ pub type Name = Text where 1 <= it.size <= 64, "must be 1 to 64 bytes"
 pub type Cents = Int where 0 <= it <= 10_000_000_000
 pub type Quantity = Int where 1 <= it <= max_items
 
-pub data Line is Json { sku: Name, quantity: Quantity, unit_cents: Cents }
+pub data Line is Json {
+  sku: Name,
+  quantity: Quantity,
+  unit_cents: Cents,
+  floor_cents: Cents? = none,
+}
 
 pub type Lines = List<Line>
   where it.size <= max_lines and it.sum(line => line.quantity) <= max_items,
@@ -21,5 +26,8 @@ pub type Coupons = List<Name> where it.size <= max_coupons
 pub data Cart is Json { lines: Lines, coupons: Coupons = [] }
 
 pub fn Line.subtotal(self) -> Int { @quantity * @unit_cents }
+
+// The most that can come off one item. A floor above the shelf price doesn't raise it.
+pub fn Line.unit_room(self) -> Cents { max(@unit_cents - (@floor_cents else 0), 0) }
 
 pub fn Cart.subtotal(self) -> Int { @lines.sum(line => line.subtotal()) }

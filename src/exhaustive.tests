@@ -7,7 +7,7 @@ import ./pricing
 import ./promotions { Promotion, PromotionGroup }
 import ./samples {
   bulk_case, cart_of, coupon, list_of, meal_case, random_case, random_groups, threshold,
-  with_limits,
+  with_limits, with_random_floors,
 }
 
 // With `forgets`, it takes one step at a time and remembers no ceilings or losses.
@@ -116,6 +116,34 @@ test "so it does within limits when no promotion names another" {
     groups = random_groups(seed, promotions)
     expect (seed, best_found(cart, promotions, groups))
       == (seed, model.best_discount(cart, promotions, groups))
+  }
+}
+
+test "so it does with floors, with or without limits and groups" {
+  set_time_limit(120s)
+  has_limits = each(false, true)
+  for seed in 0..2500 {
+    (unfloored, plain) = random_case(seed, items: 1 + seed % 5, promotion_count: 2 + seed % 3)
+    cart = with_random_floors(seed, unfloored)
+    promotions = if has_limits { with_limits(seed, cart, plain) } else { plain }
+    groups = if has_limits { random_groups(seed, promotions) } else { [] }
+    expect (seed, best_found(cart, promotions, groups))
+      == (seed, model.best_discount(cart, promotions, groups))
+  }
+}
+
+test "so it does with floors at any price, on long lines and on meal deals" {
+  set_time_limit(120s)
+  for seed in 0..600 {
+    (unfloored, plain) = match seed % 3 {
+      0 => random_case(seed, 6, 3, tops: [1000, 5_000_000_000])
+      1 => bulk_case(seed, [20, 10, 3])
+      else => meal_case(seed)
+    }
+
+    cart = with_random_floors(seed, unfloored)
+    promotions = if seed % 2 == 0 { plain } else { with_limits(seed, cart, plain) }
+    expect (seed, best_found(cart, promotions)) == (seed, model.best_discount(cart, promotions))
   }
 }
 

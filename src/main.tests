@@ -13,7 +13,7 @@ import ./promotions { ListFile, Promotion, PromotionGroup }
 import ./protocol { Call }
 import ./receipt { Receipt, Saving }
 import ./samples {
-  at_most, bundle, cart_of, coupon, group, hard_case, rival_tiers, threshold, up_to,
+  at_most, bundle, cart_of, coupon, group, hard_case, rival_tiers, threshold, up_to, with_floors,
 }
 import ./worker { Pace }
 
@@ -715,5 +715,68 @@ test "README.md's small print does what it says" {
     expect reply.finished
     expect by_promotion(reply.receipt else panic("no receipt"))
       == "t25 2500, three 800, {coupon_saving}"
+  })
+}
+
+// ## Floors
+
+fn floored_receipt(lines: [(Str, Int, Int)], floors: [Int], codes: [Str] = []) -> Receipt {
+  reply = ask(call("floored", 100, with_floors(cart_of(lines, codes), floors)))
+  expect reply.finished
+  reply.receipt else panic("it has no receipt")
+}
+
+// The floor is sent as it's written.
+fn whisky_and_bread(floor: Str) -> Reply {
+  sent = call("whisky", 100, cart_of([("whisky", 1, 2000), ("bread", 1, 400)]))
+  ask(sent.replace(`"unit_cents":2000`, "\"unit_cents\":2000,\"floor_cents\":{floor}"))
+}
+
+test "what would take an item below its floor moves to the others, or is lost" {
+  with_example(() => {
+    switch_to([threshold("ten", 4000, :cents(1000))])
+    lines = [("whisky", 1, 3000), ("cheese", 1, 1000)]
+    expect by_line(floored_receipt(lines, [2800])) == [200, 800]
+    expect by_line(floored_receipt(lines, [3000])) == [0, 1000]
+    both = floored_receipt(lines, [3000, 700])
+    expect by_line(both) == [0, 300] and by_promotion(both) == "ten 300"
+  })
+}
+
+test "a bundle stops at its items' floors" {
+  (floor, saved, total) = each((600, 600, 1800), (500, 900, 1500))
+  with_example(() => {
+    switch_to([bundle("three", [("wine", 3)], 1500)])
+    receipt = floored_receipt([("wine", 3, 800)], [floor])
+    expect receipt.discount_cents == saved and receipt.total_cents == total
+  })
+}
+
+test "stacked promotions stop at a floor together" {
+  with_example(() => {
+    switch_to([coupon("FIFTH", :percent(20)), threshold("tenth", 0, :percent(10))])
+    expect floored_receipt([("gin", 2, 1000)], [750], ["FIFTH"]).discount_cents == 500
+    expect floored_receipt([("gin", 2, 1000)], [700], ["FIFTH"]).discount_cents == 600
+  })
+}
+
+test "an item whose floor is above its shelf price costs that price, and completes a bundle" {
+  with_example(() => {
+    switch_to([bundle("pair", [("whisky", 1), ("bread", 1)], 2100)])
+    receipt =
+      floored_receipt([("whisky", 1, 2000), ("bread", 1, 400)], [each(2001, 10_000_000_000)])
+    expect receipt.lines.map(line => line.total_cents) == [2000, 100]
+  })
+}
+
+test "a bad floor is refused by name, and the next call is priced" {
+  with_example(() => {
+    switch_to([threshold("quarter", 0, :percent(25))])
+    for floor in ["-1", "10000000001", "1.5", `"1900"`] {
+      reply = whisky_and_bread(floor)
+      expect reply.id == "whisky" and reply.error == "bad_call"
+      expect reply.message.contains("floor_cents")
+      expect whisky_and_bread("null").total() == 1800
+    }
   })
 }

@@ -8,6 +8,12 @@ data Batch { line: Line, quantity: Int, toward: u64 }
 
 fn Batch.cents(self) -> Int { @quantity * @line.unit_cents }
 
+// What lies between the items' shelf price and their floor.
+fn Batch.above_floor(self) -> Int {
+  floor = @line.floor_cents else 0
+  if floor < @line.unit_cents { @cents() - @quantity * floor } else { 0 }
+}
+
 fn has_bit(bits: u64, index: Int) -> Bool { ((bits >> index) & 1) == 1 }
 
 fn exclude_each_other(a: Promotion, b: Promotion) -> Bool {
@@ -74,8 +80,8 @@ fn uncapped_worth(promotion: Promotion, batches: [Batch]) -> Int? {
   }
 }
 
-// No set of promotions can take off more than its items cost, and the tightest such limit is the
-// discount. That's the max-flow min-cut theorem.
+// No set of promotions can take off more than its items have above their floors, and the tightest
+// such limit is the discount. That's the max-flow min-cut theorem.
 fn discount(promotions: [Promotion], batches: [Batch]) -> Int? {
   var worths = List<Int>()
   for index, promotion in promotions {
@@ -84,7 +90,8 @@ fn discount(promotions: [Promotion], batches: [Batch]) -> Int? {
 
   var least = worths.sum()
   for capped in u64(0)..(u64(1) << promotions.size) {
-    var limit = batches.sum(batch => if (batch.toward & capped) != 0 { batch.cents() } else { 0 })
+    var limit =
+      batches.sum(batch => if (batch.toward & capped) != 0 { batch.above_floor() } else { 0 })
     for index, cents in worths {
       if not has_bit(capped, index) { limit += cents }
     }
@@ -155,7 +162,7 @@ fn best_from(
   best
 }
 
-// Checks rules 1 to 4 and 10 of NOTES.md from the receipt alone, for up to 64 promotions.
+// Checks rules 1 to 4, 10 and 11 of NOTES.md from the receipt alone, for up to 64 promotions.
 pub fn audit(cart: Cart, promotions: [Promotion], receipt: Receipt, groups: [PromotionGroup] = []) {
   expect keep_to(groups, receipt.promotions.map(saving => saving.id))
   var batches = List<Batch>(), given = Map<Text, Int>()
@@ -177,8 +184,9 @@ pub fn audit(cart: Cart, promotions: [Promotion], receipt: Receipt, groups: [Pro
       }
 
       expect may_count(cart, promotions, line.sku, toward)
-      expect group.promotions.sum(each => each.discount_cents) <= group.quantity * line.unit_cents
-      batches.push(Batch { line, quantity: group.quantity, toward })
+      batch = Batch { line, quantity: group.quantity, toward }
+      expect group.promotions.sum(each => each.discount_cents) <= batch.above_floor()
+      batches.push(batch)
     }
   }
 

@@ -1,5 +1,5 @@
 // One line of a cart with its discounts. Other modules can change it only through these methods, so
-// however they spread a discount, they can't take the line below zero.
+// however they spread a discount, they can't take an item below its floor.
 import ./cart { Line, Quantity }
 
 // The part of a promotion's discount that falls on a group.
@@ -11,9 +11,9 @@ pub data Group { quantity: Quantity, shares: List<Share> }
 pub type PricedLine { pub readonly line: Line, pub readonly groups: List<Group> = [] }
   // No item is in two groups.
   claim @groups.sum(group => group.quantity) <= @line.quantity
-  // No group has more taken off than its own items cost.
+  // No group has more taken off than its own items have above their floor.
   claim every group in @groups {
-    group.shares.sum(share => share.cents) <= group.quantity * @line.unit_cents
+    group.shares.sum(share => share.cents) <= group.quantity * @line.unit_room()
   }
 
 pub fn PricedLine.new(line: Line) -> PricedLine { PricedLine { line } }
@@ -55,19 +55,19 @@ pub fn PricedLine.discount(self) -> Int {
   claim result == @all_shares()
   claim 0 <= result <= @line.quantity * @line.unit_cents
 
-  proof discounts_fit(@groups, @line.unit_cents)
+  proof discounts_fit(@groups, @line.unit_room())
   @groups.sum(group => group.discount())
 }
 
-proof fn discounts_fit(groups: [Group], unit_cents: Size) {
+proof fn discounts_fit(groups: [Group], unit_room: Size) {
   require every group in groups {
-    group.shares.sum(share => share.cents) <= group.quantity * unit_cents
+    group.shares.sum(share => share.cents) <= group.quantity * unit_room
   }
 
   claim groups.sum(group => group.shares.sum(share => share.cents))
-    <= groups.sum(group => group.quantity) * unit_cents
+    <= groups.sum(group => group.quantity) * unit_room
 
-  if not groups.is_empty() { discounts_fit(groups[..groups.size - 1], unit_cents) }
+  if not groups.is_empty() { discounts_fit(groups[..groups.size - 1], unit_room) }
 }
 
 // Sets items aside for these promotions. Returns false if the line doesn't have that many left.
@@ -91,7 +91,7 @@ pub fn PricedLine.add_group(edit self, quantity: Quantity, promotions: [Size]) -
 
 // How much more can come off a group.
 pub fn PricedLine.room(self, group: Size) -> Size {
-  @groups[group].quantity * @line.unit_cents - @groups[group].discount()
+  @groups[group].quantity * @line.unit_room() - @groups[group].discount()
 }
 
 // Adds as much of `cents` to a share as there's room for, and returns what it added.

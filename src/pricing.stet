@@ -33,8 +33,8 @@ pub fn Pricing.discount(self) -> Int {
   @lines.sum(line => line.discount())
 }
 
-// The promotions whose items have all come down to zero. Whatever was lost for want of room was
-// lost among these.
+// The promotions whose items have all come down to their floors. Whatever was lost for want of room
+// was lost among these.
 pub fn Pricing.out_of_room(self) -> Set<Size> {
   var full = Set<Size>(), with_room = Set<Size>()
   for line in @lines {

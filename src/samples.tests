@@ -15,6 +15,25 @@ pub fn cart_of(lines: [(Str, Int, Int)], coupons: [Str] = []) -> Cart {
   }
 }
 
+// Gives the cart's first lines these floors.
+pub fn with_floors(take cart: Cart, floors: [Int]) -> Cart {
+  var lines: List<Line> = take cart.lines
+  for at, floor in floors { lines[at].floor_cents = floor }
+
+  Cart { lines, coupons: take cart.coupons }
+}
+
+// Most lines get a floor, which may be at or above the shelf price.
+pub fn with_random_floors(seed: Int, cart: Cart) -> Cart {
+  var rng = random.new(seed + 3)
+  with_floors(cart, cart.lines.map(line => match rng.below(8) {
+    0 | 1 => 0
+    2 => line.unit_cents + rng.below(2)
+    3 | 4 => line.unit_cents - rng.below(1 + line.unit_cents / 4)
+    else => rng.below(1 + line.unit_cents)
+  }))
+}
+
 pub fn list_of(promotions: [Promotion], groups: [PromotionGroup] = []) -> PromotionList {
   PromotionList.new(ListFile { version: "test", promotions: copy promotions, groups: copy groups })
 }

@@ -4,6 +4,7 @@ import ./promotions { Promotion, PromotionGroup }
 import ./samples {
   at_most, bulk_case, bundle, cart_of, coupon, grocery_case, group, hard_case, list_of, meal_case,
   random_case, random_groups, rival_tiers, threshold, up_to, with_giveaways, with_limits,
+  with_random_floors,
 }
 
 fn first_guess(cart: Cart, promotions: [Promotion]) -> Int {
@@ -120,6 +121,15 @@ test "so does a search within limits" (seed: u32, is_long: Bool) {
   (cart, plain) = if is_long { random_case(seed, 7, 2) } else { random_case(seed, 3, 5) }
   promotions = with_limits(seed, cart, plain)
   groups = random_groups(seed, promotions)
+  expect searched(cart, promotions, groups) == model.best_discount(cart, promotions, groups)
+}
+
+test "so does a search with floors" (seed: u32, is_long: Bool, has_limits: Bool) {
+  set_time_limit(120s)
+  (unfloored, plain) = if is_long { random_case(seed, 7, 2) } else { random_case(seed, 3, 5) }
+  cart = with_random_floors(seed, unfloored)
+  promotions = if has_limits { with_limits(seed, cart, plain) } else { plain }
+  groups = if has_limits { random_groups(seed, promotions) } else { [] }
   expect searched(cart, promotions, groups) == model.best_discount(cart, promotions, groups)
 }
 
