@@ -20,14 +20,29 @@ pub data Contender {
 pub fn capped(amount: Int, limit: Int?) -> Int { min(amount, limit else amount) }
 
 // Its entries are in order of price, dearest first. A bundle's `max_sets` limits the items of all
-// its parts.
-pub data Part { quantity: Quantity, max_items: Int?, entries: List<Entry> = [] }
+// its parts. With floors, the dearest items may not be those that most can come off, and a part
+// that has to choose among them also has its entries `by_gain`.
+pub data Part {
+  quantity: Quantity,
+  max_items: Int?,
+  entries: List<Entry> = [],
+  by_gain: List<Entry>? = none,
+}
+
+pub fn Part.best_first(self) -> [Entry] {
+  if @by_gain is some(entries) { entries } else { @entries }
+}
 
 // A row that a part covers, and the part's slot in that row.
 pub data Entry { row: Size, slot: Size }
 
 // A line of the cart. Its slots are the contenders that cover it, with the bundles first.
-pub data Row { quantity: Quantity, unit_cents: Cents, slots: List<Slot> }
+pub data Row { quantity: Quantity, unit_cents: Cents, unit_room: Cents, slots: List<Slot> }
+
+// The most that an offer can take off one of the row's items.
+pub fn Row.most_off(self, off: Reward) -> Size {
+  if off is :percent(percent) { percent_of(percent, @unit_cents, @unit_room) } else { @unit_cents }
+}
 
 // Its rivals include those that share a group of one with it. But they're never in use when it is,
 // so they don't contest its items.
@@ -81,7 +96,12 @@ pub fn Contest.new(list: PromotionList, cart: Cart) -> Contest {
       }
     })
 
-    contest.rows.push(Row { quantity: line.quantity, unit_cents: line.unit_cents, slots })
+    contest.rows.push(Row {
+      quantity: line.quantity,
+      unit_cents: line.unit_cents,
+      unit_room: line.unit_room(),
+      slots,
+    })
   }
 
   contest.add_entries()
@@ -89,7 +109,7 @@ pub fn Contest.new(list: PromotionList, cart: Cart) -> Contest {
 }
 
 // What the cart has for one part of a promotion.
-data Stock { items: Int = 0, cents: Int = 0, top_price: Cents = 0 }
+data Stock { items: Int = 0, cents: Int = 0, top_price: Cents = 0, top_room: Cents = 0 }
 
 fn stock_by_promotion(cart: Cart, roles: [List<Role>]) -> Map<Size, Map<Size, Stock>> {
   var stocks = Map<Size, Map<Size, Stock>>()
@@ -99,6 +119,7 @@ fn stock_by_promotion(cart: Cart, roles: [List<Role>]) -> Map<Size, Map<Size, St
       stock.items += line.quantity
       stock.cents += line.subtotal()
       stock.top_price = max(stock.top_price, line.unit_cents)
+      stock.top_room = max(stock.top_room, line.unit_room())
     }
   }
 
@@ -118,7 +139,7 @@ fn contender_for(promotion: Size, listed: Promotion, stocks: Map<Size, Stock>) -
   most = match off {
     :cents(cents) => cents
     :percent(percent) =>
-      capped(stock.items, listed.max_items) * percent_of(percent, stock.top_price)
+      capped(stock.items, listed.max_items) * percent_of(percent, stock.top_price, stock.top_room)
   }
 
   Contender {
@@ -209,6 +230,14 @@ fn Contest.add_entries(edit self) {
     for slot, place in @rows[row].slots {
       @contenders[place.contender].parts[place.part].entries.push(Entry { row, slot })
     }
+  }
+
+  for edit contender in @contenders {
+    :offer(_, off) = contender.terms else continue
+    edit part = contender.parts[0]
+    if part.max_items is none { continue }
+    by_gain = part.entries.sorted_by(entry => -@rows[entry.row].most_off(off))
+    if by_gain != part.entries { part.by_gain = by_gain }
   }
 }
 

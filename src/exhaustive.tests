@@ -6,7 +6,7 @@ import ./model
 import ./pricing
 import ./promotions { Promotion, PromotionGroup }
 import ./samples {
-  bulk_case, cart_of, coupon, list_of, meal_case, random_case, random_groups, threshold,
+  at_most, bulk_case, cart_of, coupon, list_of, meal_case, random_case, random_groups, threshold,
   with_limits, with_random_floors,
 }
 
@@ -143,6 +143,18 @@ test "so it does with floors at any price, on long lines and on meal deals" {
 
     cart = with_random_floors(seed, unfloored)
     promotions = if seed % 2 == 0 { plain } else { with_limits(seed, cart, plain) }
+    expect (seed, best_found(cart, promotions)) == (seed, model.best_discount(cart, promotions))
+  }
+}
+
+// The dearest items meet a minimum, and others save more, so the best choice may have some of each.
+test "so it does when floors leave a percentage torn between items" {
+  set_time_limit(120s)
+  for seed in 0..600 {
+    (unfloored, others) = random_case(seed, items: 6, promotion_count: 1 + seed % 2, tops: [1000])
+    cart = with_random_floors(seed, unfloored)
+    half = threshold("half", cart.subtotal() * (seed % 5) / 7, :percent(50))
+    promotions = others + [at_most(1 + seed % 3, half)]
     expect (seed, best_found(cart, promotions)) == (seed, model.best_discount(cart, promotions))
   }
 }

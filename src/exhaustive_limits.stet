@@ -23,7 +23,7 @@ fn work_for_limits(contest: Contest, walk: Walk) -> Int {
   )
 }
 
-// A lone contender can always have the dearest items that are left, whatever the others do. So what
+// A lone contender can always have the best items that are left, whatever the others do. So what
 // it can gain is known exactly, and positions that differ only in it can share a ceiling for the
 // rest. That's not so within a row, where one item's choice narrows the next one's.
 fn is_undescribed(goal: Goal, step: Step) -> Bool {
@@ -50,8 +50,8 @@ fn Exhaustive.limited_prospect(self, contest: Contest) -> Prospect? {
   prospect
 }
 
-// What a limited contender would gain from the dearest items that are left, or none if even those
-// wouldn't meet its terms.
+// What a limited contender would gain from the best items that are left, or none if even the
+// dearest wouldn't meet its terms.
 fn Exhaustive.limited_ceiling(self, contest: Contest, contender: Size) -> Int? {
   is_within_row = @walk.steps[@path.size].choice is :item(_, false)
   passed = if is_within_row { passed_by(@path[@path.size - 1].taken) } else { 0 }
@@ -66,7 +66,7 @@ fn Exhaustive.limited_ceiling(self, contest: Contest, contender: Size) -> Int? {
       (part.max_items else max_items) - progress.items
     }
 
-    haul = @walk.dearest(contest, part, count, @path.size, passed)
+    haul = @walk.best_haul(contest, part, count, @path.size, passed)
     if haul.progress < progress.short { return none }
     gain += haul.gain
   }

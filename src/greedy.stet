@@ -1,7 +1,7 @@
 // Builds a combination quickly, by letting each contender in turn take the items that it wants.
 import ./cart { Cents, max_items }
-import ./contest { Contender, Contest, Entry, Lot, Part, Places, Proposal, capped, only }
-import ./promotions { Reward, percent_of }
+import ./contest { Contender, Contest, Entry, Lot, Part, Places, Proposal, Row, capped, only }
+import ./promotions { Reward }
 
 pub fn propose(contest: Contest, order: [Size]) -> Proposal {
   var draft = Draft.new(contest), places = Places.new(contest), worth = 0
@@ -27,6 +27,8 @@ type Draft { contest: read Contest, lots: List<List<Lot>>, unneeded: List<Items>
 fn Draft.new(contest: Contest) -> Draft {
   Draft { contest, lots: List.filled_by(contest.rows.size, row => untouched(contest, row)) }
 }
+
+fn Draft.row(self, entry: Entry) -> read Row { @contest.rows[entry.row] }
 
 fn Draft.price(self, entry: Entry) -> Cents { @contest.rows[entry.row].unit_cents }
 
@@ -107,25 +109,25 @@ fn Draft.worth_of_sets(self, contender: Contender, price_cents: Cents, sets: Int
 }
 
 fn Draft.apply_offer(edit self, contender: Contender, min_cents: Cents, off: Reward) -> Int {
-  var pool = @dearest_free(contender.parts[0])
-  available = pool.sum(items => items.quantity * @price(items.entry))
-  if available < min_cents { return 0 }
-
+  part = contender.parts[0]
+  var pool = @free_items(part, part.best_first(), min_cents)
+    else @free_items(part, part.entries, min_cents)
+    else return 0
+  available = pool.sum(items => items.quantity * @row(items.entry).most_off(off))
   var worth = 0
   match off {
-    :percent(percent) => {
-      uncapped = pool.sum(items => items.quantity * percent_of(percent, @price(items.entry)))
-      worth = capped(uncapped, contender.max_cents)
-      if worth < uncapped {
-        spent = @take_just_enough(edit pool, worth, price => percent_of(percent, price))
-        _ = @take_just_enough(edit pool, max(min_cents - spent, 0), price => price)
+    :percent(_) => {
+      worth = capped(available, contender.max_cents)
+      if worth < available {
+        spent = @take_just_enough(edit pool, worth, row => row.most_off(off))
+        _ = @take_just_enough(edit pool, max(min_cents - spent, 0), row => row.unit_cents)
       } else {
         for edit items in pool { @take_from(edit items, items.quantity) }
       }
     }
     :cents(cents) => {
       worth = capped(min(cents, available), contender.max_cents)
-      _ = @take_just_enough(edit pool, max(min_cents, worth), price => price)
+      _ = @take_just_enough(edit pool, max(min_cents, worth), row => row.unit_cents)
     }
   }
 
@@ -136,17 +138,17 @@ fn Draft.apply_offer(edit self, contender: Contender, min_cents: Cents, off: Rew
   worth
 }
 
-// As many of the free items as the part may have.
-fn Draft.dearest_free(self, part: Part) -> List<Items> {
+// As many of the free items as the part may have, in that order, if they meet the minimum.
+fn Draft.free_items(self, part: Part, order: [Entry], min_cents: Cents) -> List<Items>? {
   var pool = List<Items>(), left = part.max_items else max_items
   pool.reserve(part.entries.size)
-  for entry in part.entries {
+  for entry in order {
     quantity = min(@free(entry), left)
     if quantity > 0 { pool.push(Items { entry, quantity }) }
     left -= quantity
   }
 
-  pool
+  if pool.sum(items => items.quantity * @price(items.entry)) < min_cents { none } else { pool }
 }
 
 fn Draft.take_from(edit self, edit items: Items, quantity: Int) {
@@ -160,21 +162,21 @@ fn Draft.take_just_enough(
   edit self,
   edit pool: [Items],
   target: Int,
-  amount: fn(Cents) -> Int,
+  amount: fn(Row) -> Int,
 ) -> Int {
   var short = target, spent = 0
   for edit items in pool {
-    price = @price(items.entry)
-    if amount(price) == 0 { continue }
-    taken = min(items.quantity, short / amount(price))
+    apiece = amount(@row(items.entry))
+    if apiece == 0 { continue }
+    taken = min(items.quantity, short / apiece)
     @take_from(edit items, taken)
-    short -= taken * amount(price)
-    spent += taken * price
+    short -= taken * apiece
+    spent += taken * @price(items.entry)
   }
 
   // Each item that's left now brings more than what's missing, so the cheapest will do.
   if short > 0
-      and pool.find_last_where(items => items.quantity > 0 and amount(@price(items.entry)) > 0)
+      and pool.find_last_where(items => items.quantity > 0 and amount(@row(items.entry)) > 0)
         is some(at) {
     @take_from(edit pool[at], 1)
     spent += @price(pool[at].entry)

@@ -732,6 +732,21 @@ fn whisky_and_bread(floor: Str) -> Reply {
   ask(sent.replace(`"unit_cents":2000`, "\"unit_cents\":2000,\"floor_cents\":{floor}"))
 }
 
+test "what a floor keeps a percentage from taking off one item doesn't come off another" {
+  with_example(() => {
+    switch_to([threshold("quarter", 0, :percent(25))])
+    for (floor, saved) in [("1900", 100), ("1501", 499), ("1500", 500), ("0", 500), ("null", 500)] {
+      reply = whisky_and_bread(floor)
+      expect reply.finished and reply.total() == 2400 - saved - 100
+      expect by_line(reply.receipt else panic("no receipt")) == [saved, 100]
+    }
+
+    expect floored_receipt([("whisky", 3, 2000)], [1900]).discount_cents == 300
+    nothing = floored_receipt([("whisky", 3, 2000)], [2000])
+    expect nothing.discount_cents == 0 and nothing.promotions == [] and nothing.lines[0].items == []
+  })
+}
+
 test "what would take an item below its floor moves to the others, or is lost" {
   with_example(() => {
     switch_to([threshold("ten", 4000, :cents(1000))])

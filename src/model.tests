@@ -75,8 +75,9 @@ fn uncapped_worth(promotion: Promotion, batches: [Batch]) -> Int? {
 
   match off {
     :cents(cents) => cents
-    :percent(percent) =>
-      batches.sum(batch => batch.quantity * ((2 * batch.line.unit_cents * percent + 100) / 200))
+    :percent(percent) => batches.sum(batch => {
+      min(batch.quantity * ((2 * batch.line.unit_cents * percent + 100) / 200), batch.above_floor())
+    })
   }
 }
 

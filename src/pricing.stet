@@ -102,6 +102,7 @@ data Counted {
   part: Size,
   quantity: Quantity,
   unit_cents: Cents,
+  unit_room: Cents,
   sku: ProofOnly<Name>,
 }
 
@@ -212,6 +213,7 @@ fn count_items(
         part: role.part,
         quantity: pick.quantity,
         unit_cents: line.unit_cents,
+        unit_room: line.unit_room(),
         sku: proof_only(line.sku),
       })
     }
@@ -287,7 +289,8 @@ fn reward_for(off: Reward, min_cents: Cents, items: [Counted]) -> Discount {
   match off {
     :cents(cents) => by_value(min(cents, spent), items)
     :percent(percent) => {
-      weights: List<Size> = items.map(item => item.quantity * percent_of(percent, item.unit_cents))
+      weights: List<Size> =
+        items.map(item => item.quantity * percent_of(percent, item.unit_cents, item.unit_room))
       Discount { cents: weights.sum(), places: items.map(item => item.place), weights }
     }
   }

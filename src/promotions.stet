@@ -33,8 +33,10 @@ pub data Threshold { min_cents: Cents, off: Reward, skus: Skus? = none }
 pub type Deal = bundle(Bundle) | coupon(Coupon) | threshold(Threshold)
 pub Deal is Json { tag = :member("kind") }
 
-// What a percentage takes off one item. Half a cent rounds up.
-pub fn percent_of(percent: Percent, unit_cents: Cents) -> Size { (unit_cents * percent + 50) / 100 }
+// What a percentage takes off one item that has `room` above its floor. Half a cent rounds up.
+pub fn percent_of(percent: Percent, unit_cents: Cents, room: Cents) -> Size {
+  min((unit_cents * percent + 50) / 100, room)
+}
 
 // Every kind is read with all the limits, so that a list can be told which is on the wrong one.
 pub data Promotion is Json {

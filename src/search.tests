@@ -3,8 +3,8 @@ import ./model
 import ./promotions { Promotion, PromotionGroup }
 import ./samples {
   at_most, bulk_case, bundle, cart_of, coupon, grocery_case, group, hard_case, list_of, meal_case,
-  random_case, random_groups, rival_tiers, threshold, up_to, with_giveaways, with_limits,
-  with_random_floors,
+  random_case, random_groups, rival_tiers, threshold, up_to, with_floors, with_giveaways,
+  with_limits, with_random_floors,
 }
 
 fn first_guess(cart: Cart, promotions: [Promotion]) -> Int {
@@ -42,6 +42,13 @@ test "a promotion that can only take so many items takes the dearest" {
   cart = cart_of([("a", 3, 100), ("b", 1, 400), ("c", 2, 300)], ["HALF"])
   expect first_guess(cart, [at_most(2, coupon("HALF", :percent(50)))]) == 200 + 150
   expect first_guess(cart, [at_most(1, bundle("pair", [("a b c", 2)], 100))]) == 600
+}
+
+test "with floors, it takes those that save most, unless they miss its minimum" {
+  cart = with_floors(cart_of([("whisky", 1, 2000), ("bread", 1, 400)], ["HALF"]), [1900])
+  (min_cents, saved) = each((400, 200), (401, 100))
+  expect first_guess(cart, [at_most(1, coupon("HALF", :percent(50), min_cents: min_cents))])
+    == saved
 }
 
 test "an empty cart and a free item have nothing to save" {

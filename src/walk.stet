@@ -7,8 +7,8 @@
 // A limited contender can't gain from every item, so its items are left out of the steps' ceilings,
 // and it's allowed for as a whole. So is a group's member that no rival contests, since then its
 // gain has no bearing on the others'.
-import ./contest { Contest, Part, Row, Slots, capped, has, only }
-import ./promotions { Reward, percent_of }
+import ./contest { Contest, Entry, Part, Row, Slots, capped, has, only }
+import ./promotions { Reward }
 
 pub type Choice = uses(contender: Size) | item(row: Size, is_first: Bool)
 
@@ -31,7 +31,7 @@ pub data Goal {
   supply: Int = 0,      // what it could collect from all the other items
   last_step: Size = 0,
   limited: Size? = none,  // its contender, if that's limited
-  is_lone: Bool = false,  // whether that's limited and uncontested
+  is_lone: Bool = false,  // whether that's limited and uncontested, and its best items are plain
 }
 
 // What it does to count one item toward a slot.
@@ -164,7 +164,14 @@ fn Walk.add_contender(edit self, contest: Contest, index: Size) {
   @uses[index].first_goal = @goals.size
   @uses[index].max_cents = contender.max_cents
   has_limit = contender.max_cents is not none or contender.parts[0].max_items is not none
-  is_lone = (has_limit or not contender.groups.is_empty()) and contest.is_uncontested(contender)
+
+  // The items that gain most may not meet a minimum, and then only a search can tell which are
+  // best.
+  is_torn =
+    contender.parts[0].by_gain is not none and contender.terms is :offer(minimum, _) and minimum > 0
+  is_lone = (has_limit or not contender.groups.is_empty())
+    and not is_torn
+    and contest.is_uncontested(contender)
   is_limited = has_limit or is_lone
   match contender.terms {
     :bundle(price_cents) =>
@@ -225,7 +232,7 @@ fn Walk.add_offer(edit self, rows: [Row], part: Part, min_cents: Int, off: Rewar
     progress = if row.slots[entry.slot].is_contested { row.unit_cents } else { 0 }
     goal.supply += row.quantity * progress
     goal.head_start += row.quantity * (row.unit_cents - progress)
-    gain = if off is :percent(percent) { percent_of(percent, row.unit_cents) } else { 0 }
+    gain = if off is :percent(_) { row.most_off(off) } else { 0 }
     @effects[entry.row][entry.slot] = Effect { goal: @goals.size, progress, gain }
   }
 
@@ -240,12 +247,7 @@ fn Walk.add_limited_offer(edit self, contest: Contest, index: Size, min_cents: I
   var goal = Goal { is_bundle: false, max_items: part.max_items, target: min_cents }
   for entry in part.entries {
     row = contest.rows[entry.row]
-    gain = if off is :percent(percent) {
-      percent_of(percent, row.unit_cents)
-    } else {
-      row.unit_cents
-    }
-
+    gain = row.most_off(off)
     var effect = Effect { goal: @goals.size, progress: 0, gain: 0 }
     if not row.slots[entry.slot].is_contested and part.max_items is none {
       goal.head_start += row.quantity * row.unit_cents
@@ -262,8 +264,9 @@ fn Walk.add_limited_offer(edit self, contest: Contest, index: Size, min_cents: I
 }
 
 // The most that a part could get from `count` of its items, at that step or later. The rest of the
-// step's own row can't go to the `passed` slots.
-pub fn Walk.dearest(
+// step's own row can't go to the `passed` slots. The progress and the gain may be of different
+// items.
+pub fn Walk.best_haul(
   self,
   contest: Contest,
   part: Part,
@@ -271,8 +274,21 @@ pub fn Walk.dearest(
   step: Size,
   passed: Slots = 0,
 ) -> Haul {
+  dearest = @haul(contest, part.entries, count, step, passed)
+  by_gain = part.by_gain else return dearest
+  Haul { ..dearest, gain: @haul(contest, by_gain, count, step, passed).gain }
+}
+
+fn Walk.haul(
+  self,
+  contest: Contest,
+  entries: [Entry],
+  count: Int,
+  step: Size,
+  passed: Slots,
+) -> Haul {
   var haul = Haul {}, left = count
-  for entry in part.entries {
+  for entry in entries {
     if left == 0 { break }
     quantity = contest.rows[entry.row].quantity
     ahead = min(quantity, @row_ends[entry.row] - step)
@@ -295,7 +311,7 @@ fn Walk.limited_ceiling(self, contest: Contest, index: Size) -> Int {
       if @effects[entry.row][entry.slot].gain >= 0 { contest.rows[entry.row].quantity } else { 0 }
     })
 
-    @dearest(contest, part, capped(worth_taking, part.max_items), 0).gain
+    @best_haul(contest, part, capped(worth_taking, part.max_items), 0).gain
   })
 
   capped(@uses[index].head_gain + gain, @uses[index].max_cents)
