@@ -224,6 +224,8 @@ fn count_items(
 
 fn Counted.value(self) -> Size { @quantity * @unit_cents }
 
+fn Counted.room(self) -> Size { @quantity * @unit_room }
+
 fn discount_for(promotion: Promotion, items: [Counted]) -> Discount {
   claim if succeeds { result.places == items.map(item => item.place) }
   claim if succeeds
@@ -245,10 +247,29 @@ fn discount_for(promotion: Promotion, items: [Counted]) -> Discount {
   }
 
   if promotion.max_cents is some(cap) and discount.cents > cap {
-    by_value(cap, items)
+    Discount {
+      cents: cap,
+      weights: weights_under_cap(cap, discount, items),
+      places: discount.places,
+    }
   } else {
     discount
   }
+}
+
+// A cap is spread by price. What a floor keeps off one item goes to the others by how far each is
+// below its uncapped share, so that a percentage doesn't pile up on one of them.
+fn weights_under_cap(cap: Size, uncapped: Discount, items: [Counted]) -> List<Size> {
+  values = items.map(item => item.value())
+  is_by_price = uncapped.weights == values
+  if is_by_price or items.all(item => item.unit_room == item.unit_cents) { return values }
+
+  by_price = spreading.split(cap, values)
+  fitting = List.filled_by(items.size, at => min(by_price[at], items[at].room()))
+  shares = spreading.split(uncapped.cents, uncapped.weights)
+  gaps = List.filled_by(items.size, at => Size(max(shares[at] - fitting[at], 0)))
+  moved = spreading.split(cap - fitting.sum(), gaps)
+  List.filled_by(items.size, at => fitting[at] + moved[at])
 }
 
 fn check_limit(count: Int, limit: MaxCount?) {

@@ -1,5 +1,5 @@
 import ./receipt
-import ./samples { at_most, bundle, cart_of, coupon, group, list_of, threshold, up_to }
+import ./samples { at_most, bundle, cart_of, coupon, group, list_of, threshold, up_to, with_floors }
 
 // Each pick is (line, quantity, promotions). Returns each line's discount.
 fn discounts(picks: [(Size, Int, List<Size>)]) -> List<Int> {
@@ -82,6 +82,16 @@ test "a cap is spread by the items' prices, and one that isn't reached changes n
     Pick { line: 0, quantity: 100, promotions: [0] },
     Pick { line: 1, quantity: 1, promotions: [0] },
   ]
+  expect price(list, cart, picks).lines.map(line => line.discount()) == expected
+}
+
+test "what a floor keeps off a capped percentage doesn't pile up on one other item" {
+  // By itself, the coupon takes 100 off the whisky, 100 off the bread and 1,000 off the ham.
+  (max_cents, expected) = each((1200, [100, 100, 1000]), (650, [100, 50, 500]), (61, [50, 1, 10]))
+  list = list_of([up_to(max_cents, coupon("QUARTER", :percent(25)))])
+  lines = [("whisky", 1, 20_000), ("bread", 1, 400), ("ham", 1, 4000)]
+  cart = with_floors(cart_of(lines, ["QUARTER"]), [19_900])
+  picks = List.filled_by(3, line => Pick { line, quantity: 1, promotions: [0] })
   expect price(list, cart, picks).lines.map(line => line.discount()) == expected
 }
 

@@ -110,7 +110,7 @@ fn place_rest(
 
 // Splits an amount in proportion to the weights, carrying each fraction of a cent to the next
 // share.
-fn split(cents: Size, weights: [Size]) -> List<Size> {
+pub fn split(cents: Size, weights: [Size]) -> List<Size> {
   require weights.sum() > 0
   claim result.size == weights.size and result.sum() == cents
 
