@@ -31,3 +31,5 @@ pub fn Line.subtotal(self) -> Int { @quantity * @unit_cents }
 pub fn Line.unit_room(self) -> Cents { max(@unit_cents - (@floor_cents else 0), 0) }
 
 pub fn Cart.subtotal(self) -> Int { @lines.sum(line => line.subtotal()) }
+
+pub fn Cart.room(self) -> Int { @lines.sum(line => line.quantity * line.unit_room()) }

@@ -41,7 +41,7 @@ pub data Row { quantity: Quantity, unit_cents: Cents, unit_room: Cents, slots: L
 
 // The most that an offer can take off one of the row's items.
 pub fn Row.most_off(self, off: Reward) -> Size {
-  if off is :percent(percent) { percent_of(percent, @unit_cents, @unit_room) } else { @unit_cents }
+  if off is :percent(percent) { percent_of(percent, @unit_cents, @unit_room) } else { @unit_room }
 }
 
 // Its rivals include those that share a group of one with it. But they're never in use when it is,
@@ -239,6 +239,14 @@ fn Contest.add_entries(edit self) {
     by_gain = part.entries.sorted_by(entry => -@rows[entry.row].most_off(off))
     if by_gain != part.entries { part.by_gain = by_gain }
   }
+}
+
+// How much of the price of its items can't come off.
+pub fn Contest.floors_under(self, contender: Contender) -> Int {
+  contender.parts.sum(part => part.entries.sum(entry => {
+    row = @rows[entry.row]
+    row.quantity * (row.unit_cents - row.unit_room)
+  }))
 }
 
 // Whether it can have any of its items without taking them from another contender.

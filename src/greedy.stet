@@ -94,18 +94,19 @@ fn Draft.apply_bundle(edit self, contender: Contender, price_cents: Cents) -> In
 }
 
 fn Draft.worth_of_sets(self, contender: Contender, price_cents: Cents, sets: Int) -> Int {
-  var value = 0
+  var value = 0, room = 0
   for part in contender.parts {
     var left = sets * part.quantity
     for entry in part.entries {
       if left == 0 { break }
       taken = min(left, @free(entry))
       value += taken * @price(entry)
+      room += taken * @row(entry).unit_room
       left -= taken
     }
   }
 
-  capped(value - sets * price_cents, contender.max_cents)
+  capped(min(value - sets * price_cents, room), contender.max_cents)
 }
 
 fn Draft.apply_offer(edit self, contender: Contender, min_cents: Cents, off: Reward) -> Int {
@@ -128,6 +129,12 @@ fn Draft.apply_offer(edit self, contender: Contender, min_cents: Cents, off: Rew
     :cents(cents) => {
       worth = capped(min(cents, available), contender.max_cents)
       _ = @take_just_enough(edit pool, max(min_cents, worth), row => row.unit_cents)
+
+      // Floors may leave those items too little room for it.
+      room = available - pool.sum(items => items.quantity * @row(items.entry).unit_room)
+      if room < worth {
+        _ = @take_just_enough(edit pool, worth - room, row => row.unit_room)
+      }
     }
   }
 

@@ -16,6 +16,7 @@ pub type Search {
   climb: Climb,
   exhaustive: Exhaustive,
   proposal_work: Int,  // roughly what it takes to make one proposal
+  room: Int,           // the most that could come off the cart
   best: Pricing,
   pub readonly discount: Int,  // the discount of `best`
 }
@@ -36,6 +37,7 @@ pub fn Search.new(take list: Frozen<PromotionList>, take cart: Cart) -> Search {
     exhaustive: Exhaustive.new(contest, contest.loss(guess, best)),
     proposal_work: 10 * contest.rows.sum(row => 1 + row.slots.size)
       + contest.groups.sum(group => group.members.size),
+    room: cart.room(),
     contest,
     discount: best.discount(),
     best,
@@ -45,9 +47,7 @@ pub fn Search.new(take list: Frozen<PromotionList>, take cart: Cart) -> Search {
 }
 
 // Whether the best combination so far is the best that there is.
-pub fn Search.is_finished(self) -> Bool {
-  @exhaustive.is_finished() or @discount == @cart.subtotal()
-}
+pub fn Search.is_finished(self) -> Bool { @exhaustive.is_finished() or @discount == @room }
 
 // Searches for about `work` units, each a few nanoseconds, while it remembers about `memory` bytes.
 pub fn Search.advance(edit self, work: Int, memory: Size) {

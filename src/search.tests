@@ -51,6 +51,16 @@ test "with floors, it takes those that save most, unless they miss its minimum" 
     == saved
 }
 
+test "the first guess allows for floors in what a bundle or cents off can save" {
+  cart = with_floors(cart_of([("wine", 3, 800), ("bread", 1, 400)]), [790])
+  tenth = threshold("tenth", 0, :percent(10), excludes: "other")
+  expect first_guess(cart, [threshold("other", 800, :cents(300)), tenth]) == 300
+  expect first_guess(cart, [
+    bundle("other", [("wine", 3)], 1500),
+    threshold("sale", 2800, :cents(200), excludes: "other"),
+  ]) == 200
+}
+
 test "an empty cart and a free item have nothing to save" {
   cart = each(cart_of([], ["A"]), cart_of([("a", 2, 0)], ["A"]))
   expect first_guess(cart, [coupon("A", :cents(5)), bundle("b", [("a", 1)], 0)]) == 0
@@ -272,6 +282,12 @@ test "a coupon for any one free item costs little more work when the dearest is 
     expect (seed, finish_within(10 * slices + 10, fuller, promotions + more).0)
       == (seed, discount + 2000)
   }
+}
+
+test "a search ends once every item is at its floor" {
+  (cart, promotions) = hard_case()
+  floored = with_floors(cart, cart.lines.map(line => line.unit_cents - 7))
+  expect finish_within(1, floored, promotions).0 == 40 * 7
 }
 
 test "a capped bundle and its rival finish on a line of 10,000 items" {

@@ -7,7 +7,7 @@
 // A limited contender can't gain from every item, so its items are left out of the steps' ceilings,
 // and it's allowed for as a whole. So is a group's member that no rival contests, since then its
 // gain has no bearing on the others'.
-import ./contest { Contest, Entry, Part, Row, Slots, capped, has, only }
+import ./contest { Contender, Contest, Entry, Part, Row, Slots, capped, has, only }
 import ./promotions { Reward }
 
 pub type Choice = uses(contender: Size) | item(row: Size, is_first: Bool)
@@ -163,7 +163,9 @@ fn Walk.add_contender(edit self, contest: Contest, index: Size) {
   @steps.push(Step { choice: :uses(index), goals_begun: @goals.size })
   @uses[index].first_goal = @goals.size
   @uses[index].max_cents = contender.max_cents
-  has_limit = contender.max_cents is not none or contender.parts[0].max_items is not none
+  has_limit = contender.max_cents is not none
+    or contender.parts[0].max_items is not none
+    or may_not_fit(contest, contender)
 
   // The items that gain most may not meet a minimum, and then only a search can tell which are
   // best.
@@ -187,6 +189,12 @@ fn Walk.add_contender(edit self, contest: Contest, index: Size) {
       goal.is_lone = is_lone
     }
   }
+}
+
+// Whether floors could keep an offer's cents off from fitting on items that meet its minimum.
+fn may_not_fit(contest: Contest, contender: Contender) -> Bool {
+  :offer(min_cents, :cents(cents)) = contender.terms else return false
+  contest.floors_under(contender) > max(min_cents - cents, 0)
 }
 
 // Any way of sharing a bundle's price among its items gives the same total. The ceilings are lowest
@@ -239,7 +247,7 @@ fn Walk.add_offer(edit self, rows: [Row], part: Part, min_cents: Int, off: Rewar
   @goals.push(goal)
 }
 
-// Here cents off are treated as all of each item's price, with a cap.
+// Here cents off are treated as all of each item's room, with a cap.
 fn Walk.add_limited_offer(edit self, contest: Contest, index: Size, min_cents: Int, off: Reward) {
   edit use = @uses[index]
   if off is :cents(cents) { use.max_cents = capped(cents, use.max_cents) }
