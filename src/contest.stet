@@ -58,7 +58,8 @@ pub fn has(slots: Slots, slot: Size) -> Bool { (slots & only(slot)) != 0 }
 // Items of a row that count toward the same slots.
 pub data Lot { row: Size, quantity: Quantity, slots: Slots }
 
-// A combination. `worth` adds up its promotions' worths, so its real discount is never more.
+// A combination. `worth` adds up its promotions' worths, less some of what's sure to be lost, so
+// its real discount is never more.
 pub data Proposal { lots: List<Lot>, worth: Int }
 
 // How much of a proposal's worth didn't fit on its items. Any combination in which these contenders

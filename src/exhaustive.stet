@@ -1,15 +1,18 @@
 // A branch-and-bound search of every combination, which can stop at any point and carry on later.
 //
 // It goes depth first through the walk's steps. What the remaining steps can gain depends only on
-// the unfinished goals and groups, so it remembers a ceiling for each such position that it has
-// explored.
+// the unfinished goals, groups and overflow, so it remembers a ceiling for each such position that
+// it has explored.
 //
 // Gains and ceilings count all that the promotions are worth, though some of that may not fit on
 // their items. So it's told what each proposal lost, and allows for that wherever the loss recurs.
+// Floors make losses too common for that, so the walk has it watch the contenders that they hold
+// back. What those lose comes off the gain of the step that closes them.
 part exhaustive_limits
 
 import ./cart { max_items }
 import ./contest { Contest, Loss, Lot, Places, Proposal, Slots, capped, has, only }
+import ./overflow { Bits, Overflow }
 import ./slot_sets { SlotSets, passed_by }
 import ./walk { Goal, Step, Walk }
 
@@ -37,6 +40,8 @@ pub type Exhaustive {
   progress: List<Progress>,
   caps: List<Cap>,  // by contender, and only used for the limited ones
   places: Places,
+  overflow: Overflow = Overflow(),
+  before_closing: List<Overflow> = [],  // for each step of the path that closes a contender
   step_work: Int,
   path: List<Frame> = [],
   gained: Int = 0,
@@ -75,7 +80,7 @@ pub fn Exhaustive.next(
   }
 
   while work > 0 {
-    work -= @step_work
+    work -= @step_work + @overflow.work()
     match @direction {
       :finished => break
       :up(ceiling) => @back_up(contest, ceiling)
@@ -150,6 +155,8 @@ fn Exhaustive.describe_position(edit self) {
   for group, span in @walk.group_spans {
     if span.first < @path.size <= span.last { @position.push(@places.left[group]) }
   }
+
+  if @overflow.open != 0 { @overflow.describe(edit @position) }
 }
 
 fn Exhaustive.wants_items(self, goal: Size) -> Bool {
@@ -206,9 +213,15 @@ fn Exhaustive.slot_sets(self, contest: Contest, row: Size) -> SlotSets {
 // ## Moving along the path
 
 fn Exhaustive.go_down(edit self, contest: Contest, taken: u64, ceiling: Int?) {
-  gain = match @walk.steps[@path.size].choice {
+  var gain = match @walk.steps[@path.size].choice {
     :uses(contender) => @set_uses(contest, contender, Int(taken))
-    :item(row, _) => @count_items(row, taken, 1)
+    :item(row, _) => @count_items(contest, row, taken, 1)
+  }
+
+  closing = @walk.steps[@path.size].closing
+  if closing != 0 {
+    @before_closing.push(@overflow)
+    gain -= @overflow.close(closing)
   }
 
   @gained += gain
@@ -223,11 +236,18 @@ fn Exhaustive.back_up(edit self, contest: Contest, below: Int?) {
     return
   }
 
+  if @walk.steps[@path.size].closing != 0 {
+    @overflow = @before_closing.pop() else panic("it was saved on the way down")
+  }
+
   // Nothing looks at a contender's goals until its uses are set again, so those need no undoing.
   @gained -= frame.gain
   match @walk.steps[@path.size].choice {
-    :uses(contender) => if frame.taken > 0 { @places.vacate(contest.contenders[contender]) }
-    :item(row, _) => _ = @count_items(row, frame.taken, -1)
+    :uses(contender) => if frame.taken > 0 {
+      @places.vacate(contest.contenders[contender])
+      @overflow.cancel(@walk.goals[@walk.uses[contender].first_goal].bit)
+    }
+    :item(row, _) => _ = @count_items(contest, row, frame.taken, -1)
   }
 
   ceiling = higher(frame.ceiling, below.map(most => frame.gain + most))
@@ -254,17 +274,20 @@ fn Exhaustive.set_uses(edit self, contest: Contest, contender: Size, uses: Int) 
   }
 
   goal = @walk.goals[use.first_goal]
-  if goal.limited is not none {
+  gain = if goal.limited is not none {
     @caps[contender].uncapped = 0
-    return @caps[contender].add(uses * (use.head_gain - use.charge))
+    @caps[contender].add(uses * (use.head_gain - use.charge))
+  } else {
+    uses * (min(goal.cents_off, goal.head_start) - use.charge)
   }
 
-  uses * (min(goal.cents_off, goal.head_start) - use.charge)
+  if goal.bit != 0 and uses > 0 { @overflow.begin(goal.bit, gain) }
+  gain
 }
 
 // Counts an item toward the slots and returns the gain, or with a `count` of -1, undoes that.
-fn Exhaustive.count_items(edit self, row: Size, slots: Slots, count: Int) -> Int {
-  var gain = 0
+fn Exhaustive.count_items(edit self, contest: Contest, row: Size, slots: Slots, count: Int) -> Int {
+  var gain = 0, watched: Bits = 0
   for slot, effect in @walk.effects[row] {
     edit progress = @progress[effect.goal]
     progress.supply -= count * effect.progress
@@ -273,15 +296,20 @@ fn Exhaustive.count_items(edit self, row: Size, slots: Slots, count: Int) -> Int
     goal = @walk.goals[effect.goal]
     before = progress.short
     progress.short -= count * effect.progress
-    gain += if goal.limited is some(contender) {
+    own_gain = if goal.limited is some(contender) {
       progress.items += count
       progress.latest_step = @path.size
       @caps[contender].add(count * effect.gain)
     } else {
       count * effect.gain + earned(goal, progress.short) - earned(goal, before)
     }
+
+    gain += own_gain
+    watched |= goal.bit
+    if goal.bit != 0 { @overflow.add(goal.bit, own_gain) }
   }
 
+  if watched != 0 { @overflow.add(watched, -count * contest.rows[row].unit_room) }
   gain
 }
 

@@ -159,6 +159,15 @@ test "so it does when floors leave a percentage torn between items" {
   }
 }
 
+test "so it does when floors hold back more promotions than it can watch" {
+  set_time_limit(120s)
+  for seed in 0..100 {
+    (unfloored, promotions) = random_case(seed, items: 2, promotion_count: 9, tops: [12, 100])
+    cart = with_random_floors(seed, unfloored)
+    expect (seed, best_found(cart, promotions)) == (seed, model.best_discount(cart, promotions))
+  }
+}
+
 test "it finds the best two of 64 promotions on one item, wherever they're listed" {
   best = each(0..64)
   ids = List.filled_by(64, index => "p{index}")
@@ -205,6 +214,18 @@ test "on larger carts with limits, remembering changes nothing" {
   for seed in 0..300 {
     (cart, plain) = random_case(seed, items: 8, promotion_count: 4)
     promotions = with_limits(seed, cart, plain)
+    groups = random_groups(seed, promotions)
+    expect (seed, best_found(cart, promotions, groups))
+      == (seed, best_found(cart, promotions, groups, forgets: true))
+  }
+}
+
+test "on larger carts with floors, remembering changes nothing" {
+  set_time_limit(120s)
+  for seed in 0..300 {
+    (unfloored, plain) = random_case(seed, items: 8, promotion_count: 4)
+    cart = with_random_floors(seed, unfloored)
+    promotions = if seed % 2 == 0 { plain } else { with_limits(seed, cart, plain) }
     groups = random_groups(seed, promotions)
     expect (seed, best_found(cart, promotions, groups))
       == (seed, best_found(cart, promotions, groups, forgets: true))

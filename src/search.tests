@@ -284,6 +284,33 @@ test "a coupon for any one free item costs little more work when the dearest is 
   }
 }
 
+test "floors that hold back a weekly shop's promotions still let its search finish" {
+  set_time_limit(120s)
+  for seed in 0..20 {
+    (cart, promotions) = grocery_case(seed)
+    (discount, slices) = finish_within(1000, cart, promotions)
+    floored = with_floors(cart, cart.lines.map(line => line.unit_cents * 3 / 4))
+    expect finish_within(20 * slices + 20, floored, promotions).0 <= discount
+  }
+}
+
+test "thirty departments that each lose something to floors are searched one by one" {
+  set_time_limit(120s)
+  var lines = List<Line>(), promotions = List<Promotion>()
+  for department in 0..30 {
+    skus = List.filled_by(4, bottle => "{department}-{bottle}")
+    for sku in skus {
+      lines.push(Line { sku, quantity: 1, unit_cents: 800, floor_cents: 600 })
+    }
+
+    promotions.push(bundle("three{department}", [(skus.join(" "), 3)], 1500))
+    promotions.push(threshold("sale{department}", 0, :percent(10), skus[..2].join(" ")))
+  }
+
+  // The bundle fills three bottles, and leaves one of the sale's for both of its shares.
+  expect finish_within(200, Cart { lines }, promotions).0 == 30 * (600 + 2 * 80)
+}
+
 test "a search ends once every item is at its floor" {
   (cart, promotions) = hard_case()
   floored = with_floors(cart, cart.lines.map(line => line.unit_cents - 7))

@@ -8,7 +8,11 @@
 // and it's allowed for as a whole. So is a group's member that no rival contests, since then its
 // gain has no bearing on the others'.
 import ./contest { Contender, Contest, Entry, Part, Row, Slots, capped, has, only }
+import ./overflow { Bits, max_open }
 import ./promotions { Reward }
+
+// An offer that covers more rows than this nearly always has room on one of them.
+const max_watched_rows = 8
 
 pub type Choice = uses(contender: Size) | item(row: Size, is_first: Bool)
 
@@ -18,6 +22,7 @@ pub data Step {
   // the most that the steps from here on can gain, apart from those goals' cents off and limited
   // gains
   ceiling: Int = 0,
+  closing: Bits = 0,  // the watched contenders whose last step this is
 }
 
 // What one part of a contender has to collect, in items for a bundle and in cents for an offer.
@@ -32,6 +37,7 @@ pub data Goal {
   last_step: Size = 0,
   limited: Size? = none,  // its contender, if that's limited
   is_lone: Bool = false,  // whether that's limited and uncontested, and its best items are plain
+  bit: Bits = 0,          // its contender's, if that's watched for what floors leave no room for
 }
 
 // What it does to count one item toward a slot.
@@ -64,7 +70,7 @@ pub data Walk {
   limited: List<Size> = [],  // the limited contenders, in the order that they're decided
 }
 
-// The rows of the `first` contenders come before all others.
+// The rows of the `first` contenders come before all others, unless their losses will be watched.
 pub fn Walk.new(contest: Contest, first: Set<Size>) -> Walk {
   var walk = Walk {
     uses: contest.contenders.map(_ => Use { first_goal: 0, charge: 0 }),
@@ -73,7 +79,8 @@ pub fn Walk.new(contest: Contest, first: Set<Size>) -> Walk {
   }
 
   var is_decided = List.filled(contest.contenders.size, false)
-  for row in row_order(contest, first) {
+  unwatched = first.filter(index => not is_worth_watching(contest, contest.contenders[index]))
+  for row in row_order(contest, unwatched) {
     for contender in decision_order(contest, row) {
       if not replace(edit is_decided[contender], true) { walk.add_contender(contest, contender) }
     }
@@ -93,6 +100,7 @@ pub fn Walk.new(contest: Contest, first: Set<Size>) -> Walk {
     Span { first: steps[0], last: steps[steps.size - 1] }
   })
 
+  walk.watch_floors(contest)
   walk.add_ceilings(contest)
   walk
 }
@@ -269,6 +277,31 @@ fn Walk.add_limited_offer(edit self, contest: Contest, index: Size, min_cents: I
   }
 
   @goals.push(goal)
+}
+
+// Gives bits to the contenders that floors are likely to cost something, while there are any free.
+// The search only learns what the others lose by pricing whole combinations, which is far slower.
+fn Walk.watch_floors(edit self, contest: Contest) {
+  var free: Bits = (1 << max_open) - 1
+  for index in 0..@steps.size {
+    if index > 0 { free |= @steps[index - 1].closing }
+    :uses(contender) = @steps[index].choice else continue
+    if free == 0 or not is_worth_watching(contest, contest.contenders[contender]) { continue }
+
+    bit = free & ~(free - 1)
+    free &= ~bit
+    use = @uses[contender]
+    @steps[use.last_step].closing |= bit
+    for edit goal in @goals[use.first_goal..][..contest.contenders[contender].parts.size] {
+      goal.bit = bit
+      goal.is_lone = false
+    }
+  }
+}
+
+fn is_worth_watching(contest: Contest, contender: Contender) -> Bool {
+  (contender.terms is :bundle(_) or contender.parts[0].entries.size <= max_watched_rows)
+    and contest.floors_under(contender) > 0
 }
 
 // The most that a part could get from `count` of its items, at that step or later. The rest of the
