@@ -125,7 +125,7 @@ fn Exhaustive.ceiling(edit self, contest: Contest) -> Int? {
   if step is none { return ceiling }
   prospect = try @limited_prospect(contest)
   ceiling += prospect.gain
-  @describe_position()
+  @describe_position(prospect.is_torn)
   known = @ceilings.get(@position) else return ceiling
   min(ceiling, (try known) + prospect.undescribed)
 }
@@ -136,14 +136,15 @@ fn earned(goal: Goal, short: Int) -> Int {
 }
 
 // Writes down all that the remaining choices and their gains depend on, apart from lone goals.
-fn Exhaustive.describe_position(edit self) {
+fn Exhaustive.describe_position(edit self, is_torn: Bool) {
   step = @walk.steps[@path.size]
   @position.clear()
+  if is_torn { @position.push(-1) }
   @position.push(@path.size)
   if step.choice is :item(_, false) { @position.push(Int.wrap(@path[@path.size - 1].taken)) }
   for index in 0..step.goals_begun {
     goal = @walk.goals[index]
-    if goal.last_step < @path.size or is_undescribed(goal, step) { continue }
+    if goal.last_step < @path.size or is_undescribed(goal, step, is_torn) { continue }
     if @wants_items(index) {
       @position.push(max(@progress[index].short, 0))
       if goal.limited is some(contender) { @describe_limits(contender, index) }
@@ -253,9 +254,9 @@ fn Exhaustive.back_up(edit self, contest: Contest, below: Int?) {
   ceiling = higher(frame.ceiling, below.map(most => frame.gain + most))
   if @choice_after(contest, frame.taken) is some(next) { return @go_down(contest, next, ceiling) }
 
-  @describe_position()
   prospect =
     @limited_prospect(contest) else panic("the path only goes where its goals are in reach")
+  @describe_position(prospect.is_torn)
   known_before = @ceilings.size
   @ceilings[@position] = ceiling.map(most => most - prospect.undescribed)
   if @ceilings.size > known_before { @ceilings_size += bytes_per_position + 8 * @position.size }

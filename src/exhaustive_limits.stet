@@ -25,14 +25,16 @@ fn work_for_limits(contest: Contest, walk: Walk) -> Int {
 
 // A lone contender can always have the best items that are left, whatever the others do. So what
 // it can gain is known exactly, and positions that differ only in it can share a ceiling for the
-// rest. That's not so within a row, where one item's choice narrows the next one's.
-fn is_undescribed(goal: Goal, step: Step) -> Bool {
-  goal.is_lone and step.choice is not :item(_, false)
+// rest. That's not so within a row, where one item's choice narrows the next one's, or while one is
+// torn.
+fn is_undescribed(goal: Goal, step: Step, is_torn: Bool) -> Bool {
+  goal.is_lone and not is_torn and step.choice is not :item(_, false)
 }
 
 // The most that the limited contenders in use can still gain, and how much of that is for goals
-// that the position leaves out.
-data Prospect { gain: Int = 0, undescribed: Int = 0 }
+// that the position leaves out. Floors can leave an offer torn between the items that gain most and
+// dearer ones that meet its minimum, and then its gain may be out of reach.
+data Prospect { gain: Int = 0, undescribed: Int = 0, is_torn: Bool = false }
 
 // Returns none if one of them can't meet its terms.
 fn Exhaustive.limited_prospect(self, contest: Contest) -> Prospect? {
@@ -42,20 +44,24 @@ fn Exhaustive.limited_prospect(self, contest: Contest) -> Prospect? {
     goal = @walk.uses[contender].first_goal
     if goal >= step.goals_begun { break }
     if @walk.uses[contender].last_step < @path.size { continue }
-    gain = try @limited_ceiling(contest, contender)
-    prospect.gain += gain
-    if is_undescribed(@walk.goals[goal], step) { prospect.undescribed += gain }
+    own = try @limited_ceiling(contest, contender)
+    prospect.gain += own.gain
+    if is_undescribed(@walk.goals[goal], step, false) {
+      prospect.undescribed += own.gain
+      if own.is_torn { prospect.is_torn = true }
+    }
   }
 
+  if prospect.is_torn { prospect.undescribed = 0 }
   prospect
 }
 
 // What a limited contender would gain from the best items that are left, or none if even the
 // dearest wouldn't meet its terms.
-fn Exhaustive.limited_ceiling(self, contest: Contest, contender: Size) -> Int? {
+fn Exhaustive.limited_ceiling(self, contest: Contest, contender: Size) -> Prospect? {
   is_within_row = @walk.steps[@path.size].choice is :item(_, false)
   passed = if is_within_row { passed_by(@path[@path.size - 1].taken) } else { 0 }
-  var gain = 0
+  var gain = 0, is_torn = false
   for index, part in contest.contenders[contender].parts {
     goal = @walk.uses[contender].first_goal + index
     progress = @progress[goal]
@@ -66,12 +72,18 @@ fn Exhaustive.limited_ceiling(self, contest: Contest, contender: Size) -> Int? {
       (part.max_items else max_items) - progress.items
     }
 
-    haul = @walk.best_haul(contest, part, count, @path.size, passed)
+    var haul = @walk.haul(contest, part.entries, count, @path.size, passed)
     if haul.progress < progress.short { return none }
+    if part.by_gain is some(entries) {
+      sure = @caps[contender].allows(haul.gain)
+      haul = @walk.haul(contest, entries, count, @path.size, passed)
+      is_torn = haul.progress < progress.short and @caps[contender].allows(haul.gain) > sure
+    }
+
     gain += haul.gain
   }
 
-  @caps[contender].allows(gain)
+  Prospect { gain: @caps[contender].allows(gain), is_torn }
 }
 
 // Adds to the position what a limited contender's goal has left.

@@ -261,6 +261,19 @@ test "so does a coupon for up to ten items that no rival wants" {
   }
 }
 
+test "so does that coupon when a bottle's floor makes the dearest item the worst to take" {
+  set_time_limit(120s)
+  ten = at_most(10, coupon("TEN", :cents(100), min_cents: 2000))
+  whisky = Line { sku: "whisky", quantity: 1, unit_cents: 2000, floor_cents: 1990 }
+  for seed in 0..20 {
+    (cart, promotions) = grocery_case(seed)
+    (discount, slices) = finish_within(1000, cart, promotions)
+    fuller = Cart { lines: cart.lines + [whisky], coupons: ["TEN"] }
+    expect (seed, finish_within(10 * slices + 10, fuller, promotions + [ten]).0)
+      == (seed, discount + 100)
+  }
+}
+
 test "groups of promotions on 500 different lines get their best members" {
   set_time_limit(120s)
   skus = List.filled_by(500, index => "s{index}")

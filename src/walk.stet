@@ -36,7 +36,7 @@ pub data Goal {
   supply: Int = 0,      // what it could collect from all the other items
   last_step: Size = 0,
   limited: Size? = none,  // its contender, if that's limited
-  is_lone: Bool = false,  // whether that's limited and uncontested, and its best items are plain
+  is_lone: Bool = false,  // whether that's limited, uncontested and unwatched
   bit: Bits = 0,          // its contender's, if that's watched for what floors leave no room for
 }
 
@@ -174,14 +174,7 @@ fn Walk.add_contender(edit self, contest: Contest, index: Size) {
   has_limit = contender.max_cents is not none
     or contender.parts[0].max_items is not none
     or may_not_fit(contest, contender)
-
-  // The items that gain most may not meet a minimum, and then only a search can tell which are
-  // best.
-  is_torn =
-    contender.parts[0].by_gain is not none and contender.terms is :offer(minimum, _) and minimum > 0
-  is_lone = (has_limit or not contender.groups.is_empty())
-    and not is_torn
-    and contest.is_uncontested(contender)
+  is_lone = (has_limit or not contender.groups.is_empty()) and contest.is_uncontested(contender)
   is_limited = has_limit or is_lone
   match contender.terms {
     :bundle(price_cents) =>
@@ -304,29 +297,15 @@ fn is_worth_watching(contest: Contest, contender: Contender) -> Bool {
     and contest.floors_under(contender) > 0
 }
 
-// The most that a part could get from `count` of its items, at that step or later. The rest of the
-// step's own row can't go to the `passed` slots. The progress and the gain may be of different
-// items.
-pub fn Walk.best_haul(
-  self,
-  contest: Contest,
-  part: Part,
-  count: Int,
-  step: Size,
-  passed: Slots = 0,
-) -> Haul {
-  dearest = @haul(contest, part.entries, count, step, passed)
-  by_gain = part.by_gain else return dearest
-  Haul { ..dearest, gain: @haul(contest, by_gain, count, step, passed).gain }
-}
-
-fn Walk.haul(
+// What a part would get from the first `count` of these items, at that step or later. The rest of
+// the step's own row can't go to the `passed` slots.
+pub fn Walk.haul(
   self,
   contest: Contest,
   entries: [Entry],
   count: Int,
   step: Size,
-  passed: Slots,
+  passed: Slots = 0,
 ) -> Haul {
   var haul = Haul {}, left = count
   for entry in entries {
@@ -352,7 +331,7 @@ fn Walk.limited_ceiling(self, contest: Contest, index: Size) -> Int {
       if @effects[entry.row][entry.slot].gain >= 0 { contest.rows[entry.row].quantity } else { 0 }
     })
 
-    @best_haul(contest, part, capped(worth_taking, part.max_items), 0).gain
+    @haul(contest, part.best_first(), capped(worth_taking, part.max_items), 0).gain
   })
 
   capped(@uses[index].head_gain + gain, @uses[index].max_cents)
