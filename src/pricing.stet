@@ -72,11 +72,12 @@ pub spec fn tallies_by_line(lines: [PricedLine], promotion: Int) -> [Tally] {
   lines.map(priced => Tally {
     sku: priced.line.sku,
     unit_cents: priced.line.unit_cents,
+    above_floor: priced.line.unit_room(),
     quantity: priced.count_toward(promotion),
   })
 }
 
-spec fn are_lines_of(cart: Cart, lines: [PricedLine]) -> Bool {
+pub spec fn are_lines_of(cart: Cart, lines: [PricedLine]) -> Bool {
   lines.size == cart.lines.size and every at, priced in lines { priced.line == cart.lines[at] }
 }
 
@@ -107,7 +108,12 @@ data Counted {
 }
 
 spec fn tallies_of(items: [Counted]) -> [Tally] {
-  items.map(item => Tally { sku: item.sku, unit_cents: item.unit_cents, quantity: item.quantity })
+  items.map(item => Tally {
+    sku: item.sku,
+    unit_cents: item.unit_cents,
+    above_floor: item.unit_room,
+    quantity: item.quantity,
+  })
 }
 
 pub fn price(list: PromotionList, cart: Cart, picks: [Pick]) -> Pricing fails Invalid {

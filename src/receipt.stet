@@ -4,7 +4,7 @@ part proofs/receipt
 import json { Json }
 import ./cart { Cart, Name, Quantity }
 import ./priced_line { Group, PricedLine }
-import ./pricing { Pricing, is_free_of_rivals, saves, tallies_by_line }
+import ./pricing { Pricing, are_lines_of, is_free_of_rivals, saves, tallies_by_line }
 import ./promotions { Promotion, PromotionList }
 import ./rules
 import ./spreading { given_by }
@@ -60,12 +60,14 @@ pub fn of(list: PromotionList, pricing: Pricing) -> Receipt {
     lines.sum(line => rules.saved_on(line, promotion)) == given_by(pricing.lines, position)
   }
 
-  prove every position, promotion in list.promotions {
-    if savings.has(position) {
-      lines.map(line => rules.tally_of(line, promotion)) == tallies_by_line(pricing.lines, position)
+  prove every cart: Cart {
+    every position, promotion in list.promotions {
+      if are_lines_of(cart, pricing.lines) and savings.has(position) {
+        rules.tallies_on(cart, lines, promotion) == tallies_by_line(pricing.lines, position)
+      }
     }
   } by {
-    same_tallies(lines, pricing.lines, promotion, position)
+    same_tallies(cart, lines, pricing.lines, promotion, position)
   }
 
   promotions = in_list_order(list, savings)
@@ -161,13 +163,14 @@ fn receipt_line(list: PromotionList, savings: Map<Size, Int>, priced: PricedLine
   claim result.subtotal_cents == priced.line.quantity * priced.line.unit_cents
   claim result.discount_cents == priced.all_shares()
   claim rules.has_no_item_below_zero(result)
+  claim rules.has_no_item_below_floor(priced.line, result)
   claim if every group in priced.groups { is_free_of_rivals(list.promotions, group) } {
     every items in result.items { rules.is_free_of_rivals(list.promotions, items) }
   }
 
   claim every items in result.items { rules.are_listed(list.promotions, items.promotions) }
   claim every position, promotion in list.promotions {
-    tally = rules.tally_of(result, promotion)
+    tally = rules.tally_of(result, rules.floor_of(priced.line), promotion)
     rules.saved_on(result, promotion) == priced.given_by(position)
       and tally.unit_cents == priced.line.unit_cents
       and tally.quantity == if savings.has(position) { priced.count_toward(position) } else { 0 }

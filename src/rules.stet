@@ -2,7 +2,7 @@
 // these. They call none of the code that they judge, so keep them apart from it.
 part proofs/rules
 
-import ./cart { Cart, Name }
+import ./cart { Cart, Line, Name }
 import ./promotions { Deal, Part, Promotion, PromotionGroup, PromotionList, Reward, Skus }
 import ./receipt { Items, Receipt, ReceiptLine, Saving }
 
@@ -11,10 +11,11 @@ pub spec fn is_valid(list: PromotionList, cart: Cart, receipt: Receipt) -> Bool 
   receipt.list == list.version
     and matches_cart(cart, receipt)
     and (every line in receipt.lines { has_no_item_below_zero(line) })
+    and (every at, line in cart.lines { has_no_item_below_floor(line, receipt.lines[at]) })
     and keeps_exclusions(list.promotions, receipt)
     and has_only_listed(list.promotions, receipt)
     and (every group in list.groups { keeps_to(group, receipt) })
-    and every promotion in list.promotions { is_earned(promotion, cart.coupons, receipt) }
+    and every promotion in list.promotions { is_earned(promotion, cart, receipt) }
 }
 
 // The receipt has the cart's lines, in their order and at their shelf prices.
@@ -32,6 +33,16 @@ pub spec fn has_no_item_below_zero(line: ReceiptLine) -> Bool {
     items.promotions.sum(saving => saving.discount_cents) <= items.quantity * unit_cents(line)
   }
 }
+
+// Items either pay their floor or more, or have nothing taken off.
+pub spec fn has_no_item_below_floor(line: Line, printed: ReceiptLine) -> Bool {
+  every items in printed.items {
+    saved = items.promotions.sum(saving => saving.discount_cents)
+    saved == 0 or items.quantity * line.unit_cents - saved >= items.quantity * floor_of(line)
+  }
+}
+
+pub spec fn floor_of(line: Line) -> Int { line.floor_cents else 0 }
 
 pub spec fn unit_cents(line: ReceiptLine) -> Int { line.subtotal_cents / line.quantity }
 
@@ -76,14 +87,14 @@ pub spec fn are_listed(promotions: [Promotion], savings: [Saving]) -> Bool {
 
 // The receipt's total for a promotion is what that takes off the lines, and the items that are
 // shown to count toward it have earned that much. One that saves nothing has no items.
-pub spec fn is_earned(promotion: Promotion, codes: [Name], receipt: Receipt) -> Bool {
+pub spec fn is_earned(promotion: Promotion, cart: Cart, receipt: Receipt) -> Bool {
   cents = receipt.lines.sum(line => saved_on(line, promotion))
-  tallies = receipt.lines.map(line => tally_of(line, promotion))
+  tallies = tallies_on(cart, receipt.lines, promotion)
   saved_in(receipt.promotions, promotion) == cents
     and if cents == 0 {
       every tally in tallies { tally.quantity == 0 }
     } else {
-      earn(tallies, promotion, codes, cents)
+      earn(tallies, promotion, cart.coupons, cents)
     }
 }
 
@@ -95,10 +106,21 @@ pub spec fn saved_in(savings: [Saving], promotion: Promotion) -> Int {
   savings.sum(saving => if saving.id == promotion.id { saving.discount_cents } else { 0 })
 }
 
-pub spec fn tally_of(line: ReceiptLine, promotion: Promotion) -> Tally {
+// A receipt doesn't show floors, so they come from the cart.
+pub spec fn tallies_on(cart: Cart, lines: [ReceiptLine], promotion: Promotion) -> [Tally] {
+  require lines.size == cart.lines.size
+  claim result.size == lines.size and every at, tally in result {
+    tally == tally_of(lines[at], floor_of(cart.lines[at]), promotion)
+  }
+
+  range_list(0, lines.size).map(at => tally_of(lines[at], floor_of(cart.lines[at]), promotion))
+}
+
+pub spec fn tally_of(line: ReceiptLine, floor_cents: Int, promotion: Promotion) -> Tally {
   Tally {
     sku: line.sku,
     unit_cents: unit_cents(line),
+    above_floor: max(unit_cents(line) - floor_cents, 0),
     quantity: line.items.sum(items => counted_in(items, promotion)),
   }
 }
@@ -108,7 +130,7 @@ pub spec fn counted_in(items: Items, promotion: Promotion) -> Int {
 }
 
 // How many of a line's items count toward some promotion.
-pub spec data Tally { sku: Name, unit_cents: Int, quantity: Int }
+pub spec data Tally { sku: Name, unit_cents: Int, above_floor: Int, quantity: Int }
 
 // Whether these items earn a discount of `cents` from the promotion, within its limits.
 pub spec fn earn(tallies: [Tally], promotion: Promotion, codes: [Name], cents: Int) -> Bool {
@@ -141,8 +163,9 @@ pub spec fn worth(tallies: [Tally], deal: Deal) -> Int {
 pub spec fn reward(tallies: [Tally], off: Reward) -> Int {
   match off {
     :cents(cents) => cents
-    :percent(percent) =>
-      tallies.sum(tally => tally.quantity * rounded_percent(percent, tally.unit_cents))
+    :percent(percent) => tallies.sum(
+      tally => tally.quantity * min(rounded_percent(percent, tally.unit_cents), tally.above_floor)
+    )
   }
 }
 
@@ -194,7 +217,23 @@ pub spec fn is_within(amount: Int, limit: Int?) -> Bool {
 pub spec fn item_count(tallies: [Tally]) -> Int { tallies.sum(tally => tally.quantity) }
 
 // ## What a store is spared
-// These follow from `is_valid`. They check the limits' wording against the harm that they're for.
+// These follow from `is_valid`. They check the rules' wording against the harm that they're for.
+
+// A line never costs less than its floor price, unless its shelf price was already less, and then
+// it costs just that.
+pub proof fn never_sold_below_its_floor(
+  list: PromotionList,
+  cart: Cart,
+  receipt: Receipt,
+  at: Size,
+  floor: Int,
+) {
+  require is_valid(list, cart, receipt), at < cart.lines.size, cart.lines[at].floor_cents == floor
+  claim receipt.lines[at].total_cents
+    >= cart.lines[at].quantity * min(floor, cart.lines[at].unit_cents)
+
+  savings_fit(receipt.lines[at].items, max(cart.lines[at].unit_cents - floor, 0))
+}
 
 // Rival tiers in a group of one never both take something off a cart's lines.
 pub proof fn only_one_comes_off(
@@ -211,7 +250,7 @@ pub proof fn only_one_comes_off(
   claim receipt.lines.sum(line => saved_on(line, a)) == 0
     or receipt.lines.sum(line => saved_on(line, b)) == 0
 
-  prove is_earned(a, cart.coupons, receipt) and is_earned(b, cart.coupons, receipt)
+  prove is_earned(a, cart, receipt) and is_earned(b, cart, receipt)
 
   is_shown_if_it_saves(receipt.promotions, a)
 
@@ -245,8 +284,8 @@ pub proof fn never_more_than_its_items(
   require top_price >= 0, every line in cart.lines { line.unit_cents <= top_price }
   claim saved_in(receipt.promotions, promotion) <= items * rounded_percent(percent, top_price)
 
-  prove is_earned(promotion, cart.coupons, receipt)
+  prove is_earned(promotion, cart, receipt)
 
-  tallies = receipt.lines.map(line => tally_of(line, promotion))
+  tallies = tallies_on(cart, receipt.lines, promotion)
   no_more_than_the_dearest(tallies, percent, top_price)
 }

@@ -23,6 +23,7 @@ spec fn are_in_place(
         and cart.lines.get(item.place.line) is some(line)
         and item.sku == line.sku
         and item.unit_cents == line.unit_cents
+        and item.unit_room == line.unit_room()
         and is_role(list.promotions, cart.coupons, line.sku, Role { promotion, part: item.part })
     }
   }
@@ -59,6 +60,7 @@ spec fn are_tallied_in(items: [Counted], tallies: [Tally]) -> Bool {
     tallies.get(item.place.line) is some(tally)
       and tally.sku == item.sku
       and tally.unit_cents == item.unit_cents
+      and tally.above_floor == item.unit_room
   }
 }
 
@@ -79,8 +81,8 @@ proof fn earned_by_line(
     prove tally.quantity == 0 or any item in items { item.place.line == at }
   }
 
-  same_total(items, tallies, (_, unit_cents) => unit_cents)
-  same_total(items, tallies, (_, _) => 1)
+  same_total(items, tallies, (_, unit_cents, _) => unit_cents)
+  same_total(items, tallies, (_, _, _) => 1)
   match deal {
     :bundle(bundle) => {
       prove every part in bundle.parts {
@@ -98,7 +100,7 @@ proof fn same_count(items: [Counted], tallies: [Tally], part: Part) {
   require are_tallied_in(items, tallies)
   claim rules.count_in(tallies, part) == rules.count_in(tallies_of(items), part)
 
-  same_total(items, tallies, (sku, _) => if part.skus.has(sku) { 1 } else { 0 })
+  same_total(items, tallies, (sku, _, _) => if part.skus.has(sku) { 1 } else { 0 })
 }
 
 proof fn same_reward(items: [Counted], tallies: [Tally], off: Reward) {
@@ -106,15 +108,22 @@ proof fn same_reward(items: [Counted], tallies: [Tally], off: Reward) {
   claim rules.reward(tallies, off) == rules.reward(tallies_of(items), off)
 
   if off is :percent(percent) {
-    same_total(items, tallies, (_, unit_cents) => rules.rounded_percent(percent, unit_cents))
+    same_total(
+      items,
+      tallies,
+      (_, unit_cents, room) => min(rules.rounded_percent(percent, unit_cents), room),
+    )
   }
 }
 
-// Any amount that an item has by its SKU and its price adds up the same either way.
-proof fn same_total(items: [Counted], tallies: [Tally], amount: fn(Name, Int) -> Int) {
+// Any amount that an item has by its SKU, its price and its room adds up the same either way.
+proof fn same_total(items: [Counted], tallies: [Tally], amount: fn(Name, Int, Int) -> Int) {
   require are_tallied_in(items, tallies)
-  claim tallies.sum(tally => tally.quantity * amount(tally.sku, tally.unit_cents))
-    == tallies_of(items).sum(tally => tally.quantity * amount(tally.sku, tally.unit_cents))
+  claim tallies.sum(
+    tally => tally.quantity * amount(tally.sku, tally.unit_cents, tally.above_floor)
+  )
+    == tallies_of(items)
+      .sum(tally => tally.quantity * amount(tally.sku, tally.unit_cents, tally.above_floor))
 
   if items.last() is some(item) {
     at = item.place.line

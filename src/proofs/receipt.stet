@@ -39,20 +39,22 @@ proof fn empty_items_show_nothing(items: [Items], promotion: Promotion) {
 }
 
 proof fn same_tallies(
+  cart: Cart,
   lines: [ReceiptLine],
   priced: [PricedLine],
   promotion: Promotion,
   position: Int,
 ) {
   require lines.size == priced.size,
+    are_lines_of(cart, priced),
     every at, line in lines {
-      tally = rules.tally_of(line, promotion)
+      tally = rules.tally_of(line, rules.floor_of(priced[at].line), promotion)
       tally.sku == priced[at].line.sku
         and tally.unit_cents == priced[at].line.unit_cents
         and tally.quantity == priced[at].count_toward(position)
     }
 
-  claim lines.map(line => rules.tally_of(line, promotion)) == tallies_by_line(priced, position)
+  claim rules.tallies_on(cart, lines, promotion) == tallies_by_line(priced, position)
 }
 
 proof fn no_more_members(

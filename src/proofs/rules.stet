@@ -15,11 +15,23 @@ proof fn two_count(ids: [Name], a: Name, b: Name, is_shown: fn(Name) -> Bool) {
 proof fn no_more_than_the_dearest(tallies: [Tally], percent: Int, top_price: Int) {
   require percent >= 0,
     every tally in tallies { tally.quantity >= 0 and 0 <= tally.unit_cents <= top_price }
-  claim tallies.sum(tally => tally.quantity * rounded_percent(percent, tally.unit_cents))
-    <= item_count(tallies) * rounded_percent(percent, top_price)
+  claim tallies.sum(
+    tally => tally.quantity * min(rounded_percent(percent, tally.unit_cents), tally.above_floor)
+  ) <= item_count(tallies) * rounded_percent(percent, top_price)
 
   if tallies.last() is some(last) {
     prove rounded_percent(percent, last.unit_cents) <= rounded_percent(percent, top_price)
     no_more_than_the_dearest(tallies[..tallies.size - 1], percent, top_price)
   }
+}
+
+proof fn savings_fit(groups: [Items], room: Int) {
+  require every items in groups {
+    items.promotions.sum(saving => saving.discount_cents) <= items.quantity * room
+  }
+
+  claim groups.sum(items => items.promotions.sum(saving => saving.discount_cents))
+    <= groups.sum(items => items.quantity) * room
+
+  if not groups.is_empty() { savings_fit(groups[..groups.size - 1], room) }
 }
