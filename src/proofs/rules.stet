@@ -20,7 +20,6 @@ proof fn no_more_than_the_dearest(tallies: [Tally], percent: Int, top_price: Int
   ) <= item_count(tallies) * rounded_percent(percent, top_price)
 
   if tallies.last() is some(last) {
-    prove rounded_percent(percent, last.unit_cents) <= rounded_percent(percent, top_price)
     no_more_than_the_dearest(tallies[..tallies.size - 1], percent, top_price)
   }
 }
