@@ -306,8 +306,10 @@ fn Exhaustive.count_items(edit self, contest: Contest, row: Size, slots: Slots, 
     }
 
     gain += own_gain
-    watched |= goal.bit
-    if goal.bit != 0 { @overflow.add(goal.bit, own_gain) }
+    if goal.bit != 0 {
+      watched |= goal.bit
+      @overflow.add(goal.bit, own_gain)
+    }
   }
 
   if watched != 0 { @overflow.add(watched, -count * contest.rows[row].unit_room) }

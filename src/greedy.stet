@@ -111,9 +111,13 @@ fn Draft.worth_of_sets(self, contender: Contender, price_cents: Cents, sets: Int
 
 fn Draft.apply_offer(edit self, contender: Contender, min_cents: Cents, off: Reward) -> Int {
   part = contender.parts[0]
-  var pool = @free_items(part, part.best_first(), min_cents)
-    else @free_items(part, part.entries, min_cents)
-    else return 0
+  var pool = @free_items(part, part.best_first())
+  if not @meets(pool, min_cents) {
+    if part.by_gain is none { return 0 }
+    pool = @free_items(part, part.entries)
+    if not @meets(pool, min_cents) { return 0 }
+  }
+
   available = pool.sum(items => items.quantity * @row(items.entry).most_off(off))
   var worth = 0
   match off {
@@ -145,8 +149,8 @@ fn Draft.apply_offer(edit self, contender: Contender, min_cents: Cents, off: Rew
   worth
 }
 
-// As many of the free items as the part may have, in that order, if they meet the minimum.
-fn Draft.free_items(self, part: Part, order: [Entry], min_cents: Cents) -> List<Items>? {
+// As many of the free items as the part may have, in that order.
+fn Draft.free_items(self, part: Part, order: [Entry]) -> List<Items> {
   var pool = List<Items>(), left = part.max_items else max_items
   pool.reserve(part.entries.size)
   for entry in order {
@@ -155,7 +159,18 @@ fn Draft.free_items(self, part: Part, order: [Entry], min_cents: Cents) -> List<
     left -= quantity
   }
 
-  if pool.sum(items => items.quantity * @price(items.entry)) < min_cents { none } else { pool }
+  pool
+}
+
+// Stops adding up the items as soon as they reach the minimum.
+fn Draft.meets(self, pool: [Items], min_cents: Cents) -> Bool {
+  var short: Int = min_cents
+  for items in pool {
+    if short <= 0 { break }
+    short -= items.quantity * @price(items.entry)
+  }
+
+  short <= 0
 }
 
 fn Draft.take_from(edit self, edit items: Items, quantity: Int) {
