@@ -24,6 +24,16 @@ def line(sku, quantity, unit_cents):
     return {"sku": sku, "quantity": quantity, "unit_cents": unit_cents}
 
 
+def with_floors(cart):
+    """Gives each line a floor from a tenth of its price to a little over it."""
+    floors = random.Random(2)
+    lines = [
+        {**each, "floor_cents": min(each["unit_cents"] * floors.randrange(10, 105) // 100, 10**10)}
+        for each in cart["lines"]
+    ]
+    return {**cart, "lines": lines}
+
+
 def offer(id, off, min_cents=0, **more):
     kind = {"kind": "coupon", "code": id} if id.isupper() else {"kind": "threshold"}
     return {"id": id, "off": off, "min_cents": min_cents, **kind, **more}
@@ -49,6 +59,8 @@ def audit(cart, promotions, receipt):
         assert 0 <= priced["total_cents"] == subtotal - priced["discount_cents"] <= subtotal
         assert sum(items["quantity"] for items in priced["items"]) <= sent["quantity"]
         for items in priced["items"]:
+            saved = sum(each["discount_cents"] for each in items["promotions"])
+            assert saved <= items["quantity"] * max(sent["unit_cents"] - sent.get("floor_cents", 0), 0)
             ids = {each["id"] for each in items["promotions"]}
             assert sum(promotions[id]["kind"] == "bundle" for id in ids) <= 1
             assert all((ids - {id}).isdisjoint(promotions[id].get("excludes", [])) for id in ids)
@@ -230,6 +242,9 @@ def largest_inputs():
     replies = exchange("the largest carts", promotions, [(cart, 4000), (one_line, 4000), (cheaper, 4000)])
     assert all(discount(reply) > 0 for reply in replies)
 
+    floored = [(with_floors(each), 4000) for each in (cart, one_line, cheaper)]
+    assert all(discount(reply) > 0 for reply in exchange("the largest carts, with floors", promotions, floored))
+
     # Codes that fill the rest of a call's 1 MiB mustn't change the price, or slow the search.
     def with_codes(codes):
         return {"lines": [line(f"other-{i}", 2, 300) for i in range(500)], "coupons": codes}
@@ -250,7 +265,9 @@ def largest_inputs():
     switch_to("limited", promotions, groups)
 
     calls = [(cart, 4000), (one_line, 4000), (cheaper, 4000)]
-    for reply in exchange("the largest carts, with limits", promotions, calls):
+    replies = exchange("the largest carts, with limits", promotions, calls)
+    replies += exchange("the largest carts, with limits and floors", promotions, floored)
+    for reply in replies:
         assert discount(reply) > 0
         audit_limits(promotions, groups, reply["receipt"])
 
