@@ -43,7 +43,18 @@ The list is a file that the operator supplies, and a client can't change it. [ex
 - Exclusion is by item, so rival tiers can be earned on different items. $150 of goods can get both "$5 off $50" and its rival "$15 off $100". To give only the best, put them in a group (see below).
 - Every promotion is worked out on shelf prices, and so is the spending that meets a minimum. Stacked promotions don't compound.
 - A promotion's discount is spread over its items in proportion to their prices.
-- What would take an item below zero moves to the promotion's other items. What fits nowhere is lost.
+- What would take an item below its floor, which is zero unless its line gives one, moves to the promotion's other items. What fits nowhere is lost.
+
+### Floors
+A cart's line may have `floor_cents`, the least that each of its items may be sold for:
+
+    {"sku":"whisky","quantity":2,"unit_cents":2000,"floor_cents":1900}
+
+It's a whole number from 0 to 10,000,000,000. If it's missing or `null` the floor is zero, and any other value is a `bad_call`.
+
+- On each item, a percentage is worth no more than what lies between the shelf price and the floor. So "25% off everything" takes $1 off each of those bottles, and their other $4 doesn't come off anything else.
+- An item counts toward minimums and bundles at its shelf price, even if nothing can come off it.
+- A floor never raises a price. An item whose floor is above its shelf price is sold at its shelf price.
 
 ### Small print
 A list can limit what one cart gets. Each limit holds for the whole cart, however it's cut into lines and however often a code is repeated, and nothing carries over between calls. The shopper gets the combination that really saves most within them all, so reaching one is never an error.
@@ -99,12 +110,15 @@ On four cores, with about 80 overlapping promotions, a random cart of 20 lines t
 
 Of generated supermarket carts of 8 to 150 lines, under 2,000 promotions at 100 ms, over 99% finish with three storewide tiers in a group of one, typically within a millisecond. That's the same as with one tier, whether or not they also exclude each other.
 
+Floors that hold promotions back make a cart harder. The search works out what they lose as it goes (`overflow`), but it has more to tell apart. Under a denser list than the one above, where about 96% of such carts finish without floors, about 90% finish with floors in two departments, 75% with floors in a fifth of them, and 60% with floors on everything.
+
 ## What's proved, checked and tested
 **Proved of every receipt that's written into a reply,** finished or not. [src/rules.stet](src/rules.stet) and the types in [src/receipt.stet](src/receipt.stet) have the exact words.
 - It was given by a search of its call's cart.
 - It has its call's lines, in order, with their SKUs, quantities and shelf prices.
 - The line discounts add up to the total discount, and so do its `promotions`. A line's `items` add up to that line's discount, and each promotion's total is what it takes off the lines. The total is the subtotal less the discount.
 - No line goes below zero or above its shelf price, no group of items has more taken off than it costs, and a line's `items` never outnumber it.
+- Promotions never take a group of a line's items below its floor. So a line costs at least its floor for each item, or its shelf price if that's less.
 - It names one list, the one that the server held when it took the call, and has only that list's promotions.
 
 **Checked on every call,** before a combination can reach a receipt. It's proved that the checks are enough and can't be skipped, so these hold of every receipt too, for the promotions as the operator wrote them:
@@ -115,7 +129,7 @@ Of generated supermarket carts of 8 to 150 lines, under 2,000 promotions at 100 
 That the search only proposes combinations that pass is only tested. One that didn't would panic its worker.
 
 **Also proved:**
-- No promotion on a receipt gives more than its items there are worth to it, or more than its `max_cents`, even after discounts have been moved.
+- No promotion on a receipt gives more than its items there are worth to it, or more than its `max_cents`, even after discounts have been moved. For a percentage, that worth stops at each item's floor.
 - Sharing a discount among its items doesn't gain or lose a cent, before any of it has to move.
 - More time never lowers a search's discount.
 - The server aims to reply 2 to 50 ms before a call's deadline, and that margin is at most 2 ms plus a tenth of the deadline. That replies are on time is only tested.
@@ -123,11 +137,12 @@ That the search only proposes combinations that pass is only tested. One that di
 The proofs begin at a call and a list that have been parsed, and end at the reply's JSON. A search that never found a discount would meet them all, and so would a server that refused every call.
 
 **Only tested:**
-- That a promotion gives all that it's worth and that fits, in proportion to its items' prices.
-- That a finished search has the best discount within the limits. Thousands of carts of up to seven items, at prices from a cent to millions of dollars, with and without limits and groups, are compared with a plain model that tries everything. So are hundreds with up to 40 of an item or with bundles of three and four parts. Larger carts are compared with a search that remembers nothing, or with an answer worked out by hand.
+- That a promotion gives all that it's worth and that fits, in proportion to its items' prices, and that what a floor keeps off a capped percentage doesn't pile up on one other item.
+- That a finished search has the best discount within the limits. Thousands of carts of up to seven items, at prices from a cent to millions of dollars, with and without limits, groups and floors, are compared with a plain model that tries everything. So are hundreds with up to 40 of an item or with bundles of three and four parts. Larger carts are compared with a search that remembers nothing, or with an answer worked out by hand.
 - That an ordinary cart takes little more work when stacked offers make a few of its items free, or with tiers in a group of one.
+- That an ordinary cart still finishes when floors hold back its promotions.
 - That each call gets one reply, on its own connection and on time, with deadlines from 10 ms up. That's on a simulated clock and network, and includes a core whose 256 searches are full, panics in workers, and a shutdown.
 - That a call gets `no_time` when it's due if its search has given no receipt, and otherwise its best so far.
 - That a code that the list doesn't have never changes what a cart costs.
-- Parsing calls and lists, refusing bad limits, and taking up a changed list. While a list of 60 MB is replaced on the built server (test/reload.py), every easy call has to be finished within 50 ms in some round.
+- Parsing calls and lists, refusing bad limits and floors, and taking up a changed list. While a list of 60 MB is replaced on the built server (test/reload.py), every easy call has to be finished within 50 ms in some round.
 - On the built server (test/load.py): the largest inputs, overload, and deadlines of 20 to 200 ms. For each of those deadlines, at least 45 of 50 hard calls have to be on time in some round, since the machine may be busy. In bursts of thousands of calls, a reply may be 2 s late, counted from when the burst began.
