@@ -117,30 +117,31 @@ Floors that hold promotions back make a cart harder. The search works out what t
 - It was given by a search of its call's cart.
 - It has its call's lines, in order, with their SKUs, quantities and shelf prices.
 - The line discounts add up to the total discount, and so do its `promotions`. A line's `items` add up to that line's discount, and each promotion's total is what it takes off the lines. The total is the subtotal less the discount.
-- No line goes below zero or above its shelf price, no group of items has more taken off than it costs, and a line's `items` never outnumber it.
-- Promotions never take a group of a line's items below its floor. So a line costs at least its floor for each item, or its shelf price if that's less.
-- It names one list, the one that the server held when it took the call, and has only that list's promotions.
+- No line goes below zero or above its shelf price, and a line's `items` never count more items than it has.
+- Promotions never take an entry in a line's `items` below zero or below its floor. So a line costs at least its floor for each item, or its shelf price if that's less.
+- It names one list, which was fixed when the server took the call, and has only that list's promotions. That this was the list then in effect is only tested.
 
 **Checked on every call,** before a combination can reach a receipt. It's proved that the checks are enough and can't be skipped, so these hold of every receipt too, for the promotions as the operator wrote them:
 - No item counts toward two promotions where one names the other in its `excludes`, or toward two bundles.
 - Every item is covered by its promotions, a coupon's code is in the cart, every part of a bundle is whole, and minimums are met.
-- No receipt has more of a group's promotions than its `max_per_cart`, more sets of a bundle than its `max_sets`, or more items counted toward a promotion than its `max_items`. So two members of a group of one never both take something off, and a percentage with `max_items` never takes off more than it would on that many of the cart's dearest item.
+- No receipt has more of a group's promotions than its `max_per_cart`, more sets of a bundle than its `max_sets`, or more items counted toward a promotion than its `max_items`. So if `max_per_cart` is 1, no two of the group both take something off. And a percentage with `max_items` never takes off more than it would on that many of the cart's dearest item.
 
 That the search only proposes combinations that pass is only tested. One that didn't would panic its worker.
 
 **Also proved:**
-- No promotion on a receipt gives more than its items there are worth to it, or more than its `max_cents`, even after discounts have been moved. For a percentage, that worth stops at each item's floor.
-- Sharing a discount among its items doesn't gain or lose a cent, before any of it has to move.
-- More time never lowers a search's discount.
+- No promotion takes more off a receipt than it's worth on the items that count toward it, or more than its `max_cents`. A percentage's worth stops at each item's floor. This limits a promotion's total, and not its share of one item: when stacked promotions reach one item's floor, 25% off may take more than 25% off another.
+- When a discount is divided into shares, they add up to it to the cent. That every share that fits reaches the receipt is only tested.
+- A search's discount never goes down as it runs.
 - The server aims to reply 2 to 50 ms before a call's deadline, and that margin is at most 2 ms plus a tenth of the deadline. That replies are on time is only tested.
 
 The proofs begin at a call and a list that have been parsed, and end at the reply's JSON. A search that never found a discount would meet them all, and so would a server that refused every call.
 
 **Only tested:**
-- That a promotion gives all that it's worth and that fits, in proportion to its items' prices, and that what a floor keeps off a capped percentage doesn't pile up on one other item.
+- That a promotion gives all that it's worth and that fits, and that it's spread in proportion to its items' prices unless some of it has to move.
+- That what a floor keeps off a capped percentage doesn't pile up on one other item. Other discounts that have to move may.
 - That a finished search has the best discount within the limits. Thousands of carts of up to seven items, at prices from a cent to millions of dollars, with and without limits, groups and floors, are compared with a plain model that tries everything. So are hundreds with up to 40 of an item or with bundles of three and four parts. Larger carts are compared with a search that remembers nothing, or with an answer worked out by hand.
 - That an ordinary cart takes little more work when stacked offers make a few of its items free, or with tiers in a group of one.
-- That an ordinary cart still finishes when floors hold back its promotions.
+- That 20 generated weekly shops, and a few carts made by hand, still finish when floors hold back their promotions. Not every cart does: with floors, even three lines under two bundles can run to the deadline, and save far less than the best.
 - That each call gets one reply, on its own connection and on time, with deadlines from 10 ms up. That's on a simulated clock and network, and includes a core whose 256 searches are full, panics in workers, and a shutdown.
 - That a call gets `no_time` when it's due if its search has given no receipt, and otherwise its best so far.
 - That a code that the list doesn't have never changes what a cart costs.
