@@ -26,3 +26,24 @@ Each of these is allowed by README.md or NOTES.md, and could still hurt.
 - **An item whose shelf price is below its floor is sold at that price, with no warning.** A `whisky` at 1,800 with a floor of 1,900 costs 1,800, which a minimum price law would forbid.
 - **Rounding each item can double a percentage on very cheap goods.** 50% off 10,000 items at 1 cent makes them all free.
 - **A new list that's too large for memory ends the server,** though the last good list could have stayed. With `STET_MEMORY=256M`, renaming a list of 65 MB into place made it exit with 101.
+
+## 2027-01-07, second review of the same code
+This looked where the last review didn't: long lines, carts without floors, each promotion's shares, and the connection. That review's two bugs are still open.
+
+Tried on the built server: 35,000 carts with up to 48 of an item, with and without floors, each against the same cart with an item or a promotion taken away, a tighter limit or one more exclusion. All 248,000 of those receipts were checked for each promotion's terms, worth and spread. One line under several bundles, against an exact answer. Lists with misspelled, misplaced or repeated fields, and lists replaced through links, rewritten in place, or removed and put back. 3,000 connections at once, 1.2 million calls on one, half-closed and stalled connections, and bursts. No receipt broke a rule, no finished one could be bettered, memory stayed level, and every good list was taken up.
+
+Amounts below are in cents. These replies do say that they're unfinished.
+
+### Bugs
+1. **One line under ordinary multi-buy prices is overcharged, even after a minute.** The list has three bundles of `shirt`: 3 for 4,800, 4 for 6,200 and 5 for 7,500. It has no limits or groups, and the cart is one line of `shirt` at 2,000, with no floor. 32 shirts should save 15,500, by five sets of 5, one of 4 and one of 3. At a deadline of 100 ms they saved 15,000, so **the shopper paid $5 too much**. So did 37, 42 and every fifth quantity up to 127. Finishing took 1 to 2 s for 52 shirts and 32 s for 102, though 100 took 1 ms. 152 should save 75,500, and saved 75,000 at a deadline of 60,000 ms. A table of the best saving for each quantity gives all of these in under a millisecond, and README.md doesn't name such a cart as hard.
+   - With 2 for 3,400 on the list too, 21 shirts didn't finish in 100 ms, and 61 took 35 s.
+   - Two bundles are enough. Without the 5 for 7,500, 1,002 shirts should save 450,600, and saved 450,000 at 60,000 ms.
+   - It isn't only one SKU. 400 each of `a` at 1,200, `b` at 1,000 and `c` at 600, under any 3 for 2,400 and any 6 for 4,500, were unfinished at 60,000 ms.
+2. **The last review's loaf stops a cart without floors from finishing too.** Take 36 different wines, one of each, at 1,000, 1,050 and so on to 2,750. The list has any 3 of them for 2,000, and a coupon for 50% off them, whose code is in the cart. That makes them all free, and finishes in 1 ms. Add a `bread` at 400 that nothing covers, and it should take about as long. It held a core until its deadline of 60,000 ms, and came back unfinished, though with the right discount. README.md only warns of this for many overlapping promotions, and here there are two.
+
+### For the owner to decide
+Each of these is allowed by README.md or NOTES.md, and could still hurt.
+- **In a burst, easy carts are cut off long before their deadline, and pay more.** Under bug 1's list, 12 shirts save 5,500 and finish in 2 ms. Send 2,000 such calls at once with a deadline of 60,000 ms. All were answered within half a second, and 1,232 of them saved only 5,400, unfinished. A core holds 256 searches and ends one to take another, though a connection may have 4,096 calls open. So a longer deadline doesn't help.
+- **A coupon can be shown as used when it gains the shopper nothing.** List a coupon for 1,000 off and then 25% off everything, and buy a `whisky` at 2,000 with a floor of 1,900. It saves 100 with or without the code, but with it the receipt credits the 100 to the coupon. A checkout would then mark a $10 coupon as spent. Listed the other way round, the coupon is left off.
+- **A client that sends a large batch before it reads loses the batch.** README.md says to send as many calls as you like without waiting, and no document says that the server stops reading 16 MiB ahead. 500 calls of 500 lines were all answered. With 1,200, which is 29 MB, both sides waited for 60 s, and the connection was reset with 5 replies received.
+- **Changing the list often can end the server, if calls have long deadlines.** A replaced list is kept until its calls' deadlines, even if they were answered at once. With `STET_MEMORY=1G` and five easy calls a second at 60,000 ms, a list of 6.5 MB was replaced every 2 s. The server exited with 101 at the tenth. With deadlines of 100 ms it came through 25, in under 300 MB.
