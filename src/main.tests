@@ -795,3 +795,39 @@ test "a bad floor is refused by name, and the next call is priced" {
     }
   })
 }
+
+// ## Stacked percentages
+
+test "stacked percentages that reach one item's floor take no more off another" {
+  with_example(() => {
+    switch_to([threshold("quarter", 0, :percent(25)), threshold("tenth", 0, :percent(10))])
+    for bottles in [1, 4] {
+      receipt = floored_receipt([("whisky", bottles, 2000), ("bread", 1, 400)], [1900])
+      expect by_line(receipt) == [100 * bottles, 140]
+    }
+  })
+}
+
+test "nor does a percentage, capped or not, when another makes an item free" {
+  (sale, saved) = each(
+    (threshold("sale", 0, :percent(10)), 40),
+    (up_to(300, threshold("sale", 0, :percent(20))), 80),
+  )
+  with_example(() => {
+    switch_to([coupon("FREE", :percent(100), "tea"), sale])
+    receipt = finished_receipt([("tea", 1, 2000), ("bread", 1, 400)], ["FREE"])
+    expect by_line(receipt) == [2000, saved]
+  })
+}
+
+test "cents off and bundles still move, or make a percentage give way" {
+  quarter = threshold("quarter", 0, :percent(25))
+  with_example(() => {
+    switch_to([quarter, threshold("five", 0, :cents(500))])
+    expect by_line(floored_receipt([("whisky", 1, 2000), ("cheese", 1, 2000)], [1900]))
+      == [100, 1000]
+
+    switch_to([quarter, bundle("three", [("wine", 3)], 1500)])
+    expect by_line(floored_receipt([("wine", 3, 800), ("bread", 1, 400)], [500])) == [900, 100]
+  })
+}
