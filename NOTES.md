@@ -16,6 +16,7 @@ None.
 10. No receipt, finished or not, goes over any `max_per_cart`, `max_sets`, `max_items` or `max_cents` of the list that it names. Each holds for the whole cart, however it's cut into lines and however often a code is repeated.
 11. No receipt, finished or not, has promotions take an item below its `floor_cents`.
 12. A cart without floors is priced and searched just as if floors didn't exist, and as fast.
+13. No receipt, finished or not, has a percentage take more off an item than that percentage of its shelf price, rounded.
 
 ## Other rules that a user would notice
 - An unfinished call gets its receipt or `no_time` a little before its deadline, to leave time for sending: by 2 ms and a tenth of the deadline, up to 50 ms. So a deadline of 2 ms or less leaves no time to search.
@@ -29,9 +30,8 @@ None.
 - An unknown field in a call or a list is refused. An unknown or repeated coupon code is ignored. Names and codes are case-sensitive.
 - A cart's code with half a surrogate pair, such as a lone `\ud83d`, is ignored too. A line that isn't UTF-8 isn't JSON, and is `bad_call` even if only a code is at fault.
 - The server keeps no record of which coupons were used. A promotion that saves nothing is left off the receipt.
-- A percentage that's cut down by `max_cents` is spread by its items' prices. One that isn't comes off each item as usual, with that item's own rounding. What a floor keeps off one item of a capped percentage moves to the others only as far as their own percentage.
+- A percentage that's cut down by `max_cents` is spread by its items' prices. One that isn't comes off each item as usual, with that item's own rounding. What one item can't take of a capped percentage moves to the others, each as far as its own percentage.
 - A floor above an item's shelf price is accepted. Nothing comes off that item, and it's sold at its shelf price (rule 3).
-- Each of several stacked percentages is cut to an item's floor by itself. If together they still go below it, the excess moves to their other items, as it does at zero.
 - When combinations tie, the first that was found is kept.
 - A list is refused if it repeats an id or a code, excludes an id that it doesn't have, or has a SKU in two parts of one bundle. A promotion that excludes itself is accepted and means nothing, so a group of rivals can share one `excludes`.
 - A limit that's `null` is no limit. Groups have no ids, so a message about a bad one gives its position, counted from 0, as in `groups[2]`.

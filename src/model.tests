@@ -75,14 +75,24 @@ fn uncapped_worth(promotion: Promotion, batches: [Batch]) -> Int? {
 
   match off {
     :cents(cents) => cents
-    :percent(percent) => batches.sum(batch => {
-      min(batch.quantity * ((2 * batch.line.unit_cents * percent + 100) / 200), batch.above_floor())
-    })
+    :percent(_) => batches.sum(batch => most_off(promotion, batch))
   }
 }
 
-// No set of promotions can take off more than its items have above their floors, and the tightest
-// such limit is the discount. That's the max-flow min-cut theorem.
+// The most that a promotion may take off these items.
+fn most_off(promotion: Promotion, batch: Batch) -> Int {
+  off = match promotion.deal.value {
+    :coupon(coupon) => coupon.off
+    :threshold(threshold) => threshold.off
+    :bundle(_) => return batch.above_floor()
+  }
+
+  :percent(percent) = off else return batch.above_floor()
+  min(batch.quantity * ((2 * batch.line.unit_cents * percent + 100) / 200), batch.above_floor())
+}
+
+// No set of promotions can take more off its items than each of them may, or than those have above
+// their floors. The tightest such limit is the discount. That's the max-flow min-cut theorem.
 fn discount(promotions: [Promotion], batches: [Batch]) -> Int? {
   var worths = List<Int>()
   for index, promotion in promotions {
@@ -91,8 +101,15 @@ fn discount(promotions: [Promotion], batches: [Batch]) -> Int? {
 
   var least = worths.sum()
   for capped in u64(0)..(u64(1) << promotions.size) {
-    var limit =
-      batches.sum(batch => if (batch.toward & capped) != 0 { batch.above_floor() } else { 0 })
+    var limit = batches.sum(batch => {
+      var allowed = 0
+      for index, promotion in promotions {
+        if has_bit(batch.toward & capped, index) { allowed += most_off(promotion, batch) }
+      }
+
+      min(allowed, batch.above_floor())
+    })
+
     for index, cents in worths {
       if not has_bit(capped, index) { limit += cents }
     }
@@ -163,7 +180,7 @@ fn best_from(
   best
 }
 
-// Checks rules 1 to 4, 10 and 11 of NOTES.md from the receipt alone, for up to 64 promotions.
+// Checks rules 1 to 4, 10, 11 and 13 of NOTES.md from the receipt alone, for up to 64 promotions.
 pub fn audit(cart: Cart, promotions: [Promotion], receipt: Receipt, groups: [PromotionGroup] = []) {
   expect keep_to(groups, receipt.promotions.map(saving => saving.id))
   var batches = List<Batch>(), given = Map<Text, Int>()
@@ -176,16 +193,15 @@ pub fn audit(cart: Cart, promotions: [Promotion], receipt: Receipt, groups: [Pro
     expect printed.items.sum(group => group.promotions.sum(each => each.discount_cents))
       == printed.discount_cents
     for group in printed.items {
-      var toward: u64 = 0
+      var batch = Batch { line, quantity: group.quantity, toward: 0 }
       for saving in group.promotions {
-        expect saving.discount_cents >= 0
-        toward |= u64(1)
-          << (promotions.find_where(each => each.id == saving.id) else panic("it's not listed"))
+        at = promotions.find_where(each => each.id == saving.id) else panic("it's not listed")
+        expect 0 <= saving.discount_cents <= most_off(promotions[at], batch)
+        batch.toward |= u64(1) << at
         given.get_or_insert(saving.id, 0) += saving.discount_cents
       }
 
-      expect may_count(cart, promotions, line.sku, toward)
-      batch = Batch { line, quantity: group.quantity, toward }
+      expect may_count(cart, promotions, line.sku, batch.toward)
       expect group.promotions.sum(each => each.discount_cents) <= batch.above_floor()
       batches.push(batch)
     }

@@ -3,7 +3,9 @@
 part proofs/rules
 
 import ./cart { Cart, Line, Name }
-import ./promotions { Deal, Part, Promotion, PromotionGroup, PromotionList, Reward, Skus }
+import ./promotions {
+  Coupon, Deal, Part, Promotion, PromotionGroup, PromotionList, Reward, Skus, Threshold,
+}
 import ./receipt { Items, Receipt, ReceiptLine, Saving }
 
 // What has to be true of a receipt before it can be written into a reply.
@@ -12,6 +14,7 @@ pub spec fn is_valid(list: PromotionList, cart: Cart, receipt: Receipt) -> Bool 
     and matches_cart(cart, receipt)
     and (every line in receipt.lines { has_no_item_below_zero(line) })
     and (every at, line in cart.lines { has_no_item_below_floor(line, receipt.lines[at]) })
+    and (every line in receipt.lines { keeps_to_percentages(list.promotions, line) })
     and keeps_exclusions(list.promotions, receipt)
     and has_only_listed(list.promotions, receipt)
     and (every group in list.groups { keeps_to(group, receipt) })
@@ -45,6 +48,34 @@ pub spec fn has_no_item_below_floor(line: Line, printed: ReceiptLine) -> Bool {
 pub spec fn floor_of(line: Line) -> Int { line.floor_cents else 0 }
 
 pub spec fn unit_cents(line: ReceiptLine) -> Int { line.subtotal_cents / line.quantity }
+
+// ## Percentages
+
+// No percentage takes more than that percentage off any items, whatever else they count toward.
+pub spec fn keeps_to_percentages(promotions: [Promotion], line: ReceiptLine) -> Bool {
+  every items in line.items {
+    every promotion in promotions {
+      is_within_percent(
+        promotion.deal.value,
+        saved_in(items.promotions, promotion),
+        items.quantity,
+        unit_cents(line),
+      )
+    }
+  }
+}
+
+pub spec fn is_within_percent(deal: Deal, cents: Int, quantity: Int, unit_cents: Int) -> Bool {
+  if percent_off(deal) is some(percent) { cents <= quantity * rounded_percent(percent, unit_cents) }
+}
+
+pub spec fn percent_off(deal: Deal) -> Int? {
+  match deal {
+    :coupon(Coupon { off: :percent(percent), .. }) => percent
+    :threshold(Threshold { off: :percent(percent), .. }) => percent
+    else => none
+  }
+}
 
 // ## Exclusions
 
