@@ -17,6 +17,11 @@ pub data Contender {
   groups: List<Size> = [],
 }
 
+// A percentage without a cap has nowhere to move, so what it loses is settled item by item.
+pub fn Contender.is_itemwise(self) -> Bool {
+  @terms is :offer(_, :percent(_)) and @max_cents is none
+}
+
 pub fn capped(amount: Int, limit: Int?) -> Int { min(amount, limit else amount) }
 
 // Its entries are in order of price, dearest first. A bundle's `max_sets` limits the items of all
@@ -63,7 +68,7 @@ pub data Lot { row: Size, quantity: Quantity, slots: Slots }
 pub data Proposal { lots: List<Lot>, worth: Int }
 
 // How much of a proposal's worth didn't fit on its items. Any combination in which these contenders
-// have the same items loses at least as much.
+// have the same items, with the same itemwise ones on them, loses at least as much.
 pub data Loss { cents: Int = 0, contenders: Set<Size> = Set() }
 
 // A group of the list that has more contenders than places.
@@ -264,7 +269,9 @@ pub fn Contest.loss(self, proposal: Proposal, priced: Pricing) -> Loss {
   var loss = Loss { cents }
   out_of_room = priced.out_of_room()
   for index, contender in @contenders {
-    if out_of_room.has(contender.promotion) { loss.contenders.add(index) }
+    if out_of_room.has(contender.promotion) and not contender.is_itemwise() {
+      loss.contenders.add(index)
+    }
   }
 
   loss

@@ -7,12 +7,13 @@
 // Gains and ceilings count all that the promotions are worth, though some of that may not fit on
 // their items. So it's told what each proposal lost, and allows for that wherever the loss recurs.
 // Floors make losses too common for that, so the walk has it watch the contenders that they hold
-// back. What those lose comes off the gain of the step that closes them.
+// back. What those lose comes off the gain of the step that closes them, and what itemwise
+// contenders lose comes off each item's.
 part exhaustive_limits
 
 import ./cart { max_items }
 import ./contest { Contest, Loss, Lot, Places, Proposal, Slots, capped, has, only }
-import ./overflow { Bits, Overflow }
+import ./overflow { Bits, Limits, Overflow, max_open }
 import ./slot_sets { SlotSets, passed_by }
 import ./walk { Goal, Step, Walk }
 
@@ -288,7 +289,8 @@ fn Exhaustive.set_uses(edit self, contest: Contest, contender: Size, uses: Int) 
 
 // Counts an item toward the slots and returns the gain, or with a `count` of -1, undoes that.
 fn Exhaustive.count_items(edit self, contest: Contest, row: Size, slots: Slots, count: Int) -> Int {
-  var gain = 0, watched: Bits = 0
+  var gain = 0, room: Int = contest.rows[row].unit_room
+  var watched: Bits = 0, limits: Limits = [0; max_open]
   for slot, effect in @walk.effects[row] {
     edit progress = @progress[effect.goal]
     progress.supply -= count * effect.progress
@@ -306,14 +308,16 @@ fn Exhaustive.count_items(edit self, contest: Contest, row: Size, slots: Slots, 
     }
 
     gain += own_gain
+    if goal.is_itemwise { room -= effect.most_off }
     if goal.bit != 0 {
       watched |= goal.bit
+      limits[goal.bit.trailing_zeros()] = effect.most_off
       @overflow.add(goal.bit, own_gain)
     }
   }
 
-  if watched != 0 { @overflow.add(watched, -count * contest.rows[row].unit_room) }
-  gain
+  if watched != 0 { @overflow.add_items(watched, limits, max(room, 0), count) }
+  gain + count * min(room, 0)
 }
 
 // The combination at the end of the path. A row's items that took the same slots are adjacent.

@@ -1,12 +1,16 @@
 // Works out what floors leave no room for, as the exhaustive search goes through a cart's items.
 //
-// What's lost is the most by which any set of contenders is worth more than its items have room
-// for. That's the max-flow min-cut theorem. A contender is open until it has all its items, so it's
-// enough to keep that excess for each set of the open ones, with whichever closed ones add to it.
+// What's lost is the most by which any set of contenders is worth more than it may take off
+// its items. That's the max-flow min-cut theorem. A contender is open until it has all its items,
+// so it's enough to keep that excess for each set of the open ones, with whichever closed ones add
+// to it.
 pub const max_open = 6
 
 // A set of open contenders, with a bit for each. A closed one's bit may go to another.
 pub type Bits = u8
+
+// An amount for each bit, from the lowest.
+pub type Limits = [Int; max_open]
 
 pub type Overflow { pub readonly open: Bits = 0, excess: [Int; 1 << max_open] = [0; 1 << max_open] }
 
@@ -38,6 +42,20 @@ pub fn Overflow.cancel(edit self, bit: Bits) { @open &= ~bit }
 // Adds to the excess of each set that has any of these contenders.
 pub fn Overflow.add(edit self, bits: Bits, cents: Int) {
   for_subsets(@open, set => if (set & bits) != 0 { @excess[set] += cents })
+}
+
+// Gives items to these contenders, or with a `count` below zero, takes them away. Each item has
+// `room`, and each contender may take at most its own limit off it.
+pub fn Overflow.add_items(edit self, bits: Bits, limits: Limits, room: Int, count: Int) {
+  for_subsets(@open, set => {
+    var allowed = 0, members = set & bits
+    while members != 0 {
+      allowed += limits[members.trailing_zeros()]
+      members &= members - 1
+    }
+
+    @excess[set] -= count * min(allowed, room)
+  })
 }
 
 // Closes contenders that have all their items, and returns how much more is now sure to be lost.

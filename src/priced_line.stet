@@ -1,9 +1,13 @@
 // One line of a cart with its discounts. Other modules can change it only through these methods, so
-// however they spread a discount, they can't take an item below its floor.
+// however they spread a discount, they can't take an item below its floor, or a share past its
+// limit.
 import ./cart { Line, Quantity }
 
 // The part of a promotion's discount that falls on a group.
-pub data Share { promotion: Size, cents: Size }
+pub data Share { promotion: Size, limit: Size, cents: Size }
+
+// A promotion that some items count toward, and the most that it may take off them.
+pub data Allowance { promotion: Size, limit: Size }
 
 // Items of a line that count toward the same promotions.
 pub data Group { quantity: Quantity, shares: List<Share> }
@@ -14,6 +18,10 @@ pub type PricedLine { pub readonly line: Line, pub readonly groups: List<Group> 
   // No group has more taken off than its own items have above their floor.
   claim every group in @groups {
     group.shares.sum(share => share.cents) <= group.quantity * @line.unit_room()
+  }
+
+  claim every group in @groups {
+    every share in group.shares { share.cents <= share.limit }
   }
 
 pub fn PricedLine.new(line: Line) -> PricedLine { PricedLine { line } }
@@ -27,6 +35,7 @@ pub spec fn PricedLine.is_arranged_like(self, other: PricedLine) -> Bool {
       and group.shares.size == other.groups[at].shares.size
       and every index, share in group.shares {
         share.promotion == other.groups[at].shares[index].promotion
+          and share.limit == other.groups[at].shares[index].limit
       }
   }
 }
@@ -71,9 +80,9 @@ proof fn discounts_fit(groups: [Group], unit_room: Size) {
 }
 
 // Sets items aside for these promotions. Returns false if the line doesn't have that many left.
-pub fn PricedLine.add_group(edit self, quantity: Quantity, promotions: [Size]) -> Bool {
+pub fn PricedLine.add_group(edit self, quantity: Quantity, allowances: [Allowance]) -> Bool {
   claim every promotion: Size {
-    is_added = result and promotions.has(promotion)
+    is_added = result and any each in allowances { each.promotion == promotion }
     @count_toward(promotion)
       == (old self).count_toward(promotion) + if is_added { quantity } else { 0 }
   }
@@ -83,7 +92,11 @@ pub fn PricedLine.add_group(edit self, quantity: Quantity, promotions: [Size]) -
   if @groups.sum(group => group.quantity) + quantity > @line.quantity { return false }
   @groups.push(Group {
     quantity,
-    shares: promotions.map(promotion => Share { promotion, cents: 0 }),
+    shares: allowances.map(each => Share {
+      promotion: each.promotion,
+      limit: each.limit,
+      cents: 0,
+    }),
   })
 
   true
@@ -94,6 +107,16 @@ pub fn PricedLine.room(self, group: Size) -> Size {
   @groups[group].quantity * @line.unit_room() - @groups[group].discount()
 }
 
+// How far a share is below its own limit.
+pub fn PricedLine.headroom(self, group: Size, share: Size) -> Size {
+  @groups[group].shares[share].limit - @groups[group].shares[share].cents
+}
+
+// How much more a share can have, without taking from another.
+pub fn PricedLine.room_for(self, group: Size, share: Size) -> Size {
+  min(@room(group), @headroom(group, share))
+}
+
 // Adds as much of `cents` to a share as there's room for, and returns what it added.
 pub fn PricedLine.give(edit self, group: Size, share: Size, cents: Size) -> Size {
   claim @is_arranged_like(old self) and result <= cents
@@ -102,7 +125,7 @@ pub fn PricedLine.give(edit self, group: Size, share: Size, cents: Size) -> Size
     @given_by(promotion) == (old self).given_by(promotion) + if is_own { result } else { 0 }
   }
 
-  given: Size = min(cents, @room(group))
+  given: Size = min(cents, @room_for(group, share))
   @groups[group].shares[share].cents += given
   given
 }

@@ -2,8 +2,8 @@
 // only proposes combinations, so a mistake there can't put an invalid one on a receipt.
 part proofs/pricing
 
-import ./cart { Cart, Cents, Name, Quantity }
-import ./priced_line { Group, PricedLine }
+import ./cart { Cart, Cents, Line, Name, Quantity }
+import ./priced_line { Allowance, Group, PricedLine }
 import ./promotions {
   Bundle, Deal, MaxCount, Part, Promotion, PromotionGroup, PromotionList, Reward, is_only_part,
   is_role, Role, percent_of,
@@ -33,14 +33,20 @@ pub fn Pricing.discount(self) -> Int {
   @lines.sum(line => line.discount())
 }
 
-// The promotions whose items have all come down to their floors. Whatever was lost for want of room
-// was lost among these.
+// The promotions that have an item at its floor, and can take no more off any other. Whatever was
+// lost for want of room was lost among these.
 pub fn Pricing.out_of_room(self) -> Set<Size> {
   var full = Set<Size>(), with_room = Set<Size>()
   for line in @lines {
     for index, group in line.groups {
-      edit side = if line.room(index) == 0 { full } else { with_room }
-      for share in group.shares { side.add(share.promotion) }
+      room = line.room(index)
+      for share in group.shares {
+        if room == 0 {
+          full.add(share.promotion)
+        } else if share.cents < share.limit {
+          with_room.add(share.promotion)
+        }
+      }
     }
   }
 
@@ -197,7 +203,7 @@ fn count_items(
     spec before = lines
     line = cart.lines[pick.line]
     group = lines[pick.line].groups.size
-    if not lines[pick.line].add_group(pick.quantity, pick.promotions) {
+    if not lines[pick.line].add_group(pick.quantity, allowances(list, line, pick)) {
       fail Invalid.too_many_items
     }
 
@@ -228,9 +234,14 @@ fn count_items(
   counted
 }
 
-fn Counted.value(self) -> Size { @quantity * @unit_cents }
+fn allowances(list: PromotionList, line: Line, pick: Pick) -> List<Allowance> {
+  pick.promotions.map(promotion => {
+    most_off = list.promotions[promotion].deal.value.most_off(line.unit_cents, line.unit_room())
+    Allowance { promotion, limit: pick.quantity * most_off }
+  })
+}
 
-fn Counted.room(self) -> Size { @quantity * @unit_room }
+fn Counted.value(self) -> Size { @quantity * @unit_cents }
 
 fn discount_for(promotion: Promotion, items: [Counted]) -> Discount {
   claim if succeeds { result.places == items.map(item => item.place) }
@@ -263,17 +274,16 @@ fn discount_for(promotion: Promotion, items: [Counted]) -> Discount {
   }
 }
 
-// A cap is spread by price. What a floor keeps off one item goes to the others by how far each is
-// below its uncapped share, so that a percentage doesn't pile up on one of them.
+// A cap is spread by price. What that would put on an item beyond its uncapped share goes to the
+// others by how far each is below its own, so that a percentage doesn't pile up on one of them.
 fn weights_under_cap(cap: Size, uncapped: Discount, items: [Counted]) -> List<Size> {
   values = items.map(item => item.value())
-  is_by_price = uncapped.weights == values
-  if is_by_price or items.all(item => item.unit_room == item.unit_cents) { return values }
+  if uncapped.weights == values { return values }
 
   by_price = spreading.split(cap, values)
-  fitting = List.filled_by(items.size, at => min(by_price[at], items[at].room()))
   shares = spreading.split(uncapped.cents, uncapped.weights)
-  gaps = List.filled_by(items.size, at => Size(max(shares[at] - fitting[at], 0)))
+  fitting = List.filled_by(items.size, at => min(by_price[at], shares[at]))
+  gaps = List.filled_by(items.size, at => Size(shares[at] - fitting[at]))
   moved = spreading.split(cap - fitting.sum(), gaps)
   List.filled_by(items.size, at => fitting[at] + moved[at])
 }

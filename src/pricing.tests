@@ -73,9 +73,9 @@ test "a coupon that saves nothing isn't on the receipt" {
   expect paper.lines[0].items == [receipt.Items { quantity: 1, promotions: paper.promotions }]
 }
 
-test "a cap is spread by the items' prices, and one that isn't reached changes nothing" {
+test "a cap is spread by the items' prices, as far as each one's own percentage" {
   // By itself, the coupon takes a cent off each mint and 100 off the tea.
-  (max_cents, expected) = each((200, [100, 100]), (199, [66, 133]), (3, [1, 2]))
+  (max_cents, expected) = each((200, [100, 100]), (199, [99, 100]), (150, [50, 100]), (3, [1, 2]))
   list = list_of([up_to(max_cents, coupon("TEN", :percent(10)))])
   cart = cart_of([("mint", 100, 5), ("tea", 1, 1000)], ["TEN"])
   picks = [

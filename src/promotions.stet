@@ -38,6 +38,17 @@ pub fn percent_of(percent: Percent, unit_cents: Cents, room: Cents) -> Size {
   min((unit_cents * percent + 50) / 100, room)
 }
 
+// The most that a deal may take off one item.
+pub fn Deal.most_off(self, unit_cents: Cents, room: Cents) -> Size {
+  off = match self {
+    :coupon(coupon) => coupon.off
+    :threshold(threshold) => threshold.off
+    :bundle(_) => return room
+  }
+
+  if off is :percent(percent) { percent_of(percent, unit_cents, room) } else { room }
+}
+
 // Every kind is read with all the limits, so that a list can be told which is on the wrong one.
 pub data Promotion is Json {
   id: Name,

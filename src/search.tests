@@ -320,8 +320,8 @@ test "thirty departments that each lose something to floors are searched one by 
     promotions.push(threshold("sale{department}", 0, :percent(10), skus[..2].join(" ")))
   }
 
-  // The bundle fills three bottles, and leaves one of the sale's for both of its shares.
-  expect finish_within(200, Cart { lines }, promotions).0 == 30 * (600 + 2 * 80)
+  // The bundle fills three bottles, and leaves one of the sale's, which gets just its own share.
+  expect finish_within(200, Cart { lines }, promotions).0 == 30 * (600 + 80)
 }
 
 test "a search ends once every item is at its floor" {

@@ -36,8 +36,9 @@ pub spec fn worth_of(discounts: Map<Size, Discount>, promotion: Size) -> Int {
 }
 
 // Each discount is split by its weights. What doesn't fit on an item moves to the promotion's other
-// items, and is only lost if no rearrangement has room for it. So the total doesn't depend on the
-// promotions' order, and one more item can't lower it, which the search relies on.
+// items, as far as their shares' limits, and is only lost if no rearrangement has room for it. So
+// the total doesn't depend on the promotions' order, and one more item can't lower it, which the
+// search relies on.
 pub fn spread(edit lines: [PricedLine], discounts: Map<Size, Discount>) {
   proved require have_own_places(lines, discounts)
   claim are_arranged_alike(lines, old lines)
@@ -152,6 +153,7 @@ fn find_room(
       invariant lead_back_to(start, displaced_by, queue)
         and (promotion == start or displaced_by.has(promotion))
 
+      if lines[place.line].headroom(place.group, place.share) == 0 { continue }
       if not seen_groups.add((place.line, place.group)) { continue }
       if lines[place.line].room(place.group) > 0 { return chain_to(promotion, displaced_by) }
       for share in lines[place.line].groups[place.group].shares {
@@ -191,10 +193,11 @@ fn send_along(
   claim gains_at_most(lines, old lines, chain[0], result)
 
   ends = places_of(discounts, chain[chain.size - 1])
-  var amount: Size = min(cents, ends.sum(place => lines[place.line].room(place.group)))
+  var amount: Size =
+    min(cents, ends.sum(place => lines[place.line].room_for(place.group, place.share)))
   for link in 1..chain.size {
     places = places_of(discounts, chain[link - 1])
-    amount = min(amount, places.sum(place => share_of(lines, place, chain[link])?.1 else 0))
+    amount = min(amount, places.sum(place => up_for_taking(lines, place, chain[link])?.1 else 0))
   }
 
   // Each promotion makes up only what was taken from it, so none but the first can gain.
@@ -236,8 +239,8 @@ fn take_over(
   for place in places_of(discounts, taker) {
     invariant taken <= cents and has_moved(lines, old lines, taker, loser, taken)
 
-    (share, held) = share_of(lines, place, loser) else continue
-    moved: Size = min(cents - taken, held)
+    (share, most) = up_for_taking(lines, place, loser) else continue
+    moved: Size = min(cents - taken, most)
     lines[place.line].take_back(place.group, share, moved)
     _ = lines[place.line].give(place.group, place.share, moved)
     taken += moved
@@ -246,9 +249,10 @@ fn take_over(
   taken
 }
 
-// The position and the cents of another promotion's share in the same group as a place.
-fn share_of(lines: [PricedLine], place: Place, promotion: Size) -> (Size, Size)? {
+// The position of another promotion's share in the same group as a place, and how much of it that
+// place could take over.
+fn up_for_taking(lines: [PricedLine], place: Place, promotion: Size) -> (Size, Size)? {
   shares = lines[place.line].groups[place.group].shares
   position = try shares.find_where(share => share.promotion == promotion)
-  (position, shares[position].cents)
+  (position, min(shares[position].cents, lines[place.line].headroom(place.group, place.share)))
 }

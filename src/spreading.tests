@@ -1,4 +1,5 @@
 import ./cart { Line }
+import ./priced_line { Allowance }
 
 expect split(100, [1, 1, 1]) == [33, 33, 34]
 expect split(7, [0, 5, 0, 2]) == [0, 5, 0, 2]
@@ -18,7 +19,11 @@ fn shares_after(prices: [Int], offers: [(Size, List<Size>)]) -> List<List<Size>>
   for line, unit_cents in prices {
     promotions = List.filled_by(offers.size, i => Size(i)).filter(i => offers[i].1.has(line))
     lines.push(PricedLine.new(Line { sku: "x", quantity: 1, unit_cents }))
-    expect lines[line].add_group(1, promotions)
+    expect lines[line].add_group(1, promotions.map(promotion => Allowance {
+      promotion,
+      limit: unit_cents,
+    }))
+
     for share, promotion in promotions {
       edit discount = discounts.get_or_insert(promotion, Discount {
         cents: offers[promotion].0,

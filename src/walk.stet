@@ -2,7 +2,7 @@
 //
 // Just before a contender's first row comes a choice of how many times to use it. Then each item of
 // a row has a choice of slots. Every choice has a gain, and the gains of a whole combination add up
-// to its promotions' worths.
+// to its promotions' worths, less what its itemwise contenders have no room for.
 //
 // A limited contender can't gain from every item, so its items are left out of the steps' ceilings,
 // and it's allowed for as a whole. So is a group's member that no rival contests, since then its
@@ -36,12 +36,13 @@ pub data Goal {
   supply: Int = 0,      // what it could collect from all the other items
   last_step: Size = 0,
   limited: Size? = none,  // its contender, if that's limited
-  is_lone: Bool = false,  // whether that's limited, uncontested and unwatched
-  bit: Bits = 0,          // its contender's, if that's watched for what floors leave no room for
+  is_lone: Bool = false,  // whether that's limited, uncontested and in no loss that's worked out
+  is_itemwise: Bool = false,
+  bit: Bits = 0,  // its contender's, if that's watched for what floors leave no room for
 }
 
 // What it does to count one item toward a slot.
-pub data Effect { goal: Size, progress: Int, gain: Int }
+pub data Effect { goal: Size, progress: Int, gain: Int, most_off: Int }
 
 // A contender's goals are consecutive. `charge` is the part of a bundle's price that its items'
 // gains leave out.
@@ -74,7 +75,12 @@ pub data Walk {
 pub fn Walk.new(contest: Contest, first: Set<Size>) -> Walk {
   var walk = Walk {
     uses: contest.contenders.map(_ => Use { first_goal: 0, charge: 0 }),
-    effects: contest.rows.map(row => row.slots.map(_ => Effect { goal: 0, progress: 0, gain: 0 })),
+    effects: contest.rows.map(row => row.slots.map(_ => Effect {
+      goal: 0,
+      progress: 0,
+      gain: 0,
+      most_off: 0,
+    })),
     row_ends: List.filled(contest.rows.size, Size(0)),
   }
 
@@ -101,6 +107,7 @@ pub fn Walk.new(contest: Contest, first: Set<Size>) -> Walk {
   })
 
   walk.watch_floors(contest)
+  for row in 0..contest.rows.size { walk.watch_percentages(contest, row) }
   walk.add_ceilings(contest)
   walk
 }
@@ -183,6 +190,7 @@ fn Walk.add_contender(edit self, contest: Contest, index: Size) {
     :offer(min_cents, off) => @add_offer(contest.rows, contender.parts[0], min_cents, off)
   }
 
+  @goals[@uses[index].first_goal].is_itemwise = contender.is_itemwise()
   if is_limited {
     @limited.push(index)
     for edit goal in @goals[@uses[index].first_goal..] {
@@ -218,7 +226,12 @@ fn Walk.add_bundle(edit self, rows: [Row], parts: [Part], price_cents: Int) -> I
   for index, part in parts {
     for entry in part.entries {
       gain = rows[entry.row].unit_cents - charges[index]
-      @effects[entry.row][entry.slot] = Effect { goal: @goals.size, progress: 1, gain }
+      @effects[entry.row][entry.slot] = Effect {
+        goal: @goals.size,
+        progress: 1,
+        gain,
+        most_off: rows[entry.row].unit_room,
+      }
     }
 
     @goals.push(Goal {
@@ -241,8 +254,9 @@ fn Walk.add_offer(edit self, rows: [Row], part: Part, min_cents: Int, off: Rewar
     progress = if row.slots[entry.slot].is_contested { row.unit_cents } else { 0 }
     goal.supply += row.quantity * progress
     goal.head_start += row.quantity * (row.unit_cents - progress)
-    gain = if off is :percent(_) { row.most_off(off) } else { 0 }
-    @effects[entry.row][entry.slot] = Effect { goal: @goals.size, progress, gain }
+    most_off = row.most_off(off)
+    gain = if off is :percent(_) { most_off } else { 0 }
+    @effects[entry.row][entry.slot] = Effect { goal: @goals.size, progress, gain, most_off }
   }
 
   @goals.push(goal)
@@ -257,7 +271,7 @@ fn Walk.add_limited_offer(edit self, contest: Contest, index: Size, min_cents: I
   for entry in part.entries {
     row = contest.rows[entry.row]
     gain = row.most_off(off)
-    var effect = Effect { goal: @goals.size, progress: 0, gain: 0 }
+    var effect = Effect { goal: @goals.size, progress: 0, gain: 0, most_off: gain }
     if not row.slots[entry.slot].is_contested and part.max_items is none {
       goal.head_start += row.quantity * row.unit_cents
       use.head_gain += row.quantity * gain
@@ -292,8 +306,25 @@ fn Walk.watch_floors(edit self, contest: Contest) {
   }
 }
 
+// An itemwise contender isn't lone if it can add to what's lost on the row's items.
+fn Walk.watch_percentages(edit self, contest: Contest, row: Size) {
+  effects = @effects[row]
+  if not effects.any(effect => @goals[effect.goal].is_itemwise and @goals[effect.goal].is_lone) {
+    return
+  }
+
+  stacked = effects.map(effect => if @goals[effect.goal].is_itemwise { effect.most_off } else { 0 })
+  if most_stacked(contest.rows[row], stacked) > contest.rows[row].unit_room
+      or effects.any(effect => @goals[effect.goal].bit != 0) {
+    for effect in effects {
+      if @goals[effect.goal].is_itemwise { @goals[effect.goal].is_lone = false }
+    }
+  }
+}
+
 fn is_worth_watching(contest: Contest, contender: Contender) -> Bool {
   (contender.terms is :bundle(_) or contender.parts[0].entries.size <= max_watched_rows)
+    and not contender.is_itemwise()
     and contest.floors_under(contender) > 0
 }
 
@@ -341,7 +372,11 @@ fn Walk.add_ceilings(edit self, contest: Contest) {
   item_ceilings = List.filled_by(contest.rows.size, row => {
     gains =
       @effects[row].map(effect => if @goals[effect.goal].limited is none { effect.gain } else { 0 })
-    item_ceiling(contest.rows[row], gains)
+    item_ceiling(
+      contest.rows[row],
+      gains,
+      @effects[row].count(effect => @goals[effect.goal].is_bundle),
+    )
   })
 
   var ceiling = 0, best_members = contest.groups.map(_ => Heap<Int>())
@@ -374,8 +409,13 @@ fn compete(contest: Contest, contender: Size, gain: Int, edit best_by_group: [He
   gain - (best.pop((a, b) => a < b) else panic("one was just pushed"))
 }
 
+// The most that one item can gain. Only a bundle's gain can be more than it has room for.
+fn item_ceiling(row: Row, gains: [Int], bundles: Size) -> Int {
+  min(most_stacked(row, gains), row.unit_room + max(gains[..bundles].max() else 0, 0))
+}
+
 // Sorts the slots into groups of mutual rivals. An item can gain from at most one slot in each.
-fn item_ceiling(row: Row, gains: [Int]) -> Int {
+fn most_stacked(row: Row, gains: [Int]) -> Int {
   var groups = List<Slots>(), ceiling = 0
   for slot in List.filled_by(gains.size, slot => Size(slot)).sorted_by(slot => -gains[slot]) {
     if groups.find_where(group => (group & ~row.slots[slot].rivals) == 0) is some(index) {
