@@ -13,7 +13,8 @@ import ./promotions { ListFile, Promotion, PromotionGroup }
 import ./protocol { Call }
 import ./receipt { Receipt, Saving }
 import ./samples {
-  at_most, bundle, cart_of, coupon, group, hard_case, rival_tiers, threshold, up_to, with_floors,
+  at_most, bundle, cart_of, coupon, group, hard_case, rival_tiers, shirt_bundles,
+  three_and_six_case, threshold, up_to, with_floors,
 }
 import ./worker { Pace }
 
@@ -829,5 +830,35 @@ test "cents off and bundles still move, or make a percentage give way" {
 
     switch_to([quarter, bundle("three", [("wine", 3)], 1500)])
     expect by_line(floored_receipt([("wine", 3, 800), ("bread", 1, 400)], [500])) == [900, 100]
+  })
+}
+
+// ## Ordinary carts get their best price
+
+fn finished_discount(cart: Cart) -> Int {
+  reply = ask(call("ordinary", 100, cart))
+  expect reply.finished
+  reply.discount()
+}
+
+test "with floors, one more bundle on the list costs the shopper nothing" {
+  with_example(() => {
+    for quantity in [12, 36] {
+      (cart, promotions) = three_and_six_case(quantity)
+      switch_to(promotions)
+      expect finished_discount(cart) == 1000 * quantity
+    }
+  })
+}
+
+test "shirts get the best mix of their multi-buy prices, on one line or many" {
+  with_example(() => {
+    switch_to(shirt_bundles())
+    expect finished_discount(cart_of([("shirt", 32, 2000)])) == 15_500
+    expect finished_discount(cart_of(List.filled_by(32, _ => ("shirt", 1, 2000)))) == 15_500
+    expect finished_discount(cart_of([("shirt", 152, 2000)])) == 75_500
+
+    switch_to(shirt_bundles() + [bundle("shirts2", [("shirt", 2)], 3400)])
+    expect finished_discount(cart_of([("shirt", 61, 2000)])) == 30_000
   })
 }

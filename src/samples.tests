@@ -101,6 +101,22 @@ pub fn rival_tiers(excludes: Str = "") -> List<Promotion> {
   ]
 }
 
+// For shirts at $20.
+pub fn shirt_bundles() -> List<Promotion> {
+  [(3, 4800), (4, 6200), (5, 7500)].map(
+    ((size, price_cents)) => bundle("shirts{size}", [("shirt", size)], price_cents)
+  )
+}
+
+// That many each of three goods, whose floors leave $10 in all to come off one of each.
+pub fn three_and_six_case(quantity: Int) -> (Cart, List<Promotion>) {
+  cart = cart_of([("a", quantity, 1600), ("b", quantity, 800), ("c", quantity, 1000)])
+  (
+    with_floors(cart, [1400, 0, 1000]),
+    [bundle("three", [("a b c", 3)], 3600), bundle("six", [("a b c", 6)], 4800)],
+  )
+}
+
 // Gives most of the promotions limits, which are low enough that the cart often reaches them.
 pub fn with_limits(seed: Int, cart: Cart, promotions: [Promotion]) -> List<Promotion> {
   var rng = random.new(seed + 1), limited = copy promotions

@@ -3,8 +3,8 @@ import ./model
 import ./promotions { Promotion, PromotionGroup }
 import ./samples {
   at_most, bulk_case, bundle, cart_of, coupon, grocery_case, group, hard_case, list_of, meal_case,
-  random_case, random_groups, rival_tiers, threshold, up_to, with_floors, with_giveaways,
-  with_limits, with_random_floors,
+  random_case, random_groups, rival_tiers, shirt_bundles, threshold, up_to, with_floors,
+  with_giveaways, with_limits, with_random_floors,
 }
 
 fn first_guess(cart: Cart, promotions: [Promotion]) -> Int {
@@ -336,6 +336,11 @@ test "a capped bundle and its rival finish on a line of 10,000 items" {
     threshold("tenth", 0, :percent(10), excludes: "three"),
   ]
   expect finish_within(300, cart_of([("cola", 10_000, 300)]), promotions).0 == 500 + 9994 * 30
+}
+
+test "so do thousands of shirts under their multi-buy prices" {
+  expect finish_within(100, cart_of([("shirt", 9997, 2000)]), shirt_bundles()).0 == 4_998_000
+  expect finish_within(100, cart_of([("shirt", 1002, 2000)]), shirt_bundles()[..2]).0 == 450_600
 }
 
 test "the answer doesn't depend on memory, or on the order of lines and promotions" (seed: u32) {
