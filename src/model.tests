@@ -180,6 +180,29 @@ fn best_from(
   best
 }
 
+// The same for any quantity of one item, under bundles of one part that all cover it.
+pub fn best_of_multi_buys(line: Line, bundles: [Promotion]) -> Int {
+  var best = List.filled(line.quantity + 1, 0)  // by quantity, under the bundles so far
+  for listed in bundles {
+    :bundle(bundle) = listed.deal.value else panic("it's not a bundle")
+    set = Batch { line, quantity: bundle.parts[0].quantity, toward: 1 }
+    saving = discount([listed], [set]) else panic("one set is allowed")
+    if listed.max_sets is some(most) {
+      for _ in 0..most {
+        for count in reverse set.quantity..best.size {
+          best[count] = max(best[count], best[count - set.quantity] + saving)
+        }
+      }
+    } else {
+      for count in set.quantity..best.size {
+        best[count] = max(best[count], best[count - set.quantity] + saving)
+      }
+    }
+  }
+
+  best[line.quantity]
+}
+
 // Checks rules 1 to 4, 10, 11 and 13 of NOTES.md from the receipt alone, for up to 64 promotions.
 pub fn audit(cart: Cart, promotions: [Promotion], receipt: Receipt, groups: [PromotionGroup] = []) {
   expect keep_to(groups, receipt.promotions.map(saving => saving.id))

@@ -223,6 +223,16 @@ pub fn bulk_case(seed: Int, max_quantities: [Int]) -> (Cart, List<Promotion>) {
   (cart_of(lines, ["rival"]), [tier, rival])
 }
 
+// Two to six bundles of any of these SKUs, for up to 12 items that cost about `unit_cents`. Their
+// prices are round, so they often tie.
+pub fn random_multi_buys(seed: Int, skus: Str, unit_cents: Int) -> List<Promotion> {
+  var rng = random.new(seed)
+  List.filled_by(2 + rng.below(5), index => {
+    size = 2 + rng.below(11)
+    bundle("p{index}", [(skus, size)], size * unit_cents * (12 + rng.below(8)) / 20 - rng.below(2))
+  })
+}
+
 // A meal deal of three or four parts, and rivals that want some of the same items.
 pub fn meal_case(seed: Int) -> (Cart, List<Promotion>) {
   var rng = random.new(seed), skus: List<Str> = ["main", "side", "drink", "sweet"]

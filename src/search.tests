@@ -1,10 +1,11 @@
+import random
 import ./cart { Line }
 import ./model
 import ./promotions { Promotion, PromotionGroup }
 import ./samples {
   at_most, bulk_case, bundle, cart_of, coupon, grocery_case, group, hard_case, list_of, meal_case,
-  random_case, random_groups, rival_tiers, shirt_bundles, threshold, up_to, with_floors,
-  with_giveaways, with_limits, with_random_floors,
+  random_case, random_groups, random_multi_buys, rival_tiers, three_and_six_case, shirt_bundles,
+  threshold, up_to, with_floors, with_giveaways, with_limits, with_random_floors,
 }
 
 fn first_guess(cart: Cart, promotions: [Promotion]) -> Int {
@@ -59,6 +60,11 @@ test "the first guess allows for floors in what a bundle or cents off can save" 
     bundle("other", [("wine", 3)], 1500),
     threshold("sale", 2800, :cents(200), excludes: "other"),
   ]) == 200
+}
+
+test "the first guess at a bundle looks past sets that have no room" {
+  (cart, bundles) = three_and_six_case(each(12, 36))
+  expect first_guess(cart, bundles) == cart.room()
 }
 
 test "an empty cart and a free item have nothing to save" {
@@ -341,6 +347,30 @@ test "a capped bundle and its rival finish on a line of 10,000 items" {
 test "so do thousands of shirts under their multi-buy prices" {
   expect finish_within(100, cart_of([("shirt", 9997, 2000)]), shirt_bundles()).0 == 4_998_000
   expect finish_within(100, cart_of([("shirt", 1002, 2000)]), shirt_bundles()[..2]).0 == 450_600
+}
+
+test "any quantity of one item gets its best mix of multi-buys, with little work for each item" {
+  set_time_limit(120s)
+  for seed in 0..120 {
+    var rng = random.new(seed)
+    quantity = 1 + rng.below([40, 400, 10_000][seed % 3])
+    floor_cents = [0, 1500][rng.below(2)]
+    whole = Line { sku: "shirt", quantity, unit_cents: 2000, floor_cents }
+    bundles = random_multi_buys(seed, "shirt", 2000)
+      .map(listed => if rng.below(4) == 0 { at_most(1 + rng.below(9), listed) } else { listed })
+
+    count = 1 + rng.below(min(quantity, 40))
+    lines = List.filled_by(count, at => Line { ..whole, quantity: (quantity + at) / count })
+    expect (seed, finish_within(2 + quantity / 100, Cart { lines }, bundles).0)
+      == (seed, model.best_of_multi_buys(whole, bundles))
+  }
+}
+
+test "at any quantity of three goods with floors, two bundles finish and beat either by itself" {
+  set_time_limit(120s)
+  (cart, bundles) = three_and_six_case(each(1..=40))
+  both = finish_within(100, cart, bundles).0
+  for listed in bundles { expect finish_within(100, cart, [listed]).0 <= both }
 }
 
 test "the answer doesn't depend on memory, or on the order of lines and promotions" (seed: u32) {
