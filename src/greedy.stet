@@ -64,22 +64,25 @@ fn Draft.apply(edit self, contender: Contender) -> Int {
   }
 }
 
-// Makes sets from the dearest items, for as long as another set saves something.
+// Makes sets from the dearest items, and as few as will save the most.
 fn Draft.apply_bundle(edit self, contender: Contender, price_cents: Cents) -> Int {
   parts = contender.parts
-  var sets = 0
-  var limit = parts
+  limit = parts
       .map(part => capped(part.entries.sum(entry => @free(entry)), part.max_items) / part.quantity)
       .min()
     else panic("a bundle has parts")
-  while sets < limit {
-    middle = (sets + limit + 1) / 2
-    is_saving = @worth_of_sets(contender, price_cents, middle)
-      > @worth_of_sets(contender, price_cents, middle - 1)
-    if is_saving { sets = middle } else { limit = middle - 1 }
+
+  // A set of items that are at their floors adds nothing, but later sets may have room for it.
+  var sets = last_where(limit, count => {
+    @sets(contender, price_cents, count).face_value > @sets(contender, price_cents, count - 1).worth()
+  })
+
+  made = @sets(contender, price_cents, sets)
+  worth = made.worth()
+  if made.room < made.face_value {
+    sets = last_where(sets, count => @sets(contender, price_cents, count - 1).worth() < worth)
   }
 
-  worth = @worth_of_sets(contender, price_cents, sets)
   for part in parts {
     var left = sets * part.quantity
     for entry in part.entries {
@@ -93,7 +96,23 @@ fn Draft.apply_bundle(edit self, contender: Contender, price_cents: Cents) -> In
   worth
 }
 
-fn Draft.worth_of_sets(self, contender: Contender, price_cents: Cents, sets: Int) -> Int {
+// The last number from 1 to `limit` that passes a test, or 0. Those that pass have to come first.
+fn last_where(limit: Int, passes: fn(Int) -> Bool) -> Int {
+  var low = 0, high = limit
+  while low < high {
+    middle = (low + high + 1) / 2
+    if passes(middle) { low = middle } else { high = middle - 1 }
+  }
+
+  low
+}
+
+// What some sets of a bundle would save if all of it fitted, and how much fits.
+data Sets { face_value: Int, room: Int }
+
+fn Sets.worth(self) -> Int { min(@face_value, @room) }
+
+fn Draft.sets(self, contender: Contender, price_cents: Cents, sets: Int) -> Sets {
   var value = 0, room = 0
   for part in contender.parts {
     var left = sets * part.quantity
@@ -106,7 +125,7 @@ fn Draft.worth_of_sets(self, contender: Contender, price_cents: Cents, sets: Int
     }
   }
 
-  capped(min(value - sets * price_cents, room), contender.max_cents)
+  Sets { face_value: capped(value - sets * price_cents, contender.max_cents), room }
 }
 
 fn Draft.apply_offer(edit self, contender: Contender, min_cents: Cents, off: Reward) -> Int {
