@@ -41,8 +41,21 @@ pub fn Part.best_first(self) -> [Entry] {
 // A row that a part covers, and the part's slot in that row.
 pub data Entry { row: Size, slot: Size }
 
-// A line of the cart. Its slots are the contenders that cover it, with the bundles first.
-pub data Row { quantity: Quantity, unit_cents: Cents, unit_room: Cents, slots: List<Slot> }
+// All the cart's items that no contender can tell apart, from one line or several. Its slots are
+// the contenders that cover them, with the bundles first.
+pub data Row {
+  quantity: Quantity,
+  unit_cents: Cents,
+  unit_room: Cents,
+  slots: List<Slot>,
+  lines: List<Portion>,
+}
+
+// Some of a line's items.
+pub data Portion { line: Size, quantity: Int }
+
+// What a row's items have in common.
+data Likeness { roles: List<Role>, unit_cents: Cents, unit_room: Cents }
 
 // The most that an offer can take off one of the row's items.
 pub fn Row.most_off(self, off: Reward) -> Size {
@@ -86,9 +99,19 @@ pub fn Contest.new(list: PromotionList, cart: Cart) -> Contest {
   }
 
   contest.add_groups(list)
+  var alike = Map<Likeness, List<Portion>>()
   for index, line in cart.lines {
-    var kept = roles[index].filter(role => contender_of.has(role.promotion))
-    kept.sort_by(role => list.promotions[role.promotion].deal.value is not :bundle(_))
+    likeness = Likeness {
+      roles: roles[index].filter(role => contender_of.has(role.promotion)),
+      unit_cents: line.unit_cents,
+      unit_room: line.unit_room(),
+    }
+
+    alike.get_or_insert(likeness, []).push(Portion { line: index, quantity: line.quantity })
+  }
+
+  for likeness, lines in alike {
+    kept = likeness.roles.sorted_by(role => list.promotions[role.promotion].deal.value is not :bundle(_))
     contenders =
       kept.map(role => contender_of.get(role.promotion) else panic("only contenders were kept"))
     alternatives = contest.alternatives_among(contenders)
@@ -103,10 +126,11 @@ pub fn Contest.new(list: PromotionList, cart: Cart) -> Contest {
     })
 
     contest.rows.push(Row {
-      quantity: line.quantity,
-      unit_cents: line.unit_cents,
-      unit_room: line.unit_room(),
+      quantity: lines.sum(portion => portion.quantity),
+      unit_cents: likeness.unit_cents,
+      unit_room: likeness.unit_room,
       slots,
+      lines,
     })
   }
 
@@ -277,15 +301,28 @@ pub fn Contest.loss(self, proposal: Proposal, priced: Pricing) -> Loss {
   loss
 }
 
+// A row's lots take their items from its lines in order.
 pub fn Contest.picks(self, lots: [Lot]) -> List<Pick> {
-  lots.filter(lot => lot.slots != 0).map(lot => {
+  var picks = List<Pick>(), taken = List.filled(@rows.size, 0)
+  for lot in lots {
+    if lot.slots == 0 { continue }
     var promotions = List<Size>()
     for slot, place in @rows[lot.row].slots {
       if has(lot.slots, slot) { promotions.push(@contenders[place.contender].promotion) }
     }
 
-    Pick { line: lot.row, quantity: lot.quantity, promotions }
-  })
+    var line_start = 0
+    for portion in @rows[lot.row].lines {
+      line_end = line_start + portion.quantity
+      quantity = min(line_end, taken[lot.row] + lot.quantity) - max(line_start, taken[lot.row])
+      if quantity > 0 { picks.push(Pick { line: portion.line, quantity, promotions }) }
+      line_start = line_end
+    }
+
+    taken[lot.row] += lot.quantity
+  }
+
+  picks
 }
 
 // How many places each of a contest's groups has left, as a combination is built.

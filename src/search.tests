@@ -91,6 +91,13 @@ fn searched(
   search.receipt().discount_cents
 }
 
+test "lines of alike items are searched as one, and the first of them get the discount" {
+  cart = cart_of([("a", 1, 500), ("b", 4, 500), ("c", 1, 400), ("a", 2, 500)])
+  promotions = [bundle("three", [("a b c", 3)], 1440)]
+  expect Contest.new(list_of(promotions), cart).rows.map(row => row.quantity) == [7, 1]
+  expect final_receipt(cart, promotions).lines.map(line => line.discount_cents) == [20, 80, 0, 20]
+}
+
 test "two small bundles beat the large one that overlaps them" {
   cart = cart_of([("a", 1, 500), ("b", 1, 500), ("c", 1, 500), ("d", 1, 500)])
   bundles = [
