@@ -59,7 +59,7 @@ pub fn Exhaustive.new(contest: Contest, likely: Loss = Loss {}) -> Exhaustive {
     progress: plan.goals.map(goal => Progress { supply: goal.supply }),
     caps: plan.uses.map(use => Cap { max_cents: use.max_cents }),
     places: Places.new(contest),
-    step_work: 20 + plan.goals.size + work_for_limits(contest, plan),
+    step_work: 20 + plan.goals.size + work_for_limits(contest, plan) + plan.ladders.sum(each => each.work()),
     walk: plan,
   }
 }
@@ -75,6 +75,7 @@ pub fn Exhaustive.next(
   edit work: Int,
   memory: Size,
 ) -> Proposal? {
+  if to_beat >= (@walk.steps.first()?.ceiling else 0) { @direction = :finished }
   if @ceilings_size > memory {
     @ceilings = Map()
     @ceilings_size = 0
@@ -124,11 +125,32 @@ fn Exhaustive.ceiling(edit self, contest: Contest) -> Int? {
   }
 
   if step is none { return ceiling }
+  if @has_passed_a_goal_by() { return none }
+  for each in @walk.ladders {
+    if each.rungs[0].step < @path.size < each.end {
+      ceiling += try each.ceiling(@path.size, goal => @progress[goal].short)
+    }
+  }
+
   prospect = try @limited_prospect(contest)
   ceiling += prospect.gain
   @describe_position(prospect.is_torn)
   known = @ceilings.get(@position) else return ceiling
   min(ceiling, (try known) + prospect.undescribed)
+}
+
+// Whether a goal needs more of the current row's items, which can no longer go to it.
+fn Exhaustive.has_passed_a_goal_by(self) -> Bool {
+  :item(row, false) = @walk.steps[@path.size].choice else return false
+  passed = passed_by(@path[@path.size - 1].taken)
+  for slot, effect in @walk.effects[row] {
+    if not has(passed, slot) { break }
+    progress = @progress[effect.goal]
+    later = progress.supply - (@walk.row_ends[row] - @path.size) * effect.progress
+    if progress.is_used and progress.short - @walk.goals[effect.goal].spare > later { return true }
+  }
+
+  false
 }
 
 // An offer's cents off, when it's `short` of its target.
@@ -172,6 +194,10 @@ fn Exhaustive.wants_items(self, goal: Size) -> Bool {
 fn Exhaustive.first_choice(self, contest: Contest) -> u64 {
   match @walk.steps[@path.size].choice {
     :uses(contender) => {
+      if @walk.uses[contender].ladder is some(index) {
+        return @next_sets(index, none) else panic("some number of sets is best")
+      }
+
       if not @places.has_one_for(contest.contenders[contender]) { return 0 }
       first = @walk.uses[contender].first_goal
       goals = @walk.goals[first..first + contest.contenders[contender].parts.size]
@@ -189,6 +215,8 @@ fn Exhaustive.first_choice(self, contest: Contest) -> u64 {
 fn Exhaustive.choice_after(self, contest: Contest, taken: u64) -> u64? {
   match @walk.steps[@path.size].choice {
     :uses(contender) => {
+      if @walk.uses[contender].ladder is some(index) { return @next_sets(index, Int(taken)) }
+
       // An offer that applies without any contested item is never worth leaving out, unless it
       // takes up a place.
       goal = @walk.goals[@walk.uses[contender].first_goal]
@@ -199,6 +227,10 @@ fn Exhaustive.choice_after(self, contest: Contest, taken: u64) -> u64? {
     }
     :item(row, _) => @slot_sets(contest, row).after(taken)
   }
+}
+
+fn Exhaustive.next_sets(self, index: Size, previous: Int?) -> u64? {
+  u64(try @walk.ladders[index].next_sets(@path.size, goal => @progress[goal].short, previous))
 }
 
 fn Exhaustive.slot_sets(self, contest: Contest, row: Size) -> SlotSets {

@@ -6,7 +6,7 @@ import ./model
 import ./pricing
 import ./promotions { Promotion, PromotionGroup }
 import ./samples {
-  at_most, bulk_case, cart_of, coupon, list_of, meal_case, random_case, random_groups, threshold,
+  at_most, bulk_case, cart_of, coupon, ladder_case, list_of, meal_case, random_case, random_groups, threshold,
   with_limits, with_random_floors,
 }
 
@@ -164,6 +164,16 @@ test "so it does when floors hold back more promotions than it can watch" {
   for seed in 0..100 {
     (unfloored, promotions) = random_case(seed, items: 2, promotion_count: 9, tops: [12, 100])
     cart = with_random_floors(seed, unfloored)
+    expect (seed, best_found(cart, promotions)) == (seed, model.best_discount(cart, promotions))
+  }
+}
+
+test "so it does under bundles of the same goods, with or without floors and limits" {
+  set_time_limit(120s)
+  for seed in 0..600 {
+    (unfloored, plain) = ladder_case(seed)
+    cart = if seed % 2 == 0 { unfloored } else { with_random_floors(seed, unfloored) }
+    promotions = if seed % 3 == 0 { with_limits(seed, cart, plain) } else { plain }
     expect (seed, best_found(cart, promotions)) == (seed, model.best_discount(cart, promotions))
   }
 }

@@ -233,6 +233,19 @@ pub fn random_multi_buys(seed: Int, skus: Str, unit_cents: Int) -> List<Promotio
   })
 }
 
+// Up to seven items under two or three bundles of them all, and one more promotion of any kind.
+pub fn ladder_case(seed: Int) -> (Cart, List<Promotion>) {
+  var rng = random.new(seed + 4)
+  top = [12, 100][rng.below(2)]
+  (cart, others) = random_case(seed, items: 4 + rng.below(4), promotion_count: 1, tops: [top])
+  rungs = List.filled_by(2 + rng.below(2), index => {
+    size = 1 + rng.below(4)
+    bundle("rung{index}", [("a b c d", size)], rng.below(size * top / 2), ["", "p0"][rng.below(2)])
+  })
+
+  (cart, others + rungs)
+}
+
 // A meal deal of three or four parts, and rivals that want some of the same items.
 pub fn meal_case(seed: Int) -> (Cart, List<Promotion>) {
   var rng = random.new(seed), skus: List<Str> = ["main", "side", "drink", "sweet"]

@@ -6,8 +6,9 @@
 //
 // A limited contender can't gain from every item, so its items are left out of the steps' ceilings,
 // and it's allowed for as a whole. So is a group's member that no rival contests, since then its
-// gain has no bearing on the others'.
+// gain has no bearing on the others'. So is a ladder.
 import ./contest { Contender, Contest, Entry, Part, Row, Slots, capped, has, only }
+import ./ladder { Ladder, Rung, Stretch }
 import ./overflow { Bits, max_open }
 import ./promotions { Reward }
 
@@ -19,8 +20,8 @@ pub type Choice = uses(contender: Size) | item(row: Size, is_first: Bool)
 pub data Step {
   choice: Choice,
   goals_begun: Size,  // how many goals belong to the contenders that were decided before this step
-  // the most that the steps from here on can gain, apart from those goals' cents off and limited
-  // gains
+  // the most that the steps from here on can gain, apart from those goals' cents off, limited
+  // gains and ladders
   ceiling: Int = 0,
   closing: Bits = 0,  // the watched contenders whose last step this is
 }
@@ -53,6 +54,7 @@ pub data Use {
   last_step: Size = 0,
   head_gain: Int = 0,      // what a limited offer gains from its head start
   max_cents: Int? = none,  // a cap on all its gains together
+  ladder: Size? = none,
 }
 
 // What some items would add to a goal.
@@ -69,6 +71,7 @@ pub data Walk {
   row_ends: List<Size>,         // the step after each row's last item
   group_spans: List<Span> = [],
   limited: List<Size> = [],  // the limited contenders, in the order that they're decided
+  ladders: List<Ladder> = [],
 }
 
 // The rows of the `first` contenders come before all others, unless their losses will be watched.
@@ -82,6 +85,11 @@ pub fn Walk.new(contest: Contest, first: Set<Size>) -> Walk {
       most_off: 0,
     })),
     row_ends: List.filled(contest.rows.size, Size(0)),
+  }
+
+  ladders = ladder.find(contest)
+  for index, members in ladders {
+    for member in members { walk.uses[member].ladder = index }
   }
 
   var is_decided = List.filled(contest.contenders.size, false)
@@ -108,6 +116,8 @@ pub fn Walk.new(contest: Contest, first: Set<Size>) -> Walk {
 
   walk.watch_floors(contest)
   for row in 0..contest.rows.size { walk.watch_percentages(contest, row) }
+  for members in ladders { walk.add_ladder(contest, members) }
+
   walk.add_ceilings(contest)
   walk
 }
@@ -182,7 +192,7 @@ fn Walk.add_contender(edit self, contest: Contest, index: Size) {
     or contender.parts[0].max_items is not none
     or may_not_fit(contest, contender)
   is_lone = (has_limit or not contender.groups.is_empty()) and contest.is_uncontested(contender)
-  is_limited = has_limit or is_lone
+  is_limited = (has_limit or is_lone) and @uses[index].ladder is none
   match contender.terms {
     :bundle(price_cents) =>
       @uses[index].charge = @add_bundle(contest.rows, contender.parts, price_cents)
@@ -368,17 +378,58 @@ fn Walk.limited_ceiling(self, contest: Contest, index: Size) -> Int {
   capped(@uses[index].head_gain + gain, @uses[index].max_cents)
 }
 
-fn Walk.add_ceilings(edit self, contest: Contest) {
-  item_ceilings = List.filled_by(contest.rows.size, row => {
-    gains =
-      @effects[row].map(effect => if @goals[effect.goal].limited is none { effect.gain } else { 0 })
-    item_ceiling(
-      contest.rows[row],
-      gains,
-      @effects[row].count(effect => @goals[effect.goal].is_bundle),
-    )
+fn Walk.add_ladder(edit self, contest: Contest, members: [Size]) {
+  parts = members.map(member => contest.contenders[member].parts[0].entries[..])
+  var stretches = List<Stretch>(), lags = List.filled(members.size, Int.max_value())
+  for at, first in parts[0] {
+    row = contest.rows[first.row]
+    gains = parts.map(entries => @effects[first.row][entries[at].slot].gain)
+    best = gains.max() else panic("a ladder has rungs")
+    var rivals: Slots = ~0
+    for index, entries in parts {
+      lags[index] = min(lags[index], best - gains[index])
+      rivals &= row.slots[entries[at].slot].rivals
+    }
+
+    // An item that the ladder takes can't also gain from its rivals.
+    forgone = @item_ceiling(contest, first.row) - @item_ceiling(contest, first.row, without: rivals)
+    stretches.push(Stretch { quantity: row.quantity, end: @row_ends[first.row], gain: best - forgone })
+  }
+
+  rungs = List.filled_by(members.size, index => {
+    use = @uses[members[index]]
+    goal = @goals[use.first_goal]
+    Rung {
+      goal: use.first_goal,
+      step: use.step,
+      size: goal.target,
+      most_sets: capped(goal.supply, goal.max_items) / goal.target,
+      lag: lags[index],
+      charge: use.charge,
+    }
   })
 
+  @ladders.push(Ladder(rungs, stretches))
+}
+
+// The most that one of a row's items can gain, apart from what's allowed for as a whole.
+fn Walk.item_ceiling(self, contest: Contest, index: Size, without: Slots = 0) -> Int {
+  row = contest.rows[index]
+  var gains = List.filled(row.slots.size, 0), best_bundle = 0
+  for slot, effect in @effects[index] {
+    goal = @goals[effect.goal]
+    is_whole = goal.limited is not none or @uses[row.slots[slot].contender].ladder is not none
+    if is_whole or has(without, slot) { continue }
+    gains[slot] = effect.gain
+    if goal.is_bundle { best_bundle = max(best_bundle, effect.gain) }
+  }
+
+  // Only a bundle's gain can be more than the item has room for.
+  min(most_stacked(row, gains), row.unit_room + best_bundle)
+}
+
+fn Walk.add_ceilings(edit self, contest: Contest) {
+  item_ceilings = List.filled_by(contest.rows.size, row => @item_ceiling(contest, row))
   var ceiling = 0, best_members = contest.groups.map(_ => Heap<Int>())
   for index in reverse 0..@steps.size {
     ceiling += match @steps[index].choice {
@@ -393,7 +444,13 @@ fn Walk.add_ceilings(edit self, contest: Contest) {
 
 // The most that a contender can gain, beyond what's in its items' ceilings.
 fn Walk.use_ceiling(self, contest: Contest, contender: Size) -> Int {
-  goal = @goals[@uses[contender].first_goal]
+  use = @uses[contender]
+  if use.ladder is some(index) {
+    if use.step > @ladders[index].rungs[0].step { return 0 }
+    return @ladders[index].ceiling(use.step, _ => 0) else panic("it's owed nothing yet")
+  }
+
+  goal = @goals[use.first_goal]
   if goal.limited is not none { return @limited_ceiling(contest, contender) }
   min(goal.cents_off, goal.head_start + goal.supply)
 }
@@ -407,11 +464,6 @@ fn compete(contest: Contest, contender: Size, gain: Int, edit best_by_group: [He
   best.push(gain, (a, b) => a < b)
   if best.size <= contest.groups[group].places { return gain }
   gain - (best.pop((a, b) => a < b) else panic("one was just pushed"))
-}
-
-// The most that one item can gain. Only a bundle's gain can be more than it has room for.
-fn item_ceiling(row: Row, gains: [Int], bundles: Size) -> Int {
-  min(most_stacked(row, gains), row.unit_room + max(gains[..bundles].max() else 0, 0))
 }
 
 // Sorts the slots into groups of mutual rivals. An item can gain from at most one slot in each.

@@ -1,0 +1,143 @@
+// Bundles of one part that cover the same rows, such as "3 for $48" and "5 for $75", are the rungs
+// of a ladder. Counting each item at its best rung's rate would hide what a poor mix of them costs,
+// so the exhaustive search takes their ceiling from a table of the best mix for each quantity.
+import ./contest { Contest }
+
+// The members of each ladder. No row is in two.
+pub fn find(contest: Contest) -> List<List<Size>> {
+  var by_rows = Map<List<Size>, List<Size>>()
+  for index, contender in contest.contenders {
+    if contender.terms is :bundle(_)
+        and contender.parts.size == 1
+        and contender.max_cents is none
+        and contender.groups.is_empty() {
+      by_rows.get_or_insert(contender.parts[0].entries.map(entry => entry.row), []).push(index)
+    }
+  }
+
+  var ladders = List<List<Size>>(), taken = Set<Size>()
+  for rows, members in by_rows {
+    if members.size < 2 or rows.any(row => taken.has(row)) { continue }
+    taken.extend(rows)
+    ladders.push(members)
+  }
+
+  ladders
+}
+
+// An item gains at most its row's `gain` from the ladder, less the `lag` of the rung that has it.
+pub data Rung {
+  goal: Size,
+  step: Size,  // at which its sets are chosen
+  size: Int,
+  most_sets: Int,
+  lag: Int,
+  charge: Int,  // for each set
+}
+
+fn Rung.set_cost(self) -> Int { @size * @lag + @charge }
+
+// A row that a ladder covers, whose items are the steps up to `end`.
+pub data Stretch { quantity: Int, end: Size, gain: Int }
+
+pub type Ladder {
+  pub readonly rungs: List<Rung>,  // in the order of their steps
+  pub readonly end: Size,          // the step after its last item
+  stretches: List<Stretch>,        // those that gain most first
+
+  // `ceilings[rung][owed]` is the most that the ladder can gain before that rung is decided, if the
+  // earlier ones are owed that many items and have no lag. The last is for after them all.
+  ceilings: List<List<Int>>,
+}
+
+pub fn Ladder.new(take rungs: List<Rung>, take stretches: List<Stretch>) -> Ladder {
+  rungs.sort_by(rung => rung.step)
+  stretches.sort_by(stretch => -stretch.gain)
+  var best: List<Int> = [0]
+  for stretch in stretches {
+    for _ in 0..stretch.quantity { best.push(best[best.size - 1] + stretch.gain) }
+  }
+
+  var ceilings: List<List<Int>> = [best]
+  for _, rung in reverse rungs {
+    allow_sets(edit best, rung)
+    ceilings.push(best)
+  }
+
+  ceilings.reverse()
+  end = stretches.map(stretch => stretch.end).max() else panic("a ladder has rows")
+  Ladder { rungs, end, stretches, ceilings }
+}
+
+// Raises each ceiling to the best that it can be with some sets of one more rung.
+fn allow_sets(edit best: [Int], rung: Rung) {
+  if (rung.most_sets + 1) * rung.size >= best.size {
+    for owed in reverse 0..best.size - rung.size {
+      best[owed] = max(best[owed], best[owed + rung.size] - rung.set_cost())
+    }
+
+    return
+  }
+
+  // Batches of 1, 2, 4 and so on, each taken or not, make every number of sets up to the limit.
+  var left = rung.most_sets, batch = 1
+  while left > 0 {
+    sets = min(batch, left)
+    for owed in 0..best.size - sets * rung.size {
+      best[owed] = max(best[owed], best[owed + sets * rung.size] - sets * rung.set_cost())
+    }
+
+    left -= sets
+    batch *= 2
+  }
+}
+
+// What it adds to the work of a step.
+pub fn Ladder.work(self) -> Int { 1 + @stretches.size / 4 }
+
+// The most that it can gain from that step on, or none if its rungs are owed more items than are
+// left. `short` gives how many a decided rung's goal still needs.
+pub fn Ladder.ceiling(self, step: Size, short: fn(Size) -> Int) -> Int? {
+  var owed = 0, gain = 0
+  for at, rung in @rungs {
+    if rung.step >= step { return gain + try @ceilings[at].get(owed) }
+    owed += short(rung.goal)
+    gain -= short(rung.goal) * rung.lag
+  }
+
+  for stretch in @stretches {
+    if owed == 0 { break }
+    taken = (stretch.end - step).clamp(0, min(stretch.quantity, owed))
+    gain += taken * stretch.gain
+    owed -= taken
+  }
+
+  if owed == 0 { gain } else { none }
+}
+
+// The number of sets to try after `previous`, for the rung that's decided at that step. The numbers
+// that are in a best mix come first, and then the others, each from the highest down.
+pub fn Ladder.next_sets(self, step: Size, short: fn(Size) -> Int, previous: Int?) -> Int? {
+  at = @rungs.find_where(rung => rung.step == step) else panic("it's a rung's step")
+  owed = @rungs[..at].sum(rung => short(rung.goal))
+  most = min(@rungs[at].most_sets, (@ceilings[at].size - 1 - owed) / @rungs[at].size)
+  var below = previous else (most + 1)
+  if previous is none or @is_best(at, owed, below) {
+    for sets in reverse 0..below {
+      if @is_best(at, owed, sets) { return sets }
+    }
+
+    below = most + 1
+  }
+
+  for sets in reverse 0..below {
+    if not @is_best(at, owed, sets) { return sets }
+  }
+
+  none
+}
+
+fn Ladder.is_best(self, at: Size, owed: Int, sets: Int) -> Bool {
+  rung = @rungs[at]
+  @ceilings[at + 1][owed + sets * rung.size] - sets * rung.set_cost() == @ceilings[at][owed]
+}
