@@ -57,6 +57,8 @@ pub data Portion { line: Size, quantity: Int }
 // What a row's items have in common.
 data Likeness { roles: List<Role>, unit_cents: Cents, unit_room: Cents }
 
+pub fn Row.floor(self) -> Int { @unit_cents - @unit_room }
+
 // The most that an offer can take off one of the row's items.
 pub fn Row.most_off(self, off: Reward) -> Size {
   if off is :percent(percent) { percent_of(percent, @unit_cents, @unit_room) } else { @unit_room }
@@ -111,7 +113,8 @@ pub fn Contest.new(list: PromotionList, cart: Cart) -> Contest {
   }
 
   for likeness, lines in alike {
-    kept = likeness.roles.sorted_by(role => list.promotions[role.promotion].deal.value is not :bundle(_))
+    kept =
+      likeness.roles.sorted_by(role => list.promotions[role.promotion].deal.value is not :bundle(_))
     contenders =
       kept.map(role => contender_of.get(role.promotion) else panic("only contenders were kept"))
     alternatives = contest.alternatives_among(contenders)
@@ -275,7 +278,7 @@ fn Contest.add_entries(edit self) {
 pub fn Contest.floors_under(self, contender: Contender) -> Int {
   contender.parts.sum(part => part.entries.sum(entry => {
     row = @rows[entry.row]
-    row.quantity * (row.unit_cents - row.unit_room)
+    row.quantity * row.floor()
   }))
 }
 
@@ -315,7 +318,10 @@ pub fn Contest.picks(self, lots: [Lot]) -> List<Pick> {
     for portion in @rows[lot.row].lines {
       line_end = line_start + portion.quantity
       quantity = min(line_end, taken[lot.row] + lot.quantity) - max(line_start, taken[lot.row])
-      if quantity > 0 { picks.push(Pick { line: portion.line, quantity, promotions }) }
+      if quantity > 0 {
+        picks.push(Pick { line: portion.line, quantity, promotions })
+      }
+
       line_start = line_end
     }
 

@@ -59,7 +59,10 @@ pub fn Exhaustive.new(contest: Contest, likely: Loss = Loss {}) -> Exhaustive {
     progress: plan.goals.map(goal => Progress { supply: goal.supply }),
     caps: plan.uses.map(use => Cap { max_cents: use.max_cents }),
     places: Places.new(contest),
-    step_work: 20 + plan.goals.size + work_for_limits(contest, plan) + plan.ladders.sum(each => each.work()),
+    step_work: 20
+      + plan.goals.size
+      + work_for_limits(contest, plan)
+      + plan.ladders.sum(each => each.work()),
     walk: plan,
   }
 }

@@ -6,8 +6,8 @@ import ./model
 import ./pricing
 import ./promotions { Promotion, PromotionGroup }
 import ./samples {
-  at_most, bulk_case, cart_of, coupon, ladder_case, list_of, meal_case, random_case, random_groups, threshold,
-  with_limits, with_random_floors,
+  at_most, bulk_case, cart_of, coupon, ladder_case, list_of, meal_case, random_case, random_groups,
+  threshold, with_limits, with_random_floors,
 }
 
 // With `forgets`, it takes one step at a time and remembers no ceilings or losses.

@@ -74,7 +74,8 @@ fn Draft.apply_bundle(edit self, contender: Contender, price_cents: Cents) -> In
 
   // A set of items that are at their floors adds nothing, but later sets may have room for it.
   var sets = last_where(limit, count => {
-    @sets(contender, price_cents, count).face_value > @sets(contender, price_cents, count - 1).worth()
+    @sets(contender, price_cents, count).face_value
+      > @sets(contender, price_cents, count - 1).worth()
   })
 
   made = @sets(contender, price_cents, sets)

@@ -1,9 +1,10 @@
 // Bundles of one part that cover the same rows, such as "3 for $48" and "5 for $75", are the rungs
-// of a ladder. Counting each item at its best rung's rate would hide what a poor mix of them costs,
-// so the exhaustive search takes their ceiling from a table of the best mix for each quantity.
+// of a ladder, which may have just one. Counting each item at its best rung's rate would hide what
+// a poor choice of sets costs, so the exhaustive search takes their ceiling from a table of the
+// best mix for each quantity.
 import ./contest { Contest }
 
-// The members of each ladder. No row is in two.
+// The members of each ladder. No row is in two, and those with most rungs have first choice.
 pub fn find(contest: Contest) -> List<List<Size>> {
   var by_rows = Map<List<Size>, List<Size>>()
   for index, contender in contest.contenders {
@@ -16,10 +17,10 @@ pub fn find(contest: Contest) -> List<List<Size>> {
   }
 
   var ladders = List<List<Size>>(), taken = Set<Size>()
-  for rows, members in by_rows {
-    if members.size < 2 or rows.any(row => taken.has(row)) { continue }
-    taken.extend(rows)
-    ladders.push(members)
+  for each in by_rows.entry_list().sorted_by(entry => -entry.value.size) {
+    if each.key.any(row => taken.has(row)) { continue }
+    taken.extend(each.key)
+    ladders.push(each.value)
   }
 
   ladders

@@ -194,6 +194,8 @@ fn Walk.add_contender(edit self, contest: Contest, index: Size) {
   is_lone = (has_limit or not contender.groups.is_empty()) and contest.is_uncontested(contender)
   is_limited = (has_limit or is_lone) and @uses[index].ladder is none
   match contender.terms {
+    :bundle(price_cents) if not is_limited and fills_every_item(contest, contender, price_cents) =>
+      @add_filling_bundle(contest.rows, contender.parts[0])
     :bundle(price_cents) =>
       @uses[index].charge = @add_bundle(contest.rows, contender.parts, price_cents)
     :offer(min_cents, off) if is_limited => @add_limited_offer(contest, index, min_cents, off)
@@ -253,6 +255,28 @@ fn Walk.add_bundle(edit self, rows: [Row], parts: [Part], price_cents: Int) -> I
   }
 
   rest.floor_mod(parts[scarcest].quantity)
+}
+
+// Whether floors keep every set of a one-part bundle from getting down to its price.
+fn fills_every_item(contest: Contest, contender: Contender, price_cents: Int) -> Bool {
+  [part] = contender.parts else return false
+  part.entries.all(entry => part.quantity * contest.rows[entry.row].floor() > price_cents)
+}
+
+// Such a bundle is worth just the room that its items have.
+fn Walk.add_filling_bundle(edit self, rows: [Row], part: Part) {
+  for entry in part.entries {
+    room = rows[entry.row].unit_room
+    @effects[entry.row][entry.slot] = Effect {
+      goal: @goals.size,
+      progress: 1,
+      gain: room,
+      most_off: room,
+    }
+  }
+
+  supply = part.entries.sum(entry => rows[entry.row].quantity)
+  @goals.push(Goal { is_bundle: true, max_items: part.max_items, target: part.quantity, supply })
 }
 
 fn Walk.add_offer(edit self, rows: [Row], part: Part, min_cents: Int, off: Reward) {
@@ -393,7 +417,11 @@ fn Walk.add_ladder(edit self, contest: Contest, members: [Size]) {
 
     // An item that the ladder takes can't also gain from its rivals.
     forgone = @item_ceiling(contest, first.row) - @item_ceiling(contest, first.row, without: rivals)
-    stretches.push(Stretch { quantity: row.quantity, end: @row_ends[first.row], gain: best - forgone })
+    stretches.push(Stretch {
+      quantity: row.quantity,
+      end: @row_ends[first.row],
+      gain: best - forgone,
+    })
   }
 
   rungs = List.filled_by(members.size, index => {
