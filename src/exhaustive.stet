@@ -131,7 +131,7 @@ fn Exhaustive.ceiling(edit self, contest: Contest) -> Int? {
   if @has_passed_a_goal_by() { return none }
   for each in @walk.ladders {
     if each.rungs[0].step < @path.size < each.end {
-      ceiling += try each.ceiling(@path.size, goal => @progress[goal].short)
+      ceiling += try each.ceiling(@path.size, goal => @progress[goal].short, @overflow)
     }
   }
 

@@ -3,6 +3,7 @@
 // a poor choice of sets costs, so the exhaustive search takes their ceiling from a table of the
 // best mix for each quantity.
 import ./contest { Contest }
+import ./overflow { Bits, Overflow }
 
 // The members of each ladder. No row is in two, and those with most rungs have first choice.
 pub fn find(contest: Contest) -> List<List<Size>> {
@@ -34,28 +35,31 @@ pub data Rung {
   most_sets: Int,
   lag: Int,
   charge: Int,  // for each set
+  bit: Bits,
 }
 
 fn Rung.set_cost(self) -> Int { @size * @lag + @charge }
 
-// A row that a ladder covers, whose items are the steps up to `end`.
-pub data Stretch { quantity: Int, end: Size, gain: Int }
+// A row that a ladder covers, whose items are the steps up to `end`. Its `gain` and its `room` are
+// both beyond what an item could gain without the ladder.
+pub data Stretch { quantity: Int, end: Size, gain: Int, room: Int }
 
 pub type Ladder {
   pub readonly rungs: List<Rung>,  // in the order of their steps
   pub readonly end: Size,          // the step after its last item
-  stretches: List<Stretch>,        // those that gain most first
+  by_gain: List<Stretch>,
+  by_room: List<Stretch>,
 
   // `ceilings[rung][owed]` is the most that the ladder can gain before that rung is decided, if the
   // earlier ones are owed that many items and have no lag. The last is for after them all.
   ceilings: List<List<Int>>,
 }
 
-pub fn Ladder.new(take rungs: List<Rung>, take stretches: List<Stretch>) -> Ladder {
+pub fn Ladder.new(take rungs: List<Rung>, stretches: [Stretch]) -> Ladder {
   rungs.sort_by(rung => rung.step)
-  stretches.sort_by(stretch => -stretch.gain)
+  by_gain = stretches.sorted_by(stretch => -stretch.gain)
   var best: List<Int> = [0]
-  for stretch in stretches {
+  for stretch in by_gain {
     for _ in 0..stretch.quantity { best.push(best[best.size - 1] + stretch.gain) }
   }
 
@@ -67,7 +71,7 @@ pub fn Ladder.new(take rungs: List<Rung>, take stretches: List<Stretch>) -> Ladd
 
   ceilings.reverse()
   end = stretches.map(stretch => stretch.end).max() else panic("a ladder has rows")
-  Ladder { rungs, end, stretches, ceilings }
+  Ladder { rungs, end, by_gain, by_room: stretches.sorted_by(stretch => -stretch.room), ceilings }
 }
 
 // Raises each ceiling to the best that it can be with some sets of one more rung.
@@ -94,27 +98,41 @@ fn allow_sets(edit best: [Int], rung: Rung) {
 }
 
 // What it adds to the work of a step.
-pub fn Ladder.work(self) -> Int { 1 + @stretches.size / 4 }
+pub fn Ladder.work(self) -> Int { 1 + @by_gain.size / 4 }
 
 // The most that it can gain from that step on, or none if its rungs are owed more items than are
 // left. `short` gives how many a decided rung's goal still needs.
-pub fn Ladder.ceiling(self, step: Size, short: fn(Size) -> Int) -> Int? {
-  var owed = 0, gain = 0
+pub fn Ladder.ceiling(self, step: Size, short: fn(Size) -> Int, overflow: Overflow) -> Int? {
+  var owed = 0, lags = 0, watched: Bits = 0
   for at, rung in @rungs {
-    if rung.step >= step { return gain + try @ceilings[at].get(owed) }
+    if rung.step >= step { return (try @ceilings[at].get(owed)) - lags }
     owed += short(rung.goal)
-    gain -= short(rung.goal) * rung.lag
+    lags += short(rung.goal) * rung.lag
+    watched |= rung.bit
   }
 
-  for stretch in @stretches {
-    if owed == 0 { break }
-    taken = (stretch.end - step).clamp(0, min(stretch.quantity, owed))
-    gain += taken * stretch.gain
-    owed -= taken
-  }
+  gain = (try haul(@by_gain, owed, step, stretch => stretch.gain)) - lags
+  if @rungs.any(rung => rung.bit == 0) { return gain }
 
-  if owed == 0 { gain } else { none }
+  // Whatever the rungs are worth, they can't save more than their items have room for.
+  min(gain, (try haul(@by_room, owed, step, stretch => stretch.room)) - overflow.excess_of(watched))
 }
+
+// Adds up the first `count` of the items from that step on, if there are that many.
+fn haul(stretches: [Stretch], count: Int, step: Size, amount: fn(Stretch) -> Int) -> Int? {
+  var left = count, total = 0
+  for stretch in stretches {
+    if left == 0 { break }
+    taken = (stretch.end - step).clamp(0, min(stretch.quantity, left))
+    total += taken * amount(stretch)
+    left -= taken
+  }
+
+  if left == 0 { total } else { none }
+}
+
+// The most that it can gain before any rung is decided.
+pub fn Ladder.first_ceiling(self) -> Int { @ceilings[0][0] }
 
 // The number of sets to try after `previous`, for the rung that's decided at that step. The numbers
 // that are in a best mix come first, and then the others, each from the highest down.

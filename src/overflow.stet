@@ -58,6 +58,9 @@ pub fn Overflow.add_items(edit self, bits: Bits, limits: Limits, room: Int, coun
   })
 }
 
+// How much more those of these contenders that are open are worth than they have room for so far.
+pub fn Overflow.excess_of(self, bits: Bits) -> Int { @excess[@open & bits] }
+
 // Closes contenders that have all their items, and returns how much more is now sure to be lost.
 pub fn Overflow.close(edit self, bits: Bits) -> Int {
   closing = @open & bits

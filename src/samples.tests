@@ -1,7 +1,7 @@
 // Short ways to write carts and promotions in tests.
 import format
 import random
-import ./cart { Cart, Line, Name }
+import ./cart { Cart, Cents, Line, Name }
 import ./promotions {
   Bundle, Coupon, Deal, ListFile, Part, Promotion, PromotionGroup, PromotionList, Reward, Skus,
   Threshold,
@@ -115,6 +115,17 @@ pub fn three_and_six_case(quantity: Int) -> (Cart, List<Promotion>) {
     with_floors(cart, [1400, 0, 1000]),
     [bundle("three", [("a b c", 3)], 3600), bundle("six", [("a b c", 6)], 4800)],
   )
+}
+
+// One each of different wines, at $10, $10.50 and so on. Also returns their SKUs.
+pub fn wines(count: Size, above_floor: Int? = none) -> (Cart, Text) {
+  lines = List.filled_by(count, index => {
+    unit_cents = 1000 + 50 * index
+    floor_cents = above_floor.map(cents => Cents(unit_cents - cents))
+    Line { sku: "wine{index}", quantity: 1, unit_cents, floor_cents }
+  })
+
+  (Cart { lines }, lines.map(line => Text(line.sku)).join(" "))
 }
 
 // Gives most of the promotions limits, which are low enough that the cart often reaches them.

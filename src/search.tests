@@ -5,7 +5,7 @@ import ./promotions { Promotion, PromotionGroup }
 import ./samples {
   at_most, bulk_case, bundle, cart_of, coupon, grocery_case, group, hard_case, list_of, meal_case,
   random_case, random_groups, random_multi_buys, rival_tiers, three_and_six_case, shirt_bundles,
-  threshold, up_to, with_floors, with_giveaways, with_limits, with_random_floors,
+  threshold, up_to, wines, with_floors, with_giveaways, with_limits, with_random_floors,
 }
 
 fn first_guess(cart: Cart, promotions: [Promotion]) -> Int {
@@ -378,6 +378,16 @@ test "at any quantity of three goods with floors, two bundles finish and beat ei
   (cart, bundles) = three_and_six_case(each(1..=40))
   both = finish_within(100, cart, bundles).0
   for listed in bundles { expect finish_within(100, cart, [listed]).0 <= both }
+}
+
+test "two dozen wines with floors finish under any two bundles" {
+  set_time_limit(120s)
+  for seed in 0..30 {
+    (cart, skus) = wines(20 + seed % 7, above_floor: 100 + 50 * (seed % 3))
+    bundles = random_multi_buys(seed, skus, 1200)[..2]
+    both = finish_within(100, cart, bundles).0
+    for listed in bundles { expect finish_within(100, cart, [listed]).0 <= both }
+  }
 }
 
 test "the answer doesn't depend on memory, or on the order of lines and promotions" (seed: u32) {

@@ -416,11 +416,12 @@ fn Walk.add_ladder(edit self, contest: Contest, members: [Size]) {
     }
 
     // An item that the ladder takes can't also gain from its rivals.
-    forgone = @item_ceiling(contest, first.row) - @item_ceiling(contest, first.row, without: rivals)
+    otherwise = @item_ceiling(contest, first.row)
     stretches.push(Stretch {
       quantity: row.quantity,
       end: @row_ends[first.row],
-      gain: best - forgone,
+      gain: best + @item_ceiling(contest, first.row, without: rivals) - otherwise,
+      room: row.unit_room - otherwise,
     })
   }
 
@@ -434,6 +435,7 @@ fn Walk.add_ladder(edit self, contest: Contest, members: [Size]) {
       most_sets: capped(goal.supply, goal.max_items) / goal.target,
       lag: lags[index],
       charge: use.charge,
+      bit: goal.bit,
     }
   })
 
@@ -474,8 +476,7 @@ fn Walk.add_ceilings(edit self, contest: Contest) {
 fn Walk.use_ceiling(self, contest: Contest, contender: Size) -> Int {
   use = @uses[contender]
   if use.ladder is some(index) {
-    if use.step > @ladders[index].rungs[0].step { return 0 }
-    return @ladders[index].ceiling(use.step, _ => 0) else panic("it's owed nothing yet")
+    return if use.step == @ladders[index].rungs[0].step { @ladders[index].first_ceiling() } else { 0 }
   }
 
   goal = @goals[use.first_goal]
