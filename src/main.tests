@@ -14,7 +14,7 @@ import ./protocol { Call }
 import ./receipt { Receipt, Saving }
 import ./samples {
   at_most, bundle, cart_of, coupon, group, hard_case, rival_tiers, shirt_bundles,
-  three_and_six_case, threshold, up_to, with_floors,
+  three_and_six_case, threshold, up_to, wines, with_floors,
 }
 import ./worker { Pace }
 
@@ -860,5 +860,25 @@ test "shirts get the best mix of their multi-buy prices, on one line or many" {
 
     switch_to(shirt_bundles() + [bundle("shirts2", [("shirt", 2)], 3400)])
     expect finished_discount(cart_of([("shirt", 61, 2000)])) == 30_000
+  })
+}
+
+test "wines at their floors are priced as quickly beside a loaf, or beside shirts" {
+  (other, saved) = each((("bread", 1, 400), 2400), (("shirt", 12, 2000), 7900))
+  (cart, skus) = wines(24, above_floor: 100)
+  with_example(() => {
+    switch_to(
+      [bundle("three", [(skus, 3)], 2400), bundle("six", [(skus, 6)], 4500)] + shirt_bundles()
+    )
+    expect finished_discount(Cart { lines: cart.lines + cart_of([other]).lines }) == saved
+  })
+}
+
+test "so are wines that a bundle and a coupon make free" {
+  (cart, skus) = wines(36)
+  with_example(() => {
+    switch_to([bundle("three", [(skus, 3)], 2000), coupon("HALF", :percent(50), skus)])
+    fuller = Cart { lines: cart.lines + cart_of([("bread", 1, 400)]).lines, coupons: ["HALF"] }
+    expect finished_discount(fuller) == 67_500 and fuller.subtotal() == 67_500 + 400
   })
 }
