@@ -273,6 +273,50 @@ pub fn meal_case(seed: Int) -> (Cart, List<Promotion>) {
   (cart, promotions)
 }
 
+// A cart and a list, which grow by departments that have nothing to do with each other.
+pub data Store {
+  cart: Cart = Cart { lines: [] },
+  promotions: List<Promotion> = [],
+  groups: List<PromotionGroup> = [],
+}
+
+// Puts `name` before every SKU, id and code, and keeps storewide offers to the department's goods.
+pub fn Store.add_department(edit self, name: Str, other: Store) {
+  own = other.cart.lines.map(line => line.sku)
+  @cart = Cart {
+    lines: @cart.lines + other.cart.lines.map(line => Line { ..line, sku: "{name}{line.sku}" }),
+    coupons: @cart.coupons + renamed(name, other.cart.coupons),
+  }
+
+  for listed in other.promotions {
+    deal: Deal = match listed.deal.value {
+      :bundle(terms) => :bundle(Bundle {
+        ..terms,
+        parts: terms.parts.map(part => Part { ..part, skus: renamed(name, part.skus) }),
+      })
+      :coupon(terms) => :coupon(Coupon {
+        ..terms,
+        code: "{name}{terms.code}",
+        skus: renamed(name, terms.skus else own),
+      })
+      :threshold(terms) => :threshold(Threshold { ..terms, skus: renamed(name, terms.skus else own) })
+    }
+
+    @promotions.push(Promotion {
+      ..listed,
+      id: "{name}{listed.id}",
+      excludes: renamed(name, listed.excludes),
+      deal: format.Flat(deal),
+    })
+  }
+
+  for each in other.groups {
+    @groups.push(PromotionGroup { ..each, promotions: renamed(name, each.promotions) })
+  }
+}
+
+fn renamed(prefix: Str, words: [Name]) -> List<Name> { words.map(word => Name("{prefix}{word}")) }
+
 // A weekly shop. Flavors mostly share a price, so many combinations tie, and meal deals link some
 // departments to the next.
 pub fn grocery_case(seed: Int) -> (Cart, List<Promotion>) {

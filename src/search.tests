@@ -3,9 +3,10 @@ import ./cart { Line }
 import ./model
 import ./promotions { Promotion, PromotionGroup }
 import ./samples {
-  at_most, bulk_case, bundle, cart_of, coupon, grocery_case, group, hard_case, list_of, meal_case,
-  random_case, random_groups, random_multi_buys, rival_tiers, three_and_six_case, shirt_bundles,
-  threshold, up_to, wines, with_floors, with_giveaways, with_limits, with_random_floors,
+  Store, at_most, bulk_case, bundle, cart_of, coupon, grocery_case, group, hard_case, list_of,
+  meal_case, random_case, random_groups, random_multi_buys, rival_tiers, three_and_six_case,
+  shirt_bundles, threshold, up_to, wines, with_floors, with_giveaways, with_limits,
+  with_random_floors,
 }
 
 fn first_guess(cart: Cart, promotions: [Promotion]) -> Int {
@@ -388,6 +389,45 @@ test "two dozen wines with floors finish under any two bundles" {
     both = finish_within(100, cart, bundles).0
     for listed in bundles { expect finish_within(100, cart, [listed]).0 <= both }
   }
+}
+
+test "goods that share no promotion or group take about as long together as apart" {
+  set_time_limit(120s)
+  for seed in 0..100 {
+    var together = Store {}, discount = 0, slices = 0
+    for department in 0..4 {
+      own = 4 * seed + department
+      (unfloored, plain) = random_case(own, 8, 4)
+      cart = if own % 2 == 0 { unfloored } else { with_random_floors(own, unfloored) }
+      promotions = if own % 3 == 0 { with_limits(own, cart, plain) } else { plain }
+      groups = if own % 5 == 0 { random_groups(own, promotions) } else { [] }
+      apart = finish_within(1000, cart, promotions, groups)
+      discount += apart.0
+      slices += apart.1
+      together.add_department("{department}-", Store { cart, promotions, groups })
+    }
+
+    expect (
+      seed,
+      finish_within(2 * slices + 1, together.cart, together.promotions, together.groups).0,
+    ) == (seed, discount)
+  }
+}
+
+test "goods that are too hard to finish don't keep the others from their best price" {
+  var store = Store {}
+  store.add_department("", Store { cart: hard_case().0, promotions: hard_case().1 })
+  store.add_department("", Store {
+    cart: cart_of([("shirt", 32, 2000)]),
+    promotions: shirt_bundles(),
+  })
+
+  cart = Cart { ..store.cart, lines: each(store.cart.lines, store.cart.lines.reversed()) }
+  var search = Search.new(Frozen.of(list_of(store.promotions)), cart)
+  for _ in 0..3 { search.advance(30_000, 1 << 20) }
+
+  expect not search.is_finished()
+  expect search.receipt().lines.first_where(line => line.sku == "shirt")?.discount_cents == 15_500
 }
 
 test "the answer doesn't depend on memory, or on the order of lines and promotions" (seed: u32) {
