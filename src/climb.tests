@@ -9,7 +9,7 @@ test "every proposal is valid, and worth at least what it saves" (seed: u32) {
     each(promotions, with_limits(seed, cart, promotions)),
     each([], random_groups(seed, promotions)),
   )
-  contest = Contest.new(list, cart)
+  contest = Contest.new(list, cart, list.roles_by_line(cart))
   var climb = start(contest).0
   for _ in 0..10 {
     proposal = climb.next(contest) else break

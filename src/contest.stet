@@ -91,16 +91,25 @@ pub data Group { places: Int, members: List<Size> }
 
 pub data Contest { rows: List<Row>, contenders: List<Contender>, groups: List<Group> = [] }
 
-pub fn Contest.new(list: PromotionList, cart: Cart) -> Contest {
-  roles = cart.lines.map(line => list.roles(cart, line.sku))
-  var contest = Contest { rows: [], contenders: [] }, contender_of = Map<Size, Size>()
-  for promotion, stock in stock_by_promotion(cart, roles) {
-    contender = contender_for(promotion, list.promotions[promotion], stock) else continue
-    contender_of[promotion] = contest.contenders.size
-    contest.contenders.push(contender)
-  }
-
+// Has only the contenders and their groups. `roles` has what each line may count toward.
+pub fn Contest.without_rows(list: PromotionList, cart: Cart, roles: [List<Role>]) -> Contest {
+  contenders = stock_by_promotion(cart, roles)
+    .filter_map((promotion, stock) => contender_for(promotion, list.promotions[promotion], stock))
+  var contest = Contest { rows: [], contenders }
   contest.add_groups(list)
+  contest
+}
+
+pub fn Contest.contenders_by_promotion(self) -> Map<Size, Size> {
+  var positions = Map<Size, Size>()
+  for index, contender in @contenders { positions[contender.promotion] = index }
+
+  positions
+}
+
+pub fn Contest.new(list: PromotionList, cart: Cart, roles: [List<Role>]) -> Contest {
+  var contest = Contest.without_rows(list, cart, roles)
+  contender_of = contest.contenders_by_promotion()
   var alike = Map<Likeness, List<Portion>>()
   for index, line in cart.lines {
     likeness = Likeness {

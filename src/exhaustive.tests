@@ -18,7 +18,7 @@ fn best_found(
   forgets: Bool = false,
 ) -> Int {
   list = list_of(promotions, groups)
-  contest = Contest.new(list, cart)
+  contest = Contest.new(list, cart, list.roles_by_line(cart))
   var search = Exhaustive.new(contest), best = 0
   while not search.is_finished() {
     var work = if forgets { 1 } else { 10_000 }
@@ -250,7 +250,7 @@ test "on larger carts, remembering changes nothing, and the climb never does bet
     expect (seed, best) == (seed, best_found(cart, promotions, forgets: true))
 
     list = list_of(promotions)
-    contest = Contest.new(list, cart)
+    contest = Contest.new(list, cart, list.roles_by_line(cart))
     var rival = climb.start(contest).0
     for _ in 0..10 {
       proposal = rival.next(contest) else break

@@ -399,3 +399,7 @@ pub fn PromotionList.roles(self, cart: Cart, sku: Name) -> List<Role> {
   roles.sort_by(role => role.promotion)
   roles
 }
+
+pub fn PromotionList.roles_by_line(self, cart: Cart) -> List<List<Role>> {
+  cart.lines.map(line => @roles(cart, line.sku))
+}

@@ -299,7 +299,8 @@ pub fn Store.add_department(edit self, name: Str, other: Store) {
         code: "{name}{terms.code}",
         skus: renamed(name, terms.skus else own),
       })
-      :threshold(terms) => :threshold(Threshold { ..terms, skus: renamed(name, terms.skus else own) })
+      :threshold(terms) =>
+        :threshold(Threshold { ..terms, skus: renamed(name, terms.skus else own) })
     }
 
     @promotions.push(Promotion {

@@ -1,22 +1,18 @@
-// The search for one cart's best combination. A climb finds good ones early, and an exhaustive
-// search finds the rest and shows when there's none better.
+// The search for one cart's best combination. Its sections take turns, and the best of each are
+// priced together.
 import ./cart { Cart }
-import ./climb { Climb }
-import ./contest { Contest, Loss, Proposal }
-import ./exhaustive { Exhaustive }
-import ./pricing { Pricing }
+import ./pricing { Pick, Pricing }
 import ./promotions { PromotionList }
 import ./receipt { Receipt }
 import ./rules
+import ./section_search { SectionSearch, price }
+import ./sections
 
 pub type Search {
   pub readonly list: Frozen<PromotionList>,
   pub readonly cart: Cart,
-  contest: Contest,
-  climb: Climb,
-  exhaustive: Exhaustive,
-  proposal_work: Int,  // roughly what it takes to make one proposal
-  room: Int,           // the most that could come off the cart
+  unfinished: Deque<SectionSearch>,
+  settled: List<Pick> = [],  // the best of the finished sections
   best: Pricing,
   pub readonly discount: Int,  // the discount of `best`
 }
@@ -29,60 +25,46 @@ pub type Search {
 pub fn Search.new(take list: Frozen<PromotionList>, take cart: Cart) -> Search {
   claim identical(result.list, old list) and result.cart == old cart
 
-  contest = Contest.new(list.value, cart)
-  (started, guess) = climb.start(contest)
-  best = price(list.value, cart, contest, guess)
-  Search {
-    climb: started,
-    exhaustive: Exhaustive.new(contest, contest.loss(guess, best)),
-    proposal_work: 10 * contest.rows.sum(row => 1 + row.slots.size)
-      + contest.groups.sum(group => group.members.size),
-    room: cart.room(),
-    contest,
-    discount: best.discount(),
-    best,
-    list,
-    cart,
+  var unfinished = Deque<SectionSearch>()
+  for section in take sections.divide(list.value, cart) {
+    unfinished.push_back(SectionSearch(list.value, section))
   }
+
+  best = price(list.value, cart, all_picks([], unfinished))
+  Search { unfinished, discount: best.discount(), best, list, cart }
 }
 
 // Whether the best combination so far is the best that there is.
-pub fn Search.is_finished(self) -> Bool { @exhaustive.is_finished() or @discount == @room }
+pub fn Search.is_finished(self) -> Bool { @unfinished.is_empty() }
 
 // Searches for about `work` units, each a few nanoseconds, while it remembers about `memory` bytes.
 pub fn Search.advance(edit self, work: Int, memory: Size) {
-  var left = work / 2
-  while not @is_finished()
-      and @exhaustive.next(@contest, @discount, edit left, memory) is some(found) {
-    @exhaustive.learn(@consider(found, edit left))
+  var left = work, is_better = false
+  while left > 0 {
+    var section = @unfinished.pop_front() else break
+    before = section.discount
+    left = section.advance(@list.value, left, memory / (@unfinished.size + 1))
+    if section.discount > before { is_better = true }
+    if section.is_finished() {
+      @settled.append(section.picks())
+    } else {
+      @unfinished.push_back(section)
+    }
   }
 
-  left = work / 2
-  while left > 0 and not @is_finished() and @climb.next(@contest) is some(found) {
-    left -= @proposal_work
-    if found.worth > @discount { _ = @consider(found, edit left) }
-  }
+  if not is_better { return }
+  priced = price(@list.value, @cart, all_picks(@settled, @unfinished))
+  if priced.discount() <= @discount { panic("sections' discounts add up") }
+  @discount = priced.discount()
+  @best = priced
 }
 
-// Keeps a proposal if it's the best yet, and takes what that cost from `work`.
-fn Search.consider(edit self, proposal: Proposal, edit work: Int) -> Loss {
-  work -= 5 * @proposal_work
-  priced = price(@list.value, @cart, @contest, proposal)
-  loss = @contest.loss(proposal, priced)
-  if priced.discount() > @discount {
-    @discount = priced.discount()
-    @best = priced
-  }
+fn all_picks(settled: [Pick], unfinished: Deque<SectionSearch>) -> List<Pick> {
+  var picks = copy settled
+  for section in unfinished { picks.append(section.picks()) }
 
-  loss
-}
-
-fn price(list: PromotionList, cart: Cart, contest: Contest, proposal: Proposal) -> Pricing {
-  claim result.is_valid(list, cart)
-
-  pricing.price(list, cart, contest.picks(proposal.lots)) catch _ {
-    panic("the search proposed an invalid combination")
-  }
+  picks.sort_by(pick => pick.line)
+  picks
 }
 
 // The best receipt so far.

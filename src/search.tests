@@ -1,5 +1,6 @@
 import random
 import ./cart { Line }
+import ./contest { Contest }
 import ./model
 import ./promotions { Promotion, PromotionGroup }
 import ./samples {
@@ -95,7 +96,8 @@ fn searched(
 test "lines of alike items are searched as one, and the first of them get the discount" {
   cart = cart_of([("a", 1, 500), ("b", 4, 500), ("c", 1, 400), ("a", 2, 500)])
   promotions = [bundle("three", [("a b c", 3)], 1440)]
-  expect Contest.new(list_of(promotions), cart).rows.map(row => row.quantity) == [7, 1]
+  list = list_of(promotions)
+  expect Contest.new(list, cart, list.roles_by_line(cart)).rows.map(row => row.quantity) == [7, 1]
   expect final_receipt(cart, promotions).lines.map(line => line.discount_cents) == [20, 80, 0, 20]
 }
 

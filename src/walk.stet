@@ -476,7 +476,11 @@ fn Walk.add_ceilings(edit self, contest: Contest) {
 fn Walk.use_ceiling(self, contest: Contest, contender: Size) -> Int {
   use = @uses[contender]
   if use.ladder is some(index) {
-    return if use.step == @ladders[index].rungs[0].step { @ladders[index].first_ceiling() } else { 0 }
+    return if use.step == @ladders[index].rungs[0].step {
+      @ladders[index].first_ceiling()
+    } else {
+      0
+    }
   }
 
   goal = @goals[use.first_goal]

@@ -1,0 +1,91 @@
+// The search for one section's best combination. A climb finds good ones early, and an exhaustive
+// search finds the rest and shows when there's none better.
+import ./cart { Cart }
+import ./climb { Climb }
+import ./contest { Contest, Loss, Proposal }
+import ./exhaustive { Exhaustive }
+import ./pricing { Pick, Pricing }
+import ./promotions { PromotionList }
+import ./sections { Section }
+
+pub type SectionSearch {
+  positions: List<Size>,
+  cart: Cart,
+  contest: Contest,
+  climb: Climb,
+  exhaustive: Exhaustive,
+  proposal_work: Int,  // roughly what it takes to make one proposal
+  pricing_work: Int,   // and to price it
+  room: Int,           // the most that could come off the section
+  best: List<Pick>,
+  pub readonly discount: Int,  // the discount of `best`
+}
+
+pub fn SectionSearch.new(list: PromotionList, take section: Section) -> SectionSearch {
+  contest = Contest.new(list, section.cart, section.roles)
+  (started, guess) = climb.start(contest)
+  best = contest.picks(guess.lots)
+  priced = price(list, section.cart, best)
+  members = contest.groups.sum(group => group.members.size)
+  SectionSearch {
+    climb: started,
+    exhaustive: Exhaustive.new(contest, contest.loss(guess, priced)),
+    proposal_work: 10 * contest.rows.sum(row => 1 + row.slots.size) + members,
+    pricing_work: 50 * contest.rows.sum(row => row.lines.size * (1 + row.slots.size)) + 5 * members,
+    room: section.cart.room(),
+    contest,
+    best,
+    discount: priced.discount(),
+    positions: take section.positions,
+    cart: take section.cart,
+  }
+}
+
+// Whether the best combination so far is the best that there is.
+pub fn SectionSearch.is_finished(self) -> Bool { @exhaustive.is_finished() or @discount == @room }
+
+// Searches for about `work` units, and returns how many are left because it finished.
+pub fn SectionSearch.advance(edit self, list: PromotionList, work: Int, memory: Size) -> Int {
+  var left = work / 2
+  while not @is_finished()
+      and @exhaustive.next(@contest, @discount, edit left, memory) is some(found) {
+    @exhaustive.learn(@consider(list, found, edit left))
+  }
+
+  left = if @is_finished() { left + work / 2 } else { work / 2 }
+  while left > 0 and not @is_finished() and @climb.next(@contest) is some(found) {
+    left -= @proposal_work
+    if found.worth > @discount { _ = @consider(list, found, edit left) }
+  }
+
+  if @is_finished() { left } else { 0 }
+}
+
+// Keeps a proposal if it's the best yet, and takes what that cost from `work`.
+fn SectionSearch.consider(
+  edit self,
+  list: PromotionList,
+  proposal: Proposal,
+  edit work: Int,
+) -> Loss {
+  work -= @pricing_work
+  picks = @contest.picks(proposal.lots)
+  priced = price(list, @cart, picks)
+  if priced.discount() > @discount {
+    @discount = priced.discount()
+    @best = picks
+  }
+
+  @contest.loss(proposal, priced)
+}
+
+// The best combination so far, by the lines of the whole cart.
+pub fn SectionSearch.picks(self) -> List<Pick> {
+  @best.map(pick => Pick { ..pick, line: @positions[pick.line] })
+}
+
+pub fn price(list: PromotionList, cart: Cart, picks: [Pick]) -> Pricing {
+  claim result.is_valid(list, cart)
+
+  pricing.price(list, cart, picks) catch _ { panic("the search proposed an invalid combination") }
+}
