@@ -14,6 +14,7 @@ pub data Contender {
   parts: List<Part>,
   max_cents: Int?,
   most_cents: Int,  // roughly what it could be worth
+  top_rate: F64,    // the largest part of its items' prices that it could be worth
   groups: List<Size> = [],
 }
 
@@ -190,6 +191,10 @@ fn contender_for(promotion: Size, listed: Promotion, stocks: Map<Size, Stock>) -
     parts: [Part { quantity: 1, max_items: if_below(listed.max_items, stock.items) }],
     max_cents: if_below(listed.max_cents, most),
     most_cents: capped(most, listed.max_cents),
+    top_rate: match off {
+      :cents(cents) => F64(cents) / F64(max(max(min_cents, cents), 1))
+      :percent(percent) => F64(percent) / 100.0
+    },
   }
 }
 
@@ -219,6 +224,7 @@ fn bundle_contender(
     }),
     max_cents: if_below(listed.max_cents, most),
     most_cents: capped(most, listed.max_cents),
+    top_rate: F64(dearest_set - bundle.price_cents) / F64(dearest_set),
   }
 }
 

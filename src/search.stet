@@ -6,11 +6,12 @@ import ./promotions { PromotionList }
 import ./receipt { Receipt }
 import ./rules
 import ./section_search { SectionSearch, price }
-import ./sections
+import ./sections { Sure }
 
 pub type Search {
   pub readonly list: Frozen<PromotionList>,
   pub readonly cart: Cart,
+  sure: Sure,
   unfinished: Deque<SectionSearch>,
   settled: List<Pick> = [],  // the best of the finished sections
   best: Pricing,
@@ -25,13 +26,12 @@ pub type Search {
 pub fn Search.new(take list: Frozen<PromotionList>, take cart: Cart) -> Search {
   claim identical(result.list, old list) and result.cart == old cart
 
+  (parts, sure) = sections.divide(list.value, cart)
   var unfinished = Deque<SectionSearch>()
-  for section in take sections.divide(list.value, cart) {
-    unfinished.push_back(SectionSearch(list.value, section))
-  }
+  for section in take parts { unfinished.push_back(SectionSearch(list.value, section)) }
 
-  best = price(list.value, cart, all_picks([], unfinished))
-  Search { unfinished, discount: best.discount(), best, list, cart }
+  best = price(list.value, cart, sure.complete(list.value, cart, all_picks([], unfinished)))
+  Search { sure, unfinished, discount: best.discount(), best, list, cart }
 }
 
 // Whether the best combination so far is the best that there is.
@@ -53,7 +53,8 @@ pub fn Search.advance(edit self, work: Int, memory: Size) {
   }
 
   if not is_better { return }
-  priced = price(@list.value, @cart, all_picks(@settled, @unfinished))
+  picks = @sure.complete(@list.value, @cart, all_picks(@settled, @unfinished))
+  priced = price(@list.value, @cart, picks)
   if priced.discount() <= @discount { panic("sections' discounts add up") }
   @discount = priced.discount()
   @best = priced
@@ -63,7 +64,6 @@ fn all_picks(settled: [Pick], unfinished: Deque<SectionSearch>) -> List<Pick> {
   var picks = copy settled
   for section in unfinished { picks.append(section.picks()) }
 
-  picks.sort_by(pick => pick.line)
   picks
 }
 

@@ -114,9 +114,12 @@ test "two small bundles beat the large one that overlaps them" {
 
 test "a limited coupon goes to the item where it takes most off, and not to the dearest" {
   cart = cart_of([("tv", 1, 1000), ("radio", 1, 800)], ["HALF"])
-  promotions = [at_most(1, coupon("HALF", :percent(50))), threshold("sale", 0, :percent(70), "tv")]
+  promotions = [at_most(1, coupon("HALF", :percent(50))), threshold("sale", 0, :cents(700), "tv")]
   expect first_guess(cart, promotions) == 1000
   expect searched(cart, promotions) == 700 + 400
+
+  // The first guess already allows for a percentage that has no rival.
+  expect first_guess(cart, [promotions[0], threshold("sale", 0, :percent(70), "tv")]) == 700 + 400
 }
 
 test "a finished search finds what trying everything finds" {
@@ -413,6 +416,17 @@ test "goods that share no promotion or group take about as long together as apar
       seed,
       finish_within(2 * slices + 1, together.cart, together.promotions, together.groups).0,
     ) == (seed, discount)
+  }
+}
+
+test "a storewide percentage without rivals adds no more work than floors that high" {
+  set_time_limit(120s)
+  half = threshold("half", 2000, :percent(50))
+  for seed in 0..20 {
+    (cart, promotions) = grocery_case(seed)
+    floored = with_floors(cart, cart.lines.map(line => line.unit_cents / 2))
+    (discount, slices) = finish_within(1000, floored, promotions[1..])
+    expect finish_within(slices, cart, promotions[1..] + [half]).0 == discount + cart.subtotal() / 2
   }
 }
 

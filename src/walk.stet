@@ -93,7 +93,8 @@ pub fn Walk.new(contest: Contest, first: Set<Size>) -> Walk {
   }
 
   var is_decided = List.filled(contest.contenders.size, false)
-  unwatched = first.filter(index => not is_worth_watching(contest, contest.contenders[index]))
+  at_risk = worth_watching(contest)
+  unwatched = first.filter(index => not at_risk[index])
   for row in row_order(contest, unwatched) {
     for contender in decision_order(contest, row) {
       if not replace(edit is_decided[contender], true) { walk.add_contender(contest, contender) }
@@ -114,7 +115,7 @@ pub fn Walk.new(contest: Contest, first: Set<Size>) -> Walk {
     Span { first: steps[0], last: steps[steps.size - 1] }
   })
 
-  walk.watch_floors(contest)
+  walk.watch_floors(contest, at_risk)
   for row in 0..contest.rows.size { walk.watch_percentages(contest, row) }
   for members in ladders { walk.add_ladder(contest, members) }
 
@@ -322,12 +323,12 @@ fn Walk.add_limited_offer(edit self, contest: Contest, index: Size, min_cents: I
 
 // Gives bits to the contenders that floors are likely to cost something, while there are any free.
 // The search only learns what the others lose by pricing whole combinations, which is far slower.
-fn Walk.watch_floors(edit self, contest: Contest) {
+fn Walk.watch_floors(edit self, contest: Contest, at_risk: [Bool]) {
   var free: Bits = (1 << max_open) - 1
   for index in 0..@steps.size {
     if index > 0 { free |= @steps[index - 1].closing }
     :uses(contender) = @steps[index].choice else continue
-    if free == 0 or not is_worth_watching(contest, contest.contenders[contender]) { continue }
+    if free == 0 or not at_risk[contender] { continue }
 
     bit = free & ~(free - 1)
     free &= ~bit
@@ -356,10 +357,32 @@ fn Walk.watch_percentages(edit self, contest: Contest, row: Size) {
   }
 }
 
-fn is_worth_watching(contest: Contest, contender: Contender) -> Bool {
-  (contender.terms is :bundle(_) or contender.parts[0].entries.size <= max_watched_rows)
-    and not contender.is_itemwise()
-    and contest.floors_under(contender) > 0
+// For each contender, whether it has an item that may have too little room for all its shares.
+fn worth_watching(contest: Contest) -> List<Bool> {
+  var at_risk = List.filled(contest.contenders.size, false)
+  for row in contest.rows {
+    if row.floor() == 0 { continue }
+    shares = row.slots.map(slot => likely_share(row, contest.contenders[slot.contender]))
+    if most_stacked(row, shares) <= row.unit_room { continue }
+    for slot in row.slots {
+      contender = contest.contenders[slot.contender]
+      if not is_wide(contender) and not contender.is_itemwise() { at_risk[slot.contender] = true }
+    }
+  }
+
+  at_risk
+}
+
+fn is_wide(contender: Contender) -> Bool {
+  contender.terms is :offer(_, _) and contender.parts[0].entries.size > max_watched_rows
+}
+
+// The most that a contender puts on an item, unless some of its discount has to move. A wide one
+// counts for nothing if it's free to use other items.
+fn likely_share(row: Row, contender: Contender) -> Int {
+  is_tied = contender.is_itemwise() and contender.parts[0].max_items is none
+  if is_wide(contender) and not is_tied { return 0 }
+  (contender.top_rate * F64(row.unit_cents)).ceil().to_int() else panic("a rate is from 0 to 1")
 }
 
 // What a part would get from the first `count` of these items, at that step or later. The rest of
