@@ -94,7 +94,7 @@ pub data Contest { rows: List<Row>, contenders: List<Contender>, groups: List<Gr
 
 // Has only the contenders and their groups. `roles` has what each line may count toward.
 pub fn Contest.without_rows(list: PromotionList, cart: Cart, roles: [List<Role>]) -> Contest {
-  contenders = stock_by_promotion(cart, roles)
+  contenders = stock_by_promotion(list, cart, roles)
     .filter_map((promotion, stock) => contender_for(promotion, list.promotions[promotion], stock))
   var contest = Contest { rows: [], contenders }
   contest.add_groups(list)
@@ -152,9 +152,19 @@ pub fn Contest.new(list: PromotionList, cart: Cart, roles: [List<Role>]) -> Cont
 }
 
 // What the cart has for one part of a promotion.
-data Stock { items: Int = 0, cents: Int = 0, top_price: Cents = 0, top_room: Cents = 0 }
+data Stock {
+  items: Int = 0,
+  cents: Int = 0,
+  top_price: Cents = 0,
+  top_room: Cents = 0,
+  most_off: Int = 0,
+}
 
-fn stock_by_promotion(cart: Cart, roles: [List<Role>]) -> Map<Size, Map<Size, Stock>> {
+fn stock_by_promotion(
+  list: PromotionList,
+  cart: Cart,
+  roles: [List<Role>],
+) -> Map<Size, Map<Size, Stock>> {
   var stocks = Map<Size, Map<Size, Stock>>()
   for index, line in cart.lines {
     for role in roles[index] {
@@ -163,6 +173,8 @@ fn stock_by_promotion(cart: Cart, roles: [List<Role>]) -> Map<Size, Map<Size, St
       stock.cents += line.subtotal()
       stock.top_price = max(stock.top_price, line.unit_cents)
       stock.top_room = max(stock.top_room, line.unit_room())
+      deal = list.promotions[role.promotion].deal.value
+      stock.most_off += line.quantity * deal.most_off(line.unit_cents, line.unit_room())
     }
   }
 
@@ -189,7 +201,7 @@ fn contender_for(promotion: Size, listed: Promotion, stocks: Map<Size, Stock>) -
     promotion,
     terms: :offer(min_cents, off),
     parts: [Part { quantity: 1, max_items: if_below(listed.max_items, stock.items) }],
-    max_cents: if_below(listed.max_cents, most),
+    max_cents: if_below(listed.max_cents, min(most, stock.most_off)),
     most_cents: capped(most, listed.max_cents),
     top_rate: match off {
       :cents(cents) => F64(cents) / F64(max(max(min_cents, cents), 1))

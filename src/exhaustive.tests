@@ -159,6 +159,16 @@ test "so it does when floors leave a percentage torn between items" {
   }
 }
 
+test "so it does when a percentage for a few items shares them with others that fill them" {
+  set_time_limit(120s)
+  for seed in 0..600 {
+    (unfloored, others) = random_case(seed, items: 5, promotion_count: 2, tops: [100])
+    cart = if seed % 2 == 0 { unfloored } else { with_random_floors(seed, unfloored) }
+    promotions = others + [at_most(1 + seed % 3, threshold("few", 0, :percent(30 + seed % 71)))]
+    expect (seed, best_found(cart, promotions)) == (seed, model.best_discount(cart, promotions))
+  }
+}
+
 test "so it does when floors hold back more promotions than it can watch" {
   set_time_limit(120s)
   for seed in 0..100 {

@@ -33,7 +33,8 @@ fn is_undescribed(goal: Goal, step: Step, is_torn: Bool) -> Bool {
 
 // The most that the limited contenders in use can still gain, and how much of that is for goals
 // that the position leaves out. Floors can leave an offer torn between the items that gain most and
-// dearer ones that meet its minimum, and then its gain may be out of reach.
+// dearer ones that meet its minimum, and then its gain may be out of reach. So it may for a
+// percentage whose best items may not have room for it.
 data Prospect { gain: Int = 0, undescribed: Int = 0, is_torn: Bool = false }
 
 // Returns none if one of them can't meet its terms.
@@ -80,6 +81,7 @@ fn Exhaustive.limited_ceiling(self, contest: Contest, contender: Size) -> Prospe
       is_torn = haul.progress < progress.short and @caps[contender].allows(haul.gain) > sure
     }
 
+    if haul.is_crowded and @walk.goals[goal].is_itemwise { is_torn = true }
     gain += haul.gain
   }
 

@@ -430,6 +430,18 @@ test "a storewide percentage without rivals adds no more work than floors that h
   }
 }
 
+test "nor does a cap that all the cart's items wouldn't pass" {
+  set_time_limit(120s)
+  for seed in 0..20 {
+    (cart, promotions) = grocery_case(seed)
+    floored = with_floors(cart, cart.lines.map(line => line.unit_cents * 3 / 4))
+    fifth = threshold("fifth", 0, :percent(20))
+    (discount, slices) = finish_within(1000, floored, promotions[1..] + [fifth])
+    expect finish_within(slices, floored, promotions[1..] + [up_to(cart.subtotal() / 5, fifth)]).0
+      == discount
+  }
+}
+
 test "goods that are too hard to finish don't keep the others from their best price" {
   var store = Store {}
   store.add_department("", Store { cart: hard_case().0, promotions: hard_case().1 })

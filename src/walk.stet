@@ -37,7 +37,7 @@ pub data Goal {
   supply: Int = 0,      // what it could collect from all the other items
   last_step: Size = 0,
   limited: Size? = none,  // its contender, if that's limited
-  is_lone: Bool = false,  // whether that's limited, uncontested and in no loss that's worked out
+  is_lone: Bool = false,  // whether that's limited, uncontested and unwatched
   is_itemwise: Bool = false,
   bit: Bits = 0,  // its contender's, if that's watched for what floors leave no room for
 }
@@ -58,7 +58,7 @@ pub data Use {
 }
 
 // What some items would add to a goal.
-pub data Haul { progress: Int = 0, gain: Int = 0 }
+pub data Haul { progress: Int = 0, gain: Int = 0, is_crowded: Bool = false }
 
 // The steps at which a group's first and last members are decided.
 pub data Span { first: Size, last: Size }
@@ -72,6 +72,7 @@ pub data Walk {
   group_spans: List<Span> = [],
   limited: List<Size> = [],  // the limited contenders, in the order that they're decided
   ladders: List<Ladder> = [],
+  is_crowded: List<Bool> = [],  // by row
 }
 
 // The rows of the `first` contenders come before all others, unless their losses will be watched.
@@ -116,7 +117,7 @@ pub fn Walk.new(contest: Contest, first: Set<Size>) -> Walk {
   })
 
   walk.watch_floors(contest, at_risk)
-  for row in 0..contest.rows.size { walk.watch_percentages(contest, row) }
+  for row in 0..contest.rows.size { walk.note_crowding(contest, row) }
   for members in ladders { walk.add_ladder(contest, members) }
 
   walk.add_ceilings(contest)
@@ -341,19 +342,17 @@ fn Walk.watch_floors(edit self, contest: Contest, at_risk: [Bool]) {
   }
 }
 
-// An itemwise contender isn't lone if it can add to what's lost on the row's items.
-fn Walk.watch_percentages(edit self, contest: Contest, row: Size) {
+// Finds out whether the search works out any loss on the row's items. An itemwise contender that
+// can't keep away from them isn't lone.
+fn Walk.note_crowding(edit self, contest: Contest, row: Size) {
   effects = @effects[row]
-  if not effects.any(effect => @goals[effect.goal].is_itemwise and @goals[effect.goal].is_lone) {
-    return
-  }
-
   stacked = effects.map(effect => if @goals[effect.goal].is_itemwise { effect.most_off } else { 0 })
-  if most_stacked(contest.rows[row], stacked) > contest.rows[row].unit_room
-      or effects.any(effect => @goals[effect.goal].bit != 0) {
-    for effect in effects {
-      if @goals[effect.goal].is_itemwise { @goals[effect.goal].is_lone = false }
-    }
+  is_crowded = effects.any(effect => @goals[effect.goal].bit != 0)
+    or most_stacked(contest.rows[row], stacked) > contest.rows[row].unit_room
+  @is_crowded.push(is_crowded)
+  for effect in effects {
+    edit goal = @goals[effect.goal]
+    if is_crowded and goal.is_itemwise and goal.max_items is none { goal.is_lone = false }
   }
 }
 
@@ -405,6 +404,7 @@ pub fn Walk.haul(
     effect = @effects[entry.row][entry.slot]
     haul.progress += taken * effect.progress
     haul.gain += taken * effect.gain
+    if @is_crowded[entry.row] { haul.is_crowded = true }
     left -= taken
   }
 
