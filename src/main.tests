@@ -217,25 +217,33 @@ test "an easy cart overtakes hard ones" {
   })
 }
 
-test "a worker with 256 searches makes room by answering the one that it has searched longest" {
+test "a worker with over 256 searches answers none early, and still serves a short deadline" {
   set_time_limit(120s)
   with_workers(1, () => {
-    expect replies_within(1s, hard_call("oldest", 9000)).is_empty()
-    expect replies_within(300ms, hard_call("older", 9000)).is_empty()
-    expect replies_within(4s, hard_calls("rest", 254, 7000)).is_empty()
+    expect replies_within(4s, hard_calls("hard", 300, 6000)).is_empty()
+    bread = replies_within(100ms, call("bread", 100, cart_of([("bread", 1, 400)])))
+    expect bread.map(reply => (reply.id, reply.finished)) == [("bread", true)]
+    expect replies_within(1700ms).is_empty()
 
-    early = replies_within(200ms, hard_call("extra", 2000))
-    expect ids(early) == ["oldest"] and not early[0].finished and early[0].discount() > 0
+    hard = replies_within(300ms)
+    expect ids(hard) == List.filled_by(300, index => "hard{index}")
+    expect hard.all(reply => not reply.finished and reply.discount() > 0)
+  })
+}
 
-    // An easy call makes room too, and leaves it for the next.
-    easy = replies_within(200ms, tea_call("easy", 4))
-    expect easy.map(reply => (reply.id, reply.finished)) == [("older", false), ("easy", true)]
-    expect replies_within(200ms, hard_call("last", 2000)).is_empty()
+// Its search takes a few slices, and saves 1,000,500 in the last of them.
+fn shirts_call(id: Str, deadline_ms: Int) -> Text {
+  call(id, deadline_ms, cart_of([("shirt", 2002, 2000)]))
+}
 
-    // The others are answered once each, and the early ones aren't answered again.
-    others = replies_within(5s)
-    expect ids(others) == ["extra", "last"] + List.filled_by(254, index => "rest{index}")
-    expect others.all(reply => reply.discount() > 0)
+test "in a rush, every call that has the time is finished" {
+  set_time_limit(120s)
+  with_workers(1, () => {
+    switch_to(shirt_bundles())
+    calls = List.filled_by(400, index => shirts_call("{index}", 60_000)).join("")
+    replies = replies_within(30s, calls)
+    expect replies.size == 400
+    expect replies.all(reply => reply.finished and reply.discount() == 1_000_500)
   })
 }
 

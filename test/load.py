@@ -87,7 +87,7 @@ def audit_limits(promotions, groups, receipt):
 def exchange(title, promotions, calls, meanwhile=lambda: None):
     """Sends (cart, deadline) calls on one connection and closes its sending side.
 
-    Returns the replies in the calls' order.
+    Returns the replies in the calls' order, each with the seconds that had `elapsed`.
     """
     text = "".join(
         json.dumps({"id": str(id), "deadline_ms": deadline_ms, "cart": cart}) + "\n"
@@ -113,7 +113,7 @@ def exchange(title, promotions, calls, meanwhile=lambda: None):
         reply = json.loads(text)
         id = int(reply["id"])
         assert replies[id] is None, "a call was answered twice"
-        replies[id] = reply
+        replies[id] = {**reply, "elapsed": elapsed}
         cart, deadline_ms = calls[id]
         lateness.append(elapsed - deadline_ms / 1000)
         if "receipt" in reply:
@@ -222,6 +222,31 @@ def rush():
     assert all(had_no_time(reply) or discount(reply) > 0 for reply in replies)
 
 
+def nobody_is_cut_short():
+    promotions = SHOP + [bundle(f"shirts-{size}", ["shirt"], size, price) for size, price in [(3, 4800), (4, 6200), (5, 7500)]]
+    switch_to("shirts", promotions)
+    for quantity, saved in [(12, 5500), (9997, 4_998_000)]:
+        calls = [({"lines": [line("shirt", quantity, 2000)]}, 60_000)] * 2000
+        replies = exchange(f"2,000 calls for {quantity} shirts", promotions, calls)
+        assert all(reply["finished"] and discount(reply) == saved for reply in replies)
+
+    # As with the usual deadlines, a busy machine can spoil a round for the short calls.
+    short = [({"lines": [line("bread", 1, 400)]}, 100), ({"lines": [line("shirt", 9997, 2000)]}, 100)]
+    for _ in range(10):
+        served = []
+
+        def send_short_calls():
+            time.sleep(1.5)
+            served.extend(exchange("short calls meanwhile", promotions, short))
+
+        replies = exchange("2,000 hard calls", promotions, [(HARD, 3000)] * 2000, send_short_calls)
+        assert all(reply["elapsed"] > 2.9 and (had_no_time(reply) or discount(reply) > 0) for reply in replies)
+        if len(served) == 2 and all(reply.get("finished") and reply["elapsed"] < 0.1 for reply in served):
+            assert [discount(reply) for reply in served] == [0, 4_998_000]
+            return
+    raise AssertionError("no round served the short calls")
+
+
 def largest_inputs():
     # Every line has 64 promotions, and those that stack are worth more than some items cost.
     skus = [f"sku-{i}" for i in range(500)]
@@ -293,6 +318,7 @@ try:
     many_calls()
     rush()
     usual_deadlines()
+    nobody_is_cut_short()
     largest_inputs()
     shutdown()
     assert "lost its searches" not in open("server.log").read()
