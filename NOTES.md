@@ -17,10 +17,10 @@ None.
 11. No receipt, finished or not, has promotions take an item below its `floor_cents`.
 12. A cart without floors is priced and searched just as if floors didn't exist, and as fast.
 13. No receipt, finished or not, has a percentage take more off an item than that percentage of its shelf price, rounded.
+14. A call comes back unfinished only when it's due, or because of a shutdown, a bug or short memory. None is cut short to make room for another.
 
 ## Other rules that a user would notice
 - An unfinished call gets its receipt or `no_time` a little before its deadline, to leave time for sending: by 2 ms and a tenth of the deadline, up to 50 ms. So a deadline of 2 ms or less leaves no time to search.
-- Each searching core holds 256 searches. When another arrives, the one that has been searched longest is answered early, as unfinished.
 - If a bug stops a searching core, it's logged and the core carries on with new calls. The calls that it held are answered when they're due, with their best receipt so far, or with `no_time` if they had none.
 - After SIGTERM, open calls get up to one more second, and then their best receipt so far, or `no_time`. Calls that weren't read get no reply.
 - A client that closes only its sending side still gets its replies. A last line without a newline is dropped.

@@ -16,6 +16,9 @@ import ./worker
 // Only a search writes a receipt into a reply, so no cart is priced without one.
 claim never uses protocol.receipt_reply except [worker.Running.run_slice]
 
+// Only a worker can end a call before it's due.
+claim never uses Desk.report except [worker.work]
+
 data Options is cli.Cli {
   listen: net.Address,   // where clients connect
   promotions: cli.File,  // the promotion list, which is read again whenever it changes

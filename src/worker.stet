@@ -40,6 +40,11 @@ pub fn run(worker: Int) {
 }
 
 fn work(worker: Int) {
+  // It never ends a call unless a search has just been found to be finished.
+  claim before Desk.report(_, _, is_last) {
+    if is_last { last Search.is_finished(_) returned true }
+  }
+
   var running = List<Running>()
   while not Desk.is_closed() and tasks.yield_now() {
     drop_overdue(edit running)
