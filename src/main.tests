@@ -247,6 +247,27 @@ test "in a rush, every call that has the time is finished" {
   })
 }
 
+test "a call that was set aside gets more turns while hard ones fill its worker" {
+  set_time_limit(120s)
+  with_workers(1, () => {
+    switch_to(shirt_bundles() + hard_case().1)
+    replies = replies_within(50s, shirts_call("shirts", 60_000) + hard_calls("hard", 300, 60_000))
+    expect replies.map(reply => (reply.id, reply.finished)) == [("shirts", true)]
+  })
+}
+
+test "a short deadline gets the slices that it needs in the middle of a rush" {
+  set_time_limit(120s)
+  with_workers(1, () => {
+    switch_to(shirt_bundles() + hard_case().1)
+    expect replies_within(100ms, hard_calls("hard", 600, 60_000)).is_empty()
+    for _ in 0..10 {
+      replies = replies_within(400ms, shirts_call("shirts", 200))
+      expect replies.map(reply => (reply.id, reply.finished)) == [("shirts", true)]
+    }
+  })
+}
+
 test "after a worker panics, each call still gets one reply in time, and new calls are searched" {
   workers = each(1, 3)
   sim.allow_panics(workers)

@@ -1,5 +1,8 @@
 // A worker has a core to itself, and advances many searches a slice at a time. The one that has had
 // the fewest slices goes next, so an easy cart never waits for the hard ones to end.
+//
+// It only has memory for so many searches. Beyond that it sets calls aside, with their best replies
+// still on the desk, and later searches them again from the start.
 import tasks
 import ./desk { Desk, Job, work_changed }
 import ./protocol
@@ -7,6 +10,7 @@ import ./search { Search }
 
 const slice_work = 30_000  // about a quarter of a millisecond
 const max_searches = 256
+const turn_growth = 4  // Each turn is this much longer than the last, so little work is repeated.
 const memory_per_search = 32 << 20
 const memory_per_worker = 128 << 20
 
@@ -26,8 +30,21 @@ pub FullSpeed is Pace {
 
 default Pace = FullSpeed {}
 
-type Running { job: Frozen<Job>, search: Search, slices: Int = 0, reported_discount: Int? = none }
-  claim identical(@search.list, @job.list) and @search.cart == @job.cart
+// A call that a worker has taken. `time_allowed` is how long it had left then.
+data Taken {
+  job: Frozen<Job>,
+  due: MonotonicTime,
+  time_allowed: Duration,
+  reported_discount: Int? = none,
+}
+
+type Running { call: Taken, search: Search, slices: Int = 0 }
+  claim identical(@search.list, @call.job.list) and @search.cart == @call.job.cart
+
+// It's searched again when there's room, or once every running search has had `turn` slices.
+data SetAside { call: Taken, turn: Int }
+
+type Load { running: List<Running> = [], set_aside: List<SetAside> = [] }
 
 // Works until the desk closes. After a panic, the calls that it had are still answered when they're
 // due, with what it last reported, or else with a refusal.
@@ -45,38 +62,71 @@ fn work(worker: Int) {
     if is_last { last Search.is_finished(_) returned true }
   }
 
-  var running = List<Running>()
+  var load = Load {}
   while not Desk.is_closed() and tasks.yield_now() {
-    drop_overdue(edit running)
-    if Desk.next_job(worker, running.is_empty()) is some(job) {
-      if running.size == max_searches { end_longest(edit running) }
-      _ = Pace.before_search()
-      running.push(Running { search: Search.new(job.list, job.cart), job })
+    now = Clock.monotonic()
+    load.drop_overdue(now)
+    if Desk.next_job(worker, load.is_empty()) is some(job) {
+      load.start(Taken { due: job.ticket.due, time_allowed: job.ticket.due - now, job })
+    } else if load.next_to_resume() is some(call) {
+      load.start(call)
     }
 
-    next = running.find_min_by(each => (each.slices, each.job.ticket.due)) else {
+    time_allowed = load.run_next(forever) else {
       _ = work_changed.wait_until(forever, () => Desk.should_wake_worker())
       continue
     }
 
-    memory = min(memory_per_search, memory_per_worker / running.size)
-    if not running[next].run_slice(memory) { _ = running.swap_remove(next) }
-    _ = Pace.after_slice()
+    // A short deadline can't wait for a whole rush of longer ones to catch up with it.
+    _ = load.run_next(time_allowed / 2)
   }
 }
 
-// Such a search would hold its list until its next turn, which newer ones can put off for long.
-fn drop_overdue(edit running: List<Running>) {
-  now = Clock.monotonic()
-  while running.find_where(each => each.job.ticket.due <= now) is some(at) {
-    _ = running.swap_remove(at)
-  }
+fn Load.is_empty(self) -> Bool { @running.is_empty() and @set_aside.is_empty() }
+
+// Such a call would hold its list until its next turn, which newer ones can put off for long.
+fn Load.drop_overdue(edit self, now: MonotonicTime) {
+  @running.retain(each => each.call.due > now)
+  @set_aside.retain(each => each.call.due > now)
 }
 
-// Makes room by answering the call that has been searched the longest, which has the least to gain.
-fn end_longest(edit running: List<Running>) {
-  longest = running.find_max_by(each => each.slices) else return
-  _ = Desk.report(running.swap_remove(longest).job.ticket, none, true)
+fn Load.start(edit self, take call: Taken) {
+  if @running.size == max_searches { @make_room() }
+  _ = Pace.before_search()
+  @running.push(Running { search: Search.new(call.job.list, call.job.cart), call })
+}
+
+// Sets aside the call that has been searched longest, and can best afford to wait.
+fn Load.make_room(edit self) {
+  at = @running.find_max_by(each => each.call.time_allowed * each.slices) else return
+  longest = @running.swap_remove(at)
+  @set_aside.push(SetAside { turn: turn_growth * longest.slices, call: take longest.call })
+}
+
+// Passes over calls that are no longer open.
+fn Load.next_to_resume(edit self) -> Taken? {
+  while @set_aside.find_min_by(each => (each.turn, each.call.due)) is some(at) {
+    turn = @set_aside[at].turn
+    if @running.size == max_searches and @running.any(each => each.slices < turn) { break }
+    call = @set_aside.swap_remove(at).call
+    if Desk.report(call.job.ticket, none, false) { return call }
+  }
+
+  none
+}
+
+// Gives a slice to the next of the calls that were allowed less than that time, if there are any.
+// Returns how long that call was allowed.
+fn Load.run_next(edit self, limit: Duration) -> Duration? {
+  next =
+    try @running.find_min_by(each => (each.call.time_allowed >= limit, each.slices, each.call.due))
+  time_allowed = @running[next].call.time_allowed
+  if time_allowed >= limit { return none }
+
+  memory = min(memory_per_search, memory_per_worker / @running.size)
+  if not @running[next].run_slice(memory) { _ = @running.swap_remove(next) }
+  _ = Pace.after_slice()
+  time_allowed
 }
 
 // Returns whether the search should go on. The reply is written here, and not when it's due, so
@@ -90,11 +140,11 @@ fn Running.run_slice(edit self, memory: Size) -> Bool {
   @search.advance(slice_work, memory)
   @slices += 1
   is_finished = @search.is_finished()
-  if not is_finished and @reported_discount == @search.discount {
-    return Desk.report(@job.ticket, none, false)
+  if not is_finished and @call.reported_discount is some(cents) and cents >= @search.discount {
+    return Desk.report(@call.job.ticket, none, false)
   }
 
-  @reported_discount = @search.discount
-  reply = protocol.receipt_reply(@job.value, is_finished, @search.receipt())
-  Desk.report(@job.ticket, Frozen.of(reply), is_finished)
+  @call.reported_discount = @search.discount
+  reply = protocol.receipt_reply(@call.job.value, is_finished, @search.receipt())
+  Desk.report(@call.job.ticket, Frozen.of(reply), is_finished)
 }
