@@ -56,6 +56,7 @@ pub fn Pricing.out_of_room(self) -> Set<Size> {
 // These say of a Pricing what the module `rules` says of its receipt.
 pub spec fn Pricing.is_valid(self, list: PromotionList, cart: Cart) -> Bool {
   are_lines_of(cart, @lines)
+    and (every line in @lines { keeps_to_percentages(list.promotions, line) })
     and @keeps_exclusions(list.promotions)
     and (every group in list.groups { @keeps_to(list.promotions, group) })
     and every position, promotion in list.promotions {
@@ -85,6 +86,19 @@ pub spec fn tallies_by_line(lines: [PricedLine], promotion: Int) -> [Tally] {
 
 pub spec fn are_lines_of(cart: Cart, lines: [PricedLine]) -> Bool {
   lines.size == cart.lines.size and every at, priced in lines { priced.line == cart.lines[at] }
+}
+
+pub spec fn keeps_to_percentages(promotions: [Promotion], priced: PricedLine) -> Bool {
+  every group in priced.groups {
+    every position, promotion in promotions {
+      rules.is_within_percent(
+        promotion.deal.value,
+        group.given_by(position),
+        group.quantity,
+        priced.line.unit_cents,
+      )
+    }
+  }
 }
 
 pub spec fn Pricing.keeps_exclusions(self, promotions: [Promotion]) -> Bool {
@@ -147,6 +161,10 @@ pub fn price(list: PromotionList, cart: Cart, picks: [Pick]) -> Pricing fails In
   spec unspread = lines
   spreading.spread(edit lines, discounts)
   proof still_earned(list, cart, unspread, lines, discounts)
+  prove every at, line in lines { keeps_to_percentages(list.promotions, line) } by {
+    within_limits(list.promotions, line, unspread[at])
+  }
+
   if lines.any(line => line.groups.any(group => has_rivals(list, group))) { fail Invalid.rivals }
   if not list.groups.is_empty() and not list.has_places_for(ids_that_save(list, lines)) {
     fail Invalid.over_limit
@@ -194,18 +212,20 @@ fn count_items(
   claim are_lines_of(cart, lines)
   claim if succeeds { are_counted_in(list, cart, lines, result) }
   claim every promotion: Size { spreading.given_by(lines, promotion) == 0 }
+  claim if succeeds {
+    every line in lines { has_right_limits(list.promotions, line) }
+  }
 
   var counted = Map<Size, List<Counted>>()
   for pick in picks {
     invariant are_lines_of(cart, lines) and are_counted_in(list, cart, lines, counted)
     invariant every promotion: Size { spreading.given_by(lines, promotion) == 0 }
+    invariant every line in lines { has_right_limits(list.promotions, line) }
 
     spec before = lines
     line = cart.lines[pick.line]
     group = lines[pick.line].groups.size
-    if not lines[pick.line].add_group(pick.quantity, allowances(list, line, pick)) {
-      fail Invalid.too_many_items
-    }
+    add_pick(edit lines[pick.line], list, pick)
 
     roles = list.roles(cart, line.sku)
     for share, promotion in pick.promotions {
@@ -219,7 +239,6 @@ fn count_items(
       }
 
       role = roles.first_where(each => each.promotion == promotion) else fail Invalid.not_covered
-      if pick.promotions[..share].has(promotion) { fail Invalid.not_covered }
       counted.get_or_insert(promotion, []).push(Counted {
         place: Place { line: pick.line, group, share },
         part: role.part,
@@ -234,11 +253,45 @@ fn count_items(
   counted
 }
 
+fn add_pick(edit priced: PricedLine, list: PromotionList, pick: Pick) {
+  proved require has_right_limits(list.promotions, priced)
+  claim priced.line == old priced.line and has_right_limits(list.promotions, priced)
+  claim every promotion: Size {
+    priced.given_by(promotion) == (old priced).given_by(promotion)
+  }
+
+  claim if succeeds {
+    every at, promotion in pick.promotions { not pick.promotions[..at].has(promotion) }
+  }
+
+  claim if succeeds { has_added(priced, old priced, pick) }
+
+  allowed = allowances(list, priced.line, pick)
+  if not priced.add_group(pick.quantity, allowed) { fail Invalid.too_many_items }
+}
+
+// Fails if the pick has a promotion twice, which would double its limit.
 fn allowances(list: PromotionList, line: Line, pick: Pick) -> List<Allowance> {
-  pick.promotions.map(promotion => {
+  claim if succeeds { result.map(each => each.promotion) == pick.promotions }
+  claim if succeeds {
+    every at, promotion in pick.promotions { not pick.promotions[..at].has(promotion) }
+  }
+
+  claim if succeeds {
+    are_right_limits(list.promotions, result, pick.quantity, line.unit_cents)
+  }
+
+  var allowed = List<Allowance>()
+  for at, promotion in pick.promotions {
+    invariant allowed.map(each => each.promotion) == pick.promotions[..at]
+    invariant are_right_limits(list.promotions, allowed, pick.quantity, line.unit_cents)
+
+    if pick.promotions[..at].has(promotion) { fail Invalid.not_covered }
     most_off = list.promotions[promotion].deal.value.most_off(line.unit_cents, line.unit_room())
-    Allowance { promotion, limit: pick.quantity * most_off }
-  })
+    allowed.push(Allowance { promotion, limit: pick.quantity * most_off })
+  }
+
+  allowed
 }
 
 fn Counted.value(self) -> Size { @quantity * @unit_cents }

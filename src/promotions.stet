@@ -40,6 +40,8 @@ pub fn percent_of(percent: Percent, unit_cents: Cents, room: Cents) -> Size {
 
 // The most that a deal may take off one item.
 pub fn Deal.most_off(self, unit_cents: Cents, room: Cents) -> Size {
+  claim rules.is_within_percent(self, result, 1, unit_cents)
+
   off = match self {
     :coupon(coupon) => coupon.off
     :threshold(threshold) => threshold.off

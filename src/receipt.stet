@@ -4,7 +4,9 @@ part proofs/receipt
 import json { Json }
 import ./cart { Cart, Name, Quantity }
 import ./priced_line { Group, PricedLine }
-import ./pricing { Pricing, are_lines_of, is_free_of_rivals, saves, tallies_by_line }
+import ./pricing {
+  Pricing, are_lines_of, is_free_of_rivals, keeps_to_percentages, saves, tallies_by_line,
+}
 import ./promotions { Promotion, PromotionList }
 import ./rules
 import ./spreading { given_by }
@@ -68,6 +70,22 @@ pub fn of(list: PromotionList, pricing: Pricing) -> Receipt {
     }
   } by {
     same_tallies(cart, lines, pricing.lines, promotion, position)
+  }
+
+  prove every at, line in lines {
+    if keeps_to_percentages(list.promotions, pricing.lines[at]) {
+      rules.keeps_to_percentages(list.promotions, line)
+    }
+  }
+
+  prove every cart: Cart {
+    every position, promotion in list.promotions {
+      if are_lines_of(cart, pricing.lines) and given_by(pricing.lines, position) == 0 {
+        every tally in rules.tallies_on(cart, lines, promotion) { tally.quantity == 0 }
+      }
+    }
+  } by {
+    prove not savings.has(position)
   }
 
   promotions = in_list_order(list, savings)
@@ -164,6 +182,10 @@ fn receipt_line(list: PromotionList, savings: Map<Size, Int>, priced: PricedLine
   claim result.discount_cents == priced.all_shares()
   claim rules.has_no_item_below_zero(result)
   claim rules.has_no_item_below_floor(priced.line, result)
+  claim if keeps_to_percentages(list.promotions, priced) {
+    rules.keeps_to_percentages(list.promotions, result)
+  }
+
   claim if every group in priced.groups { is_free_of_rivals(list.promotions, group) } {
     every items in result.items { rules.is_free_of_rivals(list.promotions, items) }
   }

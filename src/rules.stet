@@ -266,6 +266,29 @@ pub proof fn never_sold_below_its_floor(
   savings_fit(receipt.lines[at].items, max(cart.lines[at].unit_cents - floor, 0))
 }
 
+// Whatever else is in the cart, a percentage never takes more off a line than it advertises.
+pub proof fn never_more_than_advertised(
+  list: PromotionList,
+  cart: Cart,
+  receipt: Receipt,
+  at: Size,
+  promotion: Promotion,
+  percent: Int,
+) {
+  require is_valid(list, cart, receipt), at < cart.lines.size, list.promotions.has(promotion)
+  require percent_off(promotion.deal.value) == percent
+  claim saved_on(receipt.lines[at], promotion)
+    <= cart.lines[at].quantity * rounded_percent(percent, cart.lines[at].unit_cents)
+
+  prove unit_cents(receipt.lines[at]) == cart.lines[at].unit_cents
+
+  shares_fit(
+    receipt.lines[at].items,
+    promotion,
+    rounded_percent(percent, cart.lines[at].unit_cents),
+  )
+}
+
 // Rival tiers in a group of one never both take something off a cart's lines.
 pub proof fn only_one_comes_off(
   list: PromotionList,

@@ -43,6 +43,20 @@ spec fn are_counted_in(
   }
 }
 
+// The line has one more group, which has just the pick's items and promotions.
+spec fn has_added(priced: PricedLine, before: PricedLine, pick: Pick) -> Bool {
+  priced.groups.size == before.groups.size + 1
+    and (every at, group in before.groups { priced.groups[at] == group })
+    and priced.groups[before.groups.size].shares.size == pick.promotions.size
+    and (every at, promotion in pick.promotions {
+      priced.groups[before.groups.size].shares[at].promotion == promotion
+    })
+    and every promotion: Size {
+      added = if pick.promotions.has(promotion) { pick.quantity } else { 0 }
+      priced.count_toward(promotion) == before.count_toward(promotion) + added
+    }
+}
+
 spec fn are_earned(
   list: PromotionList,
   cart: Cart,
@@ -164,4 +178,47 @@ proof fn still_earned(
 proof fn same_items(line: PricedLine, other: PricedLine, promotion: Int) {
   require line.is_arranged_like(other)
   claim line.count_toward(promotion) == other.count_toward(promotion)
+}
+
+// ## Percentages
+
+spec fn are_right_limits(
+  promotions: [Promotion],
+  allowed: [Allowance],
+  quantity: Int,
+  unit_cents: Int,
+) -> Bool {
+  every position, promotion in promotions {
+    limit = allowed.sum(each => if each.promotion == position { each.limit } else { 0 })
+    rules.is_within_percent(promotion.deal.value, limit, quantity, unit_cents)
+  }
+}
+
+spec fn limit_in(group: Group, promotion: Int) -> Int {
+  group.shares.sum(share => if share.promotion == promotion { share.limit } else { 0 })
+}
+
+spec fn has_right_limits(promotions: [Promotion], priced: PricedLine) -> Bool {
+  every group in priced.groups {
+    every position, promotion in promotions {
+      rules.is_within_percent(
+        promotion.deal.value,
+        limit_in(group, position),
+        group.quantity,
+        priced.line.unit_cents,
+      )
+    }
+  }
+}
+
+// Spreading changes no limit, and takes no share past its own.
+proof fn within_limits(promotions: [Promotion], line: PricedLine, before: PricedLine) {
+  require has_right_limits(promotions, before), line.is_arranged_like(before)
+  claim keeps_to_percentages(promotions, line)
+
+  prove every at, group in line.groups {
+    every position in 0..promotions.size {
+      group.given_by(position) <= limit_in(before.groups[at], position)
+    }
+  }
 }

@@ -34,3 +34,14 @@ proof fn savings_fit(groups: [Items], room: Int) {
 
   if not groups.is_empty() { savings_fit(groups[..groups.size - 1], room) }
 }
+
+proof fn shares_fit(groups: [Items], promotion: Promotion, each: Int) {
+  require every items in groups {
+    saved_in(items.promotions, promotion) <= items.quantity * each
+  }
+
+  claim groups.sum(items => saved_in(items.promotions, promotion))
+    <= groups.sum(items => items.quantity) * each
+
+  if not groups.is_empty() { shares_fit(groups[..groups.size - 1], promotion, each) }
+}
