@@ -59,12 +59,18 @@ pub fn Exhaustive.new(contest: Contest, likely: Loss = Loss {}) -> Exhaustive {
     progress: plan.goals.map(goal => Progress { supply: goal.supply }),
     caps: plan.uses.map(use => Cap { max_cents: use.max_cents }),
     places: Places.new(contest),
-    step_work: 20
-      + plan.goals.size
-      + work_for_limits(contest, plan)
-      + plan.ladders.sum(each => each.work()),
+    step_work: step_work(contest, plan),
     walk: plan,
   }
+}
+
+// Most of what a step looks at is finished or not yet begun, and is soon passed over.
+fn step_work(contest: Contest, plan: Walk) -> Int {
+  passed_over = plan.goals.size + plan.group_spans.size + plan.limited.size + plan.ladders.size
+  20
+    + passed_over / 4
+    + work_for_limits(contest, plan)
+    + (plan.ladders.map(each => each.work()).max() else 0)
 }
 
 pub fn Exhaustive.is_finished(self) -> Bool { @direction is :finished }

@@ -16,11 +16,12 @@ fn Cap.add(edit self, gain: Int) -> Int {
   allowed
 }
 
-// What limits add to the work of each step.
+// What limits add to the work of each step. A contender that's sure of all its items adds none.
 fn work_for_limits(contest: Contest, walk: Walk) -> Int {
-  contest.groups.size + walk.limited.sum(
-    index => contest.contenders[index].parts.sum(part => 1 + part.entries.size / 4)
-  )
+  walk.limited.sum(index => {
+    if walk.goals[walk.uses[index].first_goal].supply == 0 { return 0 }
+    contest.contenders[index].parts.sum(part => 1 + part.entries.size / 4)
+  })
 }
 
 // A lone contender can always have the best items that are left, whatever the others do. So what

@@ -97,7 +97,7 @@ fn allow_sets(edit best: [Int], rung: Rung) {
   }
 }
 
-// What it adds to the work of a step.
+// What it adds to the work of its own steps.
 pub fn Ladder.work(self) -> Int { 1 + @by_gain.size / 4 }
 
 // The most that it can gain from that step on, or none if its rungs are owed more items than are
