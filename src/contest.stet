@@ -1,6 +1,6 @@
 // The promotions that compete for one cart's items, arranged for searching.
 import ./cart { Cart, Cents, Quantity }
-import ./pricing { Pick, Pricing }
+import ./pricing { Pick }
 import ./promotions { Bundle, Promotion, PromotionList, Reward, Role, percent_of }
 
 // A coupon whose code is in the cart behaves as a threshold does, and both are called offers here.
@@ -316,12 +316,11 @@ pub fn Contest.is_uncontested(self, contender: Contender) -> Bool {
   )
 }
 
-pub fn Contest.loss(self, proposal: Proposal, priced: Pricing) -> Loss {
-  cents = proposal.worth - priced.discount()
+pub fn Contest.loss(self, proposal: Proposal, discount: Int, out_of_room: Set<Size>) -> Loss {
+  cents = proposal.worth - discount
   if cents <= 0 { return Loss {} }
 
   var loss = Loss { cents }
-  out_of_room = priced.out_of_room()
   for index, contender in @contenders {
     if out_of_room.has(contender.promotion) and not contender.is_itemwise() {
       loss.contenders.add(index)

@@ -24,7 +24,10 @@ fn best_found(
     var work = if forgets { 1 } else { 10_000 }
     found = search.next(contest, best, edit work, if forgets { 0 } else { 1 << 20 }) else continue
     priced = pricing.price(list, cart, contest.picks(found.lots))
-    if not forgets { search.learn(contest.loss(found, priced)) }
+    if not forgets {
+      search.learn(contest.loss(found, priced.discount(), priced.out_of_room()))
+    }
+
     best = max(best, priced.discount())
   }
 

@@ -5,7 +5,7 @@ import ./pricing { Pick, Pricing }
 import ./promotions { PromotionList }
 import ./receipt { Receipt }
 import ./rules
-import ./section_search { SectionSearch, price }
+import ./section_search { Guess, SectionSearch, price }
 import ./sections { Sure }
 
 pub type Search {
@@ -27,10 +27,16 @@ pub fn Search.new(take list: Frozen<PromotionList>, take cart: Cart) -> Search {
   claim identical(result.list, old list) and result.cart == old cart
 
   (parts, sure) = sections.divide(list.value, cart)
-  var unfinished = Deque<SectionSearch>()
-  for section in take parts { unfinished.push_back(SectionSearch(list.value, section)) }
+  var guesses = List<Guess>(), unfinished = Deque<SectionSearch>()
+  for section in take parts { guesses.push(Guess(list.value, section)) }
 
-  best = price(list.value, cart, sure.complete(list.value, cart, all_picks([], unfinished)))
+  picks = sure.complete(list.value, cart, guesses.flat_map(guess => guess.picks()))
+  best = price(list.value, cart, picks)
+  out_of_room = best.out_of_room()
+  for guess in take guesses {
+    unfinished.push_back(SectionSearch(guess, best, out_of_room))
+  }
+
   Search { sure, unfinished, discount: best.discount(), best, list, cart }
 }
 
@@ -46,25 +52,20 @@ pub fn Search.advance(edit self, work: Int, memory: Size) {
     left = section.advance(@list.value, left, memory / (@unfinished.size + 1))
     if section.discount > before { is_better = true }
     if section.is_finished() {
-      @settled.append(section.picks())
+      @settled.extend(section.best)
     } else {
       @unfinished.push_back(section)
     }
   }
 
   if not is_better { return }
-  picks = @sure.complete(@list.value, @cart, all_picks(@settled, @unfinished))
-  priced = price(@list.value, @cart, picks)
+  var picks = copy @settled
+  for section in @unfinished { picks.extend(section.best) }
+
+  priced = price(@list.value, @cart, @sure.complete(@list.value, @cart, picks))
   if priced.discount() <= @discount { panic("sections' discounts add up") }
   @discount = priced.discount()
   @best = priced
-}
-
-fn all_picks(settled: [Pick], unfinished: Deque<SectionSearch>) -> List<Pick> {
-  var picks = copy settled
-  for section in unfinished { picks.append(section.picks()) }
-
-  picks
 }
 
 // The best receipt so far.

@@ -9,35 +9,49 @@ import ./promotions { PromotionList }
 import ./sections { Section }
 
 pub type SectionSearch {
-  positions: List<Size>,
-  cart: Cart,
+  section: Section,
   contest: Contest,
   climb: Climb,
   exhaustive: Exhaustive,
-  proposal_work: Int,  // roughly what it takes to make one proposal
-  pricing_work: Int,   // and to price it
-  room: Int,           // the most that could come off the section
-  best: List<Pick>,
-  pub readonly discount: Int,  // the discount of `best`
+  proposal_work: Int,             // roughly what it takes to make one proposal
+  pricing_work: Int,              // and to price it
+  room: Int,                      // the most that could come off the section
+  pub readonly best: List<Pick>,  // by the lines of the whole cart
+  pub readonly discount: Int,     // the discount of `best`
 }
 
-pub fn SectionSearch.new(list: PromotionList, take section: Section) -> SectionSearch {
+// A section's first guess. Those of a cart are priced together, before their searches begin.
+pub type Guess { section: Section, contest: Contest, climb: Climb, proposal: Proposal }
+
+pub fn Guess.new(list: PromotionList, take section: Section) -> Guess {
   contest = Contest.new(list, section.cart, section.roles)
-  (started, guess) = climb.start(contest)
-  best = contest.picks(guess.lots)
-  priced = price(list, section.cart, best)
+  (started, proposal) = climb.start(contest)
+  Guess { section, contest, climb: started, proposal }
+}
+
+// These are by the lines of the whole cart.
+pub fn Guess.picks(self) -> List<Pick> { @section.in_whole_cart(@contest.picks(@proposal.lots)) }
+
+// `whole` has the guess in it, and `out_of_room` is what it says.
+pub fn SectionSearch.new(
+  take guess: Guess,
+  whole: Pricing,
+  out_of_room: Set<Size>,
+) -> SectionSearch {
+  best = guess.picks()
+  Guess { section, contest, climb: started, proposal } = take guess
+  discount = section.discount_in(whole)
   members = contest.groups.sum(group => group.members.size)
   SectionSearch {
     climb: started,
-    exhaustive: Exhaustive.new(contest, contest.loss(guess, priced)),
+    exhaustive: Exhaustive.new(contest, contest.loss(proposal, discount, out_of_room)),
     proposal_work: 10 * contest.rows.sum(row => 1 + row.slots.size) + members,
     pricing_work: 50 * contest.rows.sum(row => row.lines.size * (1 + row.slots.size)) + 5 * members,
     room: section.cart.room(),
+    section,
     contest,
     best,
-    discount: priced.discount(),
-    positions: take section.positions,
-    cart: take section.cart,
+    discount,
   }
 }
 
@@ -70,18 +84,13 @@ fn SectionSearch.consider(
 ) -> Loss {
   work -= @pricing_work
   picks = @contest.picks(proposal.lots)
-  priced = price(list, @cart, picks)
+  priced = price(list, @section.cart, picks)
   if priced.discount() > @discount {
     @discount = priced.discount()
-    @best = picks
+    @best = @section.in_whole_cart(picks)
   }
 
-  @contest.loss(proposal, priced)
-}
-
-// The best combination so far, by the lines of the whole cart.
-pub fn SectionSearch.picks(self) -> List<Pick> {
-  @best.map(pick => Pick { ..pick, line: @positions[pick.line] })
+  @contest.loss(proposal, priced.discount(), priced.out_of_room())
 }
 
 pub fn price(list: PromotionList, cart: Cart, picks: [Pick]) -> Pricing {

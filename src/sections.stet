@@ -6,7 +6,7 @@
 import graph { UnionFind }
 import ./cart { Cart, Line }
 import ./contest { Contest }
-import ./pricing { Pick }
+import ./pricing { Pick, Pricing }
 import ./promotions { PromotionList, Role }
 
 // Some of a cart's lines, as a cart of their own.
@@ -14,6 +14,20 @@ pub data Section {
   positions: List<Size>,  // of its lines in the whole cart
   cart: Cart,
   roles: List<List<Role>>,  // by line
+}
+
+pub fn Section.in_whole_cart(self, picks: [Pick]) -> List<Pick> {
+  picks.map(pick => Pick { ..pick, line: @positions[pick.line] })
+}
+
+// What comes off its lines in a pricing of the whole cart, beyond their sure percentages.
+pub fn Section.discount_in(self, whole: Pricing) -> Int {
+  room_left = @positions.sum(at => {
+    priced = whole.lines[at]
+    priced.line.quantity * priced.line.unit_room() - priced.discount()
+  })
+
+  @cart.room() - room_left
 }
 
 // The sure percentages of each line.
