@@ -139,10 +139,16 @@ fn Draft.apply_offer(edit self, contender: Contender, min_cents: Cents, off: Rew
   }
 
   available = pool.sum(items => items.quantity * @row(items.entry).most_off(off))
-  var worth = 0
+  worth = capped(
+    if off is :cents(cents) { min(cents, available) } else { available },
+    contender.max_cents,
+  )
+
+  // It takes no place in its groups then, so it mustn't have items that could put it on a receipt.
+  if worth == 0 { return 0 }
+
   match off {
     :percent(_) => {
-      worth = capped(available, contender.max_cents)
       if worth < available {
         spent = @take_just_enough(edit pool, worth, row => row.most_off(off))
         _ = @take_just_enough(edit pool, max(min_cents - spent, 0), row => row.unit_cents)
@@ -150,8 +156,7 @@ fn Draft.apply_offer(edit self, contender: Contender, min_cents: Cents, off: Rew
         for edit items in pool { @take_from(edit items, items.quantity) }
       }
     }
-    :cents(cents) => {
-      worth = capped(min(cents, available), contender.max_cents)
+    :cents(_) => {
       _ = @take_just_enough(edit pool, max(min_cents, worth), row => row.unit_cents)
 
       // Floors may leave those items too little room for it.
@@ -163,7 +168,7 @@ fn Draft.apply_offer(edit self, contender: Contender, min_cents: Cents, off: Rew
   }
 
   for items in pool {
-    if worth > 0 and items.quantity > 0 { @unneeded.push(items) }
+    if items.quantity > 0 { @unneeded.push(items) }
   }
 
   worth

@@ -2,7 +2,7 @@ import random
 import ./cart { Line }
 import ./contest { Contest }
 import ./model
-import ./promotions { Promotion, PromotionGroup }
+import ./promotions { Promotion, PromotionGroup, Reward }
 import ./samples {
   Store, at_most, bulk_case, bundle, cart_of, coupon, grocery_case, group, hard_case, list_of,
   meal_case, random_case, random_groups, random_multi_buys, rival_tiers, three_and_six_case,
@@ -99,6 +99,15 @@ test "lines of alike items are searched as one, and the first of them get the di
   list = list_of(promotions)
   expect Contest.new(list, cart, list.roles_by_line(cart)).rows.map(row => row.quantity) == [7, 1]
   expect final_receipt(cart, promotions).lines.map(line => line.discount_cents) == [20, 80, 0, 20]
+}
+
+test "offers that a sale leaves no room for stay off the receipt, and within their group" {
+  cart = with_floors(cart_of([("whisky", 1, 2000), ("gin", 1, 2000)]), [1700, 1700])
+  off = each(Reward.percent(5), Reward.cents(50))
+  promotions = ["whisky", "gin"].map(sku => threshold(sku, 1000, off, sku))
+    + [threshold("sale", 0, :percent(25))]
+  receipt = final_receipt(cart, promotions, [group("whisky gin", 1)])
+  expect receipt.promotions.map(saving => saving.id) == ["sale"]
 }
 
 test "two small bundles beat the large one that overlaps them" {
