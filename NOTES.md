@@ -21,7 +21,7 @@ None.
 
 ## Other rules that a user would notice
 - An unfinished call gets its receipt or `no_time` a little before its deadline, to leave time for sending: by 2 ms and a tenth of the deadline, up to 50 ms. So a deadline of 2 ms or less leaves no time to search.
-- Each searching core runs 256 searches at once. Beyond that, calls keep their best receipt so far and wait for another turn, in which their search starts over. Calls whose deadlines are under half as long as the others' get up to half of a core's time.
+- Each searching core runs up to 256 searches at once. Beyond that, calls keep their best receipt so far and wait for another turn, in which their search starts over. Calls whose deadlines are under half as long as the others' get up to half of a core's time.
 - If a bug stops a searching core, it's logged and the core carries on with new calls. The calls that it held are answered when they're due, with their best receipt so far, or with `no_time` if they had none.
 - After SIGTERM, open calls get up to one more second, and then their best receipt so far, or `no_time`. Calls that weren't read get no reply.
 - A client that closes only its sending side still gets its replies. A last line without a newline is dropped.

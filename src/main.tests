@@ -247,6 +247,22 @@ test "in a rush, every call that has the time is finished" {
   })
 }
 
+test "a stream of easy calls doesn't keep a rush starting over" {
+  set_time_limit(120s)
+  with_workers(1, () => {
+    switch_to(shirt_bundles())
+    rush = List.filled_by(300, index => shirts_call("{index}", 60_000)).join("")
+    expect replies_within(10ms, rush).is_empty()
+    socket = net.connect("127.0.0.1", 8090)
+    for _ in 0..1500 {
+      expect ask_on(socket, tea_call("tea", 1)).finished
+      _ = tasks.sleep(15ms)
+    }
+
+    expect replies_within(10ms).count(reply => reply.finished) == 300
+  })
+}
+
 test "a call that was set aside gets more turns while hard ones fill its worker" {
   set_time_limit(120s)
   with_workers(1, () => {

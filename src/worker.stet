@@ -10,7 +10,8 @@ import ./search { Search }
 
 const slice_work = 30_000  // about a quarter of a millisecond
 const max_searches = 256
-const turn_growth = 4  // Each turn is this much longer than the last, so little work is repeated.
+const max_resumed = 192  // This leaves room for new calls, or each would set another aside.
+const turn_growth = 4    // Each turn is this much longer than the last, so little work is repeated.
 const memory_per_search = 32 << 20
 const memory_per_worker = 128 << 20
 
@@ -103,13 +104,16 @@ fn Load.make_room(edit self) {
   @set_aside.push(SetAside { turn: turn_growth * longest.slices, call: take longest.call })
 }
 
-// Passes over calls that are no longer open.
+// Makes room for the call that it returns, and passes over those that are no longer open.
 fn Load.next_to_resume(edit self) -> Taken? {
   while @set_aside.find_min_by(each => (each.turn, each.call.due)) is some(at) {
     turn = @set_aside[at].turn
-    if @running.size == max_searches and @running.any(each => each.slices < turn) { break }
+    is_full = @running.size >= max_resumed
+    if is_full and @running.any(each => each.slices < turn) { break }
     call = @set_aside.swap_remove(at).call
-    if Desk.report(call.job.ticket, none, false) { return call }
+    if not Desk.report(call.job.ticket, none, false) { continue }
+    if is_full { @make_room() }
+    return call
   }
 
   none
