@@ -1,9 +1,8 @@
 // Works out what floors leave no room for, as the exhaustive search goes through a cart's items.
 //
-// What's lost is the most by which any set of contenders is worth more than it may take off
-// its items. That's the max-flow min-cut theorem. A contender is open until it has all its items,
-// so it's enough to keep that excess for each set of the open ones, with whichever closed ones add
-// to it.
+// What's lost is the most by which any set of contenders is worth more than it may take off its
+// items. That's the max-flow min-cut theorem. A contender is open until it has all its items, so
+// it's enough to keep that excess for each set of the open ones, with closed ones that add to it.
 pub const max_open = 6
 
 // A set of open contenders, with a bit for each. A closed one's bit may go to another.

@@ -32,7 +32,7 @@ pub fn Guess.new(list: PromotionList, take section: Section) -> Guess {
 // These are by the lines of the whole cart.
 pub fn Guess.picks(self) -> List<Pick> { @section.in_whole_cart(@contest.picks(@proposal.lots)) }
 
-// `whole` has the guess in it, and `out_of_room` is what it says.
+// `whole` prices all the cart's guesses. Its `out_of_room` is worked out once for them all.
 pub fn SectionSearch.new(
   take guess: Guess,
   whole: Pricing,

@@ -31,7 +31,8 @@ pub FullSpeed is Pace {
 
 default Pace = FullSpeed {}
 
-// A call that a worker has taken. `time_allowed` is how long it had left then.
+// A call that a worker has taken. `time_allowed` is how long it had left then. Its `due` is
+// the job's, and is kept here because every call's is looked at between slices.
 data Taken {
   job: Frozen<Job>,
   due: MonotonicTime,
