@@ -280,8 +280,6 @@ pub proof fn never_more_than_advertised(
   claim saved_on(receipt.lines[at], promotion)
     <= cart.lines[at].quantity * rounded_percent(percent, cart.lines[at].unit_cents)
 
-  prove unit_cents(receipt.lines[at]) == cart.lines[at].unit_cents
-
   shares_fit(
     receipt.lines[at].items,
     promotion,

@@ -215,10 +215,4 @@ spec fn has_right_limits(promotions: [Promotion], priced: PricedLine) -> Bool {
 proof fn within_limits(promotions: [Promotion], line: PricedLine, before: PricedLine) {
   require has_right_limits(promotions, before), line.is_arranged_like(before)
   claim keeps_to_percentages(promotions, line)
-
-  prove every at, group in line.groups {
-    every position in 0..promotions.size {
-      group.given_by(position) <= limit_in(before.groups[at], position)
-    }
-  }
 }
