@@ -203,7 +203,7 @@ pub fn best_of_multi_buys(line: Line, bundles: [Promotion]) -> Int {
   best[line.quantity]
 }
 
-// Checks rules 1 to 4, 10, 11 and 13 of NOTES.md from the receipt alone, for up to 64 promotions.
+// Checks rules 1 to 4 of NOTES.md from the receipt alone, for up to 64 promotions.
 pub fn audit(cart: Cart, promotions: [Promotion], receipt: Receipt, groups: [PromotionGroup] = []) {
   expect keep_to(groups, receipt.promotions.map(saving => saving.id))
   var batches = List<Batch>(), given = Map<Text, Int>()
