@@ -59,20 +59,36 @@ fn list_file(version: Str, promotions: [Promotion], groups: [PromotionGroup] = [
   json.encode(ListFile { version, promotions: copy promotions, groups: copy groups })
 }
 
-fn with_server(scenario: fn()) { with_settings([], scenario) }
+// `workers` is how many cores search, besides the one that keeps the deadlines.
+fn with_file(list: [u8], workers: Int? = none, scene: fn()) {
+  var settings = arguments.map(argument => Text(argument))
+  if workers is some(count) { settings.insert(0, "STET_CORES={count + 1}") }
+  scenarios.run(main, settings: settings, files: [("list.json", list)], scene)
+}
 
-// One of the cores keeps the deadlines.
-fn with_workers(count: Int, scenario: fn()) { with_settings(["STET_CORES={count + 1}"], scenario) }
+fn with_list(
+  promotions: [Promotion],
+  groups: [PromotionGroup] = [],
+  workers: Int? = none,
+  scene: fn(),
+) {
+  with_file(list_file("first", promotions, groups), workers, scene)
+}
 
-fn with_settings(variables: [Str], scenario: fn()) {
-  list = list_file("half", promotions_with(sale: 50))
-  scenarios.run(main, settings: variables + arguments, files: [("list.json", list)], scenario)
+// Its list is called "half", after its sale on tea.
+fn with_server(workers: Int? = none, scene: fn()) {
+  with_file(list_file("half", promotions_with(sale: 50)), workers, scene)
 }
 
 const example_list: [u8] = embed "../example/promotions.json"
 
-fn with_example(scenario: fn()) {
-  scenarios.run(main, settings: arguments, files: [("list.json", example_list)], scenario)
+fn with_example(scene: fn()) { with_file(example_list, scene) }
+
+// Replaces the list, and makes sure that the new one is in effect.
+fn switch_to(version: Str, promotions: [Promotion], groups: [PromotionGroup] = []) {
+  expect finished_receipt(cart_of([])).list != version
+  reload_config([("list.json", list_file(version, promotions, groups))])
+  expect finished_receipt(cart_of([])).list == version
 }
 
 fn call(id: Str, deadline_ms: Int, cart: Cart) -> Text {
@@ -117,7 +133,9 @@ fn Reply.total(self) -> Int? { @receipt?.total_cents }
 
 fn Reply.list(self) -> Text { @receipt?.list else "" }
 
-fn Reply.discount(self) -> Int { (@receipt else panic("it has no receipt")).discount_cents }
+fn Reply.priced(self) -> Receipt { @receipt else panic("it has no receipt") }
+
+fn Reply.discount(self) -> Int { @priced().discount_cents }
 
 fn replies_in(bytes: [u8]) -> List<Reply> {
   bytes.utf8_lossy().lines().map(line => json.decode<Reply>(line))
@@ -145,6 +163,19 @@ fn replies_within(time: Duration, text: Str = "") -> List<Reply> {
 
 fn ids(replies: [Reply]) -> List<Text> { replies.map(reply => reply.id) }
 
+// What a cart gets at a checkout's usual deadline, by which its search has to finish.
+fn finished_receipt(cart: Cart) -> Receipt {
+  reply = ask(call("cart", 100, cart))
+  expect reply.finished
+  reply.priced()
+}
+
+fn by_line(receipt: Receipt) -> List<Int> { receipt.lines.map(line => line.discount_cents) }
+
+fn by_promotion(receipt: Receipt) -> Text {
+  receipt.promotions.map(saving => "{saving.id} {saving.discount_cents}").join(", ")
+}
+
 test "a cart gets the promotions that it has earned" {
   with_server(() => {
     expect ask(tea_call("a", 1)).total() == 300
@@ -160,7 +191,7 @@ test "a hard cart gets its best receipt so far, just before its deadline" {
     time_left = 1s - Duration.from_ms(checkpoint().at - start)
     reply = json.decode<Reply>(write_bytes("till", "", time_left).bytes())
 
-    receipt = reply.receipt else panic("it has no receipt")
+    receipt = reply.priced()
     expect not reply.finished and receipt.discount_cents > 0
     model.audit(hard_case().0, promotions_with(sale: 50), receipt)
   })
@@ -219,7 +250,7 @@ test "an easy cart overtakes hard ones" {
 
 test "a worker with over 256 searches answers none early, and still serves a short deadline" {
   set_time_limit(120s)
-  with_workers(1, () => {
+  with_server(workers: 1, () => {
     expect replies_within(4s, hard_calls("hard", 300, 6000)).is_empty()
     bread = replies_within(100ms, call("bread", 100, cart_of([("bread", 1, 400)])))
     expect bread.map(reply => (reply.id, reply.finished)) == [("bread", true)]
@@ -238,8 +269,7 @@ fn shirts_call(id: Str, deadline_ms: Int) -> Text {
 
 test "in a rush, every call that has the time is finished" {
   set_time_limit(120s)
-  with_workers(1, () => {
-    switch_to(shirt_bundles())
+  with_list(shirt_bundles(), workers: 1, () => {
     calls = List.filled_by(400, index => shirts_call("{index}", 60_000)).join("")
     replies = replies_within(30s, calls)
     expect replies.size == 400
@@ -249,8 +279,7 @@ test "in a rush, every call that has the time is finished" {
 
 test "a stream of easy calls doesn't keep a rush starting over" {
   set_time_limit(120s)
-  with_workers(1, () => {
-    switch_to(shirt_bundles())
+  with_list(shirt_bundles(), workers: 1, () => {
     rush = List.filled_by(300, index => shirts_call("{index}", 60_000)).join("")
     expect replies_within(10ms, rush).is_empty()
     socket = net.connect("127.0.0.1", 8090)
@@ -265,8 +294,7 @@ test "a stream of easy calls doesn't keep a rush starting over" {
 
 test "a call that was set aside gets more turns while hard ones fill its worker" {
   set_time_limit(120s)
-  with_workers(1, () => {
-    switch_to(shirt_bundles() + hard_case().1)
+  with_list(shirt_bundles() + hard_case().1, workers: 1, () => {
     replies = replies_within(50s, shirts_call("shirts", 60_000) + hard_calls("hard", 300, 60_000))
     expect replies.map(reply => (reply.id, reply.finished)) == [("shirts", true)]
   })
@@ -274,8 +302,7 @@ test "a call that was set aside gets more turns while hard ones fill its worker"
 
 test "a short deadline gets the slices that it needs in the middle of a rush" {
   set_time_limit(120s)
-  with_workers(1, () => {
-    switch_to(shirt_bundles() + hard_case().1)
+  with_list(shirt_bundles() + hard_case().1, workers: 1, () => {
     expect replies_within(100ms, hard_calls("hard", 600, 60_000)).is_empty()
     for _ in 0..10 {
       replies = replies_within(400ms, shirts_call("shirts", 200))
@@ -287,7 +314,7 @@ test "a short deadline gets the slices that it needs in the middle of a rush" {
 test "after a worker panics, each call still gets one reply in time, and new calls are searched" {
   workers = each(1, 3)
   sim.allow_panics(workers)
-  with_workers(workers, () => {
+  with_server(workers: workers, () => {
     since = checkpoint()
     expect replies_within(300ms, hard_calls("lost", 6, 2000)).is_empty()
     Faults.add(:after_slice, workers)
@@ -302,7 +329,7 @@ test "after a worker panics, each call still gets one reply in time, and new cal
     expect ids(lost) == List.filled_by(6, index => "lost{index}")
     for reply in lost {
       expect not reply.finished and reply.discount() > 0
-      model.audit(hard_case().0, promotions_with(sale: 50), reply.receipt else panic("no receipt"))
+      model.audit(hard_case().0, promotions_with(sale: 50), reply.priced())
     }
 
     expect replies_within(3s).is_empty()
@@ -313,7 +340,7 @@ test "after a worker panics, each call still gets one reply in time, and new cal
 
 test "calls from several clients that race with panics are each answered once" {
   sim.allow_panics(4)
-  with_workers(2, () => {
+  with_server(workers: 2, () => {
     Faults.add(:after_slice, 4)
     replies = simulate(only: [], () => tasks.map_index(3, client => {
       calls = hard_calls("hard{client}-", 2, 300) + tea_call("tea{client}", 4)
@@ -400,7 +427,7 @@ type Few = Int where 0 <= it <= 2
 test "whatever keeps a call from being searched, it isn't priced in full" (rush: Rush) {
   set_time_limit(120s)
   sim.allow_panics(rush.lost_at_once + rush.lost_later)
-  with_workers(1, () => {
+  with_server(workers: 1, () => {
     Faults.add(:before_search, rush.lost_at_once)
     Faults.add(:after_slice, rush.lost_later)
     var calls = hard_call("hard", 2000), sent: List<Text> = ["hard"]
@@ -427,11 +454,7 @@ test "a new list is for new calls, while older ones finish under theirs" {
     replies = send("till", tea_call("after", 4), 2)
     expect replies.map(reply => (reply.id, reply.list())) == [("after", "tenth"), ("old", "half")]
     expect replies[0].total() == 1080
-    model.audit(
-      hard_case().0,
-      promotions_with(sale: 50),
-      replies[1].receipt else panic("no receipt"),
-    )
+    model.audit(hard_case().0, promotions_with(sale: 50), replies[1].priced())
   })
 }
 
@@ -495,7 +518,7 @@ test "a code that's empty or too long is ignored" {
 
     alone = ask(call_with_codes(lunch, [""]))
     expect alone.finished and alone.total() == 900
-    expect (alone.receipt else panic("no receipt")).promotions == [
+    expect alone.priced().promotions == [
       Saving { id: "lunch", discount_cents: 200 },
       Saving { id: "spend-10", discount_cents: 100 },
     ]
@@ -513,8 +536,7 @@ test "an ignored code still counts toward the limits, and has to be a string" {
 }
 
 test "a long code isn't shortened to match another" {
-  with_example(() => {
-    reload_config([("list.json", list_file("long", [coupon("x".repeat(64), :cents(50))]))])
+  with_list([coupon("x".repeat(64), :cents(50))], () => {
     expect ask(call_with_codes([("soap", 1, 200)], ["x".repeat(64)])).total() == 150
     expect ask(call_with_codes([("soap", 1, 200)], ["x".repeat(65)])).total() == 200
   })
@@ -543,8 +565,7 @@ fn expect_only_exact_matches(codes: TypedCodes) {
     (:longest, "x".repeat(64), 10),
     (:replacement, "\u{fffd}", 100),
   ]
-  list = list_file("typed", offers.map(((_, code, cents)) => coupon(code, :cents(cents))))
-  scenarios.run(main, settings: arguments, files: [("list.json", list)], () => {
+  with_list(offers.map(((_, code, cents)) => coupon(code, :cents(cents))), () => {
     written = codes.map(code => code.map(piece => piece.written.repeat(piece.repeats)).join(""))
     reply = ask(call_with_codes(lunch, written))
     earned =
@@ -558,7 +579,9 @@ test "a code that the list doesn't have never changes what a cart costs" (codes:
   expect_only_exact_matches(codes)
 }
 
-test "nor does an odd code by itself" { expect_only_exact_matches([[each(Piece.all)]]) }
+test "an odd code by itself earns a coupon only if it's that coupon's exact code" {
+  expect_only_exact_matches([[each(Piece.all)]])
+}
 
 test "a line that's too long is refused once, and the longest is read" {
   with_server(() => {
@@ -626,52 +649,34 @@ test "a shutdown doesn't wait for an idle client" {
 
 // ## Limits on what one cart gets
 
-fn switch_to(promotions: [Promotion], groups: [PromotionGroup] = []) {
-  reload_config([("list.json", list_file("limits", promotions, groups))])
-}
-
-fn finished_receipt(lines: [(Str, Int, Int)], codes: [Str] = []) -> Receipt {
-  reply = ask(call("limited", 100, cart_of(lines, codes)))
-  expect reply.finished and reply.list() == "limits"
-  reply.receipt else panic("it has no receipt")
-}
-
-fn by_line(receipt: Receipt) -> List<Int> { receipt.lines.map(line => line.discount_cents) }
-
-fn by_promotion(receipt: Receipt) -> Text {
-  receipt.promotions.map(saving => "{saving.id} {saving.discount_cents}").join(", ")
-}
-
 test "a cart gets only its best tiers, whether or not they exclude each other" {
   (excludes, with_two) = each(("", 4000), ("t5 t15 t25", 3000))
-  with_example(() => {
-    switch_to(rival_tiers(excludes), [group("t5 t15 t25", 1)])
+  with_list(rival_tiers(excludes), [group("t5 t15 t25", 1)], () => {
     for (quantity, saved) in [(4, 0), (5, 500), (14, 1500), (15, 2500), (30, 2500)] {
-      expect finished_receipt([("a", quantity, 1000)]).discount_cents == saved
+      expect finished_receipt(cart_of([("a", quantity, 1000)])).discount_cents == saved
     }
 
-    many = finished_receipt(List.filled_by(60, index => ("a", 1, 306 + 6 * index)))
+    many = finished_receipt(cart_of(List.filled_by(60, index => ("a", 1, 306 + 6 * index))))
     expect many.subtotal_cents == 28_980 and by_promotion(many) == "t25 2500"
 
-    switch_to(rival_tiers(excludes), [group("t5 t15 t25", 2)])
-    expect finished_receipt([("a", 20, 1000)]).discount_cents == with_two
+    switch_to("best-two", rival_tiers(excludes), [group("t5 t15 t25", 2)])
+    expect finished_receipt(cart_of([("a", 20, 1000)])).discount_cents == with_two
   })
 }
 
 test "a coupon for one television is for one, however the cart is written" {
-  with_example(() => {
-    switch_to([at_most(1, coupon("HALF", :percent(50), "tv"))])
-    expect finished_receipt([("tv", 40, 50_000)], ["HALF"]).discount_cents == 25_000
+  with_list([at_most(1, coupon("HALF", :percent(50), "tv"))], () => {
+    expect finished_receipt(cart_of([("tv", 40, 50_000)], ["HALF"])).discount_cents == 25_000
     forty = List.filled_by(40, _ => ("tv", 1, 50_000))
-    expect finished_receipt(forty, ["HALF", "HALF"]).discount_cents == 25_000
+    expect finished_receipt(cart_of(forty, ["HALF", "HALF"])).discount_cents == 25_000
 
-    two = [("tv", 1, 30_000), ("tv", 1, 50_000)]
-    expect by_line(finished_receipt(two, ["HALF"])) == [0, 25_000]
+    two = cart_of([("tv", 1, 30_000), ("tv", 1, 50_000)], ["HALF"])
+    expect by_line(finished_receipt(two)) == [0, 25_000]
     with_minimum = coupon("HALF", :percent(50), "tv", min_cents: 60_000)
-    switch_to([at_most(1, with_minimum)])
-    expect by_line(finished_receipt(two, ["HALF"])) == [0, 0]
-    switch_to([at_most(2, with_minimum)])
-    expect by_line(finished_receipt(two, ["HALF"])) == [15_000, 25_000]
+    switch_to("one-with-minimum", [at_most(1, with_minimum)])
+    expect by_line(finished_receipt(two)) == [0, 0]
+    switch_to("two-with-minimum", [at_most(2, with_minimum)])
+    expect by_line(finished_receipt(two)) == [15_000, 25_000]
   })
 }
 
@@ -682,20 +687,19 @@ test "a limited bundle leaves the other items to its rival" {
     (up_to(500, three), "three 500, tenth 120"),
     (at_most(1, up_to(500, three)), "three 400, tenth 210"),
   )
-  with_example(() => {
-    switch_to([limited, threshold("tenth", 0, :percent(10), excludes: "three")])
-    expect by_promotion(finished_receipt([("cola", 10, 300)])) == expected
+  with_list([limited, threshold("tenth", 0, :percent(10), excludes: "three")], () => {
+    expect by_promotion(finished_receipt(cart_of([("cola", 10, 300)]))) == expected
   })
 }
 
 test "a capped coupon is spread by price, and leaves the other items to its rival" {
-  with_example(() => {
-    fifth = up_to(1000, coupon("FIFTH", :percent(20)))
-    switch_to([fifth])
-    expect by_line(finished_receipt([("coat", 1, 4500), ("hat", 1, 1500)], ["FIFTH"])) == [750, 250]
+  fifth = up_to(1000, coupon("FIFTH", :percent(20)))
+  with_list([fifth], () => {
+    outfit = cart_of([("coat", 1, 4500), ("hat", 1, 1500)], ["FIFTH"])
+    expect by_line(finished_receipt(outfit)) == [750, 250]
 
-    switch_to([fifth, threshold("tenth", 0, :percent(10), excludes: "FIFTH")])
-    receipt = finished_receipt([("a", 10, 1000)], ["FIFTH"])
+    switch_to("rivals", [fifth, threshold("tenth", 0, :percent(10), excludes: "FIFTH")])
+    receipt = finished_receipt(cart_of([("a", 10, 1000)], ["FIFTH"]))
     expect by_promotion(receipt) == "FIFTH 1000, tenth 500"
     expect receipt.lines[0].items.map(items => (items.quantity, items.promotions.size))
       == [(5, 1), (5, 1)]
@@ -703,14 +707,11 @@ test "a capped coupon is spread by price, and leaves the other items to its riva
 }
 
 test "a group's place goes by what really comes off, and not by face value" {
-  with_example(() => {
-    switch_to(
-      [coupon("SOAP", :cents(2000), "soap"), coupon("TENTH", :percent(10))],
-      [group("SOAP TENTH", 1)],
-    )
-    dear = finished_receipt([("soap", 1, 500), ("pan", 1, 9500)], ["SOAP", "TENTH"])
+  coupons = [coupon("SOAP", :cents(2000), "soap"), coupon("TENTH", :percent(10))]
+  with_list(coupons, [group("SOAP TENTH", 1)], () => {
+    dear = finished_receipt(cart_of([("soap", 1, 500), ("pan", 1, 9500)], ["SOAP", "TENTH"]))
     expect by_line(dear) == [50, 950] and by_promotion(dear) == "TENTH 1000"
-    cheap = finished_receipt([("soap", 1, 500), ("pan", 1, 1500)], ["SOAP", "TENTH"])
+    cheap = finished_receipt(cart_of([("soap", 1, 500), ("pan", 1, 1500)], ["SOAP", "TENTH"]))
     expect by_line(cheap) == [500, 0] and by_promotion(cheap) == "SOAP 500"
   })
 }
@@ -719,11 +720,12 @@ fn three_coupons() -> List<Promotion> {
   [coupon("A", :cents(500)), coupon("B", :cents(400)), coupon("C", :cents(300))]
 }
 
-fn pan_with(codes: [Str]) -> Text { by_promotion(finished_receipt([("pan", 1, 5000)], codes)) }
+fn pan_with(codes: [Str]) -> Text {
+  by_promotion(finished_receipt(cart_of([("pan", 1, 5000)], codes)))
+}
 
 test "overlapping groups all hold, and stay in effect when a list's limits are bad" {
-  with_example(() => {
-    switch_to(three_coupons(), [group("A B", 1), group("A C", 1)])
+  with_list(three_coupons(), [group("A B", 1), group("A C", 1)], () => {
     expect pan_with(["A", "B", "C"]) == "B 400, C 300"
     expect pan_with(["B", "A"]) == "A 500"
 
@@ -742,11 +744,11 @@ test "overlapping groups all hold, and stay in effect when a list's limits are b
       since = checkpoint()
       reload_config([("list.json", list)])
       expect pan_with(["A", "B", "C"]) == "B 400, C 300"
-      expect since.was_logged(message)
+      expect ask(tea_call("tea", 1)).list() == "first" and since.was_logged(message)
     }
 
-    expect list_file("limits", three_coupons()).contains(`"groups":[]`)
-    switch_to(three_coupons())
+    expect list_file("no-groups", three_coupons()).contains(`"groups":[]`)
+    switch_to("no-groups", three_coupons())
     expect pan_with(["A", "B", "C"]) == "A 500, B 400, C 300"
   })
 }
@@ -754,23 +756,15 @@ test "overlapping groups all hold, and stay in effect when a list's limits are b
 const small_print: [u8] = embed "../example/small-print.json"
 
 test "README.md's small print does what it says" {
-  scenarios.run(main, settings: arguments, files: [("list.json", small_print)], () => {
+  with_file(small_print, () => {
     lines = [("tv", 3, 50_000), ("cola", 10, 300)]
     (codes, coupon_saving) = each(("HALF FIFTH", "half 50000"), ("FIFTH", "fifth 1000"))
-    reply = ask(call("small-print", 100, cart_of(lines, codes.words().list())))
-    expect reply.finished
-    expect by_promotion(reply.receipt else panic("no receipt"))
+    expect by_promotion(finished_receipt(cart_of(lines, codes.words().list())))
       == "t25 2500, three 800, {coupon_saving}"
   })
 }
 
 // ## Floors
-
-fn floored_receipt(lines: [(Str, Int, Int)], floors: [Int], codes: [Str] = []) -> Receipt {
-  reply = ask(call("floored", 100, with_floors(cart_of(lines, codes), floors)))
-  expect reply.finished
-  reply.receipt else panic("it has no receipt")
-}
 
 // The floor is sent as it's written.
 fn whisky_and_bread(floor: Str) -> Reply {
@@ -779,60 +773,56 @@ fn whisky_and_bread(floor: Str) -> Reply {
 }
 
 test "what a floor keeps a percentage from taking off one item doesn't come off another" {
-  with_example(() => {
-    switch_to([threshold("quarter", 0, :percent(25))])
+  with_list([threshold("quarter", 0, :percent(25))], () => {
     for (floor, saved) in [("1900", 100), ("1501", 499), ("1500", 500), ("0", 500), ("null", 500)] {
       reply = whisky_and_bread(floor)
       expect reply.finished and reply.total() == 2400 - saved - 100
-      expect by_line(reply.receipt else panic("no receipt")) == [saved, 100]
+      expect by_line(reply.priced()) == [saved, 100]
     }
 
-    expect floored_receipt([("whisky", 3, 2000)], [1900]).discount_cents == 300
-    nothing = floored_receipt([("whisky", 3, 2000)], [2000])
+    bottles = cart_of([("whisky", 3, 2000)])
+    expect finished_receipt(with_floors(bottles, [1900])).discount_cents == 300
+    nothing = finished_receipt(with_floors(bottles, [2000]))
     expect nothing.discount_cents == 0 and nothing.promotions == [] and nothing.lines[0].items == []
   })
 }
 
 test "what would take an item below its floor moves to the others, or is lost" {
-  with_example(() => {
-    switch_to([threshold("ten", 4000, :cents(1000))])
-    lines = [("whisky", 1, 3000), ("cheese", 1, 1000)]
-    expect by_line(floored_receipt(lines, [2800])) == [200, 800]
-    expect by_line(floored_receipt(lines, [3000])) == [0, 1000]
-    both = floored_receipt(lines, [3000, 700])
+  with_list([threshold("ten", 4000, :cents(1000))], () => {
+    cart = cart_of([("whisky", 1, 3000), ("cheese", 1, 1000)])
+    expect by_line(finished_receipt(with_floors(cart, [2800]))) == [200, 800]
+    expect by_line(finished_receipt(with_floors(cart, [3000]))) == [0, 1000]
+    both = finished_receipt(with_floors(cart, [3000, 700]))
     expect by_line(both) == [0, 300] and by_promotion(both) == "ten 300"
   })
 }
 
 test "a bundle stops at its items' floors" {
   (floor, saved, total) = each((600, 600, 1800), (500, 900, 1500))
-  with_example(() => {
-    switch_to([bundle("three", [("wine", 3)], 1500)])
-    receipt = floored_receipt([("wine", 3, 800)], [floor])
+  with_list([bundle("three", [("wine", 3)], 1500)], () => {
+    receipt = finished_receipt(with_floors(cart_of([("wine", 3, 800)]), [floor]))
     expect receipt.discount_cents == saved and receipt.total_cents == total
   })
 }
 
 test "stacked promotions stop at a floor together" {
-  with_example(() => {
-    switch_to([coupon("FIFTH", :percent(20)), threshold("tenth", 0, :percent(10))])
-    expect floored_receipt([("gin", 2, 1000)], [750], ["FIFTH"]).discount_cents == 500
-    expect floored_receipt([("gin", 2, 1000)], [700], ["FIFTH"]).discount_cents == 600
+  with_list([coupon("FIFTH", :percent(20)), threshold("tenth", 0, :percent(10))], () => {
+    gin = cart_of([("gin", 2, 1000)], ["FIFTH"])
+    expect finished_receipt(with_floors(gin, [750])).discount_cents == 500
+    expect finished_receipt(with_floors(gin, [700])).discount_cents == 600
   })
 }
 
 test "an item whose floor is above its shelf price costs that price, and completes a bundle" {
-  with_example(() => {
-    switch_to([bundle("pair", [("whisky", 1), ("bread", 1)], 2100)])
-    receipt =
-      floored_receipt([("whisky", 1, 2000), ("bread", 1, 400)], [each(2001, 10_000_000_000)])
+  with_list([bundle("pair", [("whisky", 1), ("bread", 1)], 2100)], () => {
+    cart = cart_of([("whisky", 1, 2000), ("bread", 1, 400)])
+    receipt = finished_receipt(with_floors(cart, [each(2001, 10_000_000_000)]))
     expect receipt.lines.map(line => line.total_cents) == [2000, 100]
   })
 }
 
 test "a bad floor is refused by name, and the next call is priced" {
-  with_example(() => {
-    switch_to([threshold("quarter", 0, :percent(25))])
+  with_list([threshold("quarter", 0, :percent(25))], () => {
     for floor in ["-1", "10000000001", "1.5", `"1900"`] {
       reply = whisky_and_bread(floor)
       expect reply.id == "whisky" and reply.error == "bad_call"
@@ -845,85 +835,73 @@ test "a bad floor is refused by name, and the next call is priced" {
 // ## Stacked percentages
 
 test "stacked percentages that reach one item's floor take no more off another" {
-  with_example(() => {
-    switch_to([threshold("quarter", 0, :percent(25)), threshold("tenth", 0, :percent(10))])
+  with_list([threshold("quarter", 0, :percent(25)), threshold("tenth", 0, :percent(10))], () => {
     for bottles in [1, 4] {
-      receipt = floored_receipt([("whisky", bottles, 2000), ("bread", 1, 400)], [1900])
-      expect by_line(receipt) == [100 * bottles, 140]
+      cart = with_floors(cart_of([("whisky", bottles, 2000), ("bread", 1, 400)]), [1900])
+      expect by_line(finished_receipt(cart)) == [100 * bottles, 140]
     }
   })
 }
 
-test "nor does a percentage, capped or not, when another makes an item free" {
+test "a percentage, capped or not, takes no more off one item when another is made free" {
   (sale, saved) = each(
     (threshold("sale", 0, :percent(10)), 40),
     (up_to(300, threshold("sale", 0, :percent(20))), 80),
   )
-  with_example(() => {
-    switch_to([coupon("FREE", :percent(100), "tea"), sale])
-    receipt = finished_receipt([("tea", 1, 2000), ("bread", 1, 400)], ["FREE"])
+  with_list([coupon("FREE", :percent(100), "tea"), sale], () => {
+    receipt = finished_receipt(cart_of([("tea", 1, 2000), ("bread", 1, 400)], ["FREE"]))
     expect by_line(receipt) == [2000, saved]
   })
 }
 
 test "cents off and bundles still move, or make a percentage give way" {
   quarter = threshold("quarter", 0, :percent(25))
-  with_example(() => {
-    switch_to([quarter, threshold("five", 0, :cents(500))])
-    expect by_line(floored_receipt([("whisky", 1, 2000), ("cheese", 1, 2000)], [1900]))
-      == [100, 1000]
+  with_list([quarter, threshold("five", 0, :cents(500))], () => {
+    whisky = with_floors(cart_of([("whisky", 1, 2000), ("cheese", 1, 2000)]), [1900])
+    expect by_line(finished_receipt(whisky)) == [100, 1000]
 
-    switch_to([quarter, bundle("three", [("wine", 3)], 1500)])
-    expect by_line(floored_receipt([("wine", 3, 800), ("bread", 1, 400)], [500])) == [900, 100]
+    switch_to("wine", [quarter, bundle("three", [("wine", 3)], 1500)])
+    wine = with_floors(cart_of([("wine", 3, 800), ("bread", 1, 400)]), [500])
+    expect by_line(finished_receipt(wine)) == [900, 100]
   })
 }
 
 // ## Ordinary carts get their best price
 
-fn finished_discount(cart: Cart) -> Int {
-  reply = ask(call("ordinary", 100, cart))
-  expect reply.finished
-  reply.discount()
-}
-
 test "with floors, one more bundle on the list costs the shopper nothing" {
-  with_example(() => {
-    for quantity in [12, 36] {
-      (cart, promotions) = three_and_six_case(quantity)
-      switch_to(promotions)
-      expect finished_discount(cart) == 1000 * quantity
-    }
+  quantity = each(12, 36)
+  (cart, promotions) = three_and_six_case(quantity)
+  with_list(promotions, () => {
+    expect finished_receipt(cart).discount_cents == 1000 * quantity
   })
 }
 
 test "shirts get the best mix of their multi-buy prices, on one line or many" {
-  with_example(() => {
-    switch_to(shirt_bundles())
-    expect finished_discount(cart_of([("shirt", 32, 2000)])) == 15_500
-    expect finished_discount(cart_of(List.filled_by(32, _ => ("shirt", 1, 2000)))) == 15_500
-    expect finished_discount(cart_of([("shirt", 152, 2000)])) == 75_500
+  with_list(shirt_bundles(), () => {
+    expect finished_receipt(cart_of([("shirt", 32, 2000)])).discount_cents == 15_500
+    one_by_one = cart_of(List.filled_by(32, _ => ("shirt", 1, 2000)))
+    expect finished_receipt(one_by_one).discount_cents == 15_500
+    expect finished_receipt(cart_of([("shirt", 152, 2000)])).discount_cents == 75_500
 
-    switch_to(shirt_bundles() + [bundle("shirts2", [("shirt", 2)], 3400)])
-    expect finished_discount(cart_of([("shirt", 61, 2000)])) == 30_000
+    switch_to("pairs-too", shirt_bundles() + [bundle("shirts2", [("shirt", 2)], 3400)])
+    expect finished_receipt(cart_of([("shirt", 61, 2000)])).discount_cents == 30_000
   })
 }
 
 test "wines at their floors are priced as quickly beside a loaf, or beside shirts" {
   (other, saved) = each((("bread", 1, 400), 2400), (("shirt", 12, 2000), 7900))
   (cart, skus) = wines(24, above_floor: 100)
-  with_example(() => {
-    switch_to(
-      [bundle("three", [(skus, 3)], 2400), bundle("six", [(skus, 6)], 4500)] + shirt_bundles()
-    )
-    expect finished_discount(Cart { lines: cart.lines + cart_of([other]).lines }) == saved
+  bundles = [bundle("three", [(skus, 3)], 2400), bundle("six", [(skus, 6)], 4500)]
+  with_list(bundles + shirt_bundles(), () => {
+    fuller = Cart { lines: cart.lines + cart_of([other]).lines }
+    expect finished_receipt(fuller).discount_cents == saved
   })
 }
 
-test "so are wines that a bundle and a coupon make free" {
+test "wines that a bundle and a coupon make free are priced as quickly beside a loaf" {
   (cart, skus) = wines(36)
-  with_example(() => {
-    switch_to([bundle("three", [(skus, 3)], 2000), coupon("HALF", :percent(50), skus)])
+  with_list([bundle("three", [(skus, 3)], 2000), coupon("HALF", :percent(50), skus)], () => {
     fuller = Cart { lines: cart.lines + cart_of([("bread", 1, 400)]).lines, coupons: ["HALF"] }
-    expect finished_discount(fuller) == 67_500 and fuller.subtotal() == 67_500 + 400
+    expect finished_receipt(fuller).discount_cents == 67_500 and fuller.subtotal() == 67_500 + 400
   })
 }
