@@ -11,6 +11,27 @@ import ./worker { Pace }
 
 with scenarios, Faults = FaultList(), Pace = SlowPace {}
 
+test "README.md's lunch gets exactly the reply that it shows" {
+  sent = `{"id":"ann","deadline_ms":100,"cart":{"lines":[`
+    + `{"sku":"wrap","quantity":1,"unit_cents":600},{"sku":"tea","quantity":2,"unit_cents":300}`
+    + `],"coupons":["TEA20"]}}`
+  shown = `{"id":"ann","finished":true,"receipt":{`
+    + `"list":"week-1","subtotal_cents":1200,"discount_cents":360,"total_cents":840,"promotions":[`
+    + `{"id":"lunch","discount_cents":200},{"id":"tea-time","discount_cents":60},`
+    + `{"id":"spend-10","discount_cents":100}],"lines":[`
+    + `{"sku":"wrap","quantity":1,"subtotal_cents":600,"discount_cents":183,"total_cents":417,`
+    + `"items":[{"quantity":1,"promotions":[`
+    + `{"id":"lunch","discount_cents":133},{"id":"spend-10","discount_cents":50}]}]},`
+    + `{"sku":"tea","quantity":2,"subtotal_cents":600,"discount_cents":177,"total_cents":423,`
+    + `"items":[{"quantity":1,"promotions":[`
+    + `{"id":"lunch","discount_cents":67},{"id":"spend-10","discount_cents":25}]},`
+    + `{"quantity":1,"promotions":[`
+    + `{"id":"tea-time","discount_cents":60},{"id":"spend-10","discount_cents":25}]}]}]}}`
+  with_example(() => {
+    expect write_bytes("till", sent + "\n", 1s).bytes().utf8_lossy() == shown + "\n"
+  })
+}
+
 const small_print: [u8] = embed "../example/small-print.json"
 
 test "README.md's small print does what it says" {

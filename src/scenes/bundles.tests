@@ -7,7 +7,7 @@ import ../samples {
 }
 import ../worker { Pace }
 import ./checkout {
-  FaultList, Faults, SlowPace, by_promotion, finished_receipt, switch_to, with_list,
+  FaultList, Faults, SlowPace, by_line, by_promotion, finished_receipt, switch_to, with_list,
 }
 
 with scenarios, Faults = FaultList(), Pace = SlowPace {}
@@ -41,6 +41,14 @@ test "a bundle stops at its items' floors" {
   with_list([bundle("three", [("wine", 3)], 1500)], () => {
     receipt = finished_receipt(with_floors(cart_of([("wine", 3, 800)]), [floor]))
     expect receipt.discount_cents == saved and receipt.total_cents == total
+  })
+}
+
+test "what floors keep off one of a bundle's sets moves to its other sets" {
+  with_list([bundle("three", [("red white", 3)], 1500)], () => {
+    expect finished_receipt(cart_of([("white", 3, 500)])).discount_cents == 0
+    both = with_floors(cart_of([("red", 3, 800), ("white", 3, 500)]), [800])
+    expect by_line(finished_receipt(both)) == [0, 900]
   })
 }
 

@@ -4,8 +4,8 @@ import ../receipt { Saving }
 import ../samples { cart_of, coupon, threshold }
 import ../worker { Pace }
 import ./checkout {
-  FaultList, Faults, SlowPace, ask, call, lunch, lunch_call, send, tea_call, whisky_and_bread,
-  with_example, with_list, with_server,
+  FaultList, Faults, SlowPace, finished_receipt, ask, call, lunch, lunch_call, send, tea_call,
+  whisky_and_bread, with_example, with_list, with_server,
 }
 
 with scenarios, Faults = FaultList(), Pace = SlowPace {}
@@ -16,6 +16,24 @@ test "a bad call is refused, and the connection carries on" {
     replies = send("till", bad + "nonsense\n" + tea_call("good", 1), 3)
     expect replies.map(reply => (reply.id, reply.error))
       == [("bad", "bad_call"), ("", "bad_call"), ("good", "")]
+  })
+}
+
+test "a line that isn't UTF-8 is refused without its id, and one may end in a carriage return" {
+  with_example(() => {
+    sent = lunch_call("ann", 100)
+    refused = ask(sent.bytes.replace("TEA20", concat(["TEA", [u8(0xFF)], "20"])))
+    expect refused.error == "bad_call" and refused.id == ""
+    next = ask(sent.replace("\n", "\r\n"))
+    expect next.id == "ann" and next.finished and next.total() == 840
+  })
+}
+
+test "codes and SKUs are case-sensitive" {
+  with_example(() => {
+    expect finished_receipt(cart_of(lunch, ["tea20"])).total_cents == 900
+    capitalized = cart_of([("wrap", 1, 600), ("Tea", 2, 300)], ["TEA20"])
+    expect finished_receipt(capitalized).total_cents == 1100
   })
 }
 

@@ -131,7 +131,7 @@ pub fn replies_in(bytes: [u8]) -> List<Reply> {
 }
 
 // Sends text on the named connection, which stays open, and returns the next `count` replies.
-pub fn send(connection: Str, text: Str, count: Size = 1) -> List<Reply> {
+pub fn send(connection: Str, text: [u8], count: Size = 1) -> List<Reply> {
   received = write_bytes_until(
     connection,
     text,
@@ -143,7 +143,7 @@ pub fn send(connection: Str, text: Str, count: Size = 1) -> List<Reply> {
   replies
 }
 
-pub fn ask(text: Str) -> Reply { send("till", text)[0] }
+pub fn ask(text: [u8]) -> Reply { send("till", text)[0] }
 
 // Sends text, and returns all the replies that arrive in that time.
 pub fn replies_within(time: Duration, text: Str = "") -> List<Reply> {

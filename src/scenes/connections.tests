@@ -1,7 +1,12 @@
 // Clients that are slow, quiet or gone.
+import net
 import server/scenarios { close, wait, write_bytes }
+import ../samples { cart_of }
 import ../worker { Pace }
-import ./checkout { FaultList, Faults, SlowPace, ask, hard_call, tea_call, with_server }
+import ./checkout {
+  FaultList, Faults, SlowPace, call, ids, lunch, lunch_call, replies_in, with_example, ask,
+  hard_call, tea_call, with_server,
+}
 
 with scenarios, Faults = FaultList(), Pace = SlowPace {}
 
@@ -19,6 +24,22 @@ test "a client that leaves doesn't disturb another" {
     close("till")
     wait(1s)
     expect ask(tea_call("b", 1)).id == "b"
+  })
+}
+
+test "a client that stops sending gets a reply to each whole line, even under one id" {
+  with_example(() => {
+    socket = net.connect("127.0.0.1", 8090)
+    socket.add(lunch_call("ann", 100) + call("ann", 100, cart_of(lunch)))
+    socket.add(lunch_call("bob", 100).trim_end())
+    Net.shutdown(socket)
+
+    var received = List<u8>()
+    while socket.next() is some(bytes) { received.extend(bytes) }
+
+    replies = replies_in(received)
+    expect ids(replies) == ["ann", "ann"] and replies.all(reply => reply.finished)
+    expect replies.map(reply => reply.priced().total_cents).sorted() == [840, 900]
   })
 }
 

@@ -1,13 +1,14 @@
 // Replacing the promotion list while the server runs.
+import io
 import tasks
-import server/scenarios { checkpoint, reload_config, wait, write_file }
+import server/scenarios { checkpoint, reload_config, remove_file, wait, write_file }
 import ../model
 import ../promotions { Promotion }
 import ../samples { at_most, bundle, cart_of, coupon, group, hard_case, threshold, up_to }
 import ../worker { Pace }
 import ./checkout {
-  FaultList, Faults, SlowPace, Reply, ask, by_promotion, finished_receipt, hard_call, list_file,
-  promotions_with, send, switch_to, tea_call, with_list, with_server,
+  FaultList, Faults, SlowPace, lunch, with_example, Reply, ask, by_promotion, finished_receipt,
+  hard_call, list_file, promotions_with, send, switch_to, tea_call, with_list, with_server,
 }
 
 with scenarios, Faults = FaultList(), Pace = SlowPace {}
@@ -53,6 +54,21 @@ test "a changed file is noticed without a signal, and a bad one leaves the last 
     reload_config([("list.json", list_file("bad", [coupon("a", :cents(1), excludes: "b")]))])
     expect ask(tea_call("b", 1)).list() == "empty"
     expect since.was_logged("a excludes b")
+  })
+}
+
+test "the last list stays while its file is missing, and a new file is noticed without a signal" {
+  with_example(() => {
+    remove_file("list.json")
+    wait(3s)
+    kept = finished_receipt(cart_of(lunch, ["TEA20"]))
+    expect kept.list == "week-1" and kept.total_cents == 840
+
+    write_file("list.new", list_file("week-2", []))
+    io.rename("list.new", "list.json")
+    wait(3s)
+    changed = finished_receipt(cart_of(lunch, ["TEA20"]))
+    expect changed.list == "week-2" and changed.total_cents == 1200
   })
 }
 

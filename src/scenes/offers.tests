@@ -1,5 +1,6 @@
 // What coupons and thresholds save, and on which lines.
 import server/scenarios
+import ../promotions { Promotion }
 import ../samples {
   at_most, bundle, cart_of, coupon, group, rival_tiers, threshold, up_to, with_floors,
 }
@@ -118,6 +119,18 @@ test "cents off and bundles still move, or make a percentage give way" {
   })
 }
 
+fn wine_and_socks() -> List<Promotion> {
+  [bundle("wines", [("wine", 3)], 1500), bundle("socks", [("sock", 2)], 500)]
+}
+
+test "an item at its floor counts toward a storewide minimum, over goods that share nothing else" {
+  (price, saved) = each((1800, [0, 1140, 380]), (1799, [0, 900, 300]))
+  with_list([threshold("tenth", 5000, :percent(10))] + wine_and_socks(), () => {
+    cart = cart_of([("whisky", 1, price), ("wine", 3, 800), ("sock", 2, 400)])
+    expect by_line(finished_receipt(with_floors(cart, [price]))) == saved
+  })
+}
+
 // ## In a group
 
 test "a cart gets only its best tiers, whether or not they exclude each other" {
@@ -142,5 +155,13 @@ test "a group's place goes by what really comes off, and not by face value" {
     expect by_line(dear) == [50, 950] and by_promotion(dear) == "TENTH 1000"
     cheap = finished_receipt(cart_of([("soap", 1, 500), ("pan", 1, 1500)], ["SOAP", "TENTH"]))
     expect by_line(cheap) == [500, 0] and by_promotion(cheap) == "SOAP 500"
+  })
+}
+
+test "a group's place goes to the member that adds most, even on goods that share nothing else" {
+  (socks, saved) = each((4, [900, 600]), (6, [0, 2100]))
+  half = threshold("half", 0, :percent(50), "sock")
+  with_list(wine_and_socks() + [half], [group("wines half", 1)], () => {
+    expect by_line(finished_receipt(cart_of([("wine", 3, 800), ("sock", socks, 400)]))) == saved
   })
 }
