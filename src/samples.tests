@@ -273,14 +273,40 @@ pub fn meal_case(seed: Int) -> (Cart, List<Promotion>) {
   (cart, promotions)
 }
 
-// A cart and a list, which grow by departments that have nothing to do with each other.
+// A cart and a list.
 pub data Store {
   cart: Cart = Cart { lines: [] },
   promotions: List<Promotion> = [],
   groups: List<PromotionGroup> = [],
 }
 
-// Puts `name` before every SKU, id and code, and keeps storewide offers to the department's goods.
+pub fn Store.new(take case: (Cart, List<Promotion>)) -> Store {
+  Store { cart: take case.0, promotions: take case.1 }
+}
+
+// These three add what a seed draws, or with `when: false`, leave the store as it is.
+pub fn Store.floored(self, seed: Int, when: Bool = true) -> Store {
+  if when { Store { ..self, cart: with_random_floors(seed, @cart) } } else { self }
+}
+
+pub fn Store.limited(self, seed: Int, when: Bool = true) -> Store {
+  if when {
+    Store { ..self, promotions: with_limits(seed, @cart, @promotions) }
+  } else {
+    self
+  }
+}
+
+pub fn Store.grouped(self, seed: Int, when: Bool = true) -> Store {
+  if when { Store { ..self, groups: random_groups(seed, @promotions) } } else { self }
+}
+
+pub fn Store.plus(self, take listed: Promotion) -> Store {
+  Store { ..self, promotions: @promotions + [listed] }
+}
+
+// Adds goods and promotions that have nothing to do with the others. It puts `name` before every
+// SKU, id and code, and keeps storewide offers to the department's goods.
 pub fn Store.add_department(edit self, name: Str, other: Store) {
   own = other.cart.lines.map(line => line.sku)
   @cart = Cart {
