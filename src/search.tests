@@ -10,9 +10,70 @@ import ./samples {
   with_random_floors,
 }
 
-fn first_guess(cart: Cart, promotions: [Promotion]) -> Int {
-  Search.new(Frozen.of(list_of(promotions)), cart).discount
+fn start(cart: Cart, promotions: [Promotion], groups: [PromotionGroup] = []) -> Search {
+  Search.new(Frozen.of(list_of(promotions, groups)), cart)
 }
+
+fn first_guess(cart: Cart, promotions: [Promotion]) -> Int { start(cart, promotions).discount }
+
+// How to run a search. By default its slices are a worker's.
+data Run {
+  slice_work: Int = 30_000,
+  memory: Size = 32 << 20,
+  max_slices: Int = Int.max_value(),
+  audits_each_receipt: Bool = false,
+}
+
+// The best receipt and its discount, and how many slices it took to be sure of it.
+data Finished { receipt: Receipt, discount: Int, slices: Int }
+
+fn finish(
+  cart: Cart,
+  promotions: [Promotion],
+  groups: [PromotionGroup] = [],
+  run: Run = Run {},
+) -> Finished {
+  var search = start(cart, promotions, groups), slices = 0, is_new = true
+  loop {
+    if is_new and run.audits_each_receipt {
+      model.audit(cart, promotions, search.receipt(), groups)
+    }
+
+    if search.is_finished() { break }
+    expect slices < run.max_slices
+    before = search.discount
+    search.advance(run.slice_work, run.memory)
+    slices += 1
+    expect search.discount >= before
+    is_new = search.discount > before
+  }
+
+  receipt = search.receipt()
+  Finished { discount: receipt.discount_cents, receipt, slices }
+}
+
+fn finish_within(
+  max_slices: Int,
+  cart: Cart,
+  promotions: [Promotion],
+  groups: [PromotionGroup] = [],
+) -> Finished {
+  finish(cart, promotions, groups, Run { max_slices })
+}
+
+// Small slices show the receipts that come before the best.
+const audited: Run = Run { slice_work: 500, memory: 1 << 20, audits_each_receipt: true }
+
+fn audited_discount(cart: Cart, promotions: [Promotion], groups: [PromotionGroup] = []) -> Int {
+  finish(cart, promotions, groups, audited).discount
+}
+
+fn expect_best(store: Store) {
+  expect audited_discount(store.cart, store.promotions, store.groups)
+    == model.best_discount(store.cart, store.promotions, store.groups)
+}
+
+// ## The first guess
 
 test "the first guess bundles the dearest items, while that saves something" {
   cart = cart_of([("a", 3, 100), ("b", 3, 400), ("c", 2, 300)])
@@ -47,7 +108,7 @@ test "a promotion that can only take so many items takes the dearest" {
   expect first_guess(cart, [at_most(1, bundle("pair", [("a b c", 2)], 100))]) == 600
 }
 
-test "with floors, it takes those that save most, unless they miss its minimum" {
+test "with floors, a promotion for a few items takes those that save most, if they meet its minimum" {
   cart = with_floors(cart_of([("whisky", 1, 2000), ("bread", 1, 400)], ["HALF"]), [1900])
   (min_cents, saved) = each((400, 200), (401, 100))
   expect first_guess(cart, [at_most(1, coupon("HALF", :percent(50), min_cents: min_cents))])
@@ -74,31 +135,14 @@ test "an empty cart and a free item have nothing to save" {
   expect first_guess(cart, [coupon("A", :cents(5)), bundle("b", [("a", 1)], 0)]) == 0
 }
 
-// Searches to the end in small slices, and audits each receipt on the way.
-fn searched(
-  cart: Cart,
-  promotions: [Promotion],
-  groups: [PromotionGroup] = [],
-  memory: Size = 1 << 20,
-) -> Int {
-  var search = Search.new(Frozen.of(list_of(promotions, groups)), cart)
-  model.audit(cart, promotions, search.receipt(), groups)
-  while not search.is_finished() {
-    before = search.discount
-    search.advance(500, memory)
-    expect search.discount >= before
-    if search.discount > before { model.audit(cart, promotions, search.receipt(), groups) }
-  }
-
-  search.receipt().discount_cents
-}
+// ## What a finished search finds
 
 test "lines of alike items are searched as one, and the first of them get the discount" {
   cart = cart_of([("a", 1, 500), ("b", 4, 500), ("c", 1, 400), ("a", 2, 500)])
   promotions = [bundle("three", [("a b c", 3)], 1440)]
   list = list_of(promotions)
   expect Contest.new(list, cart, list.roles_by_line(cart)).rows.map(row => row.quantity) == [7, 1]
-  expect final_receipt(cart, promotions).lines.map(line => line.discount_cents) == [20, 80, 0, 20]
+  expect finish(cart, promotions).receipt.lines.map(line => line.discount_cents) == [20, 80, 0, 20]
 }
 
 test "offers that a sale leaves no room for stay off the receipt, and within their group" {
@@ -106,7 +150,7 @@ test "offers that a sale leaves no room for stay off the receipt, and within the
   off = each(Reward.percent(5), Reward.cents(50))
   promotions = ["whisky", "gin"].map(sku => threshold(sku, 1000, off, sku))
     + [threshold("sale", 0, :percent(25))]
-  receipt = final_receipt(cart, promotions, [group("whisky gin", 1)])
+  receipt = finish(cart, promotions, [group("whisky gin", 1)]).receipt
   expect receipt.promotions.map(saving => saving.id) == ["sale"]
 }
 
@@ -118,64 +162,60 @@ test "two small bundles beat the large one that overlaps them" {
     bundle("right", [("c", 1), ("d", 1)], 800),
   ]
   expect first_guess(cart, bundles) == 300
-  expect searched(cart, bundles) == 400
+  expect audited_discount(cart, bundles) == 400
 }
 
 test "a limited coupon goes to the item where it takes most off, and not to the dearest" {
   cart = cart_of([("tv", 1, 1000), ("radio", 1, 800)], ["HALF"])
   promotions = [at_most(1, coupon("HALF", :percent(50))), threshold("sale", 0, :cents(700), "tv")]
   expect first_guess(cart, promotions) == 1000
-  expect searched(cart, promotions) == 700 + 400
+  expect audited_discount(cart, promotions) == 700 + 400
 
   // The first guess already allows for a percentage that has no rival.
   expect first_guess(cart, [promotions[0], threshold("sale", 0, :percent(70), "tv")]) == 700 + 400
 }
 
-test "a finished search finds what trying everything finds" {
+test "a finished search of a small cart finds what trying everything finds" {
   set_time_limit(120s)
   for seed in 0..1500 {
     (cart, promotions) = random_case(seed, items: 1 + seed % 5, promotion_count: 2 + seed % 3)
-    expect (seed, searched(cart, promotions)) == (seed, model.best_discount(cart, promotions))
+    expect (seed, audited_discount(cart, promotions))
+      == (seed, model.best_discount(cart, promotions))
   }
 }
 
-test "so does a search of a cart with more items, or more promotions" (seed: u32, is_long: Bool) {
-  set_time_limit(120s)
-  (cart, promotions) = if is_long { random_case(seed, 7, 2) } else { random_case(seed, 3, 5) }
-  expect searched(cart, promotions) == model.best_discount(cart, promotions)
+// More items than above, or else more promotions.
+fn larger_case(seed: Int, is_long: Bool) -> Store {
+  Store(if is_long { random_case(seed, 7, 2) } else { random_case(seed, 3, 5) })
 }
 
-test "so does a search at any price, or of long lines" (seed: u32, is_bulk: Bool) {
+test "a search of more items or more promotions finds the best" (seed: u32, is_long: Bool) {
   set_time_limit(120s)
-  (cart, promotions) = if is_bulk {
+  expect_best(larger_case(seed, is_long))
+}
+
+test "a search at any price, or of long lines, finds the best" (seed: u32, is_bulk: Bool) {
+  set_time_limit(120s)
+  case = if is_bulk {
     bulk_case(seed, [40, 20])
   } else {
     random_case(seed, 6, 3, tops: [1000, 100_000, 5_000_000_000])
   }
 
-  expect searched(cart, promotions) == model.best_discount(cart, promotions)
+  expect_best(Store(case))
 }
 
-test "so does a search for a meal deal" (seed: u32) {
-  (cart, promotions) = meal_case(seed)
-  expect searched(cart, promotions) == model.best_discount(cart, promotions)
-}
+test "a search for a meal deal finds the best" (seed: u32) { expect_best(Store(meal_case(seed))) }
 
-test "so does a search within limits" (seed: u32, is_long: Bool) {
+test "a search within limits finds the best" (seed: u32, is_long: Bool) {
   set_time_limit(120s)
-  (cart, plain) = if is_long { random_case(seed, 7, 2) } else { random_case(seed, 3, 5) }
-  promotions = with_limits(seed, cart, plain)
-  groups = random_groups(seed, promotions)
-  expect searched(cart, promotions, groups) == model.best_discount(cart, promotions, groups)
+  expect_best(larger_case(seed, is_long).limited(seed).grouped(seed))
 }
 
-test "so does a search with floors" (seed: u32, is_long: Bool, has_limits: Bool) {
+test "a search with floors finds the best" (seed: u32, is_long: Bool, has_limits: Bool) {
   set_time_limit(120s)
-  (unfloored, plain) = if is_long { random_case(seed, 7, 2) } else { random_case(seed, 3, 5) }
-  cart = with_random_floors(seed, unfloored)
-  promotions = if has_limits { with_limits(seed, cart, plain) } else { plain }
-  groups = if has_limits { random_groups(seed, promotions) } else { [] }
-  expect searched(cart, promotions, groups) == model.best_discount(cart, promotions, groups)
+  store = larger_case(seed, is_long).floored(seed)
+  expect_best(store.limited(seed, when: has_limits).grouped(seed, when: has_limits))
 }
 
 // In each of these departments the first guess is wrong, as in the test of two small bundles.
@@ -190,29 +230,40 @@ test "a cart of 500 lines gets the best of each of its 125 departments" {
     bundles.push(bundle("right{department}", [(c, 1), (d, 1)], 800))
   }
 
-  var search = Search.new(Frozen.of(list_of(bundles)), cart_of(skus.map(sku => (sku[..], 1, 500))))
-  expect search.discount == 125 * 300
-  while not search.is_finished() { search.advance(30_000, 32 << 20) }
-
-  expect search.receipt().discount_cents == 125 * 400
+  cart = cart_of(skus.map(sku => (sku[..], 1, 500)))
+  expect first_guess(cart, bundles) == 125 * 300
+  expect finish(cart, bundles).discount == 125 * 400
 }
 
-// Returns the best discount, and how many of a worker's slices it took to be sure of it.
-fn finish_within(
-  max_slices: Int,
-  cart: Cart,
-  promotions: [Promotion],
-  groups: [PromotionGroup] = [],
-) -> (Int, Int) {
-  var search = Search.new(Frozen.of(list_of(promotions, groups)), cart), slices = 0
-  while not search.is_finished() {
-    expect slices < max_slices
-    search.advance(30_000, 32 << 20)
-    slices += 1
-  }
-
-  (search.discount, slices)
+test "the answer doesn't depend on memory, or on the order of lines and promotions" (seed: u32) {
+  set_time_limit(120s)
+  (cart, promotions) = random_case(seed, 9, 5)
+  turned = Cart { ..cart, lines: cart.lines.reversed() }
+  forgetful = finish(turned, promotions.reversed(), run: Run { ..audited, memory: 0 })
+  expect audited_discount(cart, promotions) == forgetful.discount
 }
+
+test "limits that are too high to be reached don't change a receipt" (seed: u32) {
+  set_time_limit(120s)
+  (cart, promotions) = random_case(seed, 9, 5)
+  limited = promotions.map(listed => at_most(10_000, up_to(10_000_000_000, listed)))
+  expect finish(cart, limited, [group("p0 p1 p2 p3 p4", 5)]).receipt
+    == finish(cart, promotions).receipt
+}
+
+test "under limits, the answer doesn't depend on how a cart is cut into lines" (seed: u32) {
+  set_time_limit(120s)
+  (cart, plain) = random_case(seed, 8, 4)
+  promotions = with_limits(seed, cart, plain)
+  groups = random_groups(seed, promotions)
+  lines =
+    cart.lines.reversed().flat_map(line => List.filled(line.quantity, Line { ..line, quantity: 1 }))
+  cut_up = Cart { lines, coupons: cart.coupons + cart.coupons }
+  expect audited_discount(cart, promotions, groups)
+    == audited_discount(cut_up, promotions.reversed(), groups)
+}
+
+// ## How much work it takes
 
 test "an easy cart still finishes when a coupon gives away an item that's on sale" {
   departments =
@@ -220,17 +271,18 @@ test "an easy cart still finishes when a coupon gives away an item that's on sal
   promotions = departments.map(skus => bundle(skus[0], [(skus.join(" "), 4)], 300))
     + [coupon("FREE", :percent(100), "tea"), threshold("sale", 0, :percent(10), "tea")]
   cart = cart_of(departments.flatten().map(sku => (sku[..], 1, 100)) + [("tea", 1, 300)], ["FREE"])
-  expect finish_within(10, cart, promotions).0 == 8 * 100 + 300
+  expect finish_within(10, cart, promotions).discount == 8 * 100 + 300
 }
 
 test "items that offers make free cost no other savings, and little more work" {
   set_time_limit(120s)
   for seed in 0..100 {
     (cart, promotions) = grocery_case(seed)
-    (discount, slices) = finish_within(1000, cart, promotions)
+    Finished { discount, slices, .. } = finish_within(1000, cart, promotions)
     (fuller, more) = with_giveaways(seed, cart, promotions)
     gifts = fuller.subtotal() - cart.subtotal()
-    expect (seed, finish_within(10 * slices + 10, fuller, more).0) == (seed, discount + gifts)
+    expect (seed, finish_within(10 * slices + 10, fuller, more).discount)
+      == (seed, discount + gifts)
   }
 }
 
@@ -239,7 +291,7 @@ test "rival tiers in a group of one take little more work than no tiers" {
   tiers = rival_tiers(each("", "t5 t15 t25"))
   for seed in 0..40 {
     (cart, promotions) = grocery_case(seed)
-    (discount, slices) = finish_within(1000, cart, promotions)
+    Finished { discount, slices, .. } = finish_within(1000, cart, promotions)
     best_tier = if cart.subtotal() >= 15_000 {
       2500
     } else if cart.subtotal() >= 10_000 {
@@ -250,16 +302,16 @@ test "rival tiers in a group of one take little more work than no tiers" {
 
     expect (
       seed,
-      finish_within(3 * slices + 3, cart, promotions + tiers, [group("t5 t15 t25", 1)]).0,
+      finish_within(3 * slices + 3, cart, promotions + tiers, [group("t5 t15 t25", 1)]).discount,
     ) == (seed, discount + best_tier)
   }
 }
 
-test "so do tiers in each of a cart's departments" {
+test "tiers in each of a cart's departments take little more work than no tiers" {
   set_time_limit(120s)
   for seed in 0..40 {
     (cart, promotions) = grocery_case(seed)
-    (discount, slices) = finish_within(1000, cart, promotions)
+    Finished { discount, slices, .. } = finish_within(1000, cart, promotions)
     var tiers = List<Promotion>(), groups = List<PromotionGroup>()
     for department in 0..10 {
       skus = List.filled_by(6, flavor => "{department}-{flavor}").join(" ")
@@ -271,33 +323,37 @@ test "so do tiers in each of a cart's departments" {
       groups.push(group(ids.join(" "), 1))
     }
 
-    expect (seed, finish_within(5 * slices + 5, cart, promotions + tiers, groups).0)
+    expect (seed, finish_within(5 * slices + 5, cart, promotions + tiers, groups).discount)
       == (seed, discount + 10 * 30)
   }
 }
 
-test "so does a coupon for up to ten items that no rival wants" {
+test "a coupon for up to ten items that no rival wants takes little more work" {
   set_time_limit(120s)
   ten = at_most(10, coupon("TEN", :cents(100), min_cents: 2000))
   for seed in 0..40 {
     (cart, promotions) = grocery_case(seed)
-    (discount, slices) = finish_within(1000, cart, promotions)
+    Finished { discount, slices, .. } = finish_within(1000, cart, promotions)
     expect (
       seed,
-      finish_within(10 * slices + 10, Cart { ..cart, coupons: ["TEN"] }, promotions + [ten]).0,
+      finish_within(
+        10 * slices + 10,
+        Cart { ..cart, coupons: ["TEN"] },
+        promotions + [ten],
+      ).discount,
     ) == (seed, discount + 100)
   }
 }
 
-test "so does that coupon when a bottle's floor makes the dearest item the worst to take" {
+test "a coupon for up to ten items takes little more work when a floor makes the dearest the worst" {
   set_time_limit(120s)
   ten = at_most(10, coupon("TEN", :cents(100), min_cents: 2000))
   whisky = Line { sku: "whisky", quantity: 1, unit_cents: 2000, floor_cents: 1990 }
   for seed in 0..20 {
     (cart, promotions) = grocery_case(seed)
-    (discount, slices) = finish_within(1000, cart, promotions)
+    Finished { discount, slices, .. } = finish_within(1000, cart, promotions)
     fuller = Cart { lines: cart.lines + [whisky], coupons: ["TEN"] }
-    expect (seed, finish_within(10 * slices + 10, fuller, promotions + [ten]).0)
+    expect (seed, finish_within(10 * slices + 10, fuller, promotions + [ten]).discount)
       == (seed, discount + 100)
   }
 }
@@ -309,8 +365,9 @@ test "groups of promotions on 500 different lines get their best members" {
   promotions =
     List.filled_by(500, index => threshold(skus[index], 0, :cents(index + 1), skus[index]))
   pairs = List.filled_by(250, index => group("s{index} s{index + 250}", 1))
-  expect finish_within(10, cart, promotions, pairs).0 == (251 + 500) * 125
-  expect finish_within(10, cart, promotions, [group(skus.join(" "), 10)]).0 == (491 + 500) * 5
+  expect finish_within(10, cart, promotions, pairs).discount == (251 + 500) * 125
+  expect finish_within(10, cart, promotions, [group(skus.join(" "), 10)]).discount
+    == (491 + 500) * 5
 }
 
 test "a coupon for any one free item costs little more work when the dearest is on sale" {
@@ -318,9 +375,9 @@ test "a coupon for any one free item costs little more work when the dearest is 
   more = [at_most(1, coupon("FREE", :percent(100))), threshold("sale", 0, :percent(40), "roast")]
   for seed in 0..40 {
     (cart, promotions) = grocery_case(seed)
-    (discount, slices) = finish_within(1000, cart, promotions)
+    Finished { discount, slices, .. } = finish_within(1000, cart, promotions)
     fuller = Cart { lines: cart.lines + cart_of([("roast", 1, 2000)]).lines, coupons: ["FREE"] }
-    expect (seed, finish_within(10 * slices + 10, fuller, promotions + more).0)
+    expect (seed, finish_within(10 * slices + 10, fuller, promotions + more).discount)
       == (seed, discount + 2000)
   }
 }
@@ -329,9 +386,9 @@ test "floors that hold back a weekly shop's promotions still let its search fini
   set_time_limit(120s)
   for seed in 0..20 {
     (cart, promotions) = grocery_case(seed)
-    (discount, slices) = finish_within(1000, cart, promotions)
+    Finished { discount, slices, .. } = finish_within(1000, cart, promotions)
     floored = with_floors(cart, cart.lines.map(line => line.unit_cents * 3 / 4))
-    expect finish_within(20 * slices + 20, floored, promotions).0 <= discount
+    expect finish_within(20 * slices + 20, floored, promotions).discount <= discount
   }
 }
 
@@ -349,13 +406,13 @@ test "thirty departments that each lose something to floors are searched one by 
   }
 
   // The bundle fills three bottles, and leaves one of the sale's, which gets just its own share.
-  expect finish_within(200, Cart { lines }, promotions).0 == 30 * (600 + 80)
+  expect finish_within(200, Cart { lines }, promotions).discount == 30 * (600 + 80)
 }
 
 test "a search ends once every item is at its floor" {
   (cart, promotions) = hard_case()
   floored = with_floors(cart, cart.lines.map(line => line.unit_cents - 7))
-  expect finish_within(1, floored, promotions).0 == 40 * 7
+  expect finish_within(1, floored, promotions).discount == 40 * 7
 }
 
 test "a capped bundle and its rival finish on a line of 10,000 items" {
@@ -363,12 +420,14 @@ test "a capped bundle and its rival finish on a line of 10,000 items" {
     up_to(500, bundle("three", [("cola", 3)], 500)),
     threshold("tenth", 0, :percent(10), excludes: "three"),
   ]
-  expect finish_within(300, cart_of([("cola", 10_000, 300)]), promotions).0 == 500 + 9994 * 30
+  expect finish_within(300, cart_of([("cola", 10_000, 300)]), promotions).discount
+    == 500 + 9994 * 30
 }
 
-test "so do thousands of shirts under their multi-buy prices" {
-  expect finish_within(100, cart_of([("shirt", 9997, 2000)]), shirt_bundles()).0 == 4_998_000
-  expect finish_within(100, cart_of([("shirt", 1002, 2000)]), shirt_bundles()[..2]).0 == 450_600
+test "thousands of shirts finish under their multi-buy prices" {
+  expect finish_within(100, cart_of([("shirt", 9997, 2000)]), shirt_bundles()).discount == 4_998_000
+  expect finish_within(100, cart_of([("shirt", 1002, 2000)]), shirt_bundles()[..2]).discount
+    == 450_600
 }
 
 test "any quantity of one item gets its best mix of multi-buys, with little work for each item" {
@@ -383,7 +442,7 @@ test "any quantity of one item gets its best mix of multi-buys, with little work
 
     count = 1 + rng.below(min(quantity, 40))
     lines = List.filled_by(count, at => Line { ..whole, quantity: (quantity + at) / count })
-    expect (seed, finish_within(2 + quantity / 100, Cart { lines }, bundles).0)
+    expect (seed, finish_within(2 + quantity / 100, Cart { lines }, bundles).discount)
       == (seed, model.best_of_multi_buys(whole, bundles))
   }
 }
@@ -391,8 +450,8 @@ test "any quantity of one item gets its best mix of multi-buys, with little work
 test "at any quantity of three goods with floors, two bundles finish and beat either by itself" {
   set_time_limit(120s)
   (cart, bundles) = three_and_six_case(each(1..=40))
-  both = finish_within(100, cart, bundles).0
-  for listed in bundles { expect finish_within(100, cart, [listed]).0 <= both }
+  both = finish_within(100, cart, bundles).discount
+  for listed in bundles { expect finish_within(100, cart, [listed]).discount <= both }
 }
 
 test "two dozen wines with floors finish under any two bundles" {
@@ -400,8 +459,8 @@ test "two dozen wines with floors finish under any two bundles" {
   for seed in 0..30 {
     (cart, skus) = wines(20 + seed % 7, above_floor: 100 + 50 * (seed % 3))
     bundles = random_multi_buys(seed, skus, 1200)[..2]
-    both = finish_within(100, cart, bundles).0
-    for listed in bundles { expect finish_within(100, cart, [listed]).0 <= both }
+    both = finish_within(100, cart, bundles).discount
+    for listed in bundles { expect finish_within(100, cart, [listed]).discount <= both }
   }
 }
 
@@ -411,19 +470,19 @@ test "goods that share no promotion or group take about as long together as apar
     var together = Store {}, discount = 0, slices = 0
     for department in 0..4 {
       own = 4 * seed + department
-      (unfloored, plain) = random_case(own, 8, 4)
-      cart = if own % 2 == 0 { unfloored } else { with_random_floors(own, unfloored) }
-      promotions = if own % 3 == 0 { with_limits(own, cart, plain) } else { plain }
-      groups = if own % 5 == 0 { random_groups(own, promotions) } else { [] }
-      apart = finish_within(1000, cart, promotions, groups)
-      discount += apart.0
-      slices += apart.1
-      together.add_department("{department}-", Store { cart, promotions, groups })
+      store = Store(random_case(own, 8, 4))
+        .floored(own, when: own % 2 == 1)
+        .limited(own, when: own % 3 == 0)
+        .grouped(own, when: own % 5 == 0)
+      apart = finish_within(1000, store.cart, store.promotions, store.groups)
+      discount += apart.discount
+      slices += apart.slices
+      together.add_department("{department}-", store)
     }
 
     expect (
       seed,
-      finish_within(2 * slices + 1, together.cart, together.promotions, together.groups).0,
+      finish_within(2 * slices + 1, together.cart, together.promotions, together.groups).discount,
     ) == (seed, discount)
   }
 }
@@ -434,78 +493,49 @@ test "a storewide percentage without rivals adds no more work than floors that h
   for seed in 0..20 {
     (cart, promotions) = grocery_case(seed)
     floored = with_floors(cart, cart.lines.map(line => line.unit_cents / 2))
-    (discount, slices) = finish_within(1000, floored, promotions[1..])
-    expect finish_within(slices, cart, promotions[1..] + [half]).0 == discount + cart.subtotal() / 2
+    Finished { discount, slices, .. } = finish_within(1000, floored, promotions[1..])
+    expect finish_within(slices, cart, promotions[1..] + [half]).discount
+      == discount + cart.subtotal() / 2
   }
 }
 
-test "nor does a cap that all the cart's items wouldn't pass" {
+test "a cap that all the cart's items wouldn't pass adds no work" {
   set_time_limit(120s)
   for seed in 0..20 {
     (cart, promotions) = grocery_case(seed)
     floored = with_floors(cart, cart.lines.map(line => line.unit_cents * 3 / 4))
     fifth = threshold("fifth", 0, :percent(20))
-    (discount, slices) = finish_within(1000, floored, promotions[1..] + [fifth])
-    expect finish_within(slices, floored, promotions[1..] + [up_to(cart.subtotal() / 5, fifth)]).0
-      == discount
+    Finished { discount, slices, .. } = finish_within(1000, floored, promotions[1..] + [fifth])
+    expect finish_within(
+      slices,
+      floored,
+      promotions[1..] + [up_to(cart.subtotal() / 5, fifth)],
+    ).discount == discount
   }
 }
 
+// ## Carts that are too hard to finish
+
 test "goods that are too hard to finish don't keep the others from their best price" {
   var store = Store {}
-  store.add_department("", Store { cart: hard_case().0, promotions: hard_case().1 })
+  store.add_department("", Store(hard_case()))
   store.add_department("", Store {
     cart: cart_of([("shirt", 32, 2000)]),
     promotions: shirt_bundles(),
   })
 
   cart = Cart { ..store.cart, lines: each(store.cart.lines, store.cart.lines.reversed()) }
-  var search = Search.new(Frozen.of(list_of(store.promotions)), cart)
+  var search = start(cart, store.promotions)
   for _ in 0..3 { search.advance(30_000, 1 << 20) }
 
   expect not search.is_finished()
   expect search.receipt().lines.first_where(line => line.sku == "shirt")?.discount_cents == 15_500
 }
 
-test "the answer doesn't depend on memory, or on the order of lines and promotions" (seed: u32) {
-  set_time_limit(120s)
-  (cart, promotions) = random_case(seed, 9, 5)
-  turned = Cart { ..cart, lines: cart.lines.reversed() }
-  expect searched(cart, promotions) == searched(turned, promotions.reversed(), memory: 0)
-}
-
-fn final_receipt(cart: Cart, promotions: [Promotion], groups: [PromotionGroup] = []) -> Receipt {
-  var search = Search.new(Frozen.of(list_of(promotions, groups)), cart)
-  while not search.is_finished() { search.advance(30_000, 1 << 20) }
-
-  search.receipt()
-}
-
-test "limits that are too high to be reached don't change a receipt" (seed: u32) {
-  set_time_limit(120s)
-  (cart, promotions) = random_case(seed, 9, 5)
-  limited = promotions.map(listed => at_most(10_000, up_to(10_000_000_000, listed)))
-  expect final_receipt(cart, limited, [group("p0 p1 p2 p3 p4", 5)])
-    == final_receipt(cart, promotions)
-}
-
-test "under limits, the answer doesn't depend on how a cart is cut into lines" (seed: u32) {
-  set_time_limit(120s)
-  (cart, plain) = random_case(seed, 8, 4)
-  promotions = with_limits(seed, cart, plain)
-  groups = random_groups(seed, promotions)
-  lines =
-    cart.lines.reversed().flat_map(line => List.filled(line.quantity, Line { ..line, quantity: 1 }))
-  cut_up = Cart { lines, coupons: cart.coupons + cart.coupons }
-  expect searched(cart, promotions, groups) == searched(cut_up, promotions.reversed(), groups)
-}
-
 test "a cart that's too hard to finish still improves on its first guess" {
   (cart, promotions) = hard_case()
-  var search = Search.new(
-    Frozen.of(list_of([coupon("ALL", :percent(16), "gem", "GEMS low middle high")] + promotions)),
-    Cart { ..cart, coupons: ["ALL"] },
-  )
+  rival = coupon("ALL", :percent(16), "gem", "GEMS low middle high")
+  var search = start(Cart { ..cart, coupons: ["ALL"] }, [rival] + promotions)
   expect search.receipt().promotions.map(saving => saving.id) == ["ALL"]
   for _ in 0..5 { search.advance(30_000, 1 << 20) }
 
