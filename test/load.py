@@ -7,47 +7,18 @@ other tests share the machine. Each part prints how close it came.
 """
 import collections
 import json
-import os
 import random
-import signal
 import socket
-import subprocess
 import threading
 import time
 
+from harness import (
+    GEM_OFFERS, HARD, bundle, call, connect, had_no_time, line, offer, running_server, save_list, switch_to
+)
+
 SLACK = 2.0
-PORT = int(os.environ["PORT"])
-rng = random.Random(1)
-
-
-def line(sku, quantity, unit_cents):
-    return {"sku": sku, "quantity": quantity, "unit_cents": unit_cents}
-
-
-def with_floors(cart):
-    """Gives each line a floor from a tenth of its price to a little over it."""
-    floors = random.Random(2)
-    lines = [
-        {**each, "floor_cents": min(each["unit_cents"] * floors.randrange(10, 105) // 100, 10**10)}
-        for each in cart["lines"]
-    ]
-    return {**cart, "lines": lines}
-
-
-def offer(id, off, min_cents=0, **more):
-    kind = {"kind": "coupon", "code": id} if id.isupper() else {"kind": "threshold"}
-    return {"id": id, "off": off, "min_cents": min_cents, **kind, **more}
-
-
-def bundle(id, skus, quantity, price_cents):
-    parts = [{"skus": skus, "quantity": quantity}]
-    return {"id": id, "kind": "bundle", "parts": parts, "price_cents": price_cents}
-
-
-def save_list(version, promotions, groups=()):
-    with open("list.new", "w") as file:
-        json.dump({"version": version, "promotions": promotions, "groups": groups}, file)
-    os.rename("list.new", "list.json")
+SHOP = [bundle("three-teas", ["tea"], 3, 600)] + GEM_OFFERS
+EASY = {"lines": [line("tea", 4, 300)]}
 
 
 def audit(cart, promotions, receipt):
@@ -89,12 +60,9 @@ def exchange(title, promotions, calls, meanwhile=lambda: None):
 
     Returns the replies in the calls' order, each with the seconds that had `elapsed`.
     """
-    text = "".join(
-        json.dumps({"id": str(id), "deadline_ms": deadline_ms, "cart": cart}) + "\n"
-        for id, (cart, deadline_ms) in enumerate(calls)
-    ).encode()
+    text = b"".join(call(id, deadline_ms, cart) for id, (cart, deadline_ms) in enumerate(calls))
 
-    with socket.create_connection(("127.0.0.1", PORT), timeout=60) as connection:
+    with connect() as connection:
 
         def send():
             connection.sendall(text)
@@ -125,48 +93,25 @@ def exchange(title, promotions, calls, meanwhile=lambda: None):
     return replies
 
 
-def switch_to(version, promotions, groups=()):
+def use_list(version, promotions, groups=()):
     save_list(version, promotions, groups)
-    server.send_signal(signal.SIGHUP)
-    for _ in range(300):
-        time.sleep(0.1)
-        [reply] = exchange("waiting for the list", [], [({"lines": []}, 1000)])
-        if not had_no_time(reply) and reply["receipt"]["list"] == version:
-            return
-    raise AssertionError("the list didn't take effect")
+    switch_to(server, version)
 
 
 def discount(reply):
     return reply["receipt"]["discount_cents"]
 
 
-def had_no_time(reply):
-    return reply.get("error") == "no_time" and "receipt" not in reply
-
-
-# Rival tiers make the gems a partition problem, which doesn't finish.
-SHOP = [
-    bundle("three-teas", ["tea"], 3, 600),
-    offer("GEMS", {"percent": 10}, skus=["gem"]),
-    offer("low", {"cents": 2_000_000}, 9_000_000, skus=["gem"], excludes=["GEMS"]),
-    offer("middle", {"cents": 3_000_000}, 12_000_000, skus=["gem"], excludes=["GEMS", "low"]),
-    offer("high", {"cents": 4_000_000}, 15_000_000, skus=["gem"], excludes=["GEMS", "low", "middle"]),
-]
-EASY = {"lines": [line("tea", 4, 300)]}
-HARD = {"lines": [line("gem", 1, rng.randrange(10**6, 2 * 10**6)) for _ in range(40)], "coupons": ["GEMS"]}
-
-
 def on_time(deadline_ms, count):
     """Sends hard calls 2 ms apart on one connection, and returns how many were answered in time."""
     sent = []
-    with socket.create_connection(("127.0.0.1", PORT), timeout=60) as connection:
-        connection.setsockopt(socket.IPPROTO_TCP, socket.TCP_NODELAY, 1)
+    with connect() as connection:
 
         def send():
             for id in range(count):
-                call = json.dumps({"id": str(id), "deadline_ms": deadline_ms, "cart": HARD}) + "\n"
+                text = call(id, deadline_ms, HARD)
                 sent.append(time.monotonic())
-                connection.sendall(call.encode())
+                connection.sendall(text)
                 time.sleep(0.002)
             connection.shutdown(socket.SHUT_WR)
 
@@ -224,7 +169,7 @@ def rush():
 
 def nobody_is_cut_short():
     promotions = SHOP + [bundle(f"shirts-{size}", ["shirt"], size, price) for size, price in [(3, 4800), (4, 6200), (5, 7500)]]
-    switch_to("shirts", promotions)
+    use_list("shirts", promotions)
     for quantity, saved in [(12, 5500), (9997, 4_998_000)]:
         calls = [({"lines": [line("shirt", quantity, 2000)]}, 60_000)] * 2000
         replies = exchange(f"2,000 calls for {quantity} shirts", promotions, calls)
@@ -247,58 +192,89 @@ def nobody_is_cut_short():
     raise AssertionError("no round served the short calls")
 
 
-def largest_inputs():
-    # Every line has 64 promotions, and those that stack are worth more than some items cost.
-    skus = [f"sku-{i}" for i in range(500)]
-    offers = [offer(f"C{i}", {"percent": 3 + i}, skus=rng.sample(skus, 500 - 20 * i)) for i in range(16)]
+SKUS = [f"sku-{i}" for i in range(500)]
+
+
+def largest_list():
+    """Every line has 64 promotions, and those that stack are worth more than some items cost."""
+    rng = random.Random(1)
+    offers = [offer(f"C{i}", {"percent": 3 + i}, skus=rng.sample(SKUS, 500 - 20 * i)) for i in range(16)]
     offers += [offer(f"t{i}", {"cents": 10**10}, 10**10) for i in range(24)]
     for each in offers:
         each["excludes"] = [other["id"] for other in rng.sample(offers, 2)]
-    promotions = offers + [bundle(f"b{i}", skus, 2 + i, 10**10) for i in range(12)]
-    promotions += [bundle(f"{sku}-{i}", [sku], 2 + i, 10**10) for sku in skus for i in range(12)]
-    promotions += [bundle(f"other-{i}", [f"other-{i}"], 2, 1) for i in range(20_000 - len(promotions))]
-    switch_to("largest", promotions)
+    promotions = offers + [bundle(f"b{i}", SKUS, 2 + i, 10**10) for i in range(12)]
+    promotions += [bundle(f"{sku}-{i}", [sku], 2 + i, 10**10) for sku in SKUS for i in range(12)]
+    return promotions + [bundle(f"other-{i}", [f"other-{i}"], 2, 1) for i in range(20_000 - len(promotions))]
 
-    lines = [line(sku, 20, rng.randrange(10**10 + 1)) for sku in skus]
-    cart = {"lines": lines, "coupons": [f"C{i}" for i in range(16)]}
-    one_line = {**cart, "lines": [line("sku-0", 10_000, 10**10)]}
+
+def largest_carts():
+    rng = random.Random(3)
+    lines = [line(sku, 20, rng.randrange(10**10 + 1)) for sku in SKUS]
+    dear = {"lines": lines, "coupons": [f"C{i}" for i in range(16)]}
+    one_line = {**dear, "lines": [line("sku-0", 10_000, 10**10)]}
     # At lower prices, the promotions can't make everything free, so the search has to go on.
-    cheaper = {"lines": [line(sku, 20, rng.randrange(10**9)) for sku in skus]}
-    replies = exchange("the largest carts", promotions, [(cart, 4000), (one_line, 4000), (cheaper, 4000)])
+    cheaper = {"lines": [line(sku, 20, rng.randrange(10**9)) for sku in SKUS]}
+    return dear, one_line, cheaper
+
+
+def with_floors(cart):
+    """Gives each line a floor from a tenth of its price to a little over it."""
+    floors = random.Random(2)
+    lines = [
+        {**each, "floor_cents": min(each["unit_cents"] * floors.randrange(10, 105) // 100, 10**10)}
+        for each in cart["lines"]
+    ]
+    return {**cart, "lines": lines}
+
+
+def price_largest_carts(title, promotions):
+    """Returns their receipts, without floors and with them."""
+    replies = exchange(title, promotions, [(cart, 4000) for cart in largest_carts()])
+    replies += exchange(f"{title}, with floors", promotions, [(with_floors(cart), 4000) for cart in largest_carts()])
     assert all(discount(reply) > 0 for reply in replies)
+    return [reply["receipt"] for reply in replies]
 
-    floored = [(with_floors(each), 4000) for each in (cart, one_line, cheaper)]
-    assert all(discount(reply) > 0 for reply in exchange("the largest carts, with floors", promotions, floored))
 
-    # Codes that fill the rest of a call's 1 MiB mustn't change the price, or slow the search.
-    def with_codes(codes):
-        return {"lines": [line(f"other-{i}", 2, 300) for i in range(500)], "coupons": codes}
+def largest_carts_get_discounts():
+    promotions = largest_list()
+    use_list("largest", promotions)
+    price_largest_carts("the largest carts", promotions)
 
-    calls = [(with_codes(codes), 4000) for codes in ([], ["x" * 1_000_000], ["x" * 63_000] * 16)]
-    replies = exchange("the longest codes", promotions, calls * 20)
-    assert all(reply["finished"] and discount(reply) == 500 * 599 for reply in replies)
 
-    exchange("200 of the largest carts", promotions, [(cart, 2000), (cheaper, 2000)] * 100)
-
-    # Now every promotion has both of its limits, and the most groups compete for the carts' promotions.
+def largest_carts_keep_to_limits():
+    # Every promotion has both of its limits, and the most groups compete for the carts' promotions.
+    rng, promotions = random.Random(4), largest_list()
     for each in promotions:
         each["max_sets" if each["kind"] == "bundle" else "max_items"] = rng.choice([1, 3, 100, 10_000])
         each["max_cents"] = rng.choice([10**7, 10**9, 10**10])
     ids = [each["id"] for each in promotions]
     groups = [{"promotions": ids, "max_per_cart": 300}]
     groups += [{"promotions": rng.sample(ids[:6052], 100), "max_per_cart": 1 + i % 9} for i in range(999)]
-    switch_to("limited", promotions, groups)
+    use_list("limited", promotions, groups)
 
-    calls = [(cart, 4000), (one_line, 4000), (cheaper, 4000)]
-    replies = exchange("the largest carts, with limits", promotions, calls)
-    replies += exchange("the largest carts, with limits and floors", promotions, floored)
-    for reply in replies:
-        assert discount(reply) > 0
-        audit_limits(promotions, groups, reply["receipt"])
+    for receipt in price_largest_carts("the largest carts under limits", promotions):
+        audit_limits(promotions, groups, receipt)
+
+
+def many_of_the_largest_carts_are_answered():
+    promotions = largest_list()
+    use_list("crowded", promotions)
+    dear, _, cheaper = largest_carts()
+    exchange("200 of the largest carts", promotions, [(dear, 2000), (cheaper, 2000)] * 100)
+
+
+def longest_codes_change_nothing():
+    # Codes that fill the rest of a call's 1 MiB mustn't change the price, or slow the search.
+    promotions = largest_list()
+    use_list("codes", promotions)
+    lines = [line(f"other-{i}", 2, 300) for i in range(500)]
+    calls = [({"lines": lines, "coupons": codes}, 4000) for codes in ([], ["x" * 1_000_000], ["x" * 63_000] * 16)]
+    replies = exchange("the longest codes", promotions, calls * 20)
+    assert all(reply["finished"] and discount(reply) == 500 * 599 for reply in replies)
 
 
 def shutdown():
-    switch_to("shop", SHOP)
+    switch_to(server, "shop")
 
     def stop():
         time.sleep(1)
@@ -310,18 +286,13 @@ def shutdown():
 
 
 save_list("shop", SHOP)
-command = [os.environ["PROGRAM"], "--listen", f"127.0.0.1:{PORT}", "--promotions", "list.json"]
-with open("server.log", "w") as log:
-    server = subprocess.Popen(command, stdout=subprocess.PIPE, stderr=log)
-try:
-    assert server.stdout.readline().startswith(b"listening")
+with running_server("shop") as server:
     many_calls()
     rush()
     usual_deadlines()
     nobody_is_cut_short()
-    largest_inputs()
+    largest_carts_get_discounts()
+    longest_codes_change_nothing()
+    many_of_the_largest_carts_are_answered()
+    largest_carts_keep_to_limits()
     shutdown()
-    assert "lost its searches" not in open("server.log").read()
-finally:
-    server.kill()
-    print(open("server.log").read())

@@ -5,72 +5,15 @@ Every one of those has to be finished and on time. The server has just one searc
 no other can cover for it. A busy machine can spoil a round, but a server that stalls spoils them all.
 """
 import json
-import os
 import random
-import signal
 import socket
-import subprocess
 import threading
 import time
 
-PORT = int(os.environ["PORT"])
+from harness import GEM_OFFERS, HARD, call, connect, had_no_time, line, offer, running_server, save_list, switch_to
+
 DEADLINE_MS = 50
-EASY = {"lines": [{"sku": "tea", "quantity": 1, "unit_cents": 300}]}
-
-# Rival tiers make the gems a partition problem, which doesn't finish.
-rng = random.Random(1)
-HARD = {
-    "lines": [{"sku": "gem", "quantity": 1, "unit_cents": rng.randrange(10**6, 2 * 10**6)} for _ in range(40)],
-    "coupons": ["GEMS"],
-}
-
-
-def coupon(id, skus):
-    return {"id": id, "kind": "coupon", "code": id, "off": {"percent": 10}, "skus": skus}
-
-
-def tier(id, min_cents):
-    terms = {"min_cents": min_cents, "off": {"cents": min_cents // 4}, "skus": ["gem"]}
-    return {"id": id, "kind": "threshold", "excludes": ["GEMS", "low", "middle", "high"], **terms}
-
-
-def save(version, others):
-    tiers = [tier("low", 9_000_000), tier("middle", 12_000_000), tier("high", 15_000_000)]
-    promotions = [coupon("GEMS", ["gem"])] + tiers + others
-    with open(f"{version}.json", "w") as file:
-        file.write(json.dumps({"version": version, "promotions": promotions}))
-
-
-def connect():
-    connection = socket.create_connection(("127.0.0.1", PORT), timeout=60)
-    connection.setsockopt(socket.IPPROTO_TCP, socket.TCP_NODELAY, 1)
-    return connection
-
-
-def call(id, deadline_ms, cart):
-    return json.dumps({"id": str(id), "deadline_ms": deadline_ms, "cart": cart}).encode() + b"\n"
-
-
-def had_no_time(reply):
-    return reply.get("error") == "no_time"
-
-
-def list_in_effect():
-    with connect() as connection:
-        connection.sendall(call(0, DEADLINE_MS, EASY))
-        reply = json.loads(connection.makefile("rb").readline())
-        return None if had_no_time(reply) else reply["receipt"]["list"]
-
-
-def switch_to(version):
-    os.link(f"{version}.json", "list.new")
-    os.rename("list.new", "list.json")
-    server.send_signal(signal.SIGHUP)
-    for _ in range(3000):
-        if list_in_effect() == version:
-            return
-        time.sleep(0.01)
-    raise AssertionError("the list didn't take effect")
+EASY = {"lines": [line("tea", 1, 300)]}
 
 
 def spoiled_during(action):
@@ -106,14 +49,14 @@ def spoiled_during(action):
 
 
 def with_no_call_open():
-    switch_to("small")
+    switch_to(server, "small")
 
 
 def during_a_search(meanwhile=lambda: None):
     with connect() as connection:
         connection.sendall(call(0, 1000, HARD))
         time.sleep(0.5)
-        switch_to("small")
+        switch_to(server, "small")
         meanwhile()
         assert json.loads(connection.makefile("rb").readline())["receipt"]["list"] == "large"
 
@@ -132,7 +75,7 @@ def during_a_search_that_newer_ones_crowd_out():
 
 def check(replace):
     def there_and_back():
-        switch_to("large")
+        switch_to(server, "large")
         replace()
         time.sleep(3)  # The server may put off some of the work.
 
@@ -143,17 +86,12 @@ def check(replace):
     print(f"{replace.__name__}: spoiled calls by round: {rounds}")
 
 
+rng = random.Random(1)
 skus = [f"sku-{i:08}" for i in range(100_000)]
-save("small", [])
-save("large", [coupon(f"C{i}", rng.sample(skus, 200)) for i in range(19_000)])
-os.link("small.json", "list.json")
+save_list("small", GEM_OFFERS)
+save_list("large", GEM_OFFERS + [offer(f"C{i}", {"percent": 10}, skus=rng.sample(skus, 200)) for i in range(19_000)])
 
-command = [os.environ["PROGRAM"], "--listen", f"127.0.0.1:{PORT}", "--promotions", "list.json"]
-server = subprocess.Popen(command, stdout=subprocess.PIPE, env={**os.environ, "STET_CORES": "2"})
-try:
-    assert server.stdout.readline().startswith(b"listening")
+with running_server("small", STET_CORES="2") as server:
     check(with_no_call_open)
     check(during_a_search)
     check(during_a_search_that_newer_ones_crowd_out)
-finally:
-    server.kill()
