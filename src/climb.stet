@@ -20,7 +20,7 @@ pub fn start(contest: Contest) -> (Climb, Proposal) {
   (Climb { order, worth: guess.worth }, guess)
 }
 
-// Moves one contender to another place in the order, and keeps it there unless that's worse.
+// Moves one contender to another position in the order, and keeps it there unless that's worse.
 // Returns that order's proposal, or none once it has given up.
 pub fn Climb.next(edit self, contest: Contest) -> Proposal? {
   if @order.size < 2 or @fruitless_tries >= tries_per_contender * @order.size { return none }

@@ -287,8 +287,8 @@ fn Contest.alternatives_among(self, contenders: [Size]) -> List<Slots> {
 
 fn Contest.add_entries(edit self) {
   for row in List.filled_by(@rows.size, row => Size(row)).sorted_by(row => -@rows[row].unit_cents) {
-    for slot, place in @rows[row].slots {
-      @contenders[place.contender].parts[place.part].entries.push(Entry { row, slot })
+    for at, slot in @rows[row].slots {
+      @contenders[slot.contender].parts[slot.part].entries.push(Entry { row, slot: at })
     }
   }
 
@@ -336,8 +336,8 @@ pub fn Contest.picks(self, lots: [Lot]) -> List<Pick> {
   for lot in lots {
     if lot.slots == 0 { continue }
     var promotions = List<Size>()
-    for slot, place in @rows[lot.row].slots {
-      if has(lot.slots, slot) { promotions.push(@contenders[place.contender].promotion) }
+    for at, slot in @rows[lot.row].slots {
+      if has(lot.slots, at) { promotions.push(@contenders[slot.contender].promotion) }
     }
 
     var line_start = 0

@@ -84,16 +84,16 @@ fn allow_sets(edit best: [Int], rung: Rung) {
     return
   }
 
-  // Batches of 1, 2, 4 and so on, each taken or not, make every number of sets up to the limit.
-  var left = rung.most_sets, batch = 1
+  // Blocks of 1, 2, 4 and so on, each taken or not, make every number of sets up to the limit.
+  var left = rung.most_sets, block = 1
   while left > 0 {
-    sets = min(batch, left)
+    sets = min(block, left)
     for owed in 0..best.size - sets * rung.size {
       best[owed] = max(best[owed], best[owed + sets * rung.size] - sets * rung.set_cost())
     }
 
     left -= sets
-    batch *= 2
+    block *= 2
   }
 }
 

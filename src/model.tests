@@ -212,12 +212,12 @@ pub fn audit(cart: Cart, promotions: [Promotion], receipt: Receipt, groups: [Pro
     printed = receipt.lines[index]
     expect printed.sku == line.sku and printed.quantity == line.quantity
     expect printed.total_cents == line.quantity * line.unit_cents - printed.discount_cents
-    expect printed.items.sum(group => group.quantity) <= line.quantity
-    expect printed.items.sum(group => group.promotions.sum(each => each.discount_cents))
+    expect printed.items.sum(items => items.quantity) <= line.quantity
+    expect printed.items.sum(items => items.promotions.sum(each => each.discount_cents))
       == printed.discount_cents
-    for group in printed.items {
-      var batch = Batch { line, quantity: group.quantity, toward: 0 }
-      for saving in group.promotions {
+    for items in printed.items {
+      var batch = Batch { line, quantity: items.quantity, toward: 0 }
+      for saving in items.promotions {
         at = promotions.find_where(each => each.id == saving.id) else panic("it's not listed")
         expect 0 <= saving.discount_cents <= most_off(promotions[at], batch)
         batch.toward |= u64(1) << at
@@ -225,7 +225,7 @@ pub fn audit(cart: Cart, promotions: [Promotion], receipt: Receipt, groups: [Pro
       }
 
       expect may_count(cart, promotions, line.sku, batch.toward)
-      expect group.promotions.sum(each => each.discount_cents) <= batch.above_floor()
+      expect items.promotions.sum(each => each.discount_cents) <= batch.above_floor()
       batches.push(batch)
     }
   }

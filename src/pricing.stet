@@ -3,13 +3,13 @@
 part proofs/pricing
 
 import ./cart { Cart, Cents, Line, Name, Quantity }
-import ./priced_line { Allowance, Group, PricedLine }
+import ./priced_line { Allowance, Batch, PricedLine }
 import ./promotions {
   Bundle, Deal, MaxCount, Part, Promotion, PromotionGroup, PromotionList, Reward, is_only_part,
   is_role, Role, percent_of,
 }
 import ./rules { Tally }
-import ./spreading { Discount, Place }
+import ./spreading { Discount, Address }
 
 // Some of a line's items, and the positions in the list of the promotions that they count toward.
 pub data Pick { line: Size, quantity: Quantity, promotions: List<Size> }
@@ -38,9 +38,9 @@ pub fn Pricing.discount(self) -> Int {
 pub fn Pricing.out_of_room(self) -> Set<Size> {
   var full = Set<Size>(), with_room = Set<Size>()
   for line in @lines {
-    for index, group in line.groups {
+    for index, batch in line.batches {
       room = line.room(index)
-      for share in group.shares {
+      for share in batch.shares {
         if room == 0 {
           full.add(share.promotion)
         } else if share.cents < share.limit {
@@ -89,12 +89,12 @@ pub spec fn are_lines_of(cart: Cart, lines: [PricedLine]) -> Bool {
 }
 
 pub spec fn keeps_to_percentages(promotions: [Promotion], priced: PricedLine) -> Bool {
-  every group in priced.groups {
+  every batch in priced.batches {
     every position, promotion in promotions {
       rules.is_within_percent(
         promotion.deal.value,
-        group.given_by(position),
-        group.quantity,
+        batch.given_by(position),
+        batch.quantity,
         priced.line.unit_cents,
       )
     }
@@ -103,14 +103,14 @@ pub spec fn keeps_to_percentages(promotions: [Promotion], priced: PricedLine) ->
 
 pub spec fn Pricing.keeps_exclusions(self, promotions: [Promotion]) -> Bool {
   every line in @lines {
-    every group in line.groups { is_free_of_rivals(promotions, group) }
+    every batch in line.batches { is_free_of_rivals(promotions, batch) }
   }
 }
 
-pub spec fn is_free_of_rivals(promotions: [Promotion], group: Group) -> Bool {
+pub spec fn is_free_of_rivals(promotions: [Promotion], batch: Batch) -> Bool {
   every a, first in promotions {
     every b, second in promotions {
-      if group.counts_toward(a) and group.counts_toward(b) {
+      if batch.counts_toward(a) and batch.counts_toward(b) {
         not rules.exclude_each_other(first, second)
       }
     }
@@ -119,7 +119,7 @@ pub spec fn is_free_of_rivals(promotions: [Promotion], group: Group) -> Bool {
 
 // Items that count toward one promotion.
 data Counted {
-  place: Place,
+  address: Address,
   part: Size,
   quantity: Quantity,
   unit_cents: Cents,
@@ -143,7 +143,7 @@ pub fn price(list: PromotionList, cart: Cart, picks: [Pick]) -> Pricing fails In
   var discounts = Map<Size, Discount>()
   counted = count_items(list, cart, picks, edit lines)
   for promotion, items in counted {
-    invariant spreading.have_own_places(lines, discounts)
+    invariant spreading.have_own_addresses(lines, discounts)
     invariant are_earned(list, cart, lines, discounts)
 
     listed = list.promotions[promotion]
@@ -165,7 +165,7 @@ pub fn price(list: PromotionList, cart: Cart, picks: [Pick]) -> Pricing fails In
     within_limits(list.promotions, line, unspread[at])
   }
 
-  if lines.any(line => line.groups.any(group => has_rivals(list, group))) { fail Invalid.rivals }
+  if lines.any(line => line.batches.any(batch => has_rivals(list, batch))) { fail Invalid.rivals }
   if not list.groups.is_empty() and not list.has_places_for(ids_that_save(list, lines)) {
     fail Invalid.over_limit
   }
@@ -185,8 +185,8 @@ fn ids_that_save(list: PromotionList, lines: [PricedLine]) -> List<Name> {
       ids.has(promotion.id) or spreading.given_by(lines[..at], position) == 0
     }
 
-    for group in line.groups {
-      for share in group.shares {
+    for batch in line.batches {
+      for share in batch.shares {
         if share.cents > 0 { ids.add(list.promotions[share.promotion].id) }
       }
     }
@@ -195,20 +195,20 @@ fn ids_that_save(list: PromotionList, lines: [PricedLine]) -> List<Name> {
   ids.keys()
 }
 
-fn has_rivals(list: PromotionList, group: Group) -> Bool {
-  claim if not result { is_free_of_rivals(list.promotions, group) }
+fn has_rivals(list: PromotionList, batch: Batch) -> Bool {
+  claim if not result { is_free_of_rivals(list.promotions, batch) }
 
-  group.shares.any(a => group.shares.any(b => list.are_rivals(a.promotion, b.promotion)))
+  batch.shares.any(a => batch.shares.any(b => list.are_rivals(a.promotion, b.promotion)))
 }
 
-// Adds a group to the lines for each pick, and returns the items that count toward each promotion.
+// Adds a batch to the lines for each pick, and returns the items that count toward each promotion.
 fn count_items(
   list: PromotionList,
   cart: Cart,
   picks: [Pick],
   edit lines: [PricedLine],
 ) -> Map<Size, List<Counted>> {
-  proved require are_lines_of(cart, lines) and every line in lines { line.groups.is_empty() }
+  proved require are_lines_of(cart, lines) and every line in lines { line.batches.is_empty() }
   claim are_lines_of(cart, lines)
   claim if succeeds { are_counted_in(list, cart, lines, result) }
   claim every promotion: Size { spreading.given_by(lines, promotion) == 0 }
@@ -224,12 +224,12 @@ fn count_items(
 
     spec before = lines
     line = cart.lines[pick.line]
-    group = lines[pick.line].groups.size
+    batch = lines[pick.line].batches.size
     add_pick(edit lines[pick.line], list, pick)
 
     roles = list.roles(cart, line.sku)
     for share, promotion in pick.promotions {
-      invariant are_in_place(list, cart, lines, counted)
+      invariant are_at_addresses(list, cart, lines, counted)
       invariant every each: Size {
         every at, priced in before {
           is_added = at == pick.line and pick.promotions[..share].has(each)
@@ -240,7 +240,7 @@ fn count_items(
 
       role = roles.first_where(each => each.promotion == promotion) else fail Invalid.not_covered
       counted.get_or_insert(promotion, []).push(Counted {
-        place: Place { line: pick.line, group, share },
+        address: Address { line: pick.line, batch, share },
         part: role.part,
         quantity: pick.quantity,
         unit_cents: line.unit_cents,
@@ -267,7 +267,7 @@ fn add_pick(edit priced: PricedLine, list: PromotionList, pick: Pick) {
   claim if succeeds { has_added(priced, old priced, pick) }
 
   allowed = allowances(list, priced.line, pick)
-  if not priced.add_group(pick.quantity, allowed) { fail Invalid.too_many_items }
+  if not priced.add_batch(pick.quantity, allowed) { fail Invalid.too_many_items }
 }
 
 // Fails if the pick has a promotion twice, which would double its limit.
@@ -297,7 +297,7 @@ fn allowances(list: PromotionList, line: Line, pick: Pick) -> List<Allowance> {
 fn Counted.value(self) -> Size { @quantity * @unit_cents }
 
 fn discount_for(promotion: Promotion, items: [Counted]) -> Discount {
-  claim if succeeds { result.places == items.map(item => item.place) }
+  claim if succeeds { result.addresses == items.map(item => item.address) }
   claim if succeeds
       and every item in items { is_only_part(promotion.deal.value, item.sku, item.part) } {
     rules.meet_terms(tallies_of(items), promotion.deal.value)
@@ -320,7 +320,7 @@ fn discount_for(promotion: Promotion, items: [Counted]) -> Discount {
     Discount {
       cents: cap,
       weights: weights_under_cap(cap, discount, items),
-      places: discount.places,
+      addresses: discount.addresses,
     }
   } else {
     discount
@@ -381,7 +381,7 @@ fn reward_for(off: Reward, min_cents: Cents, items: [Counted]) -> Discount {
     :percent(percent) => {
       weights: List<Size> =
         items.map(item => item.quantity * percent_of(percent, item.unit_cents, item.unit_room))
-      Discount { cents: weights.sum(), places: items.map(item => item.place), weights }
+      Discount { cents: weights.sum(), addresses: items.map(item => item.address), weights }
     }
   }
 }
@@ -389,7 +389,7 @@ fn reward_for(off: Reward, min_cents: Cents, items: [Counted]) -> Discount {
 fn by_value(cents: Size, items: [Counted]) -> Discount {
   Discount {
     cents,
-    places: items.map(item => item.place),
+    addresses: items.map(item => item.address),
     weights: items.map(item => item.value()),
   }
 }

@@ -3,7 +3,7 @@ part proofs/receipt
 
 import json { Json }
 import ./cart { Cart, Name, Quantity }
-import ./priced_line { Group, PricedLine }
+import ./priced_line { Batch, PricedLine }
 import ./pricing {
   Pricing, are_lines_of, is_free_of_rivals, keeps_to_percentages, saves, tallies_by_line,
 }
@@ -138,37 +138,37 @@ fn savings_by_promotion(pricing: Pricing) -> Map<Size, Int> {
   var savings = Map<Size, Int>()
   for line in pricing.lines {
     spec before = savings
-    for index, group in line.groups {
+    for index, batch in line.batches {
       invariant total_of(savings)
         == total_of(before)
-          + line.groups[..index].sum(done => done.shares.sum(share => share.cents))
+          + line.batches[..index].sum(done => done.shares.sum(share => share.cents))
       invariant every each: Size {
         saved_by(savings, each)
-          == saved_by(before, each) + line.groups[..index].sum(done => done.given_by(each))
+          == saved_by(before, each) + line.batches[..index].sum(done => done.given_by(each))
       }
 
-      add_savings(edit savings, group)
+      add_savings(edit savings, batch)
     }
   }
 
   savings
 }
 
-fn add_savings(edit savings: Map<Size, Int>, group: Group) {
+fn add_savings(edit savings: Map<Size, Int>, batch: Batch) {
   proved require every _, cents in savings { cents > 0 }
   claim every _, cents in savings { cents > 0 }
-  claim total_of(savings) == total_of(old savings) + group.shares.sum(share => share.cents)
+  claim total_of(savings) == total_of(old savings) + batch.shares.sum(share => share.cents)
   claim every each: Size {
-    saved_by(savings, each) == saved_by(old savings, each) + group.given_by(each)
+    saved_by(savings, each) == saved_by(old savings, each) + batch.given_by(each)
   }
 
-  for at, share in group.shares {
+  for at, share in batch.shares {
     invariant total_of(savings)
-      == total_of(old savings) + group.shares[..at].sum(done => done.cents)
+      == total_of(old savings) + batch.shares[..at].sum(done => done.cents)
     invariant every each: Size {
       saved_by(savings, each)
         == saved_by(old savings, each)
-          + group.shares[..at].sum(done => if done.promotion == each { done.cents } else { 0 })
+          + batch.shares[..at].sum(done => if done.promotion == each { done.cents } else { 0 })
     }
 
     if share.cents > 0 { savings.get_or_insert(share.promotion, 0) += share.cents }
@@ -186,7 +186,7 @@ fn receipt_line(list: PromotionList, savings: Map<Size, Int>, priced: PricedLine
     rules.keeps_to_percentages(list.promotions, result)
   }
 
-  claim if every group in priced.groups { is_free_of_rivals(list.promotions, group) } {
+  claim if every batch in priced.batches { is_free_of_rivals(list.promotions, batch) } {
     every items in result.items { rules.is_free_of_rivals(list.promotions, items) }
   }
 
@@ -200,7 +200,7 @@ fn receipt_line(list: PromotionList, savings: Map<Size, Int>, priced: PricedLine
 
   subtotal_cents = priced.line.subtotal()
   discount_cents = priced.discount()
-  all_items = priced.groups.map(group => items_of(list, savings, group))
+  all_items = priced.batches.map(batch => items_of(list, savings, batch))
   items = all_items.filter(each => not each.promotions.is_empty())
   prove every position, promotion in list.promotions {
     all_items.sum(each => rules.saved_in(each.promotions, promotion)) == priced.given_by(position)
@@ -227,23 +227,23 @@ fn receipt_line(list: PromotionList, savings: Map<Size, Int>, priced: PricedLine
   }
 }
 
-fn items_of(list: PromotionList, savings: Map<Size, Int>, group: Group) -> Items {
-  proved require every share in group.shares { share.cents == 0 or savings.has(share.promotion) }
-  claim result.quantity == group.quantity
-  claim result.promotions.sum(each => each.discount_cents) == group.shares.sum(share => share.cents)
+fn items_of(list: PromotionList, savings: Map<Size, Int>, batch: Batch) -> Items {
+  proved require every share in batch.shares { share.cents == 0 or savings.has(share.promotion) }
+  claim result.quantity == batch.quantity
+  claim result.promotions.sum(each => each.discount_cents) == batch.shares.sum(share => share.cents)
   claim every position, promotion in list.promotions {
     rules.count_toward(result, promotion)
-      == (group.counts_toward(position) and savings.has(position))
+      == (batch.counts_toward(position) and savings.has(position))
   }
 
   claim rules.are_listed(list.promotions, result.promotions)
   claim every position, promotion in list.promotions {
-    rules.saved_in(result.promotions, promotion) == group.given_by(position)
+    rules.saved_in(result.promotions, promotion) == batch.given_by(position)
   }
 
-  shares = group.shares.filter(share => savings.has(share.promotion))
+  shares = batch.shares.filter(share => savings.has(share.promotion))
   Items {
-    quantity: group.quantity,
+    quantity: batch.quantity,
     promotions: shares.map(share => saving(list, share.promotion, share.cents)),
   }
 }

@@ -4,10 +4,10 @@ part proofs/spreading
 import ./priced_line { PricedLine }
 
 // Where one of a promotion's shares is.
-pub data Place { line: Size, group: Size, share: Size }
+pub data Address { line: Size, batch: Size, share: Size }
 
-// What a promotion is worth, and the places that it may go to, each with a weight.
-pub data Discount { cents: Size, places: List<Place>, weights: List<Size> }
+// What a promotion is worth, and the addresses that it may go to, each with a weight.
+pub data Discount { cents: Size, addresses: List<Address>, weights: List<Size> }
 
 pub spec fn are_arranged_alike(lines: [PricedLine], others: [PricedLine]) -> Bool {
   lines.size == others.size and every at, line in lines { line.is_arranged_like(others[at]) }
@@ -18,16 +18,16 @@ pub spec fn given_by(lines: [PricedLine], promotion: Int) -> Int {
   lines.sum(line => line.given_by(promotion))
 }
 
-pub spec fn is_place_of(lines: [PricedLine], promotion: Int, place: Place) -> Bool {
-  lines.get(place.line) is some(line)
-    and line.groups.get(place.group) is some(group)
-    and group.shares.get(place.share) is some(share)
+pub spec fn is_address_of(lines: [PricedLine], promotion: Int, address: Address) -> Bool {
+  lines.get(address.line) is some(line)
+    and line.batches.get(address.batch) is some(batch)
+    and batch.shares.get(address.share) is some(share)
     and share.promotion == promotion
 }
 
-pub spec fn have_own_places(lines: [PricedLine], discounts: Map<Size, Discount>) -> Bool {
+pub spec fn have_own_addresses(lines: [PricedLine], discounts: Map<Size, Discount>) -> Bool {
   every promotion, discount in discounts {
-    every place in discount.places { is_place_of(lines, promotion, place) }
+    every address in discount.addresses { is_address_of(lines, promotion, address) }
   }
 }
 
@@ -40,7 +40,7 @@ pub spec fn worth_of(discounts: Map<Size, Discount>, promotion: Size) -> Int {
 // the total doesn't depend on the promotions' order, and one more item can't lower it, which the
 // search relies on.
 pub fn spread(edit lines: [PricedLine], discounts: Map<Size, Discount>) {
-  proved require have_own_places(lines, discounts)
+  proved require have_own_addresses(lines, discounts)
   claim are_arranged_alike(lines, old lines)
 
   // However its shares are moved about, no promotion gives more than it's worth.
@@ -56,7 +56,7 @@ pub fn spread(edit lines: [PricedLine], discounts: Map<Size, Discount>) {
     }
 
     if discount.cents == 0 { continue }
-    left_over.push((promotion, place_by_weight(edit lines, proof_only(promotion), discount)))
+    left_over.push((promotion, give_by_weight(edit lines, proof_only(promotion), discount)))
   }
 
   var stuck = Set<Size>()
@@ -66,39 +66,39 @@ pub fn spread(edit lines: [PricedLine], discounts: Map<Size, Discount>) {
         <= given_by(old lines, each) + worth_of(discounts, each)
     }
 
-    place_rest(edit lines, discounts, promotion, cents, edit stuck)
+    give_rest(edit lines, discounts, promotion, cents, edit stuck)
   }
 }
 
 // Returns what didn't fit.
-fn place_by_weight(
+fn give_by_weight(
   edit lines: [PricedLine],
   promotion: ProofOnly<Size>,
   discount: Discount,
 ) -> Size {
-  proved require every place in discount.places { is_place_of(lines, promotion, place) }
+  proved require every address in discount.addresses { is_address_of(lines, promotion, address) }
   claim gains_at_most(lines, old lines, promotion, discount.cents - result)
 
   var left: Size = discount.cents
   for index, cents in split(discount.cents, discount.weights) {
     invariant gains_at_most(lines, old lines, promotion, discount.cents - left)
 
-    place = discount.places[index]
-    left -= lines[place.line].give(place.group, place.share, cents)
+    address = discount.addresses[index]
+    left -= lines[address.line].give(address.batch, address.share, cents)
   }
 
   left
 }
 
-// Places as much of `cents` as it can make room for.
-fn place_rest(
+// Gives as much of `cents` as it can make room for.
+fn give_rest(
   edit lines: [PricedLine],
   discounts: Map<Size, Discount>,
   promotion: Size,
   cents: Size,
   edit stuck: Set<Size>,
 ) {
-  proved require have_own_places(lines, discounts)
+  proved require have_own_addresses(lines, discounts)
   claim gains_at_most(lines, old lines, promotion, cents)
 
   var left: Size = cents
@@ -129,8 +129,8 @@ pub fn split(cents: Size, weights: [Size]) -> List<Size> {
   shares
 }
 
-fn places_of(discounts: Map<Size, Discount>, promotion: Size) -> [Place] {
-  (discounts.get(promotion) else panic("every share has a discount")).places
+fn addresses_of(discounts: Map<Size, Discount>, promotion: Size) -> [Address] {
+  (discounts.get(promotion) else panic("every share has a discount")).addresses
 }
 
 // Finds the shortest chain of promotions from `start`, in which each can displace the next and the
@@ -145,18 +145,18 @@ fn find_room(
   claim if result is some(chain) { chain.first() == start }
 
   var queue: List<Size> = [start], next: Size = 0
-  var displaced_by = Map<Size, Size>(), seen_groups = Set<(Size, Size)>()
+  var displaced_by = Map<Size, Size>(), seen_batches = Set<(Size, Size)>()
   while queue.get(next) is some(promotion) {
     next += 1
     if stuck.has(promotion) { continue }
-    for place in places_of(discounts, promotion) {
+    for address in addresses_of(discounts, promotion) {
       invariant lead_back_to(start, displaced_by, queue)
         and (promotion == start or displaced_by.has(promotion))
 
-      if lines[place.line].headroom(place.group, place.share) == 0 { continue }
-      if not seen_groups.add((place.line, place.group)) { continue }
-      if lines[place.line].room(place.group) > 0 { return chain_to(promotion, displaced_by) }
-      for share in lines[place.line].groups[place.group].shares {
+      if lines[address.line].headroom(address.batch, address.share) == 0 { continue }
+      if not seen_batches.add((address.line, address.batch)) { continue }
+      if lines[address.line].room(address.batch) > 0 { return chain_to(promotion, displaced_by) }
+      for share in lines[address.line].batches[address.batch].shares {
         if share.cents > 0 and share.promotion != start and not displaced_by.has(share.promotion) {
           displaced_by[share.promotion] = promotion
           queue.push(share.promotion)
@@ -189,15 +189,16 @@ fn send_along(
   chain: [Size],
   cents: Size,
 ) -> Size {
-  proved require have_own_places(lines, discounts)
+  proved require have_own_addresses(lines, discounts)
   claim gains_at_most(lines, old lines, chain[0], result)
 
-  ends = places_of(discounts, chain[chain.size - 1])
+  ends = addresses_of(discounts, chain[chain.size - 1])
   var amount: Size =
-    min(cents, ends.sum(place => lines[place.line].room_for(place.group, place.share)))
+    min(cents, ends.sum(address => lines[address.line].room_for(address.batch, address.share)))
   for link in 1..chain.size {
-    places = places_of(discounts, chain[link - 1])
-    amount = min(amount, places.sum(place => up_for_taking(lines, place, chain[link])?.1 else 0))
+    addresses = addresses_of(discounts, chain[link - 1])
+    amount =
+      min(amount, addresses.sum(address => up_for_taking(lines, address, chain[link])?.1 else 0))
   }
 
   // Each promotion makes up only what was taken from it, so none but the first can gain.
@@ -214,16 +215,16 @@ fn send_along(
 
   spec before = lines
   spec due = owed
-  for place in ends {
+  for address in ends {
     invariant gains_at_most(lines, before, chain[chain.size - 1], due - owed)
 
-    owed -= lines[place.line].give(place.group, place.share, owed)
+    owed -= lines[address.line].give(address.batch, address.share, owed)
   }
 
   amount
 }
 
-// Moves up to `cents` of the shares of `loser` to `taker`, in the groups that they have in common.
+// Moves up to `cents` of the shares of `loser` to `taker`, in the batches that they have in common.
 // Returns how much it took.
 fn take_over(
   edit lines: [PricedLine],
@@ -232,27 +233,30 @@ fn take_over(
   loser: Size,
   cents: Size,
 ) -> Size {
-  proved require have_own_places(lines, discounts)
+  proved require have_own_addresses(lines, discounts)
   claim result <= cents and has_moved(lines, old lines, taker, loser, result)
 
   var taken: Size = 0
-  for place in places_of(discounts, taker) {
+  for address in addresses_of(discounts, taker) {
     invariant taken <= cents and has_moved(lines, old lines, taker, loser, taken)
 
-    (share, most) = up_for_taking(lines, place, loser) else continue
+    (share, most) = up_for_taking(lines, address, loser) else continue
     moved: Size = min(cents - taken, most)
-    lines[place.line].take_back(place.group, share, moved)
-    _ = lines[place.line].give(place.group, place.share, moved)
+    lines[address.line].take_back(address.batch, share, moved)
+    _ = lines[address.line].give(address.batch, address.share, moved)
     taken += moved
   }
 
   taken
 }
 
-// The position of another promotion's share in the same group as a place, and how much of it that
-// place could take over.
-fn up_for_taking(lines: [PricedLine], place: Place, promotion: Size) -> (Size, Size)? {
-  shares = lines[place.line].groups[place.group].shares
+// The position of another promotion's share in the same batch as an address, and how much of it the
+// share at that address could take over.
+fn up_for_taking(lines: [PricedLine], address: Address, promotion: Size) -> (Size, Size)? {
+  shares = lines[address.line].batches[address.batch].shares
   position = try shares.find_where(share => share.promotion == promotion)
-  (position, min(shares[position].cents, lines[place.line].headroom(place.group, place.share)))
+  (
+    position,
+    min(shares[position].cents, lines[address.line].headroom(address.batch, address.share)),
+  )
 }

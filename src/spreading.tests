@@ -19,7 +19,7 @@ fn shares_after(prices: [Int], offers: [(Size, List<Size>)]) -> List<List<Size>>
   for line, unit_cents in prices {
     promotions = List.filled_by(offers.size, i => Size(i)).filter(i => offers[i].1.has(line))
     lines.push(PricedLine.new(Line { sku: "x", quantity: 1, unit_cents }))
-    expect lines[line].add_group(1, promotions.map(promotion => Allowance {
+    expect lines[line].add_batch(1, promotions.map(promotion => Allowance {
       promotion,
       limit: unit_cents,
     }))
@@ -27,17 +27,17 @@ fn shares_after(prices: [Int], offers: [(Size, List<Size>)]) -> List<List<Size>>
     for share, promotion in promotions {
       edit discount = discounts.get_or_insert(promotion, Discount {
         cents: offers[promotion].0,
-        places: [],
+        addresses: [],
         weights: [],
       })
 
-      discount.places.push(Place { line, group: 0, share })
+      discount.addresses.push(Address { line, batch: 0, share })
       discount.weights.push(unit_cents)
     }
   }
 
   spread(edit lines, discounts)
-  lines.map(line => line.groups[0].shares.map(share => share.cents))
+  lines.map(line => line.batches[0].shares.map(share => share.cents))
 }
 
 test "a discount follows the prices" {

@@ -522,14 +522,14 @@ fn compete(contest: Contest, contender: Size, gain: Int, edit best_by_group: [He
   gain - (best.pop((a, b) => a < b) else panic("one was just pushed"))
 }
 
-// Sorts the slots into groups of mutual rivals. An item can gain from at most one slot in each.
+// Sorts the slots into sets of mutual rivals. An item can gain from at most one slot in each.
 fn most_stacked(row: Row, gains: [Int]) -> Int {
-  var groups = List<Slots>(), ceiling = 0
+  var rival_sets = List<Slots>(), ceiling = 0
   for slot in List.filled_by(gains.size, slot => Size(slot)).sorted_by(slot => -gains[slot]) {
-    if groups.find_where(group => (group & ~row.slots[slot].rivals) == 0) is some(index) {
-      groups[index] |= only(slot)
+    if rival_sets.find_where(set => (set & ~row.slots[slot].rivals) == 0) is some(index) {
+      rival_sets[index] |= only(slot)
     } else {
-      groups.push(only(slot))
+      rival_sets.push(only(slot))
       ceiling += max(gains[slot], 0)
     }
   }

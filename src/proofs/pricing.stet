@@ -7,11 +7,11 @@ spec fn items_for(counted: Map<Size, List<Counted>>, promotion: Size) -> [Counte
 }
 
 spec fn count_at(items: [Counted], line: Int) -> Int {
-  items.sum(item => if item.place.line == line { item.quantity } else { 0 })
+  items.sum(item => if item.address.line == line { item.quantity } else { 0 })
 }
 
-// Each item is what its place says, and its promotion covers it.
-spec fn are_in_place(
+// Each item is what its address says, and its promotion covers it.
+spec fn are_at_addresses(
   list: PromotionList,
   cart: Cart,
   lines: [PricedLine],
@@ -19,8 +19,8 @@ spec fn are_in_place(
 ) -> Bool {
   every promotion, items in counted {
     every item in items {
-      spreading.is_place_of(lines, promotion, item.place)
-        and cart.lines.get(item.place.line) is some(line)
+      spreading.is_address_of(lines, promotion, item.address)
+        and cart.lines.get(item.address.line) is some(line)
         and item.sku == line.sku
         and item.unit_cents == line.unit_cents
         and item.unit_room == line.unit_room()
@@ -29,27 +29,27 @@ spec fn are_in_place(
   }
 }
 
-// `counted` has just the items that the lines' groups count toward each promotion.
+// `counted` has just the items that the lines' batches count toward each promotion.
 spec fn are_counted_in(
   list: PromotionList,
   cart: Cart,
   lines: [PricedLine],
   counted: Map<Size, List<Counted>>,
 ) -> Bool {
-  are_in_place(list, cart, lines, counted) and every promotion: Size {
+  are_at_addresses(list, cart, lines, counted) and every promotion: Size {
     every at, line in lines {
       count_at(items_for(counted, promotion), at) == line.count_toward(promotion)
     }
   }
 }
 
-// The line has one more group, which has just the pick's items and promotions.
+// The line has one more batch, which has just the pick's items and promotions.
 spec fn has_added(priced: PricedLine, before: PricedLine, pick: Pick) -> Bool {
-  priced.groups.size == before.groups.size + 1
-    and (every at, group in before.groups { priced.groups[at] == group })
-    and priced.groups[before.groups.size].shares.size == pick.promotions.size
+  priced.batches.size == before.batches.size + 1
+    and (every at, batch in before.batches { priced.batches[at] == batch })
+    and priced.batches[before.batches.size].shares.size == pick.promotions.size
     and (every at, promotion in pick.promotions {
-      priced.groups[before.groups.size].shares[at].promotion == promotion
+      priced.batches[before.batches.size].shares[at].promotion == promotion
     })
     and every promotion: Size {
       added = if pick.promotions.has(promotion) { pick.quantity } else { 0 }
@@ -71,7 +71,7 @@ spec fn are_earned(
 
 spec fn are_tallied_in(items: [Counted], tallies: [Tally]) -> Bool {
   (every at, tally in tallies { tally.quantity == count_at(items, at) }) and every item in items {
-    tallies.get(item.place.line) is some(tally)
+    tallies.get(item.address.line) is some(tally)
       and tally.sku == item.sku
       and tally.unit_cents == item.unit_cents
       and tally.above_floor == item.unit_room
@@ -92,7 +92,7 @@ proof fn earned_by_line(
   prove every at, tally in tallies {
     tally.quantity == 0 or rules.covers(deal, codes, tally.sku)
   } by {
-    prove tally.quantity == 0 or any item in items { item.place.line == at }
+    prove tally.quantity == 0 or any item in items { item.address.line == at }
   }
 
   same_total(items, tallies, (_, unit_cents, _) => unit_cents)
@@ -140,7 +140,7 @@ proof fn same_total(items: [Counted], tallies: [Tally], amount: fn(Name, Int, In
       .sum(tally => tally.quantity * amount(tally.sku, tally.unit_cents, tally.above_floor))
 
   if items.last() is some(item) {
-    at = item.place.line
+    at = item.address.line
     less = Tally { ..tallies[at], quantity: tallies[at].quantity - item.quantity }
     same_total(items[..items.size - 1], tallies.with_item_at(at, less), amount)
   }
@@ -194,17 +194,17 @@ spec fn are_right_limits(
   }
 }
 
-spec fn limit_in(group: Group, promotion: Int) -> Int {
-  group.shares.sum(share => if share.promotion == promotion { share.limit } else { 0 })
+spec fn limit_in(batch: Batch, promotion: Int) -> Int {
+  batch.shares.sum(share => if share.promotion == promotion { share.limit } else { 0 })
 }
 
 spec fn has_right_limits(promotions: [Promotion], priced: PricedLine) -> Bool {
-  every group in priced.groups {
+  every batch in priced.batches {
     every position, promotion in promotions {
       rules.is_within_percent(
         promotion.deal.value,
-        limit_in(group, position),
-        group.quantity,
+        limit_in(batch, position),
+        batch.quantity,
         priced.line.unit_cents,
       )
     }

@@ -6,8 +6,8 @@ spec fn total_of(savings: Map<Size, Int>) -> Int { savings.entry_list().sum(entr
 spec fn saved_by(savings: Map<Size, Int>, promotion: Size) -> Int { savings.get(promotion) else 0 }
 
 spec fn has_all_that_save(savings: Map<Size, Int>, line: PricedLine) -> Bool {
-  every group in line.groups {
-    every share in group.shares { share.cents == 0 or savings.has(share.promotion) }
+  every batch in line.batches {
+    every share in batch.shares { share.cents == 0 or savings.has(share.promotion) }
   }
 }
 
@@ -16,12 +16,12 @@ proof fn none_is_missed(savings: Map<Size, Int>, lines: [PricedLine]) {
   claim every line in lines { has_all_that_save(savings, line) }
 
   prove every line in lines {
-    every group in line.groups {
-      every share in group.shares { share.cents <= saved_by(savings, share.promotion) }
+    every batch in line.batches {
+      every share in batch.shares { share.cents <= saved_by(savings, share.promotion) }
     }
   } by {
     prove share.cents
-      <= group.given_by(share.promotion)
+      <= batch.given_by(share.promotion)
       <= line.given_by(share.promotion)
       <= given_by(lines, share.promotion)
   }
