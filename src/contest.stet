@@ -6,12 +6,11 @@ import ./promotions { Bundle, Promotion, PromotionList, Reward, Role, percent_of
 // A coupon whose code is in the cart behaves as a threshold does, and both are called offers here.
 pub type Terms = bundle(price_cents: Cents) | offer(min_cents: Cents, off: Reward)
 
-// A promotion that the cart could earn. An offer has one part, whose quantity is 1. It only has
-// the limits that this cart might reach.
+// A promotion that the cart could earn. It only has the limits that this cart might reach.
 pub data Contender {
   promotion: Size,
   terms: Terms,
-  parts: List<Part>,
+  needs: List<Need>,
   max_cents: Int?,
   most_cents: Int,  // roughly what it could be worth
   top_rate: F64,    // the largest part of its items' prices that it could be worth
@@ -25,21 +24,23 @@ pub fn Contender.is_itemwise(self) -> Bool {
 
 pub fn capped(amount: Int, limit: Int?) -> Int { min(amount, limit else amount) }
 
-// Its entries are in order of price, dearest first. A bundle's `max_sets` limits the items of all
-// its parts. With floors, the dearest items may not be those that most can come off, and a part
-// that has to choose among them also has its entries `by_gain`.
-pub data Part {
+// The items that a contender needs. A bundle has a need for each of its parts, and `max_sets`
+// limits the items of them all. An offer has one need, whose quantity is 1.
+//
+// Its entries are in order of price, dearest first. With floors, the dearest items may not be those
+// that most can come off, and a need that has to choose among them also has its entries `by_gain`.
+pub data Need {
   quantity: Quantity,
   max_items: Int?,
   entries: List<Entry> = [],
   by_gain: List<Entry>? = none,
 }
 
-pub fn Part.best_first(self) -> [Entry] {
+pub fn Need.best_first(self) -> [Entry] {
   if @by_gain is some(entries) { entries } else { @entries }
 }
 
-// A row that a part covers, and the part's slot in that row.
+// A row that a need covers, and the need's slot in that row.
 pub data Entry { row: Size, slot: Size }
 
 // All the cart's items that no contender can tell apart, from one line or several. Its slots are
@@ -67,7 +68,7 @@ pub fn Row.most_off(self, off: Reward) -> Size {
 
 // Its rivals include those that share a group of one with it. But they're never in use when it is,
 // so they don't contest its items.
-pub data Slot { contender: Size, part: Size, rivals: Slots, is_contested: Bool }
+pub data Slot { contender: Size, need: Size, rivals: Slots, is_contested: Bool }
 
 // A set of one row's slots, with a bit for each.
 pub type Slots = u64
@@ -132,7 +133,7 @@ pub fn Contest.new(list: PromotionList, cart: Cart, roles: [List<Role>]) -> Cont
       rivals = rivals_among(list, kept, kept[slot])
       Slot {
         contender: contenders[slot],
-        part: kept[slot].part,
+        need: kept[slot].part,
         rivals: rivals | alternatives[slot],
         is_contested: (rivals & ~alternatives[slot]) != 0,
       }
@@ -200,7 +201,7 @@ fn contender_for(promotion: Size, listed: Promotion, stocks: Map<Size, Stock>) -
   Contender {
     promotion,
     terms: :offer(min_cents, off),
-    parts: [Part { quantity: 1, max_items: if_below(listed.max_items, stock.items) }],
+    needs: [Need { quantity: 1, max_items: if_below(listed.max_items, stock.items) }],
     max_cents: if_below(listed.max_cents, min(most, stock.most_off)),
     most_cents: capped(most, listed.max_cents),
     top_rate: match off {
@@ -230,7 +231,7 @@ fn bundle_contender(
   Contender {
     promotion,
     terms: :bundle(bundle.price_cents),
-    parts: bundle.parts.map(part => Part {
+    needs: bundle.parts.map(part => Need {
       quantity: part.quantity,
       max_items: max_sets.map(limit => limit * part.quantity),
     }),
@@ -288,22 +289,22 @@ fn Contest.alternatives_among(self, contenders: [Size]) -> List<Slots> {
 fn Contest.add_entries(edit self) {
   for row in List.filled_by(@rows.size, row => Size(row)).sorted_by(row => -@rows[row].unit_cents) {
     for at, slot in @rows[row].slots {
-      @contenders[slot.contender].parts[slot.part].entries.push(Entry { row, slot: at })
+      @contenders[slot.contender].needs[slot.need].entries.push(Entry { row, slot: at })
     }
   }
 
   for edit contender in @contenders {
     :offer(_, off) = contender.terms else continue
-    edit part = contender.parts[0]
-    if part.max_items is none { continue }
-    by_gain = part.entries.sorted_by(entry => -@rows[entry.row].most_off(off))
-    if by_gain != part.entries { part.by_gain = by_gain }
+    edit need = contender.needs[0]
+    if need.max_items is none { continue }
+    by_gain = need.entries.sorted_by(entry => -@rows[entry.row].most_off(off))
+    if by_gain != need.entries { need.by_gain = by_gain }
   }
 }
 
 // How much of the price of its items can't come off.
 pub fn Contest.floors_under(self, contender: Contender) -> Int {
-  contender.parts.sum(part => part.entries.sum(entry => {
+  contender.needs.sum(need => need.entries.sum(entry => {
     row = @rows[entry.row]
     row.quantity * row.floor()
   }))
@@ -311,8 +312,8 @@ pub fn Contest.floors_under(self, contender: Contender) -> Int {
 
 // Whether it can have any of its items without taking them from another contender.
 pub fn Contest.is_uncontested(self, contender: Contender) -> Bool {
-  contender.parts.all(
-    part => part.entries.all(entry => not @rows[entry.row].slots[entry.slot].is_contested)
+  contender.needs.all(
+    need => need.entries.all(entry => not @rows[entry.row].slots[entry.slot].is_contested)
   )
 }
 

@@ -13,7 +13,7 @@ part exhaustive_limits
 
 import ./cart { max_items }
 import ./contest { Contest, Loss, Lot, Places, Proposal, Slots, capped, has, only }
-import ./overflow { Bits, Limits, Overflow, max_open }
+import ./overflow { Allowances, Bits, Overflow, max_open }
 import ./slot_sets { SlotSets, passed_by }
 import ./walk { Goal, Step, Walk }
 
@@ -209,7 +209,7 @@ fn Exhaustive.first_choice(self, contest: Contest) -> u64 {
 
       if not @places.has_one_for(contest.contenders[contender]) { return 0 }
       first = @walk.uses[contender].first_goal
-      goals = @walk.goals[first..first + contest.contenders[contender].parts.size]
+      goals = @walk.goals[first..first + contest.contenders[contender].needs.size]
       if not goals[0].is_bundle { return 1 }
       u64(
         goals.map(goal => capped(goal.supply, goal.max_items) / goal.target).min()
@@ -311,7 +311,7 @@ fn higher(a: Int?, b: Int?) -> Int? { max(a else return b, b else return a) }
 fn Exhaustive.set_uses(edit self, contest: Contest, contender: Size, uses: Int) -> Int {
   if uses > 0 { @places.occupy(contest.contenders[contender]) }
   use = @walk.uses[contender]
-  for index in use.first_goal..use.first_goal + contest.contenders[contender].parts.size {
+  for index in use.first_goal..use.first_goal + contest.contenders[contender].needs.size {
     @progress[index].is_used = uses > 0
     @progress[index].short = uses * @walk.goals[index].target - @walk.goals[index].head_start
   }
@@ -331,7 +331,7 @@ fn Exhaustive.set_uses(edit self, contest: Contest, contender: Size, uses: Int) 
 // Counts an item toward the slots and returns the gain, or with a `count` of -1, undoes that.
 fn Exhaustive.count_items(edit self, contest: Contest, row: Size, slots: Slots, count: Int) -> Int {
   var gain = 0, room: Int = contest.rows[row].unit_room
-  var watched: Bits = 0, limits: Limits = [0; max_open]
+  var watched: Bits = 0, allowances: Allowances = [0; max_open]
   for slot, effect in @walk.effects[row] {
     edit progress = @progress[effect.goal]
     progress.supply -= count * effect.progress
@@ -352,12 +352,15 @@ fn Exhaustive.count_items(edit self, contest: Contest, row: Size, slots: Slots, 
     if goal.is_itemwise { room -= effect.most_off }
     if goal.bit != 0 {
       watched |= goal.bit
-      limits[goal.bit.trailing_zeros()] = effect.most_off
+      allowances[goal.bit.trailing_zeros()] = effect.most_off
       @overflow.add(goal.bit, own_gain)
     }
   }
 
-  if watched != 0 { @overflow.add_items(watched, limits, max(room, 0), count) }
+  if watched != 0 {
+    @overflow.add_items(watched, allowances, max(room, 0), count)
+  }
+
   gain + count * min(room, 0)
 }
 

@@ -20,7 +20,7 @@ fn Cap.add(edit self, gain: Int) -> Int {
 fn work_for_limits(contest: Contest, walk: Walk) -> Int {
   walk.limited.sum(index => {
     if walk.goals[walk.uses[index].first_goal].supply == 0 { return 0 }
-    contest.contenders[index].parts.sum(part => 1 + part.entries.size / 4)
+    contest.contenders[index].needs.sum(need => 1 + need.entries.size / 4)
   })
 }
 
@@ -64,19 +64,19 @@ fn Exhaustive.limited_ceiling(self, contest: Contest, contender: Size) -> Prospe
   is_within_row = @walk.steps[@path.size].choice is :item(_, false)
   passed = if is_within_row { passed_by(@path[@path.size - 1].taken) } else { 0 }
   var gain = 0, is_torn = false
-  for index, part in contest.contenders[contender].parts {
+  for index, need in contest.contenders[contender].needs {
     goal = @walk.uses[contender].first_goal + index
     progress = @progress[goal]
     if not progress.is_used or progress.supply == 0 { continue }
     count = if @walk.goals[goal].is_bundle {
       progress.short
     } else {
-      (part.max_items else max_items) - progress.items
+      (need.max_items else max_items) - progress.items
     }
 
-    var haul = @walk.haul(contest, part.entries, count, @path.size, passed)
+    var haul = @walk.haul(contest, need.entries, count, @path.size, passed)
     if haul.progress < progress.short { return none }
-    if part.by_gain is some(entries) {
+    if need.by_gain is some(entries) {
       sure = @caps[contender].allows(haul.gain)
       haul = @walk.haul(contest, entries, count, @path.size, passed)
       is_torn = haul.progress < progress.short and @caps[contender].allows(haul.gain) > sure

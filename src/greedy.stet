@@ -1,6 +1,6 @@
 // Builds a combination quickly, by letting each contender in turn take the items that it wants.
 import ./cart { Cents, max_items }
-import ./contest { Contender, Contest, Entry, Lot, Part, Places, Proposal, Row, capped, only }
+import ./contest { Contender, Contest, Entry, Lot, Need, Places, Proposal, Row, capped, only }
 import ./promotions { Reward }
 
 pub fn propose(contest: Contest, order: [Size]) -> Proposal {
@@ -20,9 +20,9 @@ pub fn propose(contest: Contest, order: [Size]) -> Proposal {
 }
 
 // Some of a row's items, which an offer could take.
-data Items { entry: Entry, quantity: Int }
+data FreeItems { entry: Entry, quantity: Int }
 
-type Draft { contest: read Contest, lots: List<List<Lot>>, unneeded: List<Items> = [] }
+type Draft { contest: read Contest, lots: List<List<Lot>>, unneeded: List<FreeItems> = [] }
 
 fn Draft.new(contest: Contest) -> Draft {
   Draft { contest, lots: List.filled_by(contest.rows.size, row => untouched(contest, row)) }
@@ -66,14 +66,14 @@ fn Draft.apply(edit self, contender: Contender) -> Int {
 
 // Makes sets from the dearest items, and as few as will save the most.
 fn Draft.apply_bundle(edit self, contender: Contender, price_cents: Cents) -> Int {
-  parts = contender.parts
-  limit = parts
-      .map(part => capped(part.entries.sum(entry => @free(entry)), part.max_items) / part.quantity)
+  needs = contender.needs
+  most_sets = needs
+      .map(need => capped(need.entries.sum(entry => @free(entry)), need.max_items) / need.quantity)
       .min()
     else panic("a bundle has parts")
 
   // A set of items that are at their floors adds nothing, but later sets may have room for it.
-  var sets = last_where(limit, count => {
+  var sets = last_where(most_sets, count => {
     @sets(contender, price_cents, count).face_value
       > @sets(contender, price_cents, count - 1).worth()
   })
@@ -84,9 +84,9 @@ fn Draft.apply_bundle(edit self, contender: Contender, price_cents: Cents) -> In
     sets = last_where(sets, count => @sets(contender, price_cents, count - 1).worth() < worth)
   }
 
-  for part in parts {
-    var left = sets * part.quantity
-    for entry in part.entries {
+  for need in needs {
+    var left = sets * need.quantity
+    for entry in need.entries {
       if left == 0 { break }
       taken = min(left, @free(entry))
       @count(entry, taken)
@@ -97,9 +97,9 @@ fn Draft.apply_bundle(edit self, contender: Contender, price_cents: Cents) -> In
   worth
 }
 
-// The last number from 1 to `limit` that passes a test, or 0. Those that pass have to come first.
-fn last_where(limit: Int, passes: fn(Int) -> Bool) -> Int {
-  var low = 0, high = limit
+// The last number from 1 to `most` that passes a test, or 0. Those that pass have to come first.
+fn last_where(most: Int, passes: fn(Int) -> Bool) -> Int {
+  var low = 0, high = most
   while low < high {
     middle = (low + high + 1) / 2
     if passes(middle) { low = middle } else { high = middle - 1 }
@@ -115,9 +115,9 @@ fn Sets.worth(self) -> Int { min(@face_value, @room) }
 
 fn Draft.sets(self, contender: Contender, price_cents: Cents, sets: Int) -> Sets {
   var value = 0, room = 0
-  for part in contender.parts {
-    var left = sets * part.quantity
-    for entry in part.entries {
+  for need in contender.needs {
+    var left = sets * need.quantity
+    for entry in need.entries {
       if left == 0 { break }
       taken = min(left, @free(entry))
       value += taken * @price(entry)
@@ -130,11 +130,11 @@ fn Draft.sets(self, contender: Contender, price_cents: Cents, sets: Int) -> Sets
 }
 
 fn Draft.apply_offer(edit self, contender: Contender, min_cents: Cents, off: Reward) -> Int {
-  part = contender.parts[0]
-  var pool = @free_items(part, part.best_first())
+  need = contender.needs[0]
+  var pool = @free_items(need, need.best_first())
   if not @meets(pool, min_cents) {
-    if part.by_gain is none { return 0 }
-    pool = @free_items(part, part.entries)
+    if need.by_gain is none { return 0 }
+    pool = @free_items(need, need.entries)
     if not @meets(pool, min_cents) { return 0 }
   }
 
@@ -174,13 +174,13 @@ fn Draft.apply_offer(edit self, contender: Contender, min_cents: Cents, off: Rew
   worth
 }
 
-// As many of the free items as the part may have, in that order.
-fn Draft.free_items(self, part: Part, order: [Entry]) -> List<Items> {
-  var pool = List<Items>(), left = part.max_items else max_items
-  pool.reserve(part.entries.size)
+// As many of the free items as the need may have, in that order.
+fn Draft.free_items(self, need: Need, order: [Entry]) -> List<FreeItems> {
+  var pool = List<FreeItems>(), left = need.max_items else max_items
+  pool.reserve(need.entries.size)
   for entry in order {
     quantity = min(@free(entry), left)
-    if quantity > 0 { pool.push(Items { entry, quantity }) }
+    if quantity > 0 { pool.push(FreeItems { entry, quantity }) }
     left -= quantity
   }
 
@@ -188,7 +188,7 @@ fn Draft.free_items(self, part: Part, order: [Entry]) -> List<Items> {
 }
 
 // Stops adding up the items as soon as they reach the minimum.
-fn Draft.meets(self, pool: [Items], min_cents: Cents) -> Bool {
+fn Draft.meets(self, pool: [FreeItems], min_cents: Cents) -> Bool {
   var short: Int = min_cents
   for items in pool {
     if short <= 0 { break }
@@ -198,7 +198,7 @@ fn Draft.meets(self, pool: [Items], min_cents: Cents) -> Bool {
   short <= 0
 }
 
-fn Draft.take_from(edit self, edit items: Items, quantity: Int) {
+fn Draft.take_from(edit self, edit items: FreeItems, quantity: Int) {
   @count(items.entry, quantity)
   items.quantity -= quantity
 }
@@ -207,7 +207,7 @@ fn Draft.take_from(edit self, edit items: Items, quantity: Int) {
 // reach it. Returns what they cost.
 fn Draft.take_just_enough(
   edit self,
-  edit pool: [Items],
+  edit pool: [FreeItems],
   target: Int,
   amount: fn(Row) -> Int,
 ) -> Int {
@@ -237,8 +237,8 @@ pub fn first_order(contest: Contest) -> List<Size> {
   var draft = Draft.new(contest), worths = List<Int>()
   for contender in contest.contenders {
     worths.push(draft.apply(contender))
-    for part in contender.parts {
-      for entry in part.entries { draft.lots[entry.row] = untouched(contest, entry.row) }
+    for need in contender.needs {
+      for entry in need.entries { draft.lots[entry.row] = untouched(contest, entry.row) }
     }
   }
 

@@ -10,10 +10,10 @@ pub fn find(contest: Contest) -> List<List<Size>> {
   var by_rows = Map<List<Size>, List<Size>>()
   for index, contender in contest.contenders {
     if contender.terms is :bundle(_)
-        and contender.parts.size == 1
+        and contender.needs.size == 1
         and contender.max_cents is none
         and contender.groups.is_empty() {
-      by_rows.get_or_insert(contender.parts[0].entries.map(entry => entry.row), []).push(index)
+      by_rows.get_or_insert(contender.needs[0].entries.map(entry => entry.row), []).push(index)
     }
   }
 
@@ -111,15 +111,18 @@ pub fn Ladder.ceiling(self, step: Size, short: fn(Size) -> Int, overflow: Overfl
     watched |= rung.bit
   }
 
-  gain = (try haul(@by_gain, owed, step, stretch => stretch.gain)) - lags
+  gain = (try sum_ahead(@by_gain, owed, step, stretch => stretch.gain)) - lags
   if @rungs.any(rung => rung.bit == 0) { return gain }
 
   // Whatever the rungs are worth, they can't save more than their items have room for.
-  min(gain, (try haul(@by_room, owed, step, stretch => stretch.room)) - overflow.excess_of(watched))
+  min(
+    gain,
+    (try sum_ahead(@by_room, owed, step, stretch => stretch.room)) - overflow.excess_of(watched),
+  )
 }
 
 // Adds up the first `count` of the items from that step on, if there are that many.
-fn haul(stretches: [Stretch], count: Int, step: Size, amount: fn(Stretch) -> Int) -> Int? {
+fn sum_ahead(stretches: [Stretch], count: Int, step: Size, amount: fn(Stretch) -> Int) -> Int? {
   var left = count, total = 0
   for stretch in stretches {
     if left == 0 { break }

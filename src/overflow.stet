@@ -9,7 +9,7 @@ pub const max_open = 6
 pub type Bits = u8
 
 // An amount for each bit, from the lowest.
-pub type Limits = [Int; max_open]
+pub type Allowances = [Int; max_open]
 
 pub type Overflow { pub readonly open: Bits = 0, excess: [Int; 1 << max_open] = [0; 1 << max_open] }
 
@@ -44,12 +44,12 @@ pub fn Overflow.add(edit self, bits: Bits, cents: Int) {
 }
 
 // Gives items to these contenders, or with a `count` below zero, takes them away. Each item has
-// `room`, and each contender may take at most its own limit off it.
-pub fn Overflow.add_items(edit self, bits: Bits, limits: Limits, room: Int, count: Int) {
+// `room`, and each contender may take at most its allowance off it.
+pub fn Overflow.add_items(edit self, bits: Bits, allowances: Allowances, room: Int, count: Int) {
   for_subsets(@open, set => {
     var allowed = 0, members = set & bits
     while members != 0 {
-      allowed += limits[members.trailing_zeros()]
+      allowed += allowances[members.trailing_zeros()]
       members &= members - 1
     }
 

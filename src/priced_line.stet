@@ -1,13 +1,13 @@
 // One line of a cart with its discounts. Other modules can change it only through these methods, so
 // however they spread a discount, they can't take an item below its floor, or a share past its
-// limit.
+// allowance.
 import ./cart { Line, Quantity }
 
 // The part of a promotion's discount that falls on a batch.
-pub data Share { promotion: Size, limit: Size, cents: Size }
+pub data Share { promotion: Size, allowance: Size, cents: Size }
 
 // A promotion that some items count toward, and the most that it may take off them.
-pub data Allowance { promotion: Size, limit: Size }
+pub data Allowance { promotion: Size, cents: Size }
 
 // Items of a line that count toward the same promotions.
 pub data Batch { quantity: Quantity, shares: List<Share> }
@@ -21,7 +21,7 @@ pub type PricedLine { pub readonly line: Line, pub readonly batches: List<Batch>
   }
 
   claim every batch in @batches {
-    every share in batch.shares { share.cents <= share.limit }
+    every share in batch.shares { share.cents <= share.allowance }
   }
 
 pub fn PricedLine.new(line: Line) -> PricedLine { PricedLine { line } }
@@ -35,7 +35,7 @@ pub spec fn PricedLine.is_arranged_like(self, other: PricedLine) -> Bool {
       and batch.shares.size == other.batches[at].shares.size
       and every index, share in batch.shares {
         share.promotion == other.batches[at].shares[index].promotion
-          and share.limit == other.batches[at].shares[index].limit
+          and share.allowance == other.batches[at].shares[index].allowance
       }
   }
 }
@@ -94,7 +94,7 @@ pub fn PricedLine.add_batch(edit self, quantity: Quantity, allowances: [Allowanc
     quantity,
     shares: allowances.map(each => Share {
       promotion: each.promotion,
-      limit: each.limit,
+      allowance: each.cents,
       cents: 0,
     }),
   })
@@ -107,9 +107,9 @@ pub fn PricedLine.room(self, batch: Size) -> Size {
   @batches[batch].quantity * @line.unit_room() - @batches[batch].discount()
 }
 
-// How far a share is below its own limit.
+// How far a share is below its allowance.
 pub fn PricedLine.headroom(self, batch: Size, share: Size) -> Size {
-  @batches[batch].shares[share].limit - @batches[batch].shares[share].cents
+  @batches[batch].shares[share].allowance - @batches[batch].shares[share].cents
 }
 
 // How much more a share can have, without taking from another.

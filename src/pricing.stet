@@ -43,7 +43,7 @@ pub fn Pricing.out_of_room(self) -> Set<Size> {
       for share in batch.shares {
         if room == 0 {
           full.add(share.promotion)
-        } else if share.cents < share.limit {
+        } else if share.cents < share.allowance {
           with_room.add(share.promotion)
         }
       }
@@ -162,7 +162,7 @@ pub fn price(list: PromotionList, cart: Cart, picks: [Pick]) -> Pricing fails In
   spreading.spread(edit lines, discounts)
   proof still_earned(list, cart, unspread, lines, discounts)
   prove every at, line in lines { keeps_to_percentages(list.promotions, line) } by {
-    within_limits(list.promotions, line, unspread[at])
+    within_allowances(list.promotions, line, unspread[at])
   }
 
   if lines.any(line => line.batches.any(batch => has_rivals(list, batch))) { fail Invalid.rivals }
@@ -213,14 +213,14 @@ fn count_items(
   claim if succeeds { are_counted_in(list, cart, lines, result) }
   claim every promotion: Size { spreading.given_by(lines, promotion) == 0 }
   claim if succeeds {
-    every line in lines { has_right_limits(list.promotions, line) }
+    every line in lines { has_right_allowances(list.promotions, line) }
   }
 
   var counted = Map<Size, List<Counted>>()
   for pick in picks {
     invariant are_lines_of(cart, lines) and are_counted_in(list, cart, lines, counted)
     invariant every promotion: Size { spreading.given_by(lines, promotion) == 0 }
-    invariant every line in lines { has_right_limits(list.promotions, line) }
+    invariant every line in lines { has_right_allowances(list.promotions, line) }
 
     spec before = lines
     line = cart.lines[pick.line]
@@ -254,8 +254,8 @@ fn count_items(
 }
 
 fn add_pick(edit priced: PricedLine, list: PromotionList, pick: Pick) {
-  proved require has_right_limits(list.promotions, priced)
-  claim priced.line == old priced.line and has_right_limits(list.promotions, priced)
+  proved require has_right_allowances(list.promotions, priced)
+  claim priced.line == old priced.line and has_right_allowances(list.promotions, priced)
   claim every promotion: Size {
     priced.given_by(promotion) == (old priced).given_by(promotion)
   }
@@ -270,7 +270,7 @@ fn add_pick(edit priced: PricedLine, list: PromotionList, pick: Pick) {
   if not priced.add_batch(pick.quantity, allowed) { fail Invalid.too_many_items }
 }
 
-// Fails if the pick has a promotion twice, which would double its limit.
+// Fails if the pick has a promotion twice, which would double its allowance.
 fn allowances(list: PromotionList, line: Line, pick: Pick) -> List<Allowance> {
   claim if succeeds { result.map(each => each.promotion) == pick.promotions }
   claim if succeeds {
@@ -278,17 +278,17 @@ fn allowances(list: PromotionList, line: Line, pick: Pick) -> List<Allowance> {
   }
 
   claim if succeeds {
-    are_right_limits(list.promotions, result, pick.quantity, line.unit_cents)
+    are_right_allowances(list.promotions, result, pick.quantity, line.unit_cents)
   }
 
   var allowed = List<Allowance>()
   for at, promotion in pick.promotions {
     invariant allowed.map(each => each.promotion) == pick.promotions[..at]
-    invariant are_right_limits(list.promotions, allowed, pick.quantity, line.unit_cents)
+    invariant are_right_allowances(list.promotions, allowed, pick.quantity, line.unit_cents)
 
     if pick.promotions[..at].has(promotion) { fail Invalid.not_covered }
     most_off = list.promotions[promotion].deal.value.most_off(line.unit_cents, line.unit_room())
-    allowed.push(Allowance { promotion, limit: pick.quantity * most_off })
+    allowed.push(Allowance { promotion, cents: pick.quantity * most_off })
   }
 
   allowed

@@ -26,9 +26,9 @@ pub type Search {
 pub fn Search.new(take list: Frozen<PromotionList>, take cart: Cart) -> Search {
   claim identical(result.list, old list) and result.cart == old cart
 
-  (parts, sure) = sections.divide(list.value, cart)
+  (divided, sure) = sections.divide(list.value, cart)
   var guesses = List<Guess>(), unfinished = Deque<SectionSearch>()
-  for section in take parts { guesses.push(Guess(list.value, section)) }
+  for section in take divided { guesses.push(Guess(list.value, section)) }
 
   picks = sure.complete(list.value, cart, guesses.flat_map(guess => guess.picks()))
   best = price(list.value, cart, picks)

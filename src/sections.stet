@@ -65,7 +65,7 @@ fn sure_percentages(list: PromotionList, whole: Contest, roles: [List<Role>]) ->
   var sure = Set<Size>()
   for contender in whole.contenders {
     if contender.is_itemwise()
-        and contender.parts[0].max_items is none
+        and contender.needs[0].max_items is none
         and contender.groups.is_empty() {
       sure.add(contender.promotion)
     }

@@ -36,8 +36,8 @@ pub spec fn worth_of(discounts: Map<Size, Discount>, promotion: Size) -> Int {
 }
 
 // Each discount is split by its weights. What doesn't fit on an item moves to the promotion's other
-// items, as far as their shares' limits, and is only lost if no rearrangement has room for it. So
-// the total doesn't depend on the promotions' order, and one more item can't lower it, which the
+// items, as far as their shares' allowances, and is only lost if no rearrangement has room for it.
+// So the total doesn't depend on the promotions' order, and one more item can't lower it, which the
 // search relies on.
 pub fn spread(edit lines: [PricedLine], discounts: Map<Size, Discount>) {
   proved require have_own_addresses(lines, discounts)

@@ -21,7 +21,7 @@ fn shares_after(prices: [Int], offers: [(Size, List<Size>)]) -> List<List<Size>>
     lines.push(PricedLine.new(Line { sku: "x", quantity: 1, unit_cents }))
     expect lines[line].add_batch(1, promotions.map(promotion => Allowance {
       promotion,
-      limit: unit_cents,
+      cents: unit_cents,
     }))
 
     for share, promotion in promotions {
@@ -66,7 +66,7 @@ test "all that can fit is placed" (prices: [u8; 5], offers: [(u8, u8); 5]) {
   )
 
   // By the max-flow min-cut theorem, the total is the least that some set of full lines allows.
-  limits = List.filled_by(32, full => {
+  bounds = List.filled_by(32, full => {
     in_full_lines = all_lines.sum(line => ((full >> line) & 1) * values[line])
     in_full_lines
       + covering.sum(((cents, lines)) => if lines.all(line => ((full >> line) & 1) == 1) {
@@ -76,7 +76,7 @@ test "all that can fit is placed" (prices: [u8; 5], offers: [(u8, u8); 5]) {
       })
   })
 
-  expect shares_after(values, covering).sum(shares => shares.sum()) == limits.min()
+  expect shares_after(values, covering).sum(shares => shares.sum()) == bounds.min()
 }
 
 test "deeply nested discounts that fill the cart are placed quickly" {

@@ -7,7 +7,7 @@
 // A limited contender can't gain from every item, so its items are left out of the steps' ceilings,
 // and it's allowed for as a whole. So is a group's member that no rival contests, since then its
 // gain has no bearing on the others'. So is a ladder.
-import ./contest { Contender, Contest, Entry, Part, Row, Slots, capped, has, only }
+import ./contest { Contender, Contest, Entry, Need, Row, Slots, capped, has, only }
 import ./ladder { Ladder, Rung, Stretch }
 import ./overflow { Bits, max_open }
 import ./promotions { Reward }
@@ -129,7 +129,7 @@ pub fn Walk.new(contest: Contest, first: Set<Size>) -> Walk {
 // with the fewest rows left. One that covers most of the cart would be unfinished in any order.
 // Groups are finished in the same way, smallest first.
 fn row_order(contest: Contest, first: Set<Size>) -> List<Size> {
-  widths = contest.contenders.map(each => each.parts.sum(part => part.entries.size))
+  widths = contest.contenders.map(each => each.needs.sum(need => need.entries.size))
   var rows = Set<Size>(), rows_left = copy widths
   var unfinished = List.filled_by(widths.size, index => Size(index))
   var groups = BegunGroups { smallest: List.filled(widths.size, Int.max_value()) }
@@ -140,11 +140,11 @@ fn row_order(contest: Contest, first: Set<Size>) -> List<Size> {
 
     // One that takes just a few items is settled by those, and needs no more of its rows first.
     is_first =
-      first.has(index) and (is_narrow or contest.contenders[index].parts[0].max_items is none)
+      first.has(index) and (is_narrow or contest.contenders[index].needs[0].max_items is none)
     (not is_first, not is_urgent, group_size, rows_left[index])
   }) is some(next) {
-    for part in contest.contenders[next].parts {
-      for entry in part.entries {
+    for need in contest.contenders[next].needs {
+      for entry in need.entries {
         if not rows.add(entry.row) { continue }
         for slot in contest.rows[entry.row].slots {
           if rows_left[slot.contender] == widths[slot.contender] {
@@ -191,17 +191,17 @@ fn Walk.add_contender(edit self, contest: Contest, index: Size) {
   @uses[index].first_goal = @goals.size
   @uses[index].max_cents = contender.max_cents
   has_limit = contender.max_cents is not none
-    or contender.parts[0].max_items is not none
+    or contender.needs[0].max_items is not none
     or may_not_fit(contest, contender)
   is_lone = (has_limit or not contender.groups.is_empty()) and contest.is_uncontested(contender)
   is_limited = (has_limit or is_lone) and @uses[index].ladder is none
   match contender.terms {
     :bundle(price_cents) if not is_limited and fills_every_item(contest, contender, price_cents) =>
-      @add_filling_bundle(contest.rows, contender.parts[0])
+      @add_filling_bundle(contest.rows, contender.needs[0])
     :bundle(price_cents) =>
-      @uses[index].charge = @add_bundle(contest.rows, contender.parts, price_cents)
+      @uses[index].charge = @add_bundle(contest.rows, contender.needs, price_cents)
     :offer(min_cents, off) if is_limited => @add_limited_offer(contest, index, min_cents, off)
-    :offer(min_cents, off) => @add_offer(contest.rows, contender.parts[0], min_cents, off)
+    :offer(min_cents, off) => @add_offer(contest.rows, contender.needs[0], min_cents, off)
   }
 
   @goals[@uses[index].first_goal].is_itemwise = contender.is_itemwise()
@@ -223,22 +223,22 @@ fn may_not_fit(contest: Contest, contender: Contender) -> Bool {
 // Any way of sharing a bundle's price among its items gives the same total. The ceilings are lowest
 // if only the scarcest part gains, so the others are charged their top price. Returns what's left
 // of the price after rounding.
-fn Walk.add_bundle(edit self, rows: [Row], parts: [Part], price_cents: Int) -> Int {
-  supplies = parts.map(part => part.entries.sum(entry => rows[entry.row].quantity))
+fn Walk.add_bundle(edit self, rows: [Row], needs: [Need], price_cents: Int) -> Int {
+  supplies = needs.map(need => need.entries.sum(entry => rows[entry.row].quantity))
   scarcest = List
-      .filled_by(parts.size, index => supplies[index] / parts[index].quantity)
+      .filled_by(needs.size, index => supplies[index] / needs[index].quantity)
       .find_min_by(sets => sets)
     else panic("a bundle has parts")
 
-  var charges: List<Int> = parts.map(part => Int(rows[part.entries[0].row].unit_cents))
+  var charges: List<Int> = needs.map(need => Int(rows[need.entries[0].row].unit_cents))
   var rest = price_cents
-  for index, part in parts {
-    if index != scarcest { rest -= part.quantity * charges[index] }
+  for index, need in needs {
+    if index != scarcest { rest -= need.quantity * charges[index] }
   }
 
-  charges[scarcest] = rest.floor_div(parts[scarcest].quantity)
-  for index, part in parts {
-    for entry in part.entries {
+  charges[scarcest] = rest.floor_div(needs[scarcest].quantity)
+  for index, need in needs {
+    for entry in need.entries {
       gain = rows[entry.row].unit_cents - charges[index]
       @effects[entry.row][entry.slot] = Effect {
         goal: @goals.size,
@@ -250,24 +250,24 @@ fn Walk.add_bundle(edit self, rows: [Row], parts: [Part], price_cents: Int) -> I
 
     @goals.push(Goal {
       is_bundle: true,
-      max_items: part.max_items,
-      target: part.quantity,
+      max_items: need.max_items,
+      target: need.quantity,
       supply: supplies[index],
     })
   }
 
-  rest.floor_mod(parts[scarcest].quantity)
+  rest.floor_mod(needs[scarcest].quantity)
 }
 
 // Whether floors keep every set of a one-part bundle from getting down to its price.
 fn fills_every_item(contest: Contest, contender: Contender, price_cents: Int) -> Bool {
-  [part] = contender.parts else return false
-  part.entries.all(entry => part.quantity * contest.rows[entry.row].floor() > price_cents)
+  [need] = contender.needs else return false
+  need.entries.all(entry => need.quantity * contest.rows[entry.row].floor() > price_cents)
 }
 
 // Such a bundle is worth just the room that its items have.
-fn Walk.add_filling_bundle(edit self, rows: [Row], part: Part) {
-  for entry in part.entries {
+fn Walk.add_filling_bundle(edit self, rows: [Row], need: Need) {
+  for entry in need.entries {
     room = rows[entry.row].unit_room
     @effects[entry.row][entry.slot] = Effect {
       goal: @goals.size,
@@ -277,15 +277,15 @@ fn Walk.add_filling_bundle(edit self, rows: [Row], part: Part) {
     }
   }
 
-  supply = part.entries.sum(entry => rows[entry.row].quantity)
-  @goals.push(Goal { is_bundle: true, max_items: part.max_items, target: part.quantity, supply })
+  supply = need.entries.sum(entry => rows[entry.row].quantity)
+  @goals.push(Goal { is_bundle: true, max_items: need.max_items, target: need.quantity, supply })
 }
 
-fn Walk.add_offer(edit self, rows: [Row], part: Part, min_cents: Int, off: Reward) {
+fn Walk.add_offer(edit self, rows: [Row], need: Need, min_cents: Int, off: Reward) {
   cents_off = if off is :cents(cents) { cents } else { 0 }
   target = max(min_cents, cents_off)
   var goal = Goal { is_bundle: false, target, spare: target - min_cents, cents_off }
-  for entry in part.entries {
+  for entry in need.entries {
     row = rows[entry.row]
     progress = if row.slots[entry.slot].is_contested { row.unit_cents } else { 0 }
     goal.supply += row.quantity * progress
@@ -302,13 +302,13 @@ fn Walk.add_offer(edit self, rows: [Row], part: Part, min_cents: Int, off: Rewar
 fn Walk.add_limited_offer(edit self, contest: Contest, index: Size, min_cents: Int, off: Reward) {
   edit use = @uses[index]
   if off is :cents(cents) { use.max_cents = capped(cents, use.max_cents) }
-  part = contest.contenders[index].parts[0]
-  var goal = Goal { is_bundle: false, max_items: part.max_items, target: min_cents }
-  for entry in part.entries {
+  need = contest.contenders[index].needs[0]
+  var goal = Goal { is_bundle: false, max_items: need.max_items, target: min_cents }
+  for entry in need.entries {
     row = contest.rows[entry.row]
     gain = row.most_off(off)
     var effect = Effect { goal: @goals.size, progress: 0, gain: 0, most_off: gain }
-    if not row.slots[entry.slot].is_contested and part.max_items is none {
+    if not row.slots[entry.slot].is_contested and need.max_items is none {
       goal.head_start += row.quantity * row.unit_cents
       use.head_gain += row.quantity * gain
     } else {
@@ -335,7 +335,7 @@ fn Walk.watch_floors(edit self, contest: Contest, at_risk: [Bool]) {
     free &= ~bit
     use = @uses[contender]
     @steps[use.last_step].closing |= bit
-    for edit goal in @goals[use.first_goal..][..contest.contenders[contender].parts.size] {
+    for edit goal in @goals[use.first_goal..][..contest.contenders[contender].needs.size] {
       goal.bit = bit
       goal.is_lone = false
     }
@@ -373,13 +373,13 @@ fn worth_watching(contest: Contest) -> List<Bool> {
 }
 
 fn is_wide(contender: Contender) -> Bool {
-  contender.terms is :offer(_, _) and contender.parts[0].entries.size > max_watched_rows
+  contender.terms is :offer(_, _) and contender.needs[0].entries.size > max_watched_rows
 }
 
 // The most that a contender puts on an item, unless some of its discount has to move. A wide one
 // counts for nothing if it's free to use other items.
 fn likely_share(row: Row, contender: Contender) -> Int {
-  is_tied = contender.is_itemwise() and contender.parts[0].max_items is none
+  is_tied = contender.is_itemwise() and contender.needs[0].max_items is none
   if is_wide(contender) and not is_tied { return 0 }
   (contender.top_rate * F64(row.unit_cents)).ceil().to_int() else panic("a rate is from 0 to 1")
 }
@@ -413,27 +413,27 @@ pub fn Walk.haul(
 
 // The most that a limited contender could gain, with the cart to itself.
 fn Walk.limited_ceiling(self, contest: Contest, index: Size) -> Int {
-  gain = contest.contenders[index].parts.sum(part => {
+  gain = contest.contenders[index].needs.sum(need => {
     // Only a bundle's cheapest items can have gains below zero.
-    worth_taking = part.entries.sum(entry => {
+    worth_taking = need.entries.sum(entry => {
       if @effects[entry.row][entry.slot].gain >= 0 { contest.rows[entry.row].quantity } else { 0 }
     })
 
-    @haul(contest, part.best_first(), capped(worth_taking, part.max_items), 0).gain
+    @haul(contest, need.best_first(), capped(worth_taking, need.max_items), 0).gain
   })
 
   capped(@uses[index].head_gain + gain, @uses[index].max_cents)
 }
 
 fn Walk.add_ladder(edit self, contest: Contest, members: [Size]) {
-  parts = members.map(member => contest.contenders[member].parts[0].entries[..])
+  needs = members.map(member => contest.contenders[member].needs[0].entries[..])
   var stretches = List<Stretch>(), lags = List.filled(members.size, Int.max_value())
-  for at, first in parts[0] {
+  for at, first in needs[0] {
     row = contest.rows[first.row]
-    gains = parts.map(entries => @effects[first.row][entries[at].slot].gain)
+    gains = needs.map(entries => @effects[first.row][entries[at].slot].gain)
     best = gains.max() else panic("a ladder has rungs")
     var rivals: Slots = ~0
-    for index, entries in parts {
+    for index, entries in needs {
       lags[index] = min(lags[index], best - gains[index])
       rivals &= row.slots[entries[at].slot].rivals
     }

@@ -182,28 +182,28 @@ proof fn same_items(line: PricedLine, other: PricedLine, promotion: Int) {
 
 // ## Percentages
 
-spec fn are_right_limits(
+spec fn are_right_allowances(
   promotions: [Promotion],
   allowed: [Allowance],
   quantity: Int,
   unit_cents: Int,
 ) -> Bool {
   every position, promotion in promotions {
-    limit = allowed.sum(each => if each.promotion == position { each.limit } else { 0 })
-    rules.is_within_percent(promotion.deal.value, limit, quantity, unit_cents)
+    cents = allowed.sum(each => if each.promotion == position { each.cents } else { 0 })
+    rules.is_within_percent(promotion.deal.value, cents, quantity, unit_cents)
   }
 }
 
-spec fn limit_in(batch: Batch, promotion: Int) -> Int {
-  batch.shares.sum(share => if share.promotion == promotion { share.limit } else { 0 })
+spec fn allowance_in(batch: Batch, promotion: Int) -> Int {
+  batch.shares.sum(share => if share.promotion == promotion { share.allowance } else { 0 })
 }
 
-spec fn has_right_limits(promotions: [Promotion], priced: PricedLine) -> Bool {
+spec fn has_right_allowances(promotions: [Promotion], priced: PricedLine) -> Bool {
   every batch in priced.batches {
     every position, promotion in promotions {
       rules.is_within_percent(
         promotion.deal.value,
-        limit_in(batch, position),
+        allowance_in(batch, position),
         batch.quantity,
         priced.line.unit_cents,
       )
@@ -211,8 +211,8 @@ spec fn has_right_limits(promotions: [Promotion], priced: PricedLine) -> Bool {
   }
 }
 
-// Spreading changes no limit, and takes no share past its own.
-proof fn within_limits(promotions: [Promotion], line: PricedLine, before: PricedLine) {
-  require has_right_limits(promotions, before), line.is_arranged_like(before)
+// Spreading changes no allowance, and takes no share past its own.
+proof fn within_allowances(promotions: [Promotion], line: PricedLine, before: PricedLine) {
+  require has_right_allowances(promotions, before), line.is_arranged_like(before)
   claim keeps_to_percentages(promotions, line)
 }
