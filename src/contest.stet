@@ -1,10 +1,7 @@
 // The promotions that compete for one cart's items, arranged for searching.
 import ./cart { Cart, Cents, Quantity }
 import ./pricing { Pick }
-import ./promotions { Bundle, Promotion, PromotionList, Reward, Role, percent_of }
-
-// A coupon whose code is in the cart behaves as a threshold does, and both are called offers here.
-pub type Terms = bundle(price_cents: Cents) | offer(min_cents: Cents, off: Reward)
+import ./promotions { Promotion, PromotionList, Reward, Role, Terms, percent_of }
 
 // A promotion that the cart could earn. It only has the limits that this cart might reach.
 pub data Contender {
@@ -61,14 +58,15 @@ data Likeness { roles: List<Role>, unit_cents: Cents, unit_room: Cents }
 
 pub fn Row.floor(self) -> Int { @unit_cents - @unit_room }
 
-// The most that an offer can take off one of the row's items.
-pub fn Row.most_off(self, off: Reward) -> Size {
-  if off is :percent(percent) { percent_of(percent, @unit_cents, @unit_room) } else { @unit_room }
-}
-
 // Its rivals include those that share a group of one with it. But they're never in use when it is,
 // so they don't contest its items.
-pub data Slot { contender: Size, need: Size, rivals: Slots, is_contested: Bool }
+pub data Slot {
+  contender: Size,
+  need: Size,
+  rivals: Slots,
+  is_contested: Bool,
+  most_off: Size,  // what its contender may take off one item
+}
 
 // A set of one row's slots, with a bit for each.
 pub type Slots = u64
@@ -131,11 +129,13 @@ pub fn Contest.new(list: PromotionList, cart: Cart, roles: [List<Role>]) -> Cont
     alternatives = contest.alternatives_among(contenders)
     slots = List.filled_by(kept.size, slot => {
       rivals = rivals_among(list, kept, kept[slot])
+      deal = list.promotions[kept[slot].promotion].deal.value
       Slot {
         contender: contenders[slot],
         need: kept[slot].part,
         rivals: rivals | alternatives[slot],
         is_contested: (rivals & ~alternatives[slot]) != 0,
+        most_off: deal.most_off(likeness.unit_cents, likeness.unit_room),
       }
     })
 
@@ -184,12 +184,19 @@ fn stock_by_promotion(
 
 // Returns none if the promotion couldn't save anything, even with the whole cart to itself.
 fn contender_for(promotion: Size, listed: Promotion, stocks: Map<Size, Stock>) -> Contender? {
-  (min_cents, off) = match listed.deal.value {
-    :coupon(coupon) => (coupon.min_cents, coupon.off)
-    :threshold(threshold) => (threshold.min_cents, threshold.off)
-    :bundle(bundle) => return bundle_contender(promotion, listed, bundle, stocks)
+  match listed.deal.value.terms() {
+    :bundle(price_cents) => bundle_contender(promotion, listed, price_cents, stocks)
+    :offer(min_cents, off) => offer_contender(promotion, listed, min_cents, off, stocks)
   }
+}
 
+fn offer_contender(
+  promotion: Size,
+  listed: Promotion,
+  min_cents: Cents,
+  off: Reward,
+  stocks: Map<Size, Stock>,
+) -> Contender? {
   stock = try stocks.get(0)
   if stock.cents < min_cents { return none }
   most = match off {
@@ -214,30 +221,31 @@ fn contender_for(promotion: Size, listed: Promotion, stocks: Map<Size, Stock>) -
 fn bundle_contender(
   promotion: Size,
   listed: Promotion,
-  bundle: Bundle,
+  price_cents: Cents,
   stocks: Map<Size, Stock>,
 ) -> Contender? {
+  parts = listed.deal.value.parts()
   var dearest_set = 0, sets = Int.max_value()
-  for index, part in bundle.parts {
+  for index, part in parts {
     stock = try stocks.get(index)
     if stock.items < part.quantity { return none }
     dearest_set += part.quantity * stock.top_price
     sets = min(sets, stock.items / part.quantity)
   }
 
-  if dearest_set <= bundle.price_cents { return none }
+  if dearest_set <= price_cents { return none }
   max_sets = if_below(listed.max_sets, sets)
-  most = (max_sets else sets) * (dearest_set - bundle.price_cents)
+  most = (max_sets else sets) * (dearest_set - price_cents)
   Contender {
     promotion,
-    terms: :bundle(bundle.price_cents),
-    needs: bundle.parts.map(part => Need {
+    terms: :bundle(price_cents),
+    needs: parts.map(part => Need {
       quantity: part.quantity,
       max_items: max_sets.map(limit => limit * part.quantity),
     }),
     max_cents: if_below(listed.max_cents, most),
     most_cents: capped(most, listed.max_cents),
-    top_rate: F64(dearest_set - bundle.price_cents) / F64(dearest_set),
+    top_rate: F64(dearest_set - price_cents) / F64(dearest_set),
   }
 }
 
@@ -294,10 +302,10 @@ fn Contest.add_entries(edit self) {
   }
 
   for edit contender in @contenders {
-    :offer(_, off) = contender.terms else continue
+    if contender.terms is :bundle(_) { continue }
     edit need = contender.needs[0]
     if need.max_items is none { continue }
-    by_gain = need.entries.sorted_by(entry => -@rows[entry.row].most_off(off))
+    by_gain = need.entries.sorted_by(entry => -@rows[entry.row].slots[entry.slot].most_off)
     if by_gain != need.entries { need.by_gain = by_gain }
   }
 }

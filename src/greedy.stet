@@ -1,6 +1,6 @@
 // Builds a combination quickly, by letting each contender in turn take the items that it wants.
 import ./cart { Cents, max_items }
-import ./contest { Contender, Contest, Entry, Lot, Need, Places, Proposal, Row, capped, only }
+import ./contest { Contender, Contest, Entry, Lot, Need, Places, Proposal, Row, Slot, capped, only }
 import ./promotions { Reward }
 
 pub fn propose(contest: Contest, order: [Size]) -> Proposal {
@@ -30,10 +30,12 @@ fn Draft.new(contest: Contest) -> Draft {
 
 fn Draft.row(self, entry: Entry) -> read Row { @contest.rows[entry.row] }
 
+fn Draft.slot(self, entry: Entry) -> read Slot { @contest.rows[entry.row].slots[entry.slot] }
+
 fn Draft.price(self, entry: Entry) -> Cents { @contest.rows[entry.row].unit_cents }
 
 fn Draft.is_open(self, lot: Lot, entry: Entry) -> Bool {
-  (lot.slots & (@contest.rows[entry.row].slots[entry.slot].rivals | only(entry.slot))) == 0
+  (lot.slots & (@slot(entry).rivals | only(entry.slot))) == 0
 }
 
 // How many more of the row's items could count toward the entry's slot.
@@ -138,7 +140,7 @@ fn Draft.apply_offer(edit self, contender: Contender, min_cents: Cents, off: Rew
     if not @meets(pool, min_cents) { return 0 }
   }
 
-  available = pool.sum(items => items.quantity * @row(items.entry).most_off(off))
+  available = pool.sum(items => items.quantity * @slot(items.entry).most_off)
   worth = capped(
     if off is :cents(cents) { min(cents, available) } else { available },
     contender.max_cents,
@@ -150,20 +152,18 @@ fn Draft.apply_offer(edit self, contender: Contender, min_cents: Cents, off: Rew
   match off {
     :percent(_) => {
       if worth < available {
-        spent = @take_just_enough(edit pool, worth, row => row.most_off(off))
-        _ = @take_just_enough(edit pool, max(min_cents - spent, 0), row => row.unit_cents)
+        spent = @take_just_enough(edit pool, worth, :most_off)
+        _ = @take_just_enough(edit pool, max(min_cents - spent, 0), :price)
       } else {
         for edit items in pool { @take_from(edit items, items.quantity) }
       }
     }
     :cents(_) => {
-      _ = @take_just_enough(edit pool, max(min_cents, worth), row => row.unit_cents)
+      _ = @take_just_enough(edit pool, max(min_cents, worth), :price)
 
       // Floors may leave those items too little room for it.
-      room = available - pool.sum(items => items.quantity * @row(items.entry).unit_room)
-      if room < worth {
-        _ = @take_just_enough(edit pool, worth - room, row => row.unit_room)
-      }
+      room = available - pool.sum(items => items.quantity * @slot(items.entry).most_off)
+      if room < worth { _ = @take_just_enough(edit pool, worth - room, :most_off) }
     }
   }
 
@@ -203,17 +203,21 @@ fn Draft.take_from(edit self, edit items: FreeItems, quantity: Int) {
   items.quantity -= quantity
 }
 
+type Measure = price | most_off
+
+fn Draft.amount(self, entry: Entry, measure: Measure) -> Int {
+  match measure {
+    :price => @price(entry)
+    :most_off => @slot(entry).most_off
+  }
+}
+
 // Takes items whose amounts reach the target with little to spare, or all of them if they don't
 // reach it. Returns what they cost.
-fn Draft.take_just_enough(
-  edit self,
-  edit pool: [FreeItems],
-  target: Int,
-  amount: fn(Row) -> Int,
-) -> Int {
+fn Draft.take_just_enough(edit self, edit pool: [FreeItems], target: Int, measure: Measure) -> Int {
   var short = target, spent = 0
   for edit items in pool {
-    apiece = amount(@row(items.entry))
+    apiece = @amount(items.entry, measure)
     if apiece == 0 { continue }
     taken = min(items.quantity, short / apiece)
     @take_from(edit items, taken)
@@ -223,7 +227,7 @@ fn Draft.take_just_enough(
 
   // Each item that's left now brings more than what's missing, so the cheapest will do.
   if short > 0
-      and pool.find_last_where(items => items.quantity > 0 and amount(@row(items.entry)) > 0)
+      and pool.find_last_where(items => items.quantity > 0 and @amount(items.entry, measure) > 0)
         is some(at) {
     @take_from(edit pool[at], 1)
     spent += @price(pool[at].entry)

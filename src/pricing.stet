@@ -5,7 +5,7 @@ part proofs/pricing
 import ./cart { Cart, Cents, Line, Name, Quantity }
 import ./priced_line { Allowance, Batch, PricedLine }
 import ./promotions {
-  Bundle, Deal, MaxCount, Part, Promotion, PromotionGroup, PromotionList, Reward, is_only_part,
+  Deal, MaxCount, Part, Promotion, PromotionGroup, PromotionList, Reward, is_only_in, is_only_part,
   is_role, Role, percent_of,
 }
 import ./rules { Tally }
@@ -306,14 +306,13 @@ fn discount_for(promotion: Promotion, items: [Counted]) -> Discount {
   }
 
   check_limit(items.sum(item => item.quantity), promotion.max_items)
-  discount = match promotion.deal.value {
-    :bundle(bundle) => {
-      sets = whole_sets(bundle, items)
+  discount = match promotion.deal.value.terms() {
+    :bundle(price_cents) => {
+      sets = whole_sets(promotion.deal.value.parts(), items)
       check_limit(sets, promotion.max_sets)
-      by_value(max(items.sum(item => item.value()) - sets * bundle.price_cents, 0), items)
+      by_value(max(items.sum(item => item.value()) - sets * price_cents, 0), items)
     }
-    :coupon(coupon) => reward_for(coupon.off, coupon.min_cents, items)
-    :threshold(threshold) => reward_for(threshold.off, threshold.min_cents, items)
+    :offer(min_cents, off) => reward_for(off, min_cents, items)
   }
 
   if promotion.max_cents is some(cap) and discount.cents > cap {
@@ -345,15 +344,15 @@ fn check_limit(count: Int, limit: MaxCount?) {
   if limit is some(most) and count > most { fail Invalid.over_limit }
 }
 
-// How many of the bundle the items make. Fails if any item would be left over.
-fn whole_sets(bundle: Bundle, items: [Counted]) -> Int {
-  claim if succeeds and every item in items { is_only_part(:bundle(bundle), item.sku, item.part) } {
-    every part in bundle.parts {
+// How many sets the items make. Fails if any item would be left over.
+fn whole_sets(parts: [Part], items: [Counted]) -> Int {
+  claim if succeeds and every item in items { is_only_in(parts, item.sku, item.part) } {
+    every part in parts {
       rules.count_in(tallies_of(items), part) == result * part.quantity
     }
   }
 
-  var counts = List.filled(bundle.parts.size, 0)
+  var counts = List.filled(parts.size, 0)
   for at, item in items {
     invariant every index, count in counts {
       count == items[..at].sum(each => if each.part == index { each.quantity } else { 0 })
@@ -362,8 +361,8 @@ fn whole_sets(bundle: Bundle, items: [Counted]) -> Int {
     counts[item.part] += item.quantity
   }
 
-  sets = counts[0] / bundle.parts[0].quantity
-  for index, part in bundle.parts {
+  sets = counts[0] / parts[0].quantity
+  for index, part in parts {
     if counts[index] != sets * part.quantity { fail Invalid.incomplete_bundle }
   }
 

@@ -33,6 +33,23 @@ pub data Threshold { min_cents: Cents, off: Reward, skus: Skus? = none }
 pub type Deal = bundle(Bundle) | coupon(Coupon) | threshold(Threshold)
 pub Deal is Json { tag = :member("kind") }
 
+// How a deal's worth is worked out. A coupon whose code is in the cart behaves as a threshold does,
+// and both are called offers.
+pub type Terms = bundle(price_cents: Cents) | offer(min_cents: Cents, off: Reward)
+
+pub fn Deal.terms(self) -> Terms {
+  match self {
+    :bundle(bundle) => :bundle(bundle.price_cents)
+    :coupon(coupon) => :offer(coupon.min_cents, coupon.off)
+    :threshold(threshold) => :offer(threshold.min_cents, threshold.off)
+  }
+}
+
+// Only a bundle has any.
+pub fn Deal.parts(self) -> [Part] {
+  if self is :bundle(bundle) { bundle.parts } else { [] }
+}
+
 // What a percentage takes off one item that has `room` above its floor. Half a cent rounds up.
 pub fn percent_of(percent: Percent, unit_cents: Cents, room: Cents) -> Size {
   min((unit_cents * percent + 50) / 100, room)
@@ -42,13 +59,8 @@ pub fn percent_of(percent: Percent, unit_cents: Cents, room: Cents) -> Size {
 pub fn Deal.most_off(self, unit_cents: Cents, room: Cents) -> Size {
   claim rules.is_within_percent(self, result, 1, unit_cents)
 
-  off = match self {
-    :coupon(coupon) => coupon.off
-    :threshold(threshold) => threshold.off
-    :bundle(_) => return room
-  }
-
-  if off is :percent(percent) { percent_of(percent, unit_cents, room) } else { room }
+  :offer(_, :percent(percent)) = @terms() else return room
+  percent_of(percent, unit_cents, room)
 }
 
 // Every kind is read with all the limits, so that a list can be told which is on the wrong one.
@@ -128,9 +140,11 @@ pub spec fn is_role(promotions: [Promotion], codes: [Name], sku: Name, role: Rol
 }
 
 pub spec fn is_only_part(deal: Deal, sku: Name, index: Int) -> Bool {
-  if deal is :bundle(bundle) {
-    every at, part in bundle.parts { part.skus.has(sku) == (at == index) }
-  }
+  if deal is :bundle(bundle) { is_only_in(bundle.parts, sku, index) }
+}
+
+pub spec fn is_only_in(parts: [Part], sku: Name, index: Int) -> Bool {
+  every at, part in parts { part.skus.has(sku) == (at == index) }
 }
 
 // A promotion that an item may count toward, and for a bundle, as which of its parts.

@@ -290,7 +290,7 @@ fn Walk.add_offer(edit self, rows: [Row], need: Need, min_cents: Int, off: Rewar
     progress = if row.slots[entry.slot].is_contested { row.unit_cents } else { 0 }
     goal.supply += row.quantity * progress
     goal.head_start += row.quantity * (row.unit_cents - progress)
-    most_off = row.most_off(off)
+    most_off = row.slots[entry.slot].most_off
     gain = if off is :percent(_) { most_off } else { 0 }
     @effects[entry.row][entry.slot] = Effect { goal: @goals.size, progress, gain, most_off }
   }
@@ -306,7 +306,7 @@ fn Walk.add_limited_offer(edit self, contest: Contest, index: Size, min_cents: I
   var goal = Goal { is_bundle: false, max_items: need.max_items, target: min_cents }
   for entry in need.entries {
     row = contest.rows[entry.row]
-    gain = row.most_off(off)
+    gain = row.slots[entry.slot].most_off
     var effect = Effect { goal: @goals.size, progress: 0, gain: 0, most_off: gain }
     if not row.slots[entry.slot].is_contested and need.max_items is none {
       goal.head_start += row.quantity * row.unit_cents
