@@ -1,41 +1,8 @@
 // The promotions that compete for one cart's items, arranged for searching.
 import ./cart { Cart, Cents, Quantity }
+import ./lineup { Contender, Group, Lineup, Stake }
 import ./pricing { Pick }
-import ./promotions { Promotion, PromotionList, Reward, Role, Terms, percent_of }
-
-// A promotion that the cart could earn. It only has the limits that this cart might reach.
-pub data Contender {
-  promotion: Size,
-  terms: Terms,
-  needs: List<Need>,
-  max_cents: Int?,
-  most_cents: Int,  // roughly what it could be worth
-  top_rate: F64,    // the largest part of its items' prices that it could be worth
-  groups: List<Size> = [],
-}
-
-// A percentage without a cap has nowhere to move, so what it loses is settled item by item.
-pub fn Contender.is_itemwise(self) -> Bool {
-  @terms is :offer(_, :percent(_)) and @max_cents is none
-}
-
-pub fn capped(amount: Int, limit: Int?) -> Int { min(amount, limit else amount) }
-
-// The items that a contender needs. A bundle has a need for each of its parts, and `max_sets`
-// limits the items of them all. An offer has one need, whose quantity is 1.
-//
-// Its entries are in order of price, dearest first. With floors, the dearest items may not be those
-// that most can come off, and a need that has to choose among them also has its entries `by_gain`.
-pub data Need {
-  quantity: Quantity,
-  max_items: Int?,
-  entries: List<Entry> = [],
-  by_gain: List<Entry>? = none,
-}
-
-pub fn Need.best_first(self) -> [Entry] {
-  if @by_gain is some(entries) { entries } else { @entries }
-}
+import ./promotions { PromotionList, Role }
 
 // A row that a need covers, and the need's slot in that row.
 pub data Entry { row: Size, slot: Size }
@@ -54,7 +21,7 @@ pub data Row {
 pub data Portion { line: Size, quantity: Int }
 
 // What a row's items have in common.
-data Likeness { roles: List<Role>, unit_cents: Cents, unit_room: Cents }
+data Likeness { stakes: List<Stake>, unit_cents: Cents, unit_room: Cents }
 
 pub fn Row.floor(self) -> Int { @unit_cents - @unit_room }
 
@@ -86,59 +53,21 @@ pub data Proposal { lots: List<Lot>, worth: Int }
 // have the same items, with the same itemwise ones on them, loses at least as much.
 pub data Loss { cents: Int = 0, contenders: Set<Size> = Set() }
 
-// A group of the list that has more contenders than places.
-pub data Group { places: Int, members: List<Size> }
+pub data Contest { rows: List<Row>, contenders: List<Contender>, groups: List<Group> }
 
-pub data Contest { rows: List<Row>, contenders: List<Contender>, groups: List<Group> = [] }
-
-// Has only the contenders and their groups. `roles` has what each line may count toward.
-pub fn Contest.without_rows(list: PromotionList, cart: Cart, roles: [List<Role>]) -> Contest {
-  contenders = stock_by_promotion(list, cart, roles)
-    .filter_map((promotion, stock) => contender_for(promotion, list.promotions[promotion], stock))
-  var contest = Contest { rows: [], contenders }
-  contest.add_groups(list)
-  contest
-}
-
-pub fn Contest.contenders_by_promotion(self) -> Map<Size, Size> {
-  var positions = Map<Size, Size>()
-  for index, contender in @contenders { positions[contender.promotion] = index }
-
-  positions
-}
-
+// `roles` has what each line may count toward.
 pub fn Contest.new(list: PromotionList, cart: Cart, roles: [List<Role>]) -> Contest {
-  var contest = Contest.without_rows(list, cart, roles)
-  contender_of = contest.contenders_by_promotion()
+  Lineup { contenders, groups, stakes } = take Lineup(list, cart, roles)
   var alike = Map<Likeness, List<Portion>>()
-  for index, line in cart.lines {
-    likeness = Likeness {
-      roles: roles[index].filter(role => contender_of.has(role.promotion)),
-      unit_cents: line.unit_cents,
-      unit_room: line.unit_room(),
-    }
-
+  for index, own in take stakes {
+    line = cart.lines[index]
+    likeness = Likeness { stakes: own, unit_cents: line.unit_cents, unit_room: line.unit_room() }
     alike.get_or_insert(likeness, []).push(Portion { line: index, quantity: line.quantity })
   }
 
+  var contest = Contest { rows: [], contenders, groups }
   for likeness, lines in alike {
-    kept =
-      likeness.roles.sorted_by(role => list.promotions[role.promotion].deal.value is not :bundle(_))
-    contenders =
-      kept.map(role => contender_of.get(role.promotion) else panic("only contenders were kept"))
-    alternatives = contest.alternatives_among(contenders)
-    slots = List.filled_by(kept.size, slot => {
-      rivals = rivals_among(list, kept, kept[slot])
-      deal = list.promotions[kept[slot].promotion].deal.value
-      Slot {
-        contender: contenders[slot],
-        need: kept[slot].part,
-        rivals: rivals | alternatives[slot],
-        is_contested: (rivals & ~alternatives[slot]) != 0,
-        most_off: deal.most_off(likeness.unit_cents, likeness.unit_room),
-      }
-    })
-
+    slots = contest.slots_for(list, likeness)
     contest.rows.push(Row {
       quantity: lines.sum(portion => portion.quantity),
       unit_cents: likeness.unit_cents,
@@ -152,144 +81,44 @@ pub fn Contest.new(list: PromotionList, cart: Cart, roles: [List<Role>]) -> Cont
   contest
 }
 
-// What the cart has for one part of a promotion.
-data Stock {
-  items: Int = 0,
-  cents: Int = 0,
-  top_price: Cents = 0,
-  top_room: Cents = 0,
-  most_off: Int = 0,
-}
-
-fn stock_by_promotion(
-  list: PromotionList,
-  cart: Cart,
-  roles: [List<Role>],
-) -> Map<Size, Map<Size, Stock>> {
-  var stocks = Map<Size, Map<Size, Stock>>()
-  for index, line in cart.lines {
-    for role in roles[index] {
-      edit stock = stocks.get_or_insert(role.promotion, Map()).get_or_insert(role.part, Stock {})
-      stock.items += line.quantity
-      stock.cents += line.subtotal()
-      stock.top_price = max(stock.top_price, line.unit_cents)
-      stock.top_room = max(stock.top_room, line.unit_room())
-      deal = list.promotions[role.promotion].deal.value
-      stock.most_off += line.quantity * deal.most_off(line.unit_cents, line.unit_room())
+fn Contest.slots_for(self, list: PromotionList, likeness: Likeness) -> List<Slot> {
+  stakes = likeness.stakes.sorted_by(stake => @contenders[stake.contender].terms is not :bundle(_))
+  listed = stakes.map(stake => @contenders[stake.contender].promotion)
+  alternatives = @alternatives_among(stakes)
+  List.filled_by(stakes.size, slot => {
+    rivals = rivals_among(list, listed, listed[slot])
+    deal = list.promotions[listed[slot]].deal.value
+    Slot {
+      contender: stakes[slot].contender,
+      need: stakes[slot].need,
+      rivals: rivals | alternatives[slot],
+      is_contested: (rivals & ~alternatives[slot]) != 0,
+      most_off: deal.most_off(likeness.unit_cents, likeness.unit_room),
     }
-  }
-
-  stocks
+  })
 }
 
-// Returns none if the promotion couldn't save anything, even with the whole cart to itself.
-fn contender_for(promotion: Size, listed: Promotion, stocks: Map<Size, Stock>) -> Contender? {
-  match listed.deal.value.terms() {
-    :bundle(price_cents) => bundle_contender(promotion, listed, price_cents, stocks)
-    :offer(min_cents, off) => offer_contender(promotion, listed, min_cents, off, stocks)
-  }
-}
-
-fn offer_contender(
-  promotion: Size,
-  listed: Promotion,
-  min_cents: Cents,
-  off: Reward,
-  stocks: Map<Size, Stock>,
-) -> Contender? {
-  stock = try stocks.get(0)
-  if stock.cents < min_cents { return none }
-  most = match off {
-    :cents(cents) => cents
-    :percent(percent) =>
-      capped(stock.items, listed.max_items) * percent_of(percent, stock.top_price, stock.top_room)
-  }
-
-  Contender {
-    promotion,
-    terms: :offer(min_cents, off),
-    needs: [Need { quantity: 1, max_items: if_below(listed.max_items, stock.items) }],
-    max_cents: if_below(listed.max_cents, min(most, stock.most_off)),
-    most_cents: capped(most, listed.max_cents),
-    top_rate: match off {
-      :cents(cents) => F64(cents) / F64(max(max(min_cents, cents), 1))
-      :percent(percent) => F64(percent) / 100.0
-    },
-  }
-}
-
-fn bundle_contender(
-  promotion: Size,
-  listed: Promotion,
-  price_cents: Cents,
-  stocks: Map<Size, Stock>,
-) -> Contender? {
-  parts = listed.deal.value.parts()
-  var dearest_set = 0, sets = Int.max_value()
-  for index, part in parts {
-    stock = try stocks.get(index)
-    if stock.items < part.quantity { return none }
-    dearest_set += part.quantity * stock.top_price
-    sets = min(sets, stock.items / part.quantity)
-  }
-
-  if dearest_set <= price_cents { return none }
-  max_sets = if_below(listed.max_sets, sets)
-  most = (max_sets else sets) * (dearest_set - price_cents)
-  Contender {
-    promotion,
-    terms: :bundle(price_cents),
-    needs: parts.map(part => Need {
-      quantity: part.quantity,
-      max_items: max_sets.map(limit => limit * part.quantity),
-    }),
-    max_cents: if_below(listed.max_cents, most),
-    most_cents: capped(most, listed.max_cents),
-    top_rate: F64(dearest_set - price_cents) / F64(dearest_set),
-  }
-}
-
-fn if_below(limit: Int?, most: Int) -> Int? {
-  if (try limit) < most { limit } else { none }
-}
-
-fn rivals_among(list: PromotionList, roles: [Role], role: Role) -> Slots {
+fn rivals_among(list: PromotionList, listed: [Size], promotion: Size) -> Slots {
   var rivals: Slots = 0
-  for slot, other in roles {
-    if list.are_rivals(role.promotion, other.promotion) { rivals |= only(slot) }
+  for slot, other in listed {
+    if list.are_rivals(promotion, other) { rivals |= only(slot) }
   }
 
   rivals
 }
 
-fn Contest.add_groups(edit self, list: PromotionList) {
-  var members_by_group = Map<Size, List<Size>>()
-  for index, contender in @contenders {
-    for group in list.groups_of(list.promotions[contender.promotion].id) {
-      members_by_group.get_or_insert(group, []).push(index)
-    }
-  }
-
-  for group, members in members_by_group {
-    places = list.groups[group].max_per_cart
-    if members.size <= places { continue }
-    for member in members { @contenders[member].groups.push(@groups.size) }
-    @groups.push(Group { places, members })
-  }
-}
-
 // For each of a row's contenders, the slots of those that share a group of one with it.
-fn Contest.alternatives_among(self, contenders: [Size]) -> List<Slots> {
+fn Contest.alternatives_among(self, stakes: [Stake]) -> List<Slots> {
   var members = List.filled(@groups.size, Slots(0))
-  for slot, contender in contenders {
-    for group in @contenders[contender].groups {
+  for slot, stake in stakes {
+    for group in @contenders[stake.contender].groups {
       if @groups[group].places == 1 { members[group] |= only(slot) }
     }
   }
 
-  List.filled_by(contenders.size, slot => {
+  List.filled_by(stakes.size, slot => {
     var slots: Slots = 0
-    for group in @contenders[contenders[slot]].groups { slots |= members[group] }
+    for group in @contenders[stakes[slot].contender].groups { slots |= members[group] }
     slots & ~only(slot)
   })
 }

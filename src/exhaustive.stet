@@ -12,7 +12,8 @@
 part exhaustive_limits
 
 import ./cart { max_items }
-import ./contest { Contest, Loss, Lot, Places, Proposal, Slots, capped, has, only }
+import ./contest { Contest, Loss, Lot, Places, Proposal, Slots, has, only }
+import ./lineup { capped }
 import ./overflow { Allowances, Bits, Overflow, max_open }
 import ./slot_sets { SlotSets, passed_by }
 import ./walk { Goal, Step, Walk }

@@ -1,6 +1,7 @@
 // Builds a combination quickly, by letting each contender in turn take the items that it wants.
 import ./cart { Cents, max_items }
-import ./contest { Contender, Contest, Entry, Lot, Need, Places, Proposal, Row, Slot, capped, only }
+import ./contest { Contest, Entry, Lot, Places, Proposal, Row, Slot, only }
+import ./lineup { Contender, Need, capped }
 import ./promotions { Reward }
 
 pub fn propose(contest: Contest, order: [Size]) -> Proposal {

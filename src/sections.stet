@@ -5,7 +5,7 @@
 // up any of its share. So it joins no sections, and to their searches it's just a higher floor.
 import graph { UnionFind }
 import ./cart { Cart, Line }
-import ./contest { Contest }
+import ./lineup { Lineup, Stake }
 import ./pricing { Pick, Pricing }
 import ./promotions { PromotionList, Role }
 
@@ -36,67 +36,59 @@ pub type Sure { by_line: List<List<Size>> }
 // No two sections share a contender, or a group that's short of places. A line that has nothing to
 // choose from is in none.
 pub fn divide(list: PromotionList, cart: Cart) -> (List<Section>, Sure) {
-  var roles = list.roles_by_line(cart)
-  whole = Contest.without_rows(list, cart, roles)
-  contender_of = whole.contenders_by_promotion()
-  for edit own in roles { own.retain(role => contender_of.has(role.promotion)) }
+  whole = Lineup(list, cart, list.roles_by_line(cart))
+  is_sure = sure_percentages(list, whole)
+  by_line = whole.stakes.map(own => own.filter_map(stake => {
+    if is_sure[stake.contender] { whole.promotion(stake) } else { none }
+  }))
 
-  sure = sure_percentages(list, whole, roles)
-  by_line = roles.map(own => own.map(role => role.promotion).filter(each => sure.has(each)))
-  for edit own in roles { own.retain(role => not sure.has(role.promotion)) }
-
-  contenders = roles.map(
-    own => own.map(role => contender_of.get(role.promotion) else panic("only contenders were kept"))
-  )
-  sections = linked_lines(whole, contenders).map(positions => Section {
+  to_search = whole.stakes.map(own => own.filter(stake => not is_sure[stake.contender]))
+  sections = linked_lines(whole, to_search).map(positions => Section {
     positions,
     cart: Cart {
       // allow(slow-guard): the sections' lines are added up once, which is less than copying them.
       lines: positions.map(line => with_higher_floor(list, cart.lines[line], by_line[line])),
       coupons: cart.coupons,
     },
-    roles: positions.map(line => roles[line]),
+    roles: positions.map(line => to_search[line].map(stake => whole.role(stake))),
   })
 
   (sections, Sure { by_line })
 }
 
-fn sure_percentages(list: PromotionList, whole: Contest, roles: [List<Role>]) -> Set<Size> {
-  var sure = Set<Size>()
-  for contender in whole.contenders {
-    if contender.is_itemwise()
-        and contender.needs[0].max_items is none
-        and contender.groups.is_empty() {
-      sure.add(contender.promotion)
-    }
-  }
+// For each contender, whether it's a sure percentage.
+fn sure_percentages(list: PromotionList, whole: Lineup) -> List<Bool> {
+  var is_sure = whole.contenders.map(contender => {
+    contender.is_itemwise() and contender.needs[0].max_items is none and contender.groups.is_empty()
+  })
 
-  for own in roles {
-    for role in own {
-      if sure.has(role.promotion)
-          and own.any(other => list.are_rivals(role.promotion, other.promotion)) {
-        _ = sure.swap_remove(role.promotion)
+  for own in whole.stakes {
+    for stake in own {
+      if is_sure[stake.contender]
+          and own.any(other => list.are_rivals(whole.promotion(stake), whole.promotion(other))) {
+        is_sure[stake.contender] = false
       }
     }
   }
 
-  sure
+  is_sure
 }
 
-// Sorts the lines into sections, given the contenders that cover each.
-fn linked_lines(whole: Contest, contenders: [List<Size>]) -> List<List<Size>> {
+// Sorts the lines into sections, given the stakes in each.
+fn linked_lines(whole: Lineup, stakes: [List<Stake>]) -> List<List<Size>> {
   var links = UnionFind()
   for group in whole.groups {
     for member in group.members { _ = links.union(group.members[0], member) }
   }
 
-  for own in contenders {
-    for contender in own { _ = links.union(own[0], contender) }
+  for own in stakes {
+    for stake in own { _ = links.union(own[0].contender, stake.contender) }
   }
 
   var by_root = Map<Size, List<Size>>()
-  for line, own in contenders {
-    if own.first() is some(first) { by_root.get_or_insert(links.find(first), []).push(line) }
+  for line, own in stakes {
+    first = own.first() else continue
+    by_root.get_or_insert(links.find(first.contender), []).push(line)
   }
 
   by_root.values()

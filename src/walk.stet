@@ -7,8 +7,9 @@
 // A limited contender can't gain from every item, so its items are left out of the steps' ceilings,
 // and it's allowed for as a whole. So is a group's member that no rival contests, since then its
 // gain has no bearing on the others'. So is a ladder.
-import ./contest { Contender, Contest, Entry, Need, Row, Slots, capped, has, only }
+import ./contest { Contest, Entry, Row, Slots, has, only }
 import ./ladder { Ladder, Rung, Stretch }
+import ./lineup { Contender, Need, capped }
 import ./overflow { Bits, max_open }
 import ./promotions { Reward }
 
