@@ -15,7 +15,7 @@ pub fn propose(contest: Contest, order: [Size]) -> Proposal {
   }
 
   // Offers that took only what they needed are now spread over whatever no rival wanted.
-  for items in replace(edit draft.unneeded, []) { draft.count(items.entry, items.quantity) }
+  for items in replace(edit draft.unneeded, []) { _ = draft.count(items.entry, items.quantity) }
 
   Proposal { lots: draft.lots.flatten(), worth }
 }
@@ -44,8 +44,8 @@ fn Draft.free(self, entry: Entry) -> Int {
   @lots[entry.row].sum(lot => if @is_open(lot, entry) { lot.quantity } else { 0 })
 }
 
-// Counts up to that many of the free items toward the entry's slot.
-fn Draft.count(edit self, entry: Entry, quantity: Int) {
+// Counts up to that many of the free items toward the entry's slot, and returns how many it did.
+fn Draft.count(edit self, entry: Entry, quantity: Int) -> Int {
   var left = quantity
   for index in 0..@lots[entry.row].size {
     lot = @lots[entry.row][index]
@@ -57,6 +57,8 @@ fn Draft.count(edit self, entry: Entry, quantity: Int) {
       @lots[entry.row].push(Lot { ..lot, quantity: lot.quantity - taken })
     }
   }
+
+  quantity - left
 }
 
 // Returns what the contender is worth on the items that it took.
@@ -87,17 +89,20 @@ fn Draft.apply_bundle(edit self, contender: Contender, price_cents: Cents) -> In
     sets = last_where(sets, count => @sets(contender, price_cents, count - 1).worth() < worth)
   }
 
+  fill_sets(needs, sets, (entry, wanted) => @count(entry, wanted))
+  worth
+}
+
+// Goes through each need's entries, dearest first, until it has the items for that many sets.
+// `supply` is told how many are still wanted, and returns how many of them the entry has.
+fn fill_sets(needs: [Need], sets: Int, supply: fn(Entry, Int) -> Int) {
   for need in needs {
-    var left = sets * need.quantity
+    var wanted = sets * need.quantity
     for entry in need.entries {
-      if left == 0 { break }
-      taken = min(left, @free(entry))
-      @count(entry, taken)
-      left -= taken
+      if wanted == 0 { break }
+      wanted -= supply(entry, wanted)
     }
   }
-
-  worth
 }
 
 // The last number from 1 to `most` that passes a test, or 0. Those that pass have to come first.
@@ -118,16 +123,12 @@ fn Sets.worth(self) -> Int { min(@face_value, @room) }
 
 fn Draft.sets(self, contender: Contender, price_cents: Cents, sets: Int) -> Sets {
   var value = 0, room = 0
-  for need in contender.needs {
-    var left = sets * need.quantity
-    for entry in need.entries {
-      if left == 0 { break }
-      taken = min(left, @free(entry))
-      value += taken * @price(entry)
-      room += taken * @row(entry).unit_room
-      left -= taken
-    }
-  }
+  fill_sets(contender.needs, sets, (entry, wanted) => {
+    taken = min(wanted, @free(entry))
+    value += taken * @price(entry)
+    room += taken * @row(entry).unit_room
+    taken
+  })
 
   Sets { face_value: capped(value - sets * price_cents, contender.max_cents), room }
 }
@@ -200,8 +201,7 @@ fn Draft.meets(self, pool: [FreeItems], min_cents: Cents) -> Bool {
 }
 
 fn Draft.take_from(edit self, edit items: FreeItems, quantity: Int) {
-  @count(items.entry, quantity)
-  items.quantity -= quantity
+  items.quantity -= @count(items.entry, quantity)
 }
 
 type Measure = price | most_off

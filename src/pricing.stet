@@ -173,6 +173,13 @@ pub fn price(list: PromotionList, cart: Cart, picks: [Pick]) -> Pricing fails In
   Pricing { lines }
 }
 
+// For a combination that the search proposed, which only a bug could make invalid.
+pub fn price_or_panic(list: PromotionList, cart: Cart, picks: [Pick]) -> Pricing {
+  claim result.is_valid(list, cart)
+
+  price(list, cart, picks) catch _ { panic("the search proposed an invalid combination") }
+}
+
 // A promotion that saves nothing isn't on the receipt, and takes up no place in its groups.
 fn ids_that_save(list: PromotionList, lines: [PricedLine]) -> List<Name> {
   claim every id: Name {

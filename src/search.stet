@@ -5,7 +5,7 @@ import ./pricing { Pick, Pricing }
 import ./promotions { PromotionList }
 import ./receipt { Receipt }
 import ./rules
-import ./section_search { Guess, SectionSearch, price }
+import ./section_search { Guess, SectionSearch }
 import ./sections { Sure }
 
 pub type Search {
@@ -31,7 +31,7 @@ pub fn Search.new(take list: Frozen<PromotionList>, take cart: Cart) -> Search {
   for section in take divided { guesses.push(Guess(list.value, section)) }
 
   picks = sure.complete(list.value, cart, guesses.flat_map(guess => guess.picks()))
-  best = price(list.value, cart, picks)
+  best = pricing.price_or_panic(list.value, cart, picks)
   out_of_room = best.out_of_room()
   for guess in take guesses {
     unfinished.push_back(SectionSearch(guess, best, out_of_room))
@@ -62,7 +62,8 @@ pub fn Search.advance(edit self, work: Int, memory: Size) {
   var picks = copy @settled
   for section in @unfinished { picks.extend(section.best) }
 
-  priced = price(@list.value, @cart, @sure.complete(@list.value, @cart, picks))
+  picks = @sure.complete(@list.value, @cart, picks)
+  priced = pricing.price_or_panic(@list.value, @cart, picks)
   if priced.discount() <= @discount { panic("sections' discounts add up") }
   @discount = priced.discount()
   @best = priced

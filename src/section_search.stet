@@ -1,6 +1,5 @@
 // The search for one section's best combination. A climb finds good ones early, and an exhaustive
 // search finds the rest and shows when there's none better.
-import ./cart { Cart }
 import ./climb { Climb }
 import ./contest { Contest, Loss, Proposal }
 import ./exhaustive { Exhaustive }
@@ -84,17 +83,11 @@ fn SectionSearch.consider(
 ) -> Loss {
   work -= @pricing_work
   picks = @contest.picks(proposal.lots)
-  priced = price(list, @section.cart, picks)
+  priced = pricing.price_or_panic(list, @section.cart, picks)
   if priced.discount() > @discount {
     @discount = priced.discount()
     @best = @section.in_whole_cart(picks)
   }
 
   @contest.loss(proposal, priced.discount(), priced.out_of_room())
-}
-
-pub fn price(list: PromotionList, cart: Cart, picks: [Pick]) -> Pricing {
-  claim result.is_valid(list, cart)
-
-  pricing.price(list, cart, picks) catch _ { panic("the search proposed an invalid combination") }
 }
