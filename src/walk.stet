@@ -12,6 +12,7 @@ import ./ladder { Ladder, Rung, Stretch }
 import ./lineup { Contender, Need, capped }
 import ./overflow { Bits, max_open }
 import ./promotions { Reward }
+import ./walk/schedule { Schedule, Span }
 
 // An offer that covers more rows than this nearly always has room on one of them.
 const max_watched_rows = 8
@@ -61,16 +62,13 @@ pub data Use {
 // What some items would add to a goal.
 pub data Haul { progress: Int = 0, gain: Int = 0, is_crowded: Bool = false }
 
-// The steps at which a group's first and last members are decided.
-pub data Span { first: Size, last: Size }
-
 pub data Walk {
   steps: List<Step> = [],
   goals: List<Goal> = [],
   uses: List<Use>,              // by contender
   effects: List<List<Effect>>,  // by row and slot
   row_ends: List<Size>,         // the step after each row's last item
-  group_spans: List<Span> = [],
+  group_spans: List<Span>,
   limited: List<Size> = [],  // the limited contenders, in the order that they're decided
   ladders: List<Ladder> = [],
   is_crowded: List<Bool> = [],  // by row
@@ -78,6 +76,8 @@ pub data Walk {
 
 // The rows of the `first` contenders come before all others, unless their losses will be watched.
 pub fn Walk.new(contest: Contest, first: Set<Size>) -> Walk {
+  at_risk = worth_watching(contest)
+  order = Schedule(contest, first.filter(index => not at_risk[index]))
   var walk = Walk {
     uses: contest.contenders.map(_ => Use { first_goal: 0, charge: 0 }),
     effects: contest.rows.map(row => row.slots.map(_ => Effect {
@@ -86,7 +86,8 @@ pub fn Walk.new(contest: Contest, first: Set<Size>) -> Walk {
       gain: 0,
       most_off: 0,
     })),
-    row_ends: List.filled(contest.rows.size, Size(0)),
+    row_ends: order.row_ends,
+    group_spans: order.group_spans(contest),
   }
 
   ladders = ladder.find(contest)
@@ -94,28 +95,22 @@ pub fn Walk.new(contest: Contest, first: Set<Size>) -> Walk {
     for member in members { walk.uses[member].ladder = index }
   }
 
-  var is_decided = List.filled(contest.contenders.size, false)
-  at_risk = worth_watching(contest)
-  unwatched = first.filter(index => not at_risk[index])
-  for row in row_order(contest, unwatched) {
-    for contender in decision_order(contest, row) {
-      if not replace(edit is_decided[contender], true) { walk.add_contender(contest, contender) }
-    }
+  for turn in order.turns {
+    match turn {
+      :contender(index) => {
+        walk.add_contender(contest, index)
+        walk.uses[index].last_step = order.spans[index].last
+      }
+      :row(row) => {
+        for item in 0..contest.rows[row].quantity {
+          walk.steps.push(Step { choice: :item(row, item == 0), goals_begun: walk.goals.size })
+        }
 
-    for item in 0..contest.rows[row].quantity {
-      walk.steps.push(Step { choice: :item(row, item == 0), goals_begun: walk.goals.size })
+        last_step = walk.steps.size - 1
+        for effect in walk.effects[row] { walk.goals[effect.goal].last_step = last_step }
+      }
     }
-
-    walk.row_ends[row] = walk.steps.size
-    last_step = walk.steps.size - 1
-    for effect in walk.effects[row] { walk.goals[effect.goal].last_step = last_step }
-    for slot in contest.rows[row].slots { walk.uses[slot.contender].last_step = last_step }
   }
-
-  walk.group_spans = contest.groups.map(group => {
-    steps = group.members.map(member => walk.uses[member].step).sorted()
-    Span { first: steps[0], last: steps[steps.size - 1] }
-  })
 
   walk.watch_floors(contest, at_risk)
   for row in 0..contest.rows.size { walk.note_crowding(contest, row) }
@@ -123,66 +118,6 @@ pub fn Walk.new(contest: Contest, first: Set<Size>) -> Walk {
 
   walk.add_ceilings(contest)
   walk
-}
-
-// The search merges paths whose unfinished goals agree, so it does best when few are unfinished at
-// once. So this finishes a contender that it has begun before it begins another, and takes the one
-// with the fewest rows left. One that covers most of the cart would be unfinished in any order.
-// Groups are finished in the same way, smallest first.
-fn row_order(contest: Contest, first: Set<Size>) -> List<Size> {
-  widths = contest.contenders.map(each => each.needs.sum(need => need.entries.size))
-  var rows = Set<Size>(), rows_left = copy widths
-  var unfinished = List.filled_by(widths.size, index => Size(index))
-  var groups = BegunGroups { smallest: List.filled(widths.size, Int.max_value()) }
-  while unfinished.min_by(index => {
-    is_narrow = 2 * widths[index] <= contest.rows.size
-    is_urgent = rows_left[index] < widths[index] and is_narrow
-    group_size = if is_narrow { groups.smallest[index] } else { Int.max_value() }
-
-    // One that takes just a few items is settled by those, and needs no more of its rows first.
-    is_first =
-      first.has(index) and (is_narrow or contest.contenders[index].needs[0].max_items is none)
-    (not is_first, not is_urgent, group_size, rows_left[index])
-  }) is some(next) {
-    for need in contest.contenders[next].needs {
-      for entry in need.entries {
-        if not rows.add(entry.row) { continue }
-        for slot in contest.rows[entry.row].slots {
-          if rows_left[slot.contender] == widths[slot.contender] {
-            groups.begin(contest, slot.contender)
-          }
-
-          rows_left[slot.contender] -= 1
-        }
-      }
-    }
-
-    unfinished.retain(index => rows_left[index] > 0)
-  }
-
-  rows.keys()
-}
-
-// `smallest` has, for each contender, the size of the smallest of these that it's in.
-data BegunGroups { begun: Set<Size> = Set(), smallest: List<Int> }
-
-fn BegunGroups.begin(edit self, contest: Contest, contender: Size) {
-  for group in contest.contenders[contender].groups {
-    if not @begun.add(group) { continue }
-    members = contest.groups[group].members
-    for member in members { @smallest[member] = min(@smallest[member], members.size) }
-  }
-}
-
-// A group's places go first to the members that are decided first, so those should be its best.
-fn decision_order(contest: Contest, row: Size) -> List<Size> {
-  var order = contest.rows[row].slots.map(slot => slot.contender)
-  order.sort_by(index => {
-    contender = contest.contenders[index]
-    if contender.groups.is_empty() { 0 } else { -contender.most_cents }
-  })
-
-  order
 }
 
 fn Walk.add_contender(edit self, contest: Contest, index: Size) {
