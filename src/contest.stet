@@ -25,6 +25,22 @@ data Likeness { stakes: List<Stake>, unit_cents: Cents, unit_room: Cents }
 
 pub fn Row.floor(self) -> Int { @unit_cents - @unit_room }
 
+// The most that one of its items can have of these amounts, which are by slot. It sorts the slots
+// into sets of mutual rivals, and an item can have at most one slot in each.
+pub fn Row.most_stacked(self, amounts: [Int]) -> Int {
+  var rival_sets = List<Slots>(), most = 0
+  for slot in List.filled_by(amounts.size, slot => Size(slot)).sorted_by(slot => -amounts[slot]) {
+    if rival_sets.find_where(set => (set & ~@slots[slot].rivals) == 0) is some(index) {
+      rival_sets[index] |= only(slot)
+    } else {
+      rival_sets.push(only(slot))
+      most += max(amounts[slot], 0)
+    }
+  }
+
+  most
+}
+
 // Its rivals include those that share a group of one with it. But they're never in use when it is,
 // so they don't contest its items.
 pub data Slot {

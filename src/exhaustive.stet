@@ -9,7 +9,7 @@
 // Floors make losses too common for that, so the walk has it watch the contenders that they hold
 // back. What those lose comes off the gain of the step that closes them, and what itemwise
 // contenders lose comes off each item's.
-part exhaustive_limits
+part pooled_gains
 
 import ./cart { max_items }
 import ./contest { Contest, Loss, Lot, Places, Proposal, Slots, has, only }
@@ -21,7 +21,7 @@ import ./walk { Goal, Step, Walk }
 const bytes_per_position = 96  // besides the numbers in its key
 
 // How a goal stands on the current path. `short` goes below zero when an offer has more than
-// enough. Only a limited contender's goals count their `items`, and note the step of the latest.
+// enough. Only a pooled contender's goals count their `items`, and note the step of the latest.
 data Progress {
   is_used: Bool = false,
   short: Int = 0,
@@ -40,7 +40,7 @@ type Direction = down | up(ceiling: Int?) | finished
 pub type Exhaustive {
   walk: Walk,
   progress: List<Progress>,
-  caps: List<Cap>,  // by contender, and only used for the limited ones
+  caps: List<Cap>,  // by contender, and only used for the pooled ones
   places: Places,
   overflow: Overflow = Overflow(),
   before_closing: List<Overflow> = [],  // for each step of the path that closes a contender
@@ -67,10 +67,10 @@ pub fn Exhaustive.new(contest: Contest, likely: Loss = Loss {}) -> Exhaustive {
 
 // Most of what a step looks at is finished or not yet begun, and is soon passed over.
 fn step_work(contest: Contest, plan: Walk) -> Int {
-  passed_over = plan.goals.size + plan.group_spans.size + plan.limited.size + plan.ladders.size
+  passed_over = plan.goals.size + plan.group_spans.size + plan.pooled.size + plan.ladders.size
   20
     + passed_over / 4
-    + work_for_limits(contest, plan)
+    + work_for_pools(contest, plan)
     + (plan.ladders.map(each => each.work()).max() else 0)
 }
 
@@ -142,7 +142,7 @@ fn Exhaustive.ceiling(edit self, contest: Contest) -> Int? {
     }
   }
 
-  prospect = try @limited_prospect(contest)
+  prospect = try @pooled_prospect(contest)
   ceiling += prospect.gain
   @describe_position(prospect.is_torn)
   known = @ceilings.get(@position) else return ceiling
@@ -180,7 +180,7 @@ fn Exhaustive.describe_position(edit self, is_torn: Bool) {
     if goal.last_step < @path.size or is_undescribed(goal, step, is_torn) { continue }
     if @wants_items(index) {
       @position.push(max(@progress[index].short, 0))
-      if goal.limited is some(contender) { @describe_limits(contender, index) }
+      if goal.kind.is_pooled() { @describe_pool(goal.contender, index) }
     } else {
       @position.push(-1)
     }
@@ -204,7 +204,7 @@ fn Exhaustive.wants_items(self, goal: Size) -> Bool {
 fn Exhaustive.first_choice(self, contest: Contest) -> u64 {
   match @walk.steps[@path.size].choice {
     :uses(contender) => {
-      if @walk.uses[contender].ladder is some(index) {
+      if @walk.uses[contender].kind is :rung(index) {
         return @next_sets(index, none) else panic("some number of sets is best")
       }
 
@@ -225,7 +225,7 @@ fn Exhaustive.first_choice(self, contest: Contest) -> u64 {
 fn Exhaustive.choice_after(self, contest: Contest, taken: u64) -> u64? {
   match @walk.steps[@path.size].choice {
     :uses(contender) => {
-      if @walk.uses[contender].ladder is some(index) { return @next_sets(index, Int(taken)) }
+      if @walk.uses[contender].kind is :rung(index) { return @next_sets(index, Int(taken)) }
 
       // An offer that applies without any contested item is never worth leaving out, unless it
       // takes up a place.
@@ -297,8 +297,7 @@ fn Exhaustive.back_up(edit self, contest: Contest, below: Int?) {
   ceiling = higher(frame.ceiling, below.map(most => frame.gain + most))
   if @choice_after(contest, frame.taken) is some(next) { return @go_down(contest, next, ceiling) }
 
-  prospect =
-    @limited_prospect(contest) else panic("the path only goes where its goals are in reach")
+  prospect = @pooled_prospect(contest) else panic("the path only goes where its goals are in reach")
   @describe_position(prospect.is_torn)
   known_before = @ceilings.size
   @ceilings[@position] = ceiling.map(most => most - prospect.undescribed)
@@ -318,7 +317,7 @@ fn Exhaustive.set_uses(edit self, contest: Contest, contender: Size, uses: Int) 
   }
 
   goal = @walk.goals[use.first_goal]
-  gain = if goal.limited is not none {
+  gain = if use.kind.is_pooled() {
     @caps[contender].uncapped = 0
     @caps[contender].add(uses * (use.head_gain - use.charge))
   } else {
@@ -341,10 +340,10 @@ fn Exhaustive.count_items(edit self, contest: Contest, row: Size, slots: Slots, 
     goal = @walk.goals[effect.goal]
     before = progress.short
     progress.short -= count * effect.progress
-    own_gain = if goal.limited is some(contender) {
+    own_gain = if goal.kind.is_pooled() {
       progress.items += count
       progress.latest_step = @path.size
-      @caps[contender].add(count * effect.gain)
+      @caps[goal.contender].add(count * effect.gain)
     } else {
       count * effect.gain + earned(goal, progress.short) - earned(goal, before)
     }

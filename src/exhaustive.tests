@@ -101,7 +101,7 @@ test "it finds the best discount within groups, with or without other limits" {
   })
 }
 
-// Positions leave out a limited promotion that has no rivals, and those are rare above.
+// Positions leave out lone contenders, which have no rivals, and those are rare above.
 test "it finds the best discount within limits when no promotion names another" {
   set_time_limit(120s)
   compare(1000, :model, seed => {

@@ -20,6 +20,9 @@ pub fn Contender.is_itemwise(self) -> Bool {
   @terms is :offer(_, :percent(_)) and @max_cents is none
 }
 
+// Such a percentage has no reason to leave out an item, unless a rival wants it.
+pub fn Contender.takes_every_item(self) -> Bool { @is_itemwise() and @needs[0].max_items is none }
+
 pub fn capped(amount: Int, limit: Int?) -> Int { min(amount, limit else amount) }
 
 // The items that a contender needs. A bundle has a need for each of its parts, and `max_sets`

@@ -58,9 +58,7 @@ pub fn divide(list: PromotionList, cart: Cart) -> (List<Section>, Sure) {
 
 // For each contender, whether it's a sure percentage.
 fn sure_percentages(list: PromotionList, whole: Lineup) -> List<Bool> {
-  var is_sure = whole.contenders.map(contender => {
-    contender.is_itemwise() and contender.needs[0].max_items is none and contender.groups.is_empty()
-  })
+  var is_sure = whole.contenders.map(each => each.takes_every_item() and each.groups.is_empty())
 
   for own in whole.stakes {
     for stake in own {

@@ -3,26 +3,21 @@
 // Just before a contender's first row comes a choice of how many times to use it. Then each item of
 // a row has a choice of slots. Every choice has a gain, and the gains of a whole combination add up
 // to its promotions' worths, less what its itemwise contenders have no room for.
-//
-// A limited contender can't gain from every item, so its items are left out of the steps' ceilings,
-// and it's allowed for as a whole. So is a group's member that no rival contests, since then its
-// gain has no bearing on the others'. So is a ladder.
 import ./contest { Contest, Entry, Row, Slots, has, only }
 import ./ladder { Ladder, Rung, Stretch }
 import ./lineup { Contender, Need, capped }
-import ./overflow { Bits, max_open }
+import ./overflow { Bits }
 import ./promotions { Reward }
+import ./walk/kinds { Kind }
 import ./walk/schedule { Schedule, Span }
-
-// An offer that covers more rows than this nearly always has room on one of them.
-const max_watched_rows = 8
+import ./walk/watch { Watch }
 
 pub type Choice = uses(contender: Size) | item(row: Size, is_first: Bool)
 
 pub data Step {
   choice: Choice,
   goals_begun: Size,  // how many goals belong to the contenders that were decided before this step
-  // the most that the steps from here on can gain, apart from those goals' cents off, limited
+  // the most that the steps from here on can gain, apart from those goals' cents off, pooled
   // gains and ladders
   ceiling: Int = 0,
   closing: Bits = 0,  // the watched contenders whose last step this is
@@ -38,8 +33,8 @@ pub data Goal {
   head_start: Int = 0,  // what an offer collects from items that it's sure to get
   supply: Int = 0,      // what it could collect from all the other items
   last_step: Size = 0,
-  limited: Size? = none,  // its contender, if that's limited
-  is_lone: Bool = false,  // whether that's limited, uncontested and unwatched
+  contender: Size = 0,
+  kind: Kind = :plain,
   is_itemwise: Bool = false,
   bit: Bits = 0,  // its contender's, if that's watched for what floors leave no room for
 }
@@ -54,9 +49,9 @@ pub data Use {
   first_goal: Size,
   charge: Int,
   last_step: Size = 0,
-  head_gain: Int = 0,      // what a limited offer gains from its head start
+  head_gain: Int = 0,      // what a pooled offer gains from its head start
   max_cents: Int? = none,  // a cap on all its gains together
-  ladder: Size? = none,
+  kind: Kind,
 }
 
 // What some items would add to a goal.
@@ -69,17 +64,20 @@ pub data Walk {
   effects: List<List<Effect>>,  // by row and slot
   row_ends: List<Size>,         // the step after each row's last item
   group_spans: List<Span>,
-  limited: List<Size> = [],  // the limited contenders, in the order that they're decided
+  pooled: List<Size> = [],  // the pooled contenders, in the order that they're decided
   ladders: List<Ladder> = [],
-  is_crowded: List<Bool> = [],  // by row
+  is_crowded: List<Bool>,  // by row
 }
 
 // The rows of the `first` contenders come before all others, unless their losses will be watched.
 pub fn Walk.new(contest: Contest, first: Set<Size>) -> Walk {
-  at_risk = worth_watching(contest)
+  at_risk = watch.find_at_risk(contest)
   order = Schedule(contest, first.filter(index => not at_risk[index]))
+  watched = Watch(contest, order, at_risk)
+  ladders = ladder.find(contest)
   var walk = Walk {
-    uses: contest.contenders.map(_ => Use { first_goal: 0, charge: 0 }),
+    uses: kinds.of(contest, ladders, watched).map(kind => Use { first_goal: 0, charge: 0, kind }),
+    is_crowded: watched.is_crowded,
     effects: contest.rows.map(row => row.slots.map(_ => Effect {
       goal: 0,
       progress: 0,
@@ -90,15 +88,10 @@ pub fn Walk.new(contest: Contest, first: Set<Size>) -> Walk {
     group_spans: order.group_spans(contest),
   }
 
-  ladders = ladder.find(contest)
-  for index, members in ladders {
-    for member in members { walk.uses[member].ladder = index }
-  }
-
   for turn in order.turns {
     match turn {
       :contender(index) => {
-        walk.add_contender(contest, index)
+        walk.add_contender(contest, index, watched.bits[index])
         walk.uses[index].last_step = order.spans[index].last
       }
       :row(row) => {
@@ -112,48 +105,37 @@ pub fn Walk.new(contest: Contest, first: Set<Size>) -> Walk {
     }
   }
 
-  walk.watch_floors(contest, at_risk)
-  for row in 0..contest.rows.size { walk.note_crowding(contest, row) }
+  for index, span in order.spans { walk.steps[span.last].closing |= watched.bits[index] }
   for members in ladders { walk.add_ladder(contest, members) }
 
   walk.add_ceilings(contest)
   walk
 }
 
-fn Walk.add_contender(edit self, contest: Contest, index: Size) {
+fn Walk.add_contender(edit self, contest: Contest, index: Size, bit: Bits) {
   contender = contest.contenders[index]
   @uses[index].step = @steps.size
   @steps.push(Step { choice: :uses(index), goals_begun: @goals.size })
   @uses[index].first_goal = @goals.size
   @uses[index].max_cents = contender.max_cents
-  has_limit = contender.max_cents is not none
-    or contender.needs[0].max_items is not none
-    or may_not_fit(contest, contender)
-  is_lone = (has_limit or not contender.groups.is_empty()) and contest.is_uncontested(contender)
-  is_limited = (has_limit or is_lone) and @uses[index].ladder is none
+  kind = @uses[index].kind
+  is_pooled = kind.is_pooled()
   match contender.terms {
-    :bundle(price_cents) if not is_limited and fills_every_item(contest, contender, price_cents) =>
+    :bundle(price_cents) if not is_pooled and fills_every_item(contest, contender, price_cents) =>
       @add_filling_bundle(contest.rows, contender.needs[0])
     :bundle(price_cents) =>
       @uses[index].charge = @add_bundle(contest.rows, contender.needs, price_cents)
-    :offer(min_cents, off) if is_limited => @add_limited_offer(contest, index, min_cents, off)
+    :offer(min_cents, off) if is_pooled => @add_pooled_offer(contest, index, min_cents, off)
     :offer(min_cents, off) => @add_offer(contest.rows, contender.needs[0], min_cents, off)
   }
 
   @goals[@uses[index].first_goal].is_itemwise = contender.is_itemwise()
-  if is_limited {
-    @limited.push(index)
-    for edit goal in @goals[@uses[index].first_goal..] {
-      goal.limited = index
-      goal.is_lone = is_lone
-    }
+  if is_pooled { @pooled.push(index) }
+  for edit goal in @goals[@uses[index].first_goal..] {
+    goal.contender = index
+    goal.kind = kind
+    goal.bit = bit
   }
-}
-
-// Whether floors could keep an offer's cents off from fitting on items that meet its minimum.
-fn may_not_fit(contest: Contest, contender: Contender) -> Bool {
-  :offer(min_cents, :cents(cents)) = contender.terms else return false
-  contest.floors_under(contender) > max(min_cents - cents, 0)
 }
 
 // Any way of sharing a bundle's price among its items gives the same total. The ceilings are lowest
@@ -235,7 +217,7 @@ fn Walk.add_offer(edit self, rows: [Row], need: Need, min_cents: Int, off: Rewar
 }
 
 // Here cents off are treated as all of each item's room, with a cap.
-fn Walk.add_limited_offer(edit self, contest: Contest, index: Size, min_cents: Int, off: Reward) {
+fn Walk.add_pooled_offer(edit self, contest: Contest, index: Size, min_cents: Int, off: Reward) {
   edit use = @uses[index]
   if off is :cents(cents) { use.max_cents = capped(cents, use.max_cents) }
   need = contest.contenders[index].needs[0]
@@ -256,68 +238,6 @@ fn Walk.add_limited_offer(edit self, contest: Contest, index: Size, min_cents: I
   }
 
   @goals.push(goal)
-}
-
-// Gives bits to the contenders that floors are likely to cost something, while there are any free.
-// The search only learns what the others lose by pricing whole combinations, which is far slower.
-fn Walk.watch_floors(edit self, contest: Contest, at_risk: [Bool]) {
-  var free: Bits = (1 << max_open) - 1
-  for index in 0..@steps.size {
-    if index > 0 { free |= @steps[index - 1].closing }
-    :uses(contender) = @steps[index].choice else continue
-    if free == 0 or not at_risk[contender] { continue }
-
-    bit = free & ~(free - 1)
-    free &= ~bit
-    use = @uses[contender]
-    @steps[use.last_step].closing |= bit
-    for edit goal in @goals[use.first_goal..][..contest.contenders[contender].needs.size] {
-      goal.bit = bit
-      goal.is_lone = false
-    }
-  }
-}
-
-// Finds out whether the search works out any loss on the row's items. An itemwise contender that
-// can't keep away from them isn't lone.
-fn Walk.note_crowding(edit self, contest: Contest, row: Size) {
-  effects = @effects[row]
-  stacked = effects.map(effect => if @goals[effect.goal].is_itemwise { effect.most_off } else { 0 })
-  is_crowded = effects.any(effect => @goals[effect.goal].bit != 0)
-    or most_stacked(contest.rows[row], stacked) > contest.rows[row].unit_room
-  @is_crowded.push(is_crowded)
-  for effect in effects {
-    edit goal = @goals[effect.goal]
-    if is_crowded and goal.is_itemwise and goal.max_items is none { goal.is_lone = false }
-  }
-}
-
-// For each contender, whether it has an item that may have too little room for all its shares.
-fn worth_watching(contest: Contest) -> List<Bool> {
-  var at_risk = List.filled(contest.contenders.size, false)
-  for row in contest.rows {
-    if row.floor() == 0 { continue }
-    shares = row.slots.map(slot => likely_share(row, contest.contenders[slot.contender]))
-    if most_stacked(row, shares) <= row.unit_room { continue }
-    for slot in row.slots {
-      contender = contest.contenders[slot.contender]
-      if not is_wide(contender) and not contender.is_itemwise() { at_risk[slot.contender] = true }
-    }
-  }
-
-  at_risk
-}
-
-fn is_wide(contender: Contender) -> Bool {
-  contender.terms is :offer(_, _) and contender.needs[0].entries.size > max_watched_rows
-}
-
-// The most that a contender puts on an item, unless some of its discount has to move. A wide one
-// counts for nothing if it's free to use other items.
-fn likely_share(row: Row, contender: Contender) -> Int {
-  is_tied = contender.is_itemwise() and contender.needs[0].max_items is none
-  if is_wide(contender) and not is_tied { return 0 }
-  (contender.top_rate * F64(row.unit_cents)).ceil().to_int() else panic("a rate is from 0 to 1")
 }
 
 // What a part would get from the first `count` of these items, at that step or later. The rest of
@@ -347,8 +267,8 @@ pub fn Walk.haul(
   haul
 }
 
-// The most that a limited contender could gain, with the cart to itself.
-fn Walk.limited_ceiling(self, contest: Contest, index: Size) -> Int {
+// The most that a pooled contender could gain, with the cart to itself.
+fn Walk.pooled_ceiling(self, contest: Contest, index: Size) -> Int {
   gain = contest.contenders[index].needs.sum(need => {
     // Only a bundle's cheapest items can have gains below zero.
     worth_taking = need.entries.sum(entry => {
@@ -407,14 +327,13 @@ fn Walk.item_ceiling(self, contest: Contest, index: Size, without: Slots = 0) ->
   var gains = List.filled(row.slots.size, 0), best_bundle = 0
   for slot, effect in @effects[index] {
     goal = @goals[effect.goal]
-    is_whole = goal.limited is not none or @uses[row.slots[slot].contender].ladder is not none
-    if is_whole or has(without, slot) { continue }
+    if goal.kind is not :plain or has(without, slot) { continue }
     gains[slot] = effect.gain
     if goal.is_bundle { best_bundle = max(best_bundle, effect.gain) }
   }
 
   // Only a bundle's gain can be more than the item has room for.
-  min(most_stacked(row, gains), row.unit_room + best_bundle)
+  min(row.most_stacked(gains), row.unit_room + best_bundle)
 }
 
 fn Walk.add_ceilings(edit self, contest: Contest) {
@@ -434,7 +353,7 @@ fn Walk.add_ceilings(edit self, contest: Contest) {
 // The most that a contender can gain, beyond what's in its items' ceilings.
 fn Walk.use_ceiling(self, contest: Contest, contender: Size) -> Int {
   use = @uses[contender]
-  if use.ladder is some(index) {
+  if use.kind is :rung(index) {
     return if use.step == @ladders[index].rungs[0].step {
       @ladders[index].first_ceiling()
     } else {
@@ -443,7 +362,7 @@ fn Walk.use_ceiling(self, contest: Contest, contender: Size) -> Int {
   }
 
   goal = @goals[use.first_goal]
-  if goal.limited is not none { return @limited_ceiling(contest, contender) }
+  if use.kind.is_pooled() { return @pooled_ceiling(contest, contender) }
   min(goal.cents_off, goal.head_start + goal.supply)
 }
 
@@ -456,19 +375,4 @@ fn compete(contest: Contest, contender: Size, gain: Int, edit best_by_group: [He
   best.push(gain, (a, b) => a < b)
   if best.size <= contest.groups[group].places { return gain }
   gain - (best.pop((a, b) => a < b) else panic("one was just pushed"))
-}
-
-// Sorts the slots into sets of mutual rivals. An item can gain from at most one slot in each.
-fn most_stacked(row: Row, gains: [Int]) -> Int {
-  var rival_sets = List<Slots>(), ceiling = 0
-  for slot in List.filled_by(gains.size, slot => Size(slot)).sorted_by(slot => -gains[slot]) {
-    if rival_sets.find_where(set => (set & ~row.slots[slot].rivals) == 0) is some(index) {
-      rival_sets[index] |= only(slot)
-    } else {
-      rival_sets.push(only(slot))
-      ceiling += max(gains[slot], 0)
-    }
-  }
-
-  ceiling
 }

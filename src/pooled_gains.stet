@@ -1,4 +1,4 @@
-// How the exhaustive search keeps to the list's limits, and allows for them in its ceilings.
+// How the exhaustive search keeps count of pooled contenders' gains, and finds their ceilings.
 part of exhaustive
 
 // `uncapped` is what a contender would have gained on the current path, if it had no cap.
@@ -16,9 +16,9 @@ fn Cap.add(edit self, gain: Int) -> Int {
   allowed
 }
 
-// What limits add to the work of each step. A contender that's sure of all its items adds none.
-fn work_for_limits(contest: Contest, walk: Walk) -> Int {
-  walk.limited.sum(index => {
+// What pooled contenders add to the work of each step. One that's sure of all its items adds none.
+fn work_for_pools(contest: Contest, walk: Walk) -> Int {
+  walk.pooled.sum(index => {
     if walk.goals[walk.uses[index].first_goal].supply == 0 { return 0 }
     contest.contenders[index].needs.sum(need => 1 + need.entries.size / 4)
   })
@@ -29,24 +29,24 @@ fn work_for_limits(contest: Contest, walk: Walk) -> Int {
 // rest. That's not so within a row, where one item's choice narrows the next one's, or while one is
 // torn.
 fn is_undescribed(goal: Goal, step: Step, is_torn: Bool) -> Bool {
-  goal.is_lone and not is_torn and step.choice is not :item(_, false)
+  goal.kind is :lone and not is_torn and step.choice is not :item(_, false)
 }
 
-// The most that the limited contenders in use can still gain, and how much of that is for goals
+// The most that the pooled contenders in use can still gain, and how much of that is for goals
 // that the position leaves out. Floors can leave an offer torn between the items that gain most and
 // dearer ones that meet its minimum, and then its gain may be out of reach. So it may for a
 // percentage whose best items may not have room for it.
 data Prospect { gain: Int = 0, undescribed: Int = 0, is_torn: Bool = false }
 
 // Returns none if one of them can't meet its terms.
-fn Exhaustive.limited_prospect(self, contest: Contest) -> Prospect? {
+fn Exhaustive.pooled_prospect(self, contest: Contest) -> Prospect? {
   step = @walk.steps[@path.size]
   var prospect = Prospect {}
-  for contender in @walk.limited {
+  for contender in @walk.pooled {
     goal = @walk.uses[contender].first_goal
     if goal >= step.goals_begun { break }
     if @walk.uses[contender].last_step < @path.size { continue }
-    own = try @limited_ceiling(contest, contender)
+    own = try @pooled_ceiling(contest, contender)
     prospect.gain += own.gain
     if is_undescribed(@walk.goals[goal], step, false) {
       prospect.undescribed += own.gain
@@ -58,9 +58,9 @@ fn Exhaustive.limited_prospect(self, contest: Contest) -> Prospect? {
   prospect
 }
 
-// What a limited contender would gain from the best items that are left, or none if even the
+// What a pooled contender would gain from the best items that are left, or none if even the
 // dearest wouldn't meet its terms.
-fn Exhaustive.limited_ceiling(self, contest: Contest, contender: Size) -> Prospect? {
+fn Exhaustive.pooled_ceiling(self, contest: Contest, contender: Size) -> Prospect? {
   is_within_row = @walk.steps[@path.size].choice is :item(_, false)
   passed = if is_within_row { passed_by(@path[@path.size - 1].taken) } else { 0 }
   var gain = 0, is_torn = false
@@ -89,8 +89,8 @@ fn Exhaustive.limited_ceiling(self, contest: Contest, contender: Size) -> Prospe
   Prospect { gain: @caps[contender].allows(gain), is_torn }
 }
 
-// Adds to the position what a limited contender's goal has left.
-fn Exhaustive.describe_limits(edit self, contender: Size, goal: Size) {
+// Adds to the position what a pooled contender's goal has left.
+fn Exhaustive.describe_pool(edit self, contender: Size, goal: Size) {
   is_bundle = @walk.goals[goal].is_bundle
   if not is_bundle and @walk.goals[goal].max_items is not none {
     @position.push(@progress[goal].items)
