@@ -16,7 +16,8 @@ import ./contest { Contest, Loss, Lot, Places, Proposal, Slots, has, only }
 import ./lineup { capped }
 import ./overflow { Allowances, Bits, Overflow, max_open }
 import ./slot_sets { SlotSets, passed_by }
-import ./walk { Goal, Step, Walk }
+import ./walk { Step, Walk }
+import ./walk/scoring { Goal }
 
 const bytes_per_position = 96  // besides the numbers in its key
 

@@ -8,8 +8,9 @@ import ./ladder { Ladder, Rung, Stretch }
 import ./lineup { Contender, Need, capped }
 import ./overflow { Bits }
 import ./promotions { Reward }
-import ./walk/kinds { Kind }
+import ./walk/kinds
 import ./walk/schedule { Schedule, Span }
+import ./walk/scoring { Effect, Goal, Scoring, Use }
 import ./walk/watch { Watch }
 
 pub type Choice = uses(contender: Size) | item(row: Size, is_first: Bool)
@@ -21,37 +22,6 @@ pub data Step {
   // gains and ladders
   ceiling: Int = 0,
   closing: Bits = 0,  // the watched contenders whose last step this is
-}
-
-// What one part of a contender has to collect, in items for a bundle and in cents for an offer.
-pub data Goal {
-  is_bundle: Bool,
-  max_items: Int? = none,
-  target: Int,          // for each use
-  spare: Int = 0,       // how far short of the target an offer can end, and still apply
-  cents_off: Int = 0,   // earned a cent at a time, as an offer collects
-  head_start: Int = 0,  // what an offer collects from items that it's sure to get
-  supply: Int = 0,      // what it could collect from all the other items
-  last_step: Size = 0,
-  contender: Size = 0,
-  kind: Kind = :plain,
-  is_itemwise: Bool = false,
-  bit: Bits = 0,  // its contender's, if that's watched for what floors leave no room for
-}
-
-// What it does to count one item toward a slot.
-pub data Effect { goal: Size, progress: Int, gain: Int, most_off: Int }
-
-// A contender's goals are consecutive. `charge` is the part of a bundle's price that its items'
-// gains leave out.
-pub data Use {
-  step: Size = 0,
-  first_goal: Size,
-  charge: Int,
-  last_step: Size = 0,
-  head_gain: Int = 0,      // what a pooled offer gains from its head start
-  max_cents: Int? = none,  // a cap on all its gains together
-  kind: Kind,
 }
 
 // What some items would add to a goal.
@@ -75,32 +45,27 @@ pub fn Walk.new(contest: Contest, first: Set<Size>) -> Walk {
   order = Schedule(contest, first.filter(index => not at_risk[index]))
   watched = Watch(contest, order, at_risk)
   ladders = ladder.find(contest)
+  Scoring { goals, uses, effects } =
+    take Scoring(contest, order, kinds.of(contest, ladders, watched), watched.bits)
   var walk = Walk {
-    uses: kinds.of(contest, ladders, watched).map(kind => Use { first_goal: 0, charge: 0, kind }),
+    pooled: order.decided.filter(index => uses[index].kind.is_pooled()),
+    goals,
+    uses,
+    effects,
     is_crowded: watched.is_crowded,
-    effects: contest.rows.map(row => row.slots.map(_ => Effect {
-      goal: 0,
-      progress: 0,
-      gain: 0,
-      most_off: 0,
-    })),
     row_ends: order.row_ends,
     group_spans: order.group_spans(contest),
   }
 
+  var goals_begun: Size = 0
   for turn in order.turns {
     match turn {
       :contender(index) => {
-        walk.add_contender(contest, index, watched.bits[index])
-        walk.uses[index].last_step = order.spans[index].last
+        walk.steps.push(Step { choice: :uses(index), goals_begun })
+        goals_begun += contest.contenders[index].needs.size
       }
-      :row(row) => {
-        for item in 0..contest.rows[row].quantity {
-          walk.steps.push(Step { choice: :item(row, item == 0), goals_begun: walk.goals.size })
-        }
-
-        last_step = walk.steps.size - 1
-        for effect in walk.effects[row] { walk.goals[effect.goal].last_step = last_step }
+      :row(row) => for item in 0..contest.rows[row].quantity {
+        walk.steps.push(Step { choice: :item(row, item == 0), goals_begun })
       }
     }
   }
@@ -110,134 +75,6 @@ pub fn Walk.new(contest: Contest, first: Set<Size>) -> Walk {
 
   walk.add_ceilings(contest)
   walk
-}
-
-fn Walk.add_contender(edit self, contest: Contest, index: Size, bit: Bits) {
-  contender = contest.contenders[index]
-  @uses[index].step = @steps.size
-  @steps.push(Step { choice: :uses(index), goals_begun: @goals.size })
-  @uses[index].first_goal = @goals.size
-  @uses[index].max_cents = contender.max_cents
-  kind = @uses[index].kind
-  is_pooled = kind.is_pooled()
-  match contender.terms {
-    :bundle(price_cents) if not is_pooled and fills_every_item(contest, contender, price_cents) =>
-      @add_filling_bundle(contest.rows, contender.needs[0])
-    :bundle(price_cents) =>
-      @uses[index].charge = @add_bundle(contest.rows, contender.needs, price_cents)
-    :offer(min_cents, off) if is_pooled => @add_pooled_offer(contest, index, min_cents, off)
-    :offer(min_cents, off) => @add_offer(contest.rows, contender.needs[0], min_cents, off)
-  }
-
-  @goals[@uses[index].first_goal].is_itemwise = contender.is_itemwise()
-  if is_pooled { @pooled.push(index) }
-  for edit goal in @goals[@uses[index].first_goal..] {
-    goal.contender = index
-    goal.kind = kind
-    goal.bit = bit
-  }
-}
-
-// Any way of sharing a bundle's price among its items gives the same total. The ceilings are lowest
-// if only the scarcest part gains, so the others are charged their top price. Returns what's left
-// of the price after rounding.
-fn Walk.add_bundle(edit self, rows: [Row], needs: [Need], price_cents: Int) -> Int {
-  supplies = needs.map(need => need.entries.sum(entry => rows[entry.row].quantity))
-  scarcest = List
-      .filled_by(needs.size, index => supplies[index] / needs[index].quantity)
-      .find_min_by(sets => sets)
-    else panic("a bundle has parts")
-
-  var charges: List<Int> = needs.map(need => Int(rows[need.entries[0].row].unit_cents))
-  var rest = price_cents
-  for index, need in needs {
-    if index != scarcest { rest -= need.quantity * charges[index] }
-  }
-
-  charges[scarcest] = rest.floor_div(needs[scarcest].quantity)
-  for index, need in needs {
-    for entry in need.entries {
-      gain = rows[entry.row].unit_cents - charges[index]
-      @effects[entry.row][entry.slot] = Effect {
-        goal: @goals.size,
-        progress: 1,
-        gain,
-        most_off: rows[entry.row].unit_room,
-      }
-    }
-
-    @goals.push(Goal {
-      is_bundle: true,
-      max_items: need.max_items,
-      target: need.quantity,
-      supply: supplies[index],
-    })
-  }
-
-  rest.floor_mod(needs[scarcest].quantity)
-}
-
-// Whether floors keep every set of a one-part bundle from getting down to its price.
-fn fills_every_item(contest: Contest, contender: Contender, price_cents: Int) -> Bool {
-  [need] = contender.needs else return false
-  need.entries.all(entry => need.quantity * contest.rows[entry.row].floor() > price_cents)
-}
-
-// Such a bundle is worth just the room that its items have.
-fn Walk.add_filling_bundle(edit self, rows: [Row], need: Need) {
-  for entry in need.entries {
-    room = rows[entry.row].unit_room
-    @effects[entry.row][entry.slot] = Effect {
-      goal: @goals.size,
-      progress: 1,
-      gain: room,
-      most_off: room,
-    }
-  }
-
-  supply = need.entries.sum(entry => rows[entry.row].quantity)
-  @goals.push(Goal { is_bundle: true, max_items: need.max_items, target: need.quantity, supply })
-}
-
-fn Walk.add_offer(edit self, rows: [Row], need: Need, min_cents: Int, off: Reward) {
-  cents_off = if off is :cents(cents) { cents } else { 0 }
-  target = max(min_cents, cents_off)
-  var goal = Goal { is_bundle: false, target, spare: target - min_cents, cents_off }
-  for entry in need.entries {
-    row = rows[entry.row]
-    progress = if row.slots[entry.slot].is_contested { row.unit_cents } else { 0 }
-    goal.supply += row.quantity * progress
-    goal.head_start += row.quantity * (row.unit_cents - progress)
-    most_off = row.slots[entry.slot].most_off
-    gain = if off is :percent(_) { most_off } else { 0 }
-    @effects[entry.row][entry.slot] = Effect { goal: @goals.size, progress, gain, most_off }
-  }
-
-  @goals.push(goal)
-}
-
-// Here cents off are treated as all of each item's room, with a cap.
-fn Walk.add_pooled_offer(edit self, contest: Contest, index: Size, min_cents: Int, off: Reward) {
-  edit use = @uses[index]
-  if off is :cents(cents) { use.max_cents = capped(cents, use.max_cents) }
-  need = contest.contenders[index].needs[0]
-  var goal = Goal { is_bundle: false, max_items: need.max_items, target: min_cents }
-  for entry in need.entries {
-    row = contest.rows[entry.row]
-    gain = row.slots[entry.slot].most_off
-    var effect = Effect { goal: @goals.size, progress: 0, gain: 0, most_off: gain }
-    if not row.slots[entry.slot].is_contested and need.max_items is none {
-      goal.head_start += row.quantity * row.unit_cents
-      use.head_gain += row.quantity * gain
-    } else {
-      goal.supply += row.quantity * row.unit_cents
-      effect = Effect { ..effect, progress: row.unit_cents, gain }
-    }
-
-    @effects[entry.row][entry.slot] = effect
-  }
-
-  @goals.push(goal)
 }
 
 // What a part would get from the first `count` of these items, at that step or later. The rest of

@@ -34,21 +34,20 @@ pub fn Schedule.new(contest: Contest, first: Set<Size>) -> Schedule {
     row_ends[row] = step
   }
 
-  spans = List.filled_by(own_steps.size, index => Span {
-    first: own_steps[index] else panic("a contender has rows"),
-    last: last_step(row_ends, contest.contenders[index].needs),
+  spans = List.filled_by(own_steps.size, index => {
+    own_step = own_steps[index] else panic("a contender has rows")
+    var last = own_step
+    for need in contest.contenders[index].needs { last = max(last, last_step(row_ends, need)) }
+    Span { first: own_step, last }
   })
 
   Schedule { turns, decided, spans, row_ends }
 }
 
-// The step of the last item that any of these needs covers.
-pub fn last_step(row_ends: [Size], needs: [Need]) -> Size {
+// The step of the last item that a need covers.
+pub fn last_step(row_ends: [Size], need: Need) -> Size {
   var end: Size = 0
-  for need in needs {
-    for entry in need.entries { end = max(end, row_ends[entry.row]) }
-  }
-
+  for entry in need.entries { end = max(end, row_ends[entry.row]) }
   end - 1
 }
 
