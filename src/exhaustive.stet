@@ -12,7 +12,7 @@
 part pooled_gains
 
 import ./cart { max_items }
-import ./contest { Contest, Loss, Lot, Places, Proposal, Slots, has, only }
+import ./contest { Contest, Entry, Loss, Lot, Places, Proposal, Slots, has, only }
 import ./lineup { capped }
 import ./overflow { Allowances, Bits, Overflow, max_open }
 import ./slot_sets { SlotSets, passed_by }

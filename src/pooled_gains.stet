@@ -74,11 +74,11 @@ fn Exhaustive.pooled_ceiling(self, contest: Contest, contender: Size) -> Prospec
       (need.max_items else max_items) - progress.items
     }
 
-    var haul = @walk.haul(contest, need.entries, count, @path.size, passed)
+    var haul = @haul(contest, need.entries, count, passed)
     if haul.progress < progress.short { return none }
     if need.by_gain is some(entries) {
       sure = @caps[contender].allows(haul.gain)
-      haul = @walk.haul(contest, entries, count, @path.size, passed)
+      haul = @haul(contest, entries, count, passed)
       is_torn = haul.progress < progress.short and @caps[contender].allows(haul.gain) > sure
     }
 
@@ -87,6 +87,29 @@ fn Exhaustive.pooled_ceiling(self, contest: Contest, contender: Size) -> Prospec
   }
 
   Prospect { gain: @caps[contender].allows(gain), is_torn }
+}
+
+// What some items would add to a goal.
+data Haul { progress: Int = 0, gain: Int = 0, is_crowded: Bool = false }
+
+// What a need would get from the first `count` of these items that are still to come. The rest of
+// the current row can't go to the `passed` slots.
+fn Exhaustive.haul(self, contest: Contest, entries: [Entry], count: Int, passed: Slots) -> Haul {
+  var haul = Haul {}, left = count
+  for entry in entries {
+    if left == 0 { break }
+    quantity = contest.rows[entry.row].quantity
+    ahead = min(quantity, @walk.row_ends[entry.row] - @path.size)
+    if ahead <= 0 or (ahead < quantity and has(passed, entry.slot)) { continue }
+    taken = min(left, ahead)
+    effect = @walk.effects[entry.row][entry.slot]
+    haul.progress += taken * effect.progress
+    haul.gain += taken * effect.gain
+    if @walk.is_crowded[entry.row] { haul.is_crowded = true }
+    left -= taken
+  }
+
+  haul
 }
 
 // Adds to the position what a pooled contender's goal has left.

@@ -18,6 +18,16 @@ pub fn Watch.new(contest: Contest, order: Schedule, at_risk: [Bool]) -> Watch {
   Watch { is_crowded: contest.rows.map(row => is_crowded(contest, row, bits)), bits }
 }
 
+// The watched contenders whose last row this is.
+pub fn Watch.closed_by(self, contest: Contest, order: Schedule, row: Size) -> Bits {
+  var closed: Bits = 0
+  for slot in contest.rows[row].slots {
+    if order.spans[slot.contender].last < order.row_ends[row] { closed |= @bits[slot.contender] }
+  }
+
+  closed
+}
+
 // Each contender that's at risk has a bit for the span of its steps, if one is free.
 fn hand_out_bits(order: Schedule, at_risk: [Bool]) -> List<Bits> {
   var bits = List.filled(at_risk.size, Bits(0)), free_from: [Int; max_open] = [0; max_open]

@@ -2,8 +2,12 @@
 // of a ladder, which may have just one. Counting each item at its best rung's rate would hide what
 // a poor choice of sets costs, so the exhaustive search takes their ceiling from a table of the
 // best mix for each quantity.
-import ./contest { Contest }
-import ./overflow { Bits, Overflow }
+import ../contest { Contest, Slots }
+import ../lineup { capped }
+import ../overflow { Bits, Overflow }
+import ./ceilings
+import ./schedule { Schedule }
+import ./scoring { Scoring }
 
 // The members of each ladder. No row is in two, and those with most rungs have first choice.
 pub fn find(contest: Contest) -> List<List<Size>> {
@@ -42,7 +46,7 @@ fn Rung.set_cost(self) -> Int { @size * @lag + @charge }
 
 // A row that a ladder covers, whose items are the steps up to `end`. Its `gain` and its `room` are
 // both beyond what an item could gain without the ladder.
-pub data Stretch { quantity: Int, end: Size, gain: Int, room: Int }
+data Stretch { quantity: Int, end: Size, gain: Int, room: Int }
 
 pub type Ladder {
   pub readonly rungs: List<Rung>,  // in the order of their steps
@@ -55,7 +59,54 @@ pub type Ladder {
   ceilings: List<List<Int>>,
 }
 
-pub fn Ladder.new(take rungs: List<Rung>, stretches: [Stretch]) -> Ladder {
+// `by_item` has what one item of each row can gain without it.
+pub fn build(
+  contest: Contest,
+  order: Schedule,
+  scored: Scoring,
+  by_item: [Int],
+  members: [Size],
+) -> Ladder {
+  by_rung = members.map(member => contest.contenders[member].needs[0].entries[..])
+  var stretches = List<Stretch>(), lags = List.filled(members.size, Int.max_value())
+  for at, first in by_rung[0] {
+    row = contest.rows[first.row]
+    gains = by_rung.map(entries => scored.effects[first.row][entries[at].slot].gain)
+    best = gains.max() else panic("a ladder has rungs")
+    var rivals: Slots = ~0
+    for index, entries in by_rung {
+      lags[index] = min(lags[index], best - gains[index])
+      rivals &= row.slots[entries[at].slot].rivals
+    }
+
+    // An item that the ladder takes can't also gain from its rivals.
+    beside = ceilings.of_item(contest, scored, first.row, without: rivals)
+    stretches.push(Stretch {
+      quantity: row.quantity,
+      end: order.row_ends[first.row],
+      gain: best + beside - by_item[first.row],
+      room: row.unit_room - by_item[first.row],
+    })
+  }
+
+  rungs = List.filled_by(members.size, index => {
+    use = scored.uses[members[index]]
+    goal = scored.goals[use.first_goal]
+    Rung {
+      goal: use.first_goal,
+      step: use.step,
+      size: goal.target,
+      most_sets: capped(goal.supply, goal.max_items) / goal.target,
+      lag: lags[index],
+      charge: use.charge,
+      bit: goal.bit,
+    }
+  })
+
+  Ladder(rungs, stretches)
+}
+
+fn Ladder.new(take rungs: List<Rung>, stretches: [Stretch]) -> Ladder {
   rungs.sort_by(rung => rung.step)
   by_gain = stretches.sorted_by(stretch => -stretch.gain)
   var best: List<Int> = [0]
