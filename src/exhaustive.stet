@@ -16,7 +16,7 @@ import ./contest { Contest, Entry, Loss, Lot, Places, Proposal, Slots, has, only
 import ./lineup { capped }
 import ./overflow { Allowances, Bits, Overflow, max_open }
 import ./slot_sets { SlotSets, passed_by }
-import ./walk { Step, Walk }
+import ./walk { Walk }
 import ./walk/scoring { Goal }
 
 const bytes_per_position = 96  // besides the numbers in its key
@@ -123,6 +123,9 @@ pub fn Exhaustive.learn(edit self, loss: Loss) {
 
 fn Exhaustive.lost(self) -> Int { @path.last()?.lost else 0 }
 
+// Whether the next step is an item that follows another of its row.
+fn Exhaustive.is_within_row(self) -> Bool { @walk.steps[@path.size].choice is :item(_, false) }
+
 // The most that the remaining steps can gain, or none if some goal is out of reach.
 fn Exhaustive.ceiling(edit self, contest: Contest) -> Int? {
   step = @walk.steps.get(@path.size)
@@ -143,11 +146,11 @@ fn Exhaustive.ceiling(edit self, contest: Contest) -> Int? {
     }
   }
 
-  prospect = try @pooled_prospect(contest)
+  prospect = try @prospect(contest)
   ceiling += prospect.gain
-  @describe_position(prospect.is_torn)
+  @describe_position(prospect.omits_lone)
   known = @ceilings.get(@position) else return ceiling
-  min(ceiling, (try known) + prospect.undescribed)
+  min(ceiling, (try known) + prospect.omitted_gain)
 }
 
 // Whether a goal needs more of the current row's items, which can no longer go to it.
@@ -169,16 +172,23 @@ fn earned(goal: Goal, short: Int) -> Int {
   if goal.is_bundle { 0 } else { min(goal.cents_off, goal.target - short) }
 }
 
-// Writes down all that the remaining choices and their gains depend on, apart from lone goals.
-fn Exhaustive.describe_position(edit self, is_torn: Bool) {
+// Writes down all that the remaining choices and their gains depend on, apart from any lone goals
+// that it omits.
+fn Exhaustive.describe_position(edit self, omits_lone: Bool) {
   step = @walk.steps[@path.size]
   @position.clear()
-  if is_torn { @position.push(-1) }
-  @position.push(@path.size)
-  if step.choice is :item(_, false) { @position.push(Int.wrap(@path[@path.size - 1].taken)) }
+  if @is_within_row() {
+    @position.push(@path.size)
+    @position.push(Int.wrap(@path[@path.size - 1].taken))
+  } else {
+    // This marks a position that has its lone goals, so it's never taken for one that omits them.
+    if not omits_lone { @position.push(-1) }
+    @position.push(@path.size)
+  }
+
   for index in 0..step.goals_begun {
     goal = @walk.goals[index]
-    if goal.last_step < @path.size or is_undescribed(goal, step, is_torn) { continue }
+    if goal.last_step < @path.size or (omits_lone and goal.kind is :lone) { continue }
     if @wants_items(index) {
       @position.push(max(@progress[index].short, 0))
       if goal.kind.is_pooled() { @describe_pool(goal.contender, index) }
@@ -298,10 +308,10 @@ fn Exhaustive.back_up(edit self, contest: Contest, below: Int?) {
   ceiling = higher(frame.ceiling, below.map(most => frame.gain + most))
   if @choice_after(contest, frame.taken) is some(next) { return @go_down(contest, next, ceiling) }
 
-  prospect = @pooled_prospect(contest) else panic("the path only goes where its goals are in reach")
-  @describe_position(prospect.is_torn)
+  prospect = @prospect(contest) else panic("the path only goes where its goals are in reach")
+  @describe_position(prospect.omits_lone)
   known_before = @ceilings.size
-  @ceilings[@position] = ceiling.map(most => most - prospect.undescribed)
+  @ceilings[@position] = ceiling.map(most => most - prospect.omitted_gain)
   if @ceilings.size > known_before { @ceilings_size += bytes_per_position + 8 * @position.size }
   @direction = :up(ceiling)
 }

@@ -24,46 +24,49 @@ fn work_for_pools(contest: Contest, walk: Walk) -> Int {
   })
 }
 
-// A lone contender can always have the best items that are left, whatever the others do. So what
-// it can gain is known exactly, and positions that differ only in it can share a ceiling for the
-// rest. That's not so within a row, where one item's choice narrows the next one's, or while one is
-// torn.
-fn is_undescribed(goal: Goal, step: Step, is_torn: Bool) -> Bool {
-  goal.kind is :lone and not is_torn and step.choice is not :item(_, false)
-}
-
-// The most that the pooled contenders in use can still gain, and how much of that is for goals
-// that the position leaves out. Floors can leave an offer torn between the items that gain most and
-// dearer ones that meet its minimum, and then its gain may be out of reach. So it may for a
-// percentage whose best items may not have room for it.
-data Prospect { gain: Int = 0, undescribed: Int = 0, is_torn: Bool = false }
+// The most that the pooled contenders in use can still gain.
+//
+// A lone contender's term is what it will really gain. So a position can omit the lone goals, and
+// remember a ceiling for everything else, which then serves however those goals stand. But it has
+// to describe them within a row, where one item's choice narrows the next one's, and whenever one
+// of their terms isn't exact.
+data Prospect { gain: Int, omits_lone: Bool, omitted_gain: Int }
 
 // Returns none if one of them can't meet its terms.
-fn Exhaustive.pooled_prospect(self, contest: Contest) -> Prospect? {
-  step = @walk.steps[@path.size]
-  var prospect = Prospect {}
+fn Exhaustive.prospect(self, contest: Contest) -> Prospect? {
+  var gain = 0, lone_gain = 0, omits_lone = not @is_within_row()
   for contender in @walk.pooled {
-    goal = @walk.uses[contender].first_goal
-    if goal >= step.goals_begun { break }
-    if @walk.uses[contender].last_step < @path.size { continue }
-    own = try @pooled_ceiling(contest, contender)
-    prospect.gain += own.gain
-    if is_undescribed(@walk.goals[goal], step, false) {
-      prospect.undescribed += own.gain
-      if own.is_torn { prospect.is_torn = true }
+    use = @walk.uses[contender]
+    if use.step >= @path.size { break }
+    if use.last_step < @path.size { continue }
+    own = try @outlook(contest, contender)
+    gain += own.gain
+    if use.kind is :lone {
+      lone_gain += own.gain
+      if not own.is_exact() { omits_lone = false }
     }
   }
 
-  if prospect.is_torn { prospect.undescribed = 0 }
-  prospect
+  Prospect { gain, omits_lone, omitted_gain: if omits_lone { lone_gain } else { 0 } }
 }
+
+// A pooled contender's term, and the two ways in which it can be too high even for a lone one.
+data Outlook {
+  gain: Int,
+  // The items that gain most don't meet its minimum, so it will have to take some dearer ones.
+  misses_minimum: Bool,
+  // It's an itemwise percentage, and its best items may not have room for it beside the others.
+  may_lack_room: Bool,
+}
+
+fn Outlook.is_exact(self) -> Bool { not @misses_minimum and not @may_lack_room }
 
 // What a pooled contender would gain from the best items that are left, or none if even the
 // dearest wouldn't meet its terms.
-fn Exhaustive.pooled_ceiling(self, contest: Contest, contender: Size) -> Prospect? {
-  is_within_row = @walk.steps[@path.size].choice is :item(_, false)
-  passed = if is_within_row { passed_by(@path[@path.size - 1].taken) } else { 0 }
-  var gain = 0, is_torn = false
+fn Exhaustive.outlook(self, contest: Contest, contender: Size) -> Outlook? {
+  passed = if @is_within_row() { passed_by(@path[@path.size - 1].taken) } else { 0 }
+  cap = @caps[contender]
+  var gain = 0, misses_minimum = false, may_lack_room = false
   for index, need in contest.contenders[contender].needs {
     goal = @walk.uses[contender].first_goal + index
     progress = @progress[goal]
@@ -74,19 +77,25 @@ fn Exhaustive.pooled_ceiling(self, contest: Contest, contender: Size) -> Prospec
       (need.max_items else max_items) - progress.items
     }
 
-    var haul = @haul(contest, need.entries, count, passed)
-    if haul.progress < progress.short { return none }
-    if need.by_gain is some(entries) {
-      sure = @caps[contender].allows(haul.gain)
-      haul = @haul(contest, entries, count, passed)
-      is_torn = haul.progress < progress.short and @caps[contender].allows(haul.gain) > sure
+    dearest = @haul(contest, need.entries, count, passed)
+    if dearest.progress < progress.short { return none }
+    best = if need.by_gain is some(entries) {
+      @haul(contest, entries, count, passed)
+    } else {
+      dearest
     }
 
-    if haul.is_crowded and @walk.goals[goal].is_itemwise { is_torn = true }
-    gain += haul.gain
+    gain += best.gain
+
+    // Missing the minimum costs nothing if the dearest items gain as much.
+    if best.progress < progress.short and cap.allows(best.gain) > cap.allows(dearest.gain) {
+      misses_minimum = true
+    }
+
+    if best.is_crowded and @walk.goals[goal].is_itemwise { may_lack_room = true }
   }
 
-  Prospect { gain: @caps[contender].allows(gain), is_torn }
+  Outlook { gain: cap.allows(gain), misses_minimum, may_lack_room }
 }
 
 // What some items would add to a goal.

@@ -1,5 +1,4 @@
-// The kinds of contender, which differ in how the exhaustive search finds a ceiling for their
-// gains.
+// The kinds of contender, which differ in how the search finds a ceiling for their gains.
 //
 // A ceiling is safe if no combination can gain more. A step's ceiling has a term for each item
 // that's still to come, and one for each contender that's still to be decided. Every gain of a
@@ -22,7 +21,7 @@ pub type Kind =
   | pooled
   // It's pooled, and can have the best items that are left whatever the others do, with no loss on
   // them that the search has to work out. So its term is what it will really gain, and has no
-  // bearing on the others' gains. pooled_gains.stet has the two exceptions.
+  // bearing on the others' gains. `Outlook` in pooled_gains.stet has the two exceptions.
   | lone
 
 pub fn Kind.is_pooled(self) -> Bool { self is :pooled | :lone }
@@ -37,6 +36,8 @@ pub fn of(contest: Contest, ladders: [List<Size>], watched: Watch) -> List<Kind>
   kinds
 }
 
+// One that can't gain from all its items is pooled. So is a group's member that no rival contests,
+// since a ceiling then counts only as many of the group's terms as it has places.
 fn off_ladder(contest: Contest, index: Size, watched: Watch) -> Kind {
   contender = contest.contenders[index]
   stops_short = has_limit(contender) or may_not_fit(contest, contender)
@@ -45,8 +46,8 @@ fn off_ladder(contest: Contest, index: Size, watched: Watch) -> Kind {
     return if stops_short { :pooled } else { :plain }
   }
 
-  // A group's member is pooled when that's exact, since only the group's best terms are counted.
-  if watched.bits[index] != 0 or is_crowded_in(contender, watched) { :pooled } else { :lone }
+  has_losses = watched.bits[index] != 0 or is_crowded_in(contender, watched)
+  if has_losses { :pooled } else { :lone }
 }
 
 fn has_limit(contender: Contender) -> Bool {

@@ -117,15 +117,14 @@ fn collect(contest: Contest, effects: [List<Effect>], need: Need) -> Collected {
 
 // How a contender's worth is divided into gains.
 type Formula =
-  // Each of a bundle's items gains its price, less its need's charge. Each set is charged the
-  // `rest`.
+  // A bundle's item gains its price, less its need's charge, and each set is charged the `rest`.
   | shared_price(charges: List<Int>, rest: Int)
-  // Floors keep every set of the bundle from getting down to its price, so each item gains its
-  // room.
+  // Floors keep every set from getting down to the bundle's price, so each item gains its room.
   | filling
   // A percentage is gained from each item, and cents off as the offer collects.
   | plain_offer(min_cents: Int, off: Reward)
-  // Each item gains all that may come off it, and cents off are a cap on that.
+  // Each item gains all that may come off it, and cents off are a cap on that. It `takes_all` the
+  // items that it can get, unless it has a `max_items`.
   | pooled_offer(min_cents: Int, off: Reward, takes_all: Bool)
 
 fn Formula.new(contest: Contest, index: Size, kind: Kind) -> Formula {

@@ -42,9 +42,10 @@ fn hand_out_bits(order: Schedule, at_risk: [Bool]) -> List<Bits> {
   bits
 }
 
-// Whether it has a watched contender, or itemwise ones that can come to more than its room.
+// Whether it has a watched contender, or several itemwise ones that can come to more than its room.
 fn is_crowded(contest: Contest, row: Row, bits: [Bits]) -> Bool {
   if row.slots.any(slot => bits[slot.contender] != 0) { return true }
+  if row.slots.count(slot => contest.contenders[slot.contender].is_itemwise()) < 2 { return false }
   shares = row.slots.map(slot => {
     if contest.contenders[slot.contender].is_itemwise() { Int(slot.most_off) } else { 0 }
   })
