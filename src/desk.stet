@@ -39,6 +39,7 @@ pub locked port Desk = Board {
   collect,
   next_job,
   should_wake_worker,
+  is_open,
   report,
   close,
   is_closed,
@@ -116,12 +117,16 @@ pub fn Board.next_job(edit self, worker: Int, is_idle: Bool) -> Frozen<Job>? {
 
 pub fn Board.should_wake_worker(self) -> Bool { @closed or not @unstarted.is_empty() }
 
-// Records a job's better reply, if there is one, and ends the call if `is_last`. Returns whether
-// the call is still open, and so worth searching.
-pub fn Board.report(edit self, ticket: Ticket, take reply: Frozen<Text>?, is_last: Bool) -> Bool {
+// Whether a call is still waiting for its reply, and so worth searching.
+pub fn Board.is_open(self, ticket: Ticket) -> Bool {
+  @clients.get(ticket.client) is some(calls) and calls.open.has(ticket)
+}
+
+// Records a job's better reply, and ends the call if `is_last`. Returns whether it's still open.
+pub fn Board.report(edit self, ticket: Ticket, take reply: Frozen<Text>, is_last: Bool) -> Bool {
   edit calls = @clients.get(ticket.client) else return false
   edit answer = calls.open.get(ticket) else return false
-  if reply is some(text) { answer = :reply(text) }
+  answer = :reply(reply)
   if not is_last { return true }
 
   calls.ended.push(calls.open.remove(ticket) else panic("the call was just found"))

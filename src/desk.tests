@@ -21,12 +21,13 @@ test "a call is answered once, when it ends or is due, with the latest reply" {
 
   expect board.report(jobs[1].ticket, Frozen.of(Text("good")), false)
   expect board.report(jobs[1].ticket, Frozen.of(Text("better")), false)
-  expect board.report(jobs[1].ticket, none, false)
+  expect board.is_open(jobs[1].ticket)
   expect not board.report(jobs[2].ticket, Frozen.of(Text("best")), true)
   expect texts(board.collect(client, now)) == ["best"]
   expect board.next_due(client) == now + 1s
   expect texts(board.collect(client, now + 2s)) == ["unpriced call-0", "better"]
 
+  expect not jobs.any(job => board.is_open(job.ticket))
   expect not board.report(jobs[1].ticket, Frozen.of(Text("late")), true)
   expect board.collect(client, now + 1h).is_empty()
 }
@@ -63,6 +64,7 @@ test "a client's quota is its own, and its calls go when it leaves" {
   expect board.submit(job_for(other, 7, now + 1s))
   started = board.next_job(1, is_idle: true) else panic("there are jobs")
   board.leave(greedy)
-  expect not board.report(started.ticket, none, false)
+  expect not board.is_open(started.ticket)
+  expect not board.report(started.ticket, Frozen.of(Text("late")), false)
   expect board.next_job(1, is_idle: true)?.id == "call-7"
 }

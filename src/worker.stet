@@ -74,13 +74,16 @@ fn work(worker: Int) {
       load.start(call)
     }
 
-    time_allowed = load.run_next(forever) else {
+    next = load.next_to_run() else {
       _ = work_changed.wait_until(forever, () => Desk.should_wake_worker())
       continue
     }
 
+    time_allowed = load.running[next].call.time_allowed
+    load.give_slice(next)
+
     // A short deadline can't wait for a whole rush of longer ones to catch up with it.
-    _ = load.run_next(time_allowed / 2)
+    if load.next_allowed_under(time_allowed / 2) is some(hurried) { load.give_slice(hurried) }
   }
 }
 
@@ -112,7 +115,7 @@ fn Load.next_to_resume(edit self) -> Taken? {
     is_full = @running.size >= max_resumed
     if is_full and @running.any(each => each.slices < turn) { break }
     call = @set_aside.swap_remove(at).call
-    if not Desk.report(call.job.ticket, none, false) { continue }
+    if not Desk.is_open(call.job.ticket) { continue }
     if is_full { @make_room() }
     return call
   }
@@ -120,18 +123,21 @@ fn Load.next_to_resume(edit self) -> Taken? {
   none
 }
 
-// Gives a slice to the next of the calls that were allowed less than that time, if there are any.
-// Returns how long that call was allowed.
-fn Load.run_next(edit self, limit: Duration) -> Duration? {
-  next =
-    try @running.find_min_by(each => (each.call.time_allowed >= limit, each.slices, each.call.due))
-  time_allowed = @running[next].call.time_allowed
-  if time_allowed >= limit { return none }
+// The search with the lowest rank goes next.
+fn Running.rank(self) -> (Int, MonotonicTime) { (@slices, @call.due) }
 
+fn Load.next_to_run(self) -> Size? { @running.find_min_by(each => each.rank()) }
+
+// The same, among the calls that were allowed less than that time.
+fn Load.next_allowed_under(self, time: Duration) -> Size? {
+  next = try @running.find_min_by(each => (each.call.time_allowed >= time, each.rank()))
+  if @running[next].call.time_allowed < time { next } else { none }
+}
+
+fn Load.give_slice(edit self, at: Size) {
   memory = min(memory_per_search, memory_per_worker / @running.size)
-  if not @running[next].run_slice(memory) { _ = @running.swap_remove(next) }
+  if not @running[at].run_slice(memory) { _ = @running.swap_remove(at) }
   _ = Pace.after_slice()
-  time_allowed
 }
 
 // Returns whether the search should go on. The reply is written here, and not when it's due, so
@@ -146,7 +152,7 @@ fn Running.run_slice(edit self, memory: Size) -> Bool {
   @slices += 1
   is_finished = @search.is_finished()
   if not is_finished and @call.reported_discount is some(cents) and cents >= @search.discount {
-    return Desk.report(@call.job.ticket, none, false)
+    return Desk.is_open(@call.job.ticket)
   }
 
   @call.reported_discount = @search.discount

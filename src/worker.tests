@@ -18,6 +18,8 @@ test "a search that begins again doesn't replace a better reply" with Desk = Boa
   load.start(Taken { job, due, time_allowed: 1s, reported_discount: cart.subtotal() })
   load.make_room()
   load.start(load.next_to_resume() else panic("there's room for it"))
-  expect load.run_next(forever) == 1s
+  next = load.next_to_run() else panic("it was resumed")
+  expect load.running[next].call.time_allowed == 1s
+  load.give_slice(next)
   expect Desk.collect(client, due) is [:reply(text)] and text.value == "the best"
 }
