@@ -30,6 +30,4 @@ pub fn Line.subtotal(self) -> Int { @quantity * @unit_cents }
 // The most that can come off one item. A floor above the shelf price doesn't raise it.
 pub fn Line.unit_room(self) -> Cents { max(@unit_cents - (@floor_cents else 0), 0) }
 
-pub fn Cart.subtotal(self) -> Int { @lines.sum(line => line.subtotal()) }
-
 pub fn Cart.room(self) -> Int { @lines.sum(line => line.quantity * line.unit_room()) }

@@ -5,7 +5,7 @@ import ./model
 import ./pricing
 import ./samples {
   Store, at_most, bulk_case, cart_of, coupon, ladder_case, list_of, meal_case, random_case,
-  threshold,
+  subtotal, threshold,
 }
 
 // With `forgets`, it takes one step at a time and remembers no ceilings or losses.
@@ -129,7 +129,7 @@ test "it finds the best discount when floors leave a percentage torn between ite
   set_time_limit(120s)
   compare(600, :model, seed => {
     store = Store(random_case(seed, items: 6, promotion_count: 1 + seed % 2, tops: [1000]))
-    half = threshold("half", store.cart.subtotal() * (seed % 5) / 7, :percent(50))
+    half = threshold("half", subtotal(store.cart) * (seed % 5) / 7, :percent(50))
     store.floored(seed).plus(at_most(1 + seed % 3, half))
   })
 }

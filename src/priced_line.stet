@@ -2,6 +2,7 @@
 // however they spread a discount, they can't take an item below its floor, or a share past its
 // allowance.
 import ./cart { Line, Quantity }
+import ./proofs/sums
 
 // The part of a promotion's discount that falls on a batch.
 pub data Share { promotion: Size, allowance: Size, cents: Size }
@@ -64,19 +65,13 @@ pub fn PricedLine.discount(self) -> Int {
   claim result == @all_shares()
   claim 0 <= result <= @line.quantity * @line.unit_cents
 
-  proof discounts_fit(@batches, @line.unit_room())
+  proof sums.fit_together(
+    @batches,
+    batch => batch.shares.sum(share => share.cents),
+    batch => batch.quantity,
+    @line.unit_room(),
+  )
   @batches.sum(batch => batch.discount())
-}
-
-proof fn discounts_fit(batches: [Batch], unit_room: Size) {
-  require every batch in batches {
-    batch.shares.sum(share => share.cents) <= batch.quantity * unit_room
-  }
-
-  claim batches.sum(batch => batch.shares.sum(share => share.cents))
-    <= batches.sum(batch => batch.quantity) * unit_room
-
-  if not batches.is_empty() { discounts_fit(batches[..batches.size - 1], unit_room) }
 }
 
 // Sets items aside for these promotions. Returns false if the line doesn't have that many left.

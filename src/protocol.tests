@@ -9,7 +9,7 @@ fn cart_of(count: Size, quantity: Int, unit_cents: Int) -> Text {
 
 test "the largest cart is read" {
   call = parse_call(call_with(cart_of(500, 20, 10_000_000_000), 60_000))
-  expect call.cart.subtotal() == 100_000_000_000_000
+  expect call.cart.lines.sum(line => line.subtotal()) == 100_000_000_000_000
 }
 
 test "a call that's out of range is refused by its id" {

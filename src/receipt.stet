@@ -180,7 +180,6 @@ fn receipt_line(list: PromotionList, savings: Map<Size, Int>, priced: PricedLine
   claim result.sku == priced.line.sku and result.quantity == priced.line.quantity
   claim result.subtotal_cents == priced.line.quantity * priced.line.unit_cents
   claim result.discount_cents == priced.all_shares()
-  claim rules.has_no_item_below_zero(result)
   claim rules.has_no_item_below_floor(priced.line, result)
   claim if keeps_to_percentages(list.promotions, priced) {
     rules.keeps_to_percentages(list.promotions, result)

@@ -6,13 +6,13 @@ import ./cart { Cart, Line, Name }
 import ./promotions {
   Coupon, Deal, Part, Promotion, PromotionGroup, PromotionList, Reward, Skus, Threshold,
 }
+import ./proofs/sums
 import ./receipt { Items, Receipt, ReceiptLine, Saving }
 
 // What has to be true of a receipt before it can be written into a reply.
 pub spec fn is_valid(list: PromotionList, cart: Cart, receipt: Receipt) -> Bool {
   receipt.list == list.version
     and matches_cart(cart, receipt)
-    and (every line in receipt.lines { has_no_item_below_zero(line) })
     and (every at, line in cart.lines { has_no_item_below_floor(line, receipt.lines[at]) })
     and (every line in receipt.lines { keeps_to_percentages(list.promotions, line) })
     and keeps_exclusions(list.promotions, receipt)
@@ -31,13 +31,7 @@ pub spec fn matches_cart(cart: Cart, receipt: Receipt) -> Bool {
   }
 }
 
-pub spec fn has_no_item_below_zero(line: ReceiptLine) -> Bool {
-  every items in line.items {
-    items.promotions.sum(saving => saving.discount_cents) <= items.quantity * unit_cents(line)
-  }
-}
-
-// Items either pay their floor or more, or have nothing taken off.
+// Items either pay their floor or more, or have nothing taken off. A floor is never below zero.
 pub spec fn has_no_item_below_floor(line: Line, printed: ReceiptLine) -> Bool {
   every items in printed.items {
     saved = items.promotions.sum(saving => saving.discount_cents)
@@ -263,7 +257,12 @@ pub proof fn never_sold_below_its_floor(
   claim receipt.lines[at].total_cents
     >= cart.lines[at].quantity * min(floor, cart.lines[at].unit_cents)
 
-  savings_fit(receipt.lines[at].items, max(cart.lines[at].unit_cents - floor, 0))
+  sums.fit_together(
+    receipt.lines[at].items,
+    items => items.promotions.sum(saving => saving.discount_cents),
+    items => items.quantity,
+    max(cart.lines[at].unit_cents - floor, 0),
+  )
 }
 
 // Whatever else is in the cart, a percentage never takes more off a line than it advertises.
@@ -280,9 +279,10 @@ pub proof fn never_more_than_advertised(
   claim saved_on(receipt.lines[at], promotion)
     <= cart.lines[at].quantity * rounded_percent(percent, cart.lines[at].unit_cents)
 
-  shares_fit(
+  sums.fit_together(
     receipt.lines[at].items,
-    promotion,
+    items => saved_in(items.promotions, promotion),
+    items => items.quantity,
     rounded_percent(percent, cart.lines[at].unit_cents),
   )
 }
@@ -327,12 +327,7 @@ pub proof fn never_more_than_its_items(
   require is_valid(list, cart, receipt),
     list.promotions.has(promotion),
     promotion.max_items == items
-  require match promotion.deal.value {
-    :coupon(coupon) => coupon.off is :percent(own) and own == percent
-    :threshold(threshold) => threshold.off is :percent(own) and own == percent
-    :bundle(_) => false
-  }
-
+  require percent_off(promotion.deal.value) == percent
   require top_price >= 0, every line in cart.lines { line.unit_cents <= top_price }
   claim saved_in(receipt.promotions, promotion) <= items * rounded_percent(percent, top_price)
 

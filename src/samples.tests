@@ -15,6 +15,8 @@ pub fn cart_of(lines: [(Str, Int, Int)], coupons: [Str] = []) -> Cart {
   }
 }
 
+pub fn subtotal(cart: Cart) -> Int { cart.lines.sum(line => line.subtotal()) }
+
 // Gives the cart's first lines these floors.
 pub fn with_floors(take cart: Cart, floors: [Int]) -> Cart {
   var lines: List<Line> = take cart.lines
@@ -135,7 +137,7 @@ pub fn with_limits(seed: Int, cart: Cart, promotions: [Promotion]) -> List<Promo
   for edit listed in limited {
     if rng.below(2) == 0 { listed = at_most(1 + rng.below(1 + items / 2), listed) }
     if rng.below(2) == 0 {
-      listed.max_cents = 1 + rng.below(1 + min(cart.subtotal() / 3, 9_999_999_999))
+      listed.max_cents = 1 + rng.below(1 + min(subtotal(cart) / 3, 9_999_999_999))
     }
   }
 
@@ -222,12 +224,12 @@ pub fn bulk_case(seed: Int, max_quantities: [Int]) -> (Cart, List<Promotion>) {
   }
 
   rng.shuffle(edit lines)
-  subtotal = lines.sum(((_, quantity, unit_cents)) => quantity * unit_cents)
-  min_cents = rng.below(subtotal)
+  cents = lines.sum(((_, quantity, unit_cents)) => quantity * unit_cents)
+  min_cents = rng.below(cents)
   tier = threshold("tier", min_cents, :cents(min_cents / 2 + rng.below(100)))
   rival = match rng.below(4) {
     0 => bundle("rival", [("a b c", 2 + rng.below(2))], rng.below(1000), "tier")
-    1 => threshold("rival", max(subtotal - min_cents - rng.below(300), 0), :cents(500), "", "tier")
+    1 => threshold("rival", max(cents - min_cents - rng.below(300), 0), :cents(500), "", "tier")
     else => coupon("rival", :percent(5 + rng.below(40)), "", "tier")
   }
 

@@ -5,8 +5,8 @@ import ./model
 import ./promotions { Promotion, PromotionGroup, Reward }
 import ./samples {
   Store, at_most, bulk_case, bundle, cart_of, coupon, grocery_case, group, hard_case, list_of,
-  meal_case, random_case, random_groups, random_multi_buys, rival_tiers, three_and_six_case,
-  shirt_bundles, threshold, up_to, wines, with_floors, with_giveaways, with_limits,
+  meal_case, random_case, random_groups, random_multi_buys, rival_tiers, shirt_bundles, subtotal,
+  three_and_six_case, threshold, up_to, wines, with_floors, with_giveaways, with_limits,
   with_random_floors,
 }
 
@@ -280,7 +280,7 @@ test "items that offers make free cost no other savings, and little more work" {
     (cart, promotions) = grocery_case(seed)
     Finished { discount, slices, .. } = finish_within(1000, cart, promotions)
     (fuller, more) = with_giveaways(seed, cart, promotions)
-    gifts = fuller.subtotal() - cart.subtotal()
+    gifts = subtotal(fuller) - subtotal(cart)
     expect (seed, finish_within(10 * slices + 10, fuller, more).discount)
       == (seed, discount + gifts)
   }
@@ -292,9 +292,9 @@ test "rival tiers in a group of one take little more work than no tiers" {
   for seed in 0..40 {
     (cart, promotions) = grocery_case(seed)
     Finished { discount, slices, .. } = finish_within(1000, cart, promotions)
-    best_tier = if cart.subtotal() >= 15_000 {
+    best_tier = if subtotal(cart) >= 15_000 {
       2500
-    } else if cart.subtotal() >= 10_000 {
+    } else if subtotal(cart) >= 10_000 {
       1500
     } else {
       500
@@ -495,7 +495,7 @@ test "a storewide percentage without rivals adds no more work than floors that h
     floored = with_floors(cart, cart.lines.map(line => line.unit_cents / 2))
     Finished { discount, slices, .. } = finish_within(1000, floored, promotions[1..])
     expect finish_within(slices, cart, promotions[1..] + [half]).discount
-      == discount + cart.subtotal() / 2
+      == discount + subtotal(cart) / 2
   }
 }
 
@@ -509,7 +509,7 @@ test "a cap that all the cart's items wouldn't pass adds no work" {
     expect finish_within(
       slices,
       floored,
-      promotions[1..] + [up_to(cart.subtotal() / 5, fifth)],
+      promotions[1..] + [up_to(subtotal(cart) / 5, fifth)],
     ).discount == discount
   }
 }

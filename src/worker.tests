@@ -1,5 +1,5 @@
 import ./desk { Answer, Board, Ticket }
-import ./samples { hard_case, list_of }
+import ./samples { hard_case, list_of, subtotal }
 
 test "a search that begins again doesn't replace a better reply" with Desk = Board.new() {
   (cart, promotions) = hard_case()
@@ -15,7 +15,7 @@ test "a search that begins again doesn't replace a better reply" with Desk = Boa
   expect Desk.submit(job) and Desk.report(job.ticket, Frozen.of(Text("the best")), false)
 
   var load = Load {}
-  load.start(Taken { job, due, time_allowed: 1s, reported_discount: cart.subtotal() })
+  load.start(Taken { job, due, time_allowed: 1s, reported_discount: subtotal(cart) })
   load.make_room()
   load.start(load.next_to_resume() else panic("there's room for it"))
   next = load.next_to_run() else panic("it was resumed")

@@ -23,25 +23,3 @@ proof fn no_more_than_the_dearest(tallies: [Tally], percent: Int, top_price: Int
     no_more_than_the_dearest(tallies[..tallies.size - 1], percent, top_price)
   }
 }
-
-proof fn savings_fit(groups: [Items], room: Int) {
-  require every items in groups {
-    items.promotions.sum(saving => saving.discount_cents) <= items.quantity * room
-  }
-
-  claim groups.sum(items => items.promotions.sum(saving => saving.discount_cents))
-    <= groups.sum(items => items.quantity) * room
-
-  if not groups.is_empty() { savings_fit(groups[..groups.size - 1], room) }
-}
-
-proof fn shares_fit(groups: [Items], promotion: Promotion, each: Int) {
-  require every items in groups {
-    saved_in(items.promotions, promotion) <= items.quantity * each
-  }
-
-  claim groups.sum(items => saved_in(items.promotions, promotion))
-    <= groups.sum(items => items.quantity) * each
-
-  if not groups.is_empty() { shares_fit(groups[..groups.size - 1], promotion, each) }
-}

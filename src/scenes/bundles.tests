@@ -2,8 +2,8 @@
 import server/scenarios
 import ../cart { Cart }
 import ../samples {
-  at_most, bundle, cart_of, coupon, shirt_bundles, three_and_six_case, threshold, up_to, wines,
-  with_floors,
+  at_most, bundle, cart_of, coupon, shirt_bundles, subtotal, three_and_six_case, threshold, up_to,
+  wines, with_floors,
 }
 import ../worker { Pace }
 import ./checkout {
@@ -82,6 +82,6 @@ test "wines that a bundle and a coupon make free are priced as quickly beside a 
   (cart, skus) = wines(36)
   with_list([bundle("three", [(skus, 3)], 2000), coupon("HALF", :percent(50), skus)], () => {
     fuller = Cart { lines: cart.lines + cart_of([("bread", 1, 400)]).lines, coupons: ["HALF"] }
-    expect finished_receipt(fuller).discount_cents == 67_500 and fuller.subtotal() == 67_500 + 400
+    expect finished_receipt(fuller).discount_cents == 67_500 and subtotal(fuller) == 67_500 + 400
   })
 }
