@@ -23,6 +23,7 @@ The rules about receipts hold whether or not the search finished.
 - After SIGTERM, open calls get up to one more second, and then their best receipt so far, or `no_time`. Calls that weren't read get no reply.
 - A client that closes only its sending side still gets its replies. A last line without a newline is dropped.
 - A connection may be idle for any time, but is closed if it stalls for 60 s in the middle of a line. Deadlines can't be kept for a client that isn't reading.
+- A cart's codes count toward its call's 1 MiB, and a long one is never shortened to match another.
 - The server doesn't check that ids are distinct.
 - An unknown field in a call or a list is refused. A repeated coupon code is ignored. Names and codes are case-sensitive.
 - A cart's code with half a surrogate pair, such as a lone `\ud83d`, is ignored. A line that isn't UTF-8 isn't JSON, and is `bad_call` even if only a code is at fault.
