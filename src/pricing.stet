@@ -5,11 +5,11 @@ part proofs/pricing
 import ./cart { Cart, Cents, Line, Name, Quantity }
 import ./priced_line { Allowance, Batch, PricedLine }
 import ./promotions {
-  Deal, MaxCount, Part, Promotion, PromotionGroup, PromotionList, Reward, is_only_in, is_only_part,
-  is_role, Role, percent_of,
+  Deal, MaxCount, Part, Promotion, PromotionGroup, PromotionList, Reward, Role, is_only_in,
+  is_only_part, is_role, percent_of,
 }
 import ./rules { Tally }
-import ./spreading { Discount, Address }
+import ./spreading { Address, Discount }
 
 // Some of a line's items, and the positions in the list of the promotions that they count toward.
 pub data Pick { line: Size, quantity: Quantity, promotions: List<Size> }

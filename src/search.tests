@@ -108,7 +108,7 @@ test "a promotion that can only take so many items takes the dearest" {
   expect first_guess(cart, [at_most(1, bundle("pair", [("a b c", 2)], 100))]) == 600
 }
 
-test "with floors, a promotion for a few items takes those that save most, if they meet its minimum" {
+test "with floors, an offer for a few items takes those that save most, if they meet its minimum" {
   cart = with_floors(cart_of([("whisky", 1, 2000), ("bread", 1, 400)], ["HALF"]), [1900])
   (min_cents, saved) = each((400, 200), (401, 100))
   expect first_guess(cart, [at_most(1, coupon("HALF", :percent(50), min_cents: min_cents))])
@@ -345,7 +345,7 @@ test "a coupon for up to ten items that no rival wants takes little more work" {
   }
 }
 
-test "a coupon for up to ten items takes little more work when a floor makes the dearest the worst" {
+test "a coupon for ten items takes little more work when a floor makes the dearest the worst" {
   set_time_limit(120s)
   ten = at_most(10, coupon("TEN", :cents(100), min_cents: 2000))
   whisky = Line { sku: "whisky", quantity: 1, unit_cents: 2000, floor_cents: 1990 }
